@@ -1,0 +1,61 @@
+// Points and headings, all in integers, so that a run gives the same tracks on every machine.
+// x grows to the right, and y grows down the page.
+import math { tau }
+
+pub const cell_size = 8192  // This is the side of one square of the map.
+
+// With this many squares to a side, the product of two distances still fits in an Int.
+pub const max_side = 100_000
+
+pub type Coordinate = Int where 0 <= it < max_side * cell_size
+pub data Point { x: Coordinate, y: Coordinate }
+
+// The way from one point to another.
+pub data Offset { x: Int, y: Int }
+
+pub fn square_center(column: Int, row: Int) -> Point {
+  require 0 <= column < max_side, 0 <= row < max_side
+
+  Point { x: column * cell_size + cell_size / 2, y: row * cell_size + cell_size / 2 }
+}
+
+pub fn Point.column(self) -> Int { @x / cell_size }
+pub fn Point.row(self) -> Int { @y / cell_size }
+pub fn Point.offset_to(self, other: Point) -> Offset { Offset { x: other.x - @x, y: other.y - @y } }
+
+pub fn Point.is_within(self, distance: Int, other: Point) -> Bool {
+  @offset_to(other).length_squared() < distance * distance
+}
+
+pub fn Offset.dot(self, other: Offset) -> Int { @x * other.x + @y * other.y }
+pub fn Offset.length_squared(self) -> Int { @dot(self) }
+
+pub const degree = 10
+pub const full_circle = 360 * degree
+
+// A compass bearing in tenths of a degree: 0 is up the page, and it grows clockwise.
+pub type Heading = Int where 0 <= it < full_circle
+
+pub fn turned(heading: Heading, clockwise: Int) -> Heading {
+  (heading + clockwise).floor_mod(full_circle)
+}
+
+pub const unit_length = 1 << 14
+
+const sines: List<i16> = List.filled_by(full_circle, heading => sine(heading))
+
+fn sine(heading: Int) -> i16 {
+  exact = (tau * F64(heading) / F64(full_circle)).sin() * F64(unit_length)
+  i16(exact.round().to_int() else panic("a sine is finite"))
+}
+
+// Returns an offset of `unit_length` that points along the heading.
+pub fn direction(heading: Heading) -> Offset {
+  Offset { x: sines[heading], y: -Int(sines[turned(heading, 90 * degree)]) }
+}
+
+// Returns the offset of a step along the heading, which is backward if the distance is negative.
+pub fn step_along(heading: Heading, distance: Int) -> Offset {
+  along = direction(heading)
+  Offset { x: along.x * distance / unit_length, y: along.y * distance / unit_length }
+}
