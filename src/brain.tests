@@ -1,0 +1,50 @@
+import ./wiring { Sensor }
+
+// Shows the left eye each level in turn, and returns the left motor's speeds.
+fn left_speeds(links: [Link], levels: [Level]) -> List<Int> {
+  wiring = Wiring { name: "test", nerves: ["only"], links }
+  var brain = Brain(wiring), speeds = List<Int>()
+  for level in levels {
+    var readings: Readings = [0; sensor_count]
+    readings[Int(Sensor.left_eye)] = level
+    readings[Int(Sensor.always)] = full_level
+    speeds.push(brain.think(wiring, readings).left)
+  }
+
+  speeds
+}
+
+const direct = Link { from: :sensor(:left_eye), to: :output(:left_motor), weight: 1 }
+
+test "a link scales its signal, up to the motor's top speed" {
+  expect left_speeds([Link { ..direct, weight: 1.5 }], [100, 1, 900]) == [150, 1, 1000]
+  expect left_speeds([Link { ..direct, weight: -1.5 }], [100, 1, 900]) == [-150, -1, -1000]
+}
+
+test "a delay makes a signal late, and a memory spreads it out" {
+  flash: List<Level> = [900, 0, 0, 0, 0, 0]
+  expect left_speeds([Link { ..direct, delay: 2 }], flash) == [0, 0, 900, 0, 0, 0]
+  expect left_speeds([Link { ..direct, memory: 3 }], flash) == [300, 300, 300, 0, 0, 0]
+  expect left_speeds([Link { ..direct, delay: 1, memory: 2 }], flash) == [0, 450, 450, 0, 0, 0]
+}
+
+test "a nerve takes a tick, and never goes below 0, which makes a threshold" {
+  var links: List<Link> = [
+    Link { ..direct, to: :nerve(0) },
+    Link { from: :sensor(:always), to: :nerve(0), weight: -0.5 },
+    Link { ..direct, from: :nerve(0) },
+  ]
+
+  if each(false, true) { links.reverse() }
+  expect left_speeds(links, [400, 700, 0, 0]) == [0, 0, 200, 0]
+}
+
+test "a nerve that's linked to itself holds what it heard" {
+  links: List<Link> = [
+    Link { ..direct, to: :nerve(0) },
+    Link { from: :nerve(0), to: :nerve(0), weight: 1 },
+    Link { ..direct, from: :nerve(0) },
+  ]
+
+  expect left_speeds(links, [600, 0, 0, 600, 0]) == [0, 600, 600, 600, 1000]
+}
