@@ -1,0 +1,70 @@
+// Finds the things near a point without looking at the rest.
+import ./arena { Arena }
+import ./geometry { Point, cell_size }
+import ./ring { Level }
+
+// Something that may be bumped into or seen. `id` tells it from the others.
+pub data Spot { at: Point, id: Size, lamp: Level }
+
+// The arena is cut into square blocks, and the spots are sorted by block in reading order. So the
+// spots in a run of blocks from one row lie together.
+pub type Nearby {
+  shift: Shift,  // A block's side is 2^shift.
+  columns: Size,
+  rows: Size,
+  starts: List<Size>,  // Where each block's spots start, and then where the last one's end.
+  spots: List<Spot>,
+}
+
+type Shift = Int where 0 <= it <= 30
+
+// Makes an empty index. Its blocks are at least `min_block` across, and are larger if there would
+// otherwise be so many for each spot that clearing them took most of the time.
+pub fn Nearby.new(arena: Arena, min_block: Int, expected_spots: Size) -> Nearby {
+  var shift: Shift = 0
+  loop {
+    columns = (arena.width * cell_size).ceil_div(1 << shift)
+    rows = (arena.height * cell_size).ceil_div(1 << shift)
+    if (1 << shift) >= min_block and columns * rows <= 16 * (expected_spots + 1) {
+      return Nearby { shift, columns, rows, starts: List.filled(columns * rows + 1, 0), spots: [] }
+    }
+
+    shift += 1
+  }
+}
+
+// Replaces the spots, by a counting sort. They all have to be inside the arena.
+pub fn Nearby.refill(edit self, spots: [Spot]) {
+  @starts.fill(0)
+  for spot in spots { @starts[@block_of(spot.at)] += 1 }
+
+  var end: Size = 0
+  for edit start in @starts {
+    end += start
+    start = end
+  }
+
+  // Each block is filled from its end, which leaves its start behind.
+  @spots.clear()
+  @spots.extend(spots)
+  for spot in spots {
+    block = @block_of(spot.at)
+    @starts[block] -= 1
+    @spots[@starts[block]] = spot
+  }
+}
+
+fn Nearby.block_of(self, at: Point) -> Int { (at.y >> @shift) * @columns + (at.x >> @shift) }
+
+// Visits each spot that's less than `distance` from `at`, in no particular order.
+pub inline fn Nearby.each_within(self, distance: Int, at: Point, visit: fn(Spot)) {
+  left = max(at.x - distance, 0) >> @shift
+  right = min(((at.x + distance) >> @shift) + 1, @columns)
+  top = max(at.y - distance, 0) >> @shift
+  bottom = min(((at.y + distance) >> @shift) + 1, @rows)
+  for row in top..bottom {
+    for spot in @spots[@starts[row * @columns + left]..@starts[row * @columns + right]] {
+      if at.is_within(distance, spot.at) { visit(spot) }
+    }
+  }
+}
