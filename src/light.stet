@@ -1,0 +1,68 @@
+// How much light reaches a tortoise's eyes.
+import ./arena { Arena, Square }
+import ./geometry { Heading, Offset, Point, cell_size, degree, direction, turned, unit_length }
+import ./nearby { Nearby, Spot }
+import ./ring { Level, full_level }
+import ./shadow
+
+// An eye that faces a lamp from one square away reads about half of its strength.
+pub table Glow | strength: Int | reach: Int {
+  lamp         | 2000          | 24 * cell_size
+  hutch        | 2000          | 40 * cell_size
+  tortoise     | 500           | 6 * cell_size
+}
+
+// Each eye looks this far to its side, and takes light from the half circle around that line.
+const eye_angle = 45 * degree
+
+// This keeps enough digits in a gain, and leaves room to multiply it by a distance.
+const gain_scale = 1 << 20
+
+// Returns the lights that stand on one kind of square.
+pub fn fixed_lights(arena: Arena, kind: Square, glow: Glow) -> Nearby {
+  centers = arena.centers_of(kind)
+  var lights = Nearby(arena, glow.reach / 4, centers.size)
+  lights.refill(List.filled_by(centers.size, id => Spot { at: centers[id], id, lamp: full_level }))
+  lights
+}
+
+// A pair of eyes, and the light that they've gathered so far. Those are sums of whole numbers, in
+// thousandths of a level, so the order of the lamps can't change them.
+pub type Eyes { at: Point, left_axis: Offset, right_axis: Offset, left: Int, right: Int }
+
+pub fn Eyes.new(at: Point, heading: Heading) -> Eyes {
+  left_axis = direction(turned(heading, -eye_angle))
+  right_axis = direction(turned(heading, eye_angle))
+  Eyes { at, left_axis, right_axis, left: 0, right: 0 }
+}
+
+pub fn Eyes.levels(self) -> (Level, Level) {
+  (min(@left / full_level, full_level), min(@right / full_level, full_level))
+}
+
+pub inline fn Eyes.gather(edit self, arena: Arena, lights: Nearby, glow: Glow) {
+  at = @at
+  lights.each_within(glow.reach, at, light => @look_at(arena, light, glow))
+}
+
+// A lamp that's straight overhead, as the tortoise's own is, lights neither eye.
+inline fn Eyes.look_at(edit self, arena: Arena, light: Spot, glow: Glow) {
+  offset = @at.offset_to(light.at)
+  to_left = max(@left_axis.dot(offset), 0)
+  to_right = max(@right_axis.dot(offset), 0)
+  if light.lamp == 0 or to_left + to_right == 0 { return }
+  if not shadow.is_clear(arena, @at, light.at) { return }
+
+  gain = gain_at(offset.length_squared(), light.lamp, glow)
+  @left += to_left * gain / (unit_length * gain_scale)
+  @right += to_right * gain / (unit_length * gain_scale)
+}
+
+// Light that spreads over a floor falls off as 1 / distance. An eye's dot product already has the
+// distance as a factor, so dividing it by the square gives that law with no square root. The light
+// also fades to nothing at its reach, and lamps hang one square above the floor.
+inline fn gain_at(distance_squared: Int, lamp: Level, glow: Glow) -> Int {
+  reach_squared = glow.reach * glow.reach
+  faded = glow.strength * lamp * (reach_squared - distance_squared) / reach_squared
+  faded * cell_size * gain_scale / (distance_squared + cell_size * cell_size)
+}
