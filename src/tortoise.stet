@@ -1,0 +1,107 @@
+// One tortoise's part in a tick. It never sees another tortoise, only the spots in a snapshot.
+import ./arena { Arena }
+import ./battery { Charge }
+import ./brain { Action, Brain, Readings }
+import ./geometry { Heading, Point, step_along, turned }
+import ./light { Eyes }
+import ./nearby { Nearby }
+import ./ring { Level, full_level }
+import ./shell { Bumpers }
+import ./wiring { Wiring }
+
+// How a tortoise begins. `wiring` is a position in the world's list of them.
+pub data Start { name: Text, wiring: Size, at: Point, heading: Heading, charge: Charge }
+
+// All that a tortoise can sense, at the instant when a tick begins.
+pub data Snapshot { arena: Arena, lamps: Nearby, hutches: Nearby, tortoises: Nearby }
+
+pub type Tortoise {
+  pub readonly name: Text,
+  pub readonly wiring: Size,
+  pub readonly at: Point,
+  pub readonly heading: Heading,
+  pub readonly charge: Charge,
+  pub readonly brain: Brain,
+  pub readonly action: Action,    // What its motors and lamp did in the latest tick.
+  pub readonly bumpers: Bumpers,  // What stopped its latest step.
+  pub readonly goal: Point?,      // Where it's about to step, between `plan` and `move`.
+}
+
+pub fn Tortoise.new(start: Start, wiring: Wiring) -> Tortoise {
+  Tortoise {
+    name: start.name,
+    wiring: start.wiring,
+    at: start.at,
+    heading: start.heading,
+    charge: start.charge,
+    brain: Brain(wiring),
+    action: Action {},
+    bumpers: Bumpers {},
+    goal: none,
+  }
+}
+
+// Returns the latest tick's turn, in tenths of a degree clockwise.
+pub fn Tortoise.turn(self) -> Int { (@action.left - @action.right) / 10 }
+
+// Senses, thinks and turns, and picks a step that's clear of the walls and of where the others are.
+pub fn Tortoise.plan(edit self, id: Size, wiring: Wiring, snapshot: Snapshot) {
+  readings = @sense(snapshot)
+  wanted = @brain.think(wiring, readings)
+  @action = if @charge > 0 { wanted } else { Action {} }
+  @heading = turned(@heading, @turn())
+
+  step = step_along(@heading, (@action.left + @action.right) / 2)
+  goal = Point { x: @at.x + step.x, y: @at.y + step.y }
+  var bumpers = @bumps_at(goal, id, snapshot.tortoises)
+  if shell.wall_contact(snapshot.arena, goal) is some(contact) { bumpers.press(@heading, contact) }
+
+  @bumpers = bumpers
+  @goal = if goal == @at or bumpers.any_pressed() { none } else { goal }
+}
+
+// Takes the planned step, unless it meets another's. Then both stay put, so that neither is
+// favored.
+pub fn Tortoise.move(edit self, id: Size, arena: Arena, goals: Nearby) {
+  if @goal.take() is some(goal) {
+    @bumpers = @bumps_at(goal, id, goals)
+    if not @bumpers.any_pressed() { @at = goal }
+  }
+
+  @charge = battery.after_tick(@charge, @action, shell.is_on_charger(arena, @at))
+}
+
+fn Tortoise.bumps_at(self, goal: Point, id: Size, others: Nearby) -> Bumpers {
+  var bumpers = Bumpers {}
+  others.each_within(shell.diameter, goal, other => {
+    if other.id != id { bumpers.press(@heading, @at.offset_to(other.at)) }
+  })
+
+  bumpers
+}
+
+fn Tortoise.sense(self, snapshot: Snapshot) -> Readings {
+  var eyes = Eyes(@at, @heading), hutch_eyes = Eyes(@at, @heading)
+  eyes.gather(snapshot.arena, snapshot.lamps, :lamp)
+  eyes.gather(snapshot.arena, snapshot.tortoises, :tortoise)
+  hutch_eyes.gather(snapshot.arena, snapshot.hutches, :hutch)
+
+  (left_eye, right_eye) = eyes.levels()
+  (left_hutch_eye, right_hutch_eye) = hutch_eyes.levels()
+  [
+    left_eye,
+    right_eye,
+    left_hutch_eye,
+    right_hutch_eye,
+    switch(@bumpers.left),
+    switch(@bumpers.right),
+    switch(@bumpers.rear),
+    battery.gauge(@charge),
+    switch(shell.is_on_charger(snapshot.arena, @at)),
+    full_level,
+  ]
+}
+
+fn switch(is_on: Bool) -> Level {
+  if is_on { full_level } else { 0 }
+}

@@ -1,0 +1,64 @@
+// All the tortoises, moving together.
+import ./arena { Arena }
+import ./geometry { cell_size }
+import ./light
+import ./nearby { Nearby, Spot }
+import ./tortoise { Snapshot, Start, Tortoise }
+import ./wiring { Wiring }
+
+// No start may overlap a wall or another start.
+pub data Setup { arena: Arena, wirings: List<Wiring>, starts: List<Start> }
+
+pub type World {
+  pub readonly ticks: Size,
+  pub readonly wirings: List<Wiring>,
+  pub readonly tortoises: List<Tortoise>,
+  pub readonly snapshot: Snapshot,
+  goals: Nearby,
+  spots: List<Spot>,  // This is scratch space, which is kept so that a tick needn't allocate.
+}
+
+// This many tortoises are enough work to be worth handing to another core.
+const batch_size = 32
+
+pub fn World.new(setup: Setup) -> World {
+  nobody = Nearby(setup.arena, 2 * cell_size, setup.starts.size)
+  World {
+    ticks: 0,
+    wirings: setup.wirings,
+    tortoises: setup.starts.map(start => Tortoise(start, setup.wirings[start.wiring])),
+    snapshot: Snapshot {
+      arena: setup.arena,
+      lamps: light.fixed_lights(setup.arena, :lamp, :lamp),
+      hutches: light.fixed_lights(setup.arena, :hutch, :hutch),
+      tortoises: nobody,
+    },
+    goals: nobody,
+    spots: [],
+  }
+}
+
+pub fn World.tick(edit self) {
+  @spots.clear()
+  for id, each in @tortoises {
+    @spots.push(Spot { at: each.at, id, lamp: each.action.lamp })
+  }
+
+  @snapshot.tortoises.refill(@spots)
+  plan_all(edit @tortoises, @wirings, @snapshot)
+
+  @spots.clear()
+  for id, each in @tortoises {
+    if each.goal is some(at) { @spots.push(Spot { at, id, lamp: 0 }) }
+  }
+
+  @goals.refill(@spots)
+  for id, edit each in @tortoises { each.move(id, @snapshot.arena, @goals) }
+  @ticks += 1
+}
+
+fn plan_all(edit tortoises: [Tortoise], wirings: [Wiring], snapshot: Snapshot) {
+  tortoises.parallel_chunks(batch_size, (first_id, edit batch) => {
+    for index, edit each in batch { each.plan(first_id + index, wirings[each.wiring], snapshot) }
+  })
+}

@@ -1,0 +1,67 @@
+import ./battery { full_charge }
+import ./geometry { degree, square_center }
+import ./helpers { arena_of }
+import ./shell { Bumpers }
+import ./wiring { Link, Output, Sensor, Weight }
+
+fn link(from: Sensor, to: Output, weight: Weight) -> Link {
+  Link { from: :sensor(from), to: :output(to), weight }
+}
+
+fn driver(speed: Weight) -> Wiring {
+  links = [link(:always, :left_motor, speed), link(:always, :right_motor, speed)]
+  Wiring { name: "driver", links }
+}
+
+fn start(column: Int, bearing: Int, wiring: Size = 0, charge: Int = full_charge) -> Start {
+  Start {
+    name: "{column}",
+    wiring,
+    at: square_center(column, 0),
+    heading: bearing * degree,
+    charge,
+  }
+}
+
+fn after(ticks: Int, row: Str, wirings: [Wiring], starts: [Start]) -> List<Tortoise> {
+  var world = World(Setup { arena: arena_of([row]), wirings, starts })
+  for _ in 0..ticks { world.tick() }
+  world.tortoises
+}
+
+test "a tortoise drives until a wall stops it" {
+  stopped = after(50, "..#.", [driver(1)], [start(0, 90)])[0]
+  expect stopped.at.x == 4096 + 9 * 1000
+  expect stopped.bumpers == Bumpers { left: true, right: true }
+}
+
+test "a faster left wheel turns it to the right" {
+  wiring = Wiring { name: "spinner", links: [link(:always, :left_motor, 0.5)] }
+  expect after(3, ".", [wiring], [start(0, 0)])[0].heading == 15 * degree
+}
+
+test "two that race for a charging place from equally far both stop short" {
+  pair = after(50, ".H.", [driver(1)], [start(0, 90), start(2, 270)])
+  expect pair[0].at.x - 4096 == 5000 and 2 * 8192 + 4096 - pair[1].at.x == 5000
+  expect pair[0].charge == pair[1].charge and pair[0].charge < full_charge
+}
+
+test "a fast tortoise that presses on a slow one doesn't hold it back" {
+  pair = after(100, "......", [driver(1), driver(0.1)], [start(0, 90), start(1, 90, wiring: 1)])
+  expect pair[1].at.x == 8192 + 4096 + 100 * 100
+}
+
+test "a flat tortoise stays put, unless it's on a charging place" {
+  pair = after(2, ".H.", [driver(1)], [start(0, 270, charge: 0), start(1, 90, charge: 0)])
+  expect pair[0].at == square_center(0, 0) and pair[0].charge == 0
+  expect pair[1].at.x == 8192 + 4096 + 1000 and pair[1].charge > 0
+}
+
+test "a lamp that's lit in one tick is seen in the next, by the earlier and the later alike" {
+  links = [link(:always, :lamp, 1), link(:left_eye, :left_motor, 1)]
+  wirings = [Wiring { name: "watcher", links }]
+  starts = [start(0, 90), start(2, 270)]
+  expect after(1, "...", wirings, starts).map(each => each.action.left) == [0, 0]
+  expect after(2, "...", wirings, starts).map(each => each.action.left) == [125, 125]
+  expect after(2, ".#.", wirings, starts).map(each => each.action.left) == [0, 0]
+}
