@@ -1,7 +1,10 @@
-// Arenas and points for other modules' tests.
+// Arenas, points and whole worlds for other modules' tests.
 import sim
 import ./arena { Arena, Square }
-import ./geometry { Point, cell_size }
+import ./geometry { Point, cell_size, full_circle }
+import ./tortoise { Start }
+import ./wiring { Link, Output, Sensor, Source, Target, Weight, Wiring }
+import ./world { Setup }
 
 pub fn arena_of(rows: [Str]) -> Arena {
   var squares = List<Square>()
@@ -41,4 +44,47 @@ fn any_coordinate(squares: Int) -> Int {
 
 pub fn any_point(arena: Arena) -> Point {
   Point { x: any_coordinate(arena.width), y: any_coordinate(arena.height) }
+}
+
+fn any_link() -> Link {
+  from: Source = if Sim.below(5) == 0 {
+    :nerve(Sim.below(2))
+  } else {
+    :sensor(sim.one_of(Sensor.all))
+  }
+
+  to: Target = if Sim.below(5) == 0 {
+    :nerve(Sim.below(2))
+  } else {
+    :output(sim.one_of(Output.all))
+  }
+
+  limit = sim.one_of([50, 100, 300, 100_000])
+  weight = Weight.units(Sim.below(2 * limit + 1) - limit)
+  Link { from, to, weight, delay: sim.one_of([0, 0, 1, 15]), memory: sim.one_of([1, 1, 3, 16]) }
+}
+
+// It starts from a lit lamp and a forward drive, so that tortoises meet and see each other.
+fn any_wiring(name: Str) -> Wiring {
+  drive =
+    Output.all.map(output => Link { from: :sensor(:always), to: :output(output), weight: 0.8 })
+  Wiring {
+    name,
+    nerves: ["one", "two"],
+    links: drive + List.filled_by(Sim.below(12), _ => any_link()),
+  }
+}
+
+// About a third of the open squares have a tortoise.
+pub fn any_setup(width: Int, height: Int) -> Setup {
+  arena = any_arena(width, height)
+  var starts = List<Start>()
+  for at in arena.centers_of(:floor) + arena.centers_of(:hutch) + arena.centers_of(:lamp) {
+    if Sim.below(3) != 0 { continue }
+    heading = sim.one_of([Sim.below(full_circle), Sim.below(8) * full_circle / 8])
+    charge = sim.one_of([100_000, 50_000, 200, 0])
+    starts.push(Start { name: "t{starts.size}", wiring: Sim.below(2), at, heading, charge })
+  }
+
+  Setup { arena, wirings: [any_wiring("first"), any_wiring("second")], starts }
 }

@@ -1,9 +1,13 @@
 // A slow and plain version of the rules, which the tests compare with the real one. It shares the
 // program's types, but none of its logic.
+import math { pi }
 import ./arena { Arena }
 import ./geometry { Point }
+import ./tortoise { Start }
+import ./wiring { Source, Target, Wiring }
 
 const square = 8192
+const radius = 3072
 
 // A line touches a square if their bounding boxes meet and the square's corners aren't all on one
 // side of it. The lengths here are doubled, to put the line's ends in the middles of their units.
@@ -27,4 +31,148 @@ pub fn can_see(arena: Arena, a: Point, b: Point) -> Bool {
   }
 
   true
+}
+
+pub data Robot {
+  start: Start,
+  at: Point,
+  heading: Int,
+  charge: Int,
+  lamp: Int = 0,
+  contacts: List<(Int, Int)> = [],    // The way to each thing that stopped its latest step.
+  past: List<Map<Source, Int>> = [],  // Every signal in every tick, newest first.
+  inputs: Map<Target, Int> = Map(),
+}
+
+pub fn robot(start: Start) -> Robot {
+  Robot { start, at: start.at, heading: start.heading, charge: start.charge }
+}
+
+fn axis(heading: Int) -> (Int, Int) {
+  angle = F64(heading) * pi / 1800.0
+  (rounded(16384.0 * angle.sin()), rounded(-16384.0 * angle.cos()))
+}
+
+fn rounded(x: F64) -> Int { x.round().to_int() else panic("it's finite") }
+fn way(from: Point, to: Point) -> (Int, Int) { (to.x - from.x, to.y - from.y) }
+fn dot(a: (Int, Int), b: (Int, Int)) -> Int { a.0 * b.0 + a.1 * b.1 }
+fn squared(a: (Int, Int)) -> Int { dot(a, a) }
+pub fn overlap(a: Point, b: Point) -> Bool { squared(way(a, b)) < 4 * radius * radius }
+
+pub fn charger_under(arena: Arena, at: Point) -> Point? {
+  for center in arena.centers_of(:hutch) {
+    if squared(way(at, center)) < radius * radius { return center }
+  }
+
+  none
+}
+
+pub fn wall_under(arena: Arena, at: Point) -> (Int, Int)? {
+  var contacts = List<(Int, Int)>()
+  for row in -1..=arena.height {
+    for column in -1..=arena.width {
+      x = max(column * square, min(at.x, column * square + square - 1)) - at.x
+      y = max(row * square, min(at.y, row * square + square - 1)) - at.y
+      if arena.square(column, row) == :wall and x * x + y * y < radius * radius {
+        contacts.push((x, y))
+      }
+    }
+  }
+
+  contacts.min_by(squared)
+}
+
+data Light { at: Point, power: Int, reach: Int }
+
+fn eye(arena: Arena, at: Point, bearing: Int, lights: [Light]) -> Int {
+  var total = 0
+  for light in lights {
+    distance = squared(way(at, light.at))
+    reach = (light.reach * square).pow(2)
+    facing = dot(axis(bearing), way(at, light.at))
+    if distance >= reach or facing <= 0 or not can_see(arena, at, light.at) { continue }
+    faded = light.power * (reach - distance) / reach
+    total += facing * (faded * square * 1_048_576 / (distance + square * square)) / (1 << 34)
+  }
+
+  min(total / 1000, 1000)
+}
+
+fn senses(arena: Arena, me: Robot, others: [Robot]) -> Map<Source, Int> {
+  lamps = arena.centers_of(:lamp).map(at => Light { at, power: 2_000_000, reach: 24 })
+    + others.map(other => Light { at: other.at, power: 500 * other.lamp, reach: 6 })
+  hutches = arena.centers_of(:hutch).map(at => Light { at, power: 2_000_000, reach: 40 })
+  felt = me.contacts.map(to => (dot(axis(me.heading), to), dot(axis(me.heading + 900), to)))
+
+  var levels = Map<Source, Int>()
+  levels[:sensor(:left_eye)] = eye(arena, me.at, me.heading - 450, lamps)
+  levels[:sensor(:right_eye)] = eye(arena, me.at, me.heading + 450, lamps)
+  levels[:sensor(:left_hutch_eye)] = eye(arena, me.at, me.heading - 450, hutches)
+  levels[:sensor(:right_hutch_eye)] = eye(arena, me.at, me.heading + 450, hutches)
+  levels[:sensor(:left_bumper)] = 1000 * Int(felt.any(((on, right)) => on >= 0 and 8 * right <= on))
+  levels[:sensor(:right_bumper)] =
+    1000 * Int(felt.any(((on, right)) => on >= 0 and -8 * right <= on))
+  levels[:sensor(:rear_bumper)] = 1000 * Int(felt.any(((on, _)) => on < 0))
+  levels[:sensor(:battery)] = me.charge / 100
+  levels[:sensor(:charging)] = 1000 * Int(charger_under(arena, me.at) is not none)
+  levels[:sensor(:always)] = 1000
+  levels
+}
+
+// A target that no link reaches hears 0.
+fn Robot.input(self, target: Target, lowest: Int) -> Int {
+  max(lowest, min(@inputs.get(target) else 0, 1000))
+}
+
+fn Robot.think(edit self, wiring: Wiring, take levels: Map<Source, Int>) {
+  for nerve in 0..wiring.nerves.size { levels[:nerve(nerve)] = @input(:nerve(nerve), 0) }
+  @past.insert(0, levels)
+  @inputs = Map()
+  for link in wiring.links {
+    var heard = 0
+    for age in link.delay..min(link.delay + link.memory, @past.size) {
+      heard += @past[age].get(link.from) else panic("every source has a level")
+    }
+
+    @inputs.get_or_insert(link.to, 0) += heard * link.weight.units / 100 / link.memory
+  }
+}
+
+pub fn tick(arena: Arena, wirings: [Wiring], before: [Robot]) -> List<Robot> {
+  var after = copy before, goals = Map<Int, Point>()
+  for id, edit me in after {
+    others = before[..id] + before[id + 1..]
+    me.think(wirings[me.start.wiring], senses(arena, before[id], others))
+    power = Int(me.charge > 0)
+    left = power * me.input(:output(:left_motor), -1000)
+    right = power * me.input(:output(:right_motor), -1000)
+    me.lamp = power * me.input(:output(:lamp), 0)
+    me.charge -= 4 + (left.abs() + right.abs()) / 100 + me.lamp / 200
+    me.heading = (me.heading + (left - right) / 10 + 3600) % 3600
+
+    (x, y) = axis(me.heading)
+    speed = (left + right) / 2
+    goal = Point { x: me.at.x + x * speed / 16384, y: me.at.y + y * speed / 16384 }
+    me.contacts =
+      others.filter(other => overlap(goal, other.at)).map(other => way(before[id].at, other.at))
+    if wall_under(arena, goal) is some(contact) { me.contacts.push(contact) }
+    if me.contacts.is_empty() and goal != me.at { goals[id] = goal }
+  }
+
+  for id, goal in goals {
+    for other_id, other in goals {
+      if other_id != id and overlap(goal, other) {
+        after[id].contacts.push(way(before[id].at, other))
+      }
+    }
+
+    if after[id].contacts.is_empty() { after[id].at = goal }
+  }
+
+  for edit me in after {
+    if charger_under(arena, me.at) is not none { me.charge += 500 }
+    me.charge = max(0, min(me.charge, 100_000))
+  }
+
+  after
 }

@@ -1,6 +1,8 @@
+import random
 import ./battery { full_charge }
 import ./geometry { degree, square_center }
-import ./helpers { arena_of }
+import ./helpers { any_setup, arena_of }
+import ./model
 import ./shell { Bumpers }
 import ./wiring { Link, Output, Sensor, Weight }
 
@@ -64,4 +66,52 @@ test "a lamp that's lit in one tick is seen in the next, by the earlier and the 
   expect after(1, "...", wirings, starts).map(each => each.action.left) == [0, 0]
   expect after(2, "...", wirings, starts).map(each => each.action.left) == [125, 125]
   expect after(2, ".#.", wirings, starts).map(each => each.action.left) == [0, 0]
+}
+
+test "every tick agrees with the plain model" (width: u8, height: u8) {
+  setup = any_setup(1 + width % 8, 1 + height % 6)
+  var world = World(setup), robots = setup.starts.map(start => model.robot(start))
+  for _ in 0..40 {
+    world.tick()
+    robots = model.tick(setup.arena, setup.wirings, robots)
+    expect world.tortoises.map(each => (each.at, Int(each.heading), Int(each.charge)))
+      == robots.map(each => (each.at, each.heading, each.charge))
+  }
+}
+
+// The larger of these worlds have more than one batch.
+test "the order of the tortoises and of their links changes nothing" (size: u8, seed: u32) {
+  setup = any_setup(2 + size % 20, 10)
+  var shuffled = copy setup, rng = random.new(seed)
+  rng.shuffle(edit shuffled.starts)
+  for edit each in shuffled.wirings { rng.shuffle(edit each.links) }
+
+  var first = World(setup), second = World(shuffled)
+  for _ in 0..40 {
+    first.tick()
+    second.tick()
+  }
+
+  expect first.tortoises.sorted_by(each => each.name[..])
+    == second.tortoises.sorted_by(each => each.name[..])
+}
+
+test "nobody overlaps, shares a charging place or gains charge away from one" (size: u8) {
+  setup = any_setup(2 + size % 7, 6)
+  var world = World(setup)
+  for _ in 0..60 {
+    charges = world.tortoises.map(each => each.charge)
+    world.tick()
+
+    var taken = Set<(Int, Int)>()
+    for id, each in world.tortoises {
+      expect model.wall_under(setup.arena, each.at) is none
+      expect not world.tortoises[..id].any(other => model.overlap(each.at, other.at))
+      if each.charge > charges[id] {
+        place = model.charger_under(setup.arena, each.at) else panic("charged away from a hutch")
+        expect not taken.has((place.x, place.y))
+        taken.add((place.x, place.y))
+      }
+    }
+  }
 }
