@@ -22,8 +22,10 @@ pub const output_count = Output.all.size
 pub type Source = sensor(Sensor) | nerve(Size)
 pub type Target = output(Output) | nerve(Size)
 
+pub type Hundredths = Decimal(2)
+
 // This is enough for the faintest signal to drive a motor flat out.
-pub type Weight = Decimal(2) where -1000 <= it <= 1000
+pub type Weight = Hundredths where -1000 <= it <= 1000
 
 pub data Link { from: Source, to: Target, weight: Weight, delay: Delay = 0, memory: Memory = 1 }
 
