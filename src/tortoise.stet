@@ -44,6 +44,9 @@ pub fn Tortoise.new(start: Start, wiring: Wiring) -> Tortoise {
 // Returns the latest tick's turn, in tenths of a degree clockwise.
 pub fn Tortoise.turn(self) -> Int { (@action.left - @action.right) / 10 }
 
+// Returns the length of the step that it tried in the latest tick, which is negative in reverse.
+pub fn Tortoise.speed(self) -> Int { (@action.left + @action.right) / 2 }
+
 // Senses, thinks and turns, and picks a step that's clear of the walls and of where the others are.
 pub fn Tortoise.plan(edit self, id: Size, wiring: Wiring, snapshot: Snapshot) {
   readings = @sense(snapshot)
@@ -51,7 +54,7 @@ pub fn Tortoise.plan(edit self, id: Size, wiring: Wiring, snapshot: Snapshot) {
   @action = if @charge > 0 { wanted } else { Action {} }
   @heading = turned(@heading, @turn())
 
-  step = step_along(@heading, (@action.left + @action.right) / 2)
+  step = step_along(@heading, @speed())
   goal = Point { x: @at.x + step.x, y: @at.y + step.y }
   var bumpers = @bumps_at(goal, id, snapshot.tortoises)
   if shell.wall_contact(snapshot.arena, goal) is some(contact) { bumpers.press(@heading, contact) }
