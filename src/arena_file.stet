@@ -1,6 +1,7 @@
 // Reads the file that describes a run: a map, wirings and tortoises.
 import ./arena { Arena, Square }
 import ./battery { full_charge }
+import ./crowd { Crowd }
 import ./geometry { degree, max_side, square_center }
 import ./tortoise { Start }
 import ./wiring { Wiring }
@@ -19,6 +20,8 @@ data Placement {
   battery: Int,
 }
 
+data CrowdLine { line: Int, count: Size, wiring: Text }
+
 type Section = outside | map | wiring
 
 type Draft {
@@ -27,11 +30,12 @@ type Draft {
   rows: List<List<Square>> = [],
   wirings: List<Wiring> = [],
   placements: List<Placement> = [],
+  crowds: List<CrowdLine> = [],
 }
 
 // The wirings and tortoises come out sorted by name, so even the reports don't depend on the order
-// of the file.
-pub fn parse(text: Str) -> Setup {
+// of the file. The seed decides where crowds start.
+pub fn parse(text: Str, seed: Int) -> Setup {
   var draft = Draft {}
   lines = text.trim_prefix("\u{feff}").lines()
   for index, line in lines {
@@ -49,6 +53,13 @@ pub fn parse(text: Str) -> Setup {
   arena = Arena(draft.rows[0].size, draft.rows.size, draft.rows.flat_map(row => row))
   wirings = draft.wirings.sorted_by(each => each.name[..])
   var starts = place(draft.placements, arena, wirings)
+  crowds = draft.crowds.map(each => Crowd {
+    line: each.line,
+    count: each.count,
+    wiring: find_wiring(wirings, each.wiring, each.line),
+  })
+
+  starts.append(crowd.scatter(crowds, arena, wirings, starts, seed))
   starts.sort_by(start => start.name[..])
   Setup { arena, wirings, starts }
 }
@@ -71,11 +82,16 @@ fn Draft.read_line(edit self, edit words: Words) {
   } else if words.accept("tortoise") {
     @placements.push(read_placement(edit words))
     @section = :outside
+  } else if words.accept("crowd") {
+    count = words.next<Size>("a number of tortoises", word => Size.of(try word.to_int()))
+    @crowds.push(CrowdLine { line: words.line, count, wiring: words.name() })
+    @section = :outside
   } else {
     match @section {
       :map => @read_row(edit words)
       :wiring => wiring_text.read_line(edit words, edit @wirings[@wirings.size - 1])
-      :outside => fail words.mistake("expected a line that starts with map, wiring or tortoise")
+      :outside =>
+        fail words.mistake("expected a line that starts with map, wiring, tortoise or crowd")
     }
   }
 }

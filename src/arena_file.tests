@@ -12,12 +12,12 @@ const sample = """
   """
 
 fn complaint(text: Str) -> Text {
-  _ = parse(text) catch Mistake(mistake) { return "{mistake.line}: {mistake.message}" }
+  _ = parse(text, 1) catch Mistake(mistake) { return "{mistake.line}: {mistake.message}" }
   "none"
 }
 
 test "a file has a map, wirings and tortoises, in any order" {
-  setup = parse(each(sample, "\u{feff}" + sample.replace("\n", "\r\n")))
+  setup = parse(each(sample, "\u{feff}" + sample.replace("\n", "\r\n")), 1)
   expect (setup.arena.width, setup.arena.height) == (3, 2)
   expect setup.arena.centers_of(:lamp) == [square_center(1, 0)]
   expect setup.wirings.map(each => (each.name, each.links.size)) == [("brick", 0), ("moth", 1)]
@@ -57,4 +57,27 @@ test "a damaged file is read or refused, and never crashes" (position: u16, new_
   index = Int(position) % damaged.size
   if new_byte is some(byte) { damaged[index] = byte } else { damaged.truncate(index) }
   _ = complaint(damaged.utf8_lossy())
+}
+
+const yard = "map\n*H#.....\n........\nwiring a\nwiring b\n"
+
+test "crowds fill the free floor, one to a square" (seed: Int) {
+  setup = parse(yard + "crowd 2 b\ncrowd 10 a\ntortoise z a at 3 0", seed)
+  expect Set.of(setup.starts.map(start => start.at)) == Set.of(setup.arena.centers_of(:floor))
+  expect setup.starts.map(start => start.name).join(" ")
+    == "a-01 a-02 a-03 a-04 a-05 a-06 a-07 a-08 a-09 a-10 b-1 b-2 z"
+}
+
+test "the seed decides where a crowd starts, and the order of the lines doesn't" {
+  starts = parse(yard + "crowd 2 b\ncrowd 5 a\ntortoise z a at 3 0", 1).starts
+  reordered = "tortoise z a at 3 0\ncrowd 1 a\ncrowd 2 b\ncrowd 4 a\n"
+    + yard.replace("a\nwiring b", "b\nwiring a")
+  expect parse(reordered, 1).starts == starts
+  expect parse(reordered, 2).starts != starts
+}
+
+test "mistakes in crowds" {
+  expect complaint(yard + "crowd 10 a\ncrowd 4 b") == "7: there's only room for 3 more on the floor"
+  expect complaint(yard + "crowd -1 a") == "6: expected a number of tortoises, but found '-1'"
+  expect complaint(yard + "crowd 1 c") == "6: there's no wiring called 'c'"
 }

@@ -11,13 +11,14 @@ import ./world { World }
 data Options {
   arena: cli.File,
   ticks: Ticks = 2000,  // how long to run
+  seed: Int = 1,        // scatter the crowds another way
   follow: List<Text>,   // report on this tortoise, rather than all of them
 }
 
 type Ticks = Int where it >= 0
 
 Options is cli.Cli {
-  arena as "ARENA", ticks as "-n --ticks N", follow as "-f --follow NAME"
+  arena as "ARENA", ticks as "-n --ticks N", seed as "--seed N", follow as "-f --follow NAME"
 }
 
 type BadOption { message: Text }
@@ -39,7 +40,7 @@ fn followed_ids(world: World, names: [Text]) -> List<Size> {
 }
 
 fn run(options: Options) {
-  var world = World(arena_file.parse(io.read_text(options.arena.path())))
+  var world = World(arena_file.parse(io.read_text(options.arena.path()), options.seed))
   followed = followed_ids(world, options.follow)
   var summary = Summary(world)
   for _ in 0..options.ticks {
