@@ -1,0 +1,92 @@
+// Pixels to paint on. Whatever falls outside the canvas is left out.
+import ./png { Color }
+
+pub type Canvas { pub readonly width: Size, pub readonly height: Size, pub pixels: List<Color> }
+
+pub fn Canvas.new(width: Size, height: Size, background: Color) -> Canvas {
+  Canvas { width, height, pixels: List.filled(width * height, background) }
+}
+
+// Returns the color that's a share, from 0 to 1, of the way from one to the other.
+pub fn mix(from: Color, to: Color, share: F64) -> Color {
+  Color {
+    red: mix_channel(from.red, to.red, share),
+    green: mix_channel(from.green, to.green, share),
+    blue: mix_channel(from.blue, to.blue, share),
+  }
+}
+
+fn mix_channel(from: u8, to: u8, share: F64) -> u8 {
+  u8((F64(from) + (F64(to) - F64(from)) * share + 0.5).to_int_clamped(0, 255))
+}
+
+// Paints a disc with a soft edge. Pixel (0, 0) has its middle at (0.5, 0.5).
+pub fn Canvas.disc(edit self, x: F64, y: F64, radius: F64, color: Color, opacity: F64 = 1.0) {
+  for row in (y - radius).to_int_clamped(0, @height)..(y + radius + 1.0).to_int_clamped(
+    0,
+    @height,
+  ) {
+    for column in (x - radius).to_int_clamped(0, @width)..(x + radius + 1.0).to_int_clamped(
+      0,
+      @width,
+    ) {
+      (across, down) = (F64(column) + 0.5 - x, F64(row) + 0.5 - y)
+      cover = (radius + 0.5 - (across * across + down * down).sqrt()).clamp(0.0, 1.0)
+      edit pixel = @pixels[row * @width + column]
+      pixel = mix(pixel, color, cover * opacity)
+    }
+  }
+}
+
+fn Canvas.block(edit self, left: Int, top: Int, side: Int, color: Color) {
+  for row in max(top, 0)..min(top + side, @height) {
+    for column in max(left, 0)..min(left + side, @width) { @pixels[row * @width + column] = color }
+  }
+}
+
+const glyph_side = 5
+const dot_side = 2
+pub const letter_width = (glyph_side + 1) * dot_side
+
+// Any other character is drawn as the last of these.
+const alphabet = "abcdefghijklmnopqrstuvwxyz0123456789-_?"
+const glyphs_per_band = 13
+
+const glyph_rows: List<Text> = [
+  ".###. ####. .#### ####. ##### ##### .#### #...# .###. ....# #...# #.... #...#",
+  "#...# #...# #.... #...# #.... #.... #.... #...# ..#.. ....# #..#. #.... ##.##",
+  "##### ####. #.... #...# ####. ####. #..## ##### ..#.. ....# ###.. #.... #.#.#",
+  "#...# #...# #.... #...# #.... #.... #...# #...# ..#.. #...# #..#. #.... #...#",
+  "#...# ####. .#### ####. ##### #.... .#### #...# .###. .###. #...# ##### #...#",
+
+  "#...# .###. ####. .###. ####. .#### ##### #...# #...# #...# #...# #...# #####",
+  "##..# #...# #...# #...# #...# #.... ..#.. #...# #...# #...# .#.#. .#.#. ...#.",
+  "#.#.# #...# ####. #.#.# ####. .###. ..#.. #...# #...# #.#.# ..#.. ..#.. ..#..",
+  "#..## #...# #.... #..#. #..#. ....# ..#.. #...# .#.#. ##.## .#.#. ..#.. .#...",
+  "#...# .###. #.... .##.# #...# ####. ..#.. .###. ..#.. #...# #...# ..#.. #####",
+
+  ".###. ..#.. ####. ####. #..#. ##### .###. ##### .###. .###. ..... ..... .###.",
+  "#..## .##.. ....# ....# #..#. #.... #.... ....# #...# #...# ..... ..... #...#",
+  "#.#.# ..#.. .###. .###. ##### ####. ####. ...#. .###. .#### .###. ..... ..##.",
+  "##..# ..#.. #.... ....# ...#. ....# #...# ..#.. #...# ....# ..... ..... .....",
+  ".###. .###. ##### ####. ...#. ####. .###. ..#.. .###. .###. ..... ##### ..#..",
+]
+
+// Writes a name in capitals.
+pub fn Canvas.label(edit self, left: Int, top: Int, name: Str, color: Color) {
+  for index, letter in name.char_list() {
+    glyph = alphabet.char_list().find(letter.lower_ascii()) else alphabet.size - 1
+    for row in 0..glyph_side {
+      dots = glyph_rows[glyph / glyphs_per_band * glyph_side + row].bytes
+      for column in 0..glyph_side {
+        if dots[glyph % glyphs_per_band * (glyph_side + 1) + column] != '#' { continue }
+        @block(
+          left + index * letter_width + column * dot_side,
+          top + row * dot_side,
+          dot_side,
+          color,
+        )
+      }
+    }
+  }
+}
