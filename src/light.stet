@@ -66,3 +66,17 @@ inline fn gain_at(distance_squared: Int, lamp: Level, glow: Glow) -> Int {
   faded = glow.strength * lamp * (reach_squared - distance_squared) / reach_squared
   faded * cell_size * gain_scale / (distance_squared + cell_size * cell_size)
 }
+
+// How brightly the floor is lit, for pictures. Far from a lamp, it's what an eye would read.
+pub fn brightness(arena: Arena, lights: Nearby, glow: Glow, at: Point) -> F64 {
+  var total = 0.0
+  lights.each_within(glow.reach, at, light => {
+    if shadow.is_clear(arena, at, light.at) {
+      distance_squared = at.offset_to(light.at).length_squared()
+      slant = F64(distance_squared + cell_size * cell_size).sqrt()
+      total += F64(gain_at(distance_squared, light.lamp, glow)) * slant
+    }
+  })
+
+  total / F64(gain_scale * full_level)
+}

@@ -3,6 +3,7 @@ import cli
 import io
 import system
 import ./arena_file
+import ./picture { Picture }
 import ./summary { Summary }
 import ./words { Mistake }
 import ./world { World }
@@ -12,13 +13,18 @@ data Options {
   arena: cli.File,
   ticks: Ticks = 2000,  // how long to run
   seed: Int = 1,        // scatter the crowds another way
+  picture: cli.File?,   // draw the tracks in this PNG file
   follow: List<Text>,   // report on this tortoise, rather than all of them
 }
 
 type Ticks = Int where it >= 0
 
 Options is cli.Cli {
-  arena as "ARENA", ticks as "-n --ticks N", seed as "--seed N", follow as "-f --follow NAME"
+  arena as "ARENA",
+  ticks as "-n --ticks N",
+  seed as "--seed N",
+  picture as "-p --picture FILE",
+  follow as "-f --follow NAME"
 }
 
 type BadOption { message: Text }
@@ -39,13 +45,26 @@ fn followed_ids(world: World, names: [Text]) -> List<Size> {
   ids
 }
 
+fn refuse_overwriting(options: Options) {
+  if options.picture is some(picture) and io.is_same_file(picture.path(), options.arena.path()) {
+    fail BadOption { message: "the picture would overwrite the arena file" }
+  }
+}
+
 fn run(options: Options) {
+  refuse_overwriting(options)
   var world = World(arena_file.parse(io.read_text(options.arena.path()), options.seed))
   followed = followed_ids(world, options.follow)
   var summary = Summary(world)
+  var picture = options.picture.map(_ => Picture(world, followed, options.ticks))
   for _ in 0..options.ticks {
     world.tick()
     summary.observe(world)
+    if edit picture is some(tracks) { tracks.observe(world) }
+  }
+
+  if options.picture is some(file) and edit picture is some(tracks) {
+    io.save(file.path(), tracks.finish(world))
   }
 
   io.with_stdout(add => add(summary.text(world, followed)))

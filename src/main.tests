@@ -1,5 +1,5 @@
 // These tests run the real main on a simulated machine.
-import server/scenarios { CommandResult, run_command }
+import server/scenarios { CommandResult, read_file, read_file_bytes, run_command }
 
 const corridor = """
   map
@@ -57,5 +57,15 @@ test "each kind of mistake has its exit code" with scenarios {
     expect run_command("corridor --follow dan") == refusal(2, "there's no tortoise called 'dan'")
     expect run_command("corridor --ticks -1").exit_code == 2
     expect run_command("missing") == refusal(3, "\"missing\": no such file or folder")
+  })
+}
+
+test "a picture is saved, but never over the arena file" with scenarios {
+  with_tool(() => {
+    expect run_command("corridor -n 5 -p out.png").exit_code == 0
+    expect read_file_bytes("out.png") is some(file) and file[1..4] == "PNG".bytes
+    expect run_command("corridor -p ./corridor")
+      == refusal(2, "the picture would overwrite the arena file")
+    expect read_file("corridor") == corridor
   })
 }

@@ -1,0 +1,171 @@
+// A picture of a run: the lit floor, the tortoises' tracks and where they ended. Tracks are painted
+// as they're made, so a long run needs no more memory than a short one.
+import math { tau }
+import ./arena { Arena }
+import ./canvas { Canvas, letter_width, mix }
+import ./geometry { Point, cell_size, step_along }
+import ./light
+import ./png { Color }
+import ./shell
+import ./tortoise { Snapshot, Tortoise }
+import ./world { World }
+
+const night = Color { red: 14, green: 17, blue: 28 }
+const wall = Color { red: 92, green: 98, blue: 116 }
+const lamplight = Color { red: 176, green: 136, blue: 62 }
+const hutch_light = Color { red: 24, green: 104, blue: 84 }
+const bulb = Color { red: 255, green: 244, blue: 200 }
+const charger = Color { red: 90, green: 235, blue: 160 }
+const bystander = Color { red: 130, green: 134, blue: 146 }
+
+const preferred_side = 1200  // This and the next three are in pixels.
+const max_scale = 48
+const min_width = 320
+const key_line = 24
+
+// Up to this many followed tortoises have a color each. More are colored by their wirings.
+const max_named = 8
+
+// Where a tortoise's track has been painted up to.
+data Pen { id: Size, color: Color, x: F64, y: F64 }
+
+pub type Picture { canvas: Canvas, scale: Int, opacity: F64, pens: List<Pen> }
+
+pub fn Picture.new(world: World, followed: [Size], ticks: Int) -> Picture {
+  arena = world.snapshot.arena
+  scale = (preferred_side / max(arena.width, arena.height)).clamp(1, max_scale)
+  labels = followed.map(id => label_of(world, id, followed.size))
+  key = Set.of(labels).keys().sorted()
+  width = max(arena.width * scale, min_width)
+  places = key_places(key, width)
+  key_height = if places.last() is some((_, top)) { top + key_line } else { 0 }
+
+  // The more of the floor that the tracks could cover, the fainter each one is.
+  coverage = F64(followed.size) * F64(ticks) / F64(arena.width * arena.height * scale)
+  var picture = Picture {
+    canvas: Canvas(width, arena.height * scale + key_height, night),
+    scale,
+    opacity: (1.2 / coverage).clamp(0.04, 0.7),
+    pens: [],
+  }
+
+  picture.paint_arena(world.snapshot)
+  for index, (left, top) in places {
+    picture.canvas.label(left, arena.height * scale + top, key[index], hue(index, key.size))
+  }
+
+  for index, id in followed {
+    color = hue(key.find(labels[index]) else panic("the key has every label"), key.size)
+    (x, y) = picture.pixel_at(world.tortoises[id].at)
+    picture.pens.push(Pen { id, color, x, y })
+    if followed.size <= max_named { picture.canvas.disc(x, y, 4.0, color) }
+  }
+
+  picture
+}
+
+fn label_of(world: World, id: Size, followed: Size) -> Text {
+  each = world.tortoises[id]
+  if followed <= max_named { each.name } else { world.wirings[each.wiring].name }
+}
+
+// Lays the key's labels out in lines, and returns the top left corner of each.
+fn key_places(key: [Text], width: Int) -> List<(Int, Int)> {
+  var places = List<(Int, Int)>(), left = letter_width, top = key_line / 2
+  for label in key {
+    needed = (label.char_count() + 2) * letter_width
+    if left > letter_width and left + needed > width {
+      (left, top) = (letter_width, top + key_line)
+    }
+
+    places.push((left, top))
+    left += needed
+  }
+
+  places
+}
+
+// Returns one of `count` bright colors that are evenly spaced around the color wheel.
+fn hue(index: Int, count: Int) -> Color {
+  angle = 0.55 + F64(index) / F64(count)
+  Color { red: channel(angle), green: channel(angle - 1.0 / 3.0), blue: channel(angle - 2.0 / 3.0) }
+}
+
+fn channel(turns: F64) -> u8 {
+  u8((185.0 + 110.0 * (tau * turns).cos()).to_int_clamped(0, 255))
+}
+
+fn Picture.pixels_in(self, length: Int) -> F64 { F64(length * @scale) / F64(cell_size) }
+fn Picture.pixel_at(self, at: Point) -> (F64, F64) { (@pixels_in(at.x), @pixels_in(at.y)) }
+
+fn Picture.paint_arena(edit self, snapshot: Snapshot) {
+  arena = snapshot.arena
+  (scale, width) = (@scale, @canvas.width)
+  @canvas.pixels[..width * arena.height * scale].parallel_chunks(width, (start, edit row) => {
+    y = (2 * (start / width) + 1) * cell_size / (2 * scale)
+    for column in 0..arena.width * scale {
+      row[column] =
+        floor_color(snapshot, Point { x: (2 * column + 1) * cell_size / (2 * scale), y })
+    }
+  })
+
+  @paint_fittings(arena, 1.0)
+}
+
+// The shadows are the ones that the tortoises' eyes get.
+fn floor_color(snapshot: Snapshot, at: Point) -> Color {
+  if snapshot.arena.is_wall(at.column(), at.row()) { return wall }
+  green = light.brightness(snapshot.arena, snapshot.hutches, :hutch, at)
+  yellow = light.brightness(snapshot.arena, snapshot.lamps, :lamp, at)
+  mix(mix(night, hutch_light, green / (green + 1500.0)), lamplight, yellow / (yellow + 1200.0))
+}
+
+fn Picture.paint_fittings(edit self, arena: Arena, opacity: F64) {
+  for center in arena.centers_of(:hutch) {
+    (x, y) = @pixel_at(center)
+    @canvas.disc(x, y, @pixels_in(cell_size / 2), charger, 0.6 * opacity)
+  }
+
+  for center in arena.centers_of(:lamp) {
+    (x, y) = @pixel_at(center)
+    @canvas.disc(x, y, @pixels_in(cell_size / 4), bulb, opacity)
+  }
+}
+
+// Call this after each tick. Each pen follows its tortoise, and leaves a dot for each pixel.
+pub fn Picture.observe(edit self, world: World) {
+  radius = if @pens.size <= max_named { 1.0 } else { 0.6 }
+  for index in 0..@pens.size {
+    (x, y) = @pixel_at(world.tortoises[@pens[index].id].at)
+    edit pen = @pens[index]
+    distance = ((x - pen.x).powi(2) + (y - pen.y).powi(2)).sqrt()
+    (across, down) = ((x - pen.x) / distance, (y - pen.y) / distance)
+    for _ in 0..distance.to_int_clamped(0, max_scale) {
+      pen.x += across
+      pen.y += down
+      @canvas.disc(pen.x, pen.y, radius, pen.color, @opacity)
+    }
+  }
+}
+
+// Paints the tortoises where they ended, over the tracks.
+pub fn Picture.finish(edit self, world: World) -> List<u8> {
+  @paint_fittings(world.snapshot.arena, 0.7)
+  var colors = List.filled(world.tortoises.size, bystander)
+  for pen in @pens { colors[pen.id] = pen.color }
+  for id, each in world.tortoises { @paint_tortoise(each, colors[id]) }
+
+  png.encode(@canvas.width, @canvas.height, @canvas.pixels)
+}
+
+// A flat tortoise is hollow, and a lit lamp is a dot on its back.
+fn Picture.paint_tortoise(edit self, tortoise: Tortoise, color: Color) {
+  (x, y) = @pixel_at(tortoise.at)
+  radius = @pixels_in(shell.radius)
+  head = step_along(tortoise.heading, shell.radius)
+  @canvas.disc(x, y, radius + 1.0, night)
+  @canvas.disc(x + @pixels_in(head.x), y + @pixels_in(head.y), 0.4 * radius, color)
+  @canvas.disc(x, y, radius, color)
+  if tortoise.charge == 0 { @canvas.disc(x, y, 0.75 * radius, night) }
+  if tortoise.action.lamp > 0 { @canvas.disc(x, y, 0.4 * radius, bulb) }
+}
