@@ -4,6 +4,7 @@ import io
 import system
 import ./arena_file
 import ./picture { Picture }
+import ./story { Story }
 import ./summary { Summary }
 import ./words { Mistake }
 import ./world { World }
@@ -14,6 +15,7 @@ data Options {
   ticks: Ticks = 2000,  // how long to run
   seed: Int = 1,        // scatter the crowds another way
   picture: cli.File?,   // draw the tracks in this PNG file
+  explain: Bool,        // say which links drove each turn
   follow: List<Text>,   // report on this tortoise, rather than all of them
 }
 
@@ -23,6 +25,7 @@ Options is cli.Cli {
   arena as "ARENA",
   ticks as "-n --ticks N",
   seed as "--seed N",
+  explain as "-e --explain",
   picture as "-p --picture FILE",
   follow as "-f --follow NAME"
 }
@@ -56,10 +59,12 @@ fn run(options: Options) {
   var world = World(arena_file.parse(io.read_text(options.arena.path()), options.seed))
   followed = followed_ids(world, options.follow)
   var summary = Summary(world)
+  var story = Story(if options.explain { followed } else { [] })
   var picture = options.picture.map(_ => Picture(world, followed, options.ticks))
   for _ in 0..options.ticks {
     world.tick()
     summary.observe(world)
+    story.observe(world)
     if edit picture is some(tracks) { tracks.observe(world) }
   }
 
@@ -67,7 +72,7 @@ fn run(options: Options) {
     io.save(file.path(), tracks.finish(world))
   }
 
-  io.with_stdout(add => add(summary.text(world, followed)))
+  io.with_stdout(add => add(story.finish(world) + summary.text(world, followed)))
 }
 
 fn report_error(exit_code: u8, message: Str) -> u8 {

@@ -14,11 +14,26 @@ const corridor = """
   tortoise cat car at 3 2 battery 0
   """
 
+// It turns 4 degrees right in ticks 1 to 5, and then the delayed links make that about 10 degrees
+// left.
+const waltz = """
+  map
+    ...
+    ...
+    ...
+  wiring dancer
+    always -> left_motor 0.4
+    battery -> right_motor 0.75 delay 5
+    always -> left_motor -0.65 delay 5
+    always -> lamp 1
+  tortoise dot dancer at 1 1
+  """
+
 fn with_tool(scene: fn()) {
   scenarios.run(
     main,
     autostart: false,
-    files: [("corridor", corridor), ("wrong", "map\n.\n?")],
+    files: [("corridor", corridor), ("waltz", waltz), ("wrong", "map\n.\n?")],
     scene,
   )
 }
@@ -67,5 +82,23 @@ test "a picture is saved, but never over the arena file" with scenarios {
     expect run_command("corridor -p ./corridor")
       == refusal(2, "the picture would overwrite the arena file")
     expect read_file("corridor") == corridor
+  })
+}
+
+test "each turn is explained by its links" with scenarios {
+  expected = """
+    What turned dot:
+      ticks 1 to 5: right 20 degrees
+        100%  always -> left_motor 0.4
+      ticks 6 to 8: left 30 degrees
+         75%  battery -> right_motor 0.75 delay 5
+         25%  always -> left_motor -0.65 delay 5
+
+    After 8 ticks:
+    """
+
+  with_tool(() => {
+    expect run_command("waltz -n 8 --explain").stdout.starts_with(expected)
+    expect run_command("waltz -n 1 --explain").stdout.contains("no turn of 5 degrees or more")
   })
 }

@@ -1,0 +1,42 @@
+// Works out which links turned a tortoise.
+import ./brain { Brain }
+import ./wiring { Link, Source, Wiring }
+
+pub table Side | sign: Int {
+  left         | -1
+  right        | 1
+}
+
+pub fn side_of(turn: Int) -> Side? {
+  if turn < 0 { :left } else if turn > 0 { :right } else { none }
+}
+
+// Returns how hard a link pushed toward one side in the latest tick. Speeding up a wheel pushes
+// toward the other wheel's side.
+pub fn push_toward(side: Side, brain: Brain, link: Link) -> Int {
+  match link.to {
+    :output(:left_motor) => side.sign * brain.push_of(link)
+    :output(:right_motor) => -side.sign * brain.push_of(link)
+    :output(:lamp) | :nerve(_) => 0
+  }
+}
+
+// One source's part in a turn. `links` are the positions of those of its links that pushed that
+// way.
+pub data Cause { push: Int, links: List<Size> }
+
+// Takes each link's push toward a side, and returns the causes of a turn that way, strongest first.
+// A source's links are netted off, or one that drives both wheels alike would get the blame.
+pub fn causes(wiring: Wiring, pushes: [Int]) -> List<Cause> {
+  require pushes.size == wiring.links.size
+
+  var by_source = Map<Source, Cause>()
+  for index, link in wiring.links {
+    if pushes[index] == 0 { continue }
+    edit cause = by_source.get_or_insert(link.from, Cause { push: 0, links: [] })
+    cause.push += pushes[index]
+    if pushes[index] > 0 { cause.links.push(index) }
+  }
+
+  by_source.values().filter(cause => cause.push > 0).sorted_by(cause => -cause.push)
+}
