@@ -6,6 +6,7 @@ import ./arena_file
 import ./picture { Picture }
 import ./story { Story }
 import ./summary { Summary }
+import ./trace_file { Tracer }
 import ./words { Mistake }
 import ./world { World }
 
@@ -15,6 +16,7 @@ data Options {
   ticks: Ticks = 2000,  // how long to run
   seed: Int = 1,        // scatter the crowds another way
   picture: cli.File?,   // draw the tracks in this PNG file
+  trace: cli.File?,     // write every tick's signals to this CSV file
   explain: Bool,        // say which links drove each turn
   follow: List<Text>,   // report on this tortoise, rather than all of them
 }
@@ -25,6 +27,7 @@ Options is cli.Cli {
   arena as "ARENA",
   ticks as "-n --ticks N",
   seed as "--seed N",
+  trace as "-t --trace FILE",
   explain as "-e --explain",
   picture as "-p --picture FILE",
   follow as "-f --follow NAME"
@@ -52,27 +55,59 @@ fn refuse_overwriting(options: Options) {
   if options.picture is some(picture) and io.is_same_file(picture.path(), options.arena.path()) {
     fail BadOption { message: "the picture would overwrite the arena file" }
   }
+
+  trace = options.trace else return
+  if io.is_same_file(trace.path(), options.arena.path()) {
+    fail BadOption { message: "the trace would overwrite the arena file" }
+  }
+
+  // Unlike `is_same_file`, this also compares files that don't exist yet.
+  if options.picture is some(picture) and io.is_within(picture.path(), trace.path()) {
+    fail BadOption { message: "the picture would overwrite the trace" }
+  }
+}
+
+// The reports that grow as the world runs.
+data Reports { summary: Summary, story: Story, picture: Picture? }
+
+fn advance(edit world: World, edit reports: Reports) {
+  world.tick()
+  reports.summary.observe(world)
+  reports.story.observe(world)
+  if edit reports.picture is some(picture) { picture.observe(world) }
 }
 
 fn run(options: Options) {
   refuse_overwriting(options)
   var world = World(arena_file.parse(io.read_text(options.arena.path()), options.seed))
   followed = followed_ids(world, options.follow)
-  var summary = Summary(world)
-  var story = Story(if options.explain { followed } else { [] })
-  var picture = options.picture.map(_ => Picture(world, followed, options.ticks))
-  for _ in 0..options.ticks {
-    world.tick()
-    summary.observe(world)
-    story.observe(world)
-    if edit picture is some(tracks) { tracks.observe(world) }
+  var reports = Reports {
+    summary: Summary(world),
+    story: Story(if options.explain { followed } else { [] }),
+    picture: options.picture.map(_ => Picture(world, followed, options.ticks)),
   }
 
-  if options.picture is some(file) and edit picture is some(tracks) {
-    io.save(file.path(), tracks.finish(world))
+  if options.trace is some(file) {
+    tracer = Tracer(world, followed)
+    io.save_or_print(file.path(), add => {
+      add(trace_file.header)
+      for _ in 0..options.ticks {
+        advance(edit world, edit reports)
+        add(tracer.rows(world))
+      }
+    })
+  } else {
+    for _ in 0..options.ticks { advance(edit world, edit reports) }
   }
 
-  io.with_stdout(add => add(story.finish(world) + summary.text(world, followed)))
+  if options.picture is some(file) and edit reports.picture is some(picture) {
+    io.save(file.path(), picture.finish(world))
+  }
+
+  io.with_stdout(add => {
+    add(reports.story.finish(world))
+    add(reports.summary.text(world, followed))
+  })
 }
 
 fn report_error(exit_code: u8, message: Str) -> u8 {

@@ -102,3 +102,29 @@ test "each turn is explained by its links" with scenarios {
     expect run_command("waltz -n 1 --explain").stdout.contains("no turn of 5 degrees or more")
   })
 }
+
+test "the trace has a row for each tick" with scenarios {
+  with_tool(() => {
+    expect run_command("waltz -n 6 --trace out.csv").exit_code == 0
+    rows = (read_file("out.csv") else panic("it was saved")).lines().map(row => copy row)
+    expect rows.size == 7 and rows.all(row => row.count(",") == 12)
+    expect rows[1]
+      == "1,dot,1.501,1.475,4.0,99.9,40.0,0.0,100.0,0,4.0,always -> left_motor 0.4,"
+        + "always -> left_motor 0.4 gave 40.0; always -> lamp 1 gave 100.0"
+    expect rows[6].ends_with(
+      ",-25.0,75.0,100.0,0,-10.0,"
+        + "battery -> right_motor 0.75 delay 5; always -> left_motor -0.65 delay 5,"
+        + "always -> left_motor 0.4 gave 40.0; battery -> right_motor 0.75 delay 5 gave 75.0; "
+        + "always -> left_motor -0.65 delay 5 gave -65.0; always -> lamp 1 gave 100.0"
+    )
+  })
+}
+
+test "the trace overwrites neither the arena file nor the picture" with scenarios {
+  with_tool(() => {
+    expect run_command("waltz -t waltz") == refusal(2, "the trace would overwrite the arena file")
+    expect run_command("waltz -t out -p ./out")
+      == refusal(2, "the picture would overwrite the trace")
+    expect read_file("waltz") == waltz
+  })
+}
