@@ -1,5 +1,5 @@
 // These tests run the real main on a simulated machine.
-import server/scenarios { CommandResult, read_file, read_file_bytes, run_command }
+import server/scenarios { CommandResult, read_file, read_file_bytes, run_command, write_file }
 
 const corridor = """
   map
@@ -126,5 +126,14 @@ test "the trace overwrites neither the arena file nor the picture" with scenario
     expect run_command("waltz -t out -p ./out")
       == refusal(2, "the picture would overwrite the trace")
     expect read_file("waltz") == waltz
+  })
+}
+
+test "a turn ends when another source takes the lead" with scenarios {
+  with_tool(() => {
+    write_file("swerve", waltz.replace("right_motor 0.75", "right_motor -0.75"))
+    story = run_command("swerve -n 8 --explain").stdout
+    expect story.contains("ticks 1 to 5: right 20 degrees\n")
+    expect story.contains("ticks 6 to 8: right 15 degrees\n    100%  battery -> right_motor")
   })
 }

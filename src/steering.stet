@@ -23,7 +23,7 @@ pub fn push_toward(side: Side, brain: Brain, link: Link) -> Int {
 
 // One source's part in a turn. `links` are the positions of those of its links that pushed that
 // way.
-pub data Cause { push: Int, links: List<Size> }
+pub data Cause { source: Source, push: Int, links: List<Size> }
 
 // Takes each link's push toward a side, and returns the causes of a turn that way, strongest first.
 // A source's links are netted off, or one that drives both wheels alike would get the blame.
@@ -33,7 +33,7 @@ pub fn causes(wiring: Wiring, pushes: [Int]) -> List<Cause> {
   var by_source = Map<Source, Cause>()
   for index, link in wiring.links {
     if pushes[index] == 0 { continue }
-    edit cause = by_source.get_or_insert(link.from, Cause { push: 0, links: [] })
+    edit cause = by_source.get_or_insert(link.from, Cause { source: link.from, push: 0, links: [] })
     cause.push += pushes[index]
     if pushes[index] > 0 { cause.links.push(index) }
   }

@@ -9,10 +9,14 @@ fn link(from: Sensor, to: Output) -> Link {
 test "a source that drives both wheels only gets the blame for the difference" {
   links = [link(:always, :left_motor), link(:always, :right_motor), link(:left_eye, :left_motor)]
   wiring = Wiring { name: "test", links }
-  expect causes(wiring, [500, -500, 30]) == [Cause { push: 30, links: [2] }]
-  expect causes(wiring, [500, -490, 30])
-    == [Cause { push: 30, links: [2] }, Cause { push: 10, links: [0] }]
-  expect causes(wiring, [500, -400, -30]) == [Cause { push: 100, links: [0] }]
+  expect causes(wiring, [500, -500, 30])
+    == [Cause { source: :sensor(:left_eye), push: 30, links: [2] }]
+  expect causes(wiring, [500, -490, 30]) == [
+    Cause { source: :sensor(:left_eye), push: 30, links: [2] },
+    Cause { source: :sensor(:always), push: 10, links: [0] },
+  ]
+  expect causes(wiring, [500, -400, -30])
+    == [Cause { source: :sensor(:always), push: 100, links: [0] }]
 }
 
 // Signals are never negative, so a link's wheel and the sign of its weight say which way it steers.

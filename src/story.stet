@@ -1,15 +1,23 @@
-// Tells each followed tortoise's turns in words. A turn is a run of ticks that swing the same way.
+// Tells each followed tortoise's turns in words. A turn is a run of ticks that swing the same way,
+// led by the same sensor or nerve.
 import ./geometry { degree }
 import ./steering { Side }
 import ./tortoise { Tortoise }
-import ./wiring { Wiring }
+import ./wiring { Source, Wiring }
 import ./wiring_text { link_text }
 import ./world { World }
 
 const smallest_told = 5 * degree
 
 // `pushes` has each link's total toward the side.
-data Turn { side: Side, first_tick: Int, last_tick: Int, angle: Int, pushes: List<Int> }
+data Turn {
+  side: Side,
+  leader: Source,
+  first_tick: Int,
+  last_tick: Int,
+  angle: Int,
+  pushes: List<Int>,
+}
 
 data Thread { id: Size, text: Text = "", turn: Turn? = none }
 
@@ -26,24 +34,21 @@ pub fn Story.observe(edit self, world: World) {
 }
 
 fn Thread.observe(edit self, tortoise: Tortoise, wiring: Wiring, tick: Int) {
-  side = steering.side_of(tortoise.turn())
-  if @turn?.side != side {
+  side = steering.side_of(tortoise.turn()) else {
     @end_turn(wiring)
-    @turn = side.map(toward => Turn {
-      side: toward,
-      first_tick: tick,
-      last_tick: tick,
-      angle: 0,
-      pushes: List.filled(wiring.links.size, 0),
-    })
+    return
   }
 
-  if edit @turn is some(turn) {
+  pushes = wiring.links.map(link => steering.push_toward(side, tortoise.brain, link))
+  leader = steering.causes(wiring, pushes)[0].source
+  angle = tortoise.turn().abs()
+  if edit @turn is some(turn) and turn.side == side and turn.leader == leader {
     turn.last_tick = tick
-    turn.angle += tortoise.turn().abs()
-    for index, link in wiring.links {
-      turn.pushes[index] += steering.push_toward(turn.side, tortoise.brain, link)
-    }
+    turn.angle += angle
+    for index, push in pushes { turn.pushes[index] += push }
+  } else {
+    @end_turn(wiring)
+    @turn = Turn { side, leader, first_tick: tick, last_tick: tick, angle, pushes }
   }
 }
 
