@@ -21,7 +21,7 @@ const gain_scale = 1 << 20
 // Returns the lights that stand on one kind of square.
 pub fn fixed_lights(arena: Arena, kind: Square, glow: Glow) -> Nearby {
   centers = arena.centers_of(kind)
-  var lights = Nearby(arena, glow.reach / 4, centers.size)
+  var lights = Nearby(arena, glow.reach / 2, centers.size)
   lights.refill(List.filled_by(centers.size, id => Spot { at: centers[id], id, lamp: full_level }))
   lights
 }
@@ -50,7 +50,7 @@ inline fn Eyes.look_at(edit self, arena: Arena, light: Spot, glow: Glow) {
   offset = @at.offset_to(light.at)
   to_left = max(@left_axis.dot(offset), 0)
   to_right = max(@right_axis.dot(offset), 0)
-  if light.lamp == 0 or to_left + to_right == 0 { return }
+  if to_left + to_right == 0 { return }
   if not shadow.is_clear(arena, @at, light.at) { return }
 
   gain = gain_at(offset.length_squared(), light.lamp, glow)

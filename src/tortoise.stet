@@ -13,7 +13,13 @@ import ./wiring { Wiring }
 pub data Start { name: Text, wiring: Size, at: Point, heading: Heading, charge: Charge }
 
 // All that a tortoise can sense, at the instant when a tick begins.
-pub data Snapshot { arena: Arena, lamps: Nearby, hutches: Nearby, tortoises: Nearby }
+pub data Snapshot {
+  arena: Arena,
+  lamps: Nearby,
+  hutches: Nearby,
+  tortoises: Nearby,
+  lit_tortoises: Nearby,
+}
 
 pub type Tortoise {
   pub readonly name: Text,
@@ -25,6 +31,10 @@ pub type Tortoise {
   pub readonly action: Action,    // What its motors and lamp did in the latest tick.
   pub readonly bumpers: Bumpers,  // What stopped its latest step.
   pub readonly goal: Point?,      // Where it's about to step, between `plan` and `move`.
+
+  // Gathering light is most of a tick's work, so it's skipped for eyes that have no links.
+  uses_eyes: Bool,
+  uses_hutch_eyes: Bool,
 }
 
 pub fn Tortoise.new(start: Start, wiring: Wiring) -> Tortoise {
@@ -38,6 +48,8 @@ pub fn Tortoise.new(start: Start, wiring: Wiring) -> Tortoise {
     action: Action {},
     bumpers: Bumpers {},
     goal: none,
+    uses_eyes: wiring.reads(:left_eye) or wiring.reads(:right_eye),
+    uses_hutch_eyes: wiring.reads(:left_hutch_eye) or wiring.reads(:right_hutch_eye),
   }
 }
 
@@ -85,9 +97,12 @@ fn Tortoise.bumps_at(self, goal: Point, id: Size, others: Nearby) -> Bumpers {
 
 fn Tortoise.sense(self, snapshot: Snapshot) -> Readings {
   var eyes = Eyes(@at, @heading), hutch_eyes = Eyes(@at, @heading)
-  eyes.gather(snapshot.arena, snapshot.lamps, :lamp)
-  eyes.gather(snapshot.arena, snapshot.tortoises, :tortoise)
-  hutch_eyes.gather(snapshot.arena, snapshot.hutches, :hutch)
+  if @uses_eyes {
+    eyes.gather(snapshot.arena, snapshot.lamps, :lamp)
+    eyes.gather(snapshot.arena, snapshot.lit_tortoises, :tortoise)
+  }
+
+  if @uses_hutch_eyes { hutch_eyes.gather(snapshot.arena, snapshot.hutches, :hutch) }
 
   (left_eye, right_eye) = eyes.levels()
   (left_hutch_eye, right_hutch_eye) = hutch_eyes.levels()

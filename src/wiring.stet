@@ -30,3 +30,7 @@ pub type Weight = Hundredths where -1000 <= it <= 1000
 pub data Link { from: Source, to: Target, weight: Weight, delay: Delay = 0, memory: Memory = 1 }
 
 pub data Wiring { name: Text, nerves: List<Text> = [], links: List<Link> = [] }
+
+pub fn Wiring.reads(self, sensor: Sensor) -> Bool {
+  @links.any(link => link.from == :sensor(sensor))
+}

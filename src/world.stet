@@ -1,7 +1,7 @@
 // All the tortoises, moving together.
 import ./arena { Arena }
 import ./geometry { cell_size }
-import ./light
+import ./light { Glow }
 import ./nearby { Nearby, Spot }
 import ./tortoise { Snapshot, Start, Tortoise }
 import ./wiring { Wiring }
@@ -32,6 +32,7 @@ pub fn World.new(setup: Setup) -> World {
       lamps: light.fixed_lights(setup.arena, :lamp, :lamp),
       hutches: light.fixed_lights(setup.arena, :hutch, :hutch),
       tortoises: nobody,
+      lit_tortoises: Nearby(setup.arena, Glow.tortoise.reach, setup.starts.size),
     },
     goals: nobody,
     spots: [],
@@ -45,6 +46,8 @@ pub fn World.tick(edit self) {
   }
 
   @snapshot.tortoises.refill(@spots)
+  @spots.retain(spot => spot.lamp > 0)
+  @snapshot.lit_tortoises.refill(@spots)
   plan_all(edit @tortoises, @wirings, @snapshot)
 
   @spots.clear()
