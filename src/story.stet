@@ -64,7 +64,8 @@ fn Thread.end_turn(edit self, wiring: Wiring) {
   for cause in causes {
     percent = cause.push.mul_div(100, total, :half_up) else panic("a share is at most the whole")
     links = cause.links.map(index => link_text(wiring, wiring.links[index]))
-    @text.add("    {"{percent}%".pad_start(4)}  {links.join(" and ")}\n")
+    share: Text = if percent == 0 { "<1%" } else { "{percent}%" }
+    @text.add("    {share.pad_start(4)}  {links.join(" and ")}\n")
   }
 }
 
