@@ -46,6 +46,15 @@ fn gap_to_square(from: Int, square: Int) -> Int {
 // A charging place is a contact in the middle of a hutch square, and a shell has to cover it. Two
 // shells can't cover one point, so there's no need to choose which tortoise gets the charge.
 pub fn is_on_charger(arena: Arena, at: Point) -> Bool {
+  claim result == covers_charger(arena, at)
+
   arena.square(at.column(), at.row()) == :hutch
     and at.is_within(radius, square_center(at.column(), at.row()))
+}
+
+pub spec fn covers_charger(arena: Arena, at: Point) -> Bool {
+  across = at.x % cell_size - cell_size / 2
+  down = at.y % cell_size - cell_size / 2
+  arena.square(at.x / cell_size, at.y / cell_size) == :hutch
+    and across * across + down * down < radius * radius
 }

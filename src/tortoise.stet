@@ -61,6 +61,8 @@ pub fn Tortoise.speed(self) -> Int { (@action.left + @action.right) / 2 }
 
 // Senses, thinks and turns, and picks a step that's clear of the walls and of where the others are.
 pub fn Tortoise.plan(edit self, id: Size, wiring: Wiring, snapshot: Snapshot) {
+  claim @charge == old @charge
+
   readings = @sense(snapshot)
   wanted = @brain.think(wiring, readings)
   @action = if @charge > 0 { wanted } else { Action {} }
@@ -78,6 +80,8 @@ pub fn Tortoise.plan(edit self, id: Size, wiring: Wiring, snapshot: Snapshot) {
 // Takes the planned step, unless it meets another's. Then both stay put, so that neither is
 // favored.
 pub fn Tortoise.move(edit self, id: Size, arena: Arena, goals: Nearby) {
+  claim if @charge > old @charge { shell.covers_charger(arena, @at) }
+
   if @goal.take() is some(goal) {
     @bumpers = @bumps_at(goal, id, goals)
     if not @bumpers.any_pressed() { @at = goal }

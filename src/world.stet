@@ -3,6 +3,7 @@ import ./arena { Arena }
 import ./geometry { cell_size }
 import ./light { Glow }
 import ./nearby { Nearby, Spot }
+import ./shell
 import ./tortoise { Snapshot, Start, Tortoise }
 import ./wiring { Wiring }
 
@@ -40,6 +41,14 @@ pub fn World.new(setup: Setup) -> World {
 }
 
 pub fn World.tick(edit self) {
+  // A battery gains charge only while its tortoise is on a charging place.
+  claim @tortoises.size == (old @tortoises).size
+  claim every id, each in @tortoises {
+    if each.charge > (old @tortoises)[id].charge {
+      shell.covers_charger(old @snapshot.arena, each.at)
+    }
+  }
+
   @spots.clear()
   for id, each in @tortoises {
     @spots.push(Spot { at: each.at, id, lamp: each.action.lamp })
@@ -61,6 +70,8 @@ pub fn World.tick(edit self) {
 }
 
 fn plan_all(edit tortoises: [Tortoise], wirings: [Wiring], snapshot: Snapshot) {
+  claim every id, each in tortoises { each.charge == (old tortoises)[id].charge }
+
   tortoises.parallel_chunks(batch_size, (first_id, edit batch) => {
     for index, edit each in batch { each.plan(first_id + index, wirings[each.wiring], snapshot) }
   })
