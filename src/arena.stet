@@ -18,6 +18,10 @@ pub type Arena {
   // For each corner of the grid, the number of walls that are above it and to its left.
   walls_before: List<Int>,
 } where squares.size == width * height
+  claim @walls_before.size == (@width + 1) * (@height + 1)
+  claim every row in 0..@height, column in 0..@width {
+    is_counted(@walls_before, @squares, @width, column, row)
+  }
 
 // The squares are listed a row at a time, from the top.
 pub fn Arena.new(width: Side, height: Side, take squares: List<Square>) -> Arena {
@@ -26,8 +30,24 @@ pub fn Arena.new(width: Side, height: Side, take squares: List<Square>) -> Arena
   stride = width + 1
   var walls_before = List.filled(stride * (height + 1), 0)
   for row in 0..height {
+    invariant walls_before.size == stride * (height + 1)
+    invariant every at in row * stride + stride..walls_before.size { walls_before[at] == 0 }
+    invariant every r in 0..row, c in 0..width { is_counted(walls_before, squares, width, c, r) }
+
+    invariant corner(walls_before, width, 0, row) == 0
+
     var in_row = 0
     for column in 0..width {
+      invariant walls_before.size == stride * (height + 1)
+      invariant every at in row * stride + stride + column + 1..walls_before.size {
+        walls_before[at] == 0
+      }
+
+      invariant every r in 0..row, c in 0..width { is_counted(walls_before, squares, width, c, r) }
+      invariant every c in 0..column { is_counted(walls_before, squares, width, c, row) }
+      invariant in_row
+        == corner(walls_before, width, column, row + 1) - corner(walls_before, width, column, row)
+
       in_row += Int(squares[row * width + column] == :wall)
       above = row * stride + column + 1
       walls_before[above + stride] = walls_before[above] + in_row
@@ -63,6 +83,13 @@ pub fn Arena.centers_of(self, kind: Square) -> List<Point> {
 // Whether the rectangle of squares that has these two points in its corners is free of walls. It
 // takes four lookups, whatever its size.
 pub fn Arena.is_open_between(self, a: Point, b: Point) -> Bool {
+  claim every row in min(a.row(), b.row())..=max(a.row(), b.row()), column in min(
+    a.column(),
+    b.column(),
+  )..=max(a.column(), b.column()) {
+    if result { not @is_wall(column, row) }
+  }
+
   left = min(a.column(), b.column())
   right = max(a.column(), b.column()) + 1
   top = min(a.row(), b.row())
@@ -72,5 +99,58 @@ pub fn Arena.is_open_between(self, a: Point, b: Point) -> Bool {
   stride = @width + 1
   to_right = @walls_before[bottom * stride + right] - @walls_before[top * stride + right]
   to_left = @walls_before[bottom * stride + left] - @walls_before[top * stride + left]
+  proof box_counts_its_walls(self, left, right, top, bottom)
   to_right == to_left
+}
+
+spec fn corner(walls_before: [Int], width: Int, column: Int, row: Int) -> Int {
+  walls_before.get(row * (width + 1) + column) else 0
+}
+
+// What the table says of the squares in columns `left..right` and rows `top..bottom`.
+spec fn box_count(
+  walls_before: [Int],
+  width: Int,
+  left: Int,
+  right: Int,
+  top: Int,
+  bottom: Int,
+) -> Int {
+  corner(walls_before, width, right, bottom)
+    - corner(walls_before, width, right, top)
+    - corner(walls_before, width, left, bottom)
+    + corner(walls_before, width, left, top)
+}
+
+spec fn is_counted(
+  walls_before: [Int],
+  squares: [Square],
+  width: Int,
+  column: Int,
+  row: Int,
+) -> Bool {
+  box_count(walls_before, width, column, column + 1, row, row + 1)
+    == Int(squares.get(row * width + column) == :wall)
+}
+
+proof fn box_counts_its_walls(arena: Arena, left: Int, right: Int, top: Int, bottom: Int) {
+  require 0 <= left <= right <= arena.width, 0 <= top <= bottom <= arena.height
+
+  spec count = box_count(arena.walls_before, arena.width, left, right, top, bottom)
+  claim count >= 0
+  claim every row in top..bottom, column in left..right {
+    if arena.is_wall(column, row) { count > 0 }
+  }
+
+  decreases right - left + bottom - top
+
+  if bottom - top > 1 {
+    box_counts_its_walls(arena, left, right, top, bottom - 1)
+    box_counts_its_walls(arena, left, right, bottom - 1, bottom)
+  } else if right - left > 1 {
+    box_counts_its_walls(arena, left, right - 1, top, bottom)
+    box_counts_its_walls(arena, right - 1, right, top, bottom)
+  } else if left < right and top < bottom {
+    prove is_counted(arena.walls_before, arena.squares, arena.width, left, top)
+  }
 }

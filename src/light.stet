@@ -47,6 +47,8 @@ pub inline fn Eyes.gather(edit self, arena: Arena, lights: Nearby, glow: Glow) {
 
 // A lamp that's straight overhead, as the tortoise's own is, lights neither eye.
 inline fn Eyes.look_at(edit self, arena: Arena, light: Spot, glow: Glow) {
+  claim if not shadow.is_clear(arena, old @at, light.at) { self == old self }
+
   offset = @at.offset_to(light.at)
   to_left = max(@left_axis.dot(offset), 0)
   to_right = max(@right_axis.dot(offset), 0)
