@@ -1,6 +1,8 @@
 // A tortoise's round shell: what it runs into, and which bumper feels that.
 import ./arena { Arena }
-import ./geometry { Heading, Offset, Point, cell_size, degree, direction, square_center, turned }
+import ./geometry {
+  Heading, Offset, Point, cell_size, degree, direction, max_side, square_center, turned,
+}
 
 pub const radius = cell_size * 3 / 8
 pub const diameter = 2 * radius
@@ -11,6 +13,8 @@ pub fn Bumpers.any_pressed(self) -> Bool { @left or @right or @rear }
 
 // Presses the bumpers that face a contact. The front two overlap by about 7 degrees each way.
 pub fn Bumpers.press(edit self, heading: Heading, contact: Offset) {
+  claim @any_pressed()
+
   ahead = direction(heading).dot(contact)
   rightward = direction(turned(heading, 90 * degree)).dot(contact)
   if ahead < 0 {
@@ -23,11 +27,26 @@ pub fn Bumpers.press(edit self, heading: Heading, contact: Offset) {
 
 // If a shell at this point would overlap a wall, returns the way to the nearest part of one.
 pub fn wall_contact(arena: Arena, at: Point) -> Offset? {
+  claim if result is none { is_clear_of_walls(arena, at) }
+
   var nearest: Offset? = none, nearest_squared = radius * radius
   for row in (at.y - radius).floor_div(cell_size)..(at.y + radius) / cell_size + 1 {
+    invariant if nearest is none { nearest_squared == radius * radius }
+    invariant every c: Int, r: Int {
+      if nearest is none and r < row { not overlaps_wall(arena, at, c, r) }
+    }
+
     for column in (at.x - radius).floor_div(cell_size)..(at.x + radius) / cell_size + 1 {
+      invariant if nearest is none { nearest_squared == radius * radius }
+      invariant every c: Int, r: Int {
+        if nearest is none and (r < row or (r == row and c < column)) {
+          not overlaps_wall(arena, at, c, r)
+        }
+      }
+
       if not arena.is_wall(column, row) { continue }
       contact = Offset { x: gap_to_square(at.x, column), y: gap_to_square(at.y, row) }
+      proof gap_is_nearest(arena, at, column, row)
       if contact.length_squared() < nearest_squared {
         nearest = contact
         nearest_squared = contact.length_squared()
@@ -57,4 +76,25 @@ pub spec fn covers_charger(arena: Arena, at: Point) -> Bool {
   down = at.y % cell_size - cell_size / 2
   arena.square(at.x / cell_size, at.y / cell_size) == :hutch
     and across * across + down * down < radius * radius
+}
+
+pub spec fn is_clear_of_walls(arena: Arena, at: Point) -> Bool {
+  every column: Int, row: Int { not overlaps_wall(arena, at, column, row) }
+}
+
+spec fn overlaps_wall(arena: Arena, at: Point, column: Int, row: Int) -> Bool {
+  across = max(max(column * cell_size - at.x, at.x - ((column + 1) * cell_size - 1)), 0)
+  down = max(max(row * cell_size - at.y, at.y - ((row + 1) * cell_size - 1)), 0)
+  across < radius
+    and down < radius
+    and across * across + down * down < radius * radius
+    and arena.is_wall(column, row)
+}
+
+proof fn gap_is_nearest(arena: Arena, at: Point, column: Int, row: Int) {
+  require -1 <= column <= max_side, -1 <= row <= max_side
+
+  spec across = gap_to_square(at.x, column)
+  spec down = gap_to_square(at.y, row)
+  claim if overlaps_wall(arena, at, column, row) { across * across + down * down < radius * radius }
 }

@@ -61,7 +61,8 @@ pub fn Tortoise.speed(self) -> Int { (@action.left + @action.right) / 2 }
 
 // Senses, thinks and turns, and picks a step that's clear of the walls and of where the others are.
 pub fn Tortoise.plan(edit self, id: Size, wiring: Wiring, snapshot: Snapshot) {
-  claim @charge == old @charge
+  claim @charge == old @charge and @at == old @at
+  claim if @goal is some(chosen) { shell.is_clear_of_walls(snapshot.arena, chosen) }
 
   readings = @sense(snapshot)
   wanted = @brain.think(wiring, readings)
@@ -80,6 +81,7 @@ pub fn Tortoise.plan(edit self, id: Size, wiring: Wiring, snapshot: Snapshot) {
 // Takes the planned step, unless it meets another's. Then both stay put, so that neither is
 // favored.
 pub fn Tortoise.move(edit self, id: Size, arena: Arena, goals: Nearby) {
+  claim @at == old @at or old @goal == @at
   claim if @charge > old @charge { shell.covers_charger(arena, @at) }
 
   if @goal.take() is some(goal) {

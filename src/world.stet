@@ -41,8 +41,14 @@ pub fn World.new(setup: Setup) -> World {
 }
 
 pub fn World.tick(edit self) {
-  // A battery gains charge only while its tortoise is on a charging place.
   claim @tortoises.size == (old @tortoises).size
+
+  // No tortoise steps into a wall.
+  claim every id, each in @tortoises {
+    each.at == (old @tortoises)[id].at or shell.is_clear_of_walls(old @snapshot.arena, each.at)
+  }
+
+  // A battery gains charge only while its tortoise is on a charging place.
   claim every id, each in @tortoises {
     if each.charge > (old @tortoises)[id].charge {
       shell.covers_charger(old @snapshot.arena, each.at)
@@ -71,6 +77,10 @@ pub fn World.tick(edit self) {
 
 fn plan_all(edit tortoises: [Tortoise], wirings: [Wiring], snapshot: Snapshot) {
   claim every id, each in tortoises { each.charge == (old tortoises)[id].charge }
+  claim every id, each in tortoises { each.at == (old tortoises)[id].at }
+  claim every each in tortoises {
+    if each.goal is some(goal) { shell.is_clear_of_walls(snapshot.arena, goal) }
+  }
 
   tortoises.parallel_chunks(batch_size, (first_id, edit batch) => {
     for index, edit each in batch { each.plan(first_id + index, wirings[each.wiring], snapshot) }
