@@ -30,21 +30,12 @@ pub fn Arena.new(width: Side, height: Side, take squares: List<Square>) -> Arena
   stride = width + 1
   var walls_before = List.filled(stride * (height + 1), 0)
   for row in 0..height {
-    invariant walls_before.size == stride * (height + 1)
     invariant every at in row * stride + stride..walls_before.size { walls_before[at] == 0 }
     invariant every r in 0..row, c in 0..width { is_counted(walls_before, squares, width, c, r) }
 
-    invariant corner(walls_before, width, 0, row) == 0
-
     var in_row = 0
     for column in 0..width {
-      invariant walls_before.size == stride * (height + 1)
-      invariant every at in row * stride + stride + column + 1..walls_before.size {
-        walls_before[at] == 0
-      }
-
       invariant every r in 0..row, c in 0..width { is_counted(walls_before, squares, width, c, r) }
-      invariant every c in 0..column { is_counted(walls_before, squares, width, c, row) }
       invariant in_row
         == corner(walls_before, width, column, row + 1) - corner(walls_before, width, column, row)
 
@@ -150,7 +141,5 @@ proof fn box_counts_its_walls(arena: Arena, left: Int, right: Int, top: Int, bot
   } else if right - left > 1 {
     box_counts_its_walls(arena, left, right - 1, top, bottom)
     box_counts_its_walls(arena, right - 1, right, top, bottom)
-  } else if left < right and top < bottom {
-    prove is_counted(arena.walls_before, arena.squares, arena.width, left, top)
   }
 }

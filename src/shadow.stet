@@ -42,6 +42,7 @@ fn walk_is_clear(arena: Arena, from: Point, to: Point) -> Bool {
   // This is negative if the ray reaches the next column before the next row, and positive if after.
   var lag = halves_to_next_line(from.x, to.x) * down - halves_to_next_line(from.y, to.y) * across
   while not arena.is_wall(column, row) {
+    // The additions keep `lag` equal to its formula, and the walk never leaves a wall behind it.
     invariant lag == lag_at(from, to, column, row)
     invariant is_onward(from.x, to.x, from.column(), column)
       and is_onward(from.y, to.y, from.row(), row)
@@ -150,12 +151,6 @@ proof fn passing_is_touching(from: Point, to: Point, part: Int, whole: Int, colu
 
   span_is_on_the_way(from.x, to.x, part, whole, column)
   span_is_on_the_way(from.y, to.y, part, whole, row)
-  across = (to.x - from.x).abs()
-  down = (to.y - from.y).abs()
-  leaves_column = halves_to_leave(from.x, to.x, column)
-  leaves_row = halves_to_leave(from.y, to.y, row)
-  enters_before_leaving(leaves_column - 2 * cell_size, across, leaves_row, down, part, whole)
-  enters_before_leaving(leaves_row - 2 * cell_size, down, leaves_column, across, part, whole)
 }
 
 proof fn span_is_on_the_way(from: Coordinate, to: Coordinate, part: Int, whole: Int, square: Int) {
@@ -163,20 +158,4 @@ proof fn span_is_on_the_way(from: Coordinate, to: Coordinate, part: Int, whole: 
   claim min(from, to) / cell_size <= square <= max(from, to) / cell_size
   claim (halves_to_leave(from, to, square) - 2 * cell_size) * whole <= 2 * (to - from).abs() * part
   claim 2 * (to - from).abs() * part <= halves_to_leave(from, to, square) * whole
-}
-
-proof fn enters_before_leaving(
-  enters: Int,
-  speed: Int,
-  leaves: Int,
-  other_speed: Int,
-  part: Int,
-  whole: Int,
-) {
-  require speed >= 0, other_speed >= 0, whole > 0
-  require enters * whole <= 2 * speed * part, 2 * other_speed * part <= leaves * whole
-  claim enters * other_speed <= leaves * speed
-
-  prove enters * whole * other_speed <= 2 * speed * part * other_speed
-  prove 2 * other_speed * part * speed <= leaves * whole * speed
 }

@@ -32,12 +32,8 @@ pub fn wall_contact(arena: Arena, at: Point) -> Offset? {
   var nearest: Offset? = none, nearest_squared = radius * radius
   for row in (at.y - radius).floor_div(cell_size)..(at.y + radius) / cell_size + 1 {
     invariant if nearest is none { nearest_squared == radius * radius }
-    invariant every c: Int, r: Int {
-      if nearest is none and r < row { not overlaps_wall(arena, at, c, r) }
-    }
 
     for column in (at.x - radius).floor_div(cell_size)..(at.x + radius) / cell_size + 1 {
-      invariant if nearest is none { nearest_squared == radius * radius }
       invariant every c: Int, r: Int {
         if nearest is none and (r < row or (r == row and c < column)) {
           not overlaps_wall(arena, at, c, r)
