@@ -14,3 +14,34 @@
 4. A tortoise never overlaps a wall or another tortoise, so a charging place feeds one at a time.
 5. A link passes on just what its source said, as late and for as long as the pupil asked.
 6. The trace tells the truth: a link that it names for a turn really pushed the tortoise that way.
+
+## Other rules
+- A tortoise is a disc three quarters of a square across. At full power it goes about an eighth of a
+  square in a tick, or spins 20 degrees.
+- It turns first and then steps. If the step would hit something, it keeps the turn and stays where
+  it is. It doesn't slide or push, and only the tortoise that tried to step feels the bump.
+- A step may not end where another tortoise stood when the tick began. If two steps would meet,
+  neither is taken.
+- A bump from straight ahead presses both front bumpers.
+- A tortoise is on a charging place while its shell covers the middle of an H square.
+- A full battery lasts about 3,400 ticks with the motors and lamp flat out, and 25,000 at rest. An
+  empty one fills in about 200.
+- A flat tortoise's motors and lamp stop, and it stays as an obstacle. Its links still run, and
+  still show in the trace.
+- The eyes look 45 degrees to each side, so there's a blind spot behind. Light falls off with
+  distance. A tortoise can't see its own lamp, and sees another's a tick after it's lit.
+- Lamps hang overhead, so tortoises drive under them. Beyond the map's edge is wall.
+- Signals are held in tenths, and a link's push is rounded toward 0. Before the first tick, every
+  signal was 0.
+- A weight runs from -1000 to 1000, with up to two decimal places, and a map has at most 100,000
+  squares to a side. Those limits keep the arithmetic within 64 bits.
+- A nerve has to be declared above the links that use it. Maps, wirings, tortoises and crowds may
+  come in any order, and reports list tortoises by name.
+- A crowd's batteries start between half full and full.
+- In an explanation, a turn lasts while the tortoise swings the same way with the same source in the
+  lead. Turns of under 5 degrees are left out, though the trace has them.
+- A source's links are netted off before it's blamed for a turn, and shares are worked out before a
+  motor's limit is applied. A turn is traced to the links into the motors, and no further back.
+- A picture colors up to 8 followed tortoises one by one, and more by their wirings. Its key draws a
+  letter outside A to Z as a question mark.
+- The picture and the trace may replace older files, but never the arena file or each other.
