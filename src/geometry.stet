@@ -30,6 +30,29 @@ pub fn Point.is_within(self, distance: Int, other: Point) -> Bool {
 pub fn Offset.dot(self, other: Offset) -> Int { @x * other.x + @y * other.y }
 pub fn Offset.length_squared(self) -> Int { @dot(self) }
 
+// A rectangle, with all four of its edges. It may reach beyond the map.
+pub data Area { left: Int, top: Int, right: Int, bottom: Int }
+
+pub fn Point.area(self) -> Area { Area { left: @x, top: @y, right: @x, bottom: @y } }
+
+pub fn Area.grown(self, by: Int) -> Area {
+  Area { left: @left - by, top: @top - by, right: @right + by, bottom: @bottom + by }
+}
+
+// Returns the smallest area that covers both.
+pub fn Area.joined(self, other: Area) -> Area {
+  Area {
+    left: min(@left, other.left),
+    top: min(@top, other.top),
+    right: max(@right, other.right),
+    bottom: max(@bottom, other.bottom),
+  }
+}
+
+pub fn Area.meets(self, other: Area) -> Bool {
+  (@left <= other.right) & (other.left <= @right) & (@top <= other.bottom) & (other.top <= @bottom)
+}
+
 pub const degree = 10
 pub const full_circle = 360 * degree
 
