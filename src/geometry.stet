@@ -49,6 +49,16 @@ pub fn Area.joined(self, other: Area) -> Area {
   }
 }
 
+// Whether some part of the area is less than `distance` from a point.
+pub fn Area.is_within(self, distance: Int, at: Point) -> Bool {
+  gap = Offset {
+    x: max(max(@left - at.x, at.x - @right), 0),
+    y: max(max(@top - at.y, at.y - @bottom), 0),
+  }
+
+  gap.length_squared() < distance * distance
+}
+
 pub fn Area.meets(self, other: Area) -> Bool {
   (@left <= other.right) & (other.left <= @right) & (@top <= other.bottom) & (other.top <= @bottom)
 }

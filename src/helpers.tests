@@ -17,12 +17,12 @@ pub fn arena_of(rows: [Str]) -> Arena {
   Arena(rows[0].size, rows.size, squares)
 }
 
-// About a fifth of the squares are walls, and a few are lamps and hutches.
-pub fn any_arena(width: Int, height: Int) -> Arena {
-  squares = List.filled_by(width * height, _ => match Sim.below(20) {
-    0..=3 => Square.wall
-    4 => Square.lamp
-    5 | 6 => Square.hutch
+// About `walls` percent of the squares are walls, and a few are lamps and hutches.
+pub fn any_arena(width: Int, height: Int, walls: Int = 20) -> Arena {
+  squares = List.filled_by(width * height, _ => match Sim.below(100) {
+    drawn if drawn < walls => Square.wall
+    85..=89 => Square.lamp
+    90..=99 => Square.hutch
     else => Square.floor
   })
 

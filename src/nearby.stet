@@ -1,6 +1,6 @@
 // Finds the things near a point without looking at the rest.
 import ./arena { Arena }
-import ./geometry { Point, cell_size }
+import ./geometry { Area, Point, cell_size }
 import ./ring { Level }
 
 // Something that may be bumped into or seen. `id` tells it from the others.
@@ -58,13 +58,18 @@ fn Nearby.block_of(self, at: Point) -> Int { (at.y >> @shift) * @columns + (at.x
 
 // Visits each spot that's less than `distance` from `at`, in no particular order.
 pub inline fn Nearby.each_within(self, distance: Int, at: Point, visit: fn(Spot)) {
-  left = max(at.x - distance, 0) >> @shift
-  right = min(((at.x + distance) >> @shift) + 1, @columns)
-  top = max(at.y - distance, 0) >> @shift
-  bottom = min(((at.y + distance) >> @shift) + 1, @rows)
-  for row in top..bottom {
+  @each_in(at.area().grown(distance), spot => {
+    if at.is_within(distance, spot.at) { visit(spot) }
+  })
+}
+
+// Visits each spot in the blocks that meet an area. Any two spots always come in the same order.
+pub inline fn Nearby.each_in(self, area: Area, visit: fn(Spot)) {
+  left = max(area.left, 0) >> @shift
+  right = min((area.right >> @shift) + 1, @columns)
+  for row in max(area.top, 0) >> @shift..min((area.bottom >> @shift) + 1, @rows) {
     for spot in @spots[@starts[row * @columns + left]..@starts[row * @columns + right]] {
-      if at.is_within(distance, spot.at) { visit(spot) }
+      visit(spot)
     }
   }
 }

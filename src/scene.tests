@@ -1,0 +1,51 @@
+import sim
+import ./arena { Arena }
+import ./geometry { cell_size, square_center }
+import ./helpers { any_arena, any_point, arena_of }
+import ./rows { all_lanes, has_lane }
+import ./shadow
+
+// Returns the viewers that see each lamp, and those that are unsure.
+fn look(arena: Arena, lamps: [Point], points: [Point]) -> (Map<Point, Mask>, Mask) {
+  var lights = Nearby(arena, cell_size, lamps.size), area = points[0].area()
+  lights.refill(lamps.map(at => Spot { at, id: 0, lamp: 1 }))
+  for at in points { area = area.joined(at.area()) }
+
+  var scene = Scene {}, seen = Map<Point, Mask>()
+  scene.survey(area, lights, 100 * cell_size, Walls(arena))
+  unsure = scene.each_seen(scene.viewers(k => points[k % points.size]), all_lanes, (lamp, by) => {
+    seen[scene.spot_of(lamp).at] = by
+  })
+
+  (seen, unsure)
+}
+
+test "a pillar shades some viewers, and one whose ray meets its corner is unsure" {
+  lamp = square_center(0, 0)
+  points = [square_center(2, 0), square_center(0, 2), square_center(1, 2), square_center(2, 2)]
+  (seen, unsure) = look(arena_of(["...", "#..", "..."]), [lamp], points)
+  expect seen.get(lamp) is some(by) and (by & 0b0111) == 0b0001
+  expect (unsure & 0b1111) == 0b1000
+}
+
+fn any_open_point(arena: Arena) -> Point {
+  loop {
+    at = any_point(arena)
+    if not arena.is_wall(at.column(), at.row()) { return at }
+  }
+}
+
+test "a viewer that's sure sees just what the walk does" (width: u8, height: u8, few: Bool) {
+  arena = any_arena(4 + width % 56, 4 + height % 40, walls: if few { 2 } else { 20 })
+  for _ in 0..4 {
+    lamps = List.filled_by(Sim.below(40), _ => any_open_point(arena))
+    points = List.filled_by(sim.one_of([1, 2, 16]), _ => any_open_point(arena))
+    (seen, unsure) = look(arena, lamps, points)
+    for lane, at in points {
+      if has_lane(unsure, lane) { continue }
+      for lamp in lamps {
+        expect has_lane(seen.get(lamp) else 0, lane) == shadow.is_clear(arena, at, lamp)
+      }
+    }
+  }
+}
