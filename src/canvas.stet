@@ -10,14 +10,15 @@ pub fn Canvas.new(width: Size, height: Size, background: Color) -> Canvas {
 // Returns the color that's a share, from 0 to 1, of the way from one to the other.
 pub fn mix(from: Color, to: Color, share: F64) -> Color {
   Color {
-    red: mix_channel(from.red, to.red, share),
-    green: mix_channel(from.green, to.green, share),
-    blue: mix_channel(from.blue, to.blue, share),
+    red: u8(blend(from.red, to.red, share)),
+    green: u8(blend(from.green, to.green, share)),
+    blue: u8(blend(from.blue, to.blue, share)),
   }
 }
 
-fn mix_channel(from: u8, to: u8, share: F64) -> u8 {
-  u8((F64(from) + (F64(to) - F64(from)) * share + 0.5).to_int_clamped(0, 255))
+// Mixes one of a color's three channels.
+pub inline fn blend(from: i32, to: i32, share: F64) -> i32 {
+  i32((F64(from) + (F64(to) - F64(from)) * share + 0.5).to_int_clamped(0, 255))
 }
 
 // Paints a disc with a soft edge. Pixel (0, 0) has its middle at (0.5, 0.5).

@@ -3,6 +3,8 @@ import ./arena { Arena, Square }
 import ./geometry { Heading, Offset, Point, cell_size, degree, direction, turned, unit_length }
 import ./nearby { Nearby, Spot }
 import ./ring { Level, full_level }
+import ./rows { Mask, has_lane, lanes }
+import ./scene { Scene, Viewers }
 import ./shadow
 
 // An eye that faces a lamp from one square away reads about half of its strength.
@@ -81,4 +83,38 @@ pub fn brightness(arena: Arena, lights: Nearby, glow: Glow, at: Point) -> F64 {
   })
 
   total / F64(gain_scale * full_level)
+}
+
+// Returns just what `brightness` does for the `wanted` viewers, and those of them that are unsure.
+pub inline fn brightness_of_row(
+  scene: Scene,
+  glow: Glow,
+  viewers: Viewers,
+  wanted: Mask,
+) -> ([F64; lanes], Mask) {
+  var totals = [0.0; lanes]
+  unsure = scene.each_seen(viewers, wanted, (lamp, seen_by) => {
+    for k in 0..lanes {
+      (x, y) = (F64(lamp.x - viewers.x[k]), F64(lamp.y - viewers.y[k]))
+      distance_squared = x.mul_add(x, y * y)
+      shine = float_gain_at(distance_squared, glow)
+        * (distance_squared + F64(cell_size * cell_size)).sqrt()
+      totals[k] += if has_lane(seen_by, k) & (shine > 0.0) { shine } else { 0.0 }
+    }
+  })
+
+  for k in 0..lanes { totals[k] /= F64(gain_scale * full_level) }
+  (totals, unsure)
+}
+
+// This is `gain_at` for a fully lit lamp. Each product is a number below 2^53 times a power
+// of two, so it's exact. Only the last quotient can round up to a whole number, which is undone.
+inline fn float_gain_at(distance_squared: F64, glow: Glow) -> F64 {
+  reach_squared = F64(glow.reach * glow.reach)
+  faded =
+    (F64(glow.strength * full_level) * (reach_squared - distance_squared) / reach_squared).floor()
+  (light, spread) =
+    (faded * F64(cell_size * gain_scale), distance_squared + F64(cell_size * cell_size))
+  gain = (light / spread).floor()
+  if gain.mul_add(spread, -light) > 0.0 { gain - 1.0 } else { gain }
 }

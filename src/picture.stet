@@ -2,18 +2,15 @@
 // as they're made, so a long run needs no more memory than a short one.
 import math { tau }
 import ./arena { Arena }
-import ./canvas { Canvas, letter_width, mix }
+import ./canvas { Canvas, letter_width }
+import ./floor { Floor, night }
 import ./geometry { Point, cell_size, step_along }
-import ./light
 import ./png { Color }
 import ./shell
 import ./tortoise { Snapshot, Tortoise }
+import ./walls { Walls }
 import ./world { World }
 
-const night = Color { red: 14, green: 17, blue: 28 }
-const wall = Color { red: 92, green: 98, blue: 116 }
-const lamplight = Color { red: 176, green: 136, blue: 62 }
-const hutch_light = Color { red: 24, green: 104, blue: 84 }
 const bulb = Color { red: 255, green: 244, blue: 200 }
 const charger = Color { red: 90, green: 235, blue: 160 }
 const bystander = Color { red: 130, green: 134, blue: 146 }
@@ -99,25 +96,10 @@ fn Picture.pixels_in(self, length: Int) -> F64 { F64(length * @scale) / F64(cell
 fn Picture.pixel_at(self, at: Point) -> (F64, F64) { (@pixels_in(at.x), @pixels_in(at.y)) }
 
 fn Picture.paint_arena(edit self, snapshot: Snapshot) {
-  arena = snapshot.arena
-  (scale, width) = (@scale, @canvas.width)
-  @canvas.pixels[..width * arena.height * scale].parallel_chunks(width, (start, edit row) => {
-    y = (2 * (start / width) + 1) * cell_size / (2 * scale)
-    for column in 0..arena.width * scale {
-      row[column] =
-        floor_color(snapshot, Point { x: (2 * column + 1) * cell_size / (2 * scale), y })
-    }
-  })
-
+  Snapshot { arena, lamps, hutches, .. } = snapshot
+  walls = Walls(arena)
+  Floor { arena, walls, lamps, hutches, scale: @scale }.paint(edit @canvas)
   @paint_fittings(arena, 1.0)
-}
-
-// The shadows are the ones that the tortoises' eyes get.
-fn floor_color(snapshot: Snapshot, at: Point) -> Color {
-  if snapshot.arena.is_wall(at.column(), at.row()) { return wall }
-  green = light.brightness(snapshot.arena, snapshot.hutches, :hutch, at)
-  yellow = light.brightness(snapshot.arena, snapshot.lamps, :lamp, at)
-  mix(mix(night, hutch_light, green / (green + 1500.0)), lamplight, yellow / (yellow + 1200.0))
 }
 
 fn Picture.paint_fittings(edit self, arena: Arena, opacity: F64) {

@@ -28,6 +28,8 @@ pub type Scene {
   slabs: List<Box> = [],
 }
 
+pub fn Scene.new() -> Scene { Scene {} }
+
 // Rounding moves a slab's edge by less than this many units.
 const doubt: F32 = 2.0
 

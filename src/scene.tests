@@ -11,7 +11,7 @@ fn look(arena: Arena, lamps: [Point], points: [Point]) -> (Map<Point, Mask>, Mas
   lights.refill(lamps.map(at => Spot { at, id: 0, lamp: 1 }))
   for at in points { area = area.joined(at.area()) }
 
-  var scene = Scene {}, seen = Map<Point, Mask>()
+  var scene = Scene(), seen = Map<Point, Mask>()
   scene.survey(area, lights, 100 * cell_size, Walls(arena))
   unsure = scene.each_seen(scene.viewers(k => points[k % points.size]), all_lanes, (lamp, by) => {
     seen[scene.spot_of(lamp).at] = by

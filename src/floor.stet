@@ -1,0 +1,112 @@
+// Paints the floor as the lamps and the hutches light it, with the shadows that the eyes get.
+import cpu/simd512
+import ./arena { Arena }
+import ./canvas { Canvas, blend, mix }
+import ./geometry { Point, cell_size }
+import ./light { Glow }
+import ./nearby { Nearby }
+import ./png { Color }
+import ./rows { LaneCount, Mask, each_lane, first_lanes, has_lane, lanes, lanes_where }
+import ./scene { Scene, Viewers }
+import ./walls { Walls }
+
+pub const night = Color { red: 14, green: 17, blue: 28 }
+const wall = Color { red: 92, green: 98, blue: 116 }
+const lamplight = Color { red: 176, green: 136, blue: 62 }
+const hutch_light = Color { red: 24, green: 104, blue: 84 }
+
+// The lights are looked up once for each patch of this many pixels across and down.
+const patch_side = lanes
+
+// `scale` is the side of a square, in pixels.
+pub data Floor {
+  arena: read Arena,
+  walls: read Walls,
+  lamps: read Nearby,
+  hutches: read Nearby,
+  scale: Int,
+}
+
+pub fn Floor.paint(self, edit canvas: Canvas) {
+  width = canvas.width
+  canvas.pixels[..width * @arena.height * @scale].parallel_chunks(
+    patch_side * width,
+    (start, edit band) => { @paint_band(start / width, width, edit band) },
+  )
+}
+
+fn Floor.middle_of(self, pixel: Int) -> Int { (2 * pixel + 1) * cell_size / (2 * @scale) }
+
+simd fn Floor.paint_band(self, top: Int, width: Size, edit band: [Color]) {
+  simd512.enable()
+  height = band.size / width
+  var lamps = Scene(), hutches = Scene()
+  for left in 0..@arena.width * @scale by patch_side {
+    count = LaneCount(min(@arena.width * @scale - left, patch_side))
+    var xs = [i32(0); lanes]
+    for k in 0..lanes { xs[k] = i32(@middle_of(left + min(k, count - 1))) }
+
+    corner = Point { x: xs[0], y: @middle_of(top) }
+    patch = corner.area().joined(Point { x: xs[lanes - 1], y: @middle_of(top + height - 1) }.area())
+    lamps.survey(patch, @lamps, Glow.lamp.reach, @walls)
+    hutches.survey(patch, @hutches, Glow.hutch.reach, @walls)
+    for row in 0..height {
+      @paint_pixels(
+        lamps,
+        hutches,
+        xs,
+        @middle_of(top + row),
+        edit band[row * width + left..][..count],
+      )
+    }
+  }
+}
+
+inline fn Floor.paint_pixels(
+  self,
+  lamps: Scene,
+  hutches: Scene,
+  xs: [i32; lanes],
+  y: Int,
+  edit pixels: [Color],
+) {
+  viewers = lamps.viewers_at(xs, [i32(y); lanes])
+  open = lanes_where(k => not @arena.is_wall(Int(xs[k]) / cell_size, y / cell_size))
+  (greens, green_unsure) = light.brightness_of_row(hutches, :hutch, viewers, open)
+  (yellows, yellow_unsure) = light.brightness_of_row(lamps, :lamp, viewers, open)
+
+  var red = [i32(0); lanes], green = [i32(0); lanes], blue = [i32(0); lanes]
+  for k in 0..lanes {
+    (by_hutch, by_lamp) = shares_of(greens[k], yellows[k])
+    red[k] = blend(blend(night.red, hutch_light.red, by_hutch), lamplight.red, by_lamp)
+    green[k] = blend(blend(night.green, hutch_light.green, by_hutch), lamplight.green, by_lamp)
+    blue[k] = blend(blend(night.blue, hutch_light.blue, by_hutch), lamplight.blue, by_lamp)
+  }
+
+  for k, edit pixel in pixels {
+    pixel = if has_lane(open, k) {
+      Color { red: u8(red[k]), green: u8(green[k]), blue: u8(blue[k]) }
+    } else {
+      wall
+    }
+  }
+
+  each_lane((green_unsure | yellow_unsure) & first_lanes(pixels.size), k => {
+    pixels[k] = @color_at(Point { x: xs[k], y })
+  })
+}
+
+inline fn shares_of(hutch_brightness: F64, lamp_brightness: F64) -> (F64, F64) {
+  (hutch_brightness / (hutch_brightness + 1500.0), lamp_brightness / (lamp_brightness + 1200.0))
+}
+
+// This is the plain way, a pixel at a time.
+fn Floor.color_at(self, at: Point) -> Color {
+  if @arena.is_wall(at.column(), at.row()) { return wall }
+  (by_hutch, by_lamp) = shares_of(
+    light.brightness(@arena, @hutches, :hutch, at),
+    light.brightness(@arena, @lamps, :lamp, at),
+  )
+
+  mix(mix(night, hutch_light, by_hutch), lamplight, by_lamp)
+}

@@ -1,0 +1,18 @@
+import sim
+import ./helpers { any_arena }
+
+test "each pixel has the color that the plain way gives it" (width: u8, height: u8) {
+  scale = sim.one_of([1, 2, 5])
+  arena = any_arena(1 + width % (40 / scale), 1 + height % (20 / scale), sim.one_of([3, 20]))
+  (lamps, hutches) =
+    (light.fixed_lights(arena, :lamp, :lamp), light.fixed_lights(arena, :hutch, :hutch))
+  walls = Walls(arena)
+  floor = Floor { arena, walls, lamps, hutches, scale }
+  var canvas = Canvas(arena.width * scale + 3, arena.height * scale, night)
+  floor.paint(edit canvas)
+  for index, pixel in canvas.pixels {
+    (column, row) = (index % canvas.width, index / canvas.width)
+    at = Point { x: floor.middle_of(column), y: floor.middle_of(row) }
+    expect pixel == if column < arena.width * scale { floor.color_at(at) } else { night }
+  }
+}
