@@ -1,10 +1,22 @@
 // Pixels to paint on. Whatever falls outside the canvas is left out.
-import ./png { Color }
+import ./png { Color, pixel_bytes }
 
-pub type Canvas { pub readonly width: Size, pub readonly height: Size, pub pixels: List<Color> }
+// Each pixel is three bytes: its red, green and blue.
+pub type Canvas { pub readonly width: Size, pub readonly height: Size, pub pixels: List<u8> }
 
 pub fn Canvas.new(width: Size, height: Size, background: Color) -> Canvas {
-  Canvas { width, height, pixels: List.filled(width * height, background) }
+  row = [background.red, background.green, background.blue].repeat(width)
+  Canvas { width, height, pixels: row.repeat(height) }
+}
+
+pub inline fn color_of(pixels: [u8], index: Int) -> Color {
+  bytes = pixels.chunk(index, pixel_bytes)
+  Color { red: bytes[0], green: bytes[1], blue: bytes[2] }
+}
+
+pub inline fn set_color(edit pixels: [u8], index: Int, color: Color) {
+  edit bytes = pixels.chunk(index, pixel_bytes)
+  (bytes[0], bytes[1], bytes[2]) = (color.red, color.green, color.blue)
 }
 
 // Returns the color that's a share, from 0 to 1, of the way from one to the other.
@@ -33,15 +45,17 @@ pub fn Canvas.disc(edit self, x: F64, y: F64, radius: F64, color: Color, opacity
     ) {
       (across, down) = (F64(column) + 0.5 - x, F64(row) + 0.5 - y)
       cover = (radius + 0.5 - (across * across + down * down).sqrt()).clamp(0.0, 1.0)
-      edit pixel = @pixels[row * @width + column]
-      pixel = mix(pixel, color, cover * opacity)
+      index = row * @width + column
+      set_color(edit @pixels, index, mix(color_of(@pixels, index), color, cover * opacity))
     }
   }
 }
 
 fn Canvas.block(edit self, left: Int, top: Int, side: Int, color: Color) {
   for row in max(top, 0)..min(top + side, @height) {
-    for column in max(left, 0)..min(left + side, @width) { @pixels[row * @width + column] = color }
+    for column in max(left, 0)..min(left + side, @width) {
+      set_color(edit @pixels, row * @width + column, color)
+    }
   }
 }
 

@@ -1,9 +1,13 @@
 const black = Color { red: 0, green: 0, blue: 0 }
 const white = Color { red: 255, green: 255, blue: 255 }
 
+fn Canvas.colors(self) -> List<Color> {
+  List.filled_by(@width * @height, index => color_of(@pixels, index))
+}
+
 fn Canvas.art(self) -> List<Text> {
   symbols =
-    @pixels.map(pixel => if pixel == white { "#" } else if pixel == black { "." } else { "+" })
+    @colors().map(pixel => if pixel == white { "#" } else if pixel == black { "." } else { "+" })
   List.filled_by(@height, row => symbols[row * @width..(row + 1) * @width].join(""))
 }
 
@@ -25,5 +29,5 @@ test "a letter that has no glyph is a question mark" {
   var accented = Canvas(12, 12, black), question = Canvas(12, 12, black)
   accented.label(0, 0, "ë", white)
   question.label(0, 0, "?", white)
-  expect accented.art() == question.art() and question.pixels.has(white)
+  expect accented.art() == question.art() and question.colors().has(white)
 }

@@ -1,11 +1,11 @@
 // Paints the floor as the lamps and the hutches light it, with the shadows that the eyes get.
 import cpu/simd512
 import ./arena { Arena }
-import ./canvas { Canvas, blend, mix }
+import ./canvas { Canvas, blend, mix, set_color }
 import ./geometry { Point, cell_size }
 import ./light { Glow }
 import ./nearby { Nearby }
-import ./png { Color }
+import ./png { Color, pixel_bytes }
 import ./rows { LaneCount, Mask, each_lane, first_lanes, has_lane, lanes, lanes_where }
 import ./scene { Scene, Viewers }
 import ./walls { Walls }
@@ -28,18 +28,18 @@ pub data Floor {
 }
 
 pub fn Floor.paint(self, edit canvas: Canvas) {
-  width = canvas.width
-  canvas.pixels[..width * @arena.height * @scale].parallel_chunks(
-    patch_side * width,
-    (start, edit band) => { @paint_band(start / width, width, edit band) },
-  )
+  stride = canvas.width * pixel_bytes
+  edit pixels = canvas.pixels[..stride * @arena.height * @scale]
+  pixels.parallel_chunks(patch_side * stride, (start, edit band) => {
+    @paint_band(start / stride, stride, edit band)
+  })
 }
 
 fn Floor.middle_of(self, pixel: Int) -> Int { (2 * pixel + 1) * cell_size / (2 * @scale) }
 
-simd fn Floor.paint_band(self, top: Int, width: Size, edit band: [Color]) {
+simd fn Floor.paint_band(self, top: Int, stride: Size, edit band: [u8]) {
   simd512.enable()
-  height = band.size / width
+  height = band.size / stride
   var lamps = Scene(), hutches = Scene()
   for left in 0..@arena.width * @scale by patch_side {
     count = LaneCount(min(@arena.width * @scale - left, patch_side))
@@ -51,13 +51,8 @@ simd fn Floor.paint_band(self, top: Int, width: Size, edit band: [Color]) {
     lamps.survey(patch, @lamps, Glow.lamp.reach, @walls)
     hutches.survey(patch, @hutches, Glow.hutch.reach, @walls)
     for row in 0..height {
-      @paint_pixels(
-        lamps,
-        hutches,
-        xs,
-        @middle_of(top + row),
-        edit band[row * width + left..][..count],
-      )
+      edit pixels = band[row * stride + left * pixel_bytes..][..count * pixel_bytes]
+      @paint_pixels(lamps, hutches, xs, @middle_of(top + row), edit pixels)
     }
   }
 }
@@ -68,7 +63,7 @@ inline fn Floor.paint_pixels(
   hutches: Scene,
   xs: [i32; lanes],
   y: Int,
-  edit pixels: [Color],
+  edit pixels: [u8],
 ) {
   viewers = lamps.viewers_at(xs, [i32(y); lanes])
   open = lanes_where(k => not @arena.is_wall(Int(xs[k]) / cell_size, y / cell_size))
@@ -83,16 +78,14 @@ inline fn Floor.paint_pixels(
     blue[k] = blend(blend(night.blue, hutch_light.blue, by_hutch), lamplight.blue, by_lamp)
   }
 
-  for k, edit pixel in pixels {
-    pixel = if has_lane(open, k) {
-      Color { red: u8(red[k]), green: u8(green[k]), blue: u8(blue[k]) }
-    } else {
-      wall
-    }
+  count = LaneCount(pixels.size / pixel_bytes)
+  for k in 0..count {
+    lit = Color { red: u8(red[k]), green: u8(green[k]), blue: u8(blue[k]) }
+    set_color(edit pixels, k, if has_lane(open, k) { lit } else { wall })
   }
 
-  each_lane((green_unsure | yellow_unsure) & first_lanes(pixels.size), k => {
-    pixels[k] = @color_at(Point { x: xs[k], y })
+  each_lane((green_unsure | yellow_unsure) & first_lanes(count), k => {
+    set_color(edit pixels, k, @color_at(Point { x: xs[k], y }))
   })
 }
 

@@ -1,4 +1,5 @@
 import sim
+import ./canvas { color_of }
 import ./helpers { any_arena }
 
 test "each pixel has the color that the plain way gives it" (width: u8, height: u8) {
@@ -10,7 +11,8 @@ test "each pixel has the color that the plain way gives it" (width: u8, height: 
   floor = Floor { arena, walls, lamps, hutches, scale }
   var canvas = Canvas(arena.width * scale + 3, arena.height * scale, night)
   floor.paint(edit canvas)
-  for index, pixel in canvas.pixels {
+  for index in 0..canvas.width * canvas.height {
+    pixel = color_of(canvas.pixels, index)
     (column, row) = (index % canvas.width, index / canvas.width)
     at = Point { x: floor.middle_of(column), y: floor.middle_of(row) }
     expect pixel == if column < arena.width * scale { floor.color_at(at) } else { night }

@@ -1,122 +1,197 @@
 // Writes PNG files. Each row is stored as its difference from the row above, and repeated pixels
 // are packed with deflate's fixed codes. That's enough for pictures that are mostly smooth.
 import crc
+import masks
 
 pub data Color { red: u8, green: u8, blue: u8 }
 
-const pixel_bytes = 3
+pub const pixel_bytes = 3
 
-// The pixels are listed a row at a time, from the top.
-pub fn encode(width: Size, height: Size, pixels: [Color]) -> List<u8> {
-  require width > 0, height > 0, pixels.size == width * height
-
-  var header = List<u8>()
-  header.put_be32(u32(width))
-  header.put_be32(u32(height))
-  header.extend([8, 2, 0, 0, 0])  // It's 8-bit RGB, with no interlacing.
+// The pixels are listed a row at a time, from the top, each as its red, green and blue.
+pub fn encode(width: Size, height: Size, pixels: [u8]) -> List<u8> {
+  require width > 0, height > 0, pixels.size == width * height * pixel_bytes
 
   var file: List<u8> = [0x89, 'P', 'N', 'G', '\r', '\n', 0x1a, '\n']
-  add_chunk(edit file, "IHDR", header)
-  add_chunk(edit file, "IDAT", zlib(row_differences(width, pixels)))
-  add_chunk(edit file, "IEND", [])
+  file.reserve(pixels.size)
+  add_chunk(edit file, "IHDR", (edit out) => {
+    out.put_be32(u32(width))
+    out.put_be32(u32(height))
+    out.extend([8, 2, 0, 0, 0])  // It's 8-bit RGB, with no interlacing.
+  })
+
+  add_chunk(edit file, "IDAT", (edit out) => add_rows(edit out, width * pixel_bytes, pixels))
+  add_chunk(edit file, "IEND", (edit _out) => {})
   file
 }
 
-fn add_chunk(edit file: List<u8>, kind: Str, contents: [u8]) {
-  file.put_be32(u32(contents.size))
+fn add_chunk(edit file: List<u8>, kind: Str, add_contents: fn(edit List<u8>)) {
+  start = file.size
+  file.put_be32(0)
   file.extend(kind)
-  file.extend(contents)
-  file.put_be32(crc.crc32(crc.crc32(0, kind), contents))
+  add_contents(edit file)
+  file.store_be32(start, u32(file.size - start - 8))
+  file.put_be32(crc.crc32(0, file[start + 4..]))
 }
 
-fn row_differences(width: Size, pixels: [Color]) -> List<u8> {
-  var bytes = List<u8>()
-  for index, pixel in pixels {
-    if index % width == 0 { bytes.push(2) }  // This names PNG's "up" filter.
-    above = if index < width { Color { red: 0, green: 0, blue: 0 } } else { pixels[index - width] }
-    bytes.extend([pixel.red -% above.red, pixel.green -% above.green, pixel.blue -% above.blue])
+simd fn add_rows(edit out: List<u8>, stride: Size, pixels: [u8]) {
+  var zlib = Zlib(edit out), line = List.filled(1 + stride, u8(2))  // 2 names PNG's "up" filter.
+  for start in 0..pixels.size by stride {
+    edit differences = line[1..]
+    differences.copy_from(pixels[start..start + stride])
+    if start > 0 {
+      above = pixels[start - stride..start]
+      for at in 0..stride { differences[at] -%= above[at] }
+    }
+
+    zlib.add(edit out, line)
   }
 
-  bytes
+  zlib.finish(edit out)
 }
 
 const min_match = 3
 const max_match = 257
 const end_of_block = 256
 
-fn zlib(bytes: [u8]) -> List<u8> {
-  var bits = Bits { bytes: [0x78, 0x01] }, at = 0
-  bits.add(0b011, 3)  // This is the last block, and it uses the fixed codes.
-  while at < bytes.size {
+// Matches are looked for in this many bytes at once.
+const window = 64
+
+// A stream that's being packed. `bytes[at..]` are still to do, and a pixel is kept before them.
+type Zlib { bytes: List<u8> = [], at: Size = 0, spare: Code, checksum: Adler = Adler {} }
+
+fn Zlib.new(edit out: List<u8>) -> Zlib {
+  out.extend([0x78, 0x01])
+  Zlib { spare: Code { bits: 0b011, size: 3 } }  // This is the last block, with the fixed codes.
+}
+
+fn Zlib.add(edit self, edit out: List<u8>, bytes: [u8]) {
+  @checksum.add(bytes)
+  @bytes.extend(bytes)
+  @pack(edit out, @bytes.size - max_match - window)  // A match could go on into the next bytes.
+  done = max(@at - pixel_bytes, 0)
+  @bytes.remove_range(0, done)
+  @at -= done
+}
+
+fn Zlib.finish(edit self, edit out: List<u8>) {
+  @pack(edit out, @bytes.size)
+  last = @spare.then(symbol_code(end_of_block))
+  out.extend(last.bits.le_bytes()[..last.size.ceil_div(8)])
+  out.put_be32(u32((@checksum.high << 16) | @checksum.low))
+}
+
+// Packs the bytes until it has reached or passed `end`.
+simd fn Zlib.pack(edit self, edit out: List<u8>, end: Int) {
+  bytes = @bytes[..]
+  var at = @at, spare = @spare, size: Size = out.size
+  out.grow_by(2 * (bytes.size - at) + 8, 0)
+  while at < end {
+    literals = bytes[at..at + count_literals(bytes, at)]
+    for byte in literals {
+      spare = write(edit out, edit size, spare.then(literal_codes[byte]))
+    }
+
+    at += literals.size
+
     length = repeat_length(bytes, at)
     if length >= min_match {
-      bits.add_repeat(length)
+      spare = write(edit out, edit size, spare.then(repeat_codes[length - min_match]))
       at += length
-    } else {
-      bits.add_symbol(bytes[at])
+    } else if literals.is_empty() {
+      spare = write(edit out, edit size, spare.then(literal_codes[bytes[at]]))
       at += 1
     }
   }
 
-  bits.add_symbol(end_of_block)
-  bits.add(0, 7)  // This pushes out the last part of a byte.
-  var stream = take bits.bytes
-  stream.put_be32(adler32(bytes))
-  stream
+  out.truncate(size)
+  (@at, @spare) = (at, spare)
+}
+
+// Returns a bit for each byte in a window, which says whether it matches the one a pixel before.
+inline fn matches_at(bytes: [u8], at: Int) -> u64 {
+  (these, earlier) = (bytes[at..at + window], bytes[at - pixel_bytes..at - pixel_bytes + window])
+  masks.bitmask_x64(k => these[k] == earlier[k])
+}
+
+// Returns how many bytes from here on surely don't start a repeat.
+inline fn count_literals(bytes: [u8], at: Int) -> Int {
+  if at < pixel_bytes or at + window > bytes.size { return 0 }
+  matches = matches_at(bytes, at)
+  min((matches & (matches >> 1) & (matches >> 2)).trailing_zeros(), window - min_match + 1)
 }
 
 // Returns how many bytes from here on match those a pixel before.
-fn repeat_length(bytes: [u8], at: Int) -> Int {
+inline fn repeat_length(bytes: [u8], at: Int) -> Int {
   if at < pixel_bytes { return 0 }
   end = min(at + max_match, bytes.size)
   var next = at
+  while next + window <= end {
+    run = (~matches_at(bytes, next)).trailing_zeros()
+    next += run
+    if run < window { return next - at }
+  }
+
   while next < end and bytes[next] == bytes[next - pixel_bytes] { next += 1 }
   next - at
 }
 
-fn adler32(bytes: [u8]) -> u32 {
-  var low = 1, high = 0
-  for byte in bytes {
-    low = (low + byte) % 65521
-    high = (high + low) % 65521
-  }
+type Adler { low: Int = 1, high: Int = 0 }
 
-  u32((high << 16) | low)
-}
+// Each byte goes into `high` once for itself, and once for each byte after it.
+simd fn Adler.add(edit self, bytes: [u8]) {
+  for start in 0..bytes.size by 4096 {
+    piece = bytes[start..min(start + 4096, bytes.size)]
+    var sum: u32 = 0, weighted: u32 = 0
+    for at, byte in piece {
+      sum += byte
+      weighted += u32(byte) * u32(piece.size - at)
+    }
 
-// Deflate fills each byte from its lowest bit.
-type Bits { bytes: List<u8>, pending: Int = 0, pending_size: Int = 0 }
-
-fn Bits.add(edit self, value: Int, size: Int) {
-  @pending |= value << @pending_size
-  @pending_size += size
-  while @pending_size >= 8 {
-    @bytes.push(u8.wrap(@pending))
-    @pending >>= 8
-    @pending_size -= 8
+    @high = (@high + @low * piece.size + weighted) % 65521
+    @low = (@low + sum) % 65521
   }
 }
+
+// Some bits of a stream. Deflate fills each byte from its lowest bit.
+data Code { bits: u64, size: BitCount }
+type BitCount = Int where 0 <= it < 64
+
+inline fn Code.then(self, next: Code) -> Code {
+  Code { bits: @bits | (next.bits << @size), size: @size + next.size }
+}
+
+// Writes a code's whole bytes at `size`, and returns the bits that are left over.
+inline fn write(edit out: [u8], edit size: Size, code: Code) -> Code {
+  out.store_le64(size, code.bits)
+  size += code.size / 8
+  Code { bits: code.bits >> (code.size / 8 * 8), size: code.size % 8 }
+}
+
+const literal_codes: List<Code> = List.filled_by(256, byte => symbol_code(byte))
+
+const repeat_codes: List<Code> =
+  List.filled_by(max_match - min_match + 1, excess => repeat_code(excess))
 
 // Unlike a number, a Huffman code starts with its highest bit.
-fn Bits.add_code(edit self, code: Int, size: Int) {
-  for bit in reverse 0..size { @add((code >> bit) & 1, 1) }
+fn huffman(code: Int, size: Int) -> Code {
+  Code { bits: u64(code).reverse_bits() >> (64 - size), size }
 }
 
 // These are the codes of RFC 1951, section 3.2.6.
-fn Bits.add_symbol(edit self, symbol: Int) {
+fn symbol_code(symbol: Int) -> Code {
   match symbol {
-    0..=143 => @add_code(0x30 + symbol, 8)
-    144..=255 => @add_code(0x190 + symbol - 144, 9)
-    256..=279 => @add_code(symbol - 256, 7)
-    else => @add_code(0xc0 + symbol - 280, 8)
+    0..=143 => huffman(0x30 + symbol, 8)
+    144..=255 => huffman(0x190 + symbol - 144, 9)
+    256..=279 => huffman(symbol - 256, 7)
+    else => huffman(0xc0 + symbol - 280, 8)
   }
 }
 
-// A length's top three bits choose its symbol, and the rest follow as a number.
-fn Bits.add_repeat(edit self, length: Int) {
-  excess = length - min_match
-  extra_size = max(u8(excess).bit_width() - 3, 0)
-  @add_symbol(257 + 4 * extra_size + (excess >> extra_size))
-  @add(excess & ((1 << extra_size) - 1), extra_size)
-  @add_code(pixel_bytes - 1, 5)  // Distances of 1 to 4 have the codes 0 to 3.
+// The top three bits of a length's excess over the least choose its symbol, and the rest follow as
+// a number. Distances of 1 to 4 have the codes 0 to 3.
+fn repeat_code(excess: Int) -> Code {
+  size = max(u8(excess).bit_width() - 3, 0)
+  symbol_code(257 + 4 * size + (excess >> size))
+    .then(Code { bits: u64(excess & ((1 << size) - 1)), size })
+    .then(huffman(pixel_bytes - 1, 5))
 }
