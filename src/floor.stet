@@ -1,14 +1,12 @@
 // Paints the floor as the lamps and the hutches light it, with the shadows that the eyes get.
 import cpu/simd512
-import ./arena { Arena }
 import ./canvas { Canvas, blend, mix, set_color }
+import ./flock { Scenery }
 import ./geometry { Point, cell_size }
 import ./light { Glow }
-import ./nearby { Nearby }
 import ./png { Color, pixel_bytes }
 import ./rows { LaneCount, Mask, each_lane, first_lanes, has_lane, lanes, lanes_where }
 import ./scene { Scene, Viewers }
-import ./walls { Walls }
 
 pub const night = Color { red: 14, green: 17, blue: 28 }
 const wall = Color { red: 92, green: 98, blue: 116 }
@@ -19,17 +17,11 @@ const hutch_light = Color { red: 24, green: 104, blue: 84 }
 const patch_side = lanes
 
 // `scale` is the side of a square, in pixels.
-pub data Floor {
-  arena: read Arena,
-  walls: read Walls,
-  lamps: read Nearby,
-  hutches: read Nearby,
-  scale: Int,
-}
+pub data Floor { scenery: read Scenery, scale: Int }
 
 pub fn Floor.paint(self, edit canvas: Canvas) {
   stride = canvas.width * pixel_bytes
-  edit pixels = canvas.pixels[..stride * @arena.height * @scale]
+  edit pixels = canvas.pixels[..stride * @scenery.arena.height * @scale]
   pixels.parallel_chunks(patch_side * stride, (start, edit band) => {
     @paint_band(start / stride, stride, edit band)
   })
@@ -41,15 +33,15 @@ simd fn Floor.paint_band(self, top: Int, stride: Size, edit band: [u8]) {
   simd512.enable()
   height = band.size / stride
   var lamps = Scene(), hutches = Scene()
-  for left in 0..@arena.width * @scale by patch_side {
-    count = LaneCount(min(@arena.width * @scale - left, patch_side))
+  for left in 0..@scenery.arena.width * @scale by patch_side {
+    count = LaneCount(min(@scenery.arena.width * @scale - left, patch_side))
     var xs = [i32(0); lanes]
     for k in 0..lanes { xs[k] = i32(@middle_of(left + min(k, count - 1))) }
 
     corner = Point { x: xs[0], y: @middle_of(top) }
     patch = corner.area().joined(Point { x: xs[lanes - 1], y: @middle_of(top + height - 1) }.area())
-    lamps.survey(patch, @lamps, Glow.lamp.reach, @walls)
-    hutches.survey(patch, @hutches, Glow.hutch.reach, @walls)
+    lamps.survey(patch, @scenery.lamps, Glow.lamp.reach, @scenery.walls)
+    hutches.survey(patch, @scenery.hutches, Glow.hutch.reach, @scenery.walls)
     for row in 0..height {
       edit pixels = band[row * stride + left * pixel_bytes..][..count * pixel_bytes]
       @paint_pixels(lamps, hutches, xs, @middle_of(top + row), edit pixels)
@@ -66,7 +58,7 @@ inline fn Floor.paint_pixels(
   edit pixels: [u8],
 ) {
   viewers = lamps.viewers_at(xs, [i32(y); lanes])
-  open = lanes_where(k => not @arena.is_wall(Int(xs[k]) / cell_size, y / cell_size))
+  open = lanes_where(k => not @scenery.arena.is_wall(Int(xs[k]) / cell_size, y / cell_size))
   (greens, green_unsure) = light.brightness_of_row(hutches, :hutch, viewers, open)
   (yellows, yellow_unsure) = light.brightness_of_row(lamps, :lamp, viewers, open)
 
@@ -95,10 +87,10 @@ inline fn shares_of(hutch_brightness: F64, lamp_brightness: F64) -> (F64, F64) {
 
 // This is the plain way, a pixel at a time.
 fn Floor.color_at(self, at: Point) -> Color {
-  if @arena.is_wall(at.column(), at.row()) { return wall }
+  if @scenery.arena.is_wall(at.column(), at.row()) { return wall }
   (by_hutch, by_lamp) = shares_of(
-    light.brightness(@arena, @hutches, :hutch, at),
-    light.brightness(@arena, @lamps, :lamp, at),
+    light.brightness(@scenery.arena, @scenery.hutches, :hutch, at),
+    light.brightness(@scenery.arena, @scenery.lamps, :lamp, at),
   )
 
   mix(mix(night, hutch_light, by_hutch), lamplight, by_lamp)

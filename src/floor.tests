@@ -5,10 +5,8 @@ import ./helpers { any_arena }
 test "each pixel has the color that the plain way gives it" (width: u8, height: u8) {
   scale = sim.one_of([1, 2, 5])
   arena = any_arena(1 + width % (40 / scale), 1 + height % (20 / scale), sim.one_of([3, 20]))
-  (lamps, hutches) =
-    (light.fixed_lights(arena, :lamp, :lamp), light.fixed_lights(arena, :hutch, :hutch))
-  walls = Walls(arena)
-  floor = Floor { arena, walls, lamps, hutches, scale }
+  scenery = Scenery(arena)
+  floor = Floor { scenery, scale }
   var canvas = Canvas(arena.width * scale + 3, arena.height * scale, night)
   floor.paint(edit canvas)
   for index in 0..canvas.width * canvas.height {

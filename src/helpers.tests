@@ -17,12 +17,12 @@ pub fn arena_of(rows: [Str]) -> Arena {
   Arena(rows[0].size, rows.size, squares)
 }
 
-// About `walls` percent of the squares are walls, and a few are lamps and hutches.
-pub fn any_arena(width: Int, height: Int, walls: Int = 20) -> Arena {
-  squares = List.filled_by(width * height, _ => match Sim.below(100) {
-    drawn if drawn < walls => Square.wall
-    85..=89 => Square.lamp
-    90..=99 => Square.hutch
+// About `walls` percent of the squares are walls, and `lights` in 1,000 are lamps and hutches.
+pub fn any_arena(width: Int, height: Int, walls: Int = 20, lights: Int = 150) -> Arena {
+  squares = List.filled_by(width * height, _ => match Sim.below(3000) {
+    drawn if drawn < 30 * walls => Square.wall
+    drawn if drawn >= 3000 - lights => Square.lamp
+    drawn if drawn >= 3000 - 3 * lights => Square.hutch
     else => Square.floor
   })
 

@@ -32,10 +32,11 @@ pub fn fixed_lights(arena: Arena, kind: Square, glow: Glow) -> Nearby {
 // thousandths of a level, so the order of the lamps can't change them.
 pub type Eyes { at: Point, left_axis: Offset, right_axis: Offset, left: Int, right: Int }
 
+pub fn left_axis(heading: Heading) -> Offset { direction(turned(heading, -eye_angle)) }
+
 pub fn Eyes.new(at: Point, heading: Heading) -> Eyes {
-  left_axis = direction(turned(heading, -eye_angle))
   right_axis = direction(turned(heading, eye_angle))
-  Eyes { at, left_axis, right_axis, left: 0, right: 0 }
+  Eyes { at, left_axis: left_axis(heading), right_axis, left: 0, right: 0 }
 }
 
 pub fn Eyes.levels(self) -> (Level, Level) {
@@ -45,6 +46,12 @@ pub fn Eyes.levels(self) -> (Level, Level) {
 pub inline fn Eyes.gather(edit self, arena: Arena, lights: Nearby, glow: Glow) {
   at = @at
   lights.each_within(glow.reach, at, light => @look_at(arena, light, glow))
+}
+
+// The same, with a scene's lamps.
+pub inline fn Eyes.gather_from(edit self, arena: Arena, scene: Scene, glow: Glow) {
+  at = @at
+  scene.each_lamp_within(glow.reach, at, light => @look_at(arena, light, glow))
 }
 
 // A lamp that's straight overhead, as the tortoise's own is, lights neither eye.

@@ -39,3 +39,11 @@ test "the integers follow the law of light to within a tenth" (column: u8) {
   expected = facing * max(off_axis.cos(), 0.0)
   expect (F64(lamp_levels(arena, at, heading).0) - expected).abs() < 1.1
 }
+
+// A glance relies on this.
+test "the right eye looks exactly a quarter turn from the left" {
+  for heading in 0..full_circle {
+    Eyes { left_axis: left, right_axis: right, .. } = Eyes(square_center(0, 0), heading)
+    expect right == Offset { x: -left.y, y: left.x }
+  }
+}

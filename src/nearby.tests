@@ -3,7 +3,7 @@ import ./helpers { any_arena, any_point }
 
 test "it finds just the spots that a search of them all does" (width: u8, height: u8, count: u8) {
   arena = any_arena(1 + width % 30, 1 + height % 30)
-  var nearby = Nearby(arena, 1 + Sim.below(4 * cell_size), Sim.below(100))
+  var nearby = Nearby(arena, 1 + Sim.below(4 * cell_size), Sim.below(100), Sim.below(4))
   for _ in 0..3 {
     spots =
       List.filled_by(Sim.below(Int(count) + 1), id => Spot { at: any_point(arena), id, lamp: 0 })

@@ -7,8 +7,7 @@ import ./floor { Floor, night }
 import ./geometry { Point, cell_size, step_along }
 import ./png { Color }
 import ./shell
-import ./tortoise { Snapshot, Tortoise }
-import ./walls { Walls }
+import ./tortoise { Tortoise }
 import ./world { World }
 
 const bulb = Color { red: 255, green: 244, blue: 200 }
@@ -29,7 +28,7 @@ data Pen { id: Size, color: Color, x: F64, y: F64 }
 pub type Picture { canvas: Canvas, scale: Int, opacity: F64, pens: List<Pen> }
 
 pub fn Picture.new(world: World, followed: [Size], ticks: Int) -> Picture {
-  arena = world.snapshot.arena
+  arena = world.scenery.arena
   scale = (preferred_side / max(arena.width, arena.height)).clamp(1, max_scale)
   labels = followed.map(id => label_of(world, id, followed.size))
   key = Set.of(labels).keys().sorted()
@@ -46,7 +45,8 @@ pub fn Picture.new(world: World, followed: [Size], ticks: Int) -> Picture {
     pens: [],
   }
 
-  picture.paint_arena(world.snapshot)
+  Floor { scenery: world.scenery, scale }.paint(edit picture.canvas)
+  picture.paint_fittings(arena, 1.0)
   for index, (left, top) in places {
     picture.canvas.label(left, arena.height * scale + top, key[index], hue(index, key.size))
   }
@@ -95,13 +95,6 @@ fn channel(turns: F64) -> u8 {
 fn Picture.pixels_in(self, length: Int) -> F64 { F64(length * @scale) / F64(cell_size) }
 fn Picture.pixel_at(self, at: Point) -> (F64, F64) { (@pixels_in(at.x), @pixels_in(at.y)) }
 
-fn Picture.paint_arena(edit self, snapshot: Snapshot) {
-  Snapshot { arena, lamps, hutches, .. } = snapshot
-  walls = Walls(arena)
-  Floor { arena, walls, lamps, hutches, scale: @scale }.paint(edit @canvas)
-  @paint_fittings(arena, 1.0)
-}
-
 fn Picture.paint_fittings(edit self, arena: Arena, opacity: F64) {
   for center in arena.centers_of(:hutch) {
     (x, y) = @pixel_at(center)
@@ -132,7 +125,7 @@ pub fn Picture.observe(edit self, world: World) {
 
 // Paints the tortoises where they ended, over the tracks.
 pub fn Picture.finish(edit self, world: World) -> List<u8> {
-  @paint_fittings(world.snapshot.arena, 0.7)
+  @paint_fittings(world.scenery.arena, 0.7)
   var colors = List.filled(world.tortoises.size, bystander)
   for pen in @pens { colors[pen.id] = pen.color }
   for id, each in world.tortoises { @paint_tortoise(each, colors[id]) }

@@ -6,7 +6,7 @@
 import cpu/simd512
 import ./geometry { Area, Offset, Point }
 import ./nearby { Nearby, Spot }
-import ./rows { Floats, Lane, LaneCount, Mask, each_lane, first_lanes, lanes, lanes_where }
+import ./rows { Floats, LaneCount, Mask, each_lane, first_lanes, lanes, lanes_where }
 import ./walls { Walls, tile_size }
 
 // A scene's viewers have to be in an area that's no wider or taller than this.
@@ -40,6 +40,12 @@ pub fn Scene.move_to(edit self, area: Area) {
   @origin = Offset { x: area.left, y: area.top }
   @lamp_count = 0
   @slabs.clear()
+}
+
+pub fn Scene.clear_lamps(edit self) { @lamp_count = 0 }
+
+pub inline fn Scene.add_walls(edit self, area: Area, walls: Walls) {
+  walls.each_in(area, covered => @slabs.push(@slab_of(covered)))
 }
 
 pub inline fn Scene.add_lamp(edit self, lamp: Lamp) {
@@ -79,16 +85,6 @@ pub simd fn Scene.survey(edit self, area: Area, lights: Nearby, reach: Int, wall
   })
 }
 
-pub inline fn Scene.viewers(self, place_of: fn(Lane) -> Point) -> Viewers {
-  var x = [i32(0); lanes], y = [i32(0); lanes]
-  for k in 0..lanes {
-    at = place_of(k)
-    (x[k], y[k]) = (i32(at.x), i32(at.y))
-  }
-
-  @viewers_at(x, y)
-}
-
 pub inline fn Scene.viewers_at(self, x: [i32; lanes], y: [i32; lanes]) -> Viewers {
   var viewers = Viewers { x: [0.0; lanes], y: [0.0; lanes], frame: @frame_of(area_around(x, y)) }
   (left, top) = (i32(@origin.x), i32(@origin.y))
@@ -108,8 +104,30 @@ pub inline fn area_around(x: [i32; lanes], y: [i32; lanes]) -> Area {
   Area { left, top, right, bottom }
 }
 
+// Visits each lamp that's less than `distance` from a viewer.
+pub inline fn Scene.each_lamp_within(self, distance: Int, at: Point, visit: fn(Spot)) {
+  frame = @frame_of(at.area())
+  for index in 0..@lamp_count.ceil_div(lanes) {
+    row = @lamps[index]
+    each_lane(frame.lanes_within(distance, row.x, row.y) & @lamps_in_row(index), lamp => {
+      spot = @spot_of(Lamp { x: row.x[lamp], y: row.y[lamp], level: row.level[lamp] })
+      if at.is_within(distance, spot.at) { visit(spot) }
+    })
+  }
+}
+
+// Returns the places that are less than `distance` from the box, and perhaps some at just over it.
+pub inline fn Box.lanes_within(self, distance: Int, xs: Floats, ys: Floats) -> Mask {
+  limit = F32(distance) + doubt
+  lanes_where(k => {
+    (across, down) = ((xs[k] - @x).abs() - @half_width, (ys[k] - @y).abs() - @half_height)
+    (x, y) = (if across > 0.0 { across } else { 0.0 }, if down > 0.0 { down } else { 0.0 })
+    x.mul_add(x, y * y) < limit * limit
+  })
+}
+
 // Undoes the change to F32s, which loses nothing.
-pub inline fn Scene.spot_of(self, lamp: Lamp) -> Spot {
+inline fn Scene.spot_of(self, lamp: Lamp) -> Spot {
   at = Point { x: @origin.x + whole(lamp.x), y: @origin.y + whole(lamp.y) }
   Spot { at, id: 0, lamp: whole(lamp.level) }
 }

@@ -11,9 +11,14 @@ fn look(arena: Arena, lamps: [Point], points: [Point]) -> (Map<Point, Mask>, Mas
   lights.refill(lamps.map(at => Spot { at, id: 0, lamp: 1 }))
   for at in points { area = area.joined(at.area()) }
 
+  var x = [i32(0); lanes], y = [i32(0); lanes]
+  for k in 0..lanes {
+    (x[k], y[k]) = (i32(points[k % points.size].x), i32(points[k % points.size].y))
+  }
+
   var scene = Scene(), seen = Map<Point, Mask>()
   scene.survey(area, lights, 100 * cell_size, Walls(arena))
-  unsure = scene.each_seen(scene.viewers(k => points[k % points.size]), all_lanes, (lamp, by) => {
+  unsure = scene.each_seen(scene.viewers_at(x, y), all_lanes, (lamp, by) => {
     seen[scene.spot_of(lamp).at] = by
   })
 

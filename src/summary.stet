@@ -21,7 +21,7 @@ pub fn Summary.observe(edit self, world: World) {
     is_blocked = each.bumpers.any_pressed()
     if each.at != entry.at { entry.tally.distance += each.speed().abs() }
     entry.tally.bumps += Int(is_blocked and not entry.was_blocked)
-    entry.tally.charging_ticks += Int(shell.is_on_charger(world.snapshot.arena, each.at))
+    entry.tally.charging_ticks += Int(shell.is_on_charger(world.scenery.arena, each.at))
     entry.at = each.at
     entry.was_blocked = is_blocked
   }

@@ -1,9 +1,9 @@
-// One tortoise's part in a tick. It never sees another tortoise, only the spots in a snapshot.
+// One tortoise's part in a tick. It never sees another tortoise, only spots and light.
 import ./arena { Arena }
 import ./battery { Charge }
 import ./brain { Action, Brain, Readings }
+import ./flock { Sight, levels_in }
 import ./geometry { Heading, Point, step_along, turned }
-import ./light { Eyes }
 import ./nearby { Nearby }
 import ./ring { Level, full_level }
 import ./shell { Bumpers }
@@ -11,15 +11,6 @@ import ./wiring { Wiring }
 
 // How a tortoise begins. `wiring` is a position in the world's list of them.
 pub data Start { name: Text, wiring: Size, at: Point, heading: Heading, charge: Charge }
-
-// All that a tortoise can sense, at the instant when a tick begins.
-pub data Snapshot {
-  arena: Arena,
-  lamps: Nearby,
-  hutches: Nearby,
-  tortoises: Nearby,
-  lit_tortoises: Nearby,
-}
 
 pub type Tortoise {
   pub readonly name: Text,
@@ -31,10 +22,6 @@ pub type Tortoise {
   pub readonly action: Action,    // What its motors and lamp did in the latest tick.
   pub readonly bumpers: Bumpers,  // What stopped its latest step.
   pub readonly goal: Point?,      // Where it's about to step, between `plan` and `move`.
-
-  // Gathering light is most of a tick's work, so it's skipped for eyes that have no links.
-  uses_eyes: Bool,
-  uses_hutch_eyes: Bool,
 }
 
 pub fn Tortoise.new(start: Start, wiring: Wiring) -> Tortoise {
@@ -48,8 +35,6 @@ pub fn Tortoise.new(start: Start, wiring: Wiring) -> Tortoise {
     action: Action {},
     bumpers: Bumpers {},
     goal: none,
-    uses_eyes: wiring.reads(:left_eye) or wiring.reads(:right_eye),
-    uses_hutch_eyes: wiring.reads(:left_hutch_eye) or wiring.reads(:right_hutch_eye),
   }
 }
 
@@ -60,19 +45,26 @@ pub fn Tortoise.turn(self) -> Int { (@action.left - @action.right) / 10 }
 pub fn Tortoise.speed(self) -> Int { (@action.left + @action.right) / 2 }
 
 // Senses, thinks and turns, and picks a step that's clear of the walls and of where the others are.
-pub fn Tortoise.plan(edit self, id: Size, wiring: Wiring, snapshot: Snapshot) {
+pub fn Tortoise.plan(
+  edit self,
+  id: Size,
+  wiring: Wiring,
+  arena: Arena,
+  sight: Sight,
+  others: Nearby,
+) {
   claim @charge == old @charge and @at == old @at
-  claim if @goal is some(chosen) { shell.is_clear_of_walls(snapshot.arena, chosen) }
+  claim if @goal is some(chosen) { shell.is_clear_of_walls(arena, chosen) }
 
-  readings = @sense(snapshot)
+  readings = @sense(arena, sight)
   wanted = @brain.think(wiring, readings)
   @action = if @charge > 0 { wanted } else { Action {} }
   @heading = turned(@heading, @turn())
 
   step = step_along(@heading, @speed())
   goal = Point { x: @at.x + step.x, y: @at.y + step.y }
-  var bumpers = @bumps_at(goal, id, snapshot.tortoises)
-  if shell.wall_contact(snapshot.arena, goal) is some(contact) { bumpers.press(@heading, contact) }
+  var bumpers = @bumps_at(goal, id, others)
+  if shell.wall_contact(arena, goal) is some(contact) { bumpers.press(@heading, contact) }
 
   @bumpers = bumpers
   @goal = if goal == @at or bumpers.any_pressed() { none } else { goal }
@@ -101,17 +93,9 @@ fn Tortoise.bumps_at(self, goal: Point, id: Size, others: Nearby) -> Bumpers {
   bumpers
 }
 
-fn Tortoise.sense(self, snapshot: Snapshot) -> Readings {
-  var eyes = Eyes(@at, @heading), hutch_eyes = Eyes(@at, @heading)
-  if @uses_eyes {
-    eyes.gather(snapshot.arena, snapshot.lamps, :lamp)
-    eyes.gather(snapshot.arena, snapshot.lit_tortoises, :tortoise)
-  }
-
-  if @uses_hutch_eyes { hutch_eyes.gather(snapshot.arena, snapshot.hutches, :hutch) }
-
-  (left_eye, right_eye) = eyes.levels()
-  (left_hutch_eye, right_hutch_eye) = hutch_eyes.levels()
+fn Tortoise.sense(self, arena: Arena, sight: Sight) -> Readings {
+  (left_eye, right_eye) = levels_in(sight.eyes)
+  (left_hutch_eye, right_hutch_eye) = levels_in(sight.hutch_eyes)
   [
     left_eye,
     right_eye,
@@ -121,7 +105,7 @@ fn Tortoise.sense(self, snapshot: Snapshot) -> Readings {
     switch(@bumpers.right),
     switch(@bumpers.rear),
     battery.gauge(@charge),
-    switch(shell.is_on_charger(snapshot.arena, @at)),
+    switch(shell.is_on_charger(arena, @at)),
     full_level,
   ]
 }

@@ -1,10 +1,11 @@
 // All the tortoises, moving together.
 import ./arena { Arena }
+import ./flock { Scenery, Sight }
+import ./flocks { Flocks, Member, Pose }
 import ./geometry { cell_size }
-import ./light { Glow }
 import ./nearby { Nearby, Spot }
 import ./shell
-import ./tortoise { Snapshot, Start, Tortoise }
+import ./tortoise { Start, Tortoise }
 import ./wiring { Wiring }
 
 // No start may overlap a wall or another start.
@@ -14,7 +15,9 @@ pub type World {
   pub readonly ticks: Size,
   pub readonly wirings: List<Wiring>,
   pub readonly tortoises: List<Tortoise>,
-  pub readonly snapshot: Snapshot,
+  pub readonly scenery: Scenery,
+  flocks: Flocks,
+  standing: Nearby,
   goals: Nearby,
   spots: List<Spot>,  // This is scratch space, which is kept so that a tick needn't allocate.
 }
@@ -28,13 +31,16 @@ pub fn World.new(setup: Setup) -> World {
     ticks: 0,
     wirings: setup.wirings,
     tortoises: setup.starts.map(start => Tortoise(start, setup.wirings[start.wiring])),
-    snapshot: Snapshot {
-      arena: setup.arena,
-      lamps: light.fixed_lights(setup.arena, :lamp, :lamp),
-      hutches: light.fixed_lights(setup.arena, :hutch, :hutch),
-      tortoises: nobody,
-      lit_tortoises: Nearby(setup.arena, Glow.tortoise.reach, setup.starts.size),
-    },
+    scenery: Scenery(setup.arena),
+    flocks: Flocks(setup.arena, List.filled_by(setup.starts.size, id => {
+      wiring = setup.wirings[setup.starts[id].wiring]
+      Member {
+        id,
+        uses_eyes: wiring.reads(:left_eye) or wiring.reads(:right_eye),
+        uses_hutch_eyes: wiring.reads(:left_hutch_eye) or wiring.reads(:right_hutch_eye),
+      }
+    })),
+    standing: nobody,
     goals: nobody,
     spots: [],
   }
@@ -45,13 +51,13 @@ pub fn World.tick(edit self) {
 
   // No tortoise steps into a wall.
   claim every id, each in @tortoises {
-    each.at == (old @tortoises)[id].at or shell.is_clear_of_walls(old @snapshot.arena, each.at)
+    each.at == (old @tortoises)[id].at or shell.is_clear_of_walls(old @scenery.arena, each.at)
   }
 
   // A battery gains charge only while its tortoise is on a charging place.
   claim every id, each in @tortoises {
     if each.charge > (old @tortoises)[id].charge {
-      shell.covers_charger(old @snapshot.arena, each.at)
+      shell.covers_charger(old @scenery.arena, each.at)
     }
   }
 
@@ -60,10 +66,15 @@ pub fn World.tick(edit self) {
     @spots.push(Spot { at: each.at, id, lamp: each.action.lamp })
   }
 
-  @snapshot.tortoises.refill(@spots)
-  @spots.retain(spot => spot.lamp > 0)
-  @snapshot.lit_tortoises.refill(@spots)
-  plan_all(edit @tortoises, @wirings, @snapshot)
+  @standing.refill(@spots)
+  tortoises = @tortoises[..]
+  @flocks.sense(@scenery, id => {
+    Pose { at: tortoises[id].at, heading: tortoises[id].heading, lamp: tortoises[id].action.lamp }
+  })
+
+  var sights = List.filled(@tortoises.size, Sight { eyes: 0, hutch_eyes: 0 })
+  @flocks.each_sight((id, sight) => { sights[id] = sight })
+  plan_all(edit @tortoises, @wirings, @scenery.arena, sights, @standing)
 
   @spots.clear()
   for id, each in @tortoises {
@@ -71,18 +82,26 @@ pub fn World.tick(edit self) {
   }
 
   @goals.refill(@spots)
-  for id, edit each in @tortoises { each.move(id, @snapshot.arena, @goals) }
+  for id, edit each in @tortoises { each.move(id, @scenery.arena, @goals) }
   @ticks += 1
 }
 
-fn plan_all(edit tortoises: [Tortoise], wirings: [Wiring], snapshot: Snapshot) {
+fn plan_all(
+  edit tortoises: [Tortoise],
+  wirings: [Wiring],
+  arena: Arena,
+  sights: [Sight],
+  others: Nearby,
+) {
   claim every id, each in tortoises { each.charge == (old tortoises)[id].charge }
   claim every id, each in tortoises { each.at == (old tortoises)[id].at }
   claim every each in tortoises {
-    if each.goal is some(goal) { shell.is_clear_of_walls(snapshot.arena, goal) }
+    if each.goal is some(goal) { shell.is_clear_of_walls(arena, goal) }
   }
 
   tortoises.parallel_chunks(batch_size, (first_id, edit batch) => {
-    for index, edit each in batch { each.plan(first_id + index, wirings[each.wiring], snapshot) }
+    for index, edit each in batch {
+      each.plan(first_id + index, wirings[each.wiring], arena, sights[first_id + index], others)
+    }
   })
 }

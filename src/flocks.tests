@@ -1,0 +1,63 @@
+import sim
+import ./geometry { full_circle, step_along }
+import ./helpers { any_arena, any_point }
+import ./light { Eyes, Glow }
+
+fn any_pose(arena: Arena) -> Pose {
+  loop {
+    at = any_point(arena)
+    if arena.is_wall(at.column(), at.row()) { continue }
+    heading = sim.one_of([Sim.below(full_circle), Sim.below(8) * full_circle / 8])
+    return Pose { at, heading, lamp: sim.one_of([0, 1, 1000, Sim.below(1001)]) }
+  }
+}
+
+fn packed(eyes: Eyes) -> i32 { i32(eyes.levels().0 | (eyes.levels().1 << 16)) }
+
+fn plain_sight(scenery: Scenery, lit: Nearby, pose: Pose) -> Sight {
+  var eyes = Eyes(pose.at, pose.heading), hutch_eyes = Eyes(pose.at, pose.heading)
+  eyes.gather(scenery.arena, scenery.lamps, :lamp)
+  eyes.gather(scenery.arena, lit, :tortoise)
+  hutch_eyes.gather(scenery.arena, scenery.hutches, :hutch)
+  Sight { eyes: packed(eyes), hutch_eyes: packed(hutch_eyes) }
+}
+
+// Everyone keeps to one heading at top speed, which strains what a flock noted at its start.
+fn stepped(arena: Arena, pose: Pose) -> Pose {
+  step = step_along(pose.heading, 1000)
+  (x, y) = (pose.at.x + step.x, pose.at.y + step.y)
+  if x < 0 or y < 0 or arena.is_wall(x / cell_size, y / cell_size) { return pose }
+  Pose { ..pose, at: Point { x, y } }
+}
+
+test "each eye reads just what the plain one does" (width: u8, height: u8, count: u8) {
+  set_time_limit(120s)
+  (walls, lights) = (sim.one_of([0, 2, 20]), sim.one_of([3, 10, 50]))
+  arena = any_arena(4 + width % 80, 4 + height % 40, walls, lights)
+  scenery = Scenery(arena)
+  var poses = List.filled_by(count % 70, _ => any_pose(arena))
+  members = List.filled_by(poses.size, id => Member {
+    id,
+    uses_eyes: Sim.below(4) > 0,
+    uses_hutch_eyes: Sim.below(4) == 0,
+  })
+
+  var flocks = Flocks(arena, members), lit = Nearby(arena, Glow.tortoise.reach, poses.size)
+  for tick in 0..=lifetime {
+    flocks.sense(scenery, id => poses[id])
+    if tick is 0 | 1 or tick >= lifetime - 1 {
+      lit.refill(poses.map(pose => Spot { at: pose.at, id: 0, lamp: pose.lamp }))
+      var visited = List<Size>()
+      flocks.each_sight((id, sight) => {
+        visited.push(id)
+        expected = plain_sight(scenery, lit, poses[id])
+        expect sight.eyes == expected.eyes or not members[id].uses_eyes
+        expect sight.hutch_eyes == expected.hutch_eyes or not members[id].uses_hutch_eyes
+      })
+
+      expect visited.sorted() == members.map(member => member.id)
+    }
+
+    poses = poses.map(pose => stepped(arena, pose))
+  }
+}
