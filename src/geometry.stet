@@ -1,6 +1,7 @@
 // Points and headings, all in integers, so that a run gives the same tracks on every machine.
 // x grows to the right, and y grows down the page.
 import math { tau }
+import ./rows { lanes }
 
 pub const cell_size = 8192  // This is the side of one square of the map.
 
@@ -9,6 +10,10 @@ pub const max_side = 100_000
 
 pub type Coordinate = Int where 0 <= it < max_side * cell_size
 pub data Point { x: Coordinate, y: Coordinate }
+
+// The same, for a row of points.
+pub type Coordinates = [NarrowCoordinate; lanes]
+pub type NarrowCoordinate = i32 where 0 <= it < max_side * cell_size
 
 // The way from one point to another.
 pub data Offset { x: Int, y: Int }
