@@ -11,6 +11,7 @@ import ./rows {
   Floats, Lane, LaneCount, Mask, each_lane, first_lanes, has_lane, lanes, lanes_where,
 }
 import ./scene { Box, Lamp, Scene, Viewers, area_around }
+import ./shell
 import ./walls { Walls }
 
 // The things that never move.
@@ -34,12 +35,20 @@ pub const lifetime = 16  // ticks
 // No step is longer than a motor's top speed, so this is as far as anyone gets in a flock's life.
 pub const drift = (lifetime - 1) * full_level
 
+// Two tortoises that are at least this far apart can't meet in a tick.
+pub const safe_distance = shell.diameter + 2 * full_level
+
+// The members that are too near the tortoise in a later slot to be safe from it.
+pub data Encounter { members: Mask, slot: Size }
+
 pub type Flock {
   pub readonly slots: Run = Run { start: 0, end: 0 },
 
   // What each member's eyes read, as the left level plus 2^16 times the right.
   eyes: [i32; lanes] = [0; lanes],
   hutch_eyes: [i32; lanes] = [0; lanes],
+
+  pub readonly encounters: List<Encounter> = [],
 
   // Gathering light is most of a tick's work, so it's skipped for eyes that have no links.
   uses_eyes: Mask = 0,
@@ -49,6 +58,7 @@ pub type Flock {
   hutches: Scene = Scene(),
   lit_tortoises: Scene = Scene(),
   in_sight: List<Run> = [],  // These slots have all who may come within sight.
+  in_touch: List<Run> = [],  // These have all who may come near, apart from earlier flocks.
 }
 
 pub fn Flock.new() -> Flock { Flock {} }
@@ -63,6 +73,12 @@ pub fn Flock.enlist(edit self, slots: Run, uses_eyes: Mask, uses_hutch_eyes: Mas
 pub simd fn Flock.survey(edit self, scenery: Scenery, poses: Poses, everyone: Nearby) {
   simd512.enable()
   range = area_around(@row_of(poses.x), @row_of(poses.y)).grown(drift)
+  @in_touch.clear()
+  everyone.each_run(range.grown(safe_distance + drift), run => {
+    start = max(run.start, @slots.start + 1)
+    if start < run.end { @in_touch.push(Run { start, end: run.end }) }
+  })
+
   @lit_tortoises.move_to(range)
   if @uses_eyes != 0 {
     @lamps.survey(range, scenery.lamps, Glow.lamp.reach, scenery.walls)
@@ -91,6 +107,8 @@ inline fn Flock.row_of(self, numbers: [i32]) -> [i32; lanes] {
 pub simd fn Flock.look(edit self, arena: Arena, poses: Poses) {
   simd512.enable()
   viewers = @lit_tortoises.viewers_at(@row_of(poses.x), @row_of(poses.y))
+  @find_encounters(poses, viewers)
+
   axes = Axes.of(@row_of(poses.heading))
   if @uses_eyes != 0 {
     @find_lit_tortoises(poses, viewers.frame)
@@ -132,6 +150,26 @@ inline fn Flock.settle(
   })
 
   levels
+}
+
+inline fn Flock.find_encounters(edit self, poses: Poses, viewers: Viewers) {
+  @encounters.clear()
+  limit = F32(safe_distance + 1)  // The extra unit covers rounding.
+  for run in @in_touch {
+    for start in run.start..run.end by lanes {
+      (x, y) = poses.places_from(start, @lit_tortoises.origin)
+      near = viewers.frame.lanes_within(safe_distance, x, y)
+      each_lane(near & first_lanes(min(run.end - start, lanes)), other => {
+        slot = start + other
+        members = first_lanes(min(slot, @slots.end) - @slots.start) & lanes_where(k => {
+          (across, down) = (x[other] - viewers.x[k], y[other] - viewers.y[k])
+          across.mul_add(across, down * down) < limit * limit
+        })
+
+        if members != 0 { @encounters.push(Encounter { members, slot }) }
+      })
+    }
+  }
 }
 
 inline fn Flock.find_lit_tortoises(edit self, poses: Poses, frame: Box) {

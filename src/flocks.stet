@@ -4,7 +4,7 @@ import ./flock { Flock, Poses, Scenery, Sight, drift, lifetime }
 import ./geometry { Area, Heading, Point, cell_size }
 import ./nearby { Nearby, Run, Spot }
 import ./ring { Level }
-import ./rows { Mask, lanes }
+import ./rows { Mask, each_lane, lanes }
 import ./scene { max_span }
 
 pub data Pose { at: Point, heading: Heading, lamp: Level }
@@ -93,5 +93,17 @@ fn Flocks.regroup(edit self, spots: [Spot]) {
 pub inline fn Flocks.each_sight(self, visit: fn(Size, Sight)) {
   for flock in @flocks {
     for lane, id in @ids[flock.slots.start..flock.slots.end] { visit(id, flock.sight_of(lane)) }
+  }
+}
+
+// Visits the ids of each two members who could meet in this tick, once, and perhaps a few more.
+pub inline fn Flocks.each_encounter(self, visit: fn(Size, Size)) {
+  for flock in @flocks {
+    for encounter in flock.encounters {
+      each_lane(
+        encounter.members,
+        lane => visit(@ids[flock.slots.start + lane], @ids[encounter.slot]),
+      )
+    }
   }
 }

@@ -1,4 +1,5 @@
 import sim
+import ./flock { safe_distance }
 import ./geometry { full_circle, step_along }
 import ./helpers { any_arena, any_point }
 import ./light { Eyes, Glow }
@@ -58,6 +59,34 @@ test "each eye reads just what the plain one does" (width: u8, height: u8, count
       expect visited.sorted() == members.map(member => member.id)
     }
 
+    poses = poses.map(pose => stepped(arena, pose))
+  }
+}
+
+test "each two who could meet are an encounter, just once" (width: u8, height: u8, count: u8) {
+  arena = any_arena(2 + width % 60, 2 + height % 20, walls: 0)
+  scenery = Scenery(arena)
+  var poses = List.filled_by(count % 70, _ => any_pose(arena))
+  var flocks = Flocks(arena, List.filled_by(poses.size, id => Member {
+    id,
+    uses_eyes: false,
+    uses_hutch_eyes: false,
+  }))
+
+  for _ in 0..=lifetime {
+    flocks.sense(scenery, id => poses[id])
+    var found = List<(Int, Int)>(), expected = List<(Int, Int)>()
+    flocks.each_encounter((a, b) => {
+      if poses[a].at.is_within(safe_distance, poses[b].at) { found.push((min(a, b), max(a, b))) }
+    })
+
+    for a in 0..poses.size {
+      for b in a + 1..poses.size {
+        if poses[a].at.is_within(safe_distance, poses[b].at) { expected.push((a, b)) }
+      }
+    }
+
+    expect found.sorted() == expected
     poses = poses.map(pose => stepped(arena, pose))
   }
 }
