@@ -157,7 +157,7 @@ fn place(placements: [Placement], arena: Arena, wirings: [Wiring]) -> List<Start
       wiring: find_wiring(wirings, each.wiring, line),
       at: square_center(column, row),
       heading: each.bearing * degree,
-      charge: each.battery * full_charge / 100,
+      charge: i32(each.battery * full_charge / 100),
     })
   }
 

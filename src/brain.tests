@@ -1,14 +1,15 @@
-import ./wiring { Sensor }
+import sim
+import ./wiring { Weight }
 
 // Shows the left eye each level in turn, and returns the left motor's speeds.
 fn left_speeds(links: [Link], levels: [Level]) -> List<Int> {
   wiring = Wiring { name: "test", nerves: ["only"], links }
-  var brain = Brain(wiring), speeds = List<Int>()
+  circuit = Circuit(wiring)
+  var brains = Brains(wiring, circuit), speeds = List<Int>()
+  brains.feel(:always, [full_level; lanes])
   for level in levels {
-    var readings: Readings = [0; sensor_count]
-    readings[Int(Sensor.left_eye)] = level
-    readings[Int(Sensor.always)] = full_level
-    speeds.push(brain.think(wiring, readings).left)
+    brains.feel(:left_eye, [level; lanes])
+    speeds.push(brains.think(circuit).left[0])
   }
 
   speeds
@@ -47,4 +48,16 @@ test "a nerve that's linked to itself holds what it heard" {
   ]
 
   expect left_speeds(links, [600, 0, 0, 600, 0]) == [0, 600, 600, 600, 1000]
+}
+
+test "a scale gives the push that whole numbers do, for every total" (
+  weight: Weight,
+  memory: Memory,
+) {
+  for scaled in [weight, Weight.units(Sim.below(200_001) - 100_000)] {
+    scale = scale_of(Link { ..direct, weight: scaled, memory })
+    for total in 0..=memory * full_level {
+      expect (F64(total) * scale).trunc() == F64(scaled.units * total / (100 * memory))
+    }
+  }
 }

@@ -39,7 +39,7 @@ pub fn scatter(
       name = "{wirings[wiring].name}-{number.zero_pad("{count}".size)}"
       at = free.swap_remove(rng.below(free.size))
       heading = rng.below(full_circle)
-      charge = full_charge - rng.below(full_charge / 2)
+      charge = i32(full_charge - rng.below(full_charge / 2))
       starts.push(Start { name, wiring, at, heading, charge })
     }
   }

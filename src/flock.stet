@@ -6,7 +6,7 @@ import ./geometry { Offset, Point }
 import ./glance { Axes, Glance }
 import ./light { Eyes, Glow }
 import ./nearby { Nearby, Run }
-import ./ring { Level, full_level }
+import ./ring { Levels, full_level }
 import ./rows {
   Floats, Lane, LaneCount, Mask, each_lane, first_lanes, has_lane, lanes, lanes_where,
 }
@@ -203,5 +203,9 @@ pub inline fn Flock.sight_of(self, lane: Lane) -> Sight {
   Sight { eyes: @eyes[lane], hutch_eyes: @hutch_eyes[lane] }
 }
 
-// Returns the left and the right level of a pair of eyes.
-pub inline fn levels_in(pair: i32) -> (i32, i32) { (pair & 0xffff, pair >> 16) }
+// Returns the left and the right levels of a row of pairs of eyes.
+pub inline fn levels_in(pairs: [i32; lanes]) -> (Levels, Levels) {
+  var left: Levels = [0; lanes], right: Levels = [0; lanes]
+  for k in 0..lanes { (left[k], right[k]) = (pairs[k] & 0xffff, pairs[k] >> 16) }
+  (left, right)
+}

@@ -9,7 +9,7 @@ fn any_pose(arena: Arena) -> Pose {
     at = any_point(arena)
     if arena.is_wall(at.column(), at.row()) { continue }
     heading = sim.one_of([Sim.below(full_circle), Sim.below(8) * full_circle / 8])
-    return Pose { at, heading, lamp: sim.one_of([0, 1, 1000, Sim.below(1001)]) }
+    return Pose { at, heading, lamp: i32(sim.one_of([0, 1, 1000, Sim.below(1001)])) }
   }
 }
 

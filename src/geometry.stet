@@ -74,6 +74,9 @@ pub const full_circle = 360 * degree
 // A compass bearing in tenths of a degree: 0 is up the page, and it grows clockwise.
 pub type Heading = Int where 0 <= it < full_circle
 
+pub type Headings = [NarrowHeading; lanes]
+pub type NarrowHeading = i32 where 0 <= it < full_circle
+
 pub fn turned(heading: Heading, clockwise: Int) -> Heading {
   (heading + clockwise).floor_mod(full_circle)
 }

@@ -82,7 +82,7 @@ pub fn any_setup(width: Int, height: Int) -> Setup {
   for at in arena.centers_of(:floor) + arena.centers_of(:hutch) + arena.centers_of(:lamp) {
     if Sim.below(3) != 0 { continue }
     heading = sim.one_of([Sim.below(full_circle), Sim.below(8) * full_circle / 8])
-    charge = sim.one_of([100_000, 50_000, 200, 0])
+    charge = i32(sim.one_of([100_000, 50_000, 200, 0]))
     starts.push(Start { name: "t{starts.size}", wiring: Sim.below(2), at, heading, charge })
   }
 

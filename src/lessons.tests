@@ -12,7 +12,7 @@ test "crossed and braked wirings stay by the lamp, and a straight one keeps away
   var world = world_of(moths), ticks_near = Map<Text, Int>()
   for _ in 0..2000 {
     world.tick()
-    for each in world.tortoises {
+    for each in world.tortoises() {
       is_near = each.at.is_within(4 * cell_size, square_center(12, 7))
       ticks_near.get_or_insert(each.name, 0) += Int(is_near)
     }
@@ -26,5 +26,5 @@ test "crossed and braked wirings stay by the lamp, and a straight one keeps away
 test "hungry tortoises go home, and outlive their first batteries" {
   var world = world_of(hutch)
   for _ in 0..10_000 { world.tick() }
-  expect world.tortoises.all(each => each.charge > 0)
+  expect world.tortoises().all(each => each.charge > 0)
 }

@@ -40,7 +40,7 @@ pub fn Eyes.new(at: Point, heading: Heading) -> Eyes {
 }
 
 pub fn Eyes.levels(self) -> (Level, Level) {
-  (min(@left / full_level, full_level), min(@right / full_level, full_level))
+  (Level(min(@left / full_level, full_level)), Level(min(@right / full_level, full_level)))
 }
 
 pub inline fn Eyes.gather(edit self, arena: Arena, lights: Nearby, glow: Glow) {

@@ -35,17 +35,17 @@ Options is cli.Cli {
 
 type BadOption { message: Text }
 
-// Returns the tortoises' positions in the world's list.
+// Returns the tortoises' ids.
 fn followed_ids(world: World, names: [Text]) -> List<Size> {
   for name in names {
-    if not world.tortoises.any(each => each.name == name) {
+    if not world.names.has(name) {
       fail BadOption { message: "there's no tortoise called '{name}'" }
     }
   }
 
   var ids = List<Size>()
-  for id, each in world.tortoises {
-    if names.is_empty() or names.has(each.name) { ids.push(id) }
+  for id, name in world.names {
+    if names.is_empty() or names.has(name) { ids.push(id) }
   }
 
   ids

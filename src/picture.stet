@@ -53,7 +53,7 @@ pub fn Picture.new(world: World, followed: [Size], ticks: Int) -> Picture {
 
   for index, id in followed {
     color = hue(key.find(labels[index]) else panic("the key has every label"), key.size)
-    (x, y) = picture.pixel_at(world.tortoises[id].at)
+    (x, y) = picture.pixel_at(world.at(id))
     picture.pens.push(Pen { id, color, x, y })
     if followed.size <= max_named { picture.canvas.disc(x, y, 4.0, color) }
   }
@@ -62,7 +62,7 @@ pub fn Picture.new(world: World, followed: [Size], ticks: Int) -> Picture {
 }
 
 fn label_of(world: World, id: Size, followed: Size) -> Text {
-  each = world.tortoises[id]
+  each = world.tortoise(id)
   if followed <= max_named { each.name } else { world.wirings[each.wiring].name }
 }
 
@@ -111,7 +111,7 @@ fn Picture.paint_fittings(edit self, arena: Arena, opacity: F64) {
 pub fn Picture.observe(edit self, world: World) {
   radius = if @pens.size <= max_named { 1.0 } else { 0.6 }
   for index in 0..@pens.size {
-    (x, y) = @pixel_at(world.tortoises[@pens[index].id].at)
+    (x, y) = @pixel_at(world.at(@pens[index].id))
     edit pen = @pens[index]
     distance = ((x - pen.x).powi(2) + (y - pen.y).powi(2)).sqrt()
     (across, down) = ((x - pen.x) / distance, (y - pen.y) / distance)
@@ -126,9 +126,9 @@ pub fn Picture.observe(edit self, world: World) {
 // Paints the tortoises where they ended, over the tracks.
 pub fn Picture.finish(edit self, world: World) -> List<u8> {
   @paint_fittings(world.scenery.arena, 0.7)
-  var colors = List.filled(world.tortoises.size, bystander)
+  var colors = List.filled(world.names.size, bystander)
   for pen in @pens { colors[pen.id] = pen.color }
-  for id, each in world.tortoises { @paint_tortoise(each, colors[id]) }
+  for id, color in colors { @paint_tortoise(world.tortoise(id), color) }
 
   png.encode(@canvas.width, @canvas.height, @canvas.pixels)
 }

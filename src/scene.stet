@@ -129,7 +129,7 @@ pub inline fn Box.lanes_within(self, distance: Int, xs: Floats, ys: Floats) -> M
 // Undoes the change to F32s, which loses nothing.
 inline fn Scene.spot_of(self, lamp: Lamp) -> Spot {
   at = Point { x: @origin.x + whole(lamp.x), y: @origin.y + whole(lamp.y) }
-  Spot { at, id: 0, lamp: whole(lamp.level) }
+  Spot { at, id: 0, lamp: i32(whole(lamp.level)) }
 }
 
 inline fn whole(number: F32) -> Int { number.to_int() else panic("it was made from an integer") }

@@ -1,5 +1,4 @@
 // Works out which links turned a tortoise.
-import ./brain { Brain }
 import ./wiring { Link, Source, Wiring }
 
 pub table Side | sign: Int {
@@ -11,12 +10,17 @@ pub fn side_of(turn: Int) -> Side? {
   if turn < 0 { :left } else if turn > 0 { :right } else { none }
 }
 
-// Returns how hard a link pushed toward one side in the latest tick. Speeding up a wheel pushes
-// toward the other wheel's side.
-pub fn push_toward(side: Side, brain: Brain, link: Link) -> Int {
+// Takes what each link gave, and returns how hard it pushed toward one side. Speeding up a wheel
+// pushes toward the other wheel's side.
+pub fn pushes_toward(side: Side, wiring: Wiring, pushes: [Int]) -> List<Int> {
+  List.filled_by(pushes.size, index => side.sign * clockwise(wiring.links[index]) * pushes[index])
+}
+
+// Returns 1 if what a link gives turns a tortoise right, -1 if left, and otherwise 0.
+pub fn clockwise(link: Link) -> Int {
   match link.to {
-    :output(:left_motor) => side.sign * brain.push_of(link)
-    :output(:right_motor) => -side.sign * brain.push_of(link)
+    :output(:left_motor) => 1
+    :output(:right_motor) => -1
     :output(:lamp) | :nerve(_) => 0
   }
 }

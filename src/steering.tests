@@ -26,10 +26,10 @@ test "every turn has a cause, and every link that's named steers that way" (_run
   var world = World(any_setup(6, 6))
   for _ in 0..40 {
     world.tick()
-    for each in world.tortoises {
+    for each in world.tortoises() {
       side = side_of(each.turn()) else continue
       wiring = world.wirings[each.wiring]
-      found = causes(wiring, wiring.links.map(link => push_toward(side, each.brain, link)))
+      found = causes(wiring, pushes_toward(side, wiring, each.pushes))
       expect not found.is_empty() and found.all(cause => not cause.links.is_empty())
       for index in found.flat_map(cause => cause.links) {
         expect wiring.links[index].to is :output(:left_motor) | :output(:right_motor)

@@ -28,7 +28,7 @@ pub fn Story.new(followed: [Size]) -> Story { Story { threads: followed.map(id =
 // Call this after each tick.
 pub fn Story.observe(edit self, world: World) {
   for edit thread in @threads {
-    each = world.tortoises[thread.id]
+    each = world.tortoise(thread.id)
     thread.observe(each, world.wirings[each.wiring], world.ticks)
   }
 }
@@ -39,7 +39,7 @@ fn Thread.observe(edit self, tortoise: Tortoise, wiring: Wiring, tick: Int) {
     return
   }
 
-  pushes = wiring.links.map(link => steering.push_toward(side, tortoise.brain, link))
+  pushes = steering.pushes_toward(side, wiring, tortoise.pushes)
   leader = steering.causes(wiring, pushes)[0].source
   angle = tortoise.turn().abs()
   if edit @turn is some(turn) and turn.side == side and turn.leader == leader {
@@ -72,7 +72,7 @@ fn Thread.end_turn(edit self, wiring: Wiring) {
 pub fn Story.finish(edit self, world: World) -> Text {
   var text = ""
   for edit thread in @threads {
-    each = world.tortoises[thread.id]
+    each = world.tortoise(thread.id)
     thread.end_turn(world.wirings[each.wiring])
     text.add("What turned {each.name}:\n")
     text.add(

@@ -1,29 +1,40 @@
 // How each tortoise, and each wiring, fared in a run.
 import unicode
+import cpu/simd512
 import ./battery
-import ./geometry { Point, cell_size }
-import ./shell
-import ./world { World }
+import ./geometry { cell_size }
+import ./rows { Mask, has_lane, lanes }
+import ./tortoise { speed_of }
+import ./world { Seat, World, lane_of, squad_of }
 
-data Tally { distance: Int = 0, bumps: Int = 0, charging_ticks: Int = 0 }
-data Entry { tally: Tally = Tally {}, at: Point, was_blocked: Bool = false }
+// This has a lane for each tortoise in a squad.
+data Tally {
+  distance: [Int; lanes] = [0; lanes],
+  bumps: [Int; lanes] = [0; lanes],
+  charging_ticks: [Int; lanes] = [0; lanes],
+  was_blocked: Mask = 0,
+}
 
-pub type Summary { entries: List<Entry> }
+pub type Summary { tallies: List<Tally> }
 
 pub fn Summary.new(world: World) -> Summary {
-  Summary { entries: world.tortoises.map(each => Entry { at: each.at }) }
+  Summary { tallies: List.filled(world.squads.size, Tally {}) }
 }
 
 // Call this after each tick. Pushing at something for many ticks in a row is one bump.
-pub fn Summary.observe(edit self, world: World) {
-  for id, edit entry in @entries {
-    each = world.tortoises[id]
-    is_blocked = each.bumpers.any_pressed()
-    if each.at != entry.at { entry.tally.distance += each.speed().abs() }
-    entry.tally.bumps += Int(is_blocked and not entry.was_blocked)
-    entry.tally.charging_ticks += Int(shell.is_on_charger(world.scenery.arena, each.at))
-    entry.at = each.at
-    entry.was_blocked = is_blocked
+pub simd fn Summary.observe(edit self, world: World) {
+  simd512.enable()
+  for index, edit tally in @tallies {
+    squad = world.squads[index]
+    (stepped, new_bumps) = (squad.stepping(), squad.bumped() & ~tally.was_blocked)
+    for k in 0..lanes {
+      step = speed_of(squad.actions.left[k], squad.actions.right[k]).abs()
+      tally.distance[k] += if has_lane(stepped, k) { Int(step) } else { 0 }
+      tally.bumps[k] += Int(has_lane(new_bumps, k))
+      tally.charging_ticks[k] += Int(has_lane(squad.on_charger, k))
+    }
+
+    tally.was_blocked = squad.bumped()
   }
 }
 
@@ -32,38 +43,37 @@ pub fn Summary.text(self, world: World, followed: [Size]) -> Text {
   headings: List<Text> = ["squares", "bumps", "ticks charging", "battery"]
   var tortoises: List<List<Text>> = [["tortoise", "wiring"] + headings]
   for id in followed {
-    each = world.tortoises[id]
-    tortoises.push([each.name, world.wirings[each.wiring].name] + @averages(world, [id]))
+    wiring = world.wirings[world.wiring_of(id)]
+    tortoises.push([world.names[id], wiring.name] + @averages(world, [world.seats[id]]))
   }
 
   var wirings: List<List<Text>> = [["wiring", "still going"] + headings]
-  for index, wiring in world.wirings {
-    var ids = List<Size>()
-    for id, each in world.tortoises {
-      if each.wiring == index { ids.push(id) }
-    }
-
-    if ids.is_empty() { continue }
-    going = ids.count(id => world.tortoises[id].charge > 0)
-    wirings.push([wiring.name, "{going} of {ids.size}"] + @averages(world, ids))
+  var seats_by_wiring = List.filled(world.wirings.size, List<Seat>())
+  for id, seat in world.seats { seats_by_wiring[world.wiring_of(id)].push(seat) }
+  for index, seats in seats_by_wiring {
+    if seats.is_empty() { continue }
+    going = seats.count(seat => charge_of(world, seat) > 0)
+    wirings.push([world.wirings[index].name, "{going} of {seats.size}"] + @averages(world, seats))
   }
 
   "After {world.ticks.with_noun("tick", "ticks")}:\n{table_text(tortoises)}"
     + "\nOn average:\n{table_text(wirings)}"
 }
 
-fn Summary.averages(self, world: World, ids: [Size]) -> List<Text> {
-  distance = ids.sum(id => @entries[id].tally.distance)
-  bumps = ids.sum(id => @entries[id].tally.bumps)
-  charging_ticks = ids.sum(id => @entries[id].tally.charging_ticks)
-  charge = ids.sum(id => world.tortoises[id].charge)
+fn charge_of(world: World, seat: Seat) -> Int { world.squads[squad_of(seat)].charge[lane_of(seat)] }
+
+fn Summary.averages(self, world: World, seats: [Seat]) -> List<Text> {
+  distance = seats.sum(seat => @tallies[squad_of(seat)].distance[lane_of(seat)])
+  bumps = seats.sum(seat => @tallies[squad_of(seat)].bumps[lane_of(seat)])
+  charging_ticks = seats.sum(seat => @tallies[squad_of(seat)].charging_ticks[lane_of(seat)])
+  charge = seats.sum(seat => charge_of(world, seat))
 
   // The battery is rounded up, so that 0% means flat.
-  percent = (100 * charge).ceil_div(battery.full_charge * ids.size)
+  percent = (100 * charge).ceil_div(battery.full_charge * seats.size)
   [
-    "{nearest(distance, cell_size * ids.size)}",
-    "{nearest(bumps, ids.size)}",
-    "{nearest(charging_ticks, ids.size)}",
+    "{nearest(distance, cell_size * seats.size)}",
+    "{nearest(bumps, seats.size)}",
+    "{nearest(charging_ticks, seats.size)}",
     "{percent}%",
   ]
 }

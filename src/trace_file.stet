@@ -24,7 +24,7 @@ pub fn Tracer.new(world: World, followed: [Size]) -> Tracer {
 pub fn Tracer.rows(self, world: World) -> Text {
   var out = ""
   for id in @followed {
-    each = world.tortoises[id]
+    each = world.tortoise(id)
     out.add("{world.ticks},{each.name},{in_squares(each.at.x)},{in_squares(each.at.y)},")
     action = each.action
     for tenths in [
@@ -40,7 +40,7 @@ pub fn Tracer.rows(self, world: World) -> Text {
     out.add("{Int(each.bumpers.any_pressed())},{Tenths.units(each.turn())},")
     add_causes(edit out, each, world.wirings[each.wiring], @link_texts[each.wiring])
     out.push(',')
-    add_pushes(edit out, each, world.wirings[each.wiring], @link_texts[each.wiring])
+    add_pushes(edit out, each, @link_texts[each.wiring])
     out.push('\n')
   }
 
@@ -51,7 +51,7 @@ fn in_squares(length: Int) -> Thousandths { Thousandths.units(length * 1000 / ce
 
 fn add_causes(edit out: Text, tortoise: Tortoise, wiring: Wiring, link_texts: [Text]) {
   side = steering.side_of(tortoise.turn()) else return
-  pushes = wiring.links.map(link => steering.push_toward(side, tortoise.brain, link))
+  pushes = steering.pushes_toward(side, wiring, tortoise.pushes)
   var separator: Str = ""
   for cause in steering.causes(wiring, pushes) {
     for index in cause.links {
@@ -62,10 +62,9 @@ fn add_causes(edit out: Text, tortoise: Tortoise, wiring: Wiring, link_texts: [T
 }
 
 // Lists what each link gave its target, including those into nerves, unless that was nothing.
-fn add_pushes(edit out: Text, tortoise: Tortoise, wiring: Wiring, link_texts: [Text]) {
+fn add_pushes(edit out: Text, tortoise: Tortoise, link_texts: [Text]) {
   var separator: Str = ""
-  for index, link in wiring.links {
-    push = tortoise.brain.push_of(link)
+  for index, push in tortoise.pushes {
     if push == 0 { continue }
     out.add("{separator}{link_texts[index]} gave {Tenths.units(push)}")
     separator = "; "

@@ -1,107 +1,139 @@
-// All the tortoises, moving together.
+// All the tortoises, moving together. They're held in squads by their wirings, and sense in flocks
+// by where they are.
+import cpu/simd512
 import ./arena { Arena }
-import ./flock { Scenery, Sight }
+import ./battery { Charge }
+import ./brain { Circuit }
+import ./flock { Scenery }
 import ./flocks { Flocks, Member, Pose }
-import ./geometry { cell_size }
-import ./nearby { Nearby, Spot }
+import ./geometry { Point }
+import ./ground { Ground }
+import ./rows { Lane, has_lane, lanes }
 import ./shell
+import ./squad { Squad }
 import ./tortoise { Start, Tortoise }
 import ./wiring { Wiring }
 
 // No start may overlap a wall or another start.
 pub data Setup { arena: Arena, wirings: List<Wiring>, starts: List<Start> }
 
-pub type World {
-  pub readonly ticks: Size,
-  pub readonly wirings: List<Wiring>,
-  pub readonly tortoises: List<Tortoise>,
-  pub readonly scenery: Scenery,
-  flocks: Flocks,
-  standing: Nearby,
-  goals: Nearby,
-  spots: List<Spot>,  // This is scratch space, which is kept so that a tick needn't allocate.
-}
+// A tortoise's squad and its lane in that, as one number.
+pub type Seat = Size
 
-// This many tortoises are enough work to be worth handing to another core.
-const batch_size = 32
+pub inline fn squad_of(seat: Seat) -> Size { seat / lanes }
+pub inline fn lane_of(seat: Seat) -> Lane { seat % lanes }
+
+// A tortoise's id is its position in the setup's starts, and so in `names` and `seats`.
+pub type World {
+  pub readonly ticks: Size = 0,
+  pub readonly wirings: List<Wiring>,
+  pub readonly scenery: Scenery,
+  pub readonly names: List<Text>,
+  pub readonly seats: List<Seat>,
+  pub readonly squads: List<Squad>,
+  circuits: List<Circuit>,
+  ground: Ground,
+  flocks: Flocks,
+  meetings: List<(Seat, Seat)> = [],  // This is scratch space, so that a tick needn't allocate.
+}
 
 pub fn World.new(setup: Setup) -> World {
-  nobody = Nearby(setup.arena, 2 * cell_size, setup.starts.size)
-  World {
-    ticks: 0,
-    wirings: setup.wirings,
-    tortoises: setup.starts.map(start => Tortoise(start, setup.wirings[start.wiring])),
-    scenery: Scenery(setup.arena),
-    flocks: Flocks(setup.arena, List.filled_by(setup.starts.size, id => {
-      wiring = setup.wirings[setup.starts[id].wiring]
-      Member {
-        id,
-        uses_eyes: wiring.reads(:left_eye) or wiring.reads(:right_eye),
-        uses_hutch_eyes: wiring.reads(:left_hutch_eye) or wiring.reads(:right_hutch_eye),
+  Setup { arena, wirings, starts } = setup
+  var ids_by_wiring = List.filled(wirings.size, List<Size>())
+  for id, start in starts { ids_by_wiring[start.wiring].push(id) }
+
+  (ground, circuits) = (Ground(arena), wirings.map(wiring => Circuit(wiring)))
+  var seats: List<Seat> = List.filled(starts.size, 0)
+  var squads = List<Squad>()
+  var members = List<Member>()
+  for index, wiring in wirings {
+    uses_eyes = wiring.reads(:left_eye) or wiring.reads(:right_eye)
+    uses_hutch_eyes = wiring.reads(:left_hutch_eye) or wiring.reads(:right_hutch_eye)
+    for ids in ids_by_wiring[index].chunks(lanes) {
+      for lane, id in ids {
+        seats[id] = squads.size * lanes + lane
+        members.push(Member { id: seats[id], uses_eyes, uses_hutch_eyes })
       }
-    })),
-    standing: nobody,
-    goals: nobody,
-    spots: [],
+
+      squads.push(Squad(ids.map(id => starts[id]), wiring, circuits[index], ground))
+    }
   }
+
+  names = starts.map(start => start.name)
+  flocks = Flocks(arena, members)
+  World { wirings, scenery: Scenery(arena), names, seats, squads, circuits, ground, flocks }
 }
 
-pub fn World.tick(edit self) {
-  claim @tortoises.size == (old @tortoises).size
+// These make copies, so a report that's made in every tick should read the squads.
+pub fn World.tortoise(self, id: Size) -> Tortoise {
+  @squads[squad_of(@seats[id])].tortoise(lane_of(@seats[id]), @names[id])
+}
 
+pub fn World.tortoises(self) -> List<Tortoise> { List.filled_by(@seats.size, id => @tortoise(id)) }
+
+pub inline fn World.at(self, id: Size) -> Point {
+  @squads[squad_of(@seats[id])].at(lane_of(@seats[id]))
+}
+
+pub fn World.charge(self, id: Size) -> Charge {
+  @squads[squad_of(@seats[id])].charge[lane_of(@seats[id])]
+}
+
+pub fn World.wiring_of(self, id: Size) -> Size { @squads[squad_of(@seats[id])].wiring }
+
+pub simd fn World.tick(edit self) {
   // No tortoise steps into a wall.
-  claim every id, each in @tortoises {
-    each.at == (old @tortoises)[id].at or shell.is_clear_of_walls(old @scenery.arena, each.at)
+  tested claim every id in 0..@seats.size {
+    @at(id) == (old self).at(id) or shell.wall_contact(old @scenery.arena, @at(id)) is none
   }
 
   // A battery gains charge only while its tortoise is on a charging place.
-  claim every id, each in @tortoises {
-    if each.charge > (old @tortoises)[id].charge {
-      shell.covers_charger(old @scenery.arena, each.at)
-    }
+  tested claim every id in 0..@seats.size {
+    if @charge(id) > (old self).charge(id) { shell.covers_charger(old @scenery.arena, @at(id)) }
   }
 
-  @spots.clear()
-  for id, each in @tortoises {
-    @spots.push(Spot { at: each.at, id, lamp: each.action.lamp })
-  }
-
-  @standing.refill(@spots)
-  tortoises = @tortoises[..]
-  @flocks.sense(@scenery, id => {
-    Pose { at: tortoises[id].at, heading: tortoises[id].heading, lamp: tortoises[id].action.lamp }
-  })
-
-  var sights = List.filled(@tortoises.size, Sight { eyes: 0, hutch_eyes: 0 })
-  @flocks.each_sight((id, sight) => { sights[id] = sight })
-  plan_all(edit @tortoises, @wirings, @scenery.arena, sights, @standing)
-
-  @spots.clear()
-  for id, each in @tortoises {
-    if each.goal is some(at) { @spots.push(Spot { at, id, lamp: 0 }) }
-  }
-
-  @goals.refill(@spots)
-  for id, edit each in @tortoises { each.move(id, @scenery.arena, @goals) }
+  simd512.enable()
+  edit squads = @squads[..]
+  @flocks.sense(@scenery, seat => pose_of(squads[squad_of(seat)], lane_of(seat)))
+  @flocks.each_sight((seat, sight) => squads[squad_of(seat)].see(lane_of(seat), sight))
+  for edit squad in squads { squad.plan(@circuits[squad.wiring], @scenery.arena, @ground) }
+  stop_collisions(edit squads, @flocks, edit @meetings)
+  for edit squad in squads { squad.move() }
   @ticks += 1
 }
 
-fn plan_all(
-  edit tortoises: [Tortoise],
-  wirings: [Wiring],
-  arena: Arena,
-  sights: [Sight],
-  others: Nearby,
-) {
-  claim every id, each in tortoises { each.charge == (old tortoises)[id].charge }
-  claim every id, each in tortoises { each.at == (old tortoises)[id].at }
-  claim every each in tortoises {
-    if each.goal is some(goal) { shell.is_clear_of_walls(arena, goal) }
-  }
+inline fn pose_of(squad: Squad, lane: Lane) -> Pose {
+  Pose { at: squad.at(lane), heading: squad.heading[lane], lamp: squad.actions.lamp[lane] }
+}
 
-  tortoises.parallel_chunks(batch_size, (first_id, edit batch) => {
-    for index, edit each in batch {
-      each.plan(first_id + index, wirings[each.wiring], arena, sights[first_id + index], others)
-    }
+// A step may not end where another tortoise stands. If two of the steps that are left would meet,
+// both are stopped, so that neither is favored.
+fn stop_collisions(edit squads: [Squad], flocks: Flocks, edit meetings: List<(Seat, Seat)>) {
+  meetings.clear()
+  flocks.each_encounter((a, b) => {
+    (at_a, at_b) = (squads[squad_of(a)].at(lane_of(a)), squads[squad_of(b)].at(lane_of(b)))
+    (goal_a, goal_b) = (goal_of(squads, a), goal_of(squads, b))
+    if goal_a.is_within(shell.diameter, at_b) { bump(edit squads, a, at_b) }
+    if goal_b.is_within(shell.diameter, at_a) { bump(edit squads, b, at_a) }
+    if goal_a.is_within(shell.diameter, goal_b) { meetings.push((a, b)) }
   })
+
+  meetings.retain(((a, b)) => is_stepping(squads, a) & is_stepping(squads, b))
+  for (a, b) in meetings {
+    bump(edit squads, a, goal_of(squads, b))
+    bump(edit squads, b, goal_of(squads, a))
+  }
+}
+
+inline fn goal_of(squads: [Squad], seat: Seat) -> Point {
+  squads[squad_of(seat)].goal(lane_of(seat))
+}
+
+inline fn is_stepping(squads: [Squad], seat: Seat) -> Bool {
+  has_lane(squads[squad_of(seat)].stepping(), lane_of(seat))
+}
+
+inline fn bump(edit squads: [Squad], seat: Seat, other: Point) {
+  edit squad = squads[squad_of(seat)]
+  squad.bump(lane_of(seat), squad.at(lane_of(seat)).offset_to(other))
 }

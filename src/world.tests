@@ -1,5 +1,5 @@
 import random
-import ./battery { full_charge }
+import ./battery { Charge, full_charge }
 import ./geometry { degree, square_center }
 import ./helpers { any_setup, arena_of }
 import ./model
@@ -15,7 +15,7 @@ fn driver(speed: Weight) -> Wiring {
   Wiring { name: "driver", links }
 }
 
-fn start(column: Int, bearing: Int, wiring: Size = 0, charge: Int = full_charge) -> Start {
+fn start(column: Int, bearing: Int, wiring: Size = 0, charge: Charge = full_charge) -> Start {
   Start {
     name: "{column}",
     wiring,
@@ -28,7 +28,7 @@ fn start(column: Int, bearing: Int, wiring: Size = 0, charge: Int = full_charge)
 fn after(ticks: Int, row: Str, wirings: [Wiring], starts: [Start]) -> List<Tortoise> {
   var world = World(Setup { arena: arena_of([row]), wirings, starts })
   for _ in 0..ticks { world.tick() }
-  world.tortoises
+  world.tortoises()
 }
 
 test "a tortoise drives until a wall stops it" {
@@ -74,12 +74,18 @@ test "every tick agrees with the plain model" (width: u8, height: u8) {
   for _ in 0..40 {
     world.tick()
     robots = model.tick(setup.arena, setup.wirings, robots)
-    expect world.tortoises.map(each => (each.at, Int(each.heading), Int(each.charge)))
+    expect world.tortoises().map(each => (each.at, Int(each.heading), Int(each.charge)))
       == robots.map(each => (each.at, each.heading, each.charge))
   }
 }
 
-// The larger of these worlds have more than one batch.
+fn in_order(world: World) -> List<Tortoise> {
+  world.tortoises()
+    .map(each => Tortoise { ..each, pushes: each.pushes.sorted() })
+    .sorted_by(each => each.name[..])
+}
+
+// The larger of these worlds have several flocks, and several squads of each wiring.
 test "the order of the tortoises and of their links changes nothing" (size: u8, seed: u32) {
   setup = any_setup(2 + size % 20, 10)
   var shuffled = copy setup, rng = random.new(seed)
@@ -92,21 +98,21 @@ test "the order of the tortoises and of their links changes nothing" (size: u8, 
     second.tick()
   }
 
-  expect first.tortoises.sorted_by(each => each.name[..])
-    == second.tortoises.sorted_by(each => each.name[..])
+  expect in_order(first) == in_order(second)
 }
 
 test "nobody overlaps, shares a charging place or gains charge away from one" (size: u8) {
   setup = any_setup(2 + size % 7, 6)
   var world = World(setup)
   for _ in 0..60 {
-    charges = world.tortoises.map(each => each.charge)
+    charges = world.tortoises().map(each => each.charge)
     world.tick()
 
     var taken = Set<(Int, Int)>()
-    for id, each in world.tortoises {
+    tortoises = world.tortoises()
+    for id, each in tortoises {
       expect model.wall_under(setup.arena, each.at) is none
-      expect not world.tortoises[..id].any(other => model.overlap(each.at, other.at))
+      expect not tortoises[..id].any(other => model.overlap(each.at, other.at))
       if each.charge > charges[id] {
         place = model.charger_under(setup.arena, each.at) else panic("charged away from a hutch")
         expect not taken.has((place.x, place.y))

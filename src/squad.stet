@@ -1,0 +1,189 @@
+// Up to 16 tortoises of one wiring, which think and step together wherever they are. Spare lanes
+// copy the first tortoise's start, and nothing sees or meets them.
+import cpu/simd
+import ./arena { Arena }
+import ./battery { Charges }
+import ./brain { Action, Actions, Brains, Circuit }
+import ./flock { Sight, levels_in }
+import ./geometry { Coordinates, Headings, Offset, Point, direction, full_circle, unit_length }
+import ./ground { Ground }
+import ./ring { Levels, full_level }
+import ./rows { Lane, LaneCount, Mask, each_lane, has_lane, lanes, lanes_where }
+import ./shell { Bumpers }
+import ./tortoise { Start, Tortoise, speed_of, turn_of }
+import ./wiring { Wiring }
+
+pub type Squad {
+  pub readonly wiring: Size,
+  pub readonly size: LaneCount,
+  pub readonly x: Coordinates,
+  pub readonly y: Coordinates,
+  pub readonly heading: Headings,
+  pub readonly charge: Charges,
+  pub readonly on_charger: Mask,
+  pub readonly brains: Brains,
+  pub readonly actions: Actions = Actions {},  // What the motors and lamps did in the latest tick.
+
+  // Whose bumpers were pressed by what stopped the latest step.
+  left_bumped: Mask = 0,
+  right_bumped: Mask = 0,
+  rear_bumped: Mask = 0,
+
+  // Where they tried to step in the latest tick.
+  goal_x: Coordinates,
+  goal_y: Coordinates,
+  goal_on_charger: Mask = 0,
+  has_goal: Mask = 0,
+
+  // What the eyes see, between `see` and `plan`.
+  eyes: [i32; lanes] = [0; lanes],
+  hutch_eyes: [i32; lanes] = [0; lanes],
+}
+
+pub fn Squad.new(starts: [Start], wiring: Wiring, circuit: Circuit, ground: Ground) -> Squad {
+  require 0 < starts.size <= lanes
+
+  var x: Coordinates = [0; lanes], y: Coordinates = [0; lanes]
+  var heading: Headings = [0; lanes], charge: Charges = [0; lanes]
+  for k in 0..lanes {
+    start = starts[if k < starts.size { k } else { 0 }]
+    (x[k], y[k]) = (i32(start.at.x), i32(start.at.y))
+    (heading[k], charge[k]) = (i32(start.heading), start.charge)
+  }
+
+  var brains = Brains(wiring, circuit)
+  brains.feel(:always, [full_level; lanes])
+  on_charger = ground.footing(x, y).on_charger
+  Squad {
+    wiring: starts[0].wiring,
+    size: starts.size,
+    x,
+    y,
+    heading,
+    charge,
+    on_charger,
+    brains,
+    goal_x: x,
+    goal_y: y,
+  }
+}
+
+pub inline fn Squad.at(self, lane: Lane) -> Point { Point { x: @x[lane], y: @y[lane] } }
+pub inline fn Squad.goal(self, lane: Lane) -> Point { Point { x: @goal_x[lane], y: @goal_y[lane] } }
+pub inline fn Squad.bumped(self) -> Mask { @left_bumped | @right_bumped | @rear_bumped }
+
+// Whose steps nothing has stopped.
+pub inline fn Squad.stepping(self) -> Mask { @has_goal & ~@bumped() }
+
+pub fn Squad.tortoise(self, lane: Lane, name: Str) -> Tortoise {
+  Tortoise {
+    name,
+    wiring: @wiring,
+    at: @at(lane),
+    heading: @heading[lane],
+    charge: @charge[lane],
+    action: Action {
+      left: @actions.left[lane],
+      right: @actions.right[lane],
+      lamp: @actions.lamp[lane],
+    },
+    bumpers: Bumpers {
+      left: has_lane(@left_bumped, lane),
+      right: has_lane(@right_bumped, lane),
+      rear: has_lane(@rear_bumped, lane),
+    },
+    pushes: @brains.pushes.map(row => Int(row[lane])),
+  }
+}
+
+pub inline fn Squad.see(edit self, lane: Lane, sight: Sight) {
+  (@eyes[lane], @hutch_eyes[lane]) = (sight.eyes, sight.hutch_eyes)
+}
+
+// Senses, thinks and turns, and picks steps. Those that would end in a wall are stopped.
+pub inline fn Squad.plan(edit self, circuit: Circuit, arena: Arena, ground: Ground) {
+  @sense()
+  wanted = @brains.think(circuit)
+  for k in 0..lanes {
+    has_power = @charge[k] > 0
+    @actions.left[k] = if has_power { wanted.left[k] } else { 0 }
+    @actions.right[k] = if has_power { wanted.right[k] } else { 0 }
+    @actions.lamp[k] = if has_power { wanted.lamp[k] } else { 0 }
+  }
+
+  @aim()
+  footing = ground.footing(@goal_x, @goal_y)
+  @goal_on_charger = footing.on_charger
+  @has_goal = lanes_where(k => (@goal_x[k] != @x[k]) | (@goal_y[k] != @y[k]))
+  (@left_bumped, @right_bumped, @rear_bumped) = (0, 0, 0)
+  each_lane(footing.on_wall, lane => {
+    @bump(lane, shell.wall_contact(arena, @goal(lane)) else panic("the ground has a wall here"))
+  })
+}
+
+inline fn Squad.sense(edit self) {
+  (left_eyes, right_eyes) = levels_in(@eyes)
+  (left_hutch_eyes, right_hutch_eyes) = levels_in(@hutch_eyes)
+  var gauges: Levels = [0; lanes]
+  for k in 0..lanes { gauges[k] = battery.gauge(@charge[k]) }
+
+  @brains.feel(:left_eye, left_eyes)
+  @brains.feel(:right_eye, right_eyes)
+  @brains.feel(:left_hutch_eye, left_hutch_eyes)
+  @brains.feel(:right_hutch_eye, right_hutch_eyes)
+  @brains.feel(:left_bumper, switches(@left_bumped))
+  @brains.feel(:right_bumper, switches(@right_bumped))
+  @brains.feel(:rear_bumper, switches(@rear_bumped))
+  @brains.feel(:battery, gauges)
+  @brains.feel(:charging, switches(@on_charger))
+}
+
+inline fn switches(on: Mask) -> Levels {
+  var levels: Levels = [0; lanes]
+  for k in 0..lanes {
+    levels[k] = if has_lane(on, k) { full_level } else { 0 }
+  }
+
+  levels
+}
+
+type Unit = i32 where -unit_length <= it <= unit_length
+const directions_x: List<Unit> = List.filled_by(full_circle, heading => Unit(direction(heading).x))
+const directions_y: List<Unit> = List.filled_by(full_circle, heading => Unit(direction(heading).y))
+
+// Turns, and sets the goals a step along the new headings.
+inline fn Squad.aim(edit self) {
+  simd.enable_gathers()
+  for k in 0..lanes {
+    ahead = @heading[k] + turn_of(@actions.left[k], @actions.right[k])
+    @heading[k] = ahead
+      + (if ahead < 0 { full_circle } else if ahead >= full_circle { -full_circle } else { 0 })
+  }
+
+  for k in 0..lanes {
+    speed = speed_of(@actions.left[k], @actions.right[k])
+    @goal_x[k] = @x[k] + directions_x[@heading[k]] * speed / unit_length
+    @goal_y[k] = @y[k] + directions_y[@heading[k]] * speed / unit_length
+  }
+}
+
+// Stops a tortoise's step. `contact` is the way to what it met.
+pub fn Squad.bump(edit self, lane: Lane, contact: Offset) {
+  var bumpers = Bumpers {}
+  bumpers.press(@heading[lane], contact)
+  @left_bumped |= u16(bumpers.left) << lane
+  @right_bumped |= u16(bumpers.right) << lane
+  @rear_bumped |= u16(bumpers.rear) << lane
+}
+
+// Takes the steps that nothing has stopped.
+pub inline fn Squad.move(edit self) {
+  stepping = @stepping()
+  @on_charger = (@goal_on_charger & stepping) | (@on_charger & ~stepping)
+  for k in 0..lanes {
+    @x[k] = if has_lane(stepping, k) { @goal_x[k] } else { @x[k] }
+    @y[k] = if has_lane(stepping, k) { @goal_y[k] } else { @y[k] }
+    action = Action { left: @actions.left[k], right: @actions.right[k], lamp: @actions.lamp[k] }
+    @charge[k] = battery.after_tick(@charge[k], action, has_lane(@on_charger, k))
+  }
+}
