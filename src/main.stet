@@ -4,9 +4,11 @@ import io
 import system
 import ./arena_file
 import ./picture { Picture }
+import ./session { Session }
 import ./story { Story }
 import ./summary { Summary }
 import ./trace_file { Tracer }
+import ./tracing
 import ./words { Mistake }
 import ./world { World }
 
@@ -67,46 +69,32 @@ fn refuse_overwriting(options: Options) {
   }
 }
 
-// The reports that grow as the world runs.
-data Reports { summary: Summary, story: Story, picture: Picture? }
-
-fn advance(edit world: World, edit reports: Reports) {
-  world.tick()
-  reports.summary.observe(world)
-  reports.story.observe(world)
-  if edit reports.picture is some(picture) { picture.observe(world) }
-}
-
 fn run(options: Options) {
   refuse_overwriting(options)
-  var world = World(arena_file.parse(io.read_text(options.arena.path()), options.seed))
+  world = World(arena_file.parse(io.read_text(options.arena.path()), options.seed))
   followed = followed_ids(world, options.follow)
-  var reports = Reports {
+  var session = Session {
+    last_tick: options.ticks,
     summary: Summary(world),
     story: Story(if options.explain { followed } else { [] }),
     picture: options.picture.map(_ => Picture(world, followed, options.ticks)),
+    world,
   }
 
   if options.trace is some(file) {
-    tracer = Tracer(world, followed)
-    io.save_or_print(file.path(), add => {
-      add(trace_file.header)
-      for _ in 0..options.ticks {
-        advance(edit world, edit reports)
-        add(tracer.rows(world))
-      }
-    })
-  } else {
-    for _ in 0..options.ticks { advance(edit world, edit reports) }
+    tracer = Tracer(session.world, followed)
+    tracing.run(edit session, tracer, file.path())
   }
 
-  if options.picture is some(file) and edit reports.picture is some(picture) {
-    io.save(file.path(), picture.finish(world))
+  while not session.is_over() { session.advance() }
+
+  if options.picture is some(file) and edit session.picture is some(picture) {
+    io.save(file.path(), picture.finish(session.world))
   }
 
   io.with_stdout(add => {
-    add(reports.story.finish(world))
-    add(reports.summary.text(world, followed))
+    add(session.story.finish(session.world))
+    add(session.summary.text(session.world, followed))
   })
 }
 

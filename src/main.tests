@@ -120,6 +120,16 @@ test "the trace has a row for each tick" with scenarios {
   })
 }
 
+test "a trace that takes many tapes has each tick once, in order" with scenarios {
+  ticks = each(0, 48, 97, 300)
+  with_tool(() => {
+    expect run_command("waltz -n {ticks} --trace out.csv").exit_code == 0
+    trace = read_file("out.csv") else panic("it was saved")
+    expect trace.lines()[1..].map(row => row.cut(',').0.to_int() else 0)
+      == List.filled_by(ticks, tick => tick + 1)
+  })
+}
+
 test "the trace overwrites neither the arena file nor the picture" with scenarios {
   with_tool(() => {
     expect run_command("waltz -t waltz") == refusal(2, "the trace would overwrite the arena file")

@@ -1,6 +1,8 @@
 // Text that's written fast. Pieces are stored whole blocks at a time, into room that was made for
 // them beforehand, and the next piece covers whatever spilled over.
 
+import hint
+
 const block_size = 64
 
 // A piece of text that's written many times. Most fit in their first block.
@@ -25,7 +27,14 @@ pub fn Page.clear(edit self) { @size = 0 }
 // Call this before adding up to `size` more bytes.
 pub inline fn Page.make_room(edit self, size: Size) {
   needed = @size + size + block_size
-  if @bytes.size < needed { @bytes.grow_to(needed + needed / 8, 0) }
+  if @bytes.size < needed { @bytes = grown(@bytes.take(), needed) }
+}
+
+// This takes the list rather than editing the page, so that a page can stay in registers.
+fn grown(take bytes: List<u8>, size: Size) -> List<u8> {
+  hint.no_inline()
+  bytes.grow_to(size + size / 16, 0)
+  bytes
 }
 
 pub inline fn Page.add(edit self, text: Str) {
@@ -53,45 +62,52 @@ pub inline fn Page.drop_separator(edit self, count: Size, since: Size) {
   @size = max(@size - count, since)
 }
 
-// Each has a number's digits in its low three bytes, and how many those are in its top one.
-const short_numbers: List<u32> = List.filled_by(1000, number => packed("{number}"))
-const padded_numbers: List<u32> = List.filled_by(1000, number => packed(number.zero_pad(3)))
+// Up to seven characters, with how many there are in the top byte.
+type Word = u64
 
-fn packed(digits: Str) -> u32 {
-  u32(digits.bytes.load_le64_padded()) | (u32(digits.size) << 24)
+fn word_of(text: Str) -> Word { text.bytes.load_le64_padded() | (u64(text.size) << 56) }
+
+inline fn Page.add_word(edit self, word: Word) {
+  @bytes.store_le64(@size, word)
+  @size += Int(word >> 56)
 }
 
-inline fn Page.add_packed(edit self, digits: u32) {
-  @bytes.store_le32(@size, digits)
-  @size += digits >> 24
-}
+const short_numbers: List<Word> = List.filled_by(1000, number => word_of("{number}"))
+const padded_numbers: List<Word> = List.filled_by(1000, number => word_of(number.zero_pad(3)))
 
-pub inline fn Page.add_number(edit self, number: Int) {
-  require number >= 0
-
-  if number < 1000 { @add_packed(short_numbers[number]) } else { @add_long_number(number) }
-}
-
-fn Page.add_long_number(edit self, number: Int) {
-  if number < 1_000_000 {
-    @add_packed(short_numbers[number / 1000])
+pub inline fn Page.add_number(edit self, number: Size) {
+  if number < 1000 {
+    @add_word(short_numbers[number])
+  } else if number < 1_000_000 {
+    @add_word(short_numbers[number / 1000])
+    @add_word(padded_numbers[number % 1000])
   } else {
-    @add_long_number(number / 1000)
+    @add("{number}")
   }
-
-  @add_packed(padded_numbers[number % 1000])
 }
+
+type Tenths = Decimal(1)
+
+// These cover every heading and speed, and most pushes.
+const listed_tenths = 3600
+
+const tenths_words: List<Word> =
+  List.filled_by(2 * listed_tenths, at => word_of("{Tenths.units(at - listed_tenths)}"))
 
 pub inline fn Page.add_tenths(edit self, tenths: i32) {
-  @bytes[@size] = '-'
-  @size += Int(tenths < 0)
-  @add_number(tenths.abs() / 10)
-  @bytes.store_le16(@size, u16('.') | (u16('0' + u8(tenths.abs() % 10)) << 8))
-  @size += 2
+  if -listed_tenths <= tenths < listed_tenths {
+    @add_word(tenths_words[tenths + listed_tenths])
+  } else {
+    @bytes[@size] = '-'
+    @size += Int(tenths < 0)
+    @add_number(tenths.abs() / 10)
+    @add_byte('.')
+    @add_byte('0' + u8(tenths.abs() % 10))
+  }
 }
 
 pub inline fn Page.add_thousandths(edit self, thousandths: Size) {
   @add_number(thousandths / 1000)
   @add_byte('.')
-  @add_packed(padded_numbers[thousandths % 1000])
+  @add_word(padded_numbers[thousandths % 1000])
 }

@@ -1,4 +1,3 @@
-type Tenths = Decimal(1)
 type Thousandths = Decimal(3)
 
 fn written(write: fn(edit Page)) -> List<u8> {
@@ -19,7 +18,8 @@ test "numbers are written as the library writes them" (whole: Size, tenths: i32)
 }
 
 test "and so are those where a digit is added" {
-  number = each(0, 1, 9, 10, 999, 1000, 9999, 10_000, 999_999, 1_000_000, 1_000_000_000)
+  number =
+    each(0, 1, 9, 10, 999, 1000, 3599, 3600, 3601, 9999, 10_000, 999_999, 1_000_000, 1_000_000_000)
   expect_numbers(number, i32(each(1, -1) * number))
 }
 

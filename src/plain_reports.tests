@@ -1,0 +1,112 @@
+// Slow and plain versions of the reports, which the tests compare with the real ones.
+import ./battery
+import ./geometry { cell_size }
+import ./tortoise { Tortoise }
+import ./wiring { Link, Source, Wiring }
+import ./wiring_text { link_text }
+import ./world { World }
+
+pub table Side | sign: Int {
+  left         | -1
+  right        | 1
+}
+
+pub fn side_of(turn: Int) -> Side? {
+  if turn < 0 { :left } else if turn > 0 { :right } else { none }
+}
+
+// Takes what each link gave, and returns how hard it pushed toward one side. Speeding up a wheel
+// pushes toward the other wheel's side.
+pub fn pushes_toward(side: Side, wiring: Wiring, pushes: [Int]) -> List<Int> {
+  List.filled_by(pushes.size, index => side.sign * clockwise(wiring.links[index]) * pushes[index])
+}
+
+// Returns 1 if what a link gives turns a tortoise right, -1 if left, and otherwise 0.
+fn clockwise(link: Link) -> Int {
+  match link.to {
+    :output(:left_motor) => 1
+    :output(:right_motor) => -1
+    :output(:lamp) | :nerve(_) => 0
+  }
+}
+
+// One source's part in a turn. `links` are the positions of those of its links that pushed that
+// way.
+pub data Cause { source: Source, push: Int, links: List<Size> }
+
+// Takes each link's push toward a side, and returns the causes of a turn that way, strongest first.
+// A source's links are netted off, or one that drives both wheels alike would get the blame.
+pub fn causes(wiring: Wiring, pushes: [Int]) -> List<Cause> {
+  require pushes.size == wiring.links.size
+
+  var by_source = Map<Source, Cause>()
+  for index, link in wiring.links {
+    if pushes[index] == 0 { continue }
+    edit cause = by_source.get_or_insert(link.from, Cause { source: link.from, push: 0, links: [] })
+    cause.push += pushes[index]
+    if pushes[index] > 0 { cause.links.push(index) }
+  }
+
+  by_source.values().filter(cause => cause.push > 0).sorted_by(cause => -cause.push)
+}
+
+type Tenths = Decimal(1)
+type Thousandths = Decimal(3)
+
+pub type PlainTracer { followed: List<Size>, link_texts: List<List<Text>> }
+
+pub fn PlainTracer.new(world: World, followed: [Size]) -> PlainTracer {
+  link_texts = world.wirings.map(wiring => wiring.links.map(link => link_text(wiring, link)))
+  PlainTracer { followed, link_texts }
+}
+
+// Returns the rows for the latest tick.
+pub fn PlainTracer.rows(self, world: World) -> Text {
+  var out = ""
+  for id in @followed {
+    each = world.tortoise(id)
+    out.add("{world.ticks},{each.name},{in_squares(each.at.x)},{in_squares(each.at.y)},")
+    action = each.action
+    for tenths in [
+      Int(each.heading),
+      battery.gauge(each.charge),
+      action.left,
+      action.right,
+      action.lamp,
+    ] {
+      out.add("{Tenths.units(tenths)},")
+    }
+
+    out.add("{Int(each.bumpers.any_pressed())},{Tenths.units(each.turn())},")
+    add_causes(edit out, each, world.wirings[each.wiring], @link_texts[each.wiring])
+    out.push(',')
+    add_pushes(edit out, each, @link_texts[each.wiring])
+    out.push('\n')
+  }
+
+  out
+}
+
+fn in_squares(length: Int) -> Thousandths { Thousandths.units(length * 1000 / cell_size) }
+
+fn add_causes(edit out: Text, tortoise: Tortoise, wiring: Wiring, link_texts: [Text]) {
+  side = side_of(tortoise.turn()) else return
+  pushes = pushes_toward(side, wiring, tortoise.pushes)
+  var separator: Str = ""
+  for cause in causes(wiring, pushes) {
+    for index in cause.links {
+      out.add("{separator}{link_texts[index]}")
+      separator = "; "
+    }
+  }
+}
+
+// Lists what each link gave its target, including those into nerves, unless that was nothing.
+fn add_pushes(edit out: Text, tortoise: Tortoise, link_texts: [Text]) {
+  var separator: Str = ""
+  for index, push in tortoise.pushes {
+    if push == 0 { continue }
+    out.add("{separator}{link_texts[index]} gave {Tenths.units(push)}")
+    separator = "; "
+  }
+}

@@ -1,0 +1,16 @@
+// A world that's being run, and the reports that grow as it does.
+import ./picture { Picture }
+import ./story { Story }
+import ./summary { Summary }
+import ./world { World }
+
+pub data Session { world: World, last_tick: Int, summary: Summary, story: Story, picture: Picture? }
+
+pub fn Session.is_over(self) -> Bool { @world.ticks >= @last_tick }
+
+pub fn Session.advance(edit self) {
+  @world.tick()
+  @summary.observe(@world)
+  @story.observe(@world)
+  if edit @picture is some(picture) { picture.observe(@world) }
+}

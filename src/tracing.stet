@@ -1,0 +1,68 @@
+// Runs the world while its trace is written. One core runs the world and tapes it, others turn the
+// tapes before those into text, and one more writes the text before that.
+import file_changes
+import io
+import parallel
+import ./page { Page }
+import ./session { Session }
+import ./tape { Tape }
+import ./trace_file { Tracer }
+
+// This many cores are enough to keep up with the one that writes.
+const typists = 2
+
+// `taping` and `taped` have a tape for each typist.
+type Desk { tracer: Tracer, taping: List<Tape>, taped: List<Tape> }
+
+// Runs some more ticks, and fills the pages with the rows of those before. Returns false once there
+// are neither.
+fn Desk.fill(edit self, edit pages: [Page], edit session: Session) -> Bool {
+  swap(edit @taping, edit @taped)
+  if session.is_over() and @taped[0].ticks.is_empty() { return false }
+
+  (tracer, taped) = (@tracer, @taped[..])
+  edit taping = @taping[..]
+  _ = parallel.both_complete(
+    () => for edit tape in taping { record(edit tape, tracer, edit session) },
+    () => pages.parallel_each((index, edit page) => {
+      page = tracer.typed(taped[index], replace(edit page, Page()))
+    }),
+  )
+
+  true
+}
+
+fn record(edit tape: Tape, tracer: Tracer, edit session: Session) {
+  tape.clear()
+  while tape.ticks.size < tracer.ticks_per_tape() and not session.is_over() {
+    session.advance()
+    tape.record(session.world, tracer.squads)
+  }
+}
+
+pub fn run(edit session: Session, take tracer: Tracer, path: Path) {
+  tapes = List.filled(typists, Tape())
+  var desk = Desk { tracer, taping: tapes, taped: tapes }, is_file = false
+  file_changes.save_by_writer(path, (edit out) => {
+    is_file = true
+    out.add(trace_file.header)
+    var sheaves = List.filled(2, List.filled(typists, Page()))
+    _ = sheaves.pipeline(
+      Int.max_value(),
+      (_, edit pages) => desk.fill(edit pages, edit session),
+      (_, edit pages) => for page in pages { out.add(page.text()) },
+    )
+  }) catch failure {
+    if is_file { fail failure }
+
+    // It may be a pipe or a device, which can't be written while the world runs. If it can't be
+    // written at all, this says why.
+    io.save_or_print(path, add => {
+      add(trace_file.header)
+      var pages = List.filled(typists, Page())
+      while desk.fill(edit pages, edit session) {
+        for page in pages { add(page.text()) }
+      }
+    })
+  }
+}
