@@ -76,7 +76,7 @@ fn run(options: Options) {
   var session = Session {
     last_tick: options.ticks,
     summary: Summary(world),
-    story: Story(if options.explain { followed } else { [] }),
+    story: Story(world, if options.explain { followed } else { [] }),
     picture: options.picture.map(_ => Picture(world, followed, options.ticks)),
     world,
   }
@@ -92,8 +92,9 @@ fn run(options: Options) {
     io.save(file.path(), picture.finish(session.world))
   }
 
+  session.story.finish(session.world)
   io.with_stdout(add => {
-    add(session.story.finish(session.world))
+    session.story.tell(session.world, add)
     add(session.summary.text(session.world, followed))
   })
 }

@@ -1,50 +1,6 @@
 // Works out which links turned a tortoise.
 import ./nearby { Run }
-import ./wiring { Link, Source, Wiring }
-
-pub table Side | sign: Int {
-  left         | -1
-  right        | 1
-}
-
-pub fn side_of(turn: Int) -> Side? {
-  if turn < 0 { :left } else if turn > 0 { :right } else { none }
-}
-
-// Takes what each link gave, and returns how hard it pushed toward one side. Speeding up a wheel
-// pushes toward the other wheel's side.
-pub fn pushes_toward(side: Side, wiring: Wiring, pushes: [Int]) -> List<Int> {
-  List.filled_by(pushes.size, index => side.sign * clockwise(wiring.links[index]) * pushes[index])
-}
-
-// Returns 1 if what a link gives turns a tortoise right, -1 if left, and otherwise 0.
-pub fn clockwise(link: Link) -> Int {
-  match link.to {
-    :output(:left_motor) => 1
-    :output(:right_motor) => -1
-    :output(:lamp) | :nerve(_) => 0
-  }
-}
-
-// One source's part in a turn. `links` are the positions of those of its links that pushed that
-// way.
-pub data Cause { source: Source, push: Int, links: List<Size> }
-
-// Takes each link's push toward a side, and returns the causes of a turn that way, strongest first.
-// A source's links are netted off, or one that drives both wheels alike would get the blame.
-pub fn causes(wiring: Wiring, pushes: [Int]) -> List<Cause> {
-  require pushes.size == wiring.links.size
-
-  var by_source = Map<Source, Cause>()
-  for index, link in wiring.links {
-    if pushes[index] == 0 { continue }
-    edit cause = by_source.get_or_insert(link.from, Cause { source: link.from, push: 0, links: [] })
-    cause.push += pushes[index]
-    if pushes[index] > 0 { cause.links.push(index) }
-  }
-
-  by_source.values().filter(cause => cause.push > 0).sorted_by(cause => -cause.push)
-}
+import ./wiring { Source, Wiring }
 
 // A link into a motor. `link` is its position in its wiring, and `clockwise` is 1 if what it gives
 // turns a tortoise right, and -1 if left.
@@ -78,12 +34,12 @@ pub fn Steering.new(wiring: Wiring) -> Steering {
 
 // One source's part in a turn. `reins` are all of its own, and `first_link` is the earliest of them
 // that pushed either way, which breaks ties.
-pub data Blame { reins: Run, push: Int, first_link: Size }
+pub data Cause { reins: Run, push: Int, first_link: Size }
 
 // Takes each rein's push toward a side, by its position, and finds the causes of a turn that way,
 // strongest first. A source's links are netted off, or one that drives both wheels alike would get
 // the blame.
-pub inline fn Steering.find_causes(self, edit causes: List<Blame>, push_of: fn(Size) -> Int) {
+pub inline fn Steering.find_causes(self, edit causes: List<Cause>, push_of: fn(Size) -> Int) {
   causes.clear()
   for reins in @sources {
     var push = 0, first_link: Size = 0
@@ -93,7 +49,7 @@ pub inline fn Steering.find_causes(self, edit causes: List<Blame>, push_of: fn(S
       first_link = if part != 0 { @reins[rein].link } else { first_link }
     }
 
-    if push > 0 { causes.push(Blame { reins, push, first_link }) }
+    if push > 0 { causes.push(Cause { reins, push, first_link }) }
   }
 
   causes.sort_with(

@@ -1,89 +1,126 @@
-// Tells each followed tortoise's turns in words. A turn is a run of ticks that swing the same way,
-// led by the same sensor or nerve.
+// Tells each followed tortoise's turns in words.
+import cpu/simd512
 import ./geometry { degree }
-import ./steering { Side }
-import ./tortoise { Tortoise }
-import ./wiring { Source, Wiring }
+import ./page { Page, Phrase, number_size }
+import ./rows { all_lanes }
+import ./steering { Steering }
+import ./turns { Reader, Turn, Turns, smallest_told }
+import ./wiring { Wiring }
 import ./wiring_text { link_text }
-import ./world { World }
+import ./world { World, lane_of, squad_of }
 
-const smallest_told = 5 * degree
+// `turns` has an item for each squad, and `steerings` for each wiring.
+pub type Story { followed: List<Size>, turns: List<Turns?>, steerings: List<Steering> }
 
-// `pushes` has each link's total toward the side.
-data Turn {
-  side: Side,
-  leader: Source,
-  first_tick: Int,
-  last_tick: Int,
-  angle: Int,
-  pushes: List<Int>,
+pub fn Story.new(world: World, followed: [Size]) -> Story {
+  steerings = world.wirings.map(wiring => Steering(wiring))
+  var turns = List<Turns?>()
+  for id in followed {
+    seat = world.seats[id]
+    turns.grow_to(squad_of(seat) + 1, none)
+    edit slot = turns[squad_of(seat)]
+    if slot is none { slot = Turns(steerings[world.wiring_of(id)]) }
+    if edit slot is some(of_squad) { of_squad.follow(lane_of(seat)) }
+  }
+
+  Story { followed, turns, steerings }
 }
-
-data Thread { id: Size, text: Text = "", turn: Turn? = none }
-
-pub type Story { threads: List<Thread> }
-
-pub fn Story.new(followed: [Size]) -> Story { Story { threads: followed.map(id => Thread { id }) } }
 
 // Call this after each tick.
-pub fn Story.observe(edit self, world: World) {
-  for edit thread in @threads {
-    each = world.tortoise(thread.id)
-    thread.observe(each, world.wirings[each.wiring], world.ticks)
+pub simd fn Story.observe(edit self, world: World) {
+  simd512.enable()
+  for index, edit slot in @turns {
+    squad = world.squads[index]
+    if edit slot is some(turns) { turns.observe(squad, @steerings[squad.wiring], world.ticks) }
   }
 }
 
-fn Thread.observe(edit self, tortoise: Tortoise, wiring: Wiring, tick: Int) {
-  side = steering.side_of(tortoise.turn()) else {
-    @end_turn(wiring)
-    return
-  }
-
-  pushes = steering.pushes_toward(side, wiring, tortoise.pushes)
-  leader = steering.causes(wiring, pushes)[0].source
-  angle = tortoise.turn().abs()
-  if edit @turn is some(turn) and turn.side == side and turn.leader == leader {
-    turn.last_tick = tick
-    turn.angle += angle
-    for index, push in pushes { turn.pushes[index] += push }
-  } else {
-    @end_turn(wiring)
-    @turn = Turn { side, leader, first_tick: tick, last_tick: tick, angle, pushes }
+// Call this once, after the last tick.
+pub fn Story.finish(edit self, world: World) {
+  for index, edit slot in @turns {
+    steering = @steerings[world.squads[index].wiring]
+    if edit slot is some(turns) { turns.end(all_lanes, steering, world.ticks) }
   }
 }
 
-fn Thread.end_turn(edit self, wiring: Wiring) {
-  turn = @turn.take() else return
-  if turn.angle < smallest_told { return }
+// This many tortoises' stories are put into words at once, on all the cores.
+const batch_size = 16
 
-  degrees = (turn.angle + degree / 2) / degree
-  @text.add("  ticks {turn.first_tick} to {turn.last_tick}: {turn.side.name} {degrees} degrees\n")
+pub fn Story.tell<E>(self, world: World, add: fn([u8]) fails E) {
+  links = List.filled_by(
+    @steerings.size,
+    index => links_in_words(world.wirings[index], @steerings[index]),
+  )
+  var pages = List.filled(batch_size, Page())
+  for ids in @followed.chunks(batch_size) {
+    pages[..ids.size].parallel_each((index, edit page) => {
+      (id, seat) = (ids[index], world.seats[ids[index]])
+      turns = @turns[squad_of(seat)] else panic("each followed squad has turns")
+      page = told(
+        world.names[id],
+        turns.reader(lane_of(seat)),
+        links[world.wiring_of(id)],
+        replace(edit page, Page()),
+      )
+    })
 
-  causes = steering.causes(wiring, turn.pushes)
-  total = causes.sum(cause => cause.push)
-  for cause in causes {
-    percent = cause.push.mul_div(100, total, :half_up) else panic("a share is at most the whole")
-    links = cause.links.map(index => link_text(wiring, wiring.links[index]))
-    share: Text = if percent == 0 { "<1%" } else { "{percent}%" }
-    @text.add("    {share.pad_start(4)}  {links.join(" and ")}\n")
+    for page in pages[..ids.size] { add(page.text()) }
   }
 }
 
-pub fn Story.finish(edit self, world: World) -> Text {
-  var text = ""
-  for edit thread in @threads {
-    each = world.tortoise(thread.id)
-    thread.end_turn(world.wirings[each.wiring])
-    text.add("What turned {each.name}:\n")
-    text.add(
-      if thread.text.is_empty() {
-        "  It made no turn of {smallest_told / degree} degrees or more.\n"
-      } else {
-        thread.text
+const conjunction = " and "
+
+// Returns a phrase for each rein.
+fn links_in_words(wiring: Wiring, steering: Steering) -> List<Phrase> {
+  steering.reins.map(rein => Phrase("{link_text(wiring, wiring.links[rein.link])}{conjunction}"))
+}
+
+const shares: List<Phrase> = List.filled_by(101, percent => {
+  share: Text = if percent == 0 { "<1%" } else { "{percent}%" }
+  Phrase("    {share.pad_start(4)}  ")
+})
+
+// This is room for a line, apart from any names and links in it.
+const line_size = 64 + 3 * number_size
+
+// Returns the page with just one tortoise's story on it.
+simd fn told(name: Str, take log: Reader, links: [Phrase], take page: Page) -> Page {
+  page.clear()
+  page.make_room(name.size + 2 * line_size)
+  page.add("What turned {name}:\n")
+  start = page.size
+  while log.next_turn() is some(turn) {
+    add_heading(edit page, turn)
+    while log.next_item() is some(percent) {
+      page.make_room(line_size)
+      page.add_phrase(shares[percent])
+      first_link = page.size
+      while log.next_item() is some(rein) {
+        page.make_room(links[rein].size)
+        page.add_phrase(links[rein])
       }
-    )
-    text.add("\n")
+
+      page.drop_separator(conjunction.size, since: first_link)
+      page.add("\n")
+    }
   }
 
-  text
+  page.make_room(line_size)
+  if page.size == start {
+    page.add("  It made no turn of {smallest_told / degree} degrees or more.\n")
+  }
+
+  page.add("\n")
+  page
+}
+
+inline fn add_heading(edit page: Page, turn: Turn) {
+  page.make_room(line_size)
+  page.add("  ticks ")
+  page.add_number(turn.first_tick)
+  page.add(" to ")
+  page.add_number(turn.last_tick)
+  if turn.degrees_clockwise < 0 { page.add(": left ") } else { page.add(": right ") }
+  page.add_number(turn.degrees_clockwise.abs())
+  page.add(" degrees\n")
 }

@@ -5,7 +5,7 @@ import ./brain { Pushes }
 import ./geometry { cell_size }
 import ./page { Page, Phrase, number_size }
 import ./rows { Lane, has_lane }
-import ./steering { Blame, Rein, Steering }
+import ./steering { Cause, Rein, Steering }
 import ./tape { Still, Tape }
 import ./tortoise { turn_of }
 import ./wiring { Wiring }
@@ -74,7 +74,7 @@ pub fn Tracer.ticks_per_tape(self) -> Int { stills_per_tape.ceil_div(max(@squads
 pub simd fn Tracer.typed(self, tape: Tape, take page: Page) -> Page {
   simd512.enable()
   page.clear()
-  var causes = List<Blame>()
+  var causes = List<Cause>()
   for index, tick in tape.ticks {
     (number, stills) = (Phrase("{tick}"), tape.stills.chunk(index, @squads.size))
     for each in @followed {
@@ -126,7 +126,7 @@ inline fn add_causes(
   pushes: [Pushes],
   lane: Lane,
   wording: Wording,
-  edit causes: List<Blame>,
+  edit causes: List<Cause>,
 ) {
   reins = wording.steering.reins
   wording.steering.find_causes(edit causes, rein => side * push_of(reins[rein], pushes, lane))
