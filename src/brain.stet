@@ -16,13 +16,13 @@ pub data Actions {
 }
 
 // What a link gave its target: its weight times the average level that it remembers, rounded toward
-// 0. The largest weight is 1000.
+// 0. This range is for any scale and total, and real ones stay within a million.
 pub type Push = i32 where -max_push <= it <= max_push
 pub type Pushes = [Push; lanes]
-const max_push = 1000 * full_level
+const max_push = 1 << 27
 
 // A link, ready to run. `link` is its position in its wiring.
-data Wire { link: Size, ring: Size, delay: Delay, memory: Memory, scale: F64 }
+data Wire { link: Size, ring: Size, delay: Delay, memory: Memory, scale: Scale }
 
 // A wiring, ready to run.
 pub type Circuit {
@@ -40,17 +40,37 @@ pub fn Circuit.new(wiring: Wiring) -> Circuit {
       ring,
       delay: link.delay,
       memory: link.memory,
-      scale: scale_of(link),
+      scale: Scale.of(link),
     })
   }
 
   Circuit { signals: rings.keys(), wires }
 }
 
-// The exact push is a multiple of 1/1600 or of something coarser, and at most a million. So this
-// nudge keeps the product from rounding to below a whole number, and can't lift it to the next.
-fn scale_of(link: Link) -> F64 {
-  F64(link.weight.units) / F64(100 * link.memory) * (1.0 + 1.0 / F64(1 << 40))
+// A link's weight divided by its memory, in pieces that are small enough for a push to take no
+// division, and no more than 32 bits. `high` and `low` are the fraction, split at its 16th bit.
+data Scale { is_negative: Bool, whole: Piece, high: Piece, low: u16 }
+type Piece = u16 where it < 1 << (fraction_bits - 16)
+
+// The exact push is a multiple of 1/1600 or of something coarser. Rounding the fraction up to this
+// many bits adds less than that to it, even for the largest total.
+const fraction_bits = 26
+
+fn Scale.of(link: Link) -> Scale {
+  (size, divisor) = (link.weight.units.abs(), 100 * link.memory)
+  fraction = ((size % divisor) << fraction_bits).ceil_div(divisor)
+  Scale {
+    is_negative: link.weight < 0,
+    whole: u16(size / divisor),
+    high: u16(fraction >> 16),
+    low: u16(fraction & 0xffff),
+  }
+}
+
+inline fn Scale.times(self, total: u16) -> Push {
+  of_fraction = (u32(total) * u32(@high) + ((u32(total) * u32(@low)) >> 16)) >> (fraction_bits - 16)
+  size = i32(u32(total) * u32(@whole) + of_fraction)
+  if @is_negative { -size } else { size }
 }
 
 fn signal_index(source: Source) -> Size {
@@ -95,39 +115,33 @@ pub inline fn Brains.think(edit self, circuit: Circuit) -> Actions {
   }
 
   Actions {
-    left: as_speeds(@input_from(circuit.wires[Int(Output.left_motor)])),
-    right: as_speeds(@input_from(circuit.wires[Int(Output.right_motor)])),
+    left: @input_from(circuit.wires[Int(Output.left_motor)]),
+    right: @input_from(circuit.wires[Int(Output.right_motor)]),
     lamp: as_levels(@input_from(circuit.wires[Int(Output.lamp)])),
   }
 }
 
-// The sums are whole numbers, which an F64 holds exactly for billions of links.
-inline fn Brains.input_from(edit self, wires: [Wire]) -> [F64; lanes] {
-  var input = [0.0; lanes]
+// Returns what some links add up to, or a motor's top speed if that's less.
+inline fn Brains.input_from(edit self, wires: [Wire]) -> Speeds {
+  var sums = [0.0; lanes]  // An F64 holds the sum of billions of pushes exactly.
   for wire in wires {
     remembered = @rings[wire.ring].total(wire.delay, wire.memory)
-    edit pushes = @pushes[wire.link]
-    for k in 0..lanes {
-      push = (F64(remembered[k]) * wire.scale).trunc()
-      input[k] += push
-      pushes[k] = i32(push.to_int_clamped(-max_push, max_push))
-    }
+    var pushes: Pushes = [0; lanes]
+    for k in 0..lanes { pushes[k] = wire.scale.times(remembered[k]) }
+    for k in 0..lanes { sums[k] += F64(pushes[k]) }
+    @pushes[wire.link] = pushes
+  }
+
+  var input: Speeds = [0; lanes]
+  for k in 0..lanes {
+    input[k] = i32(sums[k].to_int_clamped(-full_level, full_level))
   }
 
   input
 }
 
-inline fn as_levels(input: [F64; lanes]) -> Levels {
+inline fn as_levels(input: Speeds) -> Levels {
   var levels: Levels = [0; lanes]
-  for k in 0..lanes { levels[k] = i32(input[k].to_int_clamped(0, full_level)) }
+  for k in 0..lanes { levels[k] = max(input[k], 0) }
   levels
-}
-
-inline fn as_speeds(input: [F64; lanes]) -> Speeds {
-  var speeds: Speeds = [0; lanes]
-  for k in 0..lanes {
-    speeds[k] = i32(input[k].to_int_clamped(-full_level, full_level))
-  }
-
-  speeds
 }

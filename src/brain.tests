@@ -55,9 +55,9 @@ test "a scale gives the push that whole numbers do, for every total" (
   memory: Memory,
 ) {
   for scaled in [weight, Weight.units(Sim.below(200_001) - 100_000)] {
-    scale = scale_of(Link { ..direct, weight: scaled, memory })
+    scale = Scale.of(Link { ..direct, weight: scaled, memory })
     for total in 0..=memory * full_level {
-      expect (F64(total) * scale).trunc() == F64(scaled.units * total / (100 * memory))
+      expect scale.times(u16(total)) == scaled.units * total / (100 * memory)
     }
   }
 }

@@ -2,11 +2,11 @@
 // some ticks, and notes at the start all that could matter to it before then.
 import cpu/simd512
 import ./arena { Arena }
-import ./geometry { Offset, Point }
+import ./geometry { NarrowCoordinate, NarrowHeading, Point }
 import ./glance { Axes, Glance }
 import ./light { Eyes, Glow }
 import ./nearby { Nearby, Run }
-import ./ring { Levels, full_level }
+import ./ring { Level, Levels, full_level }
 import ./rows {
   Floats, Lane, LaneCount, Mask, each_lane, first_lanes, has_lane, lanes, lanes_where,
 }
@@ -28,7 +28,12 @@ pub fn Scenery.new(arena: Arena) -> Scenery {
 
 // Every tortoise at the instant when a tick begins, a flock after a flock. A place in these lists
 // is a slot. They have a row to spare at the end, so that a row can start at any slot.
-pub data Poses { x: List<i32>, y: List<i32>, heading: List<i32>, lamp: List<i32> }
+pub data Poses {
+  x: List<NarrowCoordinate>,
+  y: List<NarrowCoordinate>,
+  heading: List<NarrowHeading>,
+  lamp: List<Level>,
+}
 
 pub const lifetime = 16  // ticks
 
@@ -93,7 +98,7 @@ pub simd fn Flock.survey(edit self, scenery: Scenery, poses: Poses, everyone: Ne
 }
 
 // Returns a number for each member. The spare lanes repeat the first.
-inline fn Flock.row_of(self, numbers: [i32]) -> [i32; lanes] {
+inline fn Flock.row_of<T: Plain>(self, numbers: [T]) -> [T; lanes] {
   from_first = numbers[@slots.start..@slots.start + lanes]
   members = first_lanes(@slots.end - @slots.start)
   var row = [from_first[0]; lanes]
@@ -188,7 +193,7 @@ inline fn Flock.find_lit_tortoises(edit self, poses: Poses, frame: Box) {
 }
 
 // Returns the places in a row of slots, measured from an origin.
-inline fn Poses.places_from(self, start: Size, origin: Offset) -> (Floats, Floats) {
+inline fn Poses.places_from(self, start: Size, origin: Point) -> (Floats, Floats) {
   (xs, ys) = (@x[start..start + lanes], @y[start..start + lanes])
   (left, top) = (i32(origin.x), i32(origin.y))
   var x: Floats = [0.0; lanes], y: Floats = [0.0; lanes]

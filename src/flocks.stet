@@ -9,7 +9,7 @@ import ./scene { max_span }
 
 pub data Pose { at: Point, heading: Heading, lamp: Level }
 
-// `id` is the caller's name for a tortoise.
+// `id` is the caller's name for a tortoise, which should be a small number.
 pub data Member { id: Size, uses_eyes: Bool, uses_hutch_eyes: Bool }
 
 pub type Flocks {
@@ -20,6 +20,7 @@ pub type Flocks {
   index: Nearby,
   ids: List<Size> = [],  // There's one for each slot.
   poses: Poses,
+  places: List<Size>,  // For each id, its flock's position times `lanes`, plus its lane.
   flocks: List<Flock> = [],
 }
 
@@ -28,11 +29,17 @@ const max_spread = 32 * cell_size
 expect max_spread + 2 * drift <= max_span
 
 pub fn Flocks.new(arena: Arena, take members: List<Member>) -> Flocks {
-  zeros = List.filled(members.size + lanes, i32(0))
+  slots = members.size + lanes
   Flocks {
     index: Nearby(arena, cell_size, members.size, tallness: 3),
+    places: List.filled(members.map(member => member.id + 1).max() else 0, 0),
     members,
-    poses: Poses { x: zeros, y: zeros, heading: zeros, lamp: zeros },
+    poses: Poses {
+      x: List.filled(slots, 0),
+      y: List.filled(slots, 0),
+      heading: List.filled(slots, 0),
+      lamp: List.filled(slots, 0),
+    },
   }
 }
 
@@ -77,6 +84,7 @@ fn Flocks.regroup(edit self, spots: [Spot]) {
       if max(area.right - area.left, area.bottom - area.top) > max_spread { break }
       member = @members[spot.id]
       @ids.push(member.id)
+      @places[member.id] = count * lanes + lane
       uses_eyes |= u16(member.uses_eyes) << lane
       uses_hutch_eyes |= u16(member.uses_hutch_eyes) << lane
     }
@@ -89,13 +97,6 @@ fn Flocks.regroup(edit self, spots: [Spot]) {
   @flocks.truncate(count)
 }
 
-// Visits each member's id, with what it saw in the latest `sense`.
-pub inline fn Flocks.each_sight(self, visit: fn(Size, Sight)) {
-  for flock in @flocks {
-    for lane, id in @ids[flock.slots.start..flock.slots.end] { visit(id, flock.sight_of(lane)) }
-  }
-}
-
 // Visits the ids of each two members who could meet in this tick, once, and perhaps a few more.
 pub inline fn Flocks.each_encounter(self, visit: fn(Size, Size)) {
   for flock in @flocks {
@@ -106,4 +107,9 @@ pub inline fn Flocks.each_encounter(self, visit: fn(Size, Size)) {
       )
     }
   }
+}
+
+// Returns what a member saw in the latest `sense`.
+pub inline fn Flocks.sight_of(self, id: Size) -> Sight {
+  @flocks[@places[id] / lanes].sight_of(@places[id] % lanes)
 }

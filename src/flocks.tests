@@ -48,15 +48,11 @@ test "each eye reads just what the plain one does" (width: u8, height: u8, count
     flocks.sense(scenery, id => poses[id])
     if tick is 0 | 1 or tick >= lifetime - 1 {
       lit.refill(poses.map(pose => Spot { at: pose.at, id: 0, lamp: pose.lamp }))
-      var visited = List<Size>()
-      flocks.each_sight((id, sight) => {
-        visited.push(id)
-        expected = plain_sight(scenery, lit, poses[id])
+      for id, pose in poses {
+        (sight, expected) = (flocks.sight_of(id), plain_sight(scenery, lit, pose))
         expect sight.eyes == expected.eyes or not members[id].uses_eyes
         expect sight.hutch_eyes == expected.hutch_eyes or not members[id].uses_hutch_eyes
-      })
-
-      expect visited.sorted() == members.map(member => member.id)
+      }
     }
 
     poses = poses.map(pose => stepped(arena, pose))

@@ -2,7 +2,7 @@
 import cpu/simd512
 import ./canvas { Canvas, blend, mix, set_color }
 import ./flock { Scenery }
-import ./geometry { Point, cell_size }
+import ./geometry { Coordinates, NarrowCoordinate, Point, cell_size }
 import ./light { Glow }
 import ./png { Color, pixel_bytes }
 import ./rows { LaneCount, Mask, each_lane, first_lanes, has_lane, lanes, lanes_where }
@@ -35,7 +35,7 @@ simd fn Floor.paint_band(self, top: Int, stride: Size, edit band: [u8]) {
   var lamps = Scene(), hutches = Scene()
   for left in 0..@scenery.arena.width * @scale by patch_side {
     count = LaneCount(min(@scenery.arena.width * @scale - left, patch_side))
-    var xs = [i32(0); lanes]
+    var xs: Coordinates = [0; lanes]
     for k in 0..lanes { xs[k] = i32(@middle_of(left + min(k, count - 1))) }
 
     corner = Point { x: xs[0], y: @middle_of(top) }
@@ -53,11 +53,11 @@ inline fn Floor.paint_pixels(
   self,
   lamps: Scene,
   hutches: Scene,
-  xs: [i32; lanes],
+  xs: Coordinates,
   y: Int,
   edit pixels: [u8],
 ) {
-  viewers = lamps.viewers_at(xs, [i32(y); lanes])
+  viewers = lamps.viewers_at(xs, [NarrowCoordinate(y); lanes])
   open = lanes_where(k => not @scenery.arena.is_wall(Int(xs[k]) / cell_size, y / cell_size))
   (greens, green_unsure) = light.brightness_of_row(hutches, :hutch, viewers, open)
   (yellows, yellow_unsure) = light.brightness_of_row(lamps, :lamp, viewers, open)

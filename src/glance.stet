@@ -1,7 +1,7 @@
 // What a row of tortoises' eyes read. It's estimated in F32s, along with how far out that could be.
 // A level is a thousand times coarser than the sums, so the estimate nearly always settles it.
 import cpu/simd
-import ./geometry { cell_size, full_circle, unit_length }
+import ./geometry { Headings, cell_size, full_circle, unit_length }
 import ./light { Glow, left_axis }
 import ./ring { full_level }
 import ./rows { Floats, Mask, has_lane, lanes, lanes_where }
@@ -13,7 +13,7 @@ pub data Axes { x: Floats, y: Floats }
 const left_axes_x: List<F32> = List.filled_by(full_circle, heading => F32(left_axis(heading).x))
 const left_axes_y: List<F32> = List.filled_by(full_circle, heading => F32(left_axis(heading).y))
 
-pub inline fn Axes.of(headings: [i32; lanes]) -> Axes {
+pub inline fn Axes.of(headings: Headings) -> Axes {
   simd.enable_gathers()
   var axes = Axes { x: [0.0; lanes], y: [0.0; lanes] }
   for k in 0..lanes { axes.x[k] = left_axes_x[headings[k]] }

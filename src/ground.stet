@@ -1,13 +1,15 @@
 // What a row of shells would touch. A shell can only reach the four squares around the corner of
 // the grid that's nearest to it, so one lookup tells it all.
 import ./arena { Arena, Square }
-import ./geometry { Coordinates, cell_size }
+import ./geometry { Coordinates, cell_size, max_side }
 import ./rows { Mask, lanes, lanes_where }
 import ./shell { radius }
 
 // For each corner, the low four bits say which squares around it are walls, in reading order. The
 // high four say which are hutches.
-pub type Ground { stride: Size, corners: List<u8> }
+pub type Ground { stride: Stride, corners: List<u8> }
+
+type Stride = Int where 0 <= it <= max_side + 1
 
 pub fn Ground.new(arena: Arena) -> Ground {
   var corners = List<u8>()
@@ -37,10 +39,12 @@ const half = cell_size / 2
 
 // This agrees with `shell.wall_contact` and `shell.is_on_charger`, for places on the map.
 pub inline fn Ground.footing(self, xs: Coordinates, ys: Coordinates) -> Footing {
-  var around = [i32(0); lanes]
+  var columns = [i32(0); lanes], rows = [i32(0); lanes], around = [i32(0); lanes]
   for k in 0..lanes {
-    around[k] = @corners[Int((ys[k] + half) / cell_size) * @stride + (xs[k] + half) / cell_size]
+    (columns[k], rows[k]) = ((xs[k] + half) / cell_size, (ys[k] + half) / cell_size)
   }
+
+  for k in 0..lanes { around[k] = @corners[Int(rows[k]) * @stride + columns[k]] }
 
   on_wall = lanes_where(k => {
     (left, right) = squared_gaps(past_corner(xs[k]))

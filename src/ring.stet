@@ -70,7 +70,7 @@ pub inline fn Ring.total(self, delay: Delay, memory: Memory) -> [u16; lanes] {
 inline fn Ring.running_totals(self, age: Int) -> [u16; lanes] {
   require 0 <= age < slots
 
-  @totals[(Int(@newest) + slots - age) % slots]
+  @totals[(Int(@newest) - age).floor_mod(slots)]
 }
 
 proof fn totals_add_up(ring: Ring, lane: Lane, delay: Delay, count: Int) {

@@ -4,7 +4,7 @@
 // they're held exactly, and only their products are rounded. A ray that passes so near a corner
 // that the rounding could matter is reported as unsure, and is left to `shadow.is_clear`.
 import cpu/simd512
-import ./geometry { Area, Offset, Point }
+import ./geometry { Area, Coordinates, Point }
 import ./nearby { Nearby, Spot }
 import ./rows { Floats, LaneCount, Mask, each_lane, first_lanes, lanes, lanes_where }
 import ./walls { Walls, tile_size }
@@ -22,7 +22,7 @@ data LampRow { x: Floats, y: Floats, level: Floats }
 pub data Viewers { x: Floats, y: Floats, frame: Box }
 
 pub type Scene {
-  pub readonly origin: Offset = Offset { x: 0, y: 0 },
+  pub readonly origin: Point = Point { x: 0, y: 0 },
   lamp_count: Size = 0,
   lamps: List<LampRow> = [],
   slabs: List<Box> = [],
@@ -37,7 +37,7 @@ const doubt: F32 = 2.0
 pub fn Scene.move_to(edit self, area: Area) {
   require area.right - area.left <= max_span, area.bottom - area.top <= max_span
 
-  @origin = Offset { x: area.left, y: area.top }
+  @origin = Point { x: max(area.left, 0), y: max(area.top, 0) }
   @lamp_count = 0
   @slabs.clear()
 }
@@ -85,7 +85,7 @@ pub simd fn Scene.survey(edit self, area: Area, lights: Nearby, reach: Int, wall
   })
 }
 
-pub inline fn Scene.viewers_at(self, x: [i32; lanes], y: [i32; lanes]) -> Viewers {
+pub inline fn Scene.viewers_at(self, x: Coordinates, y: Coordinates) -> Viewers {
   var viewers = Viewers { x: [0.0; lanes], y: [0.0; lanes], frame: @frame_of(area_around(x, y)) }
   (left, top) = (i32(@origin.x), i32(@origin.y))
   for k in 0..lanes {
@@ -95,7 +95,7 @@ pub inline fn Scene.viewers_at(self, x: [i32; lanes], y: [i32; lanes]) -> Viewer
   viewers
 }
 
-pub inline fn area_around(x: [i32; lanes], y: [i32; lanes]) -> Area {
+pub inline fn area_around(x: Coordinates, y: Coordinates) -> Area {
   var left = x[0], right = x[0], top = y[0], bottom = y[0]
   for k in 0..lanes { left = min(left, x[k]) }
   for k in 0..lanes { right = max(right, x[k]) }

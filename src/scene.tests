@@ -11,7 +11,7 @@ fn look(arena: Arena, lamps: [Point], points: [Point]) -> (Map<Point, Mask>, Mas
   lights.refill(lamps.map(at => Spot { at, id: 0, lamp: 1 }))
   for at in points { area = area.joined(at.area()) }
 
-  var x = [i32(0); lanes], y = [i32(0); lanes]
+  var x: Coordinates = [0; lanes], y: Coordinates = [0; lanes]
   for k in 0..lanes {
     (x[k], y[k]) = (i32(points[k % points.size].x), i32(points[k % points.size].y))
   }

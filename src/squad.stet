@@ -1,6 +1,7 @@
 // Up to 16 tortoises of one wiring, which think and step together wherever they are. Spare lanes
 // copy the first tortoise's start, and nothing sees or meets them.
 import cpu/simd
+import cpu/simd512
 import ./arena { Arena }
 import ./battery { Charges }
 import ./brain { Action, Actions, Brains, Circuit }
@@ -101,7 +102,8 @@ pub inline fn Squad.see(edit self, lane: Lane, sight: Sight) {
 }
 
 // Senses, thinks and turns, and picks steps. Those that would end in a wall are stopped.
-pub inline fn Squad.plan(edit self, circuit: Circuit, arena: Arena, ground: Ground) {
+pub simd fn Squad.plan(edit self, circuit: Circuit, arena: Arena, ground: Ground) {
+  simd512.enable()
   @sense()
   wanted = @brains.think(circuit)
   for k in 0..lanes {
@@ -160,10 +162,13 @@ inline fn Squad.aim(edit self) {
       + (if ahead < 0 { full_circle } else if ahead >= full_circle { -full_circle } else { 0 })
   }
 
+  var along_x: [Unit; lanes] = [0; lanes], along_y: [Unit; lanes] = [0; lanes]
+  for k in 0..lanes { along_x[k] = directions_x[@heading[k]] }
+  for k in 0..lanes { along_y[k] = directions_y[@heading[k]] }
   for k in 0..lanes {
     speed = speed_of(@actions.left[k], @actions.right[k])
-    @goal_x[k] = @x[k] + directions_x[@heading[k]] * speed / unit_length
-    @goal_y[k] = @y[k] + directions_y[@heading[k]] * speed / unit_length
+    @goal_x[k] = @x[k] + along_x[k] * speed / unit_length
+    @goal_y[k] = @y[k] + along_y[k] * speed / unit_length
   }
 }
 

@@ -1,5 +1,4 @@
 // Tells each followed tortoise's turns in words.
-import cpu/simd512
 import ./geometry { degree }
 import ./page { Page, Phrase, number_size }
 import ./rows { all_lanes }
@@ -27,12 +26,12 @@ pub fn Story.new(world: World, followed: [Size]) -> Story {
 }
 
 // Call this after each tick.
-pub simd fn Story.observe(edit self, world: World) {
-  simd512.enable()
-  for index, edit slot in @turns {
+pub fn Story.observe(edit self, world: World) {
+  steerings = @steerings[..]
+  @turns.parallel_each((index, edit slot) => {
     squad = world.squads[index]
-    if edit slot is some(turns) { turns.observe(squad, @steerings[squad.wiring], world.ticks) }
-  }
+    if edit slot is some(turns) { turns.observe(squad, steerings[squad.wiring], world.ticks) }
+  })
 }
 
 // Call this once, after the last tick.

@@ -95,11 +95,23 @@ pub simd fn World.tick(edit self) {
   simd512.enable()
   edit squads = @squads[..]
   @flocks.sense(@scenery, seat => pose_of(squads[squad_of(seat)], lane_of(seat)))
-  @flocks.each_sight((seat, sight) => squads[squad_of(seat)].see(lane_of(seat), sight))
-  for edit squad in squads { squad.plan(@circuits[squad.wiring], @scenery.arena, @ground) }
+  plan_all(edit squads, @circuits, @scenery.arena, @ground, @flocks)
   stop_collisions(edit squads, @flocks, edit @meetings)
   for edit squad in squads { squad.move() }
   @ticks += 1
+}
+
+fn plan_all(
+  edit squads: [Squad],
+  circuits: [Circuit],
+  arena: Arena,
+  ground: Ground,
+  flocks: Flocks,
+) {
+  squads.parallel_each((index, edit squad) => {
+    for lane in 0..squad.size { squad.see(lane, flocks.sight_of(index * lanes + lane)) }
+    squad.plan(circuits[squad.wiring], arena, ground)
+  })
 }
 
 inline fn pose_of(squad: Squad, lane: Lane) -> Pose {
