@@ -35,18 +35,33 @@ pub inline fn blend(from: i32, to: i32, share: F64) -> i32 {
 
 // Paints a disc with a soft edge. Pixel (0, 0) has its middle at (0.5, 0.5).
 pub fn Canvas.disc(edit self, x: F64, y: F64, radius: F64, color: Color, opacity: F64 = 1.0) {
-  for row in (y - radius).to_int_clamped(0, @height)..(y + radius + 1.0).to_int_clamped(
-    0,
-    @height,
-  ) {
-    for column in (x - radius).to_int_clamped(0, @width)..(x + radius + 1.0).to_int_clamped(
-      0,
-      @width,
-    ) {
+  band = Band { width: @width, top: 0, bottom: @height }
+  paint_disc(edit @pixels, band, x, y, radius, color, opacity)
+}
+
+// The rows `top..bottom` of a canvas.
+pub data Band { width: Size, top: Size, bottom: Size }
+
+// Paints as much of a disc as is in a band, whose pixels these are.
+pub fn paint_disc(
+  edit pixels: [u8],
+  band: Band,
+  x: F64,
+  y: F64,
+  radius: F64,
+  color: Color,
+  opacity: F64,
+) {
+  left = (x - radius).to_int_clamped(0, band.width)
+  right = (x + radius + 1.0).to_int_clamped(0, band.width)
+  top = (y - radius).to_int_clamped(band.top, band.bottom)
+  bottom = (y + radius + 1.0).to_int_clamped(band.top, band.bottom)
+  for row in top..bottom {
+    for column in left..right {
       (across, down) = (F64(column) + 0.5 - x, F64(row) + 0.5 - y)
       cover = (radius + 0.5 - (across * across + down * down).sqrt()).clamp(0.0, 1.0)
-      index = row * @width + column
-      set_color(edit @pixels, index, mix(color_of(@pixels, index), color, cover * opacity))
+      index = (row - band.top) * band.width + column
+      set_color(edit pixels, index, mix(color_of(pixels, index), color, cover * opacity))
     }
   }
 }

@@ -2,30 +2,29 @@
 // as they're made, so a long run needs no more memory than a short one.
 import math { tau }
 import ./arena { Arena }
+import ./brush { Brush }
 import ./canvas { Canvas, letter_width }
 import ./floor { Floor, night }
 import ./geometry { Point, cell_size, step_along }
 import ./png { Color }
 import ./shell
 import ./tortoise { Tortoise }
+import ./tracks { Tracks, max_scale, pixels_in }
 import ./world { World }
 
 const bulb = Color { red: 255, green: 244, blue: 200 }
 const charger = Color { red: 90, green: 235, blue: 160 }
 const bystander = Color { red: 130, green: 134, blue: 146 }
 
-const preferred_side = 1200  // This and the next three are in pixels.
-const max_scale = 48
+const preferred_side = 1200  // This and the next two are in pixels.
 const min_width = 320
 const key_line = 24
 
 // Up to this many followed tortoises have a color each. More are colored by their wirings.
 const max_named = 8
 
-// Where a tortoise's track has been painted up to.
-data Pen { id: Size, color: Color, x: F64, y: F64 }
-
-pub type Picture { canvas: Canvas, scale: Int, opacity: F64, pens: List<Pen> }
+// There's a color for each tortoise.
+pub type Picture { canvas: Canvas, scale: Int, tracks: Tracks, colors: List<Color> }
 
 pub fn Picture.new(world: World, followed: [Size], ticks: Int) -> Picture {
   arena = world.scenery.arena
@@ -36,14 +35,17 @@ pub fn Picture.new(world: World, followed: [Size], ticks: Int) -> Picture {
   places = key_places(key, width)
   key_height = if places.last() is some((_, top)) { top + key_line } else { 0 }
 
+  hues = labels.map(label => hue(key.find(label) else panic("the key has every label"), key.size))
+  var colors = List.filled(world.names.size, bystander)
+  for index, id in followed { colors[id] = hues[index] }
+
   // The more of the floor that the tracks could cover, the fainter each one is.
   coverage = F64(followed.size) * F64(ticks) / F64(arena.width * arena.height * scale)
-  var picture = Picture {
-    canvas: Canvas(width, arena.height * scale + key_height, night),
-    scale,
-    opacity: (1.2 / coverage).clamp(0.04, 0.7),
-    pens: [],
-  }
+  radius = if followed.size <= max_named { 1.0 } else { 0.6 }
+  brush = Brush { radius, opacity: (1.2 / coverage).clamp(0.04, 0.7) }
+  canvas = Canvas(width, arena.height * scale + key_height, night)
+  tracks = Tracks(world, followed, hues, scale, brush, canvas)
+  var picture = Picture { canvas, scale, tracks, colors }
 
   Floor { scenery: world.scenery, scale }.paint(edit picture.canvas)
   picture.paint_fittings(arena, 1.0)
@@ -51,19 +53,18 @@ pub fn Picture.new(world: World, followed: [Size], ticks: Int) -> Picture {
     picture.canvas.label(left, arena.height * scale + top, key[index], hue(index, key.size))
   }
 
-  for index, id in followed {
-    color = hue(key.find(labels[index]) else panic("the key has every label"), key.size)
-    (x, y) = picture.pixel_at(world.at(id))
-    picture.pens.push(Pen { id, color, x, y })
-    if followed.size <= max_named { picture.canvas.disc(x, y, 4.0, color) }
+  if followed.size <= max_named {
+    for index, id in followed {
+      (x, y) = picture.pixel_at(world.at(id))
+      picture.canvas.disc(x, y, 4.0, hues[index])
+    }
   }
 
   picture
 }
 
 fn label_of(world: World, id: Size, followed: Size) -> Text {
-  each = world.tortoise(id)
-  if followed <= max_named { each.name } else { world.wirings[each.wiring].name }
+  if followed <= max_named { world.names[id] } else { world.wirings[world.wiring_of(id)].name }
 }
 
 // Lays the key's labels out in lines, and returns the top left corner of each.
@@ -92,7 +93,7 @@ fn channel(turns: F64) -> u8 {
   u8((185.0 + 110.0 * (tau * turns).cos()).to_int_clamped(0, 255))
 }
 
-fn Picture.pixels_in(self, length: Int) -> F64 { F64(length * @scale) / F64(cell_size) }
+fn Picture.pixels_in(self, length: Int) -> F64 { pixels_in(length, @scale) }
 fn Picture.pixel_at(self, at: Point) -> (F64, F64) { (@pixels_in(at.x), @pixels_in(at.y)) }
 
 fn Picture.paint_fittings(edit self, arena: Arena, opacity: F64) {
@@ -107,28 +108,14 @@ fn Picture.paint_fittings(edit self, arena: Arena, opacity: F64) {
   }
 }
 
-// Call this after each tick. Each pen follows its tortoise, and leaves a dot for each pixel.
-pub fn Picture.observe(edit self, world: World) {
-  radius = if @pens.size <= max_named { 1.0 } else { 0.6 }
-  for index in 0..@pens.size {
-    (x, y) = @pixel_at(world.at(@pens[index].id))
-    edit pen = @pens[index]
-    distance = ((x - pen.x).powi(2) + (y - pen.y).powi(2)).sqrt()
-    (across, down) = ((x - pen.x) / distance, (y - pen.y) / distance)
-    for _ in 0..distance.to_int_clamped(0, max_scale) {
-      pen.x += across
-      pen.y += down
-      @canvas.disc(pen.x, pen.y, radius, pen.color, @opacity)
-    }
-  }
-}
+// Call this after each tick.
+pub fn Picture.observe(edit self, world: World) { @tracks.observe(world, edit @canvas) }
 
 // Paints the tortoises where they ended, over the tracks.
 pub fn Picture.finish(edit self, world: World) -> List<u8> {
+  @tracks.finish(edit @canvas)
   @paint_fittings(world.scenery.arena, 0.7)
-  var colors = List.filled(world.names.size, bystander)
-  for pen in @pens { colors[pen.id] = pen.color }
-  for id, color in colors { @paint_tortoise(world.tortoise(id), color) }
+  for id in 0..@colors.size { @paint_tortoise(world.tortoise(id), @colors[id]) }
 
   png.encode(@canvas.width, @canvas.height, @canvas.pixels)
 }
