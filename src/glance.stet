@@ -47,7 +47,7 @@ pub inline fn Glance.gather(
   scale = F32(F64(glow.strength * cell_size) / F64(glow.reach * glow.reach * unit_length))
   var left: Floats = [0.0; lanes], right: Floats = [0.0; lanes]
   var left_count: Floats = [0.0; lanes], right_count: Floats = [0.0; lanes]
-  @unsure |= scene.each_seen(viewers, wanted, (lamp, seen_by) => {
+  @unsure |= scene.each_seen(viewers, wanted, glow.reach, (lamp, seen_by) => {
     power = scale * lamp.level
     for k in 0..lanes {
       (x, y) = (lamp.x - viewers.x[k], lamp.y - viewers.y[k])

@@ -100,7 +100,7 @@ pub inline fn brightness_of_row(
   wanted: Mask,
 ) -> ([F64; lanes], Mask) {
   var totals = [0.0; lanes]
-  unsure = scene.each_seen(viewers, wanted, (lamp, seen_by) => {
+  unsure = scene.each_seen(viewers, wanted, glow.reach, (lamp, seen_by) => {
     for k in 0..lanes {
       (x, y) = (F64(lamp.x - viewers.x[k]), F64(lamp.y - viewers.y[k]))
       distance_squared = x.mul_add(x, y * y)

@@ -154,14 +154,16 @@ inline fn Scene.lamps_in_row(self, index: Size) -> Mask {
 }
 
 // Visits each lamp that some viewer can see, in order, with those of `wanted` that can. Returns the
-// viewers for which that may have been wrong.
-pub inline fn Scene.each_seen(self, viewers: Viewers, wanted: Mask, visit: fn(Lamp, Mask)) -> Mask {
+// viewers for which that may have been wrong. It ignores walls that are beyond a lamp's reach.
+pub inline fn Scene.each_seen(self, viewers: Viewers, wanted: Mask, reach: Int, visit: fn(Lamp, Mask)) -> Mask {
   var unsure: Mask = 0
   for index in 0..@lamp_count.ceil_div(lanes) {
     row = @lamps[index]
     var seen_by = [wanted; lanes], shining = @lamps_in_row(index)
     for slab in @slabs {
-      each_lane(may_shade(slab, row, viewers.frame) & shining, lamp => {
+      near = slab.lanes_within(reach, row.x, row.y) & shining
+      if near == 0 { continue }
+      each_lane(may_shade(slab, row, viewers.frame) & near, lamp => {
         (shaded, grazed) = shadow_of(slab, row.x[lamp], row.y[lamp], viewers)
         seen_by[lamp] &= ~shaded
         unsure |= grazed & seen_by[lamp]

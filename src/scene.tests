@@ -18,7 +18,7 @@ fn look(arena: Arena, lamps: [Point], points: [Point]) -> (Map<Point, Mask>, Mas
 
   var scene = Scene(), seen = Map<Point, Mask>()
   scene.survey(area, lights, 100 * cell_size, Walls(arena))
-  unsure = scene.each_seen(scene.viewers_at(x, y), all_lanes, (lamp, by) => {
+  unsure = scene.each_seen(scene.viewers_at(x, y), all_lanes, 100 * cell_size, (lamp, by) => {
     seen[scene.spot_of(lamp).at] = by
   })
 
