@@ -86,14 +86,25 @@ pub simd fn Flock.survey(edit self, scenery: Scenery, poses: Poses, everyone: Ne
 
   @lit_tortoises.move_to(range)
   if @uses_eyes != 0 {
-    @lamps.survey(range, scenery.lamps, Glow.lamp.reach, scenery.walls)
-    @lit_tortoises.add_walls(range.grown(Glow.tortoise.reach), scenery.walls)
+    @lamps.survey(range, scenery.lamps, Glow.lamp.reach, scenery.walls, @uses_eyes.count_ones())
+    @lit_tortoises.add_walls(
+      range.grown(Glow.tortoise.reach),
+      scenery.walls,
+      @uses_eyes.count_ones(),
+      _ => true,
+    )
     @in_sight.clear()
     everyone.each_run(range.grown(Glow.tortoise.reach + drift), run => @in_sight.push(run))
   }
 
   if @uses_hutch_eyes != 0 {
-    @hutches.survey(range, scenery.hutches, Glow.hutch.reach, scenery.walls)
+    @hutches.survey(
+      range,
+      scenery.hutches,
+      Glow.hutch.reach,
+      scenery.walls,
+      @uses_hutch_eyes.count_ones(),
+    )
   }
 }
 
@@ -118,8 +129,8 @@ pub simd fn Flock.look(edit self, arena: Arena, poses: Poses) {
   if @uses_eyes != 0 {
     @find_lit_tortoises(poses, viewers.frame)
     var glance = Glance()
-    glance.gather(@lamps, :lamp, viewers, axes, @uses_eyes)
-    glance.gather(@lit_tortoises, :tortoise, viewers, axes, @uses_eyes)
+    glance.gather(arena, @lamps, :lamp, viewers, axes, @uses_eyes)
+    glance.gather(arena, @lit_tortoises, :tortoise, viewers, axes, @uses_eyes)
     @eyes = @settle(glance, @uses_eyes, poses, (edit eyes) => {
       eyes.gather_from(arena, @lamps, :lamp)
       eyes.gather_from(arena, @lit_tortoises, :tortoise)
@@ -128,7 +139,7 @@ pub simd fn Flock.look(edit self, arena: Arena, poses: Poses) {
 
   if @uses_hutch_eyes != 0 {
     var glance = Glance()
-    glance.gather(@hutches, :hutch, viewers, axes, @uses_hutch_eyes)
+    glance.gather(arena, @hutches, :hutch, viewers, axes, @uses_hutch_eyes)
     @hutch_eyes = @settle(glance, @uses_hutch_eyes, poses, (edit eyes) => {
       eyes.gather_from(arena, @hutches, :hutch)
     })

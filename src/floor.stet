@@ -1,11 +1,11 @@
 // Paints the floor as the lamps and the hutches light it, with the shadows that the eyes get.
 import cpu/simd512
-import ./canvas { Canvas, blend, mix, set_color }
+import ./canvas { Canvas, blend, set_color }
 import ./flock { Scenery }
 import ./geometry { Coordinates, NarrowCoordinate, Point, cell_size }
 import ./light { Glow }
 import ./png { Color, pixel_bytes }
-import ./rows { LaneCount, Mask, each_lane, first_lanes, has_lane, lanes, lanes_where }
+import ./rows { LaneCount, Mask, has_lane, lanes, lanes_where }
 import ./scene { Scene, Viewers }
 
 pub const night = Color { red: 14, green: 17, blue: 28 }
@@ -40,8 +40,8 @@ simd fn Floor.paint_band(self, top: Int, stride: Size, edit band: [u8]) {
 
     corner = Point { x: xs[0], y: @middle_of(top) }
     patch = corner.area().joined(Point { x: xs[lanes - 1], y: @middle_of(top + height - 1) }.area())
-    lamps.survey(patch, @scenery.lamps, Glow.lamp.reach, @scenery.walls)
-    hutches.survey(patch, @scenery.hutches, Glow.hutch.reach, @scenery.walls)
+    lamps.survey(patch, @scenery.lamps, Glow.lamp.reach, @scenery.walls, lanes)
+    hutches.survey(patch, @scenery.hutches, Glow.hutch.reach, @scenery.walls, lanes)
     for row in 0..height {
       edit pixels = band[row * stride + left * pixel_bytes..][..count * pixel_bytes]
       @paint_pixels(lamps, hutches, xs, @middle_of(top + row), edit pixels)
@@ -59,8 +59,8 @@ inline fn Floor.paint_pixels(
 ) {
   viewers = lamps.viewers_at(xs, [NarrowCoordinate(y); lanes])
   open = lanes_where(k => not @scenery.arena.is_wall(Int(xs[k]) / cell_size, y / cell_size))
-  (greens, green_unsure) = light.brightness_of_row(hutches, :hutch, viewers, open)
-  (yellows, yellow_unsure) = light.brightness_of_row(lamps, :lamp, viewers, open)
+  greens = light.brightness_of_row(@scenery.arena, hutches, :hutch, viewers, open)
+  yellows = light.brightness_of_row(@scenery.arena, lamps, :lamp, viewers, open)
 
   var red = [i32(0); lanes], green = [i32(0); lanes], blue = [i32(0); lanes]
   for k in 0..lanes {
@@ -75,23 +75,8 @@ inline fn Floor.paint_pixels(
     lit = Color { red: u8(red[k]), green: u8(green[k]), blue: u8(blue[k]) }
     set_color(edit pixels, k, if has_lane(open, k) { lit } else { wall })
   }
-
-  each_lane((green_unsure | yellow_unsure) & first_lanes(count), k => {
-    set_color(edit pixels, k, @color_at(Point { x: xs[k], y }))
-  })
 }
 
 inline fn shares_of(hutch_brightness: F64, lamp_brightness: F64) -> (F64, F64) {
   (hutch_brightness / (hutch_brightness + 1500.0), lamp_brightness / (lamp_brightness + 1200.0))
-}
-
-// This is the plain way, a pixel at a time.
-fn Floor.color_at(self, at: Point) -> Color {
-  if @scenery.arena.is_wall(at.column(), at.row()) { return wall }
-  (by_hutch, by_lamp) = shares_of(
-    light.brightness(@scenery.arena, @scenery.hutches, :hutch, at),
-    light.brightness(@scenery.arena, @scenery.lamps, :lamp, at),
-  )
-
-  mix(mix(night, hutch_light, by_hutch), lamplight, by_lamp)
 }

@@ -1,6 +1,10 @@
 import sim
-import ./canvas { color_of }
+import ./arena { Arena }
+import ./canvas { color_of, mix }
 import ./helpers { any_arena }
+import ./nearby { Nearby }
+import ./ring { full_level }
+import ./shadow
 
 test "each pixel has the color that the plain way gives it" (width: u8, height: u8) {
   scale = sim.one_of([1, 2, 5])
@@ -15,4 +19,28 @@ test "each pixel has the color that the plain way gives it" (width: u8, height: 
     at = Point { x: floor.middle_of(column), y: floor.middle_of(row) }
     expect pixel == if column < arena.width * scale { floor.color_at(at) } else { night }
   }
+}
+
+// This is the plain way, a pixel at a time.
+fn Floor.color_at(self, at: Point) -> Color {
+  if @scenery.arena.is_wall(at.column(), at.row()) { return wall }
+  (by_hutch, by_lamp) = shares_of(
+    brightness(@scenery.arena, @scenery.hutches, :hutch, at),
+    brightness(@scenery.arena, @scenery.lamps, :lamp, at),
+  )
+
+  mix(mix(night, hutch_light, by_hutch), lamplight, by_lamp)
+}
+
+fn brightness(arena: Arena, lights: Nearby, glow: Glow, at: Point) -> F64 {
+  var total = 0.0
+  lights.each_within(glow.reach, at, spot => {
+    if shadow.is_clear(arena, at, spot.at) {
+      distance_squared = at.offset_to(spot.at).length_squared()
+      slant = F64(distance_squared + cell_size * cell_size).sqrt()
+      total += F64(light.gain_at(distance_squared, spot.lamp, glow)) * slant
+    }
+  })
+
+  total / F64(light.gain_scale * full_level)
 }

@@ -1,6 +1,7 @@
 // What a row of tortoises' eyes read. It's estimated in F32s, along with how far out that could be.
 // A level is a thousand times coarser than the sums, so the estimate nearly always settles it.
 import cpu/simd
+import ./arena { Arena }
 import ./geometry { Headings, cell_size, full_circle, unit_length }
 import ./light { Glow, left_axis }
 import ./ring { full_level }
@@ -24,19 +25,20 @@ pub inline fn Axes.of(headings: Headings) -> Axes {
 // The sum that `light.Eyes` would have for each eye is between these.
 type Bounds { low: Floats, high: Floats }
 
-pub type Glance { left: Bounds, right: Bounds, unsure: Mask }
+pub type Glance { left: Bounds, right: Bounds }
 
 // This covers the rounding of the bounds themselves.
 const leeway: F32 = 0.25
 
 pub inline fn Glance.new() -> Glance {
   dark = Bounds { low: [-leeway; lanes], high: [leeway; lanes] }
-  Glance { left: dark, right: dark, unsure: 0 }
+  Glance { left: dark, right: dark }
 }
 
 // Adds the light from a scene's lamps, by `light.Eyes`'s law but with none of its rounding down.
 pub inline fn Glance.gather(
   edit self,
+  arena: Arena,
   scene: Scene,
   glow: Glow,
   viewers: Viewers,
@@ -47,7 +49,7 @@ pub inline fn Glance.gather(
   scale = F32(F64(glow.strength * cell_size) / F64(glow.reach * glow.reach * unit_length))
   var left: Floats = [0.0; lanes], right: Floats = [0.0; lanes]
   var left_count: Floats = [0.0; lanes], right_count: Floats = [0.0; lanes]
-  @unsure |= scene.each_seen(viewers, wanted, glow.reach, (lamp, seen_by) => {
+  scene.each_seen(arena, viewers, wanted, glow.reach, (lamp, seen_by) => {
     power = scale * lamp.level
     for k in 0..lanes {
       (x, y) = (lamp.x - viewers.x[k], lamp.y - viewers.y[k])
@@ -97,5 +99,5 @@ inline fn Bounds.levels(self) -> ([i32; lanes], Mask) {
 pub inline fn Glance.levels(self) -> ([i32; lanes], [i32; lanes], Mask) {
   (left, left_open) = @left.levels()
   (right, right_open) = @right.levels()
-  (left, right, @unsure | left_open | right_open)
+  (left, right, left_open | right_open)
 }

@@ -18,7 +18,7 @@ pub table Glow | strength: Int | reach: Int {
 const eye_angle = 45 * degree
 
 // This keeps enough digits in a gain, and leaves room to multiply it by a distance.
-const gain_scale = 1 << 20
+pub const gain_scale = 1 << 20
 
 // Returns the lights that stand on one kind of square.
 pub fn fixed_lights(arena: Arena, kind: Square, glow: Glow) -> Nearby {
@@ -72,35 +72,23 @@ inline fn Eyes.look_at(edit self, arena: Arena, light: Spot, glow: Glow) {
 // Light that spreads over a floor falls off as 1 / distance. An eye's dot product already has the
 // distance as a factor, so dividing it by the square gives that law with no square root. The light
 // also fades to nothing at its reach, and lamps hang one square above the floor.
-inline fn gain_at(distance_squared: Int, lamp: Level, glow: Glow) -> Int {
+pub inline fn gain_at(distance_squared: Int, lamp: Level, glow: Glow) -> Int {
   reach_squared = glow.reach * glow.reach
   faded = glow.strength * lamp * (reach_squared - distance_squared) / reach_squared
   faded * cell_size * gain_scale / (distance_squared + cell_size * cell_size)
 }
 
-// How brightly the floor is lit, for pictures. Far from a lamp, it's what an eye would read.
-pub fn brightness(arena: Arena, lights: Nearby, glow: Glow, at: Point) -> F64 {
-  var total = 0.0
-  lights.each_within(glow.reach, at, light => {
-    if shadow.is_clear(arena, at, light.at) {
-      distance_squared = at.offset_to(light.at).length_squared()
-      slant = F64(distance_squared + cell_size * cell_size).sqrt()
-      total += F64(gain_at(distance_squared, light.lamp, glow)) * slant
-    }
-  })
-
-  total / F64(gain_scale * full_level)
-}
-
-// Returns just what `brightness` does for the `wanted` viewers, and those of them that are unsure.
+// How brightly the floor is lit under the `wanted` viewers, for pictures. Far from a lamp, it's
+// what an eye would read.
 pub inline fn brightness_of_row(
+  arena: Arena,
   scene: Scene,
   glow: Glow,
   viewers: Viewers,
   wanted: Mask,
-) -> ([F64; lanes], Mask) {
+) -> [F64; lanes] {
   var totals = [0.0; lanes]
-  unsure = scene.each_seen(viewers, wanted, glow.reach, (lamp, seen_by) => {
+  scene.each_seen(arena, viewers, wanted, glow.reach, (lamp, seen_by) => {
     for k in 0..lanes {
       (x, y) = (F64(lamp.x - viewers.x[k]), F64(lamp.y - viewers.y[k]))
       distance_squared = x.mul_add(x, y * y)
@@ -111,7 +99,7 @@ pub inline fn brightness_of_row(
   })
 
   for k in 0..lanes { totals[k] /= F64(gain_scale * full_level) }
-  (totals, unsure)
+  totals
 }
 
 // This is `gain_at` for a fully lit lamp. Each product is a number below 2^53 times a power

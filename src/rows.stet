@@ -16,8 +16,10 @@ pub fn first_lanes(count: LaneCount) -> Mask { u16((1 << count) - 1) }
 pub inline fn has_lane(mask: Mask, lane: Lane) -> Bool { ((mask >> lane) & 1) != 0 }
 pub inline fn lanes_where(test: fn(Lane) -> Bool) -> Mask { masks.bitmask_x16(lane => test(lane)) }
 
-pub inline fn each_lane(mask: Mask, visit: fn(Lane)) {
-  var rest = u64(mask)
+pub inline fn each_lane(mask: Mask, visit: fn(Lane)) { each_bit(mask, bit => visit(bit)) }
+
+pub inline fn each_bit(bits: u64, visit: fn(Int)) {
+  var rest = bits
   while rest != 0 {
     visit(masks.first_set_bit(rest))
     rest = masks.clear_first_set_bit(rest)

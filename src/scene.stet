@@ -2,11 +2,17 @@
 //
 // Places here are F32s, measured from the scene's origin. They're all within 2^21 units of it, so
 // they're held exactly, and only their products are rounded. A ray that passes so near a corner
-// that the rounding could matter is reported as unsure, and is left to `shadow.is_clear`.
+// that the rounding could matter is left to `shadow.is_clear`, so every answer is the walk's.
+import hint
 import cpu/simd512
+import ./arena { Arena }
 import ./geometry { Area, Coordinates, Point }
 import ./nearby { Nearby, Spot }
-import ./rows { Floats, LaneCount, Mask, each_lane, first_lanes, lanes, lanes_where }
+import ./rows {
+  Floats, Lane, LaneCount, Mask, all_lanes, each_bit, each_lane, first_lanes, has_lane, lanes,
+  lanes_where,
+}
+import ./shadow
 import ./walls { Walls, tile_size }
 
 // A scene's viewers have to be in an area that's no wider or taller than this.
@@ -26,6 +32,7 @@ pub type Scene {
   lamp_count: Size = 0,
   lamps: List<LampRow> = [],
   slabs: List<Box> = [],
+  is_cluttered: Bool = false,  // Then the slabs are ignored, and every ray is walked.
 }
 
 pub fn Scene.new() -> Scene { Scene {} }
@@ -40,12 +47,31 @@ pub fn Scene.move_to(edit self, area: Area) {
   @origin = Point { x: max(area.left, 0), y: max(area.top, 0) }
   @lamp_count = 0
   @slabs.clear()
+  @is_cluttered = false
 }
 
 pub fn Scene.clear_lamps(edit self) { @lamp_count = 0 }
 
-pub inline fn Scene.add_walls(edit self, area: Area, walls: Walls) {
-  walls.each_in(area, covered => @slabs.push(@slab_of(covered)))
+// In a maze, it's quicker to walk each viewer's rays, since most of those soon meet a wall.
+const max_slabs_per_viewer = 50
+const max_slabs = 512
+
+// Adds the slabs in an area that `matters` accepts.
+pub inline fn Scene.add_walls(
+  edit self,
+  area: Area,
+  walls: Walls,
+  viewer_count: Int,
+  matters: fn(Box) -> Bool,
+) {
+  @is_cluttered = walls.count_near(area) > max_slabs_per_viewer * (viewer_count + 1)
+  if @is_cluttered { return }
+  walls.each_in(area, covered => {
+    slab = @slab_of(covered)
+    if matters(slab) { @slabs.push(slab) }
+  })
+
+  @is_cluttered = @slabs.size > max_slabs
 }
 
 pub inline fn Scene.add_lamp(edit self, lamp: Lamp) {
@@ -61,7 +87,14 @@ pub inline fn Scene.add_lamp(edit self, lamp: Lamp) {
 
 // Fills the scene with the lights that reach an area, in the order that `lights` has them, and with
 // the slabs that could shade it from them.
-pub simd fn Scene.survey(edit self, area: Area, lights: Nearby, reach: Int, walls: Walls) {
+pub simd fn Scene.survey(
+  edit self,
+  area: Area,
+  lights: Nearby,
+  reach: Int,
+  walls: Walls,
+  viewer_count: Int,
+) {
   simd512.enable()
   @move_to(area)
   var crossed = area
@@ -74,15 +107,18 @@ pub simd fn Scene.survey(edit self, area: Area, lights: Nearby, reach: Int, wall
   })
 
   frame = @frame_of(area)
-  walls.each_in(crossed, covered => {
-    slab = @slab_of(covered)
-    for index in 0..@lamp_count.ceil_div(lanes) {
-      if (may_shade(slab, @lamps[index], frame) & @lamps_in_row(index)) != 0 {
-        @slabs.push(slab)
-        break
-      }
+  if @lamp_count == 0 { return }
+  (lamps, lamp_count) = (@lamps.take(), @lamp_count)
+  @add_walls(crossed, walls, viewer_count, slab => {
+    var shaded: Mask = 0
+    for index in 0..lamp_count.ceil_div(lanes) {
+      shaded |= may_shade(slab, lamps[index], frame) & lanes_in_row(lamp_count, index)
     }
+
+    shaded != 0
   })
+
+  @lamps = lamps
 }
 
 pub inline fn Scene.viewers_at(self, x: Coordinates, y: Coordinates) -> Viewers {
@@ -109,10 +145,13 @@ pub inline fn Scene.each_lamp_within(self, distance: Int, at: Point, visit: fn(S
   frame = @frame_of(at.area())
   for index in 0..@lamp_count.ceil_div(lanes) {
     row = @lamps[index]
-    each_lane(frame.lanes_within(distance, row.x, row.y) & @lamps_in_row(index), lamp => {
-      spot = @spot_of(Lamp { x: row.x[lamp], y: row.y[lamp], level: row.level[lamp] })
-      if at.is_within(distance, spot.at) { visit(spot) }
-    })
+    each_lane(
+      frame.lanes_within(distance, row.x, row.y) & lanes_in_row(@lamp_count, index),
+      lamp => {
+        spot = @spot_of(row.lamp(lamp))
+        if at.is_within(distance, spot.at) { visit(spot) }
+      },
+    )
   }
 }
 
@@ -126,10 +165,13 @@ pub inline fn Box.lanes_within(self, distance: Int, xs: Floats, ys: Floats) -> M
   })
 }
 
-// Undoes the change to F32s, which loses nothing.
+// These undo the change to F32s, which loses nothing.
+inline fn Scene.point_at(self, x: F32, y: F32) -> Point {
+  Point { x: @origin.x + whole(x), y: @origin.y + whole(y) }
+}
+
 inline fn Scene.spot_of(self, lamp: Lamp) -> Spot {
-  at = Point { x: @origin.x + whole(lamp.x), y: @origin.y + whole(lamp.y) }
-  Spot { at, id: 0, lamp: i32(whole(lamp.level)) }
+  Spot { at: @point_at(lamp.x, lamp.y), id: 0, lamp: i32(whole(lamp.level)) }
 }
 
 inline fn whole(number: F32) -> Int { number.to_int() else panic("it was made from an integer") }
@@ -149,56 +191,129 @@ inline fn Scene.slab_of(self, covered: Area) -> Box {
   Box { ..box, x: box.x - 0.5, y: box.y - 0.5 }
 }
 
-inline fn Scene.lamps_in_row(self, index: Size) -> Mask {
-  first_lanes(LaneCount(min(@lamp_count - index * lanes, lanes)))
+inline fn lanes_in_row(lamp_count: Size, index: Size) -> Mask {
+  first_lanes(LaneCount(min(lamp_count - index * lanes, lanes)))
 }
 
-// Visits each lamp that some viewer can see, in order, with those of `wanted` that can. Returns the
-// viewers for which that may have been wrong. It ignores walls that are beyond a lamp's reach.
-pub inline fn Scene.each_seen(self, viewers: Viewers, wanted: Mask, reach: Int, visit: fn(Lamp, Mask)) -> Mask {
-  var unsure: Mask = 0
+// Visits each lamp that some viewer can see, in order, with those of `wanted` that can. It may be
+// wrong about a viewer that's beyond the lamp's reach.
+pub inline fn Scene.each_seen(
+  self,
+  arena: Arena,
+  viewers: Viewers,
+  wanted: Mask,
+  reach: Int,
+  visit: fn(Lamp, Mask),
+) {
+  // For each lamp in a row, these have a bit for each slab that may shade a viewer from it.
+  var suspects = [[u32(0); lanes]; max_slabs / 32]
+  words = if @is_cluttered { 0 } else { @slabs.size.ceil_div(32) }
   for index in 0..@lamp_count.ceil_div(lanes) {
     row = @lamps[index]
-    var seen_by = [wanted; lanes], shining = @lamps_in_row(index)
-    for slab in @slabs {
-      near = slab.lanes_within(reach, row.x, row.y) & shining
-      if near == 0 { continue }
-      each_lane(may_shade(slab, row, viewers.frame) & near, lamp => {
-        (shaded, grazed) = shadow_of(slab, row.x[lamp], row.y[lamp], viewers)
-        seen_by[lamp] &= ~shaded
-        unsure |= grazed & seen_by[lamp]
-        shining &= ~(u16(seen_by[lamp] == 0) << lamp)
-      })
+    var shining = lanes_in_row(@lamp_count, index)
+    var doubtful: Mask = if @is_cluttered { all_lanes } else { 0 }
+    for word in 0..words {
+      bits = suspects_among(@slabs[word * 32..].first_items(32), row, viewers.frame, reach)
+      suspects[word] = bits
+      doubtful |= lanes_where(k => bits[k] != 0)
     }
 
-    each_lane(shining, lamp => {
-      visit(Lamp { x: row.x[lamp], y: row.y[lamp], level: row.level[lamp] }, seen_by[lamp])
-    })
-  }
+    var seen_by = [wanted; lanes]
+    each_lane(doubtful & shining, lamp => {
+      var rays = Rays(row.lamp(lamp), viewers)
+      for word in 0..words {
+        each_bit(suspects[word][lamp], bit => rays.try_slab(@slabs[word * 32 + bit]))
+      }
 
-  unsure
+      (clear, unsure) = if @is_cluttered { (Mask(0), all_lanes) } else { rays.verdict() }
+      var seen = clear & wanted
+      if (unsure & wanted) != 0 {
+        hint.cold_path()
+        seen |= @walk_rays(arena, row.lamp(lamp), viewers, unsure & wanted, reach)
+      }
+
+      seen_by[lamp] = seen
+      shining &= ~(u16(seen == 0) << lamp)
+    })
+
+    each_lane(shining, lamp => visit(row.lamp(lamp), seen_by[lamp]))
+  }
 }
 
-// Returns the viewers whose rays to a lamp surely touch a slab, and those whose rays may. A ray
-// touches it if they overlap across the map, down the map, and at right angles to the ray.
-inline fn shadow_of(slab: Box, lamp_x: F32, lamp_y: F32, viewers: Viewers) -> (Mask, Mask) {
-  (slab_x, slab_y) = (slab.x - lamp_x, slab.y - lamp_y)
-  var depth: Floats = [0.0; lanes], margin: Floats = [0.0; lanes], gap: Floats = [0.0; lanes]
+inline fn LampRow.lamp(self, lane: Lane) -> Lamp {
+  Lamp { x: @x[lane], y: @y[lane], level: @level[lane] }
+}
+
+// Returns those of some viewers that are within a lamp's reach, and whose rays to it are clear.
+simd fn Scene.walk_rays(
+  self,
+  arena: Arena,
+  lamp: Lamp,
+  viewers: Viewers,
+  wanted: Mask,
+  reach: Int,
+) -> Mask {
+  hint.no_inline()
+  to = @point_at(lamp.x, lamp.y)
+  near = Box { x: lamp.x, y: lamp.y, half_width: 0.0, half_height: 0.0 }.lanes_within(
+    reach, viewers.x, viewers.y,
+  )
+  var clear: Mask = 0
+  each_lane(wanted & near, k => {
+    clear |= u16(shadow.is_clear(arena, @point_at(viewers.x[k], viewers.y[k]), to)) << k
+  })
+
+  clear
+}
+
+// The rays from a lamp to the viewers. `depth` is the furthest that each has cut into a slab, at
+// right angles to itself and times its length. It's negative for a ray that has missed them all.
+type Rays { lamp: Lamp, x: Floats, y: Floats, depth: Floats }
+
+inline fn Rays.new(lamp: Lamp, viewers: Viewers) -> Rays {
+  var x: Floats = [0.0; lanes], y: Floats = [0.0; lanes]
   for k in 0..lanes {
-    (x, y) = (viewers.x[k] - lamp_x, viewers.y[k] - lamp_y)
-    gap_x = (2.0 * slab_x - x).abs() - x.abs() - 2.0 * slab.half_width
-    gap_y = (2.0 * slab_y - y).abs() - y.abs() - 2.0 * slab.half_height
-    gap[k] = if gap_x > gap_y { gap_x } else { gap_y }
-    depth[k] = slab.half_width.mul_add(y.abs(), slab.half_height * x.abs())
-      - slab_x.mul_add(y, -slab_y * x).abs()
-    margin[k] = doubt * (x.abs() + y.abs())
+    (x[k], y[k]) = (viewers.x[k] - lamp.x, viewers.y[k] - lamp.y)
   }
 
-  beside = lanes_where(k => gap[k] <= 0.0)
-  (
-    beside & lanes_where(k => depth[k] > margin[k]),
-    beside & lanes_where(k => depth[k] >= -margin[k]),
-  )
+  Rays { lamp, x, y, depth: [-F32.max_value(); lanes] }
+}
+
+// A ray touches a slab if they overlap across the map, down the map, and at right angles to the
+// ray.
+inline fn Rays.try_slab(edit self, slab: Box) {
+  for k in 0..lanes {
+    (x, y) = (@x[k], @y[k])
+    (slab_x, slab_y) = (slab.x - @lamp.x, slab.y - @lamp.y)
+    overlaps = ((slab_x - 0.5 * x).abs() <= 0.5 * x.abs() + slab.half_width)
+      & ((slab_y - 0.5 * y).abs() <= 0.5 * y.abs() + slab.half_height)
+    depth = slab.half_width.mul_add(y.abs(), slab.half_height * x.abs())
+      - slab_x.mul_add(y, slab_y * -x).abs()
+    @depth[k] = if overlaps & (depth > @depth[k]) { depth } else { @depth[k] }
+  }
+}
+
+// Returns the rays that are surely clear, and those that are too near a corner to tell.
+inline fn Rays.verdict(self) -> (Mask, Mask) {
+  var margin: Floats = [0.0; lanes]
+  for k in 0..lanes { margin[k] = doubt * (@x[k].abs() + @y[k].abs()) }
+  (lanes_where(k => @depth[k] < -margin[k]), lanes_where(k => @depth[k].abs() <= margin[k]))
+}
+
+// Returns, for each lamp, a bit for each of the first 32 slabs that may shade the frame from it.
+inline fn suspects_among(slabs: [Box], lamps: LampRow, frame: Box, reach: Int) -> [u32; lanes] {
+  var bits = [u32(0); lanes], bit: u32 = 1
+  for slab in slabs {
+    suspected = may_shade(slab, lamps, frame) & slab.lanes_within(reach, lamps.x, lamps.y)
+    for k in 0..lanes {
+      bits[k] = if has_lane(suspected, k) { bits[k] | bit } else { bits[k] }
+    }
+
+    if bit == 1 << 31 { break }
+    bit <<= 1
+  }
+
+  bits
 }
 
 // Returns the lamps for which a slab may lie in the fan of rays to a frame. Each lamp's view is

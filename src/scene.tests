@@ -1,12 +1,9 @@
 import sim
-import ./arena { Arena }
 import ./geometry { cell_size, square_center }
 import ./helpers { any_arena, any_point, arena_of }
-import ./rows { all_lanes, has_lane }
-import ./shadow
 
-// Returns the viewers that see each lamp, and those that are unsure.
-fn look(arena: Arena, lamps: [Point], points: [Point]) -> (Map<Point, Mask>, Mask) {
+// Returns the viewers that see each lamp.
+fn look(arena: Arena, lamps: [Point], points: [Point]) -> Map<Point, Mask> {
   var lights = Nearby(arena, cell_size, lamps.size), area = points[0].area()
   lights.refill(lamps.map(at => Spot { at, id: 0, lamp: 1 }))
   for at in points { area = area.joined(at.area()) }
@@ -17,20 +14,19 @@ fn look(arena: Arena, lamps: [Point], points: [Point]) -> (Map<Point, Mask>, Mas
   }
 
   var scene = Scene(), seen = Map<Point, Mask>()
-  scene.survey(area, lights, 100 * cell_size, Walls(arena))
-  unsure = scene.each_seen(scene.viewers_at(x, y), all_lanes, 100 * cell_size, (lamp, by) => {
+  scene.survey(area, lights, 100 * cell_size, Walls(arena), points.size)
+  scene.each_seen(arena, scene.viewers_at(x, y), all_lanes, 100 * cell_size, (lamp, by) => {
     seen[scene.spot_of(lamp).at] = by
   })
 
-  (seen, unsure)
+  seen
 }
 
-test "a pillar shades some viewers, and one whose ray meets its corner is unsure" {
+test "a pillar shades some viewers, including one whose ray only meets its corner" {
   lamp = square_center(0, 0)
   points = [square_center(2, 0), square_center(0, 2), square_center(1, 2), square_center(2, 2)]
-  (seen, unsure) = look(arena_of(["...", "#..", "..."]), [lamp], points)
-  expect seen.get(lamp) is some(by) and (by & 0b0111) == 0b0001
-  expect (unsure & 0b1111) == 0b1000
+  seen = look(arena_of(["...", "#..", "..."]), [lamp], points)
+  expect seen.get(lamp) is some(by) and (by & 0b1111) == 0b0001
 }
 
 fn any_open_point(arena: Arena) -> Point {
@@ -40,14 +36,14 @@ fn any_open_point(arena: Arena) -> Point {
   }
 }
 
-test "a viewer that's sure sees just what the walk does" (width: u8, height: u8, few: Bool) {
-  arena = any_arena(4 + width % 56, 4 + height % 40, walls: if few { 2 } else { 20 })
+test "a viewer sees just what the walk does" (width: u8, height: u8, few: Bool) {
+  arena =
+    any_arena(4 + width % 56, 4 + height % 40, walls: if few { 2 } else { sim.one_of([20, 40]) })
   for _ in 0..4 {
     lamps = List.filled_by(Sim.below(40), _ => any_open_point(arena))
     points = List.filled_by(sim.one_of([1, 2, 16]), _ => any_open_point(arena))
-    (seen, unsure) = look(arena, lamps, points)
+    seen = look(arena, lamps, points)
     for lane, at in points {
-      if has_lane(unsure, lane) { continue }
       for lamp in lamps {
         expect has_lane(seen.get(lamp) else 0, lane) == shadow.is_clear(arena, at, lamp)
       }

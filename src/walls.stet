@@ -60,21 +60,36 @@ fn add_slabs(edit slabs: List<Slab>, take bits: [u64; tile_side]) {
   }
 }
 
-// Visits each slab that meets the area. A slab's edges lie on the grid's lines.
-pub inline fn Walls.each_in(self, area: Area, visit: fn(Area)) {
+// Visits the column and row of each tile that meets the area, and its slabs.
+inline fn Walls.each_tile(self, area: Area, visit: fn(Int, Int, [Slab])) {
   for row in max(area.top - 1, 0) / tile_size..min(area.bottom / tile_size + 1, @rows) {
     for column in max(area.left - 1, 0) / tile_size..min(area.right / tile_size + 1, @columns) {
       tile = row * @columns + column
-      for slab in @slabs[@starts[tile]..@starts[tile + 1]] {
-        covered = Area {
-          left: column * tile_size + Int(slab.left) * cell_size,
-          top: row * tile_size + Int(slab.top) * cell_size,
-          right: column * tile_size + Int(slab.right) * cell_size,
-          bottom: row * tile_size + Int(slab.bottom) * cell_size,
-        }
-
-        if covered.meets(area) { visit(covered) }
-      }
+      visit(column, row, @slabs[@starts[tile]..@starts[tile + 1]])
     }
   }
+}
+
+// Returns how many slabs `each_in` would have to try.
+pub fn Walls.count_near(self, area: Area) -> Int {
+  var count = 0
+  @each_tile(area, (_, _, slabs) => { count += slabs.size })
+  count
+}
+
+// Visits each slab that meets the area. A slab's edges lie on the grid's lines.
+pub inline fn Walls.each_in(self, area: Area, visit: fn(Area)) {
+  @each_tile(
+    area,
+    (column, row, slabs) => for slab in slabs {
+      covered = Area {
+        left: column * tile_size + Int(slab.left) * cell_size,
+        top: row * tile_size + Int(slab.top) * cell_size,
+        right: column * tile_size + Int(slab.right) * cell_size,
+        bottom: row * tile_size + Int(slab.bottom) * cell_size,
+      }
+
+      if covered.meets(area) { visit(covered) }
+    },
+  )
 }
