@@ -20,7 +20,8 @@ pub fn scatter(
   seed: Int,
 ) -> List<Start> {
   taken = Set.of(placed.map(start => start.at))
-  var free = arena.centers_of(:floor).filter(at => not taken.has(at))
+  var free = arena.centers_of(:floor)
+  free.retain(at => not taken.has(at))
 
   var counts = List.filled(wirings.size, 0), room = free.size
   for crowd in crowds {

@@ -43,7 +43,7 @@ pub fn Story.finish(edit self, world: World) {
 }
 
 // This many tortoises' stories are put into words at once, on all the cores.
-const batch_size = 16
+const batch_size = 8
 
 pub fn Story.tell<E>(self, world: World, add: fn([u8]) fails E) {
   links = List.filled_by(

@@ -6,7 +6,7 @@ test "the story is the one that the plain teller gives" (size: u8, ticks: u8) {
   var world = World(any_setup(2 + size % 16, 6))
   followed = List.filled_by(world.names.size, id => Size(id)).filter(_ => Sim.below(4) > 0)
   var story = Story(world, followed), plain = PlainStory(followed), text = List<u8>()
-  for _ in 0..ticks % 50 {
+  for _ in 0..ticks % 100 {
     world.tick()
     story.observe(world)
     plain.observe(world)

@@ -18,7 +18,8 @@ pub type Turns {
   first_tick: [Int; lanes] = [0; lanes],
   angle: [Int; lanes] = [0; lanes],
   pushes: List<[Int; lanes]>,  // Each rein's total toward the side.
-  logs: List<List<u8>>,
+  // A log is in blocks of whole turns, so that it needn't move to grow.
+  logs: List<List<List<u8>>>,
   causes: List<Cause> = [],  // This is scratch space.
 }
 
@@ -88,13 +89,22 @@ pub inline fn Turns.end(edit self, ending: Mask, steering: Steering, last_tick: 
   })
 }
 
-// The log is a fifteenth of the size of the words. It has a turn's first tick, its length, and its
-// degrees clockwise. Then each cause has its percentage and its reins, and each list ends with a 0.
-// The items of those lists are stored plus 1.
+const block_size = 256
+const usual_turn_size = 28
+
+// The log is about a tenth of the size of the words. It has a turn's first tick, its length, and
+// its degrees clockwise. Then each cause has its percentage and its reins, and each list ends with
+// a 0. The items of those lists are stored plus 1.
 fn Turns.log(edit self, lane: Lane, steering: Steering, last_tick: Int) {
   steering.find_causes(edit @causes, rein => @pushes[rein][lane])
   total = @causes.sum(cause => cause.push)
-  edit log = @logs[lane]
+  edit blocks = @logs[lane]
+  if blocks.is_empty() or blocks[blocks.size - 1].size > block_size - usual_turn_size {
+    blocks.push([])
+    blocks[blocks.size - 1].reserve_exact(block_size)
+  }
+
+  edit log = blocks[blocks.size - 1]
   put(edit log, @first_tick[lane])
   put(edit log, last_tick - @first_tick[lane])
   leb128.put_zigzag(edit log, @side[lane] * ((@angle[lane] + degree / 2) / degree))
@@ -118,12 +128,17 @@ inline fn put(edit log: List<u8>, number: Int) { leb128.put(edit log, u64(number
 pub data Turn { first_tick: Size, last_tick: Size, degrees_clockwise: Int }
 
 // Reads a log back. After each turn come its causes, and after each of those its reins.
-pub type Reader { log: [u8], at: Int = 0 }
+pub type Reader { log: [u8] = [], at: Int = 0, later_blocks: [List<u8>] }
 
-pub fn Turns.reader(self, lane: Lane) -> Reader { Reader { log: @logs[lane] } }
+pub fn Turns.reader(self, lane: Lane) -> Reader { Reader { later_blocks: @logs[lane] } }
 
 pub inline fn Reader.next_turn(edit self) -> Turn? {
-  if @at == @log.size { return none }
+  if @at == @log.size {
+    blocks = @later_blocks
+    if blocks.is_empty() { return none }
+    (@log, @at, @later_blocks) = (blocks[0], 0, blocks[1..])
+  }
+
   first_tick = Size(@number())
   last_tick = first_tick + Size(@number())
   Turn { first_tick, last_tick, degrees_clockwise: leb128.from_zigzag(@number()) }
