@@ -111,13 +111,13 @@ fn Picture.paint_fittings(edit self, arena: Arena, opacity: F64) {
 // Call this after each tick.
 pub fn Picture.observe(edit self, world: World) { @tracks.observe(world, edit @canvas) }
 
-// Paints the tortoises where they ended, over the tracks.
+// Paints the tortoises where they ended, over the tracks. This uses the picture up.
 pub fn Picture.finish(edit self, world: World) -> List<u8> {
   @tracks.finish(edit @canvas)
   @paint_fittings(world.scenery.arena, 0.7)
   for id in 0..@colors.size { @paint_tortoise(world.tortoise(id), @colors[id]) }
 
-  png.encode(@canvas.width, @canvas.height, @canvas.pixels)
+  png.encode(@canvas.width, @canvas.height, @canvas.pixels.take())
 }
 
 // A flat tortoise is hollow, and a lit lamp is a dot on its back.

@@ -7,34 +7,44 @@ pub data Color { red: u8, green: u8, blue: u8 }
 
 pub const pixel_bytes = 3
 
-// The pixels are listed a row at a time, from the top, each as its red, green and blue.
-pub fn encode(width: Size, height: Size, pixels: [u8]) -> List<u8> {
+// The pixels are listed a row at a time, from the top, each as its red, green and blue. The file is
+// written over them as they're finished with, so it needs hardly any memory of its own.
+pub fn encode(width: Size, height: Size, take pixels: List<u8>) -> List<u8> {
   require width > 0, height > 0, pixels.size == width * height * pixel_bytes
 
-  var file: List<u8> = [0x89, 'P', 'N', 'G', '\r', '\n', 0x1a, '\n']
-  file.reserve(pixels.size)
-  add_chunk(edit file, "IHDR", (edit out) => {
-    out.put_be32(u32(width))
-    out.put_be32(u32(height))
-    out.extend([8, 2, 0, 0, 0])  // It's 8-bit RGB, with no interlacing.
-  })
+  var head: List<u8> = [0x89, 'P', 'N', 'G', '\r', '\n', 0x1a, '\n']
+  header_start = begin_chunk(edit head, "IHDR")
+  head.put_be32(u32(width))
+  head.put_be32(u32(height))
+  head.extend([8, 2, 0, 0, 0])  // It's 8-bit RGB, with no interlacing.
+  end_chunk(edit head, header_start)
 
-  add_chunk(edit file, "IDAT", (edit out) => add_rows(edit out, width * pixel_bytes, pixels))
-  add_chunk(edit file, "IEND", (edit _out) => {})
+  data_start = begin_chunk(edit head, "IDAT")
+  var file = packed_after(head, width * pixel_bytes, pixels)
+  end_chunk(edit file, data_start)
+
+  end_start = begin_chunk(edit file, "IEND")
+  end_chunk(edit file, end_start)
   file
 }
 
-fn add_chunk(edit file: List<u8>, kind: Str, add_contents: fn(edit List<u8>)) {
+// Returns where the chunk starts.
+fn begin_chunk(edit file: List<u8>, kind: Str) -> Int {
   start = file.size
   file.put_be32(0)
   file.extend(kind)
-  add_contents(edit file)
+  start
+}
+
+fn end_chunk(edit file: List<u8>, start: Int) {
   file.store_be32(start, u32(file.size - start - 8))
   file.put_be32(crc.crc32(0, file[start + 4..]))
 }
 
-simd fn add_rows(edit out: List<u8>, stride: Size, pixels: [u8]) {
+// Returns `out`, followed by the rows as a zlib stream.
+simd fn packed_after(take out: List<u8>, stride: Size, take pixels: List<u8>) -> List<u8> {
   var zlib = Zlib(edit out), line = List.filled(1 + stride, u8(2))  // 2 names PNG's "up" filter.
+  var stored = 0
   for start in 0..pixels.size by stride {
     edit differences = line[1..]
     differences.copy_from(pixels[start..start + stride])
@@ -44,9 +54,18 @@ simd fn add_rows(edit out: List<u8>, stride: Size, pixels: [u8]) {
     }
 
     zlib.add(edit out, line)
+
+    // The next row still needs this one, but none before it.
+    count = min(out.size, start - stored)
+    pixels[stored..stored + count].copy_from(out[..count])
+    out.remove_range(0, count)
+    stored += count
   }
 
   zlib.finish(edit out)
+  pixels.truncate(stored)
+  pixels.extend(out)
+  pixels
 }
 
 const min_match = 3

@@ -37,6 +37,18 @@ test "a stream is the one that the plain packer makes, however it's cut up" (run
   expect zlib(bytes, sim.one_of([1, 100, 700, 10_000])) == plain_zlib(bytes)
 }
 
+test "noise, which grows as it's packed, isn't written over too soon" (width: u8, height: u8) {
+  (stride, rows) = (pixel_bytes * (1 + width % 60), 1 + Int(height) % 60)
+  pixels = List.filled_by(stride * rows, _ => u8(Sim.below(256)))
+  var lines = List<u8>()
+  for at, byte in pixels {
+    if at % stride == 0 { lines.push(2) }
+    lines.push(byte -% (pixels.get(at - stride) else 0))
+  }
+
+  expect packed_after([7], stride, pixels) == [u8(7)] + plain_zlib(lines)
+}
+
 fn plain_zlib(bytes: [u8]) -> List<u8> {
   var bits = Bits { bytes: [0x78, 0x01] }, at = 0
   bits.add(0b011, 3)  // This is the last block, and it uses the fixed codes.
