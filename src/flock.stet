@@ -1,6 +1,5 @@
 // Up to 16 tortoises that are near each other, and so can look around together. A flock lasts for
 // some ticks, and notes at the start all that could matter to it before then.
-import cpu/simd512
 import ./arena { Arena }
 import ./geometry { NarrowCoordinate, NarrowHeading, Point }
 import ./glance { Axes, Glance }
@@ -76,7 +75,6 @@ pub fn Flock.enlist(edit self, slots: Run, uses_eyes: Mask, uses_hutch_eyes: Mas
 
 // Call this in the flock's first tick. `everyone` has a spot for each slot.
 pub simd fn Flock.survey(edit self, scenery: Scenery, poses: Poses, everyone: Nearby) {
-  simd512.enable()
   range = area_around(@row_of(poses.x), @row_of(poses.y)).grown(drift)
   @in_touch.clear()
   everyone.each_run(range.grown(safe_distance + drift), run => {
@@ -121,7 +119,6 @@ inline fn Flock.row_of<T: Plain>(self, numbers: [T]) -> [T; lanes] {
 }
 
 pub simd fn Flock.look(edit self, arena: Arena, poses: Poses) {
-  simd512.enable()
   viewers = @lit_tortoises.viewers_at(@row_of(poses.x), @row_of(poses.y))
   @find_encounters(poses, viewers)
 

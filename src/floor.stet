@@ -1,5 +1,4 @@
 // Paints the floor as the lamps and the hutches light it, with the shadows that the eyes get.
-import cpu/simd512
 import ./canvas { Canvas, blend, set_color }
 import ./flock { Scenery }
 import ./geometry { Coordinates, NarrowCoordinate, Point, cell_size }
@@ -30,7 +29,6 @@ pub fn Floor.paint(self, edit canvas: Canvas) {
 fn Floor.middle_of(self, pixel: Int) -> Int { (2 * pixel + 1) * cell_size / (2 * @scale) }
 
 simd fn Floor.paint_band(self, top: Int, stride: Size, edit band: [u8]) {
-  simd512.enable()
   height = band.size / stride
   var lamps = Scene(), hutches = Scene()
   for left in 0..@scenery.arena.width * @scale by patch_side {

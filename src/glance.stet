@@ -1,6 +1,5 @@
 // What a row of tortoises' eyes read. It's estimated in F32s, along with how far out that could be.
 // A level is a thousand times coarser than the sums, so the estimate nearly always settles it.
-import cpu/simd
 import ./arena { Arena }
 import ./geometry { Headings, cell_size, full_circle, unit_length }
 import ./light { Glow, left_axis }
@@ -15,7 +14,6 @@ const left_axes_x: List<F32> = List.filled_by(full_circle, heading => F32(left_a
 const left_axes_y: List<F32> = List.filled_by(full_circle, heading => F32(left_axis(heading).y))
 
 pub inline fn Axes.of(headings: Headings) -> Axes {
-  simd.enable_gathers()
   var axes = Axes { x: [0.0; lanes], y: [0.0; lanes] }
   for k in 0..lanes { axes.x[k] = left_axes_x[headings[k]] }
   for k in 0..lanes { axes.y[k] = left_axes_y[headings[k]] }

@@ -1,8 +1,6 @@
 // Text that's written fast. Pieces are stored whole blocks at a time, into room that was made for
 // them beforehand, and the next piece covers whatever spilled over.
 
-import hint
-
 const block_size = 64
 
 // A piece of text that's written many times. Most fit in their first block.
@@ -32,7 +30,6 @@ pub inline fn Page.make_room(edit self, size: Size) {
 
 // This takes the list rather than editing the page, so that a page can stay in registers.
 fn grown(take bytes: List<u8>, size: Size) -> List<u8> {
-  hint.no_inline()
   bytes.grow_to(size + size / 16, 0)
   bytes
 }

@@ -3,8 +3,6 @@
 // Places here are F32s, measured from the scene's origin. They're all within 2^21 units of it, so
 // they're held exactly, and only their products are rounded. A ray that passes so near a corner
 // that the rounding could matter is left to `shadow.is_clear`, so every answer is the walk's.
-import hint
-import cpu/simd512
 import ./arena { Arena }
 import ./geometry { Area, Coordinates, Point }
 import ./nearby { Nearby, Spot }
@@ -95,7 +93,6 @@ pub simd fn Scene.survey(
   walls: Walls,
   viewer_count: Int,
 ) {
-  simd512.enable()
   @move_to(area)
   var crossed = area
   lights.each_in(area.grown(reach), light => {
@@ -228,7 +225,6 @@ pub inline fn Scene.each_seen(
       (clear, unsure) = if @is_cluttered { (Mask(0), all_lanes) } else { rays.verdict() }
       var seen = clear & wanted
       if (unsure & wanted) != 0 {
-        hint.cold_path()
         seen |= @walk_rays(arena, row.lamp(lamp), viewers, unsure & wanted, reach)
       }
 
@@ -253,7 +249,6 @@ simd fn Scene.walk_rays(
   wanted: Mask,
   reach: Int,
 ) -> Mask {
-  hint.no_inline()
   to = @point_at(lamp.x, lamp.y)
   near = Box { x: lamp.x, y: lamp.y, half_width: 0.0, half_height: 0.0 }.lanes_within(
     reach, viewers.x, viewers.y,

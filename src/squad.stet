@@ -1,7 +1,5 @@
 // Up to 16 tortoises of one wiring, which think and step together wherever they are. Spare lanes
 // copy the first tortoise's start, and nothing sees or meets them.
-import cpu/simd
-import cpu/simd512
 import ./arena { Arena }
 import ./battery { Charges }
 import ./brain { Action, Actions, Brains, Circuit }
@@ -103,7 +101,6 @@ pub inline fn Squad.see(edit self, lane: Lane, sight: Sight) {
 
 // Senses, thinks and turns, and picks steps. Those that would end in a wall are stopped.
 pub simd fn Squad.plan(edit self, circuit: Circuit, arena: Arena, ground: Ground) {
-  simd512.enable()
   @sense()
   wanted = @brains.think(circuit)
   for k in 0..lanes {
@@ -155,7 +152,6 @@ const directions_y: List<Unit> = List.filled_by(full_circle, heading => Unit(dir
 
 // Turns, and sets the goals a step along the new headings.
 inline fn Squad.aim(edit self) {
-  simd.enable_gathers()
   for k in 0..lanes {
     ahead = @heading[k] + turn_of(@actions.left[k], @actions.right[k])
     @heading[k] = ahead

@@ -1,6 +1,5 @@
 // How each tortoise, and each wiring, fared in a run.
 import unicode
-import cpu/simd512
 import ./battery
 import ./geometry { cell_size }
 import ./rows { Mask, has_lane, lanes }
@@ -23,7 +22,6 @@ pub fn Summary.new(world: World) -> Summary {
 
 // Call this after each tick. Pushing at something for many ticks in a row is one bump.
 pub simd fn Summary.observe(edit self, world: World) {
-  simd512.enable()
   for index, edit tally in @tallies {
     squad = world.squads[index]
     (stepped, new_bumps) = (squad.stepping(), squad.bumped() & ~tally.was_blocked)

@@ -1,5 +1,4 @@
 // A CSV row for each followed tortoise in each tick. No cell needs quotes, as names have no commas.
-import cpu/simd512
 import ./battery
 import ./brain { Pushes }
 import ./geometry { cell_size }
@@ -72,7 +71,6 @@ pub fn Tracer.ticks_per_tape(self) -> Int { stills_per_tape.ceil_div(max(@squads
 // Returns the page with just a tape's rows on it. It's moved here from its list, where its size
 // would share a cache line with another core's.
 pub simd fn Tracer.typed(self, tape: Tape, take page: Page) -> Page {
-  simd512.enable()
   page.clear()
   var causes = List<Cause>()
   for index, tick in tape.ticks {

@@ -2,7 +2,6 @@
 // dealt with in batches: one core finds the dots of a batch, while the rest paint those of the
 // last.
 import parallel
-import cpu/simd512
 import ./brush { Brush }
 import ./canvas { Band, Canvas }
 import ./geometry { Coordinates, cell_size }
@@ -120,7 +119,6 @@ simd fn follow(
   brush: Brush,
   edit bands: [List<Dot>],
 ) {
-  simd512.enable()
   (per_unit, reach, last_row) =
     (pixels_in(1, scale), brush.radius + 0.5, (bands.size << band_shift) - 1)
   for edit pens in all_pens {
@@ -161,6 +159,5 @@ fn paint(edit canvas: Canvas, bands: [List<Dot>], brush: Brush) {
 }
 
 simd fn paint_band(edit pixels: [u8], band: Band, dots: [Dot], brush: Brush) {
-  simd512.enable()
   for dot in dots { brush.dab(edit pixels, band, dot.x, dot.y, dot.color) }
 }

@@ -1,7 +1,6 @@
 // Follows the turns of one squad's tortoises. A turn is a run of ticks that swing the same way, led
 // by the same sensor or nerve.
 import leb128
-import cpu/simd512
 import ./geometry { degree }
 import ./rows { Lane, Mask, each_lane, has_lane, lanes, lanes_where }
 import ./squad { Squad }
@@ -31,7 +30,6 @@ pub fn Turns.follow(edit self, lane: Lane) { @followed |= u16(1) << lane }
 
 // Call this after each tick.
 pub simd fn Turns.observe(edit self, squad: Squad, steering: Steering, tick: Int) {
-  simd512.enable()
   var side: [Sign; lanes] = [0; lanes], angle = [i32(0); lanes]
   for k in 0..lanes {
     turn = turn_of(squad.actions.left[k], squad.actions.right[k])

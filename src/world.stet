@@ -1,6 +1,5 @@
 // All the tortoises, moving together. They're held in squads by their wirings, and sense in flocks
 // by where they are.
-import cpu/simd512
 import ./arena { Arena }
 import ./battery { Charge }
 import ./brain { Circuit }
@@ -92,7 +91,6 @@ pub simd fn World.tick(edit self) {
     if @charge(id) > (old self).charge(id) { shell.covers_charger(old @scenery.arena, @at(id)) }
   }
 
-  simd512.enable()
   edit squads = @squads[..]
   @flocks.sense(@scenery, seat => pose_of(squads[squad_of(seat)], lane_of(seat)))
   plan_all(edit squads, @circuits, @scenery.arena, @ground, @flocks)
