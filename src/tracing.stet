@@ -42,21 +42,19 @@ fn record(edit tape: Tape, tracer: Tracer, edit session: Session) {
 
 pub fn run(edit session: Session, take tracer: Tracer, path: Path) {
   tapes = List.filled(typists, Tape())
-  var desk = Desk { tracer, taping: tapes, taped: tapes }, is_file = false
-  file_changes.save_by_writer(path, (edit out) => {
-    is_file = true
-    out.add(trace_file.header)
-    var sheaves = List.filled(2, List.filled(typists, Page()))
-    _ = sheaves.pipeline(
-      Int.max_value(),
-      (_, edit pages) => desk.fill(edit pages, edit session),
-      (_, edit pages) => for page in pages { out.add(page.text()) },
-    )
-  }) catch failure {
-    if is_file { fail failure }
-
-    // It may be a pipe or a device, which can't be written while the world runs. If it can't be
-    // written at all, this says why.
+  var desk = Desk { tracer, taping: tapes, taped: tapes }
+  if is_plain_file(path) {
+    file_changes.save_by_writer(path, (edit out) => {
+      out.add(trace_file.header)
+      var sheaves = List.filled(2, List.filled(typists, Page()))
+      _ = sheaves.pipeline(
+        Int.max_value(),
+        (_, edit pages) => desk.fill(edit pages, edit session),
+        (_, edit pages) => for page in pages { out.add(page.text()) },
+      )
+    })
+  } else {
+    // A pipe, a device or a link to one can't be written while the world runs.
     io.save_or_print(path, add => {
       add(trace_file.header)
       var pages = List.filled(typists, Page())
@@ -65,4 +63,10 @@ pub fn run(edit session: Session, take tracer: Tracer, path: Path) {
       }
     })
   }
+}
+
+// A free name counts as one. If the path can't be looked at, saving to it will say why.
+fn is_plain_file(path: Path) -> Bool {
+  found = io.stat_no_follow(path) catch _ { return false }
+  if found is some(stat) { stat.kind is :file } else { true }
 }

@@ -14,6 +14,14 @@ END
 "$PROGRAM" arena --ticks 100 > out
 grep -q '^elmer  *moth  *6 ' out
 
+# A trace is the same in a file, through a pipe and through a link, and nothing else is said.
+"$PROGRAM" arena --ticks 500 --trace file.csv > out
+ln -s /dev/stdout link
+for path in /dev/stdout link; do
+  "$PROGRAM" arena --ticks 500 --trace $path 2>&1 | cat > piped
+  cat file.csv out | cmp - piped
+done
+
 code=0
 "$PROGRAM" missing 2> err || code=$?
 test "$code" = 3
