@@ -101,6 +101,8 @@ pub inline fn Squad.see(edit self, lane: Lane, sight: Sight) {
 
 // Senses, thinks and turns, and picks steps. Those that would end in a wall are stopped.
 pub simd fn Squad.plan(edit self, circuit: Circuit, arena: Arena, ground: Ground) {
+  claim @charge == old @charge and @x == old @x and @y == old @y
+
   @sense()
   wanted = @brains.think(circuit)
   for k in 0..lanes {
@@ -179,6 +181,14 @@ pub fn Squad.bump(edit self, lane: Lane, contact: Offset) {
 
 // Takes the steps that nothing has stopped.
 pub inline fn Squad.move(edit self) {
+  claim every lane in 0..lanes {
+    @at(lane) == (old self).at(lane) or @at(lane) == (old self).goal(lane)
+  }
+
+  claim every lane in 0..lanes {
+    if @charge[lane] > (old @charge)[lane] { has_lane(@on_charger, lane) }
+  }
+
   stepping = @stepping()
   @on_charger = (@goal_on_charger & stepping) | (@on_charger & ~stepping)
   for k in 0..lanes {

@@ -81,6 +81,8 @@ pub fn World.charge(self, id: Size) -> Charge {
 pub fn World.wiring_of(self, id: Size) -> Size { @squads[squad_of(@seats[id])].wiring }
 
 pub simd fn World.tick(edit self) {
+  claim @seats == old @seats
+
   // No tortoise steps into a wall.
   tested claim every id in 0..@seats.size {
     @at(id) == (old self).at(id) or shell.wall_contact(old @scenery.arena, @at(id)) is none

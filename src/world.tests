@@ -1,5 +1,6 @@
 import random
 import ./battery { Charge, full_charge }
+import ./flock { lifetime }
 import ./geometry { degree, square_center }
 import ./helpers { any_setup, arena_of }
 import ./model
@@ -68,15 +69,23 @@ test "a lamp that's lit in one tick is seen in the next, by the earlier and the 
   expect after(2, ".#.", wirings, starts).map(each => each.action.left) == [0, 0]
 }
 
-test "every tick agrees with the plain model" (width: u8, height: u8) {
-  setup = any_setup(1 + width % 8, 1 + height % 6)
+fn expect_agreement(setup: Setup, ticks: Int) {
   var world = World(setup), robots = setup.starts.map(start => model.robot(start))
-  for _ in 0..40 {
+  for _ in 0..ticks {
     world.tick()
     robots = model.tick(setup.arena, setup.wirings, robots)
     expect world.tortoises().map(each => (each.at, Int(each.heading), Int(each.charge)))
       == robots.map(each => (each.at, each.heading, each.charge))
   }
+}
+
+test "every tick agrees with the plain model" (width: u8, height: u8) {
+  expect_agreement(any_setup(1 + width % 8, 1 + height % 6), 40)
+}
+
+test "so does a world with several flocks and squads, past the flocks' lifetime" (is_wide: Bool) {
+  set_time_limit(120s)
+  expect_agreement(if is_wide { any_setup(50, 3) } else { any_setup(12, 12) }, lifetime + 2)
 }
 
 fn in_order(world: World) -> List<Tortoise> {
