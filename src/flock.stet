@@ -5,11 +5,12 @@ import ./geometry { NarrowCoordinate, NarrowHeading, Point }
 import ./glance { Axes, Glance }
 import ./light { Eyes, Glow }
 import ./nearby { Nearby, Run }
+import ./rays { Box, Lamp, Viewers }
 import ./ring { Level, Levels, full_level }
 import ./rows {
   Floats, Lane, LaneCount, Mask, each_lane, first_lanes, has_lane, lanes, lanes_where,
 }
-import ./scene { Box, Lamp, Scene, Viewers, area_around }
+import ./scene { Scene, area_around }
 import ./shell
 import ./walls { Walls }
 

@@ -5,7 +5,7 @@ import ./geometry { Coordinates, NarrowCoordinate, Point, cell_size }
 import ./light { Glow }
 import ./png { Color, pixel_bytes }
 import ./rows { LaneCount, Mask, has_lane, lanes, lanes_where }
-import ./scene { Scene, Viewers }
+import ./scene { Scene }
 
 pub const night = Color { red: 14, green: 17, blue: 28 }
 const wall = Color { red: 92, green: 98, blue: 116 }

@@ -3,9 +3,10 @@
 import ./arena { Arena }
 import ./geometry { Headings, cell_size, full_circle, unit_length }
 import ./light { Glow, left_axis }
+import ./rays { Viewers }
 import ./ring { full_level }
 import ./rows { Floats, Mask, has_lane, lanes, lanes_where }
-import ./scene { Scene, Viewers }
+import ./scene { Scene }
 
 // The way that each left eye looks. The right eye looks a quarter turn further round.
 pub data Axes { x: Floats, y: Floats }

@@ -2,9 +2,10 @@
 import ./arena { Arena, Square }
 import ./geometry { Heading, Offset, Point, cell_size, degree, direction, turned, unit_length }
 import ./nearby { Nearby, Spot }
+import ./rays { Viewers }
 import ./ring { Level, full_level }
 import ./rows { Mask, has_lane, lanes }
-import ./scene { Scene, Viewers }
+import ./scene { Scene }
 import ./shadow
 
 // An eye that faces a lamp from one square away reads about half of its strength.
@@ -43,6 +44,7 @@ pub fn Eyes.levels(self) -> (Level, Level) {
   (Level(min(@left / full_level, full_level)), Level(min(@right / full_level, full_level)))
 }
 
+// This is the plain way, which the tests compare a flock with.
 pub inline fn Eyes.gather(edit self, arena: Arena, lights: Nearby, glow: Glow) {
   at = @at
   lights.each_within(glow.reach, at, light => @look_at(arena, light, glow))

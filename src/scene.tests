@@ -1,6 +1,7 @@
 import sim
 import ./geometry { cell_size, square_center }
 import ./helpers { any_arena, any_point, arena_of }
+import ./rows { has_lane }
 
 // Returns the viewers that see each lamp.
 fn look(arena: Arena, lamps: [Point], points: [Point]) -> Map<Point, Mask> {
