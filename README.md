@@ -10,8 +10,9 @@ and says which links drove each turn. The same file always gives the same run.
     tmp/tortoises arenas/hutch.txt --ticks 6000 --picture tmp/hutch.png --trace tmp/hutch.csv
     tmp/tortoises arenas/crowd.txt --seed 2 --picture tmp/crowd.png
 
-The last has 500 tortoises, and takes about a second for its 2,000 ticks. `--follow NAME` limits the
-tracks, the trace and the explanation to the tortoises that you name. An explanation looks like this:
+The last has 500 tortoises, and takes about an eighth of a second for its 2,000 ticks. `--follow NAME`
+limits the tracks, the trace and the explanation to the tortoises that you name. An explanation looks
+like this:
 
     ticks 170 to 184: right 170 degrees
        87%  left_bumper -> right_motor -8 memory 10
@@ -73,20 +74,48 @@ The trace has a row for each tortoise after each tick. `turn` is in degrees cloc
 lists the links that drove it, strongest source first, and `pushes` has what every link gave. In a
 picture, a flat tortoise is hollow, and a lit lamp is a dot on its back.
 
+## Speed
+
+arenas/class.txt is a whole class's run, with 800 tortoises. `slow/time.py tmp/tortoises` times 4,000
+ticks of it. On four cores with AVX-512:
+
+| Output | Time | Memory |
+|-|-|-|
+| The summary alone | 0.25 s | 4 MB |
+| `--picture` | 0.35 s | 8 MB |
+| `--explain` | 0.3 s | 8 MB |
+| `--trace`, which waits on the disk for its 1.4 GB | 0.75 s | 8 MB |
+
+The work is done 16 tortoises at a time. Those of one wiring think and step as a *squad*
+(src/squad.stet), and those that are near each other look around as a *flock* (src/flock.stet). A
+flock estimates shadows and light in floats, along with how far out it could be. Wherever that could
+change a reading, it asks the integer grid walk and the plain eye, so the run is the same on any
+machine and any number of cores.
+
 ## What's proved
 
-- A battery gains charge in a tick only if its tortoise ends that tick on a charging place.
-- No point of a ray that's found clear is in a wall, even at a corner, and an eye takes nothing from
-  a lamp whose ray isn't clear. That an open ray is found clear, and how bright it is, are only tested.
-- No step ends with a tortoise overlapping a wall. That it starts clear of them is only tested.
 - A signal's ring gives back the exact sum of the levels for any delay and memory. Feeding the rings,
   and weighing what they give, are only tested.
+- Planning a step moves nobody and charges nobody. Taking it leaves a tortoise where it was or where
+  it aimed, and adds charge only if it's marked as on a charging place. The marks are only tested.
+- No point of a ray that the grid walk finds clear is in a wall, even at a corner, and the plain eye
+  takes nothing from a lamp whose ray isn't clear. A flock settles most rays without them, and that
+  it agrees with them is only tested.
+- The plain search for a wall under a shell misses none, and the plain test for a charging place is
+  exact. A squad uses a table instead, and that it agrees with them is only tested.
 
 ## What's only tested
 
+- In a whole tick, no step ends in a wall, and a battery gains charge only on a charging place. These
+  are the two `tested claim`s in src/world.stet.
+- Light never passes through a wall in a run. Flocks are compared with the plain eye, and that with a
+  model that tries every wall.
 - The order of the tortoises changes nothing. Generated worlds are run in shuffled order, and 600
   tortoises give the same bytes in every output when their lines are shuffled.
 - Tortoises never overlap each other, or share a charging place.
 - Whole runs agree with a slow, plain model, which tries every wall and every pair.
 - Every turn has a cause, and each link that's named for it steers that way.
-- Reading arena files, and writing the reports and pictures.
+- The trace, the explanation, the floor, the tracks and the PNG packer each agree with a plain version
+  that's kept in the tests. test/class.py checks the class's outputs against those from before the
+  program was tuned.
+- Reading arena files, and writing the summary.
