@@ -2,8 +2,10 @@
 // program's types, but none of its logic.
 import math { pi }
 import ./arena { Arena }
+import ./brain { Action }
 import ./geometry { Point }
-import ./tortoise { Start }
+import ./shell { Bumpers }
+import ./tortoise { Start, Tortoise }
 import ./wiring { Source, Target, Wiring }
 
 const square = 8192
@@ -38,7 +40,10 @@ pub data Robot {
   at: Point,
   heading: Int,
   charge: Int,
+  left: Int = 0,
+  right: Int = 0,
   lamp: Int = 0,
+  pushes: List<Int> = [],
   contacts: List<(Int, Int)> = [],    // The way to each thing that stopped its latest step.
   past: List<Map<Source, Int>> = [],  // Every signal in every tick, newest first.
   inputs: Map<Target, Int> = Map(),
@@ -46,6 +51,29 @@ pub data Robot {
 
 pub fn robot(start: Start) -> Robot {
   Robot { start, at: start.at, heading: start.heading, charge: start.charge }
+}
+
+// Returns all that a report could say of it.
+pub fn Robot.tortoise(self) -> Tortoise {
+  Tortoise {
+    name: @start.name,
+    wiring: @start.wiring,
+    at: @at,
+    heading: @heading,
+    charge: i32(@charge),
+    action: Action { left: i32(@left), right: i32(@right), lamp: i32(@lamp) },
+    bumpers: @bumpers(),
+    pushes: @pushes,
+  }
+}
+
+fn Robot.bumpers(self) -> Bumpers {
+  felt = @contacts.map(to => (dot(axis(@heading), to), dot(axis(@heading + 900), to)))
+  Bumpers {
+    left: felt.any(((on, right)) => on >= 0 and 8 * right <= on),
+    right: felt.any(((on, right)) => on >= 0 and -8 * right <= on),
+    rear: felt.any(((on, _)) => on < 0),
+  }
 }
 
 fn axis(heading: Int) -> (Int, Int) {
@@ -102,17 +130,15 @@ fn senses(arena: Arena, me: Robot, others: [Robot]) -> Map<Source, Int> {
   lamps = arena.centers_of(:lamp).map(at => Light { at, power: 2_000_000, reach: 24 })
     + others.map(other => Light { at: other.at, power: 500 * other.lamp, reach: 6 })
   hutches = arena.centers_of(:hutch).map(at => Light { at, power: 2_000_000, reach: 40 })
-  felt = me.contacts.map(to => (dot(axis(me.heading), to), dot(axis(me.heading + 900), to)))
 
   var levels = Map<Source, Int>()
   levels[:sensor(:left_eye)] = eye(arena, me.at, me.heading - 450, lamps)
   levels[:sensor(:right_eye)] = eye(arena, me.at, me.heading + 450, lamps)
   levels[:sensor(:left_hutch_eye)] = eye(arena, me.at, me.heading - 450, hutches)
   levels[:sensor(:right_hutch_eye)] = eye(arena, me.at, me.heading + 450, hutches)
-  levels[:sensor(:left_bumper)] = 1000 * Int(felt.any(((on, right)) => on >= 0 and 8 * right <= on))
-  levels[:sensor(:right_bumper)] =
-    1000 * Int(felt.any(((on, right)) => on >= 0 and -8 * right <= on))
-  levels[:sensor(:rear_bumper)] = 1000 * Int(felt.any(((on, _)) => on < 0))
+  levels[:sensor(:left_bumper)] = 1000 * Int(me.bumpers().left)
+  levels[:sensor(:right_bumper)] = 1000 * Int(me.bumpers().right)
+  levels[:sensor(:rear_bumper)] = 1000 * Int(me.bumpers().rear)
   levels[:sensor(:battery)] = me.charge / 100
   levels[:sensor(:charging)] = 1000 * Int(charger_under(arena, me.at) is not none)
   levels[:sensor(:always)] = 1000
@@ -127,14 +153,16 @@ fn Robot.input(self, target: Target, lowest: Int) -> Int {
 fn Robot.think(edit self, wiring: Wiring, take levels: Map<Source, Int>) {
   for nerve in 0..wiring.nerves.size { levels[:nerve(nerve)] = @input(:nerve(nerve), 0) }
   @past.insert(0, levels)
-  @inputs = Map()
+  (@inputs, @pushes) = (Map(), [])
   for link in wiring.links {
     var heard = 0
     for age in link.delay..min(link.delay + link.memory, @past.size) {
       heard += @past[age].get(link.from) else panic("every source has a level")
     }
 
-    @inputs.get_or_insert(link.to, 0) += heard * link.weight.units / 100 / link.memory
+    push = heard * link.weight.units / 100 / link.memory
+    @inputs.get_or_insert(link.to, 0) += push
+    @pushes.push(push)
   }
 }
 
@@ -146,6 +174,7 @@ pub fn tick(arena: Arena, wirings: [Wiring], before: [Robot]) -> List<Robot> {
     power = Int(me.charge > 0)
     left = power * me.input(:output(:left_motor), -1000)
     right = power * me.input(:output(:right_motor), -1000)
+    (me.left, me.right) = (left, right)
     me.lamp = power * me.input(:output(:lamp), 0)
     me.charge -= 4 + (left.abs() + right.abs()) / 100 + me.lamp / 200
     me.heading = (me.heading + (left - right) / 10 + 3600) % 3600

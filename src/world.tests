@@ -5,7 +5,7 @@ import ./geometry { degree, square_center }
 import ./helpers { any_setup, arena_of }
 import ./model
 import ./shell { Bumpers }
-import ./wiring { Link, Output, Sensor, Weight }
+import ./wiring { Link, Output, Sensor, Target, Weight }
 
 fn link(from: Sensor, to: Output, weight: Weight) -> Link {
   Link { from: :sensor(from), to: :output(to), weight }
@@ -74,13 +74,27 @@ fn expect_agreement(setup: Setup, ticks: Int) {
   for _ in 0..ticks {
     world.tick()
     robots = model.tick(setup.arena, setup.wirings, robots)
-    expect world.tortoises().map(each => (each.at, Int(each.heading), Int(each.charge)))
-      == robots.map(each => (each.at, each.heading, each.charge))
+    expect world.tortoises() == robots.map(robot => robot.tortoise())
   }
 }
 
 test "every tick agrees with the plain model" (width: u8, height: u8) {
   expect_agreement(any_setup(1 + width % 8, 1 + height % 6), 40)
+}
+
+// A link of weight 1 pushes by just what its source says, so every reading shows in the pushes.
+fn with_probes(take setup: Setup) -> Setup {
+  for edit each in setup.wirings {
+    each.nerves.push("probe")
+    to = Target.nerve(each.nerves.size - 1)
+    each.links.extend(Sensor.all.map(sensor => Link { from: :sensor(sensor), to, weight: 1 }))
+  }
+
+  setup
+}
+
+test "so does every sensor's reading" (width: u8, height: u8) {
+  expect_agreement(with_probes(any_setup(1 + width % 8, 1 + height % 6)), lifetime + 2)
 }
 
 test "so does a world with several flocks and squads, past the flocks' lifetime" (is_wide: Bool) {
