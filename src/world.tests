@@ -1,7 +1,8 @@
 import random
+import ./arena { Square }
 import ./battery { Charge, full_charge }
 import ./flock { lifetime }
-import ./geometry { degree, square_center }
+import ./geometry { cell_size, degree, square_center }
 import ./helpers { any_setup, arena_of }
 import ./model
 import ./shell { Bumpers }
@@ -100,6 +101,56 @@ test "so does every sensor's reading" (width: u8, height: u8) {
 test "so does a world with several flocks and squads, past the flocks' lifetime" (is_wide: Bool) {
   set_time_limit(120s)
   expect_agreement(if is_wide { any_setup(50, 3) } else { any_setup(12, 12) }, lifetime + 2)
+}
+
+// The 16 make one flock, which has 576 pillars around it. That's more slabs than a scene tries, but
+// too few for it to give up on them at once. The last pillars are between the lowest tortoises.
+test "light doesn't pass through any of a forest of pillars" {
+  squares = List.filled_by(48 * 48, at => if at % 2 == 1 and at / 48 % 2 == 1 {
+    Square.wall
+  } else {
+    :floor
+  })
+
+  var starts = List<Start>()
+  for row in [8, 39] {
+    for column in [8, 10, 12, 14, 32, 34, 36, 38] {
+      starts.push(Start { ..start(starts.size, 90), at: square_center(column, row) })
+    }
+  }
+
+  wirings = [Wiring { name: "lit", links: [link(:always, :lamp, 1)] }]
+  expect_agreement(with_probes(Setup { arena: Arena(48, 48, squares), wirings, starts }), 2)
+}
+
+// Walls off `columns` to the left of the map, and `rows` above it.
+fn moved(setup: Setup, columns: Int, rows: Int) -> Setup {
+  (width, height) = (columns + setup.arena.width, rows + setup.arena.height)
+  squares = List.filled_by(
+    width * height,
+    at => setup.arena.square(at % width - columns, at / width - rows),
+  )
+
+  starts = setup.starts.map(each => Start { ..each, at: moved_point(each.at, columns, rows) })
+  Setup { arena: Arena(width, height, squares), wirings: setup.wirings, starts }
+}
+
+fn moved_point(at: Point, columns: Int, rows: Int) -> Point {
+  Point { x: at.x + columns * cell_size, y: at.y + rows * cell_size }
+}
+
+// An F32 can't hold every place that's more than 2,048 squares out.
+test "a run far from the map's top left corner is the same as one beside it" (is_wide: Bool) {
+  set_time_limit(120s)
+  setup = with_probes(if is_wide { any_setup(12, 3) } else { any_setup(3, 12) })
+  (columns, rows) = if is_wide { (9000, 0) } else { (0, 9000) }
+  var near = World(setup), far = World(moved(setup, columns, rows))
+  for _ in 0..40 {
+    near.tick()
+    far.tick()
+    expect far.tortoises()
+      == near.tortoises().map(each => Tortoise { ..each, at: moved_point(each.at, columns, rows) })
+  }
 }
 
 fn in_order(world: World) -> List<Tortoise> {
