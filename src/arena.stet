@@ -52,6 +52,8 @@ pub fn Arena.has_square(self, column: Int, row: Int) -> Bool {
   0 <= column < @width and 0 <= row < @height
 }
 
+pub spec fn Arena.has_point(self, at: Point) -> Bool { @has_square(at.column(), at.row()) }
+
 // Everything beyond the map's edge is wall.
 pub fn Arena.square(self, column: Int, row: Int) -> Square {
   if @has_square(column, row) { @squares[row * @width + column] } else { :wall }
@@ -59,8 +61,22 @@ pub fn Arena.square(self, column: Int, row: Int) -> Square {
 
 pub fn Arena.is_wall(self, column: Int, row: Int) -> Bool { @square(column, row) == :wall }
 
+pub spec fn Arena.is_center_of(self, kind: Square, at: Point) -> Bool {
+  at.x % cell_size == cell_size / 2
+    and at.y % cell_size == cell_size / 2
+    and @square(at.column(), at.row()) == kind
+}
+
+pub spec fn Arena.is_open_center(self, at: Point) -> Bool {
+  at.x % cell_size == cell_size / 2
+    and at.y % cell_size == cell_size / 2
+    and not @is_wall(at.column(), at.row())
+}
+
 // Returns the center of each square of one kind, in reading order.
 pub fn Arena.centers_of(self, kind: Square) -> List<Point> {
+  claim every at in result { @is_center_of(kind, at) }
+
   var centers = List<Point>()
   for row in 0..@height {
     for column in 0..@width {

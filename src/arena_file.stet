@@ -3,6 +3,7 @@ import ./arena { Arena, Square }
 import ./battery { full_charge }
 import ./crowd { Crowd }
 import ./geometry { degree, max_side, square_center }
+import ./shell
 import ./tortoise { Start }
 import ./wiring { Wiring }
 import ./wiring_text
@@ -36,6 +37,8 @@ type Draft {
 // The wirings and tortoises come out sorted by name, so even the reports don't depend on the order
 // of the file. The seed decides where crowds start.
 pub fn parse(text: Str, seed: Int) -> Setup {
+  claim if succeeds { result.is_sound() }
+
   var draft = Draft {}
   lines = text.trim_prefix("\u{feff}").lines()
   for index, line in lines {
@@ -61,6 +64,10 @@ pub fn parse(text: Str, seed: Int) -> Setup {
 
   starts.append(crowd.scatter(crowds, arena, wirings, starts, seed))
   starts.sort_by(start => start.name[..])
+  prove every start in starts { shell.is_clear_of_walls(arena, start.at) } by {
+    shell.center_is_clear(arena, start.at)
+  }
+
   Setup { arena, wirings, starts }
 }
 
@@ -137,6 +144,10 @@ fn find_wiring(wirings: [Wiring], name: Str, line: Int) -> Size {
 
 // Each tortoise starts in the middle of an open square of its own, so it overlaps nothing.
 fn place(placements: [Placement], arena: Arena, wirings: [Wiring]) -> List<Start> {
+  claim if succeeds {
+    every start in result { arena.is_open_center(start.at) }
+  }
+
   var starts = List<Start>(), names = Set<Text>(), occupants = Map<(Int, Int), Text>()
   for each in placements {
     Placement { line, name, column, row, .. } = each

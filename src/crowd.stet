@@ -19,6 +19,10 @@ pub fn scatter(
   placed: [Start],
   seed: Int,
 ) -> List<Start> {
+  claim if succeeds {
+    every start in result { arena.is_open_center(start.at) }
+  }
+
   taken = Set.of(placed.map(start => start.at))
   var free = arena.centers_of(:floor)
   free.retain(at => not taken.has(at))
@@ -35,7 +39,13 @@ pub fn scatter(
 
   var rng = random.new(seed), starts = List<Start>()
   for wiring, count in counts {
-    for number in 1..=count {
+    invariant every at in free { arena.is_center_of(:floor, at) }
+    invariant every start in starts { arena.is_open_center(start.at) }
+
+    for number in 1..count + 1 {
+      invariant every at in free { arena.is_center_of(:floor, at) }
+      invariant every start in starts { arena.is_open_center(start.at) }
+
       // A pupil's own names can't have a dash, so these never clash with them.
       name = "{wirings[wiring].name}-{number.zero_pad("{count}".size)}"
       at = free.swap_remove(rng.below(free.size))

@@ -79,7 +79,7 @@ pub spec fn is_clear_of_walls(arena: Arena, at: Point) -> Bool {
   every column: Int, row: Int { not overlaps_wall(arena, at, column, row) }
 }
 
-spec fn overlaps_wall(arena: Arena, at: Point, column: Int, row: Int) -> Bool {
+pub spec fn overlaps_wall(arena: Arena, at: Point, column: Int, row: Int) -> Bool {
   across = max(max(column * cell_size - at.x, at.x - ((column + 1) * cell_size - 1)), 0)
   down = max(max(row * cell_size - at.y, at.y - ((row + 1) * cell_size - 1)), 0)
   across < radius
@@ -94,4 +94,18 @@ proof fn gap_is_nearest(arena: Arena, at: Point, column: Int, row: Int) {
   spec across = gap_to_square(at.x, column)
   spec down = gap_to_square(at.y, row)
   claim if overlaps_wall(arena, at, column, row) { across * across + down * down < radius * radius }
+}
+
+// Beyond the map's edge is wall, so a shell that's clear of walls is wholly on the map.
+pub proof fn edge_is_far(arena: Arena, at: Point) {
+  require is_clear_of_walls(arena, at)
+  claim at.x + radius <= arena.width * cell_size and at.y + radius <= arena.height * cell_size
+
+  prove not overlaps_wall(arena, at, (at.x + radius - 1) / cell_size, at.row())
+  prove not overlaps_wall(arena, at, at.column(), (at.y + radius - 1) / cell_size)
+}
+
+pub proof fn center_is_clear(arena: Arena, at: Point) {
+  require arena.is_open_center(at)
+  claim is_clear_of_walls(arena, at)
 }

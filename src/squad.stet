@@ -1,15 +1,15 @@
 // Up to 16 tortoises of one wiring, which think and step together wherever they are. Spare lanes
 // copy the first tortoise's start, and nothing sees or meets them.
 import ./arena { Arena }
-import ./battery { Charges }
+import ./battery { Charges, full_charge }
 import ./brain { Action, Actions, Brains, Circuit }
 import ./flock { Sight, levels_in }
 import ./geometry { Coordinates, Headings, Offset, Point, direction, full_circle, unit_length }
 import ./ground { Ground }
 import ./ring { Levels, full_level }
-import ./rows { Lane, LaneCount, Mask, each_lane, has_lane, lanes, lanes_where }
-import ./shell { Bumpers }
-import ./tortoise { Start, Tortoise, speed_of, turn_of }
+import ./rows { Lane, LaneCount, Mask, has_lane, lanes, lanes_where, take_lane }
+import ./shell { Bumpers, covers_charger, is_clear_of_walls }
+import ./tortoise { Start, Tortoise, is_one_step, speed_of, turn_of }
 import ./wiring { Wiring }
 
 pub type Squad {
@@ -41,10 +41,16 @@ pub type Squad {
 
 pub fn Squad.new(starts: [Start], wiring: Wiring, circuit: Circuit, ground: Ground) -> Squad {
   require 0 < starts.size <= lanes
+  proved require every start in starts { is_clear_of_walls(ground.arena, start.at) }
+  claim result.is_well_placed(ground.arena)
 
   var x: Coordinates = [0; lanes], y: Coordinates = [0; lanes]
   var heading: Headings = [0; lanes], charge: Charges = [0; lanes]
   for k in 0..lanes {
+    invariant every lane in 0..k {
+      Point { x: x[lane], y: y[lane] } == starts[if lane < starts.size { lane } else { 0 }].at
+    }
+
     start = starts[if k < starts.size { k } else { 0 }]
     (x[k], y[k]) = (i32(start.at.x), i32(start.at.y))
     (heading[k], charge[k]) = (i32(start.heading), start.charge)
@@ -52,6 +58,10 @@ pub fn Squad.new(starts: [Start], wiring: Wiring, circuit: Circuit, ground: Grou
 
   var brains = Brains(wiring, circuit)
   brains.feel(:always, [full_level; lanes])
+  prove every k in 0..lanes { ground.arena.has_point(Point { x: x[k], y: y[k] }) } by {
+    shell.edge_is_far(ground.arena, Point { x: x[k], y: y[k] })
+  }
+
   on_charger = ground.footing(x, y).on_charger
   Squad {
     wiring: starts[0].wiring,
@@ -73,6 +83,22 @@ pub inline fn Squad.bumped(self) -> Mask { @left_bumped | @right_bumped | @rear_
 
 // Whose steps nothing has stopped.
 pub inline fn Squad.stepping(self) -> Mask { @has_goal & ~@bumped() }
+
+// No shell is in a wall, and just those that are on a charging place are marked.
+pub spec fn Squad.is_well_placed(self, arena: Arena) -> Bool {
+  every lane in 0..lanes {
+    is_clear_of_walls(arena, @at(lane))
+      and has_lane(@on_charger, lane) == covers_charger(arena, @at(lane))
+  }
+}
+
+// The same, of where the steps that nothing has stopped would end.
+pub spec fn Squad.is_well_aimed(self, arena: Arena) -> Bool {
+  every lane in 0..lanes {
+    (not has_lane(@stepping(), lane) or is_clear_of_walls(arena, @goal(lane)))
+      and has_lane(@goal_on_charger, lane) == covers_charger(arena, @goal(lane))
+  }
+}
 
 pub fn Squad.tortoise(self, lane: Lane, name: Str) -> Tortoise {
   Tortoise {
@@ -101,7 +127,9 @@ pub inline fn Squad.see(edit self, lane: Lane, sight: Sight) {
 
 // Senses, thinks and turns, and picks steps. Those that would end in a wall are stopped.
 pub simd fn Squad.plan(edit self, circuit: Circuit, arena: Arena, ground: Ground) {
+  proved require ground.arena == arena, @is_well_placed(arena)
   claim @charge == old @charge and @x == old @x and @y == old @y
+  claim @is_well_placed(arena) and @is_well_aimed(arena)
 
   @sense()
   wanted = @brains.think(circuit)
@@ -113,13 +141,23 @@ pub simd fn Squad.plan(edit self, circuit: Circuit, arena: Arena, ground: Ground
   }
 
   @aim()
+  prove every lane in 0..lanes { arena.has_point(@goal(lane)) } by {
+    shell.edge_is_far(arena, @at(lane))
+  }
+
   footing = ground.footing(@goal_x, @goal_y)
   @goal_on_charger = footing.on_charger
   @has_goal = lanes_where(k => (@goal_x[k] != @x[k]) | (@goal_y[k] != @y[k]))
   (@left_bumped, @right_bumped, @rear_bumped) = (0, 0, 0)
-  each_lane(footing.on_wall, lane => {
+  var blocked = footing.on_wall
+  while blocked != 0 {
+    invariant every k in 0..lanes {
+      has_lane(footing.on_wall, k) == (has_lane(blocked, k) or has_lane(@bumped(), k))
+    }
+
+    lane = take_lane(edit blocked)
     @bump(lane, shell.wall_contact(arena, @goal(lane)) else panic("the ground has a wall here"))
-  })
+  }
 }
 
 inline fn Squad.sense(edit self) {
@@ -154,6 +192,8 @@ const directions_y: List<Unit> = List.filled_by(full_circle, heading => Unit(dir
 
 // Turns, and sets the goals a step along the new headings.
 inline fn Squad.aim(edit self) {
+  claim every lane in 0..lanes { is_one_step(@at(lane), @goal(lane)) }
+
   for k in 0..lanes {
     ahead = @heading[k] + turn_of(@actions.left[k], @actions.right[k])
     @heading[k] = ahead
@@ -172,6 +212,10 @@ inline fn Squad.aim(edit self) {
 
 // Stops a tortoise's step. `contact` is the way to what it met.
 pub fn Squad.bump(edit self, lane: Lane, contact: Offset) {
+  claim every k in 0..lanes {
+    has_lane(@bumped(), k) == (has_lane((old self).bumped(), k) or k == lane)
+  }
+
   var bumpers = Bumpers {}
   bumpers.press(@heading[lane], contact)
   @left_bumped |= u16(bumpers.left) << lane
@@ -179,14 +223,39 @@ pub fn Squad.bump(edit self, lane: Lane, contact: Offset) {
   @rear_bumped |= u16(bumpers.rear) << lane
 }
 
+// Whether this is what `before` became by having some steps stopped, or none.
+pub spec fn Squad.is_only_bumped(self, before: Squad) -> Bool {
+  identical(self, Squad {
+    ..before,
+    left_bumped: @left_bumped,
+    right_bumped: @right_bumped,
+    rear_bumped: @rear_bumped,
+  })
+    and every lane in 0..lanes {
+      has_lane(before.stepping(), lane) or not has_lane(@stepping(), lane)
+    }
+}
+
+// Whether this is what `before` became by taking its steps, and charging where it's marked.
+pub spec fn Squad.has_moved_from(self, before: Squad) -> Bool {
+  every lane in 0..lanes {
+    @at(lane)
+        == (if has_lane(before.stepping(), lane) { before.goal(lane) } else { before.at(lane) })
+      and if has_lane(@on_charger, lane) {
+        @charge[lane] > before.charge[lane] or @charge[lane] == full_charge
+      } else {
+        @charge[lane] <= before.charge[lane]
+      }
+  }
+}
+
 // Takes the steps that nothing has stopped.
 pub inline fn Squad.move(edit self) {
-  claim every lane in 0..lanes {
-    @at(lane) == (old self).at(lane) or @at(lane) == (old self).goal(lane)
-  }
-
-  claim every lane in 0..lanes {
-    if @charge[lane] > (old @charge)[lane] { has_lane(@on_charger, lane) }
+  claim @has_moved_from(old self)
+  claim every arena: Arena {
+    if (old self).is_well_placed(arena) and (old self).is_well_aimed(arena) {
+      @is_well_placed(arena)
+    }
   }
 
   stepping = @stepping()

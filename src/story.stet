@@ -6,7 +6,8 @@ import ./steering { Steering }
 import ./turns { Reader, Turn, Turns, smallest_told }
 import ./wiring { Wiring }
 import ./wiring_text { link_text }
-import ./world { World, lane_of, squad_of }
+import ./seating { lane_of, squad_of }
+import ./world { World }
 
 // `turns` has an item for each squad, and `steerings` for each wiring.
 pub type Story { followed: List<Size>, turns: List<Turns?>, steerings: List<Steering> }

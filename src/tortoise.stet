@@ -2,6 +2,7 @@
 import ./battery { Charge }
 import ./brain { Action, Speed }
 import ./geometry { Heading, Point }
+import ./ring { full_level }
 import ./shell { Bumpers }
 
 // `wiring` is a position in the world's list of them.
@@ -25,3 +26,8 @@ pub inline fn turn_of(left: Speed, right: Speed) -> i32 { (left - right) / 10 }
 
 // Returns the length of the step that a tortoise tries, which is negative in reverse.
 pub inline fn speed_of(left: Speed, right: Speed) -> Speed { (left + right) / 2 }
+
+// No step goes further than a motor's top speed, across the map or down it.
+pub spec fn is_one_step(from: Point, to: Point) -> Bool {
+  (to.x - from.x).abs() <= full_level and (to.y - from.y).abs() <= full_level
+}

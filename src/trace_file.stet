@@ -9,7 +9,8 @@ import ./tape { Still, Tape }
 import ./tortoise { turn_of }
 import ./wiring { Wiring }
 import ./wiring_text { link_text }
-import ./world { World, lane_of, squad_of }
+import ./seating { lane_of, squad_of }
+import ./world { World }
 
 pub const header =
   "tick,tortoise,x,y,heading,battery,left_motor,right_motor,lamp,bumped,turn,turned_by,pushes\n"

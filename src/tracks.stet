@@ -7,7 +7,8 @@ import ./canvas { Band, Canvas }
 import ./geometry { Coordinates, cell_size }
 import ./png { Color, pixel_bytes }
 import ./rows { Mask, each_lane, first_lanes, lanes, lanes_where }
-import ./world { Seat, World, lane_of, squad_of }
+import ./seating { Seat, lane_of, squad_of }
+import ./world { World }
 
 pub const max_scale = 48
 

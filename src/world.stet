@@ -1,26 +1,25 @@
 // All the tortoises, moving together. They're held in squads by their wirings, and sense in flocks
 // by where they are.
 import ./arena { Arena }
-import ./battery { Charge }
+import ./battery { Charge, full_charge }
 import ./brain { Circuit }
 import ./flock { Scenery }
 import ./flocks { Flocks, Member, Pose }
 import ./geometry { Point }
 import ./ground { Ground }
 import ./rows { Lane, has_lane, lanes }
-import ./shell
+import ./seating { Seat, Seating, lane_of, squad_of }
+import ./shell { covers_charger, is_clear_of_walls }
 import ./squad { Squad }
 import ./tortoise { Start, Tortoise }
 import ./wiring { Wiring }
 
-// No start may overlap a wall or another start.
+// No start may overlap another.
 pub data Setup { arena: Arena, wirings: List<Wiring>, starts: List<Start> }
 
-// A tortoise's squad and its lane in that, as one number.
-pub type Seat = Size
-
-pub inline fn squad_of(seat: Seat) -> Size { seat / lanes }
-pub inline fn lane_of(seat: Seat) -> Lane { seat % lanes }
+pub spec fn Setup.is_sound(self) -> Bool {
+  every start in @starts { is_clear_of_walls(@arena, start.at) }
+}
 
 // A tortoise's id is its position in the setup's starts, and so in `names` and `seats`.
 pub type World {
@@ -35,27 +34,31 @@ pub type World {
   flocks: Flocks,
   meetings: List<(Seat, Seat)> = [],  // This is scratch space, so that a tick needn't allocate.
 }
+  claim every seat in @seats { squad_of(seat) < @squads.size }
+  claim @ground.arena == @scenery.arena
+  claim every squad in @squads { squad.is_well_placed(@scenery.arena) }
 
 pub fn World.new(setup: Setup) -> World {
+  proved require setup.is_sound()
+  claim result.scenery.arena == setup.arena
+
   Setup { arena, wirings, starts } = setup
-  var ids_by_wiring = List.filled(wirings.size, List<Size>())
-  for id, start in starts { ids_by_wiring[start.wiring].push(id) }
-
+  Seating { rosters, seats } = Seating(starts)
   (ground, circuits) = (Ground(arena), wirings.map(wiring => Circuit(wiring)))
-  var seats: List<Seat> = List.filled(starts.size, 0)
-  var squads = List<Squad>()
-  var members = List<Member>()
-  for index, wiring in wirings {
-    uses_eyes = wiring.reads(:left_eye) or wiring.reads(:right_eye)
-    uses_hutch_eyes = wiring.reads(:left_hutch_eye) or wiring.reads(:right_hutch_eye)
-    for ids in ids_by_wiring[index].chunks(lanes) {
-      for lane, id in ids {
-        seats[id] = squads.size * lanes + lane
-        members.push(Member { id: seats[id], uses_eyes, uses_hutch_eyes })
-      }
+  var squads = List<Squad>(), members = List<Member>()
+  for index, ids in rosters {
+    invariant squads.size == index
+    invariant every squad in squads { squad.is_well_placed(arena) }
 
-      squads.push(Squad(ids.map(id => starts[id]), wiring, circuits[index], ground))
+    wiring = starts[ids[0]].wiring
+    uses_eyes = wirings[wiring].reads(:left_eye) or wirings[wiring].reads(:right_eye)
+    uses_hutch_eyes =
+      wirings[wiring].reads(:left_hutch_eye) or wirings[wiring].reads(:right_hutch_eye)
+    for id in ids {
+      members.push(Member { id: seats[id], uses_eyes, uses_hutch_eyes })
     }
+
+    squads.push(Squad(ids.map(id => starts[id]), wirings[wiring], circuits[wiring], ground))
   }
 
   names = starts.map(start => start.name)
@@ -81,23 +84,26 @@ pub fn World.charge(self, id: Size) -> Charge {
 pub fn World.wiring_of(self, id: Size) -> Size { @squads[squad_of(@seats[id])].wiring }
 
 pub simd fn World.tick(edit self) {
-  claim @seats == old @seats
+  claim @seats == old @seats and @scenery.arena == old @scenery.arena
 
-  // No tortoise steps into a wall.
-  tested claim every id in 0..@seats.size {
-    @at(id) == (old self).at(id) or shell.wall_contact(old @scenery.arena, @at(id)) is none
-  }
+  // No tortoise is ever in a wall.
+  claim every id in 0..@seats.size { is_clear_of_walls(@scenery.arena, @at(id)) }
 
-  // A battery gains charge only while its tortoise is on a charging place.
-  tested claim every id in 0..@seats.size {
-    if @charge(id) > (old self).charge(id) { shell.covers_charger(old @scenery.arena, @at(id)) }
+  // A battery gains charge only while its tortoise is on a charging place, where it always does
+  // unless it's full.
+  claim every id in 0..@seats.size {
+    if covers_charger(@scenery.arena, @at(id)) {
+      @charge(id) > (old self).charge(id) or @charge(id) == full_charge
+    } else {
+      @charge(id) <= (old self).charge(id)
+    }
   }
 
   edit squads = @squads[..]
   @flocks.sense(@scenery, seat => pose_of(squads[squad_of(seat)], lane_of(seat)))
   plan_all(edit squads, @circuits, @scenery.arena, @ground, @flocks)
   stop_collisions(edit squads, @flocks, edit @meetings)
-  for edit squad in squads { squad.move() }
+  move_all(edit squads, proof_only(@scenery.arena))
   @ticks += 1
 }
 
@@ -108,10 +114,26 @@ fn plan_all(
   ground: Ground,
   flocks: Flocks,
 ) {
+  proved require ground.arena == arena
+  proved require every squad in squads { squad.is_well_placed(arena) }
+  claim every squad in squads { squad.is_well_placed(arena) and squad.is_well_aimed(arena) }
+  claim every index, squad in squads { squad.charge == (old squads)[index].charge }
+
   squads.parallel_each((index, edit squad) => {
     for lane in 0..squad.size { squad.see(lane, flocks.sight_of(index * lanes + lane)) }
     squad.plan(circuits[squad.wiring], arena, ground)
   })
+}
+
+inline fn move_all(edit squads: [Squad], arena: ProofOnly<Arena>) {
+  proved require every squad in squads {
+    squad.is_well_placed(arena) and squad.is_well_aimed(arena)
+  }
+
+  claim every squad in squads { squad.is_well_placed(arena) }
+  claim every index, squad in squads { squad.has_moved_from((old squads)[index]) }
+
+  for edit squad in squads { squad.move() }
 }
 
 inline fn pose_of(squad: Squad, lane: Lane) -> Pose {
@@ -121,8 +143,12 @@ inline fn pose_of(squad: Squad, lane: Lane) -> Pose {
 // A step may not end where another tortoise stands. If two of the steps that are left would meet,
 // both are stopped, so that neither is favored.
 fn stop_collisions(edit squads: [Squad], flocks: Flocks, edit meetings: List<(Seat, Seat)>) {
+  claim every index, squad in squads { squad.is_only_bumped((old squads)[index]) }
+
   meetings.clear()
   flocks.each_encounter((a, b) => {
+    invariant every index, squad in squads { squad.is_only_bumped((old squads)[index]) }
+
     (at_a, at_b) = (squads[squad_of(a)].at(lane_of(a)), squads[squad_of(b)].at(lane_of(b)))
     (goal_a, goal_b) = (goal_of(squads, a), goal_of(squads, b))
     if goal_a.is_within(shell.diameter, at_b) { bump(edit squads, a, at_b) }
@@ -132,6 +158,8 @@ fn stop_collisions(edit squads: [Squad], flocks: Flocks, edit meetings: List<(Se
 
   meetings.retain(((a, b)) => is_stepping(squads, a) & is_stepping(squads, b))
   for (a, b) in meetings {
+    invariant every index, squad in squads { squad.is_only_bumped((old squads)[index]) }
+
     bump(edit squads, a, goal_of(squads, b))
     bump(edit squads, b, goal_of(squads, a))
   }
@@ -146,6 +174,8 @@ inline fn is_stepping(squads: [Squad], seat: Seat) -> Bool {
 }
 
 inline fn bump(edit squads: [Squad], seat: Seat, other: Point) {
+  claim every index, squad in squads { squad.is_only_bumped((old squads)[index]) }
+
   edit squad = squads[squad_of(seat)]
   squad.bump(lane_of(seat), squad.at(lane_of(seat)).offset_to(other))
 }
