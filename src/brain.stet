@@ -1,6 +1,6 @@
 // The signals inside a row of tortoises that have the same wiring.
-import ./ring { Delay, Level, Levels, Memory, Ring, full_level }
-import ./rows { lanes }
+import ./ring { Delay, Level, Levels, Memory, Ring, full_level, history }
+import ./rows { Lane, lanes }
 import ./wiring { Link, Output, Sensor, Source, Target, Wiring, output_count, sensor_count }
 
 // How fast a wheel turns. It's negative in reverse.
@@ -26,15 +26,47 @@ data Wire { link: Size, ring: Size, delay: Delay, memory: Memory, scale: Scale }
 
 // A wiring, ready to run.
 pub type Circuit {
-  signals: List<Size>,      // This has the signal for each ring. One that no link reads has none.
+  signals: List<Int>,       // This has the signal for each ring. One that no link reads has none.
   wires: List<List<Wire>>,  // These are the links into each output, and then into each nerve.
+  pub readonly links: ProofOnly<List<Link>>,
+}
+  claim @wires.size >= output_count
+  claim every group in @wires {
+    every wire in group { wire.is_true_to(@links, @signals) }
+  }
+  claim every index, link in @links {
+    @wires.get(target_index(link.to)) is some(group) and has_link(group, index)
+  }
+
+spec fn Wire.is_true_to(self, links: [Link], signals: [Int]) -> Bool {
+  links.get(@link) is some(link)
+    and signals.get(@ring) == signal_index(link.from)
+    and @delay == link.delay
+    and @memory == link.memory
+    and @scale == Scale.of(link)
+}
+
+spec fn has_link(wires: [Wire], index: Int) -> Bool {
+  any wire in wires { wire.link == index }
 }
 
 pub fn Circuit.new(wiring: Wiring) -> Circuit {
-  var rings = Map<Size, Size>()
+  claim result.links == wiring.links
+
+  var rings = Map<Int, Size>(), signals = List<Int>()
   var wires = List.filled(output_count + wiring.nerves.size, List<Wire>())
   for index, link in wiring.links {
-    ring = rings.get_or_insert(signal_index(link.from), rings.size)
+    invariant every signal, ring in rings { signals.get(ring) == signal }
+    invariant every group in wires {
+      every wire in group { wire.is_true_to(wiring.links, signals) }
+    }
+
+    invariant every i in 0..index {
+      wires.get(target_index(wiring.links[i].to)) is some(group) and has_link(group, i)
+    }
+
+    ring = rings.get_or_insert(signal_index(link.from), signals.size)
+    if ring == signals.size { signals.push(signal_index(link.from)) }
     wires[target_index(link.to)].push(Wire {
       link: index,
       ring,
@@ -44,7 +76,7 @@ pub fn Circuit.new(wiring: Wiring) -> Circuit {
     })
   }
 
-  Circuit { signals: rings.keys(), wires }
+  Circuit { signals, wires, links: proof_only(wiring.links) }
 }
 
 // A link's weight divided by its memory, in pieces that are small enough for a push to take no
@@ -73,31 +105,90 @@ inline fn Scale.times(self, total: u16) -> Push {
   if @is_negative { -size } else { size }
 }
 
-fn signal_index(source: Source) -> Size {
+pub fn signal_index(source: Source) -> Int {
   match source {
     :sensor(sensor) => Int(sensor)
     :nerve(nerve) => sensor_count + nerve
   }
 }
 
-fn target_index(target: Target) -> Size {
+fn target_index(target: Target) -> Int {
   match target {
     :output(output) => Int(output)
     :nerve(nerve) => output_count + nerve
   }
 }
 
+// What every source said in each tick so far, the latest first.
+pub spec data Past { ticks: List<List<Levels>> }
+
+// Before the first tick, every signal was 0.
+pub spec fn Past.said(self, signal: Int, lane: Lane, age: Int) -> Int {
+  if @ticks.get(age) is some(signals) and signals.get(signal) is some(levels) {
+    levels[lane]
+  } else {
+    0
+  }
+}
+
+// The sum of `count` levels in a row, the latest of which was said `age` ticks ago.
+pub spec fn Past.said_from(self, signal: Int, lane: Lane, age: Int, count: Int) -> Int {
+  if count <= 0 {
+    0
+  } else {
+    @said_from(signal, lane, age, count - 1) + @said(signal, lane, age + count - 1)
+  }
+}
+
+// A link's weight, which is in hundredths, times the average of the levels that it remembers.
+pub spec fn Past.push_of(self, link: Link, lane: Lane) -> Int {
+  link.weight.units * @said_from(signal_index(link.from), lane, link.delay, link.memory)
+    / (100 * link.memory)
+}
+
 pub type Brains {
-  signals: List<Levels>,  // What each sensor, and then each nerve, will say next.
+  pub readonly signals: List<Levels>,  // What each sensor, and then each nerve, will say next.
   rings: List<Ring>,
   pub readonly pushes: List<Pushes>,  // There's a row for each link, from the latest tick.
+  pub readonly circuit: ProofOnly<Circuit>,
+  pub readonly past: ProofOnly<Past>,
+}
+  claim remembers(@rings, @circuit.signals, @past)
+
+  // A link passes on just what its source said, as late and for as long as the pupil asked.
+  claim @pushes.size == @circuit.links.size
+  claim every index, link in @circuit.links { is_push_of(link, @past, @pushes[index]) }
+
+pub spec fn is_push_of(link: Link, past: Past, pushes: Pushes) -> Bool {
+  every lane in 0..lanes { pushes[lane] == past.push_of(link, lane) }
+}
+
+spec fn remembers(rings: [Ring], signals: [Int], past: Past) -> Bool {
+  rings.size == signals.size
+    and every index, ring in rings { has_heard(ring, signals[index], past) }
+}
+
+spec fn has_heard(ring: Ring, signal: Int, past: Past) -> Bool {
+  every lane in 0..lanes, age in 0..history {
+    ring.heard(lane, age) == past.said(signal, lane, age)
+  }
 }
 
 pub fn Brains.new(wiring: Wiring, circuit: Circuit) -> Brains {
+  proved require circuit.links == wiring.links
+  claim result.circuit == circuit and result.past.ticks.is_empty()
+
+  spec past = Past { ticks: [] }
+  prove every link in wiring.links, lane in 0..lanes { past.push_of(link, lane) == 0 } by {
+    silence_adds_up(past, signal_index(link.from), lane, link.delay, link.memory)
+  }
+
   Brains {
     signals: List.filled(sensor_count + wiring.nerves.size, [0; lanes]),
     rings: List.filled(circuit.signals.size, Ring()),
     pushes: List.filled(wiring.links.size, [0; lanes]),
+    circuit: proof_only(circuit),
+    past: proof_only(past),
   }
 }
 
@@ -109,27 +200,73 @@ pub inline fn Brains.feel(edit self, sensor: Sensor, levels: Levels) {
 // Runs the wiring for one tick. A nerve passes on what it heard in the tick before, so nerves can
 // form loops, and the order of the links doesn't matter.
 pub inline fn Brains.think(edit self, circuit: Circuit) -> Actions {
-  for ring, signal in circuit.signals { @rings[ring].record(@signals[signal]) }
-  for nerve, wires in circuit.wires[output_count..] {
-    @signals[sensor_count + nerve] = as_levels(@input_from(wires))
+  proved require circuit == @circuit
+  claim @past.ticks == [old @signals] + old @past.ticks
+  claim every sensor in 0..sensor_count { @signals.get(sensor) == (old @signals).get(sensor) }
+
+  spec before = @past
+  @past = proof_only(Past { ticks: [@signals] + @past.ticks })
+  for ring, signal in circuit.signals {
+    invariant every index, each in @rings {
+      has_heard(each, circuit.signals[index], if index < ring { @past } else { before })
+    }
+
+    @rings[ring].record(@signals[signal])
+  }
+
+  for nerve in 0..circuit.wires.size - output_count {
+    invariant every sensor in 0..sensor_count { @signals.get(sensor) == (old @signals).get(sensor) }
+    invariant every index, link in circuit.links {
+      if output_count <= target_index(link.to) < output_count + nerve {
+        is_push_of(link, @past, @pushes[index])
+      }
+    }
+
+    input = input_to(output_count + nerve, circuit, @rings, edit @pushes, @past)
+    @signals[sensor_count + nerve] = as_levels(input)
   }
 
   Actions {
-    left: @input_from(circuit.wires[Int(Output.left_motor)]),
-    right: @input_from(circuit.wires[Int(Output.right_motor)]),
-    lamp: as_levels(@input_from(circuit.wires[Int(Output.lamp)])),
+    left: input_to(Int(Output.left_motor), circuit, @rings, edit @pushes, @past),
+    right: input_to(Int(Output.right_motor), circuit, @rings, edit @pushes, @past),
+    lamp: as_levels(input_to(Int(Output.lamp), circuit, @rings, edit @pushes, @past)),
   }
 }
 
-// Returns what some links add up to, or a motor's top speed if that's less.
-inline fn Brains.input_from(edit self, wires: [Wire]) -> Speeds {
+// Runs the links into a target. Returns what they add up to, or a motor's top speed if that's less.
+inline fn input_to(
+  target: Size,
+  circuit: Circuit,
+  rings: [Ring],
+  edit all_pushes: [Pushes],
+  past: ProofOnly<Past>,
+) -> Speeds {
+  proved require remembers(rings, circuit.signals, past), all_pushes.size == circuit.links.size
+  claim every index, link in circuit.links {
+    if target_index(link.to) == target or is_push_of(link, past, (old all_pushes)[index]) {
+      is_push_of(link, past, all_pushes[index])
+    }
+  }
+
   var sums = [0.0; lanes]  // An F64 holds the sum of billions of pushes exactly.
-  for wire in wires {
-    remembered = @rings[wire.ring].total(wire.delay, wire.memory)
+  for done, wire in circuit.wires[target] {
+    invariant every index, link in circuit.links {
+      if has_link(circuit.wires[target][..done], index)
+          or is_push_of(link, past, (old all_pushes)[index]) {
+        is_push_of(link, past, all_pushes[index])
+      }
+    }
+
+    remembered = rings[wire.ring].total(wire.delay, wire.memory)
     var pushes: Pushes = [0; lanes]
     for k in 0..lanes { pushes[k] = wire.scale.times(remembered[k]) }
+    prove every k in 0..lanes { pushes[k] == past.push_of(circuit.links[wire.link], k) } by {
+      heard_is_said(rings[wire.ring], circuit.signals[wire.ring], past, k, wire.delay, wire.memory)
+      scale_is_exact(circuit.links[wire.link], remembered[k])
+    }
+
     for k in 0..lanes { sums[k] += F64(pushes[k]) }
-    @pushes[wire.link] = pushes
+    all_pushes[wire.link] = pushes
   }
 
   var input: Speeds = [0; lanes]
@@ -144,4 +281,43 @@ inline fn as_levels(input: Speeds) -> Levels {
   var levels: Levels = [0; lanes]
   for k in 0..lanes { levels[k] = max(input[k], 0) }
   levels
+}
+
+proof fn heard_is_said(ring: Ring, signal: Int, past: Past, lane: Lane, age: Int, count: Int) {
+  require has_heard(ring, signal, past), 0 <= age, 0 <= count, age + count <= history
+  claim ring.heard_from(lane, age, count) == past.said_from(signal, lane, age, count)
+  claim ring.heard_from(lane, age, count) <= count * full_level
+
+  if count > 0 { heard_is_said(ring, signal, past, lane, age, count - 1) }
+}
+
+proof fn silence_adds_up(past: Past, signal: Int, lane: Lane, age: Int, count: Int) {
+  require past.ticks.is_empty()
+  claim past.said_from(signal, lane, age, count) == 0
+}
+
+proof fn scale_is_exact(link: Link, total: u16) {
+  require total <= link.memory * full_level
+  claim Scale.of(link).times(total) == link.weight.units * total / (100 * link.memory)
+
+  spec size = link.weight.units.abs()
+  spec divisor = 100 * link.memory
+  spec scale = Scale.of(link)
+  spec fraction = ((size % divisor) << fraction_bits).ceil_div(divisor)
+  fraction_is_fine(size % divisor, divisor, fraction, total)
+  prove Int(scale.high) * 65_536 + scale.low == fraction and scale.whole == size / divisor
+  prove (total * scale.high + total * scale.low / 65_536) / 1024
+    == total * fraction / (1 << fraction_bits)
+  prove size * total / divisor == size / divisor * total + size % divisor * total / divisor
+}
+
+proof fn fraction_is_fine(part: Int, divisor: Int, fraction: Int, total: Int) {
+  require 0 <= part < divisor <= 1600, 0 <= total <= 16_000
+  require 0 <= fraction * divisor - (part << fraction_bits) < divisor
+  claim total * fraction / (1 << fraction_bits) == part * total / divisor
+
+  spec exact = part * total / divisor
+  prove 0 <= total * (fraction * divisor - (part << fraction_bits)) < 1 << fraction_bits
+  prove (exact << fraction_bits) * divisor <= total * fraction * divisor
+  prove total * fraction * divisor < ((exact + 1) << fraction_bits) * divisor
 }

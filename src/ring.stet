@@ -12,7 +12,7 @@ pub type Delay = Int where 0 <= it <= max_delay
 pub type Memory = Int where 1 <= it <= max_memory
 
 const slots = 32
-const history = max_delay + max_memory
+pub const history = max_delay + max_memory
 type Slot = u8 where it < slots
 
 // Each slot holds the running total of all the levels up to its tick, so the total over any stretch

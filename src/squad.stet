@@ -2,7 +2,7 @@
 // copy the first tortoise's start, and nothing sees or meets them.
 import ./arena { Arena }
 import ./battery { Charges, full_charge }
-import ./brain { Action, Actions, Brains, Circuit }
+import ./brain { Action, Actions, Brains, Circuit, signal_index }
 import ./flock { Sight, levels_in }
 import ./geometry { Coordinates, Headings, Offset, Point, direction, full_circle, unit_length }
 import ./ground { Ground }
@@ -10,7 +10,7 @@ import ./ring { Levels, full_level }
 import ./rows { Lane, LaneCount, Mask, has_lane, lanes, lanes_where, take_lane }
 import ./shell { Bumpers, covers_charger, is_clear_of_walls }
 import ./tortoise { Start, Tortoise, is_one_step, speed_of, turn_of }
-import ./wiring { Wiring }
+import ./wiring { Sensor, Wiring }
 
 pub type Squad {
   pub readonly wiring: Size,
@@ -38,11 +38,15 @@ pub type Squad {
   eyes: [i32; lanes] = [0; lanes],
   hutch_eyes: [i32; lanes] = [0; lanes],
 }
+  claim @brains.signals.get(Int(Sensor.always)) is some(levels)
+    and levels.all(level => level == full_level)
 
 pub fn Squad.new(starts: [Start], wiring: Wiring, circuit: Circuit, ground: Ground) -> Squad {
   require 0 < starts.size <= lanes
   proved require every start in starts { is_clear_of_walls(ground.arena, start.at) }
+  proved require circuit.links == wiring.links
   claim result.is_well_placed(ground.arena)
+  claim result.wiring == starts[0].wiring and result.brains.circuit == circuit
 
   var x: Coordinates = [0; lanes], y: Coordinates = [0; lanes]
   var heading: Headings = [0; lanes], charge: Charges = [0; lanes]
@@ -125,9 +129,36 @@ pub inline fn Squad.see(edit self, lane: Lane, sight: Sight) {
   (@eyes[lane], @hutch_eyes[lane]) = (sight.eyes, sight.hutch_eyes)
 }
 
+// What a sensor would tell its links now.
+pub spec fn Squad.reading(self, sensor: Sensor, lane: Lane) -> Int {
+  match sensor {
+    :left_eye => @eyes[lane] & 0xffff
+    :right_eye => @eyes[lane] >> 16
+    :left_hutch_eye => @hutch_eyes[lane] & 0xffff
+    :right_hutch_eye => @hutch_eyes[lane] >> 16
+    :left_bumper => full_level * Int(has_lane(@left_bumped, lane))
+    :right_bumper => full_level * Int(has_lane(@right_bumped, lane))
+    :rear_bumper => full_level * Int(has_lane(@rear_bumped, lane))
+    :battery => Int(@charge[lane]) * full_level / full_charge
+    :charging => full_level * Int(has_lane(@on_charger, lane))
+    :always => full_level
+  }
+}
+
+// What it told them in the latest tick.
+pub spec fn Squad.said(self, sensor: Sensor, lane: Lane) -> Int {
+  @brains.past.said(signal_index(:sensor(sensor)), lane, 0)
+}
+
 // Senses, thinks and turns, and picks steps. Those that would end in a wall are stopped.
 pub simd fn Squad.plan(edit self, circuit: Circuit, arena: Arena, ground: Ground) {
-  proved require ground.arena == arena, @is_well_placed(arena)
+  proved require ground.arena == arena, @is_well_placed(arena), circuit == @brains.circuit
+  claim @brains.circuit == circuit
+  claim @brains.past.ticks.size > 0 and @brains.past.ticks[1..] == old @brains.past.ticks
+  claim every sensor in Sensor.all, lane in 0..lanes {
+    @said(sensor, lane) == (old self).reading(sensor, lane)
+  }
+
   claim @charge == old @charge and @x == old @x and @y == old @y
   claim @is_well_placed(arena) and @is_well_aimed(arena)
 
@@ -161,6 +192,10 @@ pub simd fn Squad.plan(edit self, circuit: Circuit, arena: Arena, ground: Ground
 }
 
 inline fn Squad.sense(edit self) {
+  claim every sensor in Sensor.all, lane in 0..lanes {
+    @brains.signals.get(Int(sensor)) is some(levels) and levels[lane] == @reading(sensor, lane)
+  }
+
   (left_eyes, right_eyes) = levels_in(@eyes)
   (left_hutch_eyes, right_hutch_eyes) = levels_in(@hutch_eyes)
   var gauges: Levels = [0; lanes]
@@ -238,7 +273,7 @@ pub spec fn Squad.is_only_bumped(self, before: Squad) -> Bool {
 
 // Whether this is what `before` became by taking its steps, and charging where it's marked.
 pub spec fn Squad.has_moved_from(self, before: Squad) -> Bool {
-  every lane in 0..lanes {
+  @wiring == before.wiring and @brains == before.brains and every lane in 0..lanes {
     @at(lane)
         == (if has_lane(before.stepping(), lane) { before.goal(lane) } else { before.at(lane) })
       and if has_lane(@on_charger, lane) {

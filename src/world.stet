@@ -2,7 +2,7 @@
 // by where they are.
 import ./arena { Arena }
 import ./battery { Charge, full_charge }
-import ./brain { Circuit }
+import ./brain { Circuit, is_push_of }
 import ./flock { Scenery }
 import ./flocks { Flocks, Member, Pose }
 import ./geometry { Point }
@@ -37,6 +37,13 @@ pub type World {
   claim every seat in @seats { squad_of(seat) < @squads.size }
   claim @ground.arena == @scenery.arena
   claim every squad in @squads { squad.is_well_placed(@scenery.arena) }
+  claim @circuits.size == @wirings.size
+  claim every index, circuit in @circuits { circuit.links == @wirings[index].links }
+  claim are_wired(@squads, @circuits)
+
+spec fn are_wired(squads: [Squad], circuits: [Circuit]) -> Bool {
+  every squad in squads { circuits.get(squad.wiring) == squad.brains.circuit }
+}
 
 pub fn World.new(setup: Setup) -> World {
   proved require setup.is_sound()
@@ -47,7 +54,7 @@ pub fn World.new(setup: Setup) -> World {
   (ground, circuits) = (Ground(arena), wirings.map(wiring => Circuit(wiring)))
   var squads = List<Squad>(), members = List<Member>()
   for index, ids in rosters {
-    invariant squads.size == index
+    invariant squads.size == index and are_wired(squads, circuits)
     invariant every squad in squads { squad.is_well_placed(arena) }
 
     wiring = starts[ids[0]].wiring
@@ -99,6 +106,13 @@ pub simd fn World.tick(edit self) {
     }
   }
 
+  // Each link's push is its weight times the average of what its source said.
+  claim every squad in @squads {
+    every index, link in @wirings[squad.wiring].links {
+      is_push_of(link, squad.brains.past, squad.brains.pushes[index])
+    }
+  }
+
   edit squads = @squads[..]
   @flocks.sense(@scenery, seat => pose_of(squads[squad_of(seat)], lane_of(seat)))
   plan_all(edit squads, @circuits, @scenery.arena, @ground, @flocks)
@@ -114,7 +128,8 @@ fn plan_all(
   ground: Ground,
   flocks: Flocks,
 ) {
-  proved require ground.arena == arena
+  proved require ground.arena == arena, are_wired(squads, circuits)
+  claim are_wired(squads, circuits)
   proved require every squad in squads { squad.is_well_placed(arena) }
   claim every squad in squads { squad.is_well_placed(arena) and squad.is_well_aimed(arena) }
   claim every index, squad in squads { squad.charge == (old squads)[index].charge }
