@@ -1,16 +1,14 @@
 // Up to 16 tortoises that are near each other, and so can look around together. A flock lasts for
 // some ticks, and notes at the start all that could matter to it before then.
 import ./arena { Arena }
-import ./geometry { NarrowCoordinate, NarrowHeading, Point }
+import ./geometry { Box, Coordinates, NarrowCoordinate, NarrowHeading, Point }
 import ./glance { Axes, Glance }
 import ./light { Eyes, Glow }
 import ./nearby { Nearby, Run }
-import ./rays { Box, Lamp, Viewers }
+import ./rays { Lamp, Viewers, is_within, lanes_within }
 import ./ring { Level, Levels, full_level }
-import ./rows {
-  Floats, Lane, LaneCount, Mask, each_lane, first_lanes, has_lane, lanes, lanes_where,
-}
-import ./scene { Scene, area_around }
+import ./rows { Lane, LaneCount, Mask, each_lane, first_lanes, has_lane, lanes, lanes_where }
+import ./scene { Scene }
 import ./shell
 import ./walls { Walls }
 
@@ -76,21 +74,19 @@ pub fn Flock.enlist(edit self, slots: Run, uses_eyes: Mask, uses_hutch_eyes: Mas
 
 // Call this in the flock's first tick. `everyone` has a spot for each slot.
 pub simd fn Flock.survey(edit self, scenery: Scenery, poses: Poses, everyone: Nearby) {
-  range = area_around(@row_of(poses.x), @row_of(poses.y)).grown(drift)
+  range = Viewers(@row_of(poses.x), @row_of(poses.y)).frame.area().grown(drift)
   @in_touch.clear()
   everyone.each_run(range.grown(safe_distance + drift), run => {
     start = max(run.start, @slots.start + 1)
     if start < run.end { @in_touch.push(Run { start, end: run.end }) }
   })
 
-  @lit_tortoises.move_to(range)
   if @uses_eyes != 0 {
     @lamps.survey(range, scenery.lamps, Glow.lamp.reach, scenery.walls, @uses_eyes.count_ones())
-    @lit_tortoises.add_walls(
+    @lit_tortoises.find_walls(
       range.grown(Glow.tortoise.reach),
       scenery.walls,
       @uses_eyes.count_ones(),
-      _ => true,
     )
     @in_sight.clear()
     everyone.each_run(range.grown(Glow.tortoise.reach + drift), run => @in_sight.push(run))
@@ -120,7 +116,7 @@ inline fn Flock.row_of<T: Plain>(self, numbers: [T]) -> [T; lanes] {
 }
 
 pub simd fn Flock.look(edit self, arena: Arena, poses: Poses) {
-  viewers = @lit_tortoises.viewers_at(@row_of(poses.x), @row_of(poses.y))
+  viewers = Viewers(@row_of(poses.x), @row_of(poses.y))
   @find_encounters(poses, viewers)
 
   axes = Axes.of(@row_of(poses.heading))
@@ -168,16 +164,15 @@ inline fn Flock.settle(
 
 inline fn Flock.find_encounters(edit self, poses: Poses, viewers: Viewers) {
   @encounters.clear()
-  limit = F32(safe_distance + 1)  // The extra unit covers rounding.
   for run in @in_touch {
     for start in run.start..run.end by lanes {
-      (x, y) = poses.places_from(start, @lit_tortoises.origin)
-      near = viewers.frame.lanes_within(safe_distance, x, y)
+      (x, y) = poses.places_from(start)
+      near = lanes_within(safe_distance, viewers.frame, x, y)
       each_lane(near & first_lanes(min(run.end - start, lanes)), other => {
         slot = start + other
+        (other_x, other_y) = (x[other], y[other])
         members = first_lanes(min(slot, @slots.end) - @slots.start) & lanes_where(k => {
-          (across, down) = (x[other] - viewers.x[k], y[other] - viewers.y[k])
-          across.mul_add(across, down * down) < limit * limit
+          is_within(safe_distance, viewers.x[k] - other_x, viewers.y[k] - other_y)
         })
 
         if members != 0 { @encounters.push(Encounter { members, slot }) }
@@ -188,12 +183,11 @@ inline fn Flock.find_encounters(edit self, poses: Poses, viewers: Viewers) {
 
 inline fn Flock.find_lit_tortoises(edit self, poses: Poses, frame: Box) {
   @lit_tortoises.clear_lamps()
-  origin = @lit_tortoises.origin
   for run in @in_sight {
     for start in run.start..run.end by lanes {
-      (x, y) = poses.places_from(start, origin)
+      (x, y) = poses.places_from(start)
       levels = poses.lamp[start..start + lanes]
-      shining = frame.lanes_within(Glow.tortoise.reach, x, y) & lanes_where(k => levels[k] > 0)
+      shining = lanes_within(Glow.tortoise.reach, frame, x, y) & lanes_where(k => levels[k] > 0)
       each_lane(shining & first_lanes(min(run.end - start, lanes)), k => {
         @lit_tortoises.add_lamp(Lamp { x: x[k], y: y[k], level: F32(levels[k]) })
       })
@@ -201,12 +195,11 @@ inline fn Flock.find_lit_tortoises(edit self, poses: Poses, frame: Box) {
   }
 }
 
-// Returns the places in a row of slots, measured from an origin.
-inline fn Poses.places_from(self, start: Size, origin: Point) -> (Floats, Floats) {
+// Returns the places in a row of slots.
+inline fn Poses.places_from(self, start: Size) -> (Coordinates, Coordinates) {
   (xs, ys) = (@x[start..start + lanes], @y[start..start + lanes])
-  (left, top) = (i32(origin.x), i32(origin.y))
-  var x: Floats = [0.0; lanes], y: Floats = [0.0; lanes]
-  for k in 0..lanes { (x[k], y[k]) = (F32(xs[k] - left), F32(ys[k] - top)) }
+  var x: Coordinates = [0; lanes], y: Coordinates = [0; lanes]
+  for k in 0..lanes { (x[k], y[k]) = (xs[k], ys[k]) }
   (x, y)
 }
 

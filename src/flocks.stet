@@ -1,11 +1,10 @@
 // Sorts the tortoises into flocks, and has them all sense the same instant.
 import ./arena { Arena }
-import ./flock { Flock, Poses, Scenery, Sight, drift, lifetime }
+import ./flock { Flock, Poses, Scenery, Sight, lifetime }
 import ./geometry { Area, Heading, Point, cell_size }
 import ./nearby { Nearby, Run, Spot }
 import ./ring { Level }
 import ./rows { Mask, each_lane, lanes }
-import ./scene { max_span }
 
 pub data Pose { at: Point, heading: Heading, lamp: Level }
 
@@ -26,7 +25,6 @@ pub type Flocks {
 
 // A flock that was spread any wider would have too many lamps and walls to try.
 const max_spread = 32 * cell_size
-expect max_spread + 2 * drift <= max_span
 
 pub fn Flocks.new(arena: Arena, take members: List<Member>) -> Flocks {
   slots = members.size + lanes

@@ -4,6 +4,7 @@ import ./flock { Scenery }
 import ./geometry { Coordinates, NarrowCoordinate, Point, cell_size }
 import ./light { Glow }
 import ./png { Color, pixel_bytes }
+import ./rays { Viewers }
 import ./rows { LaneCount, Mask, has_lane, lanes, lanes_where }
 import ./scene { Scene }
 
@@ -55,7 +56,7 @@ inline fn Floor.paint_pixels(
   y: Int,
   edit pixels: [u8],
 ) {
-  viewers = lamps.viewers_at(xs, [NarrowCoordinate(y); lanes])
+  viewers = Viewers(xs, [NarrowCoordinate(y); lanes])
   open = lanes_where(k => not @scenery.arena.is_wall(Int(xs[k]) / cell_size, y / cell_size))
   greens = light.brightness_of_row(@scenery.arena, hutches, :hutch, viewers, open)
   yellows = light.brightness_of_row(@scenery.arena, lamps, :lamp, viewers, open)

@@ -29,7 +29,8 @@ pub fn Point.row(self) -> Int { @y / cell_size }
 pub fn Point.offset_to(self, other: Point) -> Offset { Offset { x: other.x - @x, y: other.y - @y } }
 
 pub fn Point.is_within(self, distance: Int, other: Point) -> Bool {
-  @offset_to(other).length_squared() < distance * distance
+  (across, down) = (other.x - @x, other.y - @y)
+  across * across + down * down < distance * distance
 }
 
 pub fn Offset.dot(self, other: Offset) -> Int { @x * other.x + @y * other.y }
@@ -66,6 +67,25 @@ pub fn Area.is_within(self, distance: Int, at: Point) -> Bool {
 
 pub fn Area.meets(self, other: Area) -> Bool {
   (@left <= other.right) & (other.left <= @right) & (@top <= other.bottom) & (other.top <= @bottom)
+}
+
+// The same, for one that's on the map.
+pub data Box {
+  left: NarrowCoordinate,
+  top: NarrowCoordinate,
+  right: NarrowCoordinate,
+  bottom: NarrowCoordinate,
+}
+
+// Cuts off what no map could hold.
+pub fn Area.box(self) -> Box {
+  Box { left: clipped(@left), top: clipped(@top), right: clipped(@right), bottom: clipped(@bottom) }
+}
+
+fn clipped(at: Int) -> NarrowCoordinate { i32(at.clamp(0, max_side * cell_size - 1)) }
+
+pub fn Box.area(self) -> Area {
+  Area { left: @left, top: @top, right: @right, bottom: @bottom }
 }
 
 pub const degree = 10

@@ -51,7 +51,7 @@ pub inline fn Glance.gather(
   scene.each_seen(arena, viewers, wanted, glow.reach, (lamp, seen_by) => {
     power = scale * lamp.level
     for k in 0..lanes {
-      (x, y) = (lamp.x - viewers.x[k], lamp.y - viewers.y[k])
+      (x, y) = (F32(lamp.x - viewers.x[k]), F32(lamp.y - viewers.y[k]))
       squared = x.mul_add(x, y * y)
       gain = power * (reach_squared - squared) / (squared + F32(cell_size * cell_size))
       is_seen = has_lane(seen_by, k) & (squared < reach_squared)

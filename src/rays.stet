@@ -1,74 +1,120 @@
 // Tries a row of rays against a slab at once.
 //
-// Places here are F32s, measured from a scene's origin. They're all within 2^21 units of it, so
-// they're held exactly, and only their products are rounded.
+// Places and their differences are whole numbers, so they're exact anywhere on the map. Only
+// products are taken in F32s, and rounded.
+import ./geometry { Box, Coordinates, NarrowCoordinate, Point }
 import ./rows { Floats, Lane, Mask, has_lane, lanes, lanes_where }
 
-// A rectangle, by its middle and the distances from there to its edges.
-pub data Box { x: F32, y: F32, half_width: F32, half_height: F32 }
-
-pub data Lamp { x: F32, y: F32, level: F32 }
-pub data LampRow { x: Floats, y: Floats, level: Floats }
+pub data Lamp { x: NarrowCoordinate, y: NarrowCoordinate, level: F32 }
+pub data LampRow { x: Coordinates, y: Coordinates, level: Floats }
 
 // `frame` is a box around them all.
-pub data Viewers { x: Floats, y: Floats, frame: Box }
+pub data Viewers { x: Coordinates, y: Coordinates, frame: Box }
+
+pub inline fn Lamp.at(self) -> Point { Point { x: @x, y: @y } }
 
 pub inline fn LampRow.lamp(self, lane: Lane) -> Lamp {
   Lamp { x: @x[lane], y: @y[lane], level: @level[lane] }
 }
 
-// Rounding moves a slab's edge by less than this many units.
-const doubt: F32 = 2.0
+pub inline fn Viewers.new(x: Coordinates, y: Coordinates) -> Viewers {
+  var left = x[0], right = x[0], top = y[0], bottom = y[0]
+  for k in 0..lanes { left = min(left, x[k]) }
+  for k in 0..lanes { right = max(right, x[k]) }
+  for k in 0..lanes { top = min(top, y[k]) }
+  for k in 0..lanes { bottom = max(bottom, y[k]) }
+  Viewers { x, y, frame: Box { left, top, right, bottom } }
+}
 
-// Returns the places that are less than `distance` from the box, and perhaps some at just over it.
-pub inline fn Box.lanes_within(self, distance: Int, xs: Floats, ys: Floats) -> Mask {
-  limit = F32(distance) + doubt
+pub inline fn Viewers.at(self, lane: Lane) -> Point { Point { x: @x[lane], y: @y[lane] } }
+
+// Rounding moves a slab's edge by less than this many units.
+const doubt = 2
+
+// No light reaches this far, which is what keeps the rounding so small.
+pub type Reach = Int where 0 <= it < 1 << 20
+
+// Returns the places that are less than `distance` from a box, and perhaps some at just over it.
+pub inline fn lanes_within(distance: Reach, box: Box, xs: Coordinates, ys: Coordinates) -> Mask {
   lanes_where(k => {
-    (across, down) = ((xs[k] - @x).abs() - @half_width, (ys[k] - @y).abs() - @half_height)
-    (x, y) = (if across > 0.0 { across } else { 0.0 }, if down > 0.0 { down } else { 0.0 })
-    x.mul_add(x, y * y) < limit * limit
+    is_within(distance, gap(xs[k], box.left, box.right), gap(ys[k], box.top, box.bottom))
   })
 }
 
-// The rays from a lamp to the viewers. `depth` is the furthest that each has cut into a slab, at
-// right angles to itself and times its length. It's negative for a ray that has missed them all.
-pub type Rays { lamp: Lamp, x: Floats, y: Floats, depth: Floats }
+pub inline fn is_within(distance: Reach, across: i32, down: i32) -> Bool {
+  (x, y, limit) = (F32(across), F32(down), F32(distance + doubt))
+  x.mul_add(x, y * y) < limit * limit
+}
+
+inline fn gap(at: NarrowCoordinate, low: NarrowCoordinate, high: NarrowCoordinate) -> i32 {
+  at - min(max(at, low), high)
+}
+
+// The rays from a lamp to the viewers. `depth` is the furthest that each has cut into a slab, in
+// half units at right angles to itself, times its length. It's negative if it has missed them all.
+pub type Rays {
+  lamp: Lamp,
+  left: Coordinates,
+  top: Coordinates,
+  right: Coordinates,
+  bottom: Coordinates,
+  x: Floats,
+  y: Floats,
+  depth: Floats,
+}
 
 pub inline fn Rays.new(lamp: Lamp, viewers: Viewers) -> Rays {
+  var left = viewers.x, right = viewers.x, top = viewers.y, bottom = viewers.y
   var x: Floats = [0.0; lanes], y: Floats = [0.0; lanes]
   for k in 0..lanes {
-    (x[k], y[k]) = (viewers.x[k] - lamp.x, viewers.y[k] - lamp.y)
+    (left[k], right[k]) = (min(viewers.x[k], lamp.x), max(viewers.x[k], lamp.x))
+    (top[k], bottom[k]) = (min(viewers.y[k], lamp.y), max(viewers.y[k], lamp.y))
+    (x[k], y[k]) = (F32(viewers.x[k] - lamp.x), F32(viewers.y[k] - lamp.y))
   }
 
-  Rays { lamp, x, y, depth: [-F32.max_value(); lanes] }
+  Rays { lamp, left, top, right, bottom, x, y, depth: [-F32.max_value(); lanes] }
 }
 
 // A ray touches a slab if they overlap across the map, down the map, and at right angles to the
 // ray.
 pub inline fn Rays.try_slab(edit self, slab: Box) {
   for k in 0..lanes {
-    (x, y) = (@x[k], @y[k])
-    (slab_x, slab_y) = (slab.x - @lamp.x, slab.y - @lamp.y)
-    overlaps = ((slab_x - 0.5 * x).abs() <= 0.5 * x.abs() + slab.half_width)
-      & ((slab_y - 0.5 * y).abs() <= 0.5 * y.abs() + slab.half_height)
-    depth = slab.half_width.mul_add(y.abs(), slab.half_height * x.abs())
-      - slab_x.mul_add(y, slab_y * -x).abs()
+    overlaps = (@left[k] <= slab.right)
+      & (slab.left <= @right[k])
+      & (@top[k] <= slab.bottom)
+      & (slab.top <= @bottom[k])
+    depth = depth_in(slab, @lamp, @x[k], @y[k])
     @depth[k] = if overlaps & (depth > @depth[k]) { depth } else { @depth[k] }
   }
+}
+
+inline fn depth_in(slab: Box, lamp: Lamp, x: F32, y: F32) -> F32 {
+  (left, right) = (F32(slab.left - lamp.x), F32(slab.right - lamp.x))
+  (top, bottom) = (F32(slab.top - lamp.y), F32(slab.bottom - lamp.y))
+
+  // In half units, these are the way to the slab's middle, and from there to its corner.
+  (to_x, to_y) = (left + right, top + bottom)
+  (width, height) = (right - left + 1.0, bottom - top + 1.0)
+  width.mul_add(y.abs(), height * x.abs()) - to_x.mul_add(y, to_y * -x).abs()
 }
 
 // Returns the rays that are surely clear, and those that are too near a corner to tell.
 pub inline fn Rays.verdict(self) -> (Mask, Mask) {
   var margin: Floats = [0.0; lanes]
-  for k in 0..lanes { margin[k] = doubt * (@x[k].abs() + @y[k].abs()) }
+  for k in 0..lanes { margin[k] = F32(2 * doubt) * (@x[k].abs() + @y[k].abs()) }
   (lanes_where(k => @depth[k] < -margin[k]), lanes_where(k => @depth[k].abs() <= margin[k]))
 }
 
 // Returns, for each lamp, a bit for each of the first 32 slabs that may shade the frame from it.
-pub inline fn suspects_among(slabs: [Box], lamps: LampRow, frame: Box, reach: Int) -> [u32; lanes] {
+pub inline fn suspects_among(
+  slabs: [Box],
+  lamps: LampRow,
+  frame: Box,
+  reach: Reach,
+) -> [u32; lanes] {
   var bits = [u32(0); lanes], bit: u32 = 1
   for slab in slabs {
-    suspected = may_shade(slab, lamps, frame) & slab.lanes_within(reach, lamps.x, lamps.y)
+    suspected = may_shade(slab, lamps, frame) & lanes_within(reach, slab, lamps.x, lamps.y)
     for k in 0..lanes {
       bits[k] = if has_lane(suspected, k) { bits[k] | bit } else { bits[k] }
     }
@@ -83,19 +129,23 @@ pub inline fn suspects_among(slabs: [Box], lamps: LampRow, frame: Box, reach: In
 // Returns the lamps for which a slab may lie in the fan of rays to a frame. Each lamp's view is
 // mirrored, so that the frame's middle is to its right and below it.
 pub inline fn may_shade(slab: Box, lamps: LampRow, frame: Box) -> Mask {
-  (half_width, half_height) = (slab.half_width + doubt, slab.half_height + doubt)
   lanes_where(k => {
-    (to_x, to_y) = (frame.x - lamps.x[k], frame.y - lamps.y[k])
-    x = if to_x < 0.0 { lamps.x[k] - slab.x } else { slab.x - lamps.x[k] }
-    y = if to_y < 0.0 { lamps.y[k] - slab.y } else { slab.y - lamps.y[k] }
-    (near_x, far_x) = (to_x.abs() - frame.half_width, to_x.abs() + frame.half_width)
-    (near_y, far_y) = (to_y.abs() - frame.half_height, to_y.abs() + frame.half_height)
-    (left, right, top, bottom) = (x - half_width, x + half_width, y - half_height, y + half_height)
+    (x, y) = (lamps.x[k], lamps.y[k])
+    (flips_x, flips_y) = (frame.left + frame.right < 2 * x, frame.top + frame.bottom < 2 * y)
+    (near_x, far_x) = span_from(x, frame.left, frame.right, flips_x)
+    (near_y, far_y) = span_from(y, frame.top, frame.bottom, flips_y)
+    (left, right) = span_from(x, slab.left - doubt, slab.right + doubt, flips_x)
+    (top, bottom) = span_from(y, slab.top - doubt, slab.bottom + doubt, flips_y)
     (left <= far_x)
       & (top <= far_y)
-      & ((right >= 0.0) | (right >= near_x))
-      & ((bottom >= 0.0) | (bottom >= near_y))
-      & ((near_y <= 0.0) | (left * near_y <= bottom * far_x))
-      & ((near_x <= 0.0) | (top * near_x <= right * far_y))
+      & (right >= min(near_x, 0))
+      & (bottom >= min(near_y, 0))
+      & ((near_y <= 0) | (F32(left) * F32(near_y) <= F32(bottom) * F32(far_x)))
+      & ((near_x <= 0) | (F32(top) * F32(near_x) <= F32(right) * F32(far_y)))
   })
+}
+
+// Returns the ways from a place to both ends of a span, the lower first.
+inline fn span_from(at: NarrowCoordinate, low: i32, high: i32, flips: Bool) -> (i32, i32) {
+  (if flips { at - high } else { low - at }, if flips { at - low } else { high - at })
 }

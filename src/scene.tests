@@ -1,5 +1,5 @@
 import sim
-import ./geometry { cell_size, square_center }
+import ./geometry { Coordinates, cell_size, square_center }
 import ./helpers { any_arena, any_point, arena_of }
 import ./rows { has_lane }
 
@@ -16,8 +16,8 @@ fn look(arena: Arena, lamps: [Point], points: [Point]) -> Map<Point, Mask> {
 
   var scene = Scene(), seen = Map<Point, Mask>()
   scene.survey(area, lights, 100 * cell_size, Walls(arena), points.size)
-  scene.each_seen(arena, scene.viewers_at(x, y), all_lanes, 100 * cell_size, (lamp, by) => {
-    seen[scene.spot_of(lamp).at] = by
+  scene.each_seen(arena, Viewers(x, y), all_lanes, 100 * cell_size, (lamp, by) => {
+    seen[lamp.at()] = by
   })
 
   seen

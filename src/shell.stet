@@ -15,8 +15,9 @@ pub fn Bumpers.any_pressed(self) -> Bool { @left or @right or @rear }
 pub fn Bumpers.press(edit self, heading: Heading, contact: Offset) {
   claim @any_pressed()
 
-  ahead = direction(heading).dot(contact)
-  rightward = direction(turned(heading, 90 * degree)).dot(contact)
+  along = direction(heading)
+  ahead = along.dot(contact)
+  rightward = Offset { x: -along.y, y: along.x }.dot(contact)
   if ahead < 0 {
     @rear = true
   } else {

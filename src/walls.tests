@@ -3,18 +3,18 @@ import ./geometry { Point, square_center }
 import ./helpers { any_arena, any_point, arena_of }
 
 fn slabs_in(walls: Walls, area: Area) -> List<Area> {
-  var slabs = List<Area>()
-  walls.each_in(area, slab => slabs.push(slab))
-  slabs
+  var slabs = List<Box>()
+  walls.list_slabs(area, edit slabs)
+  slabs.map(slab => slab.area())
 }
 
 const everywhere = Point { x: 0, y: 0 }.area().grown(1000 * cell_size)
 
 test "a pillar is one slab, and so is a wall until it leaves its tile" {
   expect slabs_in(Walls(arena_of([".##", ".##"])), everywhere)
-    == [Area { left: cell_size, top: 0, right: 3 * cell_size, bottom: 2 * cell_size }]
+    == [Area { left: cell_size, top: 0, right: 3 * cell_size - 1, bottom: 2 * cell_size - 1 }]
   expect slabs_in(Walls(arena_of(["#".repeat(40)])), everywhere).map(slab => slab.right)
-    == [32 * cell_size, 40 * cell_size]
+    == [32 * cell_size - 1, 40 * cell_size - 1]
 }
 
 test "each wall is in just one slab, and no other square is in any" (width: u8, height: u8) {
