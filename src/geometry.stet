@@ -41,6 +41,10 @@ pub data Area { left: Int, top: Int, right: Int, bottom: Int }
 
 pub fn Point.area(self) -> Area { Area { left: @x, top: @y, right: @x, bottom: @y } }
 
+pub spec fn Area.has(self, at: Point) -> Bool {
+  @left <= at.x <= @right and @top <= at.y <= @bottom
+}
+
 pub fn Area.grown(self, by: Int) -> Area {
   Area { left: @left - by, top: @top - by, right: @right + by, bottom: @bottom + by }
 }
@@ -83,6 +87,8 @@ pub fn Area.box(self) -> Box {
 }
 
 fn clipped(at: Int) -> NarrowCoordinate { i32(at.clamp(0, max_side * cell_size - 1)) }
+
+pub spec fn Box.has(self, at: Point) -> Bool { @left <= at.x <= @right and @top <= at.y <= @bottom }
 
 pub fn Box.area(self) -> Area {
   Area { left: @left, top: @top, right: @right, bottom: @bottom }

@@ -5,6 +5,33 @@
 import ./arena { Arena }
 import ./geometry { Coordinate, Point, cell_size }
 
+// Whether the straight line between the points touches one of the map's walls, even at a corner.
+pub spec fn is_hidden(arena: Arena, from: Point, to: Point) -> Bool {
+  any column: Int, row: Int { is_in_the_way(arena, from, to, column, row) }
+}
+
+pub spec fn is_in_the_way(arena: Arena, from: Point, to: Point, column: Int, row: Int) -> Bool {
+  arena.has_square(column, row) and arena.is_wall(column, row) and touches(from, to, column, row)
+}
+
+// If any point of the line is in a wall or on its edge, that counts.
+pub proof fn walls_hide(
+  arena: Arena,
+  from: Point,
+  to: Point,
+  part: Int,
+  whole: Int,
+  column: Int,
+  row: Int,
+) {
+  require arena.has_square(column, row), arena.is_wall(column, row)
+  require passes_through(from, to, part, whole, column, row)
+  claim is_hidden(arena, from, to)
+
+  passing_is_touching(from, to, part, whole, column, row)
+  prove is_in_the_way(arena, from, to, column, row)
+}
+
 // Whether the straight line between the points touches no wall, not even at a corner.
 pub fn is_clear(arena: Arena, from: Point, to: Point) -> Bool {
   // Light never passes through a wall.
@@ -13,6 +40,8 @@ pub fn is_clear(arena: Arena, from: Point, to: Point) -> Bool {
       not arena.is_wall(column, row)
     }
   }
+
+  claim if result { not is_hidden(arena, from, to) }
 
   prove every part: Int, whole: Int, column: Int, row: Int {
     if passes_through(from, to, part, whole, column, row) { touches(from, to, column, row) }
@@ -92,7 +121,7 @@ spec fn is_onward(from: Int, to: Int, square: Int, other: Int) -> Bool {
 }
 
 // A ray touches a square if it enters its column no later than it leaves its row, and the reverse.
-spec fn touches(from: Point, to: Point, column: Int, row: Int) -> Bool {
+pub spec fn touches(from: Point, to: Point, column: Int, row: Int) -> Bool {
   across = (to.x - from.x).abs()
   down = (to.y - from.y).abs()
   leaves_column = halves_to_leave(from.x, to.x, column)

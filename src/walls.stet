@@ -5,10 +5,23 @@ import ./geometry { Area, Box, cell_size }
 
 // The map is cut into tiles of this many squares to a side, and no slab leaves its tile.
 const tile_side = 32
-const tile_size = tile_side * cell_size
+pub const tile_size = tile_side * cell_size
 
 // A slab covers these squares of its tile, up to but not including `right` and `bottom`.
 data Slab { left: u8, top: u8, right: u8, bottom: u8 }
+
+// Whether a box is no larger than a tile, and has the whole of a square in it.
+pub spec fn is_slab_over(box: Box, column: Int, row: Int) -> Bool {
+  is_slab(box)
+    and box.left <= column * cell_size
+    and (column + 1) * cell_size - 1 <= box.right
+    and box.top <= row * cell_size
+    and (row + 1) * cell_size - 1 <= box.bottom
+}
+
+pub spec fn is_slab(box: Box) -> Bool {
+  0 <= box.right - box.left < tile_size and 0 <= box.bottom - box.top < tile_size
+}
 
 // `tiles` has each tile's slabs, in reading order.
 pub type Walls { columns: Size, rows: Size, tiles: List<List<Slab>> }
