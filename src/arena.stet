@@ -61,6 +61,11 @@ pub fn Arena.square(self, column: Int, row: Int) -> Square {
 
 pub fn Arena.is_wall(self, column: Int, row: Int) -> Bool { @square(column, row) == :wall }
 
+// This is only true of the walls that are on the map.
+pub spec fn Arena.has_wall(self, column: Int, row: Int) -> Bool {
+  @has_square(column, row) and @is_wall(column, row)
+}
+
 pub spec fn Arena.is_center_of(self, kind: Square, at: Point) -> Bool {
   at.x % cell_size == cell_size / 2
     and at.y % cell_size == cell_size / 2

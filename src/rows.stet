@@ -26,25 +26,49 @@ pub inline fn lanes_where(test: fn(Lane) -> Bool) -> Mask {
   masks.bitmask_x16(lane => test(lane))
 }
 
-// Removes the lowest lane from a mask, and returns it.
-pub inline fn take_lane(edit mask: Mask) -> Lane {
-  require mask != 0
-  claim has_lane(old mask, result)
-  claim every lane in 0..lanes {
-    has_lane(mask, lane) == (has_lane(old mask, lane) and lane != result)
+// Removes the lowest bit from a word, and returns its position.
+pub inline fn take_bit(edit bits: u64) -> Int {
+  require bits != 0
+  claim has_bit(old bits, result)
+  claim every bit in 0..64 {
+    has_bit(bits, bit) == (has_bit(old bits, bit) and bit != result)
   }
 
-  lane = mask.trailing_zeros()
-  mask &= mask - 1
-  lane
+  bit = masks.first_set_bit(bits)
+  bits = masks.clear_first_set_bit(bits)
+  bit
+}
+
+// The lanes of a mask that a loop has yet to visit.
+pub type Lanes { bits: u64 } where bits <= all_lanes
+
+pub inline fn Lanes.new(mask: Mask) -> Lanes {
+  claim every lane in 0..lanes { result.has(lane) == has_lane(mask, lane) }
+
+  Lanes { bits: mask }
+}
+
+pub spec fn Lanes.has(self, lane: Lane) -> Bool { has_bit(@bits, lane) }
+
+pub Lanes is Iterator {
+  inline fn next(edit self) -> Lane? {
+    claim if result is some(lane) { (old self).has(lane) }
+    claim every lane in 0..lanes { @has(lane) == ((old self).has(lane) and result != lane) }
+    claim if result is none {
+      every lane in 0..lanes { not @has(lane) }
+    }
+
+    if @bits == 0 { return none }
+    var bits = @bits
+    lane = take_bit(edit bits)
+    @bits = bits
+    lane
+  }
 }
 
 pub inline fn each_lane(mask: Mask, visit: fn(Lane)) { each_bit(mask, bit => visit(bit)) }
 
 pub inline fn each_bit(bits: u64, visit: fn(Int)) {
   var rest = bits
-  while rest != 0 {
-    visit(masks.first_set_bit(rest))
-    rest = masks.clear_first_set_bit(rest)
-  }
+  while rest != 0 { visit(take_bit(edit rest)) }
 }

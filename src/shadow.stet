@@ -11,7 +11,7 @@ pub spec fn is_hidden(arena: Arena, from: Point, to: Point) -> Bool {
 }
 
 pub spec fn is_in_the_way(arena: Arena, from: Point, to: Point, column: Int, row: Int) -> Bool {
-  arena.has_square(column, row) and arena.is_wall(column, row) and touches(from, to, column, row)
+  arena.has_wall(column, row) and touches(from, to, column, row)
 }
 
 // If any point of the line is in a wall or on its edge, that counts.
@@ -24,7 +24,7 @@ pub proof fn walls_hide(
   column: Int,
   row: Int,
 ) {
-  require arena.has_square(column, row), arena.is_wall(column, row)
+  require arena.has_wall(column, row)
   require passes_through(from, to, part, whole, column, row)
   claim is_hidden(arena, from, to)
 

@@ -7,7 +7,7 @@ import ./flock { Sight, levels_in }
 import ./geometry { Coordinates, Headings, Offset, Point, direction, full_circle, unit_length }
 import ./ground { Ground }
 import ./ring { Levels, full_level }
-import ./rows { Lane, LaneCount, Mask, has_lane, lanes, lanes_where, take_lane }
+import ./rows { Lane, LaneCount, Lanes, Mask, has_lane, lanes, lanes_where }
 import ./shell { Bumpers, covers_charger, is_clear_of_walls }
 import ./tortoise { Start, Tortoise, is_one_step, speed_of, turn_of }
 import ./wiring { Sensor, Wiring }
@@ -180,13 +180,11 @@ pub simd fn Squad.plan(edit self, circuit: Circuit, arena: Arena, ground: Ground
   @goal_on_charger = footing.on_charger
   @has_goal = lanes_where(k => (@goal_x[k] != @x[k]) | (@goal_y[k] != @y[k]))
   (@left_bumped, @right_bumped, @rear_bumped) = (0, 0, 0)
-  var blocked = footing.on_wall
-  while blocked != 0 {
+  for lane in Lanes(footing.on_wall) {
     invariant every k in 0..lanes {
-      has_lane(footing.on_wall, k) == (has_lane(blocked, k) or has_lane(@bumped(), k))
+      has_lane(footing.on_wall, k) == (_rest.has(k) or has_lane(@bumped(), k))
     }
 
-    lane = take_lane(edit blocked)
     @bump(lane, shell.wall_contact(arena, @goal(lane)) else panic("the ground has a wall here"))
   }
 }

@@ -23,23 +23,71 @@ pub spec fn is_slab(box: Box) -> Bool {
   0 <= box.right - box.left < tile_size and 0 <= box.bottom - box.top < tile_size
 }
 
+pub spec fn has_slab_over(boxes: [Box], column: Int, row: Int) -> Bool {
+  any box in boxes { is_slab_over(box, column, row) }
+}
+
 // `tiles` has each tile's slabs, in reading order.
-pub type Walls { columns: Size, rows: Size, tiles: List<List<Slab>> }
+pub type Walls {
+  columns: Size,
+  rows: Size,
+  tiles: List<List<Slab>>,
+  pub readonly arena: ProofOnly<Arena>,
+}
+  claim @columns == @arena.width.ceil_div(tile_side) and @rows == @arena.height.ceil_div(tile_side)
+  claim every row in 0..@rows, column in 0..@columns {
+    @tiles.get(row * @columns + column) is some(slabs)
+      and are_slabs_of(slabs, @arena, column * tile_side, row * tile_side)
+  }
+
+// Whether every wall of the tile that starts at this square is in one of the slabs.
+spec fn are_slabs_of(slabs: [Slab], arena: Arena, left: Int, top: Int) -> Bool {
+  every row in 0..tile_side, column in 0..tile_side {
+    if arena.has_wall(left + column, top + row) { covers(slabs, column, row) }
+  }
+}
+
+spec fn covers(slabs: [Slab], column: Int, row: Int) -> Bool {
+  any slab in slabs {
+    slab.left <= column < slab.right <= tile_side and slab.top <= row < slab.bottom <= tile_side
+  }
+}
 
 pub fn Walls.new(arena: Arena) -> Walls {
+  claim result.arena == arena
+
   (columns, rows) = (arena.width.ceil_div(tile_side), arena.height.ceil_div(tile_side))
   tiles = List.filled_by(columns * rows, tile => {
     slabs_of(wall_bits(arena, tile % columns * tile_side, tile / columns * tile_side))
   })
 
-  Walls { columns, rows, tiles }
+  Walls { columns, rows, tiles, arena: proof_only(arena) }
 }
 
 // Returns a number for each row of a tile, with a bit for each of its walls.
-fn wall_bits(arena: Arena, left: Int, top: Int) -> [u64; tile_side] {
+fn wall_bits(arena: Arena, left: Size, top: Size) -> [u64; tile_side] {
+  claim every row in 0..tile_side, column in 0..64 {
+    has_bit(result[row], column)
+      == (column < tile_side and arena.has_wall(left + column, top + row))
+  }
+
+  claim every row in 0..tile_side { result[row] < 1 << tile_side }
+
   var bits = [u64(0); tile_side]
   for row in 0..min(tile_side, arena.height - top) {
+    invariant every r in 0..tile_side, c in 0..64 {
+      has_bit(bits[r], c) == (r < row and c < tile_side and arena.has_wall(left + c, top + r))
+    }
+
     for column in 0..min(tile_side, arena.width - left) {
+      invariant every r in 0..tile_side, c in 0..64 {
+        has_bit(bits[r], c)
+          == ((r < row or r == row and c < column)
+            and c < tile_side
+            and arena.has_wall(left + c, top + r))
+      }
+
+      proof set_bit_if(bits[row], column, arena.is_wall(left + column, top + row))
       bits[row] |= u64(arena.is_wall(left + column, top + row)) << column
     }
   }
@@ -49,14 +97,38 @@ fn wall_bits(arena: Arena, left: Int, top: Int) -> [u64; tile_side] {
 
 // Takes each run of walls in a row, along with the rows below for as long as they have it too.
 fn slabs_of(take bits: [u64; tile_side]) -> List<Slab> {
+  proved require every row in 0..tile_side { bits[row] < 1 << tile_side }
+  claim every row in 0..tile_side, column in 0..tile_side {
+    if has_bit(bits[row], column) { covers(result, column, row) }
+  }
+
+  spec walls = bits
   var slabs = List<Slab>()
   for top in 0..tile_side {
+    invariant every row in 0..top { bits[row] == 0 }
+    invariant are_left_or_covered(walls, bits, slabs)
+
     while bits[top] != 0 {
+      invariant every row in 0..top { bits[row] == 0 }
+      invariant are_left_or_covered(walls, bits, slabs)
+
       left = bits[top].trailing_zeros()
       right = left + (~(bits[top] >> left)).trailing_zeros()
       run = (u64(1) << right) - (u64(1) << left)
+      prove right <= tile_side
+      spec before = bits
       var bottom = top
       while bottom < tile_side and (bits[bottom] & run) == run {
+        invariant top <= bottom <= tile_side
+        invariant every row in 0..tile_side, column in 0..64 {
+          has_bit(bits[row], column)
+            == (has_bit(before[row], column)
+              and not (top <= row < bottom and left <= column < right))
+        }
+
+        invariant every row in 0..top { bits[row] == 0 }
+
+        proof run_is_cleared(bits[bottom], left, right)
         bits[bottom] &= ~run
         bottom += 1
       }
@@ -66,6 +138,17 @@ fn slabs_of(take bits: [u64; tile_side]) -> List<Slab> {
   }
 
   slabs
+}
+
+spec fn are_left_or_covered(
+  walls: [u64; tile_side],
+  bits: [u64; tile_side],
+  slabs: [Slab],
+) -> Bool {
+  (every row in 0..tile_side { bits[row] < 1 << tile_side })
+    and every row in 0..tile_side, column in 0..tile_side {
+      if has_bit(walls[row], column) { has_bit(bits[row], column) or covers(slabs, column, row) }
+    }
 }
 
 // Returns the columns and rows of the tiles that meet an area, up to `right` and `bottom`.
@@ -91,15 +174,53 @@ pub fn Walls.count_near(self, area: Area) -> Int {
 
 // Adds the units that are covered by each slab that meets the area.
 pub fn Walls.list_slabs(self, area: Area, edit found: List<Box>) {
+  claim every column: Int, row: Int {
+    if @has_wall_in(area, column, row) { has_slab_over(found, column, row) }
+  }
+
   tiles = @tiles_in(area)
   for row in tiles.top..tiles.bottom {
+    invariant every c: Int, r: Int {
+      if @has_wall_in(area, c, r) and r / tile_side < row { has_slab_over(found, c, r) }
+    }
+
     for column in tiles.left..tiles.right {
-      for slab in @tiles[row * @columns + column] {
+      invariant every c: Int, r: Int {
+        if @has_wall_in(area, c, r)
+            and (r / tile_side < row or r / tile_side == row and c / tile_side < column) {
+          has_slab_over(found, c, r)
+        }
+      }
+
+      slabs = @tiles[row * @columns + column]
+      prove are_slabs_of(slabs, @arena, column * tile_side, row * tile_side)
+      spec before = found
+      for done, slab in slabs {
+        invariant every c: Int, r: Int {
+          if has_slab_over(before, c, r) { has_slab_over(found, c, r) }
+        }
+
+        invariant every c: Int, r: Int {
+          if @has_wall_in(area, c, r)
+              and covers(slabs[..done], c - column * tile_side, r - row * tile_side) {
+            has_slab_over(found, c, r)
+          }
+        }
+
         covered = slab.placed(column, row)
         if covered.meets(area) { found.push(covered.box()) }
       }
     }
   }
+}
+
+// Whether a square is a wall, and meets an area.
+pub spec fn Walls.has_wall_in(self, area: Area, column: Int, row: Int) -> Bool {
+  @arena.has_wall(column, row)
+    and area.left < (column + 1) * cell_size
+    and column * cell_size <= area.right
+    and area.top < (row + 1) * cell_size
+    and row * cell_size <= area.bottom
 }
 
 inline fn Slab.placed(self, column: Int, row: Int) -> Area {
@@ -108,5 +229,14 @@ inline fn Slab.placed(self, column: Int, row: Int) -> Area {
     top: row * tile_size + Int(@top) * cell_size,
     right: column * tile_size + Int(@right) * cell_size - 1,
     bottom: row * tile_size + Int(@bottom) * cell_size - 1,
+  }
+}
+
+proof fn run_is_cleared(bits: u64, left: Int, right: Int) {
+  require 0 <= left <= right <= tile_side
+
+  spec run = u64((1 << right) - (1 << left))
+  claim every column in 0..64 {
+    has_bit(bits & ~run, column) == (has_bit(bits, column) and not (left <= column < right))
   }
 }
