@@ -80,7 +80,7 @@ pub spec fn Arena.is_open_center(self, at: Point) -> Bool {
 
 // Returns the center of each square of one kind, in reading order.
 pub fn Arena.centers_of(self, kind: Square) -> List<Point> {
-  claim every at in result { @is_center_of(kind, at) }
+  claim every at in result { @has_point(at) and @is_center_of(kind, at) }
 
   var centers = List<Point>()
   for row in 0..@height {

@@ -75,11 +75,7 @@ pub fn Flock.enlist(edit self, slots: Run, uses_eyes: Mask, uses_hutch_eyes: Mas
 // Call this in the flock's first tick. `everyone` has a spot for each slot.
 pub simd fn Flock.survey(edit self, scenery: Scenery, poses: Poses, everyone: Nearby) {
   range = Viewers(@row_of(poses.x), @row_of(poses.y)).frame.area().grown(drift)
-  @in_touch.clear()
-  everyone.each_run(range.grown(safe_distance + drift), run => {
-    start = max(run.start, @slots.start + 1)
-    if start < run.end { @in_touch.push(Run { start, end: run.end }) }
-  })
+  everyone.list_runs(range.grown(safe_distance + drift), @slots.start + 1, edit @in_touch)
 
   if @uses_eyes != 0 {
     @lamps.survey(range, scenery.lamps, Glow.lamp.reach, scenery.walls, @uses_eyes.count_ones())
@@ -88,8 +84,7 @@ pub simd fn Flock.survey(edit self, scenery: Scenery, poses: Poses, everyone: Ne
       scenery.walls,
       @uses_eyes.count_ones(),
     )
-    @in_sight.clear()
-    everyone.each_run(range.grown(Glow.tortoise.reach + drift), run => @in_sight.push(run))
+    everyone.list_runs(range.grown(Glow.tortoise.reach + drift), 0, edit @in_sight)
   }
 
   if @uses_hutch_eyes != 0 {

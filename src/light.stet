@@ -2,11 +2,11 @@
 import ./arena { Arena, Square }
 import ./geometry { Heading, Offset, Point, cell_size, degree, direction, turned, unit_length }
 import ./nearby { Nearby, Spot }
-import ./rays { Viewers }
+import ./rays { Viewers, is_in_reach }
 import ./ring { Level, full_level }
 import ./rows { Mask, has_lane, lanes }
 import ./scene { Scene }
-import ./shadow
+import ./shadow { is_hidden }
 
 // An eye that faces a lamp from one square away reads about half of its strength.
 pub table Glow | strength: Int | reach: Int {
@@ -23,15 +23,32 @@ pub const gain_scale = 1 << 20
 
 // Returns the lights that stand on one kind of square.
 pub fn fixed_lights(arena: Arena, kind: Square, glow: Glow) -> Nearby {
+  claim every spot in result.spots { arena.is_center_of(kind, spot.at) }
+
   centers = arena.centers_of(kind)
   var lights = Nearby(arena, glow.reach / 2, centers.size)
   lights.refill(List.filled_by(centers.size, id => Spot { at: centers[id], id, lamp: full_level }))
   lights
 }
 
+// Whether any of a lamp's light can get to a place. None does from straight overhead.
+pub spec fn shines_on(arena: Arena, lamp: Point, glow: Glow, at: Point) -> Bool {
+  lamp != at and is_in_reach(glow.reach, lamp, at) and not is_hidden(arena, at, lamp)
+}
+
+pub spec fn is_dark(arena: Arena, scene: Scene, glow: Glow, at: Point) -> Bool {
+  every lamp in scene.lamps.places { not shines_on(arena, lamp, glow, at) }
+}
+
 // A pair of eyes, and the light that they've gathered so far. Those are sums of whole numbers, in
 // thousandths of a level, so the order of the lamps can't change them.
-pub type Eyes { at: Point, left_axis: Offset, right_axis: Offset, left: Int, right: Int }
+pub type Eyes {
+  pub readonly at: Point,
+  left_axis: Offset,
+  right_axis: Offset,
+  left: Int,
+  right: Int,
+}
 
 pub fn left_axis(heading: Heading) -> Offset { direction(turned(heading, -eye_angle)) }
 
@@ -52,13 +69,21 @@ pub inline fn Eyes.gather(edit self, arena: Arena, lights: Nearby, glow: Glow) {
 
 // The same, with a scene's lamps.
 pub inline fn Eyes.gather_from(edit self, arena: Arena, scene: Scene, glow: Glow) {
+  claim if is_dark(arena, scene, glow, old @at) { self == old self }
+
   at = @at
-  scene.each_lamp_within(glow.reach, at, light => @look_at(arena, light, glow))
+  scene.each_lamp_within(glow.reach, at, light => {
+    invariant @at == at and (self == old self or not is_dark(arena, scene, glow, at))
+
+    prove is_in_reach(glow.reach, light.at, at)
+    @look_at(arena, light, glow)
+  })
 }
 
 // A lamp that's straight overhead, as the tortoise's own is, lights neither eye.
 inline fn Eyes.look_at(edit self, arena: Arena, light: Spot, glow: Glow) {
-  claim if not shadow.is_clear(arena, old @at, light.at) { self == old self }
+  claim if shadow.is_clear(arena, old @at, light.at) returns false { self == old self }
+  claim if light.at == old @at or is_hidden(arena, old @at, light.at) { self == old self }
 
   offset = @at.offset_to(light.at)
   to_left = max(@left_axis.dot(offset), 0)

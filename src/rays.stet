@@ -67,7 +67,7 @@ const doubt = 2
 
 // No light reaches this far, which is what keeps the rounding so small.
 pub type Reach = Int where 0 <= it <= max_reach
-const max_reach = 1 << 20
+pub const max_reach = 1 << 20
 
 // Returns the places that are less than `distance` from a box, and perhaps some at just over it.
 pub inline fn lanes_within(distance: Reach, box: Box, xs: Coordinates, ys: Coordinates) -> Mask {
@@ -145,15 +145,22 @@ pub inline fn Rays.new(lamp: Lamp, viewers: Viewers) -> Rays {
   }
 }
 
+// Whether none of the rays that a slab stops seems clear.
+pub spec fn Rays.has_tried(self, slab: Box) -> Bool {
+  every k in 0..lanes {
+    if is_in_reach(max_reach, @lamp.at(), @viewers.at(k))
+        and stops(slab, @lamp.at(), @viewers.at(k)) {
+      not @seems_clear(k)
+    }
+  }
+}
+
 // A ray touches a slab if they overlap across the map, down the map, and at right angles to the
 // ray.
 pub inline fn Rays.try_slab(edit self, slab: Box) {
-  claim every k in 0..lanes {
-    if @seems_clear(k) {
-      (old self).seems_clear(k)
-        and not (is_in_reach(max_reach, @lamp.at(), @viewers.at(k))
-          and stops(slab, @lamp.at(), @viewers.at(k)))
-    }
+  claim @has_tried(slab)
+  claim every other: Box {
+    if (old self).has_tried(other) { @has_tried(other) }
   }
 
   prove every k in 0..lanes {
