@@ -81,10 +81,16 @@ pub spec fn Arena.is_open_center(self, at: Point) -> Bool {
 // Returns the center of each square of one kind, in reading order.
 pub fn Arena.centers_of(self, kind: Square) -> List<Point> {
   claim every at in result { @has_point(at) and @is_center_of(kind, at) }
+  claim result.all_distinct(at => at)
 
   var centers = List<Point>()
   for row in 0..@height {
+    invariant centers.all_distinct(at => at) and every at in centers { at.row() < row }
+
     for column in 0..@width {
+      invariant centers.all_distinct(at => at)
+      invariant every at in centers { at.row() < row or (at.row() == row and at.column() < column) }
+
       if @square(column, row) == kind { centers.push(square_center(column, row)) }
     }
   }

@@ -4,7 +4,7 @@ import ./battery { full_charge }
 import ./crowd { Crowd }
 import ./geometry { degree, max_side, square_center }
 import ./shell
-import ./tortoise { Start }
+import ./tortoise { Start, are_spread_out }
 import ./wiring { Wiring }
 import ./wiring_text
 import ./words { Mistake, Words }
@@ -63,7 +63,16 @@ pub fn parse(text: Str, seed: Int) -> Setup {
   })
 
   starts.append(crowd.scatter(crowds, arena, wirings, starts, seed))
+  spec unsorted = starts
   starts.sort_by(start => start.name[..])
+  proof permutation_distinct(starts, unsorted, start => start.at)
+  prove are_spread_out(starts, arena)
+  prove every a in 0..starts.size, b in 0..starts.size {
+    a == b or not shell.overlap(starts[a].at, starts[b].at)
+  } by {
+    shell.centers_are_apart(arena, starts[a].at, starts[b].at)
+  }
+
   prove every start in starts { shell.is_clear_of_walls(arena, start.at) } by {
     shell.center_is_clear(arena, start.at)
   }
@@ -144,12 +153,13 @@ fn find_wiring(wirings: [Wiring], name: Str, line: Int) -> Size {
 
 // Each tortoise starts in the middle of an open square of its own, so it overlaps nothing.
 fn place(placements: [Placement], arena: Arena, wirings: [Wiring]) -> List<Start> {
-  claim if succeeds {
-    every start in result { arena.is_open_center(start.at) }
-  }
+  claim if succeeds { are_spread_out(result, arena) }
 
   var starts = List<Start>(), names = Set<Text>(), occupants = Map<(Int, Int), Text>()
   for each in placements {
+    invariant are_spread_out(starts, arena)
+    invariant every start in starts { occupants.has((start.at.column(), start.at.row())) }
+
     Placement { line, name, column, row, .. } = each
     if names.has(name) {
       fail Mistake { line, message: "there's already a tortoise called '{name}'" }

@@ -2,8 +2,8 @@
 import random
 import ./arena { Arena }
 import ./battery { full_charge }
-import ./geometry { full_circle }
-import ./tortoise { Start }
+import ./geometry { Point, full_circle }
+import ./tortoise { Start, are_spread_out }
 import ./wiring { Wiring }
 import ./words { Mistake }
 
@@ -19,9 +19,7 @@ pub fn scatter(
   placed: [Start],
   seed: Int,
 ) -> List<Start> {
-  claim if succeeds {
-    every start in result { arena.is_open_center(start.at) }
-  }
+  claim if succeeds and are_spread_out(placed, arena) { are_spread_out(placed + result, arena) }
 
   taken = Set.of(placed.map(start => start.at))
   var free = arena.centers_of(:floor)
@@ -39,12 +37,12 @@ pub fn scatter(
 
   var rng = random.new(seed), starts = List<Start>()
   for wiring, count in counts {
-    invariant every at in free { arena.is_center_of(:floor, at) }
-    invariant every start in starts { arena.is_open_center(start.at) }
+    invariant are_free(free, placed, arena) and are_free(free, starts, arena)
+    invariant if are_spread_out(placed, arena) { are_spread_out(placed + starts, arena) }
 
     for number in 1..count + 1 {
-      invariant every at in free { arena.is_center_of(:floor, at) }
-      invariant every start in starts { arena.is_open_center(start.at) }
+      invariant are_free(free, placed, arena) and are_free(free, starts, arena)
+      invariant if are_spread_out(placed, arena) { are_spread_out(placed + starts, arena) }
 
       // A pupil's own names can't have a dash, so these never clash with them.
       name = "{wirings[wiring].name}-{number.zero_pad("{count}".size)}"
@@ -56,4 +54,11 @@ pub fn scatter(
   }
 
   starts
+}
+
+// Whether these are floor squares that nobody has, with none listed twice.
+spec fn are_free(free: [Point], starts: [Start], arena: Arena) -> Bool {
+  free.all_distinct(at => at) and every at in free {
+    arena.is_center_of(:floor, at) and every start in starts { start.at != at }
+  }
 }

@@ -72,9 +72,11 @@ test "each two who could meet are an encounter, just once" (width: u8, height: u
   for _ in 0..=lifetime {
     flocks.sense(scenery, id => poses[id])
     var found = List<(Int, Int)>(), expected = List<(Int, Int)>()
-    flocks.each_encounter((a, b) => {
+    var pairs = List<(Size, Size)>()
+    flocks.list_encounters(edit pairs)
+    for (a, b) in pairs {
       if poses[a].at.is_within(safe_distance, poses[b].at) { found.push((min(a, b), max(a, b))) }
-    })
+    }
 
     for a in 0..poses.size {
       for b in a + 1..poses.size {

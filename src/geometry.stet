@@ -45,6 +45,10 @@ pub spec fn Area.has(self, at: Point) -> Bool {
   @left <= at.x <= @right and @top <= at.y <= @bottom
 }
 
+pub spec fn Area.has_near(self, distance: Int, at: Point) -> Bool {
+  @left - distance <= at.x <= @right + distance and @top - distance <= at.y <= @bottom + distance
+}
+
 pub fn Area.grown(self, by: Int) -> Area {
   Area { left: @left - by, top: @top - by, right: @right + by, bottom: @bottom + by }
 }

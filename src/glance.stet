@@ -10,20 +10,20 @@ import ./scene { Scene }
 import ./shadow { is_hidden }
 
 // The way that each left eye looks. The right eye looks a quarter turn further round.
-pub data Axes { x: [Unit; lanes], y: [Unit; lanes] }
-pub type Unit = F32 where -F32(unit_length) <= it <= F32(unit_length)
+pub type Axes { x: Floats, y: Floats }
+  claim every k in 0..lanes { is_unit(@x[k]) and is_unit(@y[k]) }
 
-const left_axes_x: List<Unit> =
-  List.filled_by(full_circle, heading => Unit(F32(left_axis(heading).x)))
+fn is_unit(part: F32) -> Bool { part.abs() <= F32(unit_length) }
 
-const left_axes_y: List<Unit> =
-  List.filled_by(full_circle, heading => Unit(F32(left_axis(heading).y)))
+const left_axes_x: List<F32> = List.filled_by(full_circle, heading => F32(left_axis(heading).x))
+const left_axes_y: List<F32> = List.filled_by(full_circle, heading => F32(left_axis(heading).y))
 
 pub inline fn Axes.of(headings: Headings) -> Axes {
-  var axes = Axes { x: [0.0; lanes], y: [0.0; lanes] }
-  for k in 0..lanes { axes.x[k] = left_axes_x[headings[k]] }
-  for k in 0..lanes { axes.y[k] = left_axes_y[headings[k]] }
-  axes
+  var x: Floats = [0.0; lanes], y: Floats = [0.0; lanes]
+  for k in 0..lanes { x[k] = left_axes_x[headings[k]] }
+  for k in 0..lanes { y[k] = left_axes_y[headings[k]] }
+  proof axes_are_units()
+  Axes { x, y }
 }
 
 // The sum that `light.Eyes` would have for each eye is between these.
@@ -56,7 +56,7 @@ pub inline fn Glance.gather(
   axes: Axes,
   wanted: Mask,
 ) {
-  proved require viewers.is_framed(), scene.is_ready_for(arena, viewers.frame.area(), glow.reach)
+  proved require scene.suits(arena, viewers, glow.reach)
   claim every k in 0..lanes {
     if (old self).is_unlit(k) and is_dark(arena, scene, glow, viewers.at(k)) { @is_unlit(k) }
   }
@@ -157,7 +157,7 @@ inline fn Bounds.add(edit self, light: Floats, lamp_count: Floats, glow: Glow) {
 // Returns the levels, and the lanes whose bounds leave them open.
 inline fn Bounds.levels(self) -> ([i32; lanes], Mask) {
   claim every k in 0..lanes {
-    if @high[k] == leeway { result.0[k] == 0 }
+    if @high[k] == leeway { result.0[k] == 0 and not has_lane(result.1, k) }
   }
 
   var levels = [i32(0); lanes]
@@ -171,7 +171,9 @@ inline fn Bounds.levels(self) -> ([i32; lanes], Mask) {
 // Returns the left eyes' levels and the right eyes', and the lanes in which they may be wrong.
 pub inline fn Glance.levels(self) -> ([i32; lanes], [i32; lanes], Mask) {
   claim every k in 0..lanes {
-    if @is_unlit(k) { result.0[k] == 0 and result.1[k] == 0 }
+    if @is_unlit(k) {
+      result.0[k] == 0 and result.1[k] == 0 and not has_lane(result.2, k)
+    }
   }
 
   (left, left_open) = @left.levels()
@@ -187,10 +189,18 @@ proof fn rounding_adds_little_reach(glow: Glow, across: i32, down: i32) {
   cases glow
 }
 
-proof fn overhead_is_dark(axis_x: Unit, axis_y: Unit, across: i32, down: i32) {
+proof fn overhead_is_dark(axis_x: F32, axis_y: F32, across: i32, down: i32) {
+  require is_unit(axis_x), is_unit(axis_y)
+
   spec x = F32(across)
   spec y = F32(down)
   claim if across == 0 and down == 0 {
     not (axis_x.mul_add(x, axis_y * y) > 0.0) and not (axis_x.mul_add(y, -axis_y * x) > 0.0)
+  }
+}
+
+proof fn axes_are_units() {
+  claim every heading in 0..full_circle {
+    is_unit(left_axes_x[heading]) and is_unit(left_axes_y[heading])
   }
 }

@@ -36,6 +36,13 @@ pub spec fn shines_on(arena: Arena, lamp: Point, glow: Glow, at: Point) -> Bool 
   lamp != at and is_in_reach(glow.reach, lamp, at) and not is_hidden(arena, at, lamp)
 }
 
+// Whether the light on some square of one kind shines on a place.
+pub spec fn is_lit(arena: Arena, kind: Square, glow: Glow, at: Point) -> Bool {
+  any lamp: Point {
+    arena.is_center_of(kind, lamp) and shines_on(arena, lamp, glow, at)
+  }
+}
+
 pub spec fn is_dark(arena: Arena, scene: Scene, glow: Glow, at: Point) -> Bool {
   every lamp in scene.lamps.places { not shines_on(arena, lamp, glow, at) }
 }

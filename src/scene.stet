@@ -32,10 +32,10 @@ pub spec fn Slabs.would_catch(self, arena: Arena, lamp: Point, at: Point) -> Boo
   @is_maze or not is_hidden(arena, at, lamp) or any box in @boxes { stops(box, lamp, at) }
 }
 
-// The same, of every ray within an area.
-pub spec fn Slabs.cover(self, arena: Arena, area: Area) -> Bool {
+// The same, of every ray that stays within `margin` of an area.
+pub spec fn Slabs.cover(self, arena: Arena, area: Area, margin: Int) -> Bool {
   every lamp: Point, at: Point {
-    if area.has(lamp) and area.has(at) { @would_catch(arena, lamp, at) }
+    if area.has_near(margin, lamp) and area.has_near(margin, at) { @would_catch(arena, lamp, at) }
   }
 }
 
@@ -45,6 +45,13 @@ pub spec fn Scene.is_ready_for(self, arena: Arena, area: Area, reach: Int) -> Bo
     every at: Point {
       if area.has(at) and is_in_reach(reach, lamp, at) { @slabs.would_catch(arena, lamp, at) }
     }
+  }
+}
+
+// The same, of the rays to some viewers.
+pub spec fn Scene.suits(self, arena: Arena, viewers: Viewers, reach: Int) -> Bool {
+  viewers.is_framed() and every lamp in @lamps.places, k in 0..lanes {
+    if is_in_reach(reach, lamp, viewers.at(k)) { @slabs.would_catch(arena, lamp, viewers.at(k)) }
   }
 }
 
@@ -87,7 +94,7 @@ inline fn Slabs.are_too_many(self) -> Bool { @is_maze or @boxes.size > max_slabs
 
 // Replaces the slabs with those that meet an area.
 pub fn Scene.find_walls(edit self, area: Area, walls: Walls, viewer_count: Int) {
-  claim @slabs.cover(walls.arena, area)
+  claim @slabs.cover(walls.arena, area, 0)
 
   @slabs.boxes.clear()
   @slabs.is_maze = walls.count_near(area) > max_slabs_per_viewer * (viewer_count + 1)
@@ -231,7 +238,6 @@ pub inline fn Scene.each_seen(
         if _rest.has(k) { has_lane(shining, k) }
       }
 
-      prove row.lamp(lane).at() == @lamps.places[index * lanes + lane]
       visit(row.lamp(lane), seen_by[lane])
     }
   }
@@ -250,6 +256,7 @@ inline fn Scene.try_row(
   claim every lane in 0..lanes {
     if has_lane(result.0, lane) {
       index * lanes + lane < @lamps.count
+        and @lamps.places.has(@lamps.rows[index].lamp(lane).at())
         and @is_fair(arena, @lamps.rows[index].lamp(lane).at(), viewers, reach, result.1[lane])
     }
   }
@@ -282,6 +289,10 @@ inline fn Scene.try_row(
     prove @is_fair(arena, lamp.at(), viewers, reach, seen)
     seen_by[lane] = seen
     shining &= ~(u16(seen == 0) << lane)
+  }
+
+  prove every k in 0..lanes {
+    if has_lane(shining, k) { row.lamp(k).at() == @lamps.places[index * lanes + k] }
   }
 
   (shining, seen_by)

@@ -31,11 +31,18 @@ pub spec fn Seating.has_no_strays(self) -> Bool {
 // The squads come in the order of their wirings, and only a wiring's last has spare lanes.
 pub fn Seating.new(starts: [Start]) -> Seating {
   claim result.seats.size == starts.size and result.is_exact()
+  claim every roster in result.rosters, id in roster {
+    starts[id].wiring == starts[roster[0]].wiring
+  }
 
   var seating = Seating { rosters: [], seats: List.filled(starts.size, 0) }
   order = List.filled_by(starts.size, id => Size(id)).sorted_by(id => starts[id].wiring)
   for done, id in order {
     invariant seating.seats.size == starts.size and seating.has_no_strays()
+    invariant every roster in seating.rosters, each in roster {
+      starts[each].wiring == starts[roster[0]].wiring
+    }
+
     invariant every i in 0..done { seating.has_seated(order[i]) }
     invariant every roster in seating.rosters {
       every each in roster { order[..done].has(each) }

@@ -76,6 +76,11 @@ pub spec fn covers_charger(arena: Arena, at: Point) -> Bool {
     and across * across + down * down < radius * radius
 }
 
+// Whether two shells overlap.
+pub spec fn overlap(a: Point, b: Point) -> Bool {
+  (b.x - a.x) * (b.x - a.x) + (b.y - a.y) * (b.y - a.y) < diameter * diameter
+}
+
 pub spec fn is_clear_of_walls(arena: Arena, at: Point) -> Bool {
   every column: Int, row: Int { not overlaps_wall(arena, at, column, row) }
 }
@@ -109,4 +114,15 @@ pub proof fn edge_is_far(arena: Arena, at: Point) {
 pub proof fn center_is_clear(arena: Arena, at: Point) {
   require arena.is_open_center(at)
   claim is_clear_of_walls(arena, at)
+}
+
+pub proof fn overlap_is_mutual() {
+  claim every a: Point, b: Point { overlap(a, b) == overlap(b, a) }
+}
+
+pub proof fn centers_are_apart(arena: Arena, a: Point, b: Point) {
+  require arena.is_open_center(a), arena.is_open_center(b), a != b
+  claim not overlap(a, b)
+
+  prove (b.x - a.x).abs() >= cell_size or (b.y - a.y).abs() >= cell_size
 }

@@ -2,7 +2,7 @@
 // copy the first tortoise's start, and nothing sees or meets them.
 import ./arena { Arena }
 import ./battery { Charges, full_charge }
-import ./brain { Action, Actions, Brains, Circuit, signal_index }
+import ./brain { Action, Actions, Brains, Circuit, Speed, signal_index }
 import ./flock { Sight, levels_in }
 import ./geometry { Coordinates, Headings, Offset, Point, direction, full_circle, unit_length }
 import ./ground { Ground }
@@ -35,8 +35,8 @@ pub type Squad {
   has_goal: Mask = 0,
 
   // What the eyes see, between `see` and `plan`.
-  eyes: [i32; lanes] = [0; lanes],
-  hutch_eyes: [i32; lanes] = [0; lanes],
+  pub readonly eyes: [i32; lanes] = [0; lanes],
+  pub readonly hutch_eyes: [i32; lanes] = [0; lanes],
 }
   claim @brains.signals.get(Int(Sensor.always)) is some(levels)
     and levels.all(level => level == full_level)
@@ -45,7 +45,8 @@ pub fn Squad.new(starts: [Start], wiring: Wiring, circuit: Circuit, ground: Grou
   require 0 < starts.size <= lanes
   proved require every start in starts { is_clear_of_walls(ground.arena, start.at) }
   proved require circuit.links == wiring.links
-  claim result.is_well_placed(ground.arena)
+  claim result.is_well_placed(ground.arena) and result.size == starts.size
+  claim every lane, start in starts { result.at(lane) == start.at }
   claim result.wiring == starts[0].wiring and result.brains.circuit == circuit
 
   var x: Coordinates = [0; lanes], y: Coordinates = [0; lanes]
@@ -104,6 +105,15 @@ pub spec fn Squad.is_well_aimed(self, arena: Arena) -> Bool {
   }
 }
 
+// Each goal is a step away, and so far only walls have stopped anyone.
+pub spec fn Squad.has_planned(self, arena: Arena) -> Bool {
+  every lane in 0..lanes {
+    is_one_step(@at(lane), @goal(lane))
+      and has_lane(@stepping(), lane)
+        == (@goal(lane) != @at(lane) and is_clear_of_walls(arena, @goal(lane)))
+  }
+}
+
 pub fn Squad.tortoise(self, lane: Lane, name: Str) -> Tortoise {
   Tortoise {
     name,
@@ -150,17 +160,33 @@ pub spec fn Squad.said(self, sensor: Sensor, lane: Lane) -> Int {
   @brains.past.said(signal_index(:sensor(sensor)), lane, 0)
 }
 
+// Whether that's what a pair of eyes saw.
+pub spec fn Squad.has_passed_on(self, lane: Lane, sight: Sight) -> Bool {
+  @said(:left_eye, lane) == (sight.eyes & 0xffff)
+    and @said(:right_eye, lane) == (sight.eyes >> 16)
+    and @said(:left_hutch_eye, lane) == (sight.hutch_eyes & 0xffff)
+    and @said(:right_hutch_eye, lane) == (sight.hutch_eyes >> 16)
+}
+
+// Whether this has the wiring that `before` had, and just one more tick in its past.
+pub spec fn Squad.has_aged_from(self, before: Squad) -> Bool {
+  @size == before.size
+    and @wiring == before.wiring
+    and @brains.circuit == before.brains.circuit
+    and @brains.past.ticks.size > 0
+    and @brains.past.ticks[1..] == before.brains.past.ticks
+}
+
 // Senses, thinks and turns, and picks steps. Those that would end in a wall are stopped.
 pub simd fn Squad.plan(edit self, circuit: Circuit, arena: Arena, ground: Ground) {
   proved require ground.arena == arena, @is_well_placed(arena), circuit == @brains.circuit
-  claim @brains.circuit == circuit
-  claim @brains.past.ticks.size > 0 and @brains.past.ticks[1..] == old @brains.past.ticks
+  claim @has_aged_from(old self)
   claim every sensor in Sensor.all, lane in 0..lanes {
     @said(sensor, lane) == (old self).reading(sensor, lane)
   }
 
   claim @charge == old @charge and @x == old @x and @y == old @y
-  claim @is_well_placed(arena) and @is_well_aimed(arena)
+  claim @is_well_placed(arena) and @is_well_aimed(arena) and @has_planned(arena)
 
   @sense()
   wanted = @brains.think(circuit)
@@ -236,8 +262,12 @@ inline fn Squad.aim(edit self) {
   var along_x: [Unit; lanes] = [0; lanes], along_y: [Unit; lanes] = [0; lanes]
   for k in 0..lanes { along_x[k] = directions_x[@heading[k]] }
   for k in 0..lanes { along_y[k] = directions_y[@heading[k]] }
+  proof directions_are_units()
   for k in 0..lanes {
+    invariant every lane in 0..k { is_one_step(@at(lane), @goal(lane)) }
+
     speed = speed_of(@actions.left[k], @actions.right[k])
+    proof step_is_short(along_x[k], along_y[k], speed)
     @goal_x[k] = @x[k] + along_x[k] * speed / unit_length
     @goal_y[k] = @y[k] + along_y[k] * speed / unit_length
   }
@@ -271,15 +301,20 @@ pub spec fn Squad.is_only_bumped(self, before: Squad) -> Bool {
 
 // Whether this is what `before` became by taking its steps, and charging where it's marked.
 pub spec fn Squad.has_moved_from(self, before: Squad) -> Bool {
-  @wiring == before.wiring and @brains == before.brains and every lane in 0..lanes {
-    @at(lane)
-        == (if has_lane(before.stepping(), lane) { before.goal(lane) } else { before.at(lane) })
-      and if has_lane(@on_charger, lane) {
-        @charge[lane] > before.charge[lane] or @charge[lane] == full_charge
-      } else {
-        @charge[lane] <= before.charge[lane]
-      }
-  }
+  @size == before.size
+    and @goal_x == before.goal_x
+    and @goal_y == before.goal_y
+    and @wiring == before.wiring
+    and @brains == before.brains
+    and every lane in 0..lanes {
+      @at(lane)
+          == (if has_lane(before.stepping(), lane) { before.goal(lane) } else { before.at(lane) })
+        and if has_lane(@on_charger, lane) {
+          @charge[lane] > before.charge[lane] or @charge[lane] == full_charge
+        } else {
+          @charge[lane] <= before.charge[lane]
+        }
+    }
 }
 
 // Takes the steps that nothing has stopped.
@@ -299,4 +334,30 @@ pub inline fn Squad.move(edit self) {
     action = Action { left: @actions.left[k], right: @actions.right[k], lamp: @actions.lamp[k] }
     @charge[k] = battery.after_tick(@charge[k], action, has_lane(@on_charger, k))
   }
+}
+
+fn is_unit(x: Unit, y: Unit) -> Bool { x * x + y * y <= (unit_length + 1) * (unit_length + 1) }
+
+proof fn directions_are_units() {
+  claim every heading in 0..full_circle { is_unit(directions_x[heading], directions_y[heading]) }
+}
+
+proof fn step_is_short(x: Unit, y: Unit, speed: Speed) {
+  require is_unit(x, y)
+
+  spec across = x * speed / unit_length
+  spec down = y * speed / unit_length
+  claim across.abs() <= full_level and down.abs() <= full_level
+  claim across * across + down * down <= full_level * (full_level + 1)
+
+  part_is_short(x, speed)
+  part_is_short(y, speed)
+}
+
+proof fn part_is_short(along: Unit, speed: Speed) {
+  spec part = along * speed / unit_length
+  claim part.abs() <= full_level
+  claim part * part * unit_length * unit_length <= along * along * full_level * full_level
+
+  prove part.abs() * unit_length <= along.abs() * full_level
 }

@@ -3,22 +3,31 @@
 import ./arena { Arena }
 import ./battery { Charge, full_charge }
 import ./brain { Circuit, is_push_of }
+import ./collisions {
+  Pair, are_apart, are_only_bumped, are_pairs_of, is_stepping_at, step_at, steps_of,
+  stop_collisions,
+}
 import ./flock { Scenery }
 import ./flocks { Flocks, Member, Pose }
 import ./geometry { Point }
 import ./ground { Ground }
-import ./rows { Lane, has_lane, lanes }
+import ./light { is_lit, shines_on }
+import ./rows { Lane, lanes }
 import ./seating { Seat, Seating, lane_of, squad_of }
-import ./shell { covers_charger, is_clear_of_walls }
+import ./shell { covers_charger, is_clear_of_walls, overlap }
 import ./squad { Squad }
-import ./tortoise { Start, Tortoise }
-import ./wiring { Wiring }
+import ./steps { Step }
+import ./tortoise { Start, Tortoise, is_one_step }
+import ./wiring { Sensor, Wiring }
 
-// No start may overlap another.
 pub data Setup { arena: Arena, wirings: List<Wiring>, starts: List<Start> }
 
+// No start overlaps a wall or another start.
 pub spec fn Setup.is_sound(self) -> Bool {
-  every start in @starts { is_clear_of_walls(@arena, start.at) }
+  (every start in @starts { is_clear_of_walls(@arena, start.at) })
+    and every a in 0..@starts.size, b in 0..@starts.size {
+      a == b or not overlap(@starts[a].at, @starts[b].at)
+    }
 }
 
 // A tortoise's id is its position in the setup's starts, and so in `names` and `seats`.
@@ -32,14 +41,31 @@ pub type World {
   circuits: List<Circuit>,
   ground: Ground,
   flocks: Flocks,
-  meetings: List<(Seat, Seat)> = [],  // This is scratch space, so that a tick needn't allocate.
+
+  // These are scratch space, so that a tick needn't allocate.
+  pairs: List<Pair> = [],
+  meetings: List<Pair> = [],
 }
-  claim every seat in @seats { squad_of(seat) < @squads.size }
-  claim @ground.arena == @scenery.arena
+  // No tortoise overlaps a wall or another tortoise.
   claim every squad in @squads { squad.is_well_placed(@scenery.arena) }
+  claim are_apart(@squads, @seats)
+
+  // Its parts agree with each other.
+  claim are_seated(@squads, @seats)
+  claim @ground.arena == @scenery.arena and @flocks.index.arena == @scenery.arena
   claim @circuits.size == @wirings.size
   claim every index, circuit in @circuits { circuit.links == @wirings[index].links }
   claim are_wired(@squads, @circuits)
+  claim @flocks.members.size == @seats.size
+  claim every id, seat in @seats { @flocks.members[id].id == seat }
+  claim @flocks.age == 0
+    or every seat in @seats { is_one_step(@flocks.at(seat), step_at(@squads, seat).from) }
+
+spec fn are_seated(squads: [Squad], seats: [Seat]) -> Bool {
+  every seat in seats {
+    squads.get(seat / lanes) is some(squad) and seat % lanes < squad.size
+  }
+}
 
 spec fn are_wired(squads: [Squad], circuits: [Circuit]) -> Bool {
   every squad in squads { circuits.get(squad.wiring) == squad.brains.circuit }
@@ -47,29 +73,40 @@ spec fn are_wired(squads: [Squad], circuits: [Circuit]) -> Bool {
 
 pub fn World.new(setup: Setup) -> World {
   proved require setup.is_sound()
-  claim result.scenery.arena == setup.arena
+  claim result.scenery.arena == setup.arena and result.wirings == setup.wirings
+  claim result.seats.size == setup.starts.size
+  claim every id, start in setup.starts {
+    result.at(id) == start.at and result.wiring_of(id) == start.wiring
+  }
 
   Setup { arena, wirings, starts } = setup
   Seating { rosters, seats } = Seating(starts)
   (ground, circuits) = (Ground(arena), wirings.map(wiring => Circuit(wiring)))
-  var squads = List<Squad>(), members = List<Member>()
+  var squads = List<Squad>()
   for index, ids in rosters {
     invariant squads.size == index and are_wired(squads, circuits)
     invariant every squad in squads { squad.is_well_placed(arena) }
-
-    wiring = starts[ids[0]].wiring
-    uses_eyes = wirings[wiring].reads(:left_eye) or wirings[wiring].reads(:right_eye)
-    uses_hutch_eyes =
-      wirings[wiring].reads(:left_hutch_eye) or wirings[wiring].reads(:right_hutch_eye)
-    for id in ids {
-      members.push(Member { id: seats[id], uses_eyes, uses_hutch_eyes })
+    invariant every at, squad in squads {
+      squad.size == rosters[at].size and every lane, id in rosters[at] {
+        squad.at(lane) == starts[id].at and squad.wiring == starts[id].wiring
+      }
     }
 
+    wiring = starts[ids[0]].wiring
     squads.push(Squad(ids.map(id => starts[id]), wirings[wiring], circuits[wiring], ground))
   }
 
+  prove every id, seat in seats { step_at(squads, seat).from == starts[id].at }
+  eyes = wirings.map(wiring => wiring.reads(:left_eye) or wiring.reads(:right_eye))
+  hutch_eyes =
+    wirings.map(wiring => wiring.reads(:left_hutch_eye) or wiring.reads(:right_hutch_eye))
+  flocks = Flocks(arena, List.filled_by(seats.size, id => Member {
+    id: seats[id],
+    uses_eyes: eyes[starts[id].wiring],
+    uses_hutch_eyes: hutch_eyes[starts[id].wiring],
+  }))
+
   names = starts.map(start => start.name)
-  flocks = Flocks(arena, members)
   World { wirings, scenery: Scenery(arena), names, seats, squads, circuits, ground, flocks }
 }
 
@@ -90,11 +127,51 @@ pub fn World.charge(self, id: Size) -> Charge {
 
 pub fn World.wiring_of(self, id: Size) -> Size { @squads[squad_of(@seats[id])].wiring }
 
+spec fn World.squad(self, id: Int) -> Squad {
+  require 0 <= id < @seats.size
+
+  @squads[@seats[id] / lanes]
+}
+
+spec fn World.lamp(self, id: Int) -> Int {
+  require 0 <= id < @seats.size
+
+  @squad(id).actions.lamp[@seats[id] % lanes]
+}
+
+// What a sensor told a tortoise's links in the latest tick.
+spec fn World.said(self, id: Int, sensor: Sensor) -> Int {
+  require 0 <= id < @seats.size
+
+  @squad(id).said(sensor, @seats[id] % lanes)
+}
+
+// Whether a lamp that's in reach, fixed or on a tortoise, has no wall between it and a place.
+spec fn World.has_light_at(self, at: Point) -> Bool {
+  is_lit(@scenery.arena, :lamp, :lamp, at) or any id in 0..@seats.size {
+    @lamp(id) > 0 and shines_on(@scenery.arena, @at(id), :tortoise, at)
+  }
+}
+
+// The steps that were tried in the tick that led here.
+spec fn World.steps_from(self, before: World) -> [Step] {
+  @seats.map(seat => Step {
+    from: step_at(before.squads, seat).from,
+    to: step_at(@squads, seat).to,
+  })
+}
+
 pub simd fn World.tick(edit self) {
   claim @seats == old @seats and @scenery.arena == old @scenery.arena
 
-  // No tortoise is ever in a wall.
+  // No tortoise ever overlaps a wall or another tortoise.
   claim every id in 0..@seats.size { is_clear_of_walls(@scenery.arena, @at(id)) }
+  claim every a in 0..@seats.size, b in 0..a { not overlap(@at(a), @at(b)) }
+
+  // Just those steps are taken that the rule allows, and it doesn't depend on their order.
+  claim every id, step in @steps_from(old self) {
+    @at(id) == step.end(@scenery.arena, @steps_from(old self))
+  }
 
   // A battery gains charge only while its tortoise is on a charging place, where it always does
   // unless it's full.
@@ -106,7 +183,21 @@ pub simd fn World.tick(edit self) {
     }
   }
 
-  // Each link's push is its weight times the average of what its source said.
+  // Light never passes through a wall. An eye reads 0 unless, before anyone moved, there was a
+  // light with no wall in the way.
+  claim every id in 0..@seats.size {
+    (@said(id, :left_eye) == 0 and @said(id, :right_eye) == 0)
+      or (old self).has_light_at((old self).at(id))
+  }
+
+  claim every id in 0..@seats.size {
+    (@said(id, :left_hutch_eye) == 0 and @said(id, :right_hutch_eye) == 0)
+      or is_lit(@scenery.arena, :hutch, :hutch, (old self).at(id))
+  }
+
+  // Each link's push is its weight times the average of what its source said, in the past that
+  // this tick has just added to.
+  claim every at, squad in @squads { squad.has_aged_from((old @squads)[at]) }
   claim every squad in @squads {
     every index, link in @wirings[squad.wiring].links {
       is_push_of(link, squad.brains.past, squad.brains.pushes[index])
@@ -114,11 +205,69 @@ pub simd fn World.tick(edit self) {
   }
 
   edit squads = @squads[..]
-  @flocks.sense(@scenery, seat => pose_of(squads[squad_of(seat)], lane_of(seat)))
+  spec arena = @scenery.arena
+  spec before = squads
+  sense(edit @flocks, @scenery, squads, proof_only(@seats))
+  @flocks.list_encounters(edit @pairs)
   plan_all(edit squads, @circuits, @scenery.arena, @ground, @flocks)
-  stop_collisions(edit squads, @flocks, edit @meetings)
-  move_all(edit squads, proof_only(@scenery.arena))
+  spec planned = squads
+  prove every seat in @seats { step_at(planned, seat).from == step_at(before, seat).from }
+  stop_collisions(edit squads, @pairs, edit @meetings, proof_only(arena), proof_only(@seats))
+  spec bumped = squads
+  move_all(edit squads, proof_only(arena))
   @ticks += 1
+
+  spec tried = steps_of(planned, @seats)
+  prove every seat in @seats {
+    step_at(squads, seat).to == step_at(planned, seat).to
+      and step_at(squads, seat).from == step_at(planned, seat).end(arena, tried)
+  }
+
+  prove are_apart(squads, @seats) by {
+    prove every a in @seats, b in @seats {
+      a == b or not overlap(step_at(squads, a).from, step_at(squads, b).from)
+    } by {
+      steps.shells_stay_apart(arena, tried, step_at(planned, a), step_at(planned, b))
+    }
+  }
+}
+
+inline fn sense(
+  edit flocks: Flocks,
+  scenery: Scenery,
+  squads: [Squad],
+  seats: ProofOnly<List<Seat>>,
+) {
+  proved require flocks.index.arena == scenery.arena, are_seated(squads, seats)
+  proved require flocks.members.size == seats.size,
+    every id, seat in seats { flocks.members[id].id == seat }
+  proved require every squad in squads { squad.is_well_placed(scenery.arena) }
+  proved require flocks.age == 0
+    or every seat in seats { is_one_step(flocks.at(seat), step_at(squads, seat).from) }
+  claim flocks.index.arena == scenery.arena and flocks.has_sensed()
+  claim every seat in seats { flocks.at(seat) == step_at(squads, seat).from }
+  claim every seat in seats {
+    flocks.sight(seat).eyes == 0
+      or is_lit(scenery.arena, :lamp, :lamp, flocks.at(seat))
+      or any other in seats {
+        squads[other / lanes].actions.lamp[other % lanes] > 0
+          and shines_on(scenery.arena, flocks.at(other), :tortoise, flocks.at(seat))
+      }
+  }
+
+  claim every seat in seats {
+    flocks.sight(seat).hutch_eyes == 0 or is_lit(scenery.arena, :hutch, :hutch, flocks.at(seat))
+  }
+
+  prove every seat in seats { scenery.arena.has_point(step_at(squads, seat).from) } by {
+    shell.edge_is_far(scenery.arena, step_at(squads, seat).from)
+  }
+
+  flocks.sense(scenery, seat => pose_of(squads[squad_of(seat)], lane_of(seat)))
+}
+
+inline fn pose_of(squad: Squad, lane: Lane) -> Pose {
+  Pose { at: squad.at(lane), heading: squad.heading[lane], lamp: squad.actions.lamp[lane] }
 }
 
 fn plan_all(
@@ -129,15 +278,53 @@ fn plan_all(
   flocks: Flocks,
 ) {
   proved require ground.arena == arena, are_wired(squads, circuits)
-  claim are_wired(squads, circuits)
   proved require every squad in squads { squad.is_well_placed(arena) }
-  claim every squad in squads { squad.is_well_placed(arena) and squad.is_well_aimed(arena) }
-  claim every index, squad in squads { squad.charge == (old squads)[index].charge }
+  claim every index, squad in squads {
+    is_plan_of(squad, (old squads)[index], index, arena, flocks)
+  }
 
-  squads.parallel_each((index, edit squad) => {
-    for lane in 0..squad.size { squad.see(lane, flocks.sight_of(index * lanes + lane)) }
-    squad.plan(circuits[squad.wiring], arena, ground)
-  })
+  squads.parallel_each(
+    (index, edit squad) => plan_one(edit squad, index, circuits, arena, ground, flocks)
+  )
+}
+
+// Whether a squad has been told what the flocks saw, and has planned its steps.
+spec fn is_plan_of(squad: Squad, before: Squad, index: Int, arena: Arena, flocks: Flocks) -> Bool {
+  squad.is_well_placed(arena)
+    and squad.is_well_aimed(arena)
+    and squad.has_planned(arena)
+    and squad.has_aged_from(before)
+    and squad.x == before.x
+    and squad.y == before.y
+    and squad.charge == before.charge
+    and every lane in 0..squad.size {
+      squad.has_passed_on(lane, flocks.sight(index * lanes + lane))
+    }
+}
+
+inline fn plan_one(
+  edit squad: Squad,
+  index: Size,
+  circuits: [Circuit],
+  arena: Arena,
+  ground: Ground,
+  flocks: Flocks,
+) {
+  proved require ground.arena == arena,
+    circuits.get(squad.wiring) == squad.brains.circuit,
+    squad.is_well_placed(arena)
+  claim is_plan_of(squad, old squad, index, arena, flocks)
+
+  for lane in 0..squad.size {
+    invariant every k in 0..lane {
+      squad.eyes[k] == flocks.sight(index * lanes + k).eyes
+        and squad.hutch_eyes[k] == flocks.sight(index * lanes + k).hutch_eyes
+    }
+
+    squad.see(lane, flocks.sight_of(index * lanes + lane))
+  }
+
+  squad.plan(circuits[squad.wiring], arena, ground)
 }
 
 inline fn move_all(edit squads: [Squad], arena: ProofOnly<Arena>) {
@@ -149,48 +336,4 @@ inline fn move_all(edit squads: [Squad], arena: ProofOnly<Arena>) {
   claim every index, squad in squads { squad.has_moved_from((old squads)[index]) }
 
   for edit squad in squads { squad.move() }
-}
-
-inline fn pose_of(squad: Squad, lane: Lane) -> Pose {
-  Pose { at: squad.at(lane), heading: squad.heading[lane], lamp: squad.actions.lamp[lane] }
-}
-
-// A step may not end where another tortoise stands. If two of the steps that are left would meet,
-// both are stopped, so that neither is favored.
-fn stop_collisions(edit squads: [Squad], flocks: Flocks, edit meetings: List<(Seat, Seat)>) {
-  claim every index, squad in squads { squad.is_only_bumped((old squads)[index]) }
-
-  meetings.clear()
-  flocks.each_encounter((a, b) => {
-    invariant every index, squad in squads { squad.is_only_bumped((old squads)[index]) }
-
-    (at_a, at_b) = (squads[squad_of(a)].at(lane_of(a)), squads[squad_of(b)].at(lane_of(b)))
-    (goal_a, goal_b) = (goal_of(squads, a), goal_of(squads, b))
-    if goal_a.is_within(shell.diameter, at_b) { bump(edit squads, a, at_b) }
-    if goal_b.is_within(shell.diameter, at_a) { bump(edit squads, b, at_a) }
-    if goal_a.is_within(shell.diameter, goal_b) { meetings.push((a, b)) }
-  })
-
-  meetings.retain(((a, b)) => is_stepping(squads, a) & is_stepping(squads, b))
-  for (a, b) in meetings {
-    invariant every index, squad in squads { squad.is_only_bumped((old squads)[index]) }
-
-    bump(edit squads, a, goal_of(squads, b))
-    bump(edit squads, b, goal_of(squads, a))
-  }
-}
-
-inline fn goal_of(squads: [Squad], seat: Seat) -> Point {
-  squads[squad_of(seat)].goal(lane_of(seat))
-}
-
-inline fn is_stepping(squads: [Squad], seat: Seat) -> Bool {
-  has_lane(squads[squad_of(seat)].stepping(), lane_of(seat))
-}
-
-inline fn bump(edit squads: [Squad], seat: Seat, other: Point) {
-  claim every index, squad in squads { squad.is_only_bumped((old squads)[index]) }
-
-  edit squad = squads[squad_of(seat)]
-  squad.bump(lane_of(seat), squad.at(lane_of(seat)).offset_to(other))
 }

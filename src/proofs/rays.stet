@@ -284,3 +284,20 @@ proof fn product_is_less(a: i32, b: i32, c: i32, d: i32) {
   require 0 < a <= max_reach, b > 0, c > 0, d > 0, (a + 1) * b <= c * d
   claim F32(a) * F32(b) <= F32(c) * F32(d)
 }
+
+// A box is no further from a place than anything in it is.
+pub proof fn box_is_nearer(
+  distance: Int,
+  box: Box,
+  inside: Point,
+  x: NarrowCoordinate,
+  y: NarrowCoordinate,
+) {
+  spec across = gap(x, box.left, box.right)
+  spec down = gap(y, box.top, box.bottom)
+  claim if box.has(inside) and is_short(distance, x - inside.x, y - inside.y) {
+    is_short(distance, across, down)
+  }
+
+  shorter_is_short(distance, across, down, x - inside.x, y - inside.y)
+}
