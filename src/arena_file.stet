@@ -1,27 +1,11 @@
 // Reads the file that describes a run: a map, wirings and tortoises.
 import ./arena { Arena, Square }
-import ./battery { full_charge }
-import ./crowd { Crowd }
-import ./geometry { degree, max_side, square_center }
-import ./shell
-import ./tortoise { Start, are_spread_out }
+import ./geometry { max_side }
+import ./listing { Crowd, Listing, Placement }
 import ./wiring { Wiring }
 import ./wiring_text
 import ./words { Mistake, Words }
 import ./world { Setup }
-
-// A `tortoise` line. It may name a wiring and a square that come later in the file.
-data Placement {
-  line: Int,
-  name: Text,
-  wiring: Text,
-  column: Int,
-  row: Int,
-  bearing: Int,
-  battery: Int,
-}
-
-data CrowdLine { line: Int, count: Size, wiring: Text }
 
 type Section = outside | map | wiring
 
@@ -29,13 +13,11 @@ type Draft {
   section: Section = :outside,
   map_line: Int? = none,
   rows: List<List<Square>> = [],
-  wirings: List<Wiring> = [],
-  placements: List<Placement> = [],
-  crowds: List<CrowdLine> = [],
+  listing: Listing = Listing {},
 }
+  claim @listing.wirings.all_distinct(each => each.name)
 
-// The wirings and tortoises come out sorted by name, so even the reports don't depend on the order
-// of the file. The seed decides where crowds start.
+// The seed decides where crowds start.
 pub fn parse(text: Str, seed: Int) -> Setup {
   claim if succeeds { result.is_sound() }
 
@@ -54,30 +36,7 @@ pub fn parse(text: Str, seed: Int) -> Setup {
   }
 
   arena = Arena(draft.rows[0].size, draft.rows.size, draft.rows.flat_map(row => row))
-  wirings = draft.wirings.sorted_by(each => each.name[..])
-  var starts = place(draft.placements, arena, wirings)
-  crowds = draft.crowds.map(each => Crowd {
-    line: each.line,
-    count: each.count,
-    wiring: find_wiring(wirings, each.wiring, each.line),
-  })
-
-  starts.append(crowd.scatter(crowds, arena, wirings, starts, seed))
-  spec unsorted = starts
-  starts.sort_by(start => start.name[..])
-  proof permutation_distinct(starts, unsorted, start => start.at)
-  prove are_spread_out(starts, arena)
-  prove every a in 0..starts.size, b in 0..starts.size {
-    a == b or not shell.overlap(starts[a].at, starts[b].at)
-  } by {
-    shell.centers_are_apart(arena, starts[a].at, starts[b].at)
-  }
-
-  prove every start in starts { shell.is_clear_of_walls(arena, start.at) } by {
-    shell.center_is_clear(arena, start.at)
-  }
-
-  Setup { arena, wirings, starts }
+  draft.listing.setup(arena, seed)
 }
 
 fn Draft.read_line(edit self, edit words: Words) {
@@ -89,23 +48,23 @@ fn Draft.read_line(edit self, edit words: Words) {
     @section = :map
   } else if words.accept("wiring") {
     name = words.name()
-    if @wirings.any(each => each.name == name) {
+    if @listing.wirings.any(each => each.name == name) {
       fail words.mistake("there's already a wiring called '{name}'")
     }
 
-    @wirings.push(Wiring { name })
+    @listing.wirings.push(Wiring { name })
     @section = :wiring
   } else if words.accept("tortoise") {
-    @placements.push(read_placement(edit words))
+    @listing.placements.push(read_placement(edit words))
     @section = :outside
   } else if words.accept("crowd") {
     count = words.next<Size>("a number of tortoises", word => Size.of(try word.to_int()))
-    @crowds.push(CrowdLine { line: words.line, count, wiring: words.name() })
+    @listing.crowds.push(Crowd { line: words.line, count, wiring: words.name() })
     @section = :outside
   } else {
     match @section {
       :map => @read_row(edit words)
-      :wiring => wiring_text.read_line(edit words, edit @wirings[@wirings.size - 1])
+      :wiring => wiring_text.read_line(edit words, edit @listing.wirings[@listing.wirings.size - 1])
       :outside =>
         fail words.mistake("expected a line that starts with map, wiring, tortoise or crowd")
     }
@@ -144,43 +103,4 @@ fn read_placement(edit words: Words) -> Placement {
   bearing = if words.accept("facing") { words.number("a bearing", 0, 359) } else { 0 }
   battery = if words.accept("battery") { words.number("a percentage", 0, 100) } else { 100 }
   Placement { line: words.line, name, wiring, column, row, bearing, battery }
-}
-
-fn find_wiring(wirings: [Wiring], name: Str, line: Int) -> Size {
-  wirings.find_where(each => each.name == name)
-    else fail Mistake { line, message: "there's no wiring called '{name}'" }
-}
-
-// Each tortoise starts in the middle of an open square of its own, so it overlaps nothing.
-fn place(placements: [Placement], arena: Arena, wirings: [Wiring]) -> List<Start> {
-  claim if succeeds { are_spread_out(result, arena) }
-
-  var starts = List<Start>(), names = Set<Text>(), occupants = Map<(Int, Int), Text>()
-  for each in placements {
-    invariant are_spread_out(starts, arena)
-    invariant every start in starts { occupants.has((start.at.column(), start.at.row())) }
-
-    Placement { line, name, column, row, .. } = each
-    if names.has(name) {
-      fail Mistake { line, message: "there's already a tortoise called '{name}'" }
-    }
-
-    if not arena.has_square(column, row) { fail Mistake { line, message: "{name} is off the map" } }
-    if arena.is_wall(column, row) { fail Mistake { line, message: "{name} is inside a wall" } }
-    if occupants.get((column, row)) is some(other) {
-      fail Mistake { line, message: "{name} is on the same square as {other}" }
-    }
-
-    names.add(name)
-    occupants[(column, row)] = name
-    starts.push(Start {
-      name,
-      wiring: find_wiring(wirings, each.wiring, line),
-      at: square_center(column, row),
-      heading: each.bearing * degree,
-      charge: i32(each.battery * full_charge / 100),
-    })
-  }
-
-  starts
 }

@@ -1,3 +1,7 @@
+import random
+import ./geometry { square_center }
+import ./tortoise { Start }
+
 const sample = """
   tortoise elsie moth at 2 1 facing 90 battery 25  // This comes before its wiring and the map.
   map
@@ -74,6 +78,26 @@ test "the seed decides where a crowd starts, and the order of the lines doesn't"
     + yard.replace("a\nwiring b", "b\nwiring a")
   expect parse(reordered, 1).starts == starts
   expect parse(reordered, 2).starts != starts
+}
+
+test "a file's parts give the same setup in any order" (seed: u32) {
+  var parts = [
+    "map\n*H#.....\n........",
+    "wiring a\nalways -> lamp 1",
+    "wiring b\nleft_eye -> left_motor 2",
+    "crowd 2 a",
+    "crowd 3 b",
+    "crowd 1 a",
+    "tortoise x b at 3 0 facing 10",
+    "tortoise y a at 1 0 battery 5",
+    "tortoise z a at 7 1",
+  ]
+
+  listed = parse(parts.join("\n"), seed)
+  var rng = random.new(seed)
+  rng.shuffle(edit parts)
+  expect listed.starts.size == 9
+  expect parse(parts.join("\n"), seed) == listed
 }
 
 test "mistakes in crowds" {

@@ -5,36 +5,29 @@ import ./battery { full_charge }
 import ./geometry { Point, full_circle }
 import ./tortoise { Start, are_spread_out }
 import ./wiring { Wiring }
-import ./words { Mistake }
 
-// A `crowd` line.
-pub data Crowd { line: Int, count: Size, wiring: Size }
+// Returns the middle of each floor square that nobody has.
+pub fn free_squares(arena: Arena, placed: [Start]) -> List<Point> {
+  claim are_free(result, placed, arena)
+
+  taken = Set.of(placed.map(start => start.at))
+  var free = arena.centers_of(:floor)
+  free.retain(at => not taken.has(at))
+  free
+}
 
 // Gives each member a floor square that nobody has, a heading, and a battery that's at least half
-// full. Crowds are placed in the order of their wirings, whatever the order of their lines.
+// full. `counts` has the number for each wiring, and there has to be room for them all.
 pub fn scatter(
-  crowds: [Crowd],
+  counts: [Size],
   arena: Arena,
   wirings: [Wiring],
   placed: [Start],
   seed: Int,
 ) -> List<Start> {
-  claim if succeeds and are_spread_out(placed, arena) { are_spread_out(placed + result, arena) }
+  claim if are_spread_out(placed, arena) { are_spread_out(placed + result, arena) }
 
-  taken = Set.of(placed.map(start => start.at))
-  var free = arena.centers_of(:floor)
-  free.retain(at => not taken.has(at))
-
-  var counts = List.filled(wirings.size, 0), room = free.size
-  for crowd in crowds {
-    if crowd.count > room {
-      fail Mistake { line: crowd.line, message: "there's only room for {room} more on the floor" }
-    }
-
-    room -= crowd.count
-    counts[crowd.wiring] += crowd.count
-  }
-
+  var free = free_squares(arena, placed)
   var rng = random.new(seed), starts = List<Start>()
   for wiring, count in counts {
     invariant are_free(free, placed, arena) and are_free(free, starts, arena)
