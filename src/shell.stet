@@ -126,3 +126,14 @@ pub proof fn centers_are_apart(arena: Arena, a: Point, b: Point) {
 
   prove (b.x - a.x).abs() >= cell_size or (b.y - a.y).abs() >= cell_size
 }
+
+// Two shells can't be on one charging place without overlapping.
+pub proof fn charger_feeds_one(arena: Arena, a: Point, b: Point) {
+  require covers_charger(arena, a), covers_charger(arena, b), not overlap(a, b)
+  claim a.column() != b.column() or a.row() != b.row()
+
+  (a_x, a_y) = (a.x % cell_size - cell_size / 2, a.y % cell_size - cell_size / 2)
+  (b_x, b_y) = (b.x % cell_size - cell_size / 2, b.y % cell_size - cell_size / 2)
+  prove (a_x + b_x) * (a_x + b_x) + (a_y + b_y) * (a_y + b_y) >= 0
+  prove (b_x - a_x) * (b_x - a_x) + (b_y - a_y) * (b_y - a_y) < diameter * diameter
+}
