@@ -1,4 +1,7 @@
 // The signals inside a row of tortoises that have the same wiring.
+part proofs/brain
+
+import ./past { Past }
 import ./ring { Delay, Level, Levels, Memory, Ring, full_level, history }
 import ./rows { Lane, lanes }
 import ./wiring { Link, Output, Sensor, Source, Target, Wiring, output_count, sensor_count }
@@ -117,33 +120,6 @@ fn target_index(target: Target) -> Int {
     :output(output) => Int(output)
     :nerve(nerve) => output_count + nerve
   }
-}
-
-// What every source said in each tick so far, the latest first.
-pub spec data Past { ticks: List<List<Levels>> }
-
-// Before the first tick, every signal was 0.
-pub spec fn Past.said(self, signal: Int, lane: Lane, age: Int) -> Int {
-  if @ticks.get(age) is some(signals) and signals.get(signal) is some(levels) {
-    levels[lane]
-  } else {
-    0
-  }
-}
-
-// The sum of `count` levels in a row, the latest of which was said `age` ticks ago.
-pub spec fn Past.said_from(self, signal: Int, lane: Lane, age: Int, count: Int) -> Int {
-  if count <= 0 {
-    0
-  } else {
-    @said_from(signal, lane, age, count - 1) + @said(signal, lane, age + count - 1)
-  }
-}
-
-// A link's weight, which is in hundredths, times the average of the levels that it remembers.
-pub spec fn Past.push_of(self, link: Link, lane: Lane) -> Int {
-  link.weight.units * @said_from(signal_index(link.from), lane, link.delay, link.memory)
-    / (100 * link.memory)
 }
 
 pub type Brains {
@@ -281,43 +257,4 @@ inline fn as_levels(input: Speeds) -> Levels {
   var levels: Levels = [0; lanes]
   for k in 0..lanes { levels[k] = max(input[k], 0) }
   levels
-}
-
-proof fn heard_is_said(ring: Ring, signal: Int, past: Past, lane: Lane, age: Int, count: Int) {
-  require has_heard(ring, signal, past), 0 <= age, 0 <= count, age + count <= history
-  claim ring.heard_from(lane, age, count) == past.said_from(signal, lane, age, count)
-  claim ring.heard_from(lane, age, count) <= count * full_level
-
-  if count > 0 { heard_is_said(ring, signal, past, lane, age, count - 1) }
-}
-
-proof fn silence_adds_up(past: Past, signal: Int, lane: Lane, age: Int, count: Int) {
-  require past.ticks.is_empty()
-  claim past.said_from(signal, lane, age, count) == 0
-}
-
-proof fn scale_is_exact(link: Link, total: u16) {
-  require total <= link.memory * full_level
-  claim Scale.of(link).times(total) == link.weight.units * total / (100 * link.memory)
-
-  spec size = link.weight.units.abs()
-  spec divisor = 100 * link.memory
-  spec scale = Scale.of(link)
-  spec fraction = ((size % divisor) << fraction_bits).ceil_div(divisor)
-  fraction_is_fine(size % divisor, divisor, fraction, total)
-  prove Int(scale.high) * 65_536 + scale.low == fraction and scale.whole == size / divisor
-  prove (total * scale.high + total * scale.low / 65_536) / 1024
-    == total * fraction / (1 << fraction_bits)
-  prove size * total / divisor == size / divisor * total + size % divisor * total / divisor
-}
-
-proof fn fraction_is_fine(part: Int, divisor: Int, fraction: Int, total: Int) {
-  require 0 <= part < divisor <= 1600, 0 <= total <= 16_000
-  require 0 <= fraction * divisor - (part << fraction_bits) < divisor
-  claim total * fraction / (1 << fraction_bits) == part * total / divisor
-
-  spec exact = part * total / divisor
-  prove 0 <= total * (fraction * divisor - (part << fraction_bits)) < 1 << fraction_bits
-  prove (exact << fraction_bits) * divisor <= total * fraction * divisor
-  prove total * fraction * divisor < ((exact + 1) << fraction_bits) * divisor
 }

@@ -1,13 +1,16 @@
 // Sorts the tortoises into flocks, and has them all sense the same instant.
+part proofs/flocks
+
 import ./arena { Arena }
-import ./flock {
-  Encounter, Flock, Poses, Scenery, Sight, are_encounters, could_meet, drift, lifetime,
-}
-import ./geometry { Area, Heading, Point, cell_size }
+import ./encounters { Encounter, are_encounters, could_meet }
+import ./flock { Flock, Scenery, drift, lifetime }
+import ./geometry { Heading, Point, cell_size }
 import ./light { is_lit, shines_on }
 import ./nearby { Nearby, Run, Spot, have_own_ids }
+import ./poses { Poses }
 import ./ring { Level, full_level }
 import ./rows { Lanes, Mask, has_lane, lanes }
+import ./sight { Sight }
 import ./tortoise { is_one_step }
 
 pub data Pose { at: Point, heading: Heading, lamp: Level }
@@ -335,32 +338,4 @@ pub inline fn Flocks.sight_of(self, id: Size) -> Sight {
   claim result == @sight(id)
 
   @flocks[@places[id] / lanes].sight_of(@places[id] % lanes)
-}
-
-proof fn sights_are_fair(all: Flocks, arena: Arena) {
-  require all.is_formed(),
-    every flock in all.flocks { flock.has_seen_fairly(arena, all.poses, all.ids.size) }
-  claim every member in all.members { all.has_seen_fairly(arena, member.id) }
-
-  prove every slot, id in all.ids { all.has_seen_fairly(arena, id) } by {
-    place = all.places[id]
-    flock = all.flocks[place / lanes]
-    prove flock.slots.start + place % lanes == slot and all.at(id) == all.poses.at(slot)
-    slots_are_members(all, arena, all.at(id))
-  }
-}
-
-proof fn slots_are_members(all: Flocks, arena: Arena, at: Point) {
-  require all.is_formed()
-  claim if all.poses.shine_on(all.ids.size, arena, at) { all.shine_on(arena, at) }
-
-  prove every slot in 0..all.ids.size {
-    if (all.poses.lamp.get(slot) else 0) > 0
-        and shines_on(arena, all.poses.at(slot), :tortoise, at) {
-      all.shine_on(arena, at)
-    }
-  } by {
-    prove slot_of(all.places, all.flocks, all.ids[slot]) == slot
-      and is_member(all.members, all.ids[slot])
-  }
 }

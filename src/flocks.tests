@@ -1,8 +1,9 @@
 import sim
-import ./flock { safe_distance }
+import ./encounters { safe_distance }
 import ./geometry { full_circle, step_along }
 import ./helpers { any_arena, any_point }
 import ./light { Eyes, Glow }
+import ./sight { Sight }
 
 fn any_pose(arena: Arena) -> Pose {
   loop {

@@ -5,7 +5,7 @@ import ./geometry { Coordinates, NarrowCoordinate, Point, cell_size }
 import ./light { Glow }
 import ./png { Color, pixel_bytes }
 import ./rays { Viewers }
-import ./rows { LaneCount, Mask, has_lane, lanes, lanes_where }
+import ./rows { LaneCount, has_lane, lanes, lanes_where }
 import ./scene { Scene }
 
 pub const night = Color { red: 14, green: 17, blue: 28 }

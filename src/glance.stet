@@ -1,5 +1,7 @@
 // What a row of tortoises' eyes read. It's estimated in F32s, along with how far out that could be.
 // A level is a thousand times coarser than the sums, so the estimate nearly always settles it.
+part proofs/glance
+
 import ./arena { Arena }
 import ./geometry { Headings, cell_size, full_circle, unit_length }
 import ./light { Glow, is_dark, left_axis, shines_on }
@@ -179,28 +181,4 @@ pub inline fn Glance.levels(self) -> ([i32; lanes], [i32; lanes], Mask) {
   (left, left_open) = @left.levels()
   (right, right_open) = @right.levels()
   (left, right, left_open | right_open)
-}
-
-proof fn rounding_adds_little_reach(glow: Glow, across: i32, down: i32) {
-  spec x = F32(across)
-  spec y = F32(down)
-  claim if x.mul_add(x, y * y) < F32(glow.reach * glow.reach) { is_short(glow.reach, across, down) }
-
-  cases glow
-}
-
-proof fn overhead_is_dark(axis_x: F32, axis_y: F32, across: i32, down: i32) {
-  require is_unit(axis_x), is_unit(axis_y)
-
-  spec x = F32(across)
-  spec y = F32(down)
-  claim if across == 0 and down == 0 {
-    not (axis_x.mul_add(x, axis_y * y) > 0.0) and not (axis_x.mul_add(y, -axis_y * x) > 0.0)
-  }
-}
-
-proof fn axes_are_units() {
-  claim every heading in 0..full_circle {
-    is_unit(left_axes_x[heading]) and is_unit(left_axes_y[heading])
-  }
 }

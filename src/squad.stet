@@ -1,14 +1,16 @@
 // Up to 16 tortoises of one wiring, which think and step together wherever they are. Spare lanes
 // copy the first tortoise's start, and nothing sees or meets them.
+part proofs/squad
+
 import ./arena { Arena }
 import ./battery { Charges, full_charge }
 import ./brain { Action, Actions, Brains, Circuit, Speed, signal_index }
-import ./flock { Sight, levels_in }
 import ./geometry { Coordinates, Headings, Offset, Point, direction, full_circle, unit_length }
 import ./ground { Ground }
 import ./ring { Levels, full_level }
 import ./rows { Lane, LaneCount, Lanes, Mask, has_lane, lanes, lanes_where }
 import ./shell { Bumpers, covers_charger, is_clear_of_walls }
+import ./sight { Sight, levels_in }
 import ./tortoise { Start, Tortoise, is_one_step, speed_of, turn_of }
 import ./wiring { Sensor, Wiring }
 
@@ -334,30 +336,4 @@ pub inline fn Squad.move(edit self) {
     action = Action { left: @actions.left[k], right: @actions.right[k], lamp: @actions.lamp[k] }
     @charge[k] = battery.after_tick(@charge[k], action, has_lane(@on_charger, k))
   }
-}
-
-fn is_unit(x: Unit, y: Unit) -> Bool { x * x + y * y <= (unit_length + 1) * (unit_length + 1) }
-
-proof fn directions_are_units() {
-  claim every heading in 0..full_circle { is_unit(directions_x[heading], directions_y[heading]) }
-}
-
-proof fn step_is_short(x: Unit, y: Unit, speed: Speed) {
-  require is_unit(x, y)
-
-  spec across = x * speed / unit_length
-  spec down = y * speed / unit_length
-  claim across.abs() <= full_level and down.abs() <= full_level
-  claim across * across + down * down <= full_level * (full_level + 1)
-
-  part_is_short(x, speed)
-  part_is_short(y, speed)
-}
-
-proof fn part_is_short(along: Unit, speed: Speed) {
-  spec part = along * speed / unit_length
-  claim part.abs() <= full_level
-  claim part * part * unit_length * unit_length <= along * along * full_level * full_level
-
-  prove part.abs() * unit_length <= along.abs() * full_level
 }

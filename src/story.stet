@@ -2,11 +2,11 @@
 import ./geometry { degree }
 import ./page { Page, Phrase, number_size }
 import ./rows { all_lanes }
+import ./seating { lane_of, squad_of }
 import ./steering { Steering }
 import ./turns { Reader, Turn, Turns, smallest_told }
 import ./wiring { Wiring }
 import ./wiring_text { link_text }
-import ./seating { lane_of, squad_of }
 import ./world { World }
 
 // `turns` has an item for each squad, and `steerings` for each wiring.

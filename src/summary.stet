@@ -3,8 +3,8 @@ import unicode
 import ./battery
 import ./geometry { cell_size }
 import ./rows { Mask, has_lane, lanes }
-import ./tortoise { speed_of }
 import ./seating { Seat, lane_of, squad_of }
+import ./tortoise { speed_of }
 import ./world { World }
 
 // This has a lane for each tortoise in a squad.

@@ -4,12 +4,12 @@ import ./brain { Pushes }
 import ./geometry { cell_size }
 import ./page { Page, Phrase, number_size }
 import ./rows { Lane, has_lane }
+import ./seating { lane_of, squad_of }
 import ./steering { Cause, Rein, Steering }
 import ./tape { Still, Tape }
 import ./tortoise { turn_of }
 import ./wiring { Wiring }
 import ./wiring_text { link_text }
-import ./seating { lane_of, squad_of }
 import ./world { World }
 
 pub const header =

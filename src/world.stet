@@ -3,10 +3,7 @@
 import ./arena { Arena }
 import ./battery { Charge, full_charge }
 import ./brain { Circuit, is_push_of }
-import ./collisions {
-  Pair, are_apart, are_only_bumped, are_pairs_of, is_stepping_at, step_at, steps_of,
-  stop_collisions,
-}
+import ./collisions { Pair, are_apart, step_at, steps_of, stop_collisions }
 import ./flock { Scenery }
 import ./flocks { Flocks, Member, Pose }
 import ./geometry { Point }

@@ -1,0 +1,30 @@
+// Why what's true of each flock is true of each member.
+part of flocks
+
+proof fn sights_are_fair(all: Flocks, arena: Arena) {
+  require all.is_formed(),
+    every flock in all.flocks { flock.has_seen_fairly(arena, all.poses, all.ids.size) }
+  claim every member in all.members { all.has_seen_fairly(arena, member.id) }
+
+  prove every slot, id in all.ids { all.has_seen_fairly(arena, id) } by {
+    place = all.places[id]
+    flock = all.flocks[place / lanes]
+    prove flock.slots.start + place % lanes == slot and all.at(id) == all.poses.at(slot)
+    slots_are_members(all, arena, all.at(id))
+  }
+}
+
+proof fn slots_are_members(all: Flocks, arena: Arena, at: Point) {
+  require all.is_formed()
+  claim if all.poses.shine_on(all.ids.size, arena, at) { all.shine_on(arena, at) }
+
+  prove every slot in 0..all.ids.size {
+    if (all.poses.lamp.get(slot) else 0) > 0
+        and shines_on(arena, all.poses.at(slot), :tortoise, at) {
+      all.shine_on(arena, at)
+    }
+  } by {
+    prove slot_of(all.places, all.flocks, all.ids[slot]) == slot
+      and is_member(all.members, all.ids[slot])
+  }
+}
