@@ -35,7 +35,6 @@ pub fn Arena.new(width: Side, height: Side, take squares: List<Square>) -> Arena
 
     var in_row = 0
     for column in 0..width {
-      invariant every r in 0..row, c in 0..width { is_counted(walls_before, squares, width, c, r) }
       invariant in_row
         == corner(walls_before, width, column, row + 1) - corner(walls_before, width, column, row)
 
@@ -85,10 +84,7 @@ pub fn Arena.centers_of(self, kind: Square) -> List<Point> {
 
   var centers = List<Point>()
   for row in 0..@height {
-    invariant centers.all_distinct(at => at) and every at in centers { at.row() < row }
-
     for column in 0..@width {
-      invariant centers.all_distinct(at => at)
       invariant every at in centers { at.row() < row or (at.row() == row and at.column() < column) }
 
       if @square(column, row) == kind { centers.push(square_center(column, row)) }

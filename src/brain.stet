@@ -60,13 +60,6 @@ pub fn Circuit.new(wiring: Wiring) -> Circuit {
   var wires = List.filled(output_count + wiring.nerves.size, List<Wire>())
   for index, link in wiring.links {
     invariant every signal, ring in rings { signals.get(ring) == signal }
-    invariant every group in wires {
-      every wire in group { wire.is_true_to(wiring.links, signals) }
-    }
-
-    invariant every i in 0..index {
-      wires.get(target_index(wiring.links[i].to)) is some(group) and has_link(group, i)
-    }
 
     ring = rings.get_or_insert(signal_index(link.from), signals.size)
     if ring == signals.size { signals.push(signal_index(link.from)) }
@@ -155,9 +148,6 @@ pub fn Brains.new(wiring: Wiring, circuit: Circuit) -> Brains {
   claim result.circuit == circuit and result.past.ticks.is_empty()
 
   spec past = Past { ticks: [] }
-  prove every link in wiring.links, lane in 0..lanes { past.push_of(link, lane) == 0 } by {
-    silence_adds_up(past, signal_index(link.from), lane, link.delay, link.memory)
-  }
 
   Brains {
     signals: List.filled(sensor_count + wiring.nerves.size, [0; lanes]),
@@ -191,7 +181,6 @@ pub inline fn Brains.think(edit self, circuit: Circuit) -> Actions {
   }
 
   for nerve in 0..circuit.wires.size - output_count {
-    invariant every sensor in 0..sensor_count { @signals.get(sensor) == (old @signals).get(sensor) }
     invariant every index, link in circuit.links {
       if output_count <= target_index(link.to) < output_count + nerve {
         is_push_of(link, @past, @pushes[index])

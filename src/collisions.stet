@@ -157,14 +157,12 @@ inline fn stop_at_standing(edit squads: [Squad], pairs: [Pair], edit meetings: L
 
   meetings.clear()
   for done, (a, b) in pairs {
-    invariant are_only_bumped(squads, old squads)
     invariant every seat: Seat {
       is_stepping_at(squads, seat)
         == (is_stepping_at(old squads, seat)
           and every i in 0..done { not runs_into(old squads, pairs[i], seat) })
     }
 
-    invariant every pair in meetings { pairs.has(pair) and would_meet(old squads, pair) }
     invariant every i in 0..done {
       if would_meet(old squads, pairs[i]) { meetings.has(pairs[i]) }
     }
@@ -186,14 +184,7 @@ inline fn stop_both(edit squads: [Squad], meetings: [Pair]) {
       == (is_stepping_at(old squads, seat) and every (a, b) in meetings { seat != a and seat != b })
   }
 
-  for done, (a, b) in meetings {
-    invariant are_only_bumped(squads, old squads)
-    invariant every seat: Seat {
-      is_stepping_at(squads, seat)
-        == (is_stepping_at(old squads, seat)
-          and every i in 0..done { seat != meetings[i].0 and seat != meetings[i].1 })
-    }
-
+  for (a, b) in meetings {
     bump(edit squads, a, goal_of(squads, b))
     bump(edit squads, b, goal_of(squads, a))
   }

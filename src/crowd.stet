@@ -31,7 +31,6 @@ pub fn scatter(
   var rng = random.new(seed), starts = List<Start>()
   for wiring, count in counts {
     invariant are_free(free, placed, arena) and are_free(free, starts, arena)
-    invariant if are_spread_out(placed, arena) { are_spread_out(placed + starts, arena) }
 
     for number in 1..count + 1 {
       invariant are_free(free, placed, arena) and are_free(free, starts, arena)

@@ -61,18 +61,8 @@ pub inline fn find_encounters(
   }
 
   encounters.clear()
-  for done, run in in_touch {
-    invariant every each in encounters { each.is_sound(slots, count) }
-    invariant every earlier in in_touch[..done], slot in earlier.start..earlier.end {
-      has_encounters_with(encounters, slots, poses, slot)
-    }
-
+  for run in in_touch {
     for start in run.start..run.end by lanes {
-      invariant every each in encounters { each.is_sound(slots, count) }
-      invariant every earlier in in_touch[..done], slot in earlier.start..earlier.end {
-        has_encounters_with(encounters, slots, poses, slot)
-      }
-
       invariant every slot in run.start..min(start, run.end) {
         has_encounters_with(encounters, slots, poses, slot)
       }
@@ -122,13 +112,6 @@ inline fn add_encounters(
   for other in Lanes(near & first_lanes(others.end - others.start)) {
     invariant every k in 0..lanes {
       if _rest.has(k) { others.start + k < others.end }
-    }
-
-    invariant every each in encounters { each.is_sound(slots, count) }
-    invariant every slot: Int {
-      if has_encounters_with(old encounters, slots, poses, slot) {
-        has_encounters_with(encounters, slots, poses, slot)
-      }
     }
 
     invariant every k in 0..others.end - others.start {

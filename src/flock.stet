@@ -136,7 +136,6 @@ simd fn Flock.survey(edit self, scenery: Scenery, poses: Poses, everyone: Nearby
   @range = proof_only(range)
   prove has_members(range, @slots, everyone)
   everyone.list_runs(range.grown(safe_distance + drift), @slots.start + 1, edit @in_touch)
-  prove has_neighbors(@in_touch, range, @slots, everyone)
 
   if @uses_eyes != 0 {
     @lamps.survey(range, scenery.lamps, Glow.lamp.reach, scenery.walls, @uses_eyes.count_ones())
@@ -201,11 +200,6 @@ simd fn Flock.look(edit self, arena: Arena, poses: Poses, everyone: ProofOnly<Ne
   spec count = everyone.spots.size
   viewers = @viewers(poses)
   prove every k in 0..lanes { @range.has(viewers.at(k)) }
-  prove every slot in @slots.start + 1..count, lane in 0..@size() {
-    if could_meet(poses.at(@slots.start + lane), poses.at(slot)) {
-      any run in @in_touch { run.has(slot) }
-    }
-  }
 
   find_encounters(edit @encounters, @slots, @in_touch, poses, viewers, proof_only(count))
 
@@ -234,11 +228,7 @@ inline fn find_lit_tortoises(
 
   scene.clear_lamps()
   for run in in_sight {
-    invariant every lamp in scene.lamps.places { poses.has_lamp_at(count, lamp) }
-
     for start in run.start..run.end by lanes {
-      invariant every lamp in scene.lamps.places { poses.has_lamp_at(count, lamp) }
-
       (x, y) = poses.places_from(start)
       levels = poses.lamp[start..start + lanes]
       shining = lanes_within(Glow.tortoise.reach, frame, x, y) & lanes_where(k => levels[k] > 0)
@@ -247,9 +237,6 @@ inline fn find_lit_tortoises(
           if _rest.has(k) { start + k < run.end and levels[k] > 0 }
         }
 
-        invariant every lamp in scene.lamps.places { poses.has_lamp_at(count, lamp) }
-
-        prove poses.has_lamp_at(count, poses.at(start + lane))
         scene.add_lamp(Lamp { x: x[lane], y: y[lane], level: F32(levels[lane]) })
       }
     }

@@ -164,10 +164,6 @@ inline fn note_poses(edit poses: Poses, ids: [Size], pose_of: fn(Size) -> Pose) 
   }
 
   for slot, id in ids {
-    invariant every i in 0..slot {
-      poses.at(i) == pose_of(ids[i]).at and poses.lamp.get(i) == pose_of(ids[i]).lamp
-    }
-
     pose = pose_of(id)
     (poses.x[slot], poses.y[slot]) = (i32(pose.at.x), i32(pose.at.y))
     (poses.heading[slot], poses.lamp[slot]) = (i32(pose.heading), i32(pose.lamp))
@@ -204,15 +200,9 @@ fn Flocks.regroup(edit self, spots: [Spot]) {
   @ids.clear()
   for spot in @index.spots { @ids.push(@members[spot.id].id) }
   prove every slot, spot in @index.spots { @ids[slot] == @members[spot.id].id }
-  prove every id, member in @members { @ids.has(member.id) } by {
-    prove @index.spots.has(spots[id])
-  }
-
-  prove every later in 0..@ids.size, earlier in 0..later { @ids[earlier] != @ids[later] }
 
   var count: Size = 0, start: Size = 0
   while start < spots.size {
-    invariant count <= @flocks.size and start <= spots.size
     invariant every flock in @flocks[..count] { flock.fits(start) }
     invariant every slot in 0..start { slot_of(@places, @flocks[..count], @ids[slot]) == slot }
 
@@ -262,7 +252,6 @@ pub fn Flocks.list_encounters(self, edit pairs: List<(Size, Size)>) {
 
   pairs.clear()
   for done, flock in @flocks {
-    invariant are_slot_pairs(pairs, @ids)
     invariant every earlier in @flocks[..done] {
       has_pairs(pairs, @ids, earlier.slots, earlier.encounters)
     }
@@ -279,8 +268,6 @@ pub fn Flocks.list_encounters(self, edit pairs: List<(Size, Size)>) {
     prove any each in flock.encounters {
       each.slot == later and has_lane(each.members, place % lanes)
     }
-
-    prove has_pairs(pairs, @ids, flock.slots, flock.encounters)
   }
 
   prove every a: Point, b: Point { could_meet(a, b) == could_meet(b, a) }
@@ -314,12 +301,8 @@ inline fn add_pairs(
   claim every pair in old pairs { pairs.has(pair) }
 
   for done, encounter in encounters {
-    invariant are_slot_pairs(pairs, ids) and has_pairs(pairs, ids, slots, encounters[..done])
-    invariant every pair in old pairs { pairs.has(pair) }
-
     for lane in Lanes(encounter.members) {
       invariant are_slot_pairs(pairs, ids) and has_pairs(pairs, ids, slots, encounters[..done])
-      invariant every pair in old pairs { pairs.has(pair) }
       invariant every k in 0..lanes {
         if has_lane(encounter.members, k) {
           _rest.has(k) or has_pair(pairs, ids, slots.start + k, encounter.slot)

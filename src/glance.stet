@@ -115,10 +115,6 @@ inline fn Sums.add(
   scale = F32(F64(glow.strength * cell_size) / F64(glow.reach * glow.reach * unit_length))
   power = scale * lamp.level
   for k in 0..lanes {
-    invariant every i in 0..lanes {
-      (i < k and shines_on(arena, lamp.at(), glow, viewers.at(i))) or @is_same_for(i, old self)
-    }
-
     (across, down) = (lamp.x - viewers.x[k], lamp.y - viewers.y[k])
     (x, y) = (F32(across), F32(down))
     squared = x.mul_add(x, y * y)
@@ -129,7 +125,6 @@ inline fn Sums.add(
     (lights_left, lights_right) = (is_seen & (to_left > 0.0), is_seen & (to_right > 0.0))
     proof rounding_adds_little_reach(glow, across, down)
     proof overhead_is_dark(axes.x[k], axes.y[k], across, down)
-    prove if lights_left or lights_right { shines_on(arena, lamp.at(), glow, viewers.at(k)) }
     @left[k] = if lights_left { to_left.mul_add(gain, @left[k]) } else { @left[k] }
     @right[k] = if lights_right { to_right.mul_add(gain, @right[k]) } else { @right[k] }
     @left_count[k] = if lights_left { @left_count[k] + 1.0 } else { @left_count[k] }

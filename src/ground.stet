@@ -23,7 +23,6 @@ pub fn Ground.new(arena: Arena) -> Ground {
   stride = arena.width + 1
   var corners = List<u8>()
   for row in 0..arena.height + 1 {
-    invariant corners.size == row * stride
     invariant every r in 0..row, c in 0..stride {
       corners.get(r * stride + c) == bits_around(arena, c, r)
     }
@@ -33,8 +32,6 @@ pub fn Ground.new(arena: Arena) -> Ground {
       invariant every r in 0..row, c in 0..stride {
         corners.get(r * stride + c) == bits_around(arena, c, r)
       }
-
-      invariant every c in 0..column { corners.get(row * stride + c) == bits_around(arena, c, row) }
 
       corners.push(bits_around(arena, column, row))
     }
@@ -79,10 +76,6 @@ pub inline fn Ground.footing(self, xs: Coordinates, ys: Coordinates) -> Footing 
   }
 
   for k in 0..lanes { around[k] = @corners[Int(rows[k]) * @stride + columns[k]] }
-
-  prove every k in 0..lanes {
-    around[k] == bits_around(@arena, nearest_line(xs[k]), nearest_line(ys[k]))
-  }
 
   on_wall = lanes_where(k => meets_wall(around[k], xs[k], ys[k]))
   on_charger = lanes_where(k => meets_charger(around[k], xs[k], ys[k]))

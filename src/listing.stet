@@ -139,8 +139,6 @@ fn crowd_sizes(crowds: [Crowd], wirings: [Wiring], room: Size) -> List<Size> {
   indexes = crowds.map(each => find_wiring(wirings, each.wiring, each.line))
   var sizes: List<Size> = List.filled(wirings.size, 0), left = room
   for done, each in crowds {
-    invariant are_sizes_of(sizes, crowds[..done], wirings)
-
     if each.count > left {
       fail Mistake { line: each.line, message: "there's only room for {left} more on the floor" }
     }
@@ -174,6 +172,5 @@ fn sort_by_name(edit starts: List<Start>, arena: ProofOnly<Arena>) {
   claim starts.all_distinct(start => start.name) == (old starts).all_distinct(start => start.name)
 
   starts.sort_by(start => start.name[..])
-  proof permutation_distinct(starts, old starts, start => start.at)
   proof permutation_distinct(starts, old starts, start => start.name)
 }

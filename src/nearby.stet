@@ -70,12 +70,6 @@ pub fn Nearby.new(arena: Arena, min_block: Int, expected_spots: Size, tallness: 
     rows = ((arena.height * cell_size - 1) >> row_shift) + 1
     if (1 << shift) >= min_block and columns * rows <= 16 * (expected_spots + 1) {
       grid = Grid { shift, row_shift, columns, rows }
-      prove every at: Point {
-        if arena.has_point(at) { grid.has(at) }
-      } by {
-        shifting_keeps_order(at.x, arena.width * cell_size - 1, shift)
-        shifting_keeps_order(at.y, arena.height * cell_size - 1, row_shift)
-      }
 
       starts: List<Size> = List.filled(columns * rows + 1, 0)
       return Nearby { grid, starts, spots: [], arena: proof_only(arena) }
@@ -133,16 +127,9 @@ pub fn Nearby.refill(edit self, spots: [Spot]) {
     @spots[@starts[block]] = spot
   }
 
-  prove every block, start in @starts { start == count_before(blocks, block) } by {
-    next_block_follows(blocks, block)
-  }
+  prove every block, start in @starts { start == count_before(blocks, block) }
 
-  proof blocks_are_in_order(blocks)
-  proof places_differ(blocks)
   proof every_place_is_taken(blocks)
-  prove every index, spot in spots {
-    grid.has(spot.at) and is_in_block(@starts, block_at(grid, spot.at), place_of(blocks, index))
-  }
 
   prove every position, spot in @spots {
     any index in 0..spots.size { place_of(blocks, index) == position and spots[index] == spot }
@@ -186,7 +173,6 @@ pub fn Nearby.list_runs(self, area: Area, first: Size, edit runs: List<Run>) {
   runs.clear()
   blocks = @grid.blocks_in(area)
   for row in blocks.top..blocks.bottom {
-    invariant every run in runs { first <= run.start < run.end <= @spots.size }
     invariant every position in first..@spots.size {
       if area.has(@spots[position].at) and (@spots[position].at.y >> @grid.row_shift) < row {
         any run in runs { run.has(position) }
@@ -206,11 +192,6 @@ inline fn Grid.blocks_in(self, area: Area) -> Area {
       result.left <= (at.x >> @shift) < result.right
         and result.top <= (at.y >> @row_shift) < result.bottom
     }
-  } by {
-    shifting_keeps_order(max(area.left, 0), at.x, @shift)
-    shifting_keeps_order(at.x, area.right, @shift)
-    shifting_keeps_order(max(area.top, 0), at.y, @row_shift)
-    shifting_keeps_order(at.y, area.bottom, @row_shift)
   }
 
   Area {

@@ -212,10 +212,6 @@ pub inline fn suspects_among(
 
   var bits = [u32(0); lanes]
   for index, slab in slabs.first_items(32) {
-    invariant every i in 0..index, k in 0..lanes {
-      if shades(slabs[i], lamps.lamp(k).at(), frame, reach) { has_bit(bits[k], i) }
-    }
-
     suspected = may_shade(slab, lamps, frame) & lanes_within(reach, slab, lamps.x, lamps.y)
     prove every k in 0..lanes {
       if shades(slab, lamps.lamp(k).at(), frame, reach) { has_lane(suspected, k) }

@@ -186,6 +186,8 @@ pub inline fn Scene.each_lamp_within(self, distance: Reach, at: Point, visit: fn
       }
 
       lamp = row.lamp(lane)
+
+      // The callers' proofs need to know that this is one of the scene's lamps.
       prove lamp.at() == @lamps.places[index * lanes + lane]
       if at.is_within(distance, lamp.at()) {
         visit(Spot { at: lamp.at(), id: 0, lamp: i32(whole(lamp.level)) })
@@ -286,7 +288,6 @@ inline fn Scene.try_row(
       seen |= walk_rays(arena, lamp, viewers, unsure & wanted, reach)
     }
 
-    prove @is_fair(arena, lamp.at(), viewers, reach, seen)
     seen_by[lane] = seen
     shining &= ~(u16(seen == 0) << lane)
   }
@@ -338,13 +339,6 @@ inline fn find_suspects(
     }
 
     bits = suspects_among(slabs[word * 32..], lamps, frame, reach)
-    prove every k in 0..lanes, index in word * 32..min(word * 32 + 32, slabs.size) {
-      if shades(slabs[index], lamps.lamp(k).at(), frame, reach) {
-        has_bit(bits[k], index % 32) and bits[k] != 0
-      }
-    } by {
-      prove slabs[index] == slabs[word * 32..][index % 32]
-    }
 
     suspects[word] = bits
     suspected |= lanes_where(k => bits[k] != 0)
@@ -373,14 +367,12 @@ inline fn try_suspects(
 
   var rays = Rays(lamp, viewers)
   for word in 0..slabs.size.ceil_div(32) {
-    invariant rays.lamp.at() == lamp.at() and rays.viewers == viewers
     invariant every index in 0..min(word * 32, slabs.size) {
       if has_bit(suspects[index / 32][lane], index % 32) { rays.has_tried(slabs[index]) }
     }
 
     var untried: u64 = suspects[word][lane]
     while untried != 0 {
-      invariant rays.lamp.at() == lamp.at() and rays.viewers == viewers
       invariant every index in 0..min(word * 32 + 32, slabs.size) {
         if has_bit(suspects[index / 32][lane], index % 32) {
           rays.has_tried(slabs[index]) or (index / 32 == word and has_bit(untried, index % 32))
@@ -412,10 +404,6 @@ simd fn walk_rays(arena: Arena, lamp: Lamp, viewers: Viewers, wanted: Mask, reac
   near = lanes_within(reach, lamp.at().area().box(), viewers.x, viewers.y)
   var clear: Mask = 0
   for lane in Lanes(wanted & near) {
-    invariant every k in 0..lanes {
-      if has_lane(clear, k) { not is_hidden(arena, viewers.at(k), lamp.at()) }
-    }
-
     clear |= u16(shadow.is_clear(arena, viewers.at(lane), lamp.at())) << lane
   }
 
@@ -437,7 +425,6 @@ proof fn listed_slabs_stop_rays(walls: Walls, area: Area, slabs: [Box], lamp: Po
       any slab in slabs { stops(slab, lamp, at) }
     }
   } by {
-    prove walls.has_wall_in(area, column, row)
     prove every slab in slabs {
       if is_slab_over(slab, column, row) { stops(slab, lamp, at) }
     } by {

@@ -38,11 +38,6 @@ pub fn Seating.new(starts: [Start]) -> Seating {
   var seating = Seating { rosters: [], seats: List.filled(starts.size, 0) }
   order = List.filled_by(starts.size, id => Size(id)).sorted_by(id => starts[id].wiring)
   for done, id in order {
-    invariant seating.seats.size == starts.size and seating.has_no_strays()
-    invariant every roster in seating.rosters, each in roster {
-      starts[each].wiring == starts[roster[0]].wiring
-    }
-
     invariant every i in 0..done { seating.has_seated(order[i]) }
     invariant every roster in seating.rosters {
       every each in roster { order[..done].has(each) }

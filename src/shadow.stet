@@ -29,7 +29,6 @@ pub proof fn walls_hide(
   claim is_hidden(arena, from, to)
 
   passing_is_touching(from, to, part, whole, column, row)
-  prove is_in_the_way(arena, from, to, column, row)
 }
 
 // Whether the straight line between the points touches no wall, not even at a corner.

@@ -111,11 +111,6 @@ pub proof fn edge_is_far(arena: Arena, at: Point) {
   prove not overlaps_wall(arena, at, at.column(), (at.y + radius - 1) / cell_size)
 }
 
-pub proof fn center_is_clear(arena: Arena, at: Point) {
-  require arena.is_open_center(at)
-  claim is_clear_of_walls(arena, at)
-}
-
 pub proof fn overlap_is_mutual() {
   claim every a: Point, b: Point { overlap(a, b) == overlap(b, a) }
 }
@@ -123,8 +118,6 @@ pub proof fn overlap_is_mutual() {
 pub proof fn centers_are_apart(arena: Arena, a: Point, b: Point) {
   require arena.is_open_center(a), arena.is_open_center(b), a != b
   claim not overlap(a, b)
-
-  prove (b.x - a.x).abs() >= cell_size or (b.y - a.y).abs() >= cell_size
 }
 
 // Two shells can't be on one charging place without overlapping.
@@ -135,5 +128,4 @@ pub proof fn charger_feeds_one(arena: Arena, a: Point, b: Point) {
   (a_x, a_y) = (a.x % cell_size - cell_size / 2, a.y % cell_size - cell_size / 2)
   (b_x, b_y) = (b.x % cell_size - cell_size / 2, b.y % cell_size - cell_size / 2)
   prove (a_x + b_x) * (a_x + b_x) + (a_y + b_y) * (a_y + b_y) >= 0
-  prove (b_x - a_x) * (b_x - a_x) + (b_y - a_y) * (b_y - a_y) < diameter * diameter
 }

@@ -54,10 +54,6 @@ pub fn Squad.new(starts: [Start], wiring: Wiring, circuit: Circuit, ground: Grou
   var x: Coordinates = [0; lanes], y: Coordinates = [0; lanes]
   var heading: Headings = [0; lanes], charge: Charges = [0; lanes]
   for k in 0..lanes {
-    invariant every lane in 0..k {
-      Point { x: x[lane], y: y[lane] } == starts[if lane < starts.size { lane } else { 0 }].at
-    }
-
     start = starts[if k < starts.size { k } else { 0 }]
     (x[k], y[k]) = (i32(start.at.x), i32(start.at.y))
     (heading[k], charge[k]) = (i32(start.heading), start.charge)
@@ -266,8 +262,6 @@ inline fn Squad.aim(edit self) {
   for k in 0..lanes { along_y[k] = directions_y[@heading[k]] }
   proof directions_are_units()
   for k in 0..lanes {
-    invariant every lane in 0..k { is_one_step(@at(lane), @goal(lane)) }
-
     speed = speed_of(@actions.left[k], @actions.right[k])
     proof step_is_short(along_x[k], along_y[k], speed)
     @goal_x[k] = @x[k] + along_x[k] * speed / unit_length

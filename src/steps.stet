@@ -33,16 +33,10 @@ pub proof fn order_is_ignored(arena: Arena, steps: [Step], shuffled: [Step], ste
   claim step.end(arena, steps) == step.end(arena, shuffled)
 
   permutation_has_same_items(steps, shuffled)
-  prove every other in steps + [step] {
-    other.is_open(arena, steps) == other.is_open(arena, shuffled)
-  }
 }
 
 // Two tortoises that were apart still are.
 pub proof fn shells_stay_apart(arena: Arena, steps: [Step], a: Step, b: Step) {
   require steps.has(a), steps.has(b), not overlap(a.from, b.from)
   claim not overlap(a.end(arena, steps), b.end(arena, steps))
-
-  shell.overlap_is_mutual()
-  prove a.from != b.from
 }

@@ -75,10 +75,6 @@ fn wall_bits(arena: Arena, left: Size, top: Size) -> [u64; tile_side] {
 
   var bits = [u64(0); tile_side]
   for row in 0..min(tile_side, arena.height - top) {
-    invariant every r in 0..tile_side, c in 0..64 {
-      has_bit(bits[r], c) == (r < row and c < tile_side and arena.has_wall(left + c, top + r))
-    }
-
     for column in 0..min(tile_side, arena.width - left) {
       invariant every r in 0..tile_side, c in 0..64 {
         has_bit(bits[r], c)
@@ -87,7 +83,6 @@ fn wall_bits(arena: Arena, left: Size, top: Size) -> [u64; tile_side] {
             and arena.has_wall(left + c, top + r))
       }
 
-      proof set_bit_if(bits[row], column, arena.is_wall(left + column, top + row))
       bits[row] |= u64(arena.is_wall(left + column, top + row)) << column
     }
   }
@@ -106,10 +101,8 @@ fn slabs_of(take bits: [u64; tile_side]) -> List<Slab> {
   var slabs = List<Slab>()
   for top in 0..tile_side {
     invariant every row in 0..top { bits[row] == 0 }
-    invariant are_left_or_covered(walls, bits, slabs)
 
     while bits[top] != 0 {
-      invariant every row in 0..top { bits[row] == 0 }
       invariant are_left_or_covered(walls, bits, slabs)
 
       left = bits[top].trailing_zeros()
@@ -125,8 +118,6 @@ fn slabs_of(take bits: [u64; tile_side]) -> List<Slab> {
             == (has_bit(before[row], column)
               and not (top <= row < bottom and left <= column < right))
         }
-
-        invariant every row in 0..top { bits[row] == 0 }
 
         proof run_is_cleared(bits[bottom], left, right)
         bits[bottom] &= ~run
@@ -180,10 +171,6 @@ pub fn Walls.list_slabs(self, area: Area, edit found: List<Box>) {
 
   tiles = @tiles_in(area)
   for row in tiles.top..tiles.bottom {
-    invariant every c: Int, r: Int {
-      if @has_wall_in(area, c, r) and r / tile_side < row { has_slab_over(found, c, r) }
-    }
-
     for column in tiles.left..tiles.right {
       invariant every c: Int, r: Int {
         if @has_wall_in(area, c, r)
@@ -194,12 +181,7 @@ pub fn Walls.list_slabs(self, area: Area, edit found: List<Box>) {
 
       slabs = @tiles[row * @columns + column]
       prove are_slabs_of(slabs, @arena, column * tile_side, row * tile_side)
-      spec before = found
       for done, slab in slabs {
-        invariant every c: Int, r: Int {
-          if has_slab_over(before, c, r) { has_slab_over(found, c, r) }
-        }
-
         invariant every c: Int, r: Int {
           if @has_wall_in(area, c, r)
               and covers(slabs[..done], c - column * tile_side, r - row * tile_side) {

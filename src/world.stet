@@ -82,7 +82,6 @@ pub fn World.new(setup: Setup) -> World {
   var squads = List<Squad>()
   for index, ids in rosters {
     invariant squads.size == index and are_wired(squads, circuits)
-    invariant every squad in squads { squad.is_well_placed(arena) }
     invariant every at, squad in squads {
       squad.size == rosters[at].size and every lane, id in rosters[at] {
         squad.at(lane) == starts[id].at and squad.wiring == starts[id].wiring
@@ -93,7 +92,6 @@ pub fn World.new(setup: Setup) -> World {
     squads.push(Squad(ids.map(id => starts[id]), wirings[wiring], circuits[wiring], ground))
   }
 
-  prove every id, seat in seats { step_at(squads, seat).from == starts[id].at }
   eyes = wirings.map(wiring => wiring.reads(:left_eye) or wiring.reads(:right_eye))
   hutch_eyes =
     wirings.map(wiring => wiring.reads(:left_hutch_eye) or wiring.reads(:right_hutch_eye))
@@ -312,14 +310,7 @@ inline fn plan_one(
     squad.is_well_placed(arena)
   claim is_plan_of(squad, old squad, index, arena, flocks)
 
-  for lane in 0..squad.size {
-    invariant every k in 0..lane {
-      squad.eyes[k] == flocks.sight(index * lanes + k).eyes
-        and squad.hutch_eyes[k] == flocks.sight(index * lanes + k).hutch_eyes
-    }
-
-    squad.see(lane, flocks.sight_of(index * lanes + lane))
-  }
+  for lane in 0..squad.size { squad.see(lane, flocks.sight_of(index * lanes + lane)) }
 
   squad.plan(circuits[squad.wiring], arena, ground)
 }

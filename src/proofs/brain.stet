@@ -9,11 +9,6 @@ proof fn heard_is_said(ring: Ring, signal: Int, past: Past, lane: Lane, age: Int
   if count > 0 { heard_is_said(ring, signal, past, lane, age, count - 1) }
 }
 
-proof fn silence_adds_up(past: Past, signal: Int, lane: Lane, age: Int, count: Int) {
-  require past.ticks.is_empty()
-  claim past.said_from(signal, lane, age, count) == 0
-}
-
 proof fn scale_is_exact(link: Link, total: u16) {
   require total <= link.memory * full_level
   claim Scale.of(link).times(total) == link.weight.units * total / (100 * link.memory)
@@ -34,8 +29,5 @@ proof fn fraction_is_fine(part: Int, divisor: Int, fraction: Int, total: Int) {
   require 0 <= fraction * divisor - (part << fraction_bits) < divisor
   claim total * fraction / (1 << fraction_bits) == part * total / divisor
 
-  spec exact = part * total / divisor
   prove 0 <= total * (fraction * divisor - (part << fraction_bits)) < 1 << fraction_bits
-  prove (exact << fraction_bits) * divisor <= total * fraction * divisor
-  prove total * fraction * divisor < ((exact + 1) << fraction_bits) * divisor
 }

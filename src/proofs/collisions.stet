@@ -24,6 +24,4 @@ proof fn lengths_add_up(a_x: Int, a_y: Int, a: Int, b_x: Int, b_y: Int, b: Int) 
   prove (b * a_x - a * b_x) * (b * a_x - a * b_x) + (b * a_y - a * b_y) * (b * a_y - a * b_y) >= 0
   prove b * b * (a_x * a_x + a_y * a_y) < b * b * a * a
     and a * a * (b_x * b_x + b_y * b_y) < a * a * b * b
-  prove a * b * (a_x * b_x + a_y * b_y) < a * b * a * b
-  prove a_x * b_x + a_y * b_y < a * b
 }

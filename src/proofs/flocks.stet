@@ -17,14 +17,4 @@ proof fn sights_are_fair(all: Flocks, arena: Arena) {
 proof fn slots_are_members(all: Flocks, arena: Arena, at: Point) {
   require all.is_formed()
   claim if all.poses.shine_on(all.ids.size, arena, at) { all.shine_on(arena, at) }
-
-  prove every slot in 0..all.ids.size {
-    if (all.poses.lamp.get(slot) else 0) > 0
-        and shines_on(arena, all.poses.at(slot), :tortoise, at) {
-      all.shine_on(arena, at)
-    }
-  } by {
-    prove slot_of(all.places, all.flocks, all.ids[slot]) == slot
-      and is_member(all.members, all.ids[slot])
-  }
 }

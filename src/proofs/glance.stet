@@ -5,8 +5,6 @@ proof fn rounding_adds_little_reach(glow: Glow, across: i32, down: i32) {
   spec x = F32(across)
   spec y = F32(down)
   claim if x.mul_add(x, y * y) < F32(glow.reach * glow.reach) { is_short(glow.reach, across, down) }
-
-  cases glow
 }
 
 proof fn overhead_is_dark(axis_x: F32, axis_y: F32, across: i32, down: i32) {

@@ -78,8 +78,6 @@ proof fn setups_agree(a: Listing, b: Listing, first: Setup, second: Setup, seed:
   )
   claim first == second
 
-  prove is_permutation(first.wirings, second.wirings)
-
   permutation_sorted(first.wirings, second.wirings, (x, y) => x.name < y.name)
   prove every placed: List<Start>, sizes: List<Size>, other_placed: List<Start>, other_sizes: List<Size> {
     if is_made_with(first, a, seed, placed, sizes)
@@ -104,10 +102,8 @@ proof fn placings_agree(
   claim first == second
 
   (plain_a, plain_b) = (a.map(each => each.unnumbered()), b.map(each => each.unnumbered()))
-  permutation_map(plain_a, plain_b, each => start_of(each, wirings))
   prove starts_of(plain_a, wirings) == starts_of(a, wirings)
     and starts_of(plain_b, wirings) == starts_of(b, wirings)
-  prove is_permutation(first, second)
   permutation_sorted(first, second, (x, y) => x.name < y.name)
 }
 
@@ -117,6 +113,7 @@ proof fn sizes_agree(a: [Crowd], b: [Crowd], first: [Size], second: [Size], wiri
   claim first == second
 
   prove every wiring in 0..first.size { first[wiring] == second[wiring] } by {
+    // Each size is a sum over the lines, which neither their order nor their numbers can change.
     permutation_sum(
       a.map(each => each.unnumbered()),
       b.map(each => each.unnumbered()),
@@ -141,9 +138,5 @@ proof fn spread_out_is_sound(setup: Setup) {
     a == b or not shell.overlap(starts[a].at, starts[b].at)
   } by {
     shell.centers_are_apart(arena, starts[a].at, starts[b].at)
-  }
-
-  prove every start in starts { shell.is_clear_of_walls(arena, start.at) } by {
-    shell.center_is_clear(arena, start.at)
   }
 }

@@ -14,21 +14,11 @@ proof fn next_block_follows(blocks: [Int], block: Int) {
   claim count_before(blocks, block + 1) == count_before(blocks, block) + count_in(blocks, block)
 }
 
-proof fn blocks_are_in_order(blocks: [Int]) {
-  claim every earlier: Int, later: Int {
-    if earlier <= later {
-      count_before(blocks, earlier) <= count_before(blocks, later) <= blocks.size
-    }
-  }
-}
-
 proof fn place_is_in_block(blocks: [Int], index: Int) {
   require 0 <= index < blocks.size
   claim count_before(blocks, blocks[index])
     <= place_of(blocks, index)
     < count_before(blocks, blocks[index] + 1)
-
-  next_block_follows(blocks, blocks[index])
 }
 
 proof fn two_places_differ(blocks: [Int], a: Int, b: Int) {
@@ -59,8 +49,4 @@ proof fn every_place_is_taken(blocks: [Int]) {
 
   places_differ(blocks)
   pigeonhole_in_range(range_list(0, blocks.size), index => place_of(blocks, index), 0, blocks.size)
-}
-
-proof fn shifting_keeps_order(a: Int, b: Int, shift: Shift) {
-  claim if 0 <= a <= b { 0 <= (a >> shift) <= (b >> shift) }
 }

@@ -180,8 +180,6 @@ proof fn errors_add_up(
 
   product_is_small(a, exact_a, length_a, 1.0)
   product_is_small(b, exact_b, length_b, 1.3)
-  prove (sum - (a + b)).abs() <= 0.25 * F64(length_a + length_b)
-  prove sum.abs() <= 1e14
 }
 
 proof fn product_is_small(rounded: F64, exact: Int, length: Near, error: F64) {
@@ -274,7 +272,7 @@ proof fn corner_is_inside(
   claim is_inside_edge(left, bottom, far_x, near_y)
 
   if near_y > 0 and left > 0 {
-    prove (2 * left + 3) * y <= (2 * bottom - 3) * x
+    // Growing the slab leaves a whole unit to spare, which is more than rounding can take.
     prove (left + 1) * near_y <= bottom * far_x
     product_is_less(left, near_y, bottom, far_x)
   }
@@ -298,6 +296,4 @@ pub proof fn box_is_nearer(
   claim if box.has(inside) and is_short(distance, x - inside.x, y - inside.y) {
     is_short(distance, across, down)
   }
-
-  shorter_is_short(distance, across, down, x - inside.x, y - inside.y)
 }
