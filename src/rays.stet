@@ -7,7 +7,7 @@ part proofs/rays
 import ./geometry { Box, Coordinates, NarrowCoordinate, Point }
 import ./rows { Floats, Lane, Mask, has_lane, lanes, lanes_where }
 import ./shadow
-import ./walls { is_slab, is_slab_over, tile_size }
+import ./walls { Slab, is_slab, is_slab_over }
 
 pub data Lamp { x: NarrowCoordinate, y: NarrowCoordinate, level: F32 }
 pub data LampRow { x: Coordinates, y: Coordinates, level: Floats }
@@ -157,15 +157,15 @@ pub spec fn Rays.has_tried(self, slab: Box) -> Bool {
 
 // A ray touches a slab if they overlap across the map, down the map, and at right angles to the
 // ray.
-pub inline fn Rays.try_slab(edit self, slab: Box) {
-  claim @has_tried(slab)
+pub inline fn Rays.try_slab(edit self, slab: Slab) {
+  claim @has_tried(slab.box)
   claim every other: Box {
     if (old self).has_tried(other) { @has_tried(other) }
   }
 
   prove every k in 0..lanes {
     if is_in_reach(max_reach, @lamp.at(), @viewers.at(k))
-        and stops(slab, @lamp.at(), @viewers.at(k)) {
+        and stops(slab.box, @lamp.at(), @viewers.at(k)) {
       depth_in(slab, @lamp, @x[k], @y[k]) >= -margin(@x[k], @y[k])
     }
   } by {
@@ -173,23 +173,18 @@ pub inline fn Rays.try_slab(edit self, slab: Box) {
   }
 
   for k in 0..lanes {
-    overlaps = (@left[k] <= slab.right)
-      & (slab.left <= @right[k])
-      & (@top[k] <= slab.bottom)
-      & (slab.top <= @bottom[k])
+    overlaps = (@left[k] <= slab.box.right)
+      & (slab.box.left <= @right[k])
+      & (@top[k] <= slab.box.bottom)
+      & (slab.box.top <= @bottom[k])
     depth = depth_in(slab, @lamp, @x[k], @y[k])
     @depth[k] = if overlaps & (depth > @depth[k]) { depth } else { @depth[k] }
   }
 }
 
-inline fn depth_in(slab: Box, lamp: Lamp, x: F32, y: F32) -> F32 {
-  (left, right) = (F32(slab.left - lamp.x), F32(slab.right - lamp.x))
-  (top, bottom) = (F32(slab.top - lamp.y), F32(slab.bottom - lamp.y))
-
-  // In half units, these are the way to the slab's middle, and from there to its corner.
-  (to_x, to_y) = (left + right, top + bottom)
-  (width, height) = (right - left + 1.0, bottom - top + 1.0)
-  width.mul_add(y.abs(), height * x.abs()) - to_x.mul_add(y, to_y * -x).abs()
+inline fn depth_in(slab: Slab, lamp: Lamp, x: F32, y: F32) -> F32 {
+  (to_x, to_y) = (F32(slab.x - 2 * lamp.x), F32(slab.y - 2 * lamp.y))
+  slab.width.mul_add(y.abs(), slab.height * x.abs()) - to_x.mul_add(y, to_y * -x).abs()
 }
 
 // Returns the rays that are surely clear, and those that are too near a corner to tell.
@@ -201,24 +196,18 @@ pub inline fn Rays.verdict(self) -> (Mask, Mask) {
 
 // Returns, for each lamp, a bit for each of the first 32 slabs that may shade the frame from it.
 pub inline fn suspects_among(
-  slabs: [Box],
+  slabs: [Slab],
   lamps: LampRow,
   frame: Box,
   reach: Reach,
 ) -> [u32; lanes] {
   claim every index in 0..min(slabs.size, 32), k in 0..lanes {
-    if shades(slabs[index], lamps.lamp(k).at(), frame, reach) { has_bit(result[k], index) }
+    if shades(slabs[index].box, lamps.lamp(k).at(), frame, reach) { has_bit(result[k], index) }
   }
 
   var bits = [u32(0); lanes]
   for index, slab in slabs.first_items(32) {
-    suspected = may_shade(slab, lamps, frame) & lanes_within(reach, slab, lamps.x, lamps.y)
-    prove every k in 0..lanes {
-      if shades(slab, lamps.lamp(k).at(), frame, reach) { has_lane(suspected, k) }
-    } by {
-      shade_is_near(slab, lamps.lamp(k), frame, reach)
-    }
-
+    suspected = may_shade(slab.box, lamps, frame, reach)
     bit = u32(1) << index
     for k in 0..lanes {
       bits[k] = if has_lane(suspected, k) { bits[k] | bit } else { bits[k] }
@@ -235,31 +224,40 @@ pub spec fn shades(slab: Box, lamp: Point, frame: Box, reach: Int) -> Bool {
   }
 }
 
-// Returns the lamps for which a slab may lie in the fan of rays to a frame.
-pub inline fn may_shade(slab: Box, lamps: LampRow, frame: Box) -> Mask {
-  claim every k in 0..lanes, reach in 0..=max_reach {
+// Returns the lamps for which a slab may be within reach, and in the fan of rays to a frame.
+pub inline fn may_shade(slab: Box, lamps: LampRow, frame: Box, reach: Reach) -> Mask {
+  claim every k in 0..lanes {
     if shades(slab, lamps.lamp(k).at(), frame, reach) { has_lane(result, k) }
   } by {
     shade_is_in_fan(slab, lamps.lamp(k), frame, reach)
   }
 
-  lanes_where(k => is_in_fan(slab, lamps.x[k], lamps.y[k], frame))
+  lanes_where(k => is_in_fan(slab, lamps.x[k], lamps.y[k], frame, reach))
 }
 
 // The lamp's view is mirrored, so that the frame's middle is to its right and below it.
-inline fn is_in_fan(slab: Box, x: NarrowCoordinate, y: NarrowCoordinate, frame: Box) -> Bool {
+inline fn is_in_fan(
+  slab: Box,
+  x: NarrowCoordinate,
+  y: NarrowCoordinate,
+  frame: Box,
+  reach: Reach,
+) -> Bool {
   (flips_x, flips_y) = (frame.left + frame.right < 2 * x, frame.top + frame.bottom < 2 * y)
-  (near_x, far_x) = span_from(x, frame.left, frame.right, flips_x)
-  (near_y, far_y) = span_from(y, frame.top, frame.bottom, flips_y)
-  (left, right) = span_from(x, slab.left - doubt, slab.right + doubt, flips_x)
-  (top, bottom) = span_from(y, slab.top - doubt, slab.bottom + doubt, flips_y)
+  (near_x, far_x) = span_from(x, frame.left, frame.right, 0, flips_x)
+  (near_y, far_y) = span_from(y, frame.top, frame.bottom, 0, flips_y)
+  (left, right) = span_from(x, slab.left, slab.right, doubt, flips_x)
+  (top, bottom) = span_from(y, slab.top, slab.bottom, doubt, flips_y)
   (left <= far_x)
     & (top <= far_y)
     & (right >= min(near_x, 0))
     & (bottom >= min(near_y, 0))
     & is_inside_edge(left, bottom, far_x, near_y)
     & is_inside_edge(top, right, far_y, near_x)
+    & is_within(reach, nearest(left, right), nearest(top, bottom))
 }
+
+inline fn nearest(low: i32, high: i32) -> i32 { min(max(low, 0), high) }
 
 // Whether a slab's corner is on the inner side of the ray to a frame's corner, if that's an edge of
 // the fan.
@@ -267,7 +265,14 @@ inline fn is_inside_edge(left: i32, bottom: i32, far_x: i32, near_y: i32) -> Boo
   (near_y <= 0) | (F32(left) * F32(near_y) <= F32(bottom) * F32(far_x))
 }
 
-// Returns the ways from a place to both ends of a span, the lower first.
-inline fn span_from(at: NarrowCoordinate, low: i32, high: i32, flips: Bool) -> (i32, i32) {
-  (if flips { at - high } else { low - at }, if flips { at - low } else { high - at })
+// Returns the ways from a place to both ends of a span that's been grown, the lower first.
+inline fn span_from(
+  at: NarrowCoordinate,
+  low: NarrowCoordinate,
+  high: NarrowCoordinate,
+  grown: i32,
+  flips: Bool,
+) -> (i32, i32) {
+  (to_low, to_high) = (low - (at + grown), high - (at - grown))
+  (if flips { -to_high } else { to_low }, if flips { -to_low } else { to_high })
 }

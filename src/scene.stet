@@ -12,7 +12,7 @@ import ./rows {
   Lane, LaneCount, Lanes, Mask, all_lanes, first_lanes, has_lane, lanes, lanes_where, take_bit,
 }
 import ./shadow { is_hidden, is_in_the_way }
-import ./walls { Walls, has_slab_over, is_slab_over }
+import ./walls { Slab, Walls, has_slab_over, is_slab_over }
 
 pub type Scene { pub readonly lamps: Lamps = Lamps {}, pub readonly slabs: Slabs = Slabs {} }
 
@@ -25,11 +25,11 @@ pub type Lamps {
   claim every index, at in @places { @rows[index / lanes].lamp(index % lanes).at() == at }
 
 // In a maze, none are listed.
-pub type Slabs { boxes: List<Box> = [], is_maze: Bool = false }
+pub type Slabs { all: List<Slab> = [], is_maze: Bool = false }
 
 // Whether a ray that meets a wall would be caught, by a slab or by being walked.
 pub spec fn Slabs.would_catch(self, arena: Arena, lamp: Point, at: Point) -> Bool {
-  @is_maze or not is_hidden(arena, at, lamp) or any box in @boxes { stops(box, lamp, at) }
+  @is_maze or not is_hidden(arena, at, lamp) or any slab in @all { stops(slab.box, lamp, at) }
 }
 
 // The same, of every ray that stays within `margin` of an area.
@@ -90,20 +90,20 @@ const max_slabs_per_viewer = 50
 const max_slabs = 512
 
 // Whether the slabs are ignored, and every ray is walked.
-inline fn Slabs.are_too_many(self) -> Bool { @is_maze or @boxes.size > max_slabs }
+inline fn Slabs.are_too_many(self) -> Bool { @is_maze or @all.size > max_slabs }
 
 // Replaces the slabs with those that meet an area.
 pub fn Scene.find_walls(edit self, area: Area, walls: Walls, viewer_count: Int) {
   claim @slabs.cover(walls.arena, area, 0)
 
-  @slabs.boxes.clear()
+  @slabs.all.clear()
   @slabs.is_maze = walls.count_near(area) > max_slabs_per_viewer * (viewer_count + 1)
   if @slabs.is_maze { return }
-  walls.list_slabs(area, edit @slabs.boxes)
+  walls.list_slabs(area, edit @slabs.all)
   prove every lamp: Point, at: Point {
     if area.has(lamp) and area.has(at) { @slabs.would_catch(walls.arena, lamp, at) }
   } by {
-    listed_slabs_stop_rays(walls, area, @slabs.boxes, lamp, at)
+    listed_slabs_stop_rays(walls, area, @slabs.all, lamp, at)
   }
 }
 
@@ -138,38 +138,42 @@ pub simd fn Scene.survey(
   @find_walls(crossed, walls, viewer_count)
   frame = area.box()
   spec found = @slabs
-  drop_idle_slabs(edit @slabs.boxes, @lamps, frame)
+  drop_idle_slabs(edit @slabs.all, @lamps, frame, reach)
   prove every lamp in @lamps.places {
     every at: Point {
       if area.has(at) and is_in_reach(reach, lamp, at) { @slabs.would_catch(walls.arena, lamp, at) }
     }
   } by {
     prove found.would_catch(walls.arena, lamp, at) and frame.has(at)
-    prove every box in found.boxes {
-      if stops(box, lamp, at) { shades(box, lamp, frame, max_reach) }
+    prove every slab in found.all {
+      if stops(slab.box, lamp, at) { shades(slab.box, lamp, frame, reach) }
     }
   }
 }
 
-inline fn drop_idle_slabs(edit slabs: List<Box>, lamps: Lamps, frame: Box) {
+inline fn drop_idle_slabs(edit slabs: List<Slab>, lamps: Lamps, frame: Box, reach: Reach) {
   claim every slab in old slabs, lamp in lamps.places {
-    if shades(slab, lamp, frame, max_reach) { slabs.has(slab) }
+    if shades(slab.box, lamp, frame, reach) {
+      any kept in slabs { kept.box == slab.box }
+    }
   }
 
-  slabs.retain(slab => may_shade_any(slab, lamps, frame))
+  slabs.retain(slab => may_shade_any(slab.box, lamps, frame, reach))
 }
 
-inline fn may_shade_any(slab: Box, lamps: Lamps, frame: Box) -> Bool {
+inline fn may_shade_any(slab: Box, lamps: Lamps, frame: Box, reach: Reach) -> Bool {
   claim every lamp in lamps.places {
-    if shades(slab, lamp, frame, max_reach) { result }
+    if shades(slab, lamp, frame, reach) { result }
   }
 
   for index in 0..lamps.row_count() {
     invariant every i in 0..min(index * lanes, lamps.count) {
-      not shades(slab, lamps.places[i], frame, max_reach)
+      not shades(slab, lamps.places[i], frame, reach)
     }
 
-    if (may_shade(slab, lamps.rows[index], frame) & lamps.lanes_in(index)) != 0 { return true }
+    if (may_shade(slab, lamps.rows[index], frame, reach) & lamps.lanes_in(index)) != 0 {
+      return true
+    }
   }
 
   false
@@ -265,7 +269,7 @@ inline fn Scene.try_row(
 
   row = @lamps.rows[index]
   must_walk = @slabs.are_too_many()
-  slabs = if must_walk { @slabs.boxes[..0] } else { @slabs.boxes[..] }
+  slabs = if must_walk { @slabs.all[..0] } else { @slabs.all[..] }
   suspected = find_suspects(slabs, row, viewers.frame, reach, edit suspects)
   var shining = @lamps.lanes_in(index), seen_by = [wanted; lanes]
   for lane in Lanes(if must_walk { shining } else { shining & suspected }) {
@@ -301,7 +305,7 @@ inline fn Scene.try_row(
 
 // Whether a lamp's suspects have each of these slabs that shades the frame from it.
 spec fn are_suspected(
-  slabs: [Box],
+  slabs: [Slab],
   suspects: Suspects,
   lane: Lane,
   lamp: Point,
@@ -309,13 +313,13 @@ spec fn are_suspected(
   reach: Int,
 ) -> Bool {
   slabs.size <= max_slabs and every index, slab in slabs {
-    if shades(slab, lamp, frame, reach) { has_bit(suspects[index / 32][lane], index % 32) }
+    if shades(slab.box, lamp, frame, reach) { has_bit(suspects[index / 32][lane], index % 32) }
   }
 }
 
 // Returns the lamps that have any suspects.
 inline fn find_suspects(
-  slabs: [Box],
+  slabs: [Slab],
   lamps: LampRow,
   frame: Box,
   reach: Reach,
@@ -327,13 +331,13 @@ inline fn find_suspects(
   }
 
   claim every k in 0..lanes, slab in slabs {
-    if shades(slab, lamps.lamp(k).at(), frame, reach) { has_lane(result, k) }
+    if shades(slab.box, lamps.lamp(k).at(), frame, reach) { has_lane(result, k) }
   }
 
   var suspected: Mask = 0
   for word in 0..slabs.size.ceil_div(32) {
     invariant every k in 0..lanes, index in 0..min(word * 32, slabs.size) {
-      if shades(slabs[index], lamps.lamp(k).at(), frame, reach) {
+      if shades(slabs[index].box, lamps.lamp(k).at(), frame, reach) {
         has_bit(suspects[index / 32][k], index % 32) and has_lane(suspected, k)
       }
     }
@@ -349,7 +353,7 @@ inline fn find_suspects(
 
 // Returns the viewers whose rays to a lamp are surely clear, and those that are too near a corner.
 inline fn try_suspects(
-  slabs: [Box],
+  slabs: [Slab],
   suspects: Suspects,
   lane: Lane,
   lamp: Lamp,
@@ -361,21 +365,21 @@ inline fn try_suspects(
     if has_lane(result.0, k)
         and viewers.frame.has(viewers.at(k))
         and is_in_reach(reach, lamp.at(), viewers.at(k)) {
-      not stops(slab, lamp.at(), viewers.at(k))
+      not stops(slab.box, lamp.at(), viewers.at(k))
     }
   }
 
   var rays = Rays(lamp, viewers)
   for word in 0..slabs.size.ceil_div(32) {
     invariant every index in 0..min(word * 32, slabs.size) {
-      if has_bit(suspects[index / 32][lane], index % 32) { rays.has_tried(slabs[index]) }
+      if has_bit(suspects[index / 32][lane], index % 32) { rays.has_tried(slabs[index].box) }
     }
 
     var untried: u64 = suspects[word][lane]
     while untried != 0 {
       invariant every index in 0..min(word * 32 + 32, slabs.size) {
         if has_bit(suspects[index / 32][lane], index % 32) {
-          rays.has_tried(slabs[index]) or (index / 32 == word and has_bit(untried, index % 32))
+          rays.has_tried(slabs[index].box) or (index / 32 == word and has_bit(untried, index % 32))
         }
       }
 
@@ -386,8 +390,8 @@ inline fn try_suspects(
   prove every k in 0..lanes, index in 0..slabs.size {
     if viewers.frame.has(viewers.at(k))
         and is_in_reach(reach, lamp.at(), viewers.at(k))
-        and stops(slabs[index], lamp.at(), viewers.at(k)) {
-      shades(slabs[index], lamp.at(), viewers.frame, reach)
+        and stops(slabs[index].box, lamp.at(), viewers.at(k)) {
+      shades(slabs[index].box, lamp.at(), viewers.frame, reach)
         and is_in_reach(max_reach, lamp.at(), viewers.at(k))
     }
   }
@@ -410,25 +414,25 @@ simd fn walk_rays(arena: Arena, lamp: Lamp, viewers: Viewers, wanted: Mask, reac
   clear
 }
 
-proof fn listed_slabs_stop_rays(walls: Walls, area: Area, slabs: [Box], lamp: Point, at: Point) {
+proof fn listed_slabs_stop_rays(walls: Walls, area: Area, slabs: [Slab], lamp: Point, at: Point) {
   require every column: Int, row: Int {
     if walls.has_wall_in(area, column, row) { has_slab_over(slabs, column, row) }
   }
 
   require area.has(lamp), area.has(at)
   claim if is_hidden(walls.arena, at, lamp) {
-    any slab in slabs { stops(slab, lamp, at) }
+    any slab in slabs { stops(slab.box, lamp, at) }
   }
 
   prove every column: Int, row: Int {
     if is_in_the_way(walls.arena, at, lamp, column, row) {
-      any slab in slabs { stops(slab, lamp, at) }
+      any slab in slabs { stops(slab.box, lamp, at) }
     }
   } by {
     prove every slab in slabs {
-      if is_slab_over(slab, column, row) { stops(slab, lamp, at) }
+      if is_slab_over(slab.box, column, row) { stops(slab.box, lamp, at) }
     } by {
-      rays.slab_stops_ray(slab, lamp, at, column, row)
+      rays.slab_stops_ray(slab.box, lamp, at, column, row)
     }
   }
 }

@@ -1,14 +1,41 @@
 // The map's walls, merged into rectangular slabs. A room has a few of those, so a ray can be tried
 // against each of them sooner than it can be walked from square to square.
 import ./arena { Arena }
-import ./geometry { Area, Box, cell_size }
+import ./geometry { Area, Box, cell_size, max_side }
 
 // The map is cut into tiles of this many squares to a side, and no slab leaves its tile.
 const tile_side = 32
-pub const tile_size = tile_side * cell_size
+const tile_size = tile_side * cell_size
 
-// A slab covers these squares of its tile, up to but not including `right` and `bottom`.
-data Slab { left: u8, top: u8, right: u8, bottom: u8 }
+// A slab as it's stored. It covers these squares of its tile, up to but not including `right` and
+// `bottom`.
+data Patch { left: u8, top: u8, right: u8, bottom: u8 }
+
+// A slab, ready for rays to be tried against it. In half units, `x` and `y` are its middle, and
+// `width` and `height` are the way from there to its corner.
+pub type Slab {
+  pub readonly box: Box,
+  pub readonly x: Doubled,
+  pub readonly y: Doubled,
+  pub readonly width: F32,
+  pub readonly height: F32,
+}
+  claim @x == @box.left + @box.right and identical(@width, F32(@box.right - @box.left + 1))
+  claim @y == @box.top + @box.bottom and identical(@height, F32(@box.bottom - @box.top + 1))
+
+pub type Doubled = i32 where 0 <= it < 2 * max_side * cell_size
+
+inline fn Slab.new(box: Box) -> Slab {
+  claim result.box == box
+
+  Slab {
+    box,
+    x: box.left + box.right,
+    y: box.top + box.bottom,
+    width: F32(box.right - box.left + 1),
+    height: F32(box.bottom - box.top + 1),
+  }
+}
 
 // Whether a box is no larger than a tile, and has the whole of a square in it.
 pub spec fn is_slab_over(box: Box, column: Int, row: Int) -> Bool {
@@ -23,15 +50,15 @@ pub spec fn is_slab(box: Box) -> Bool {
   0 <= box.right - box.left < tile_size and 0 <= box.bottom - box.top < tile_size
 }
 
-pub spec fn has_slab_over(boxes: [Box], column: Int, row: Int) -> Bool {
-  any box in boxes { is_slab_over(box, column, row) }
+pub spec fn has_slab_over(slabs: [Slab], column: Int, row: Int) -> Bool {
+  any slab in slabs { is_slab_over(slab.box, column, row) }
 }
 
 // `tiles` has each tile's slabs, in reading order.
 pub type Walls {
   columns: Size,
   rows: Size,
-  tiles: List<List<Slab>>,
+  tiles: List<List<Patch>>,
   pub readonly arena: ProofOnly<Arena>,
 }
   claim @columns == @arena.width.ceil_div(tile_side) and @rows == @arena.height.ceil_div(tile_side)
@@ -41,13 +68,13 @@ pub type Walls {
   }
 
 // Whether every wall of the tile that starts at this square is in one of the slabs.
-spec fn are_slabs_of(slabs: [Slab], arena: Arena, left: Int, top: Int) -> Bool {
+spec fn are_slabs_of(slabs: [Patch], arena: Arena, left: Int, top: Int) -> Bool {
   every row in 0..tile_side, column in 0..tile_side {
     if arena.has_wall(left + column, top + row) { covers(slabs, column, row) }
   }
 }
 
-spec fn covers(slabs: [Slab], column: Int, row: Int) -> Bool {
+spec fn covers(slabs: [Patch], column: Int, row: Int) -> Bool {
   any slab in slabs {
     slab.left <= column < slab.right <= tile_side and slab.top <= row < slab.bottom <= tile_side
   }
@@ -91,14 +118,14 @@ fn wall_bits(arena: Arena, left: Size, top: Size) -> [u64; tile_side] {
 }
 
 // Takes each run of walls in a row, along with the rows below for as long as they have it too.
-fn slabs_of(take bits: [u64; tile_side]) -> List<Slab> {
+fn slabs_of(take bits: [u64; tile_side]) -> List<Patch> {
   proved require every row in 0..tile_side { bits[row] < 1 << tile_side }
   claim every row in 0..tile_side, column in 0..tile_side {
     if has_bit(bits[row], column) { covers(result, column, row) }
   }
 
   spec walls = bits
-  var slabs = List<Slab>()
+  var slabs = List<Patch>()
   for top in 0..tile_side {
     invariant every row in 0..top { bits[row] == 0 }
 
@@ -124,7 +151,7 @@ fn slabs_of(take bits: [u64; tile_side]) -> List<Slab> {
         bottom += 1
       }
 
-      slabs.push(Slab { left: u8(left), top: u8(top), right: u8(right), bottom: u8(bottom) })
+      slabs.push(Patch { left: u8(left), top: u8(top), right: u8(right), bottom: u8(bottom) })
     }
   }
 
@@ -134,7 +161,7 @@ fn slabs_of(take bits: [u64; tile_side]) -> List<Slab> {
 spec fn are_left_or_covered(
   walls: [u64; tile_side],
   bits: [u64; tile_side],
-  slabs: [Slab],
+  slabs: [Patch],
 ) -> Bool {
   (every row in 0..tile_side { bits[row] < 1 << tile_side })
     and every row in 0..tile_side, column in 0..tile_side {
@@ -164,7 +191,7 @@ pub fn Walls.count_near(self, area: Area) -> Int {
 }
 
 // Adds the units that are covered by each slab that meets the area.
-pub fn Walls.list_slabs(self, area: Area, edit found: List<Box>) {
+pub fn Walls.list_slabs(self, area: Area, edit found: List<Slab>) {
   claim every column: Int, row: Int {
     if @has_wall_in(area, column, row) { has_slab_over(found, column, row) }
   }
@@ -190,7 +217,7 @@ pub fn Walls.list_slabs(self, area: Area, edit found: List<Box>) {
         }
 
         covered = slab.placed(column, row)
-        if covered.meets(area) { found.push(covered.box()) }
+        if covered.meets(area) { found.push(Slab(covered.box())) }
       }
     }
   }
@@ -205,7 +232,7 @@ pub spec fn Walls.has_wall_in(self, area: Area, column: Int, row: Int) -> Bool {
     and row * cell_size <= area.bottom
 }
 
-inline fn Slab.placed(self, column: Int, row: Int) -> Area {
+inline fn Patch.placed(self, column: Int, row: Int) -> Area {
   Area {
     left: column * tile_size + Int(@left) * cell_size,
     top: row * tile_size + Int(@top) * cell_size,

@@ -3,9 +3,9 @@ import ./geometry { Point, square_center }
 import ./helpers { any_arena, any_point, arena_of }
 
 fn slabs_in(walls: Walls, area: Area) -> List<Area> {
-  var slabs = List<Box>()
+  var slabs = List<Slab>()
   walls.list_slabs(area, edit slabs)
-  slabs.map(slab => slab.area())
+  slabs.map(slab => slab.box.area())
 }
 
 const everywhere = Point { x: 0, y: 0 }.area().grown(1000 * cell_size)

@@ -9,75 +9,66 @@ pub proof fn slab_stops_ray(slab: Box, lamp: Point, at: Point, column: Int, row:
   cases at.x < lamp.x, at.x == lamp.x, at.y < lamp.y, at.y == lamp.y
 }
 
-proof fn touching_is_deep(slab: Box, lamp: Lamp, at: Point) {
+proof fn touching_is_deep(slab: Slab, lamp: Lamp, at: Point) {
   spec x = F32(at.x - lamp.x)
   spec y = F32(at.y - lamp.y)
-  claim if is_in_reach(max_reach, lamp.at(), at) and stops(slab, lamp.at(), at) {
+  claim if is_in_reach(max_reach, lamp.at(), at) and stops(slab.box, lamp.at(), at) {
     depth_in(slab, lamp, x, y) >= -margin(x, y)
   }
 
-  if is_in_reach(max_reach, lamp.at(), at) and stops(slab, lamp.at(), at) {
+  if is_in_reach(max_reach, lamp.at(), at) and stops(slab.box, lamp.at(), at) {
+    (width, height) = (slab.box.right - slab.box.left + 1, slab.box.bottom - slab.box.top + 1)
     depth_is_close(
-      slab.left - lamp.x,
-      slab.right - lamp.x,
-      slab.top - lamp.y,
-      slab.bottom - lamp.y,
+      slab.x - 2 * lamp.x,
+      slab.y - 2 * lamp.y,
+      width,
+      height,
       at.x - lamp.x,
       at.y - lamp.y,
     )
   }
 }
 
-// The way from a lamp to a viewer within its reach, or to the edge of a slab that's between them.
-type Near = Int where -max_reach - tile_size <= it <= max_reach + tile_size
+// The way from a lamp to a viewer within its reach.
+type Near = Int where -max_reach <= it <= max_reach
 
-proof fn depth_is_close(left: Near, right: Near, top: Near, bottom: Near, x: Near, y: Near) {
-  require left <= right, top <= bottom, right - left < tile_size, bottom - top < tile_size
-  require ((left + right) * y - (top + bottom) * x).abs()
-    <= (right - left + 1) * y.abs() + (bottom - top + 1) * x.abs()
-  claim (F32(right) - F32(left) + 1.0).mul_add(
-    F32(y).abs(),
-    (F32(bottom) - F32(top) + 1.0) * F32(x).abs(),
-  ) - (F32(left) + F32(right)).mul_add(F32(y), (F32(top) + F32(bottom)) * -F32(x)).abs()
-    >= -margin(F32(x), F32(y))
+// The way to the middle of a slab that's between them, in half units.
+type Twice = Int where -3 * max_reach <= it <= 3 * max_reach
 
-  length = x.abs() + y.abs()
-  (span, cross) = (
-    (right - left + 1) * y.abs() + (bottom - top + 1) * x.abs(),
-    (left + right) * y - (top + bottom) * x,
-  )
-  (width, height) = (F32(right) - F32(left) + 1.0, F32(bottom) - F32(top) + 1.0)
-  (to_x, to_y) = (F32(left) + F32(right), F32(top) + F32(bottom))
-  if length > 0 {
-    edges_are_close(left, right)
-    edges_are_close(top, bottom)
+proof fn depth_is_close(to_x: Twice, to_y: Twice, width: Twice, height: Twice, x: Near, y: Near) {
+  spec span = F32(width).mul_add(F32(y).abs(), F32(height) * F32(x).abs())
+  spec cross = F32(to_x).mul_add(F32(y), F32(to_y) * -F32(x))
+
+  require width > 0, height > 0, (to_x * y - to_y * x).abs() <= width * y.abs() + height * x.abs()
+
+  claim span - cross.abs() >= -margin(F32(x), F32(y))
+
+  if x != 0 or y != 0 {
+    numbers_are_close(to_x, to_y, width, height)
     rounding_is_small(x)
     rounding_is_small(y)
     sum_is_close(
+      F32(width),
       width,
-      right - left + 1,
       F32(y).abs(),
       y.abs(),
+      F32(height),
       height,
-      bottom - top + 1,
       F32(x).abs(),
       x.abs(),
     )
-    sum_is_close(to_x, left + right, F32(y), y, to_y, top + bottom, -F32(x), -x)
+    sum_is_close(F32(to_x), to_x, F32(y), y, F32(to_y), to_y, -F32(x), -x)
     margin_is_wide(x, y)
     difference_is_close(
-      width.mul_add(F32(y).abs(), height * F32(x).abs()),
-      to_x.mul_add(F32(y), to_y * -F32(x)),
-      margin(F32(x), F32(y)),
       span,
       cross,
-      length,
+      margin(F32(x), F32(y)),
+      width * y.abs() + height * x.abs(),
+      to_x * y - to_y * x,
+      x.abs() + y.abs(),
     )
   }
 }
-
-// The sum of two of those.
-type Twice = Int where -3 * max_reach <= it <= 3 * max_reach
 
 spec fn is_close(rounded: F32, exact: Int) -> Bool {
   exact.abs() <= 3 * max_reach and rounded.abs() <= 5e6 and (F64(rounded) - F64(exact)).abs() <= 0.6
@@ -97,9 +88,8 @@ spec fn is_product(rounded: F64, exact: Int, length: Int, error: F64) -> Bool {
     and (rounded - F64(exact)).abs() <= error * (F64(length) + 0.01)
 }
 
-proof fn edges_are_close(low: Near, high: Near) {
-  claim is_close(F32(low) + F32(high), low + high)
-  claim is_close(F32(high) - F32(low) + 1.0, high - low + 1)
+proof fn numbers_are_close(a: Twice, b: Twice, c: Twice, d: Twice) {
+  claim is_close(F32(a), a) and is_close(F32(b), b) and is_close(F32(c), c) and is_close(F32(d), d)
 }
 
 proof fn rounding_is_small(x: Near) {
@@ -200,49 +190,35 @@ proof fn difference_is_close(a: F32, b: F32, room: F32, span: Int, cross: Int, l
   cases b >= 0.0, a - b.abs() >= 0.0
 }
 
-proof fn shade_is_near(slab: Box, lamp: Lamp, frame: Box, reach: Reach) {
-  spec across = gap(lamp.x, slab.left, slab.right)
-  spec down = gap(lamp.y, slab.top, slab.bottom)
-  claim if shades(slab, lamp.at(), frame, reach) { is_short(reach, across, down) }
-
-  prove every at: Point {
-    if is_in_reach(reach, lamp.at(), at) and stops(slab, lamp.at(), at) {
-      is_short(reach, across, down)
-    }
-  } by {
-    shorter_is_short(reach, across, down, at.x - lamp.x, at.y - lamp.y)
-  }
-}
-
-pub proof fn shorter_is_short(reach: Int, across: Int, down: Int, x: Int, y: Int) {
+proof fn shorter_is_short(reach: Int, across: Int, down: Int, x: Int, y: Int) {
   claim if is_short(reach, x, y) and across.abs() <= x.abs() and down.abs() <= y.abs() {
     is_short(reach, across, down)
   }
 }
 
 proof fn shade_is_in_fan(slab: Box, lamp: Lamp, frame: Box, reach: Reach) {
-  claim if shades(slab, lamp.at(), frame, reach) { is_in_fan(slab, lamp.x, lamp.y, frame) }
+  claim if shades(slab, lamp.at(), frame, reach) { is_in_fan(slab, lamp.x, lamp.y, frame, reach) }
 
   prove every at: Point {
     if frame.has(at) and is_in_reach(reach, lamp.at(), at) and stops(slab, lamp.at(), at) {
-      is_in_fan(slab, lamp.x, lamp.y, frame)
+      is_in_fan(slab, lamp.x, lamp.y, frame, reach)
     }
   } by {
-    ray_is_in_fan(slab, lamp, frame, at)
+    ray_is_in_fan(slab, lamp, frame, reach, at)
   }
 }
 
-proof fn ray_is_in_fan(slab: Box, lamp: Lamp, frame: Box, at: Point) {
+proof fn ray_is_in_fan(slab: Box, lamp: Lamp, frame: Box, reach: Reach, at: Point) {
   require frame.has(at), stops(slab, lamp.at(), at)
-  require (at.x - lamp.x).abs() <= max_reach, (at.y - lamp.y).abs() <= max_reach
-  claim is_in_fan(slab, lamp.x, lamp.y, frame)
+  require is_in_reach(reach, lamp.at(), at)
+  claim is_in_fan(slab, lamp.x, lamp.y, frame, reach)
 
   (flips_x, flips_y) =
     (frame.left + frame.right < 2 * lamp.x, frame.top + frame.bottom < 2 * lamp.y)
-  (near_x, far_x) = span_from(lamp.x, frame.left, frame.right, flips_x)
-  (near_y, far_y) = span_from(lamp.y, frame.top, frame.bottom, flips_y)
-  (left, right) = span_from(lamp.x, i32(slab.left - doubt), i32(slab.right + doubt), flips_x)
-  (top, bottom) = span_from(lamp.y, i32(slab.top - doubt), i32(slab.bottom + doubt), flips_y)
+  (near_x, far_x) = span_from(lamp.x, frame.left, frame.right, 0, flips_x)
+  (near_y, far_y) = span_from(lamp.y, frame.top, frame.bottom, 0, flips_y)
+  (left, right) = span_from(lamp.x, slab.left, slab.right, doubt, flips_x)
+  (top, bottom) = span_from(lamp.y, slab.top, slab.bottom, doubt, flips_y)
   x = if flips_x { lamp.x - at.x } else { at.x - lamp.x }
   y = if flips_y { lamp.y - at.y } else { at.y - lamp.y }
   prove ((left + right) * y - (top + bottom) * x).abs()
@@ -250,6 +226,7 @@ proof fn ray_is_in_fan(slab: Box, lamp: Lamp, frame: Box, at: Point) {
     cases flips_x, flips_y
   }
 
+  shorter_is_short(reach, nearest(left, right), nearest(top, bottom), at.x - lamp.x, at.y - lamp.y)
   corner_is_inside(left, right, top, bottom, x, y, far_x, near_y)
   corner_is_inside(top, bottom, left, right, y, x, far_y, near_x)
 }
