@@ -94,28 +94,47 @@ machine and any number of cores.
 
 ## What's proved
 
-- A signal's ring gives back the exact sum of the levels for any delay and memory. Feeding the rings,
-  and weighing what they give, are only tested.
-- Planning a step moves nobody and charges nobody. Taking it leaves a tortoise where it was or where
-  it aimed, and adds charge only if it's marked as on a charging place. The marks are only tested.
-- No point of a ray that the grid walk finds clear is in a wall, even at a corner, and the plain eye
-  takes nothing from a lamp whose ray isn't clear. A flock settles most rays without them, and that
-  it agrees with them is only tested.
-- The plain search for a wall under a shell misses none, and the plain test for a charging place is
-  exact. A squad uses a table instead, and that it agrees with them is only tested.
+These are about the code that a run uses, for every file that's accepted and every tick that
+finishes. Most are claims on `World.tick` in src/world.stet. Nothing is proved about panics or speed.
+
+- **No tortoise ever overlaps a wall or another tortoise,** from where the file or its crowd puts it
+  onward. So a charging place feeds one at a time.
+- **A battery gains charge only on a charging place,** and there it always does unless it's full. How
+  much it gains or spends is only tested.
+- **Light never passes through a wall.** An eye tells its links 0 unless, before anyone moved, a light
+  was in reach and the straight line to it touched no wall, even at a corner. That covers lamps,
+  hutches and other tortoises, and the rounding of a flock's floats. Where some lights can be seen,
+  one that's behind a wall adds nothing to the flock's estimate or to the plain eye's sum. The proof
+  stops there: that a light in view is seen at all, and how brightly, is only tested.
+- **The order of the tortoises changes nothing.** If two files are accepted and have the same map,
+  wirings, tortoises and crowds in any order, they give just the same world to run
+  (`order_changes_nothing` in src/listing.stet). Reading the lines into those lists is only tested.
+- **Nobody is favored when steps clash.** A step is taken exactly when it ends clear of the walls, of
+  where the others stood and of the other steps that pass those two tests. That rule (src/steps.stet)
+  gives the same answers in any order. Where a tortoise aims, and which bumper is pressed, are only
+  tested.
+- **A link's push is its weight times the average of what its source said,** for its delay and memory,
+  rounded toward 0. Each tick adds one level for each source, and a sensor's is what that sensor read.
+  Adding the pushes up into a nerve's level or a motor's speed is only tested.
+
+The claims take the map from `Arena.square`, as the code does, so reading a map is only tested.
 
 ## What's only tested
 
-- In a whole tick, no step ends in a wall, and a battery gains charge only on a charging place. These
-  are the two `tested claim`s in src/world.stet.
-- Light never passes through a wall in a run. Flocks are compared with the plain eye, and that with a
-  model that tries every wall.
-- The order of the tortoises changes nothing. Generated worlds are run in shuffled order, and 600
-  tortoises give the same bytes in every output when their lines are shuffled.
-- Tortoises never overlap each other, or share a charging place.
-- Whole runs agree with a slow, plain model, which tries every wall and every pair.
+- Whole runs agree with a slow, plain model, which tries every wall and every pair. They're compared
+  in each tick on places, headings, charge, motors, lamps, bumpers, pushes and every sensor's reading.
+- A flock's eyes read just what the plain eye does, and the bounds on its estimate hold. That includes
+  mazes, and more pillars than it will try. A run is the same at the far end of the longest map.
+- The tortoises' names, and the order of a wiring's links, don't change a run. Generated worlds are
+  run in shuffled order, and 600 tortoises give the same bytes in every output when their lines are
+  shuffled.
 - Every turn has a cause, and each link that's named for it steers that way.
-- The trace, the explanation, the floor, the tracks and the PNG packer each agree with a plain version
-  that's kept in the tests. test/class.py checks the class's outputs against those from before the
-  program was tuned.
+- The trace, the explanation, the floor with its shadows, the tracks and the PNG packer each agree with
+  a plain version that's kept in the tests. test/class.py checks the class's outputs against those
+  from before the program was tuned.
 - Reading arena files, and writing the summary.
+
+## What's checked as it runs
+
+No rule above rests on a check at run time. Some indexes and sums keep their guards, so a bug there
+would stop the run with a panic.
