@@ -107,7 +107,7 @@ finishes. Most are claims on `World.tick` in src/world.stet. Nothing is proved a
   one that's behind a wall adds nothing to the flock's estimate or to the plain eye's sum. The proof
   stops there: that a light in view is seen at all, and how brightly, is only tested.
 - **The order of the tortoises changes nothing.** If two files are accepted and have the same map,
-  wirings, tortoises and crowds in any order, they give just the same world to run
+  wirings, tortoises and crowds in any order, each seed gives them just the same world to run
   (`order_changes_nothing` in src/listing.stet). Reading the lines into those lists is only tested.
 - **Nobody is favored when steps clash.** A step is taken exactly when it ends clear of the walls, of
   where the others stood and of the other steps that pass those two tests. That rule (src/steps.stet)
