@@ -39,6 +39,17 @@ test "a tortoise drives until a wall stops it" {
   expect stopped.bumpers == Bumpers { left: true, right: true }
 }
 
+// The step that's stopped would have ended just past the wall's corner.
+test "a tortoise that clips a corner feels it at the end that's leading" {
+  (speed, bearing, expected) =
+    each((Weight(1), 141, Bumpers { left: true }), (Weight(-1), 321, Bumpers { rear: true }))
+
+  arena = arena_of([".....", ".....", "...#.", ".....", "....."])
+  var world = World(Setup { arena, wirings: [driver(speed)], starts: [start(0, bearing)] })
+  for _ in 0..30 { world.tick() }
+  expect world.tortoise(0).bumpers == expected
+}
+
 test "a faster left wheel turns it to the right" {
   wiring = Wiring { name: "spinner", links: [link(:always, :left_motor, 0.5)] }
   expect after(3, ".", [wiring], [start(0, 0)])[0].heading == 15 * degree
