@@ -43,6 +43,15 @@ pub type Squad {
   claim @brains.signals.get(Int(Sensor.always)) is some(levels)
     and levels.all(level => level == full_level)
 
+  // A tortoise never feels a bump at the end that it's driving away from.
+  claim every lane in 0..lanes {
+    if @actions.left[lane] + @actions.right[lane] < 0 {
+      not has_lane(@left_bumped, lane) and not has_lane(@right_bumped, lane)
+    } else {
+      not has_lane(@rear_bumped, lane)
+    }
+  }
+
 pub fn Squad.new(starts: [Start], wiring: Wiring, circuit: Circuit, ground: Ground) -> Squad {
   require 0 < starts.size <= lanes
   proved require every start in starts { is_clear_of_walls(ground.arena, start.at) }
@@ -187,6 +196,7 @@ pub simd fn Squad.plan(edit self, circuit: Circuit, arena: Arena, ground: Ground
   claim @is_well_placed(arena) and @is_well_aimed(arena) and @has_planned(arena)
 
   @sense()
+  (@left_bumped, @right_bumped, @rear_bumped) = (0, 0, 0)
   wanted = @brains.think(circuit)
   for k in 0..lanes {
     has_power = @charge[k] > 0
@@ -203,7 +213,6 @@ pub simd fn Squad.plan(edit self, circuit: Circuit, arena: Arena, ground: Ground
   footing = ground.footing(@goal_x, @goal_y)
   @goal_on_charger = footing.on_charger
   @has_goal = lanes_where(k => (@goal_x[k] != @x[k]) | (@goal_y[k] != @y[k]))
-  (@left_bumped, @right_bumped, @rear_bumped) = (0, 0, 0)
   for lane in Lanes(footing.on_wall) {
     invariant every k in 0..lanes {
       has_lane(footing.on_wall, k) == (_rest.has(k) or has_lane(@bumped(), k))
