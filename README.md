@@ -131,7 +131,7 @@ The claims take the map from `Arena.square`, as the code does, so reading a map 
 - Every turn has a cause, and each link that's named for it steers that way.
 - The trace, the explanation, the floor with its shadows, the tracks and the PNG packer each agree with
   a plain version that's kept in the tests. test/class.py checks the class's outputs against those
-  from before the program was tuned.
+  from an untuned build of the same rules.
 - Reading arena files, and writing the summary.
 
 ## What's checked as it runs

@@ -68,11 +68,11 @@ pub fn Robot.tortoise(self) -> Tortoise {
 }
 
 fn Robot.bumpers(self) -> Bumpers {
+  if @left + @right < 0 { return Bumpers { rear: not @contacts.is_empty() } }
   felt = @contacts.map(to => (dot(axis(@heading), to), dot(axis(@heading + 900), to)))
   Bumpers {
-    left: felt.any(((on, right)) => on >= 0 and 8 * right <= on),
-    right: felt.any(((on, right)) => on >= 0 and -8 * right <= on),
-    rear: felt.any(((on, _)) => on < 0),
+    left: felt.any(((on, right)) => right <= 0 or 8 * right <= on),
+    right: felt.any(((on, right)) => right >= 0 or -8 * right <= on),
   }
 }
 

@@ -11,16 +11,17 @@ pub data Bumpers { left: Bool = false, right: Bool = false, rear: Bool = false }
 
 pub fn Bumpers.any_pressed(self) -> Bool { @left or @right or @rear }
 
-// Presses the bumpers that face a contact. The front two overlap by about 7 degrees each way.
-pub fn Bumpers.press(edit self, heading: Heading, contact: Offset) {
+// Presses the bumpers that face a contact, at the end that's leading. The front two overlap by
+// about 7 degrees each way.
+pub fn Bumpers.press(edit self, heading: Heading, is_reversing: Bool, contact: Offset) {
   claim @any_pressed()
 
-  along = direction(heading)
-  ahead = along.dot(contact)
-  rightward = Offset { x: -along.y, y: along.x }.dot(contact)
-  if ahead < 0 {
+  if is_reversing {
     @rear = true
   } else {
+    along = direction(heading)
+    ahead = max(along.dot(contact), 0)  // A step may end just past a corner that it grazes.
+    rightward = Offset { x: -along.y, y: along.x }.dot(contact)
     if 8 * rightward <= ahead { @left = true }
     if 8 * rightward >= -ahead { @right = true }
   }

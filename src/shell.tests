@@ -1,21 +1,26 @@
 import ./geometry { step_along }
 import ./helpers { arena_of }
 
-fn felt(bearing: Int) -> Bumpers {
+fn felt(bearing: Int, is_reversing: Bool = false) -> Bumpers {
   heading = each(0, 123 * degree, 359 * degree)
   var bumpers = Bumpers {}
-  bumpers.press(heading, step_along(turned(heading, bearing * degree), radius))
+  bumpers.press(heading, is_reversing, step_along(turned(heading, bearing * degree), radius))
   bumpers
 }
 
-test "a contact to the left" { expect felt(each(-8, -45, -89)) == Bumpers { left: true } }
-test "a contact to the right" { expect felt(each(8, 45, 89)) == Bumpers { right: true } }
+test "a contact to the left" {
+  expect felt(each(-8, -45, -89, -91)) == Bumpers { left: true }
+}
+
+test "a contact to the right" { expect felt(each(8, 45, 89, 91)) == Bumpers { right: true } }
 
 test "a contact ahead" {
   expect felt(each(-6, 0, 6)) == Bumpers { left: true, right: true }
 }
 
-test "a contact behind" { expect felt(each(91, 180, -91)) == Bumpers { rear: true } }
+test "a contact behind" {
+  expect felt(each(89, 91, 180, -91, -89), is_reversing: true) == Bumpers { rear: true }
+}
 
 test "a shell meets a wall's face, its corner and the map's edge" {
   arena = arena_of(["...", ".#.", "..."])

@@ -285,7 +285,8 @@ pub fn Squad.bump(edit self, lane: Lane, contact: Offset) {
   }
 
   var bumpers = Bumpers {}
-  bumpers.press(@heading[lane], contact)
+  is_reversing = @actions.left[lane] + @actions.right[lane] < 0
+  bumpers.press(@heading[lane], is_reversing, contact)
   @left_bumped |= u16(bumpers.left) << lane
   @right_bumped |= u16(bumpers.right) << lane
   @rear_bumped |= u16(bumpers.rear) << lane
