@@ -50,6 +50,11 @@ test "a tortoise that clips a corner feels it at the end that's leading" {
   expect world.tortoise(0).bumpers == expected
 }
 
+test "a tortoise that drives into a room's corner feels both walls" {
+  stopped = after(5, ".", [driver(1)], [start(0, each(45, 135, 225, 315, 40))])[0]
+  expect stopped.bumpers == Bumpers { left: true, right: true }
+}
+
 test "a faster left wheel turns it to the right" {
   wiring = Wiring { name: "spinner", links: [link(:always, :left_motor, 0.5)] }
   expect after(3, ".", [wiring], [start(0, 0)])[0].heading == 15 * degree
