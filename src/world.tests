@@ -2,10 +2,11 @@ import random
 import ./arena { Square }
 import ./battery { Charge, full_charge }
 import ./flock { lifetime }
-import ./geometry { cell_size, degree, square_center }
+import ./geometry { cell_size, degree, square_center, step_along, turned }
 import ./helpers { any_setup, arena_of }
 import ./model
 import ./shell { Bumpers }
+import ./tortoise { speed_of }
 import ./wiring { Link, Output, Sensor, Target, Weight }
 
 fn link(from: Sensor, to: Output, weight: Weight) -> Link {
@@ -207,6 +208,29 @@ test "nobody overlaps, shares a charging place or gains charge away from one" (s
         place = model.charger_under(setup.arena, each.at) else panic("charged away from a hutch")
         expect not taken.has((place.x, place.y))
         taken.add((place.x, place.y))
+      }
+    }
+  }
+}
+
+// Whether the part of a shell's rim that's along a heading would have ended its step in a wall.
+fn rim_met_wall(arena: Arena, stopped: Tortoise, heading: Int) -> Bool {
+  step = step_along(stopped.heading, speed_of(stopped.action.left, stopped.action.right))
+  rim = step_along(heading, shell.radius - 1)
+  (x, y) = (stopped.at.x + step.x + rim.x, stopped.at.y + step.y + rim.y)
+  arena.is_wall(x.floor_div(cell_size), y.floor_div(cell_size))
+}
+
+test "every wall that stops a step forward is felt on its own side" (size: u8) {
+  setup = any_setup(2 + size % 7, 6)
+  var world = World(setup)
+  for _ in 0..20 {
+    world.tick()
+    for each in world.tortoises().filter(each => each.bumpers.left or each.bumpers.right) {
+      for bearing in [0, 90, 180, 270] {
+        if not rim_met_wall(setup.arena, each, bearing * degree) { continue }
+        is_on_right = turned(bearing * degree, -each.heading) < 180 * degree
+        expect if is_on_right { each.bumpers.right } else { each.bumpers.left }
       }
     }
   }
