@@ -22,7 +22,7 @@ test "a row of shells touches what each would by itself" (width: u8, height: u8)
     footing = ground.footing(xs, ys)
     for k in 0..lanes {
       at = Point { x: xs[k], y: ys[k] }
-      expect has_lane(footing.on_wall, k) == (shell.wall_contact(arena, at) is not none)
+      expect has_lane(footing.on_wall, k) == not shell.wall_contacts(arena, at).is_empty()
       expect has_lane(footing.on_charger, k) == shell.is_on_charger(arena, at)
     }
   }

@@ -95,7 +95,7 @@ pub fn charger_under(arena: Arena, at: Point) -> Point? {
   none
 }
 
-pub fn wall_under(arena: Arena, at: Point) -> (Int, Int)? {
+pub fn walls_under(arena: Arena, at: Point) -> List<(Int, Int)> {
   var contacts = List<(Int, Int)>()
   for row in -1..=arena.height {
     for column in -1..=arena.width {
@@ -107,7 +107,10 @@ pub fn wall_under(arena: Arena, at: Point) -> (Int, Int)? {
     }
   }
 
-  contacts.min_by(squared)
+  // A square is shielded by one that's nearer along one axis, and level with it along the other.
+  contacts.filter(
+    a => not contacts.any(b => (a.0 == b.0 or a.1 == b.1) and squared(b) < squared(a))
+  )
 }
 
 data Light { at: Point, power: Int, reach: Int }
@@ -184,7 +187,7 @@ pub fn tick(arena: Arena, wirings: [Wiring], before: [Robot]) -> List<Robot> {
     goal = Point { x: me.at.x + x * speed / 16384, y: me.at.y + y * speed / 16384 }
     me.contacts =
       others.filter(other => overlap(goal, other.at)).map(other => way(before[id].at, other.at))
-    if wall_under(arena, goal) is some(contact) { me.contacts.push(contact) }
+    me.contacts.extend(walls_under(arena, goal))
     if me.contacts.is_empty() and goal != me.at { goals[id] = goal }
   }
 

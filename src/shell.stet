@@ -1,7 +1,7 @@
 // A tortoise's round shell: what it runs into, and which bumper feels that.
 import ./arena { Arena }
 import ./geometry {
-  Heading, Offset, Point, cell_size, degree, direction, max_side, square_center, turned,
+  Coordinate, Heading, Offset, Point, cell_size, degree, direction, square_center, turned,
 }
 
 pub const radius = cell_size * 3 / 8
@@ -27,32 +27,34 @@ pub fn Bumpers.press(edit self, heading: Heading, is_reversing: Bool, contact: O
   }
 }
 
-// If a shell at this point would overlap a wall, returns the way to the nearest part of one.
-pub fn wall_contact(arena: Arena, at: Point) -> Offset? {
-  claim if result is none { is_clear_of_walls(arena, at) }
+// Returns the way to the nearest part of each wall that a shell at this point would overlap. A
+// square that's diagonal to it only counts if it juts out, since otherwise it's more of the same
+// wall.
+pub fn wall_contacts(arena: Arena, at: Point) -> List<Offset> {
+  claim result.is_empty() == is_clear_of_walls(arena, at)
 
-  var nearest: Offset? = none, nearest_squared = radius * radius
-  for row in (at.y - radius).floor_div(cell_size)..(at.y + radius) / cell_size + 1 {
-    invariant if nearest is none { nearest_squared == radius * radius }
+  (column, row) = (at.column(), at.row())
+  (next_column, next_row) = (nearer_neighbor(at.x), nearer_neighbor(at.y))
+  var contacts = List<Offset>()
+  add_contact(edit contacts, arena, at, column, row)
+  add_contact(edit contacts, arena, at, next_column, row)
+  add_contact(edit contacts, arena, at, column, next_row)
+  if contacts.is_empty() { add_contact(edit contacts, arena, at, next_column, next_row) }
+  contacts
+}
 
-    for column in (at.x - radius).floor_div(cell_size)..(at.x + radius) / cell_size + 1 {
-      invariant every c: Int, r: Int {
-        if nearest is none and (r < row or (r == row and c < column)) {
-          not overlaps_wall(arena, at, c, r)
-        }
-      }
+// Returns the only other column or row that a shell can reach.
+fn nearer_neighbor(at: Coordinate) -> Int {
+  at / cell_size + (if at % cell_size < cell_size / 2 { -1 } else { 1 })
+}
 
-      if not arena.is_wall(column, row) { continue }
-      contact = Offset { x: gap_to_square(at.x, column), y: gap_to_square(at.y, row) }
-      proof gap_is_nearest(arena, at, column, row)
-      if contact.length_squared() < nearest_squared {
-        nearest = contact
-        nearest_squared = contact.length_squared()
-      }
-    }
+inline fn add_contact(edit contacts: List<Offset>, arena: Arena, at: Point, column: Int, row: Int) {
+  claim contacts.size == (old contacts).size + Int(overlaps_wall(arena, at, column, row))
+
+  contact = Offset { x: gap_to_square(at.x, column), y: gap_to_square(at.y, row) }
+  if arena.is_wall(column, row) and contact.length_squared() < radius * radius {
+    contacts.push(contact)
   }
-
-  nearest
 }
 
 // Returns the way to the nearest unit of a column or a row, along one axis.
@@ -93,14 +95,6 @@ pub spec fn overlaps_wall(arena: Arena, at: Point, column: Int, row: Int) -> Boo
     and down < radius
     and across * across + down * down < radius * radius
     and arena.is_wall(column, row)
-}
-
-proof fn gap_is_nearest(arena: Arena, at: Point, column: Int, row: Int) {
-  require -1 <= column <= max_side, -1 <= row <= max_side
-
-  spec across = gap_to_square(at.x, column)
-  spec down = gap_to_square(at.y, row)
-  claim if overlaps_wall(arena, at, column, row) { across * across + down * down < radius * radius }
 }
 
 // Beyond the map's edge is wall, so a shell that's clear of walls is wholly on the map.

@@ -25,11 +25,19 @@ test "a contact behind" {
 test "a shell meets a wall's face, its corner and the map's edge" {
   arena = arena_of(["...", ".#.", "..."])
   middle = cell_size * 3 / 2
-  expect wall_contact(arena, Point { x: cell_size - radius, y: middle }) is none
-  expect wall_contact(arena, Point { x: cell_size - 3071, y: middle }) == Offset { x: 3071, y: 0 }
-  expect wall_contact(arena, Point { x: 6000, y: 6000 }) is none
-  expect wall_contact(arena, Point { x: 6192, y: 6192 }) == Offset { x: 2000, y: 2000 }
-  expect wall_contact(arena, Point { x: 4096, y: 2999 }) == Offset { x: 0, y: -3000 }
+  expect wall_contacts(arena, Point { x: cell_size - radius, y: middle }).is_empty()
+  expect wall_contacts(arena, Point { x: cell_size - 3071, y: middle })
+    == [Offset { x: 3071, y: 0 }]
+  expect wall_contacts(arena, Point { x: 6000, y: 6000 }).is_empty()
+  expect wall_contacts(arena, Point { x: 6192, y: 6192 }) == [Offset { x: 2000, y: 2000 }]
+  expect wall_contacts(arena, Point { x: 4096, y: 2999 }) == [Offset { x: 0, y: -3000 }]
+}
+
+test "a long wall is one contact, and the inside of a corner is two" {
+  arena = arena_of(["...", "..."])
+  expect wall_contacts(arena, Point { x: cell_size - 500, y: 2499 }) == [Offset { x: 0, y: -2500 }]
+  expect wall_contacts(arena, Point { x: 2099, y: 2199 })
+    == [Offset { x: -2100, y: 0 }, Offset { x: 0, y: -2200 }]
 }
 
 test "a shell charges only while it covers the middle of a hutch square" {

@@ -218,7 +218,7 @@ pub simd fn Squad.plan(edit self, circuit: Circuit, arena: Arena, ground: Ground
       has_lane(footing.on_wall, k) == (_rest.has(k) or has_lane(@bumped(), k))
     }
 
-    @bump(lane, shell.wall_contact(arena, @goal(lane)) else panic("the ground has a wall here"))
+    @bump_walls(lane, arena)
   }
 }
 
@@ -290,6 +290,22 @@ pub fn Squad.bump(edit self, lane: Lane, contact: Offset) {
   @left_bumped |= u16(bumpers.left) << lane
   @right_bumped |= u16(bumpers.right) << lane
   @rear_bumped |= u16(bumpers.rear) << lane
+}
+
+// Stops a tortoise's step at each wall that's in its way.
+fn Squad.bump_walls(edit self, lane: Lane, arena: Arena) {
+  proved require not is_clear_of_walls(arena, @goal(lane))
+  claim every k in 0..lanes {
+    has_lane(@bumped(), k) == (has_lane((old self).bumped(), k) or k == lane)
+  }
+
+  for done, contact in shell.wall_contacts(arena, @goal(lane)) {
+    invariant every k in 0..lanes {
+      has_lane(@bumped(), k) == (has_lane((old self).bumped(), k) or (k == lane and done > 0))
+    }
+
+    @bump(lane, contact)
+  }
 }
 
 // Whether this is what `before` became by having some steps stopped, or none.

@@ -202,7 +202,7 @@ test "nobody overlaps, shares a charging place or gains charge away from one" (s
     var taken = Set<(Int, Int)>()
     tortoises = world.tortoises()
     for id, each in tortoises {
-      expect model.wall_under(setup.arena, each.at) is none
+      expect model.walls_under(setup.arena, each.at).is_empty()
       expect not tortoises[..id].any(other => model.overlap(each.at, other.at))
       if each.charge > charges[id] {
         place = model.charger_under(setup.arena, each.at) else panic("charged away from a hutch")

@@ -15,10 +15,10 @@ def digests(options):
 
 
 for options, expected in [
-    ("-n 250", "6d1afbbfa2d31436 39584b12b83faf30 2c41117d6ab5de05"),
+    ("-n 250", "9d95d46fbe5f4db4 b773a64f91b8e116 c76ade7cf33cc2c9"),
     (
         "-n 4000 --seed 2 -f dancer-007 -f moth-200 -f speculatrix-031",
-        "190774e95fb08aaf 3a1a24d24d65b31c fbc6133abbabec76",
+        "93542dd592e6e901 c36cf4ee24c19178 6120120f34c8ba21",
     ),
 ]:
     found = digests(options)
