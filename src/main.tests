@@ -1,5 +1,8 @@
 // These tests run the real main on a simulated machine.
-import server/scenarios { CommandResult, read_file, read_file_bytes, run_command, write_file }
+import file_details
+import server/scenarios {
+  CommandResult, main_host, read_file, read_file_bytes, run_command, write_file,
+}
 
 const corridor = """
   map
@@ -136,6 +139,20 @@ test "the trace overwrites neither the arena file nor the picture" with scenario
     expect run_command("waltz -t out -p ./out")
       == refusal(2, "the picture would overwrite the trace")
     expect read_file("waltz") == waltz
+  })
+}
+
+fn make_link(target: Path, at: Path) {
+  main_host().edit_disk((edit disk) => {
+    with Fs, Disk, FileInfo, FileControl = edit disk { file_details.make_symlink(target, at) }
+  })
+}
+
+test "the picture doesn't overwrite a new trace through a link" with scenarios {
+  with_tool(() => {
+    make_link("out", "link")
+    expect run_command("waltz -n 1 -t out -p link")
+      == refusal(2, "the picture would overwrite the trace")
   })
 }
 
