@@ -156,6 +156,27 @@ test "the picture doesn't overwrite a new trace through a link" with scenarios {
   })
 }
 
+// On a Mac or a memory stick, names that differ only in their case are one file.
+test "a run keeps all three of its files or is refused, however they're named" with scenarios {
+  (trace, picture) = (each("out", "link", "alias"), each("new", "out", "OUT", "link", "alias"))
+  (ignores_case, has_run_before) = (each(false, true), each(false, true))
+  with_tool(() => {
+    main_host().edit_disk(disk => { disk.ignores_case = ignores_case })
+    make_link("out", "link")
+    make_link("waltz", "alias")
+    if has_run_before { write_file("out", "old") }
+
+    are_apart = trace != "alias" and (picture == "new" or (picture == "OUT" and not ignores_case))
+    exit_code = run_command("waltz -n 1 -t {trace} -p {picture}").exit_code
+    expect exit_code == if are_apart { 0 } else { 2 }
+    expect read_file("waltz") == waltz
+    if are_apart {
+      expect read_file("out") is some(rows) and rows.starts_with("tick,")
+      expect read_file_bytes(picture) is some(file) and file[1..4] == "PNG".bytes
+    }
+  })
+}
+
 test "a turn ends when another source takes the lead" with scenarios {
   with_tool(() => {
     write_file("swerve", waltz.replace("right_motor 0.75", "right_motor -0.75"))
