@@ -63,8 +63,9 @@ fn refuse_overwriting(options: Options) {
     fail BadOption { message: "the trace would overwrite the arena file" }
   }
 
-  // Unlike `is_same_file`, this also compares files that don't exist yet.
-  if options.picture is some(picture) and io.is_within(picture.path(), trace.path()) {
+  // `is_within` also compares files that don't exist yet, though only by how they're spelled.
+  picture = options.picture else return
+  if io.is_same_file(picture.path(), trace.path()) or io.is_within(picture.path(), trace.path()) {
     fail BadOption { message: "the picture would overwrite the trace" }
   }
 }
@@ -84,6 +85,9 @@ fn run(options: Options) {
   if options.trace is some(file) {
     tracer = Tracer(session.world, followed)
     tracing.run(edit session, tracer, file.path())
+
+    // Only now that the trace exists can the disk say whether the picture's name leads to it.
+    refuse_overwriting(options)
   }
 
   while not session.is_over() { session.advance() }
