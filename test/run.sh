@@ -22,6 +22,9 @@ for path in /dev/stdout link; do
   cat file.csv out | cmp - piped
 done
 
+# A shell passes a pipe such as >(gzip) by its descriptor.
+"$PROGRAM" arena --ticks 500 --trace /dev/fd/3 --picture out.png 3>&1 > out | cmp - file.csv
+
 code=0
 "$PROGRAM" missing 2> err || code=$?
 test "$code" = 3
