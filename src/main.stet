@@ -53,6 +53,11 @@ fn followed_ids(world: World, names: [Text]) -> List<Size> {
   ids
 }
 
+// A file that doesn't exist yet can only be known by how its name is spelled.
+fn leads_to(path: Path, file: Path) -> Bool {
+  if io.exists(file) { io.is_same_file(path, file) } else { io.is_within(path, file) }
+}
+
 fn refuse_overwriting(options: Options) {
   if options.picture is some(picture) and io.is_same_file(picture.path(), options.arena.path()) {
     fail BadOption { message: "the picture would overwrite the arena file" }
@@ -63,9 +68,7 @@ fn refuse_overwriting(options: Options) {
     fail BadOption { message: "the trace would overwrite the arena file" }
   }
 
-  // `is_within` also compares files that don't exist yet, though only by how they're spelled.
-  picture = options.picture else return
-  if io.is_same_file(picture.path(), trace.path()) or io.is_within(picture.path(), trace.path()) {
+  if options.picture is some(picture) and leads_to(picture.path(), trace.path()) {
     fail BadOption { message: "the picture would overwrite the trace" }
   }
 }
