@@ -3,6 +3,8 @@
 import file_changes
 import io
 import parallel
+import sockets
+import tasks
 import ./page { Page }
 import ./session { Session }
 import ./tape { Tape }
@@ -40,19 +42,37 @@ fn record(edit tape: Tape, tracer: Tracer, edit session: Session) {
   }
 }
 
+// A pipeline can't be canceled, so it's started afresh after this many fills.
+const fills_per_pipeline = 1024
+
+fn Desk.save(edit self, path: Path, edit session: Session) {
+  file_changes.save_by_writer(path, (edit out) => {
+    out.add(trace_file.header)
+    var sheaves = List.filled(2, List.filled(typists, Page()))
+    loop {
+      fills = sheaves.pipeline(
+        fills_per_pipeline,
+        (_, edit pages) => @fill(edit pages, edit session),
+        (_, edit pages) => for page in pages { out.add(page.text()) },
+      )
+
+      if fills < fills_per_pipeline { break }
+      if not tasks.yield_now() { fail io.error(path, :canceled) }
+    }
+  })
+}
+
 pub fn run(edit session: Session, take tracer: Tracer, path: Path) {
   tapes = List.filled(typists, Tape())
   var desk = Desk { tracer, taping: tapes, taped: tapes }
   if is_plain_file(path) {
-    file_changes.save_by_writer(path, (edit out) => {
-      out.add(trace_file.header)
-      var sheaves = List.filled(2, List.filled(typists, Page()))
-      _ = sheaves.pipeline(
-        Int.max_value(),
-        (_, edit pages) => desk.fill(edit pages, edit session),
-        (_, edit pages) => for page in pages { out.add(page.text()) },
-      )
-    })
+    // A signal cancels the save, which removes its unfinished file, and then ends the program.
+    (_, received) =
+      sockets.until_signal([:int, :term, :hup], 5s, () => desk.save(path, edit session))
+    if received is some(signal) {
+      Signals.exit_with_signal(signal)
+      fail io.error(path, :canceled)
+    }
   } else {
     // A pipe, a device or a link to one can't be written while the world runs.
     io.save_or_print(path, add => {

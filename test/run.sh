@@ -25,6 +25,10 @@ done
 # A shell passes a pipe such as >(gzip) by its descriptor.
 "$PROGRAM" arena --ticks 500 --trace /dev/fd/3 --picture out.png 3>&1 > out | cmp - file.csv
 
+# A long trace is saved in stretches, and loses no row between them.
+"$PROGRAM" arena --ticks 200000 --trace long.csv > out
+"$PROGRAM" arena --ticks 200000 --trace /dev/fd/3 3>&1 > out | cmp - long.csv
+
 code=0
 "$PROGRAM" missing 2> err || code=$?
 test "$code" = 3
