@@ -50,7 +50,8 @@ crowd 3 moth
 
 A tortoise stands `at` a column and a row, counted from 0 at the top left. It may be `facing` a
 compass bearing, where 0 is up, and have a `battery` that isn't full. A `crowd` is scattered over the
-floor, and its members are called moth-1, moth-2 and so on.
+floor, and its members are numbered with as many digits as the last needs: moth-1 to moth-3, or
+moth-001 to moth-250.
 
 A link is `SOURCE -> TARGET WEIGHT`. It may go on with a `delay` of up to 15 ticks, and then a
 `memory` of up to 16. It passes on its weight times the average of the levels that it remembers, and
@@ -111,8 +112,9 @@ finishes. Most are claims on `World.tick` in src/world.stet. Nothing is proved a
   (`order_changes_nothing` in src/listing.stet). Reading the lines into those lists is only tested.
 - **Nobody is favored when steps clash.** A step is taken exactly when it ends clear of the walls, of
   where the others stood and of the other steps that pass those two tests. That rule (src/steps.stet)
-  gives the same answers in any order. Where a tortoise aims, and which bumper is pressed, are only
-  tested.
+  gives the same answers in any order. Where a tortoise aims is only tested.
+- **A tortoise never feels a bump at the end that it's driving away from.** Which of the two front
+  bumpers is pressed is only tested.
 - **A link's push is its weight times the average of what its source said,** for its delay and memory,
   rounded toward 0. Each tick adds one level for each source, and a sensor's is what that sensor read.
   Adding the pushes up into a nerve's level or a motor's speed is only tested.
@@ -132,6 +134,8 @@ The claims take the map from `Arena.square`, as the code does, so reading a map 
 - The trace, the explanation, the floor with its shadows, the tracks and the PNG packer each agree with
   a plain version that's kept in the tests. test/class.py checks the class's outputs against those
   from an untuned build of the same rules.
+- Every wall that stops a step forward is felt on its own side.
+- Neither output replaces the other or the arena file, and a trace that's cut short leaves nothing.
 - Reading arena files, and writing the summary.
 
 ## What's checked as it runs
