@@ -107,6 +107,7 @@ finishes. Most are claims on `World.tick` in src/world.stet. Nothing is proved a
   hutches and other tortoises, and the rounding of a flock's floats. Where some lights can be seen,
   one that's behind a wall adds nothing to the flock's estimate or to the plain eye's sum. The proof
   stops there: that a light in view is seen at all, and how brightly, is only tested.
+- **The bumpers, the battery and the charging place are felt as they were before anyone moved.**
 - **The order of the tortoises changes nothing.** If two files are accepted and have the same map,
   wirings, tortoises and crowds in any order, each seed gives them just the same world to run
   (`order_changes_nothing` in src/listing.stet). Reading the lines into those lists is only tested.

@@ -175,6 +175,14 @@ pub spec fn Squad.has_passed_on(self, lane: Lane, sight: Sight) -> Bool {
     and @said(:right_hutch_eye, lane) == (sight.hutch_eyes >> 16)
 }
 
+// Whether each sensor but the eyes told them what it would have read in `before`.
+pub spec fn Squad.has_felt(self, before: Squad) -> Bool {
+  every sensor in Sensor.all, lane in 0..lanes {
+    sensor is :left_eye | :right_eye | :left_hutch_eye | :right_hutch_eye
+      or @said(sensor, lane) == before.reading(sensor, lane)
+  }
+}
+
 // Whether this has the wiring that `before` had, and just one more tick in its past.
 pub spec fn Squad.has_aged_from(self, before: Squad) -> Bool {
   @size == before.size

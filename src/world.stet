@@ -190,6 +190,9 @@ pub simd fn World.tick(edit self) {
       or is_lit(@scenery.arena, :hutch, :hutch, (old self).at(id))
   }
 
+  // The bumpers, the battery and the charging place are felt as they were before anyone moved.
+  claim every at, squad in @squads { squad.has_felt((old @squads)[at]) }
+
   // Each link's push is its weight times the average of what its source said, in the past that
   // this tick has just added to.
   claim every at, squad in @squads { squad.has_aged_from((old @squads)[at]) }
@@ -289,6 +292,7 @@ spec fn is_plan_of(squad: Squad, before: Squad, index: Int, arena: Arena, flocks
     and squad.is_well_aimed(arena)
     and squad.has_planned(arena)
     and squad.has_aged_from(before)
+    and squad.has_felt(before)
     and squad.x == before.x
     and squad.y == before.y
     and squad.charge == before.charge
