@@ -1,15 +1,7 @@
 # Notes
 
 ## Open questions
-- The spec asks for "a trace of which links drove each turn". A turn could be a swing to one side,
-  or one step of time. The program covers both: it explains each swing in words, and it writes a
-  row for each tick.
-- The spec doesn't say whether a tortoise casts a shadow. Here only walls do.
-- Should a link be blamed for a turn if its motor was flat out anyway? Here it is. With `always`
-  driving the wheels at 1 and 0.9, adding `battery -> left_motor 5` changes no step, but is given 98%
-  of the turn. The alternative is to share out only what changed a motor's speed.
-- Should a name be allowed a combining mark? Here it isn't, which refuses most Hindi and Thai names.
-  An arena file also has to be UTF-8, so one that's saved as UTF-16 is refused.
+None.
 
 ## Rules that must always hold
 1. Every tortoise senses the same instant before any of them moves, so the order in which they're
@@ -17,8 +9,13 @@
 2. Light never passes through a wall.
 3. A battery gains charge only while its tortoise is on a charging place.
 4. A tortoise never overlaps a wall or another tortoise, so a charging place feeds one at a time.
-5. A link passes on just what its source said, as late and for as long as the pupil asked.
+5. A link that isn't cut passes on just what its source said, as late and for as long as the pupil
+   asked.
 6. The trace tells the truth: a link that it names for a turn really pushed the tortoise that way.
+7. A change never reaches back. Through tick N, a run is exactly as if every change from `after N` on
+   were missing.
+8. A lamp that's out gives no light, and a cut link moves nothing.
+9. A file without changes gives the same bytes as it did before there were any, as quickly.
 
 ## Other rules
 - A tortoise is a disc three quarters of a square across. At full power it goes about an eighth of a
@@ -38,14 +35,25 @@
   still show in the trace.
 - The eyes look 45 degrees to each side, so there's a blind spot behind. Light falls off with
   distance. A tortoise can't see its own lamp, and sees another's a tick after it's lit.
-- Lamps hang overhead, so tortoises drive under them. Beyond the map's edge is wall.
+- Lamps hang overhead, so tortoises drive under them. Only walls cast shadows. Beyond the map's
+  edge is wall.
 - Signals are held in tenths, and a link's push is rounded toward 0. Before the first tick, every
   signal was 0.
 - A weight runs from -1000 to 1000, with up to two decimal places, and a map has at most 100,000
   squares to a side. Those limits keep the arithmetic within 64 bits.
-- A nerve has to be declared above the links that use it. Maps, wirings, tortoises and crowds may
-  come in any order, and reports list tortoises by name.
-- A crowd's batteries start between half full and full.
+- An arena file has to be UTF-8, and a name can't have a combining mark.
+- A nerve has to be declared above the links that use it. Maps, wirings, tortoises, crowds and
+  changes may come in any order, and reports list tortoises by name.
+- A crowd's batteries start between half full and full. It's scattered over the map as that's drawn,
+  whatever lamps are switched later.
+- Like a `tortoise` line, a change ends the map or the wiring above it. A nerve may still be called
+  `after`, so in a wiring, a line that starts with `after ->` is a link.
+- A change's tick has to fit in 64 bits, as `--ticks` does. Its numbers are reported plainly, so `007`
+  is 7.
+- Two changes to one thing after the same tick are refused before any change that would do nothing.
+- A cut only stops what a link gives from then on. What it gave a nerve before is still passed on.
+- Changes after tick 0 begin the first stage, so no stage is empty. A stage of one tick is headed as
+  in `Ticks 5 to 5:`, and `--follow` doesn't limit the stages.
 - In an explanation, a turn lasts while the tortoise swings the same way with the same source in the
   lead. Turns of under 5 degrees are left out, though the trace has them. Of two sources that push
   equally, the lead goes to the one with the earliest link that pushed.
@@ -53,6 +61,8 @@
   motor's limit is applied. A turn is traced to the links into the motors, and no further back.
 - A picture colors up to 8 followed tortoises one by one, and more by their wirings. Its key draws a
   letter outside A to Z as a question mark.
+- In a picture, a lamp of the map's that's put out after tick 0 is a ring too. A cross has its
+  tortoise's color, and is hidden by a tortoise that ends on top of it.
 - The picture and the trace may replace older files, but never the arena file or each other. If two
   new names turn out to be one file, the run is refused after the trace is written.
 - A trace that fails, or is stopped by Ctrl-C, leaves the older file as it was. The trace can go to a
