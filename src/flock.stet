@@ -1,10 +1,10 @@
 // Up to 16 tortoises that are near each other, and so can look around together. A flock lasts for
 // some ticks, and notes at the start all that could matter to it before then.
-import ./arena { Arena, Square }
+import ./arena { Arena }
 import ./encounters { Encounter, are_encounters, could_meet, find_encounters, safe_distance }
 import ./geometry { Area, Box }
 import ./glance { Axes }
-import ./light { Glow, is_lit }
+import ./light { Glow, is_lamplit, is_lit }
 import ./nearby { Nearby, Run }
 import ./poses { Poses }
 import ./rays { Lamp, Viewers, lanes_within }
@@ -14,26 +14,19 @@ import ./scene { Scene }
 import ./sight { Sight, read_eyes, read_hutch_eyes }
 import ./walls { Walls }
 
-// The things that never move.
+// The things that never change.
 pub type Scenery {
   pub readonly arena: Arena,
   pub readonly walls: Walls,
-  pub readonly lamps: Nearby,
   pub readonly hutches: Nearby,
 }
   claim @walls.arena == @arena
-  claim every spot in @lamps.spots { @arena.is_center_of(:lamp, spot.at) }
   claim every spot in @hutches.spots { @arena.is_center_of(:hutch, spot.at) }
 
 pub fn Scenery.new(arena: Arena) -> Scenery {
   claim result.arena == arena
 
-  Scenery {
-    arena,
-    walls: Walls(arena),
-    lamps: light.fixed_lights(arena, :lamp, :lamp),
-    hutches: light.fixed_lights(arena, :hutch, :hutch),
-  }
+  Scenery { arena, walls: Walls(arena), hutches: light.fixed_lights(arena, :hutch, :hutch) }
 }
 
 pub const lifetime = 16  // ticks
@@ -74,15 +67,16 @@ pub fn Flock.enlist(edit self, slots: Run, uses_eyes: Mask, uses_hutch_eyes: Mas
   (@slots, @uses_eyes, @uses_hutch_eyes) = (slots, uses_eyes, uses_hutch_eyes)
 }
 
-// Whether its notes hold good for as long as nobody is further than `drift` from their spot.
-pub spec fn Flock.is_surveyed(self, arena: Arena, everyone: Nearby) -> Bool {
+// Whether its notes hold good for as long as these lamps are lit, and nobody is further than
+// `drift` from their spot.
+pub spec fn Flock.is_surveyed(self, arena: Arena, lamps: Nearby, everyone: Nearby) -> Bool {
   @fits(everyone.spots.size)
     and has_members(@range, @slots, everyone)
     and has_neighbors(@in_touch, @range, @slots, everyone)
-    and (@uses_eyes == 0 or is_survey(@lamps, arena, @range, :lamp, :lamp))
+    and (@uses_eyes == 0 or is_lamp_survey(@lamps, arena, @range, lamps))
     and (@uses_eyes == 0 or @lit_tortoises.slabs.cover(arena, @range, Glow.tortoise.reach))
     and (@uses_eyes == 0 or every run in @in_sight { run.end <= everyone.spots.size })
-    and (@uses_hutch_eyes == 0 or is_survey(@hutches, arena, @range, :hutch, :hutch))
+    and (@uses_hutch_eyes == 0 or is_hutch_survey(@hutches, arena, @range))
 }
 
 spec fn has_members(range: Area, slots: Run, everyone: Nearby) -> Bool {
@@ -100,15 +94,21 @@ spec fn has_neighbors(runs: [Run], range: Area, slots: Run, everyone: Nearby) ->
     }
 }
 
-spec fn is_survey(scene: Scene, arena: Arena, range: Area, kind: Square, glow: Glow) -> Bool {
-  scene.is_ready_for(arena, range, glow.reach)
-    and every lamp in scene.lamps.places { arena.is_center_of(kind, lamp) }
+spec fn is_lamp_survey(scene: Scene, arena: Arena, range: Area, lamps: Nearby) -> Bool {
+  scene.is_ready_for(arena, range, Glow.lamp.reach)
+    and every lamp in scene.lamps.places { lamps.has_spot_at(lamp) }
+}
+
+spec fn is_hutch_survey(scene: Scene, arena: Arena, range: Area) -> Bool {
+  scene.is_ready_for(arena, range, Glow.hutch.reach)
+    and every hutch in scene.lamps.places { arena.is_center_of(:hutch, hutch) }
 }
 
 // `everyone` has a spot for each slot, and `is_new` is true in the flock's first tick.
 pub inline fn Flock.sense(
   edit self,
   scenery: Scenery,
+  lamps: Nearby,
   poses: Poses,
   everyone: Nearby,
   is_new: Bool,
@@ -117,20 +117,20 @@ pub inline fn Flock.sense(
   proved require if is_new {
     @fits(everyone.spots.size)
   } else {
-    @is_surveyed(scenery.arena, everyone)
+    @is_surveyed(scenery.arena, lamps, everyone)
   }
 
-  claim @slots == old @slots and @is_surveyed(scenery.arena, everyone)
-  claim @has_seen_fairly(scenery.arena, poses, everyone.spots.size)
+  claim @slots == old @slots and @is_surveyed(scenery.arena, lamps, everyone)
+  claim @has_seen_fairly(scenery.arena, lamps, poses, everyone.spots.size)
   claim are_encounters(@encounters, @slots, poses, everyone.spots.size)
 
-  if is_new { @survey(scenery, poses, everyone) }
-  @look(scenery.arena, poses, proof_only(everyone))
+  if is_new { @survey(scenery, lamps, poses, everyone) }
+  @look(scenery.arena, proof_only(lamps), poses, proof_only(everyone))
 }
 
-simd fn Flock.survey(edit self, scenery: Scenery, poses: Poses, everyone: Nearby) {
+simd fn Flock.survey(edit self, scenery: Scenery, lamps: Nearby, poses: Poses, everyone: Nearby) {
   proved require @fits(everyone.spots.size), poses.are_near(everyone, 0)
-  claim @is_surveyed(scenery.arena, everyone)
+  claim @is_surveyed(scenery.arena, lamps, everyone)
 
   range = @viewers(poses).frame.area().grown(drift)
   @range = proof_only(range)
@@ -138,7 +138,7 @@ simd fn Flock.survey(edit self, scenery: Scenery, poses: Poses, everyone: Nearby
   everyone.list_runs(range.grown(safe_distance + drift), @slots.start + 1, edit @in_touch)
 
   if @uses_eyes != 0 {
-    @lamps.survey(range, scenery.lamps, Glow.lamp.reach, scenery.walls, @uses_eyes.count_ones())
+    @lamps.survey(range, lamps, Glow.lamp.reach, scenery.walls, @uses_eyes.count_ones())
     @lit_tortoises.find_walls(
       range.grown(Glow.tortoise.reach),
       scenery.walls,
@@ -181,20 +181,32 @@ inline fn Flock.row_of<T: Plain>(self, numbers: [T]) -> [T; lanes] {
 }
 
 // Whether each member's eyes read 0, unless something shines on it.
-pub spec fn Flock.has_seen_fairly(self, arena: Arena, poses: Poses, count: Int) -> Bool {
+pub spec fn Flock.has_seen_fairly(
+  self,
+  arena: Arena,
+  lamps: Nearby,
+  poses: Poses,
+  count: Int,
+) -> Bool {
   every lane in 0..lanes {
     if lane < @size() {
       at = poses.at(@slots.start + lane)
-      (@eyes[lane] == 0 or is_lit(arena, :lamp, :lamp, at) or poses.shine_on(count, arena, at))
+      (@eyes[lane] == 0 or is_lamplit(arena, lamps, at) or poses.shine_on(count, arena, at))
         and (@hutch_eyes[lane] == 0 or is_lit(arena, :hutch, :hutch, at))
     }
   }
 }
 
-simd fn Flock.look(edit self, arena: Arena, poses: Poses, everyone: ProofOnly<Nearby>) {
-  proved require @is_surveyed(arena, everyone), poses.are_near(everyone, drift)
-  claim @is_surveyed(arena, everyone)
-  claim @has_seen_fairly(arena, poses, everyone.spots.size)
+simd fn Flock.look(
+  edit self,
+  arena: Arena,
+  lamps: ProofOnly<Nearby>,
+  poses: Poses,
+  everyone: ProofOnly<Nearby>,
+) {
+  proved require @is_surveyed(arena, lamps, everyone), poses.are_near(everyone, drift)
+  claim @is_surveyed(arena, lamps, everyone)
+  claim @has_seen_fairly(arena, lamps, poses, everyone.spots.size)
   claim are_encounters(@encounters, @slots, poses, everyone.spots.size)
 
   spec count = everyone.spots.size

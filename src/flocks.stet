@@ -5,7 +5,7 @@ import ./arena { Arena }
 import ./encounters { Encounter, are_encounters, could_meet }
 import ./flock { Flock, Scenery, drift, lifetime }
 import ./geometry { Heading, Point, cell_size }
-import ./light { is_lit, shines_on }
+import ./light { is_lamplit, is_lit, shines_on }
 import ./nearby { Nearby, Run, Spot, have_own_ids }
 import ./poses { Poses }
 import ./ring { Level, full_level }
@@ -28,6 +28,7 @@ pub type Flocks {
   poses: Poses,
   places: List<Size>,  // For each id, its flock's position times `lanes`, plus its lane.
   flocks: List<Flock> = [],
+  pub readonly lamps: ProofOnly<Nearby?> = proof_only(none),  // Those that were lit then.
 }
   claim are_distinct(@members)
   claim @age < lifetime
@@ -37,7 +38,8 @@ pub type Flocks {
   claim if @age > 0 {
     @is_formed()
       and @poses.are_near(@index, (@age - 1) * full_level)
-      and every flock in @flocks { flock.is_surveyed(@index.arena, @index) }
+      and @lamps is some(lamps)
+      and every flock in @flocks { flock.is_surveyed(@index.arena, lamps, @index) }
   }
 
 pub spec fn are_distinct(members: [Member]) -> Bool {
@@ -79,8 +81,8 @@ pub spec fn Flocks.sight(self, id: Int) -> Sight {
 }
 
 // Whether a member's eyes read 0, unless something shines on it.
-pub spec fn Flocks.has_seen_fairly(self, arena: Arena, id: Int) -> Bool {
-  (@sight(id).eyes == 0 or is_lit(arena, :lamp, :lamp, @at(id)) or @shine_on(arena, @at(id)))
+pub spec fn Flocks.has_seen_fairly(self, arena: Arena, lamps: Nearby, id: Int) -> Bool {
+  (@sight(id).eyes == 0 or is_lamplit(arena, lamps, @at(id)) or @shine_on(arena, @at(id)))
     and (@sight(id).hutch_eyes == 0 or is_lit(arena, :hutch, :hutch, @at(id)))
 }
 
@@ -117,20 +119,24 @@ pub fn Flocks.new(arena: Arena, take members: List<Member>) -> Flocks {
   }
 }
 
-// Call this in each tick. Since the last, nobody may have gone further than one step.
-pub inline fn Flocks.sense(edit self, scenery: Scenery, pose_of: fn(Size) -> Pose) {
-  proved require scenery.arena == @index.arena
+// Has the next `sense` form new flocks, which note the lamps afresh.
+pub fn Flocks.disband(edit self) { @age = 0 }
+
+// Call this in each tick. Since the last, nobody may have gone further than one step, and the same
+// lamps have to be lit unless the flocks were disbanded.
+pub inline fn Flocks.sense(edit self, scenery: Scenery, lamps: Nearby, pose_of: fn(Size) -> Pose) {
+  proved require scenery.arena == @index.arena, @age == 0 or @lamps == lamps
   proved require every member in @members {
     scenery.arena.has_point(pose_of(member.id).at)
       and (@age == 0 or is_one_step(@at(member.id), pose_of(member.id).at))
   }
 
-  claim @index.arena == scenery.arena and @has_sensed()
+  claim @index.arena == scenery.arena and @lamps == lamps and @has_sensed()
   claim every member in @members {
     @at(member.id) == pose_of(member.id).at and @lamp(member.id) == pose_of(member.id).lamp
   }
 
-  claim every member in @members { @has_seen_fairly(scenery.arena, member.id) }
+  claim every member in @members { @has_seen_fairly(scenery.arena, lamps, member.id) }
 
   is_new = @age == 0
   if is_new {
@@ -149,13 +155,13 @@ pub inline fn Flocks.sense(edit self, scenery: Scenery, pose_of: fn(Size) -> Pos
   spec grouped = @flocks
   note_poses(edit @poses, @ids, pose_of)
   prove @poses.are_near(@index, @age * full_level)
-  look_around(edit @flocks, scenery, @poses, @index, is_new)
+  look_around(edit @flocks, scenery, lamps, @poses, @index, is_new)
   prove every id: Int {
     slot_of(@places, @flocks, id) == slot_of(@places, grouped, id)
   }
 
-  @age = (@age + 1) % lifetime
-  proof sights_are_fair(self, scenery.arena)
+  (@age, @lamps) = ((@age + 1) % lifetime, proof_only(lamps))
+  proof sights_are_fair(self, scenery.arena, lamps)
 }
 
 inline fn note_poses(edit poses: Poses, ids: [Size], pose_of: fn(Size) -> Pose) {
@@ -170,20 +176,31 @@ inline fn note_poses(edit poses: Poses, ids: [Size], pose_of: fn(Size) -> Pose) 
   }
 }
 
-fn look_around(edit flocks: [Flock], scenery: Scenery, poses: Poses, index: Nearby, is_new: Bool) {
+fn look_around(
+  edit flocks: [Flock],
+  scenery: Scenery,
+  lamps: Nearby,
+  poses: Poses,
+  index: Nearby,
+  is_new: Bool,
+) {
   proved require poses.are_near(index, drift), not is_new or poses.are_near(index, 0)
   proved require every flock in flocks {
-    if is_new { flock.fits(index.spots.size) } else { flock.is_surveyed(scenery.arena, index) }
+    if is_new {
+      flock.fits(index.spots.size)
+    } else {
+      flock.is_surveyed(scenery.arena, lamps, index)
+    }
   }
 
   claim every at, flock in flocks {
     flock.slots == (old flocks)[at].slots
-      and flock.is_surveyed(scenery.arena, index)
-      and flock.has_seen_fairly(scenery.arena, poses, index.spots.size)
+      and flock.is_surveyed(scenery.arena, lamps, index)
+      and flock.has_seen_fairly(scenery.arena, lamps, poses, index.spots.size)
       and are_encounters(flock.encounters, flock.slots, poses, index.spots.size)
   }
 
-  flocks.parallel_each((_, edit flock) => flock.sense(scenery, poses, index, is_new))
+  flocks.parallel_each((_, edit flock) => flock.sense(scenery, lamps, poses, index, is_new))
 }
 
 // Cuts the index's spots into flocks. The old flocks are used again, to save allocating.

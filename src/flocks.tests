@@ -16,9 +16,9 @@ fn any_pose(arena: Arena) -> Pose {
 
 fn packed(eyes: Eyes) -> i32 { i32(eyes.levels().0 | (eyes.levels().1 << 16)) }
 
-fn plain_sight(scenery: Scenery, lit: Nearby, pose: Pose) -> Sight {
+fn plain_sight(scenery: Scenery, lamps: Nearby, lit: Nearby, pose: Pose) -> Sight {
   var eyes = Eyes(pose.at, pose.heading), hutch_eyes = Eyes(pose.at, pose.heading)
-  eyes.gather(scenery.arena, scenery.lamps, :lamp)
+  eyes.gather(scenery.arena, lamps, :lamp)
   eyes.gather(scenery.arena, lit, :tortoise)
   hutch_eyes.gather(scenery.arena, scenery.hutches, :hutch)
   Sight { eyes: packed(eyes), hutch_eyes: packed(hutch_eyes) }
@@ -36,7 +36,7 @@ test "each eye reads just what the plain one does" (width: u8, height: u8, count
   set_time_limit(120s)
   (walls, lights) = (sim.one_of([0, 2, 20]), sim.one_of([3, 10, 50]))
   arena = any_arena(4 + width % 80, 4 + height % 40, walls, lights)
-  scenery = Scenery(arena)
+  (scenery, lamps) = (Scenery(arena), light.fixed_lights(arena, :lamp, :lamp))
   var poses = List.filled_by(count % 70, _ => any_pose(arena))
   members = List.filled_by(poses.size, id => Member {
     id,
@@ -46,11 +46,11 @@ test "each eye reads just what the plain one does" (width: u8, height: u8, count
 
   var flocks = Flocks(arena, members), lit = Nearby(arena, Glow.tortoise.reach, poses.size)
   for tick in 0..=lifetime {
-    flocks.sense(scenery, id => poses[id])
+    flocks.sense(scenery, lamps, id => poses[id])
     if tick is 0 | 1 or tick >= lifetime - 1 {
       lit.refill(poses.map(pose => Spot { at: pose.at, id: 0, lamp: pose.lamp }))
       for id, pose in poses {
-        (sight, expected) = (flocks.sight_of(id), plain_sight(scenery, lit, pose))
+        (sight, expected) = (flocks.sight_of(id), plain_sight(scenery, lamps, lit, pose))
         expect sight.eyes == expected.eyes or not members[id].uses_eyes
         expect sight.hutch_eyes == expected.hutch_eyes or not members[id].uses_hutch_eyes
       }
@@ -62,7 +62,7 @@ test "each eye reads just what the plain one does" (width: u8, height: u8, count
 
 test "each two who could meet are an encounter, just once" (width: u8, height: u8, count: u8) {
   arena = any_arena(2 + width % 60, 2 + height % 20, walls: 0)
-  scenery = Scenery(arena)
+  (scenery, lamps) = (Scenery(arena), light.fixed_lights(arena, :lamp, :lamp))
   var poses = List.filled_by(count % 70, _ => any_pose(arena))
   var flocks = Flocks(arena, List.filled_by(poses.size, id => Member {
     id,
@@ -71,7 +71,7 @@ test "each two who could meet are an encounter, just once" (width: u8, height: u
   }))
 
   for _ in 0..=lifetime {
-    flocks.sense(scenery, id => poses[id])
+    flocks.sense(scenery, lamps, id => poses[id])
     var found = List<(Int, Int)>(), expected = List<(Int, Int)>()
     var pairs = List<(Size, Size)>()
     flocks.list_encounters(edit pairs)

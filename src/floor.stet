@@ -3,6 +3,7 @@ import ./canvas { Canvas, blend, set_color }
 import ./flock { Scenery }
 import ./geometry { Coordinates, NarrowCoordinate, Point, cell_size }
 import ./light { Glow }
+import ./nearby { Nearby }
 import ./png { Color, pixel_bytes }
 import ./rays { Viewers }
 import ./rows { LaneCount, has_lane, lanes, lanes_where }
@@ -17,7 +18,7 @@ const hutch_light = Color { red: 24, green: 104, blue: 84 }
 const patch_side = lanes
 
 // `scale` is the side of a square, in pixels.
-pub data Floor { scenery: read Scenery, scale: Int }
+pub data Floor { scenery: read Scenery, lamps: read Nearby, scale: Int }
 
 pub fn Floor.paint(self, edit canvas: Canvas) {
   stride = canvas.width * pixel_bytes
@@ -39,7 +40,7 @@ simd fn Floor.paint_band(self, top: Int, stride: Size, edit band: [u8]) {
 
     corner = Point { x: xs[0], y: @middle_of(top) }
     patch = corner.area().joined(Point { x: xs[lanes - 1], y: @middle_of(top + height - 1) }.area())
-    lamps.survey(patch, @scenery.lamps, Glow.lamp.reach, @scenery.walls, lanes)
+    lamps.survey(patch, @lamps, Glow.lamp.reach, @scenery.walls, lanes)
     hutches.survey(patch, @scenery.hutches, Glow.hutch.reach, @scenery.walls, lanes)
     for row in 0..height {
       edit pixels = band[row * stride + left * pixel_bytes..][..count * pixel_bytes]

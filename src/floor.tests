@@ -2,15 +2,14 @@ import sim
 import ./arena { Arena }
 import ./canvas { color_of, mix }
 import ./helpers { any_arena }
-import ./nearby { Nearby }
 import ./ring { full_level }
 import ./shadow
 
 test "each pixel has the color that the plain way gives it" (width: u8, height: u8) {
   scale = sim.one_of([1, 2, 5])
   arena = any_arena(1 + width % (40 / scale), 1 + height % (20 / scale), sim.one_of([3, 20]))
-  scenery = Scenery(arena)
-  floor = Floor { scenery, scale }
+  (scenery, lamps) = (Scenery(arena), light.fixed_lights(arena, :lamp, :lamp))
+  floor = Floor { scenery, lamps, scale }
   var canvas = Canvas(arena.width * scale + 3, arena.height * scale, night)
   floor.paint(edit canvas)
   for index in 0..canvas.width * canvas.height {
@@ -26,7 +25,7 @@ fn Floor.color_at(self, at: Point) -> Color {
   if @scenery.arena.is_wall(at.column(), at.row()) { return wall }
   (by_hutch, by_lamp) = shares_of(
     brightness(@scenery.arena, @scenery.hutches, :hutch, at),
-    brightness(@scenery.arena, @scenery.lamps, :lamp, at),
+    brightness(@scenery.arena, @lamps, :lamp, at),
   )
 
   mix(mix(night, hutch_light, by_hutch), lamplight, by_lamp)

@@ -1,6 +1,7 @@
 // Arenas, points and whole worlds for other modules' tests.
 import sim
 import ./arena { Arena, Square }
+import ./changes { Change, Part }
 import ./geometry { Point, cell_size, full_circle }
 import ./tortoise { Start }
 import ./wiring { Link, Output, Sensor, Source, Target, Weight, Wiring }
@@ -87,4 +88,25 @@ pub fn any_setup(width: Int, height: Int) -> Setup {
   }
 
   Setup { arena, wirings: [any_wiring("first"), any_wiring("second")], starts }
+}
+
+// The same, with changes in its first `ticks` ticks. They keep to a few parts, so that those are
+// switched back and forth.
+pub fn any_experiment(width: Int, height: Int, ticks: Int) -> Setup {
+  var setup = any_setup(width, height), parts = Map<Part, Bool>()
+  for kind in [Square.lamp, :floor] {
+    centers = setup.arena.centers_of(kind)
+    for _ in 0..min(centers.size, 3) { parts[:lamp(sim.one_of(centers))] = kind == :lamp }
+  }
+
+  for after in 0..ticks {
+    if Sim.below(4) != 0 { continue }
+    for part, edit is_on in parts {
+      if Sim.below(3) != 0 { continue }
+      is_on = not is_on
+      setup.changes.push(Change { after, part, is_on })
+    }
+  }
+
+  setup
 }

@@ -1,5 +1,6 @@
 // How much light reaches a tortoise's eyes.
 import ./arena { Arena, Square }
+import ./changes { Change, are_on_map }
 import ./geometry { Heading, Offset, Point, cell_size, degree, direction, turned, unit_length }
 import ./nearby { Nearby, Spot }
 import ./rays { Viewers, is_in_reach }
@@ -25,7 +26,27 @@ pub const gain_scale = 1 << 20
 pub fn fixed_lights(arena: Arena, kind: Square, glow: Glow) -> Nearby {
   claim every spot in result.spots { arena.is_center_of(kind, spot.at) }
 
-  centers = arena.centers_of(kind)
+  lights_at(arena, arena.centers_of(kind), glow)
+}
+
+// Returns the fixed lamps that are lit once some changes have been made, in order. This doesn't
+// look at the map's squares, so it's as quick on a large map as on a small one.
+pub fn switched_lamps(arena: Arena, lamps: Nearby, changes: [Change]) -> Nearby {
+  var switched = Map<Point, Bool>()
+  for change in changes {
+    if change.part is :lamp(at) { switched[at] = change.is_on }
+  }
+
+  var lit = lamps.spots.map(spot => spot.at)
+  lit.retain(at => not switched.has(at))
+  for at, is_on in switched {
+    if is_on { lit.push(at) }
+  }
+
+  lights_at(arena, lit, :lamp)
+}
+
+fn lights_at(arena: Arena, centers: [Point], glow: Glow) -> Nearby {
   var lights = Nearby(arena, glow.reach / 2, centers.size)
   lights.refill(List.filled_by(centers.size, id => Spot { at: centers[id], id, lamp: full_level }))
   lights
@@ -40,6 +61,13 @@ pub spec fn shines_on(arena: Arena, lamp: Point, glow: Glow, at: Point) -> Bool 
 pub spec fn is_lit(arena: Arena, kind: Square, glow: Glow, at: Point) -> Bool {
   any lamp: Point {
     arena.is_center_of(kind, lamp) and shines_on(arena, lamp, glow, at)
+  }
+}
+
+// Whether one of the fixed lamps that are lit does.
+pub spec fn is_lamplit(arena: Arena, lamps: Nearby, at: Point) -> Bool {
+  any lamp: Point {
+    lamps.has_spot_at(lamp) and shines_on(arena, lamp, :lamp, at)
   }
 }
 

@@ -1,12 +1,13 @@
 // A slow and plain version of the rules, which the tests compare with the real one. It shares the
 // program's types, but none of its logic.
 import math { pi }
-import ./arena { Arena }
+import ./arena { Arena, Square }
 import ./brain { Action }
 import ./geometry { Point }
 import ./shell { Bumpers }
 import ./tortoise { Start, Tortoise }
 import ./wiring { Source, Target, Wiring }
+import ./world { Setup }
 
 const square = 8192
 const radius = 3072
@@ -169,7 +170,26 @@ fn Robot.think(edit self, wiring: Wiring, take levels: Map<Source, Int>) {
   }
 }
 
-pub fn tick(arena: Arena, wirings: [Wiring], before: [Robot]) -> List<Robot> {
+// Returns the setup that has no changes, and is drawn as this one stands in a tick.
+pub fn as_in_tick(setup: Setup, number: Int) -> Setup {
+  (width, height) = (setup.arena.width, setup.arena.height)
+  var squares = List.filled_by(width * height, at => setup.arena.square(at % width, at / width))
+  for change in setup.changes.filter(each => each.after + 1 <= number) {
+    match change.part {
+      :lamp(at) => squares[at.y / square * width + at.x / square] = if change.is_on {
+        Square.lamp
+      } else {
+        :floor
+      }
+    }
+  }
+
+  Setup { arena: Arena(width, height, squares), wirings: setup.wirings, starts: setup.starts }
+}
+
+// The first tick is number 1.
+pub fn tick(setup: Setup, number: Int, before: [Robot]) -> List<Robot> {
+  Setup { arena, wirings, .. } = as_in_tick(setup, number)
   var after = copy before, goals = Map<Int, Point>()
   for id, edit me in after {
     others = before[..id] + before[id + 1..]

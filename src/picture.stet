@@ -47,7 +47,7 @@ pub fn Picture.new(world: World, followed: [Size], ticks: Int) -> Picture {
   tracks = Tracks(world, followed, hues, scale, brush, canvas)
   var picture = Picture { canvas, scale, tracks, colors }
 
-  Floor { scenery: world.scenery, scale }.paint(edit picture.canvas)
+  Floor { scenery: world.scenery, lamps: world.lamps, scale }.paint(edit picture.canvas)
   picture.paint_fittings(arena, 1.0)
   for index, (left, top) in places {
     picture.canvas.label(left, arena.height * scale + top, key[index], hue(index, key.size))

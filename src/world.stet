@@ -3,12 +3,14 @@
 import ./arena { Arena }
 import ./battery { Charge, full_charge }
 import ./brain { Circuit, is_push_of }
+import ./changes { Change, are_in_time_order, are_on_map, due_after }
 import ./collisions { Pair, are_apart, step_at, steps_of, stop_collisions }
 import ./flock { Scenery }
 import ./flocks { Flocks, Member, Pose }
 import ./geometry { Point }
 import ./ground { Ground }
-import ./light { is_lit, shines_on }
+import ./light { is_lamplit, is_lit, shines_on }
+import ./nearby { Nearby }
 import ./rows { Lane, lanes }
 import ./seating { Seat, Seating, lane_of, squad_of }
 import ./shell { covers_charger, is_clear_of_walls, overlap }
@@ -17,11 +19,18 @@ import ./steps { Step }
 import ./tortoise { Start, Tortoise, is_one_step }
 import ./wiring { Sensor, Wiring }
 
-pub data Setup { arena: Arena, wirings: List<Wiring>, starts: List<Start> }
+pub data Setup {
+  arena: Arena,
+  wirings: List<Wiring>,
+  starts: List<Start>,
+  changes: List<Change> = [],
+}
 
-// No start overlaps a wall or another start.
+// No start overlaps a wall or another start, and the changes can be made.
 pub spec fn Setup.is_sound(self) -> Bool {
-  (every start in @starts { is_clear_of_walls(@arena, start.at) })
+  are_in_time_order(@changes)
+    and are_on_map(@changes, @arena)
+    and (every start in @starts { is_clear_of_walls(@arena, start.at) })
     and every a in 0..@starts.size, b in 0..@starts.size {
       a == b or not overlap(@starts[a].at, @starts[b].at)
     }
@@ -32,6 +41,8 @@ pub type World {
   pub readonly ticks: Size = 0,
   pub readonly wirings: List<Wiring>,
   pub readonly scenery: Scenery,
+  pub readonly changes: List<Change>,  // This has them all, whether or not they've been made.
+  pub readonly lamps: Nearby,          // These fixed lamps were lit in the latest tick.
   pub readonly names: List<Text>,
   pub readonly seats: List<Seat>,
   pub readonly squads: List<Squad>,
@@ -50,6 +61,8 @@ pub type World {
   // Its parts agree with each other.
   claim are_seated(@squads, @seats)
   claim @ground.arena == @scenery.arena and @flocks.index.arena == @scenery.arena
+  claim are_in_time_order(@changes) and are_on_map(@changes, @scenery.arena)
+  claim @flocks.age == 0 or @flocks.lamps == @lamps
   claim @circuits.size == @wirings.size
   claim every index, circuit in @circuits { circuit.links == @wirings[index].links }
   claim are_wired(@squads, @circuits)
@@ -76,7 +89,7 @@ pub fn World.new(setup: Setup) -> World {
     result.at(id) == start.at and result.wiring_of(id) == start.wiring
   }
 
-  Setup { arena, wirings, starts } = setup
+  Setup { arena, wirings, starts, changes } = setup
   Seating { rosters, seats } = Seating(starts)
   (ground, circuits) = (Ground(arena), wirings.map(wiring => Circuit(wiring)))
   var squads = List<Squad>()
@@ -102,7 +115,8 @@ pub fn World.new(setup: Setup) -> World {
   }))
 
   names = starts.map(start => start.name)
-  World { wirings, scenery: Scenery(arena), names, seats, squads, circuits, ground, flocks }
+  (scenery, lamps) = (Scenery(arena), light.fixed_lights(arena, :lamp, :lamp))
+  World { wirings, scenery, changes, lamps, names, seats, squads, circuits, ground, flocks }
 }
 
 // These make copies, so a report that's made in every tick should read the squads.
@@ -141,9 +155,9 @@ spec fn World.said(self, id: Int, sensor: Sensor) -> Int {
   @squad(id).said(sensor, @seats[id] % lanes)
 }
 
-// Whether a lamp that's in reach, fixed or on a tortoise, has no wall between it and a place.
-spec fn World.has_light_at(self, at: Point) -> Bool {
-  is_lit(@scenery.arena, :lamp, :lamp, at) or any id in 0..@seats.size {
+// Whether a lamp that's in reach, of these or on a tortoise, has no wall between it and a place.
+spec fn World.has_light_at(self, lamps: Nearby, at: Point) -> Bool {
+  is_lamplit(@scenery.arena, lamps, at) or any id in 0..@seats.size {
     @lamp(id) > 0 and shines_on(@scenery.arena, @at(id), :tortoise, at)
   }
 }
@@ -178,11 +192,11 @@ pub simd fn World.tick(edit self) {
     }
   }
 
-  // Light never passes through a wall. An eye reads 0 unless, before anyone moved, there was a
-  // light with no wall in the way.
+  // Light never passes through a wall, and a lamp that's out gives none. An eye reads 0 unless,
+  // before anyone moved, there was a lit light with no wall in the way.
   claim every id in 0..@seats.size {
     (@said(id, :left_eye) == 0 and @said(id, :right_eye) == 0)
-      or (old self).has_light_at((old self).at(id))
+      or (old self).has_light_at(@lamps, (old self).at(id))
   }
 
   claim every id in 0..@seats.size {
@@ -202,10 +216,11 @@ pub simd fn World.tick(edit self) {
     }
   }
 
+  @make_changes()
   edit squads = @squads[..]
   spec arena = @scenery.arena
   spec before = squads
-  sense(edit @flocks, @scenery, squads, proof_only(@seats))
+  sense(edit @flocks, @scenery, @lamps, squads, proof_only(@seats))
   @flocks.list_encounters(edit @pairs)
   plan_all(edit squads, @circuits, @scenery.arena, @ground, @flocks)
   spec planned = squads
@@ -230,9 +245,19 @@ pub simd fn World.tick(edit self) {
   }
 }
 
+// Makes those that come between the latest tick and the next.
+fn World.make_changes(edit self) {
+  due = due_after(@changes, @ticks)
+  if due.any(change => change.part is :lamp(_)) {
+    @lamps = light.switched_lamps(@scenery.arena, @lamps, due)
+    @flocks.disband()
+  }
+}
+
 inline fn sense(
   edit flocks: Flocks,
   scenery: Scenery,
+  lamps: Nearby,
   squads: [Squad],
   seats: ProofOnly<List<Seat>>,
 ) {
@@ -242,11 +267,12 @@ inline fn sense(
   proved require every squad in squads { squad.is_well_placed(scenery.arena) }
   proved require flocks.age == 0
     or every seat in seats { is_one_step(flocks.at(seat), step_at(squads, seat).from) }
-  claim flocks.index.arena == scenery.arena and flocks.has_sensed()
+  proved require flocks.age == 0 or flocks.lamps == lamps
+  claim flocks.index.arena == scenery.arena and flocks.lamps == lamps and flocks.has_sensed()
   claim every seat in seats { flocks.at(seat) == step_at(squads, seat).from }
   claim every seat in seats {
     flocks.sight(seat).eyes == 0
-      or is_lit(scenery.arena, :lamp, :lamp, flocks.at(seat))
+      or is_lamplit(scenery.arena, lamps, flocks.at(seat))
       or any other in seats {
         squads[other / lanes].actions.lamp[other % lanes] > 0
           and shines_on(scenery.arena, flocks.at(other), :tortoise, flocks.at(seat))
@@ -261,7 +287,7 @@ inline fn sense(
     shell.edge_is_far(scenery.arena, step_at(squads, seat).from)
   }
 
-  flocks.sense(scenery, seat => pose_of(squads[squad_of(seat)], lane_of(seat)))
+  flocks.sense(scenery, lamps, seat => pose_of(squads[squad_of(seat)], lane_of(seat)))
 }
 
 inline fn pose_of(squad: Squad, lane: Lane) -> Pose {

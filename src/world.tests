@@ -3,7 +3,7 @@ import ./arena { Square }
 import ./battery { Charge, full_charge }
 import ./flock { lifetime }
 import ./geometry { cell_size, degree, square_center, step_along, turned }
-import ./helpers { any_setup, arena_of }
+import ./helpers { any_experiment, any_setup, arena_of }
 import ./model
 import ./shell { Bumpers }
 import ./tortoise { speed_of }
@@ -89,9 +89,9 @@ test "a lamp that's lit in one tick is seen in the next, by the earlier and the 
 
 fn expect_agreement(setup: Setup, ticks: Int) {
   var world = World(setup), robots = setup.starts.map(start => model.robot(start))
-  for _ in 0..ticks {
+  for number in 1..=ticks {
     world.tick()
-    robots = model.tick(setup.arena, setup.wirings, robots)
+    robots = model.tick(setup, number, robots)
     expect world.tortoises() == robots.map(robot => robot.tortoise())
   }
 }
@@ -118,6 +118,48 @@ test "so does every sensor's reading" (width: u8, height: u8) {
 test "so does a world with several flocks and squads, past the flocks' lifetime" (is_wide: Bool) {
   set_time_limit(120s)
   expect_agreement(if is_wide { any_setup(50, 3) } else { any_setup(12, 12) }, lifetime + 2)
+}
+
+test "so does a run with changes" (width: u8, height: u8) {
+  set_time_limit(120s)
+  expect_agreement(with_probes(any_experiment(1 + width % 12, 1 + height % 6, 24)), 24)
+}
+
+test "a change never reaches back" (size: u8, ticks: u8) {
+  (setup, last_tick) = (any_experiment(2 + size % 12, 6, 40), ticks % 40)
+  earlier = setup.changes.filter(change => change.after < last_tick)
+  var with_later = World(setup), without = World(Setup { ..setup, changes: earlier })
+  for _ in 0..last_tick {
+    with_later.tick()
+    without.tick()
+    expect with_later.tortoises() == without.tortoises()
+  }
+}
+
+// Returns what the first tortoise's first link gave in each tick.
+fn first_pushes(setup: Setup, ticks: Int) -> List<Int> {
+  var world = World(setup), pushes = List<Int>()
+  for _ in 0..ticks {
+    world.tick()
+    pushes.push(world.tortoise(0).pushes[0])
+  }
+
+  pushes
+}
+
+test "a lamp is dark from the tick after it's put out, at any point in a flock's life" {
+  (lit, part) = (each(0..=lifetime), changes.Part.lamp(square_center(4, 0)))
+  setup = Setup {
+    arena: arena_of(["....*"]),
+    wirings: [Wiring { name: "watcher", links: [link(:left_eye, :lamp, 1)] }],
+    starts: [start(0, 90)],
+    changes: [
+      Change { after: lit, part, is_on: false },
+      Change { after: lit + 2, part, is_on: true },
+    ],
+  }
+
+  expect first_pushes(setup, lit + 3) == List.filled(lit, 323) + [0, 0, 323]
 }
 
 // The 16 make one flock, which has 576 pillars around it. That's more slabs than a scene tries, but

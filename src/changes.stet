@@ -1,0 +1,32 @@
+// What a pupil changes during a run, and when.
+import ./arena { Arena }
+import ./geometry { Point }
+
+// Something that can be switched on and off. A lamp is given by the center of its square.
+pub type Part = | lamp(Point)
+
+// It happens between tick `after` and the next.
+pub data Change { after: Int, part: Part, is_on: Bool }
+
+pub spec fn are_in_time_order(changes: [Change]) -> Bool {
+  every later in 0..changes.size, earlier in 0..later {
+    changes[earlier].after <= changes[later].after
+  }
+}
+
+pub spec fn are_on_map(changes: [Change], arena: Arena) -> Bool {
+  every change in changes {
+    if change.part is :lamp(at) { arena.has_point(at) }
+  }
+}
+
+// Returns those that happen between a tick and the next.
+pub fn due_after(changes: [Change], tick: Int) -> [Change] {
+  start = changes.partition_point(change => change.after < tick)
+  changes[start..changes.partition_point(change => change.after <= tick)]
+}
+
+// Returns those that happen in a run of this many ticks.
+pub fn made_within(changes: [Change], ticks: Int) -> [Change] {
+  changes[..changes.partition_point(change => change.after < ticks)]
+}
