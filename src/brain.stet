@@ -120,16 +120,22 @@ pub type Brains {
   rings: List<Ring>,
   pub readonly pushes: List<Pushes>,  // There's a row for each link, from the latest tick.
   pub readonly circuit: ProofOnly<Circuit>,
+  pub readonly is_cut: ProofOnly<List<Bool>>,  // This says which links were cut in that tick.
   pub readonly past: ProofOnly<Past>,
 }
   claim remembers(@rings, @circuit.signals, @past)
 
-  // A link passes on just what its source said, as late and for as long as the pupil asked.
+  // A link passes on just what its source said, as late and for as long as the pupil asked. While
+  // it's cut, it passes on nothing.
   claim @pushes.size == @circuit.links.size
-  claim every index, link in @circuit.links { is_push_of(link, @past, @pushes[index]) }
+  claim every index, link in @circuit.links {
+    is_push_of(link, @is_cut.get(index) == true, @past, @pushes[index])
+  }
 
-pub spec fn is_push_of(link: Link, past: Past, pushes: Pushes) -> Bool {
-  every lane in 0..lanes { pushes[lane] == past.push_of(link, lane) }
+pub spec fn is_push_of(link: Link, is_cut: Bool, past: Past, pushes: Pushes) -> Bool {
+  every lane in 0..lanes {
+    pushes[lane] == if is_cut { 0 } else { past.push_of(link, lane) }
+  }
 }
 
 spec fn remembers(rings: [Ring], signals: [Int], past: Past) -> Bool {
@@ -154,6 +160,7 @@ pub fn Brains.new(wiring: Wiring, circuit: Circuit) -> Brains {
     rings: List.filled(circuit.signals.size, Ring()),
     pushes: List.filled(wiring.links.size, [0; lanes]),
     circuit: proof_only(circuit),
+    is_cut: proof_only([]),
     past: proof_only(past),
   }
 }
@@ -164,13 +171,16 @@ pub inline fn Brains.feel(edit self, sensor: Sensor, levels: Levels) {
 }
 
 // Runs the wiring for one tick. A nerve passes on what it heard in the tick before, so nerves can
-// form loops, and the order of the links doesn't matter.
-pub inline fn Brains.think(edit self, circuit: Circuit) -> Actions {
+// form loops, and the order of the links doesn't matter. `is_cut` has an item for each link. A cut
+// link's source is still recorded, so that the link has its past as soon as it's joined.
+pub inline fn Brains.think(edit self, circuit: Circuit, is_cut: [Bool]) -> Actions {
   proved require circuit == @circuit
+  claim @is_cut == is_cut
   claim @past.ticks == [old @signals] + old @past.ticks
   claim every sensor in 0..sensor_count { @signals.get(sensor) == (old @signals).get(sensor) }
 
   spec before = @past
+  @is_cut = proof_only(is_cut)
   @past = proof_only(Past { ticks: [@signals] + @past.ticks })
   for ring, signal in circuit.signals {
     invariant every index, each in @rings {
@@ -183,18 +193,18 @@ pub inline fn Brains.think(edit self, circuit: Circuit) -> Actions {
   for nerve in 0..circuit.wires.size - output_count {
     invariant every index, link in circuit.links {
       if output_count <= target_index(link.to) < output_count + nerve {
-        is_push_of(link, @past, @pushes[index])
+        is_push_of(link, is_cut.get(index) == true, @past, @pushes[index])
       }
     }
 
-    input = input_to(output_count + nerve, circuit, @rings, edit @pushes, @past)
+    input = input_to(output_count + nerve, circuit, is_cut, @rings, edit @pushes, @past)
     @signals[sensor_count + nerve] = as_levels(input)
   }
 
   Actions {
-    left: input_to(Int(Output.left_motor), circuit, @rings, edit @pushes, @past),
-    right: input_to(Int(Output.right_motor), circuit, @rings, edit @pushes, @past),
-    lamp: as_levels(input_to(Int(Output.lamp), circuit, @rings, edit @pushes, @past)),
+    left: input_to(Int(Output.left_motor), circuit, is_cut, @rings, edit @pushes, @past),
+    right: input_to(Int(Output.right_motor), circuit, is_cut, @rings, edit @pushes, @past),
+    lamp: as_levels(input_to(Int(Output.lamp), circuit, is_cut, @rings, edit @pushes, @past)),
   }
 }
 
@@ -202,14 +212,16 @@ pub inline fn Brains.think(edit self, circuit: Circuit) -> Actions {
 inline fn input_to(
   target: Size,
   circuit: Circuit,
+  is_cut: [Bool],
   rings: [Ring],
   edit all_pushes: [Pushes],
   past: ProofOnly<Past>,
 ) -> Speeds {
   proved require remembers(rings, circuit.signals, past), all_pushes.size == circuit.links.size
   claim every index, link in circuit.links {
-    if target_index(link.to) == target or is_push_of(link, past, (old all_pushes)[index]) {
-      is_push_of(link, past, all_pushes[index])
+    if target_index(link.to) == target
+        or is_push_of(link, is_cut.get(index) == true, past, (old all_pushes)[index]) {
+      is_push_of(link, is_cut.get(index) == true, past, all_pushes[index])
     }
   }
 
@@ -217,9 +229,14 @@ inline fn input_to(
   for done, wire in circuit.wires[target] {
     invariant every index, link in circuit.links {
       if has_link(circuit.wires[target][..done], index)
-          or is_push_of(link, past, (old all_pushes)[index]) {
-        is_push_of(link, past, all_pushes[index])
+          or is_push_of(link, is_cut.get(index) == true, past, (old all_pushes)[index]) {
+        is_push_of(link, is_cut.get(index) == true, past, all_pushes[index])
       }
+    }
+
+    if is_cut[wire.link] {
+      all_pushes[wire.link] = [0; lanes]
+      continue
     }
 
     remembered = rings[wire.ring].total(wire.delay, wire.memory)

@@ -1,15 +1,17 @@
 import sim
 import ./wiring { Weight }
 
-// Shows the left eye each level in turn, and returns the left motor's speeds.
-fn left_speeds(links: [Link], levels: [Level]) -> List<Int> {
+// Shows the left eye each level in turn, and returns the left motor's speeds. The first link is cut
+// for the levels at the positions in `cut`.
+fn left_speeds(links: [Link], levels: [Level], cut: [Int] = []) -> List<Int> {
   wiring = Wiring { name: "test", nerves: ["only"], links }
   circuit = Circuit(wiring)
   var brains = Brains(wiring, circuit), speeds = List<Int>()
   brains.feel(:always, [full_level; lanes])
-  for level in levels {
+  for at, level in levels {
     brains.feel(:left_eye, [level; lanes])
-    speeds.push(brains.think(circuit).left[0])
+    is_cut = List.filled_by(links.size, index => index == 0 and cut.has(at))
+    speeds.push(brains.think(circuit, is_cut).left[0])
   }
 
   speeds
@@ -27,6 +29,13 @@ test "a delay makes a signal late, and a memory spreads it out" {
   expect left_speeds([Link { ..direct, delay: 2 }], flash) == [0, 0, 900, 0, 0, 0]
   expect left_speeds([Link { ..direct, memory: 3 }], flash) == [300, 300, 300, 0, 0, 0]
   expect left_speeds([Link { ..direct, delay: 1, memory: 2 }], flash) == [0, 450, 450, 0, 0, 0]
+}
+
+test "a cut link gives 0 at once, and once it's joined passes on what was said meanwhile" {
+  late = Link { ..direct, delay: 1, memory: 2 }
+  levels: List<Level> = [100, 200, 300, 400, 500, 600]
+  expect left_speeds([late], levels) == [0, 50, 150, 250, 350, 450]
+  expect left_speeds([late], levels, cut: [2, 3]) == [0, 50, 0, 0, 350, 450]
 }
 
 test "a nerve takes a tick, and never goes below 0, which makes a threshold" {

@@ -1,9 +1,13 @@
 // What a pupil changes during a run, and when.
 import ./arena { Arena }
 import ./geometry { Point }
+import ./wiring { Link, Source, Target }
 
-// Something that can be switched on and off. A lamp is given by the center of its square.
-pub type Part = | lamp(Point)
+// Something that can be switched on and off. A lamp is given by the center of its square. Links are
+// all those between two ends, in the wiring at this position in the world's list.
+pub type Part = lamp(Point) | links(wiring: Size, from: Source, to: Target)
+
+pub fn links_like(wiring: Size, link: Link) -> Part { :links(wiring, link.from, link.to) }
 
 // It happens between tick `after` and the next.
 pub data Change { after: Int, part: Part, is_on: Bool }

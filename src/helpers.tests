@@ -99,6 +99,13 @@ pub fn any_experiment(width: Int, height: Int, ticks: Int) -> Setup {
     for _ in 0..min(centers.size, 3) { parts[:lamp(sim.one_of(centers))] = kind == :lamp }
   }
 
+  for wiring, each in setup.wirings {
+    for _ in 0..2 {
+      link = sim.one_of(each.links)
+      parts[:links(wiring, link.from, link.to)] = true
+    }
+  }
+
   for after in 0..ticks {
     if Sim.below(4) != 0 { continue }
     for part, edit is_on in parts {

@@ -170,21 +170,26 @@ fn Robot.think(edit self, wiring: Wiring, take levels: Map<Source, Int>) {
   }
 }
 
-// Returns the setup that has no changes, and is drawn as this one stands in a tick.
+// Returns the setup that has no changes, and is drawn as this one stands in a tick. A cut link has
+// a weight of 0.
 pub fn as_in_tick(setup: Setup, number: Int) -> Setup {
   (width, height) = (setup.arena.width, setup.arena.height)
   var squares = List.filled_by(width * height, at => setup.arena.square(at % width, at / width))
+  var wirings = copy setup.wirings
   for change in setup.changes.filter(each => each.after + 1 <= number) {
     match change.part {
-      :lamp(at) => squares[at.y / square * width + at.x / square] = if change.is_on {
-        Square.lamp
-      } else {
-        :floor
+      :lamp(at) => {
+        kind: Square = if change.is_on { :lamp } else { :floor }
+        squares[at.y / square * width + at.x / square] = kind
+      }
+      :links(wiring, from, to) => for index, link in setup.wirings[wiring].links {
+        if link.from != from or link.to != to { continue }
+        wirings[wiring].links[index].weight = if change.is_on { link.weight } else { 0 }
       }
     }
   }
 
-  Setup { arena: Arena(width, height, squares), wirings: setup.wirings, starts: setup.starts }
+  Setup { arena: Arena(width, height, squares), wirings, starts: setup.starts }
 }
 
 // The first tick is number 1.

@@ -193,9 +193,9 @@ pub spec fn Squad.has_aged_from(self, before: Squad) -> Bool {
 }
 
 // Senses, thinks and turns, and picks steps. Those that would end in a wall are stopped.
-pub simd fn Squad.plan(edit self, circuit: Circuit, arena: Arena, ground: Ground) {
+pub simd fn Squad.plan(edit self, circuit: Circuit, is_cut: [Bool], arena: Arena, ground: Ground) {
   proved require ground.arena == arena, @is_well_placed(arena), circuit == @brains.circuit
-  claim @has_aged_from(old self)
+  claim @has_aged_from(old self) and @brains.is_cut == is_cut
   claim every sensor in Sensor.all, lane in 0..lanes {
     @said(sensor, lane) == (old self).reading(sensor, lane)
   }
@@ -205,7 +205,7 @@ pub simd fn Squad.plan(edit self, circuit: Circuit, arena: Arena, ground: Ground
 
   @sense()
   (@left_bumped, @right_bumped, @rear_bumped) = (0, 0, 0)
-  wanted = @brains.think(circuit)
+  wanted = @brains.think(circuit, is_cut)
   for k in 0..lanes {
     has_power = @charge[k] > 0
     @actions.left[k] = if has_power { wanted.left[k] } else { 0 }

@@ -3,7 +3,7 @@
 import ./arena { Arena }
 import ./battery { Charge, full_charge }
 import ./brain { Circuit, is_push_of }
-import ./changes { Change, are_in_time_order, are_on_map, due_after }
+import ./changes { Change, are_in_time_order, are_on_map, due_after, links_like }
 import ./collisions { Pair, are_apart, step_at, steps_of, stop_collisions }
 import ./flock { Scenery }
 import ./flocks { Flocks, Member, Pose }
@@ -47,6 +47,7 @@ pub type World {
   pub readonly seats: List<Seat>,
   pub readonly squads: List<Squad>,
   circuits: List<Circuit>,
+  cuts: List<List<Bool>>,  // For each wiring, this says which links were cut in the latest tick.
   ground: Ground,
   flocks: Flocks,
 
@@ -63,7 +64,8 @@ pub type World {
   claim @ground.arena == @scenery.arena and @flocks.index.arena == @scenery.arena
   claim are_in_time_order(@changes) and are_on_map(@changes, @scenery.arena)
   claim @flocks.age == 0 or @flocks.lamps == @lamps
-  claim @circuits.size == @wirings.size
+  claim @circuits.size == @wirings.size and @cuts.size == @wirings.size
+  claim every index, is_cut in @cuts { is_cut.size == @wirings[index].links.size }
   claim every index, circuit in @circuits { circuit.links == @wirings[index].links }
   claim are_wired(@squads, @circuits)
   claim @flocks.members.size == @seats.size
@@ -115,8 +117,9 @@ pub fn World.new(setup: Setup) -> World {
   }))
 
   names = starts.map(start => start.name)
+  cuts = wirings.map(wiring => List.filled(wiring.links.size, false))
   (scenery, lamps) = (Scenery(arena), light.fixed_lights(arena, :lamp, :lamp))
-  World { wirings, scenery, changes, lamps, names, seats, squads, circuits, ground, flocks }
+  World { wirings, scenery, changes, lamps, names, seats, squads, circuits, cuts, ground, flocks }
 }
 
 // These make copies, so a report that's made in every tick should read the squads.
@@ -208,11 +211,11 @@ pub simd fn World.tick(edit self) {
   claim every at, squad in @squads { squad.has_felt((old @squads)[at]) }
 
   // Each link's push is its weight times the average of what its source said, in the past that
-  // this tick has just added to.
+  // this tick has just added to. A cut link's is 0.
   claim every at, squad in @squads { squad.has_aged_from((old @squads)[at]) }
   claim every squad in @squads {
     every index, link in @wirings[squad.wiring].links {
-      is_push_of(link, squad.brains.past, squad.brains.pushes[index])
+      is_push_of(link, @cuts[squad.wiring][index], squad.brains.past, squad.brains.pushes[index])
     }
   }
 
@@ -222,7 +225,7 @@ pub simd fn World.tick(edit self) {
   spec before = squads
   sense(edit @flocks, @scenery, @lamps, squads, proof_only(@seats))
   @flocks.list_encounters(edit @pairs)
-  plan_all(edit squads, @circuits, @scenery.arena, @ground, @flocks)
+  plan_all(edit squads, @circuits, @cuts, @scenery.arena, @ground, @flocks)
   spec planned = squads
   prove every seat in @seats { step_at(planned, seat).from == step_at(before, seat).from }
   stop_collisions(edit squads, @pairs, edit @meetings, proof_only(arena), proof_only(@seats))
@@ -251,6 +254,13 @@ fn World.make_changes(edit self) {
   if due.any(change => change.part is :lamp(_)) {
     @lamps = light.switched_lamps(@scenery.arena, @lamps, due)
     @flocks.disband()
+  }
+
+  for change in due {
+    :links(wiring, _, _) = change.part else continue
+    for index, link in @wirings[wiring].links {
+      if links_like(wiring, link) == change.part { @cuts[wiring][index] = not change.is_on }
+    }
   }
 }
 
@@ -297,6 +307,7 @@ inline fn pose_of(squad: Squad, lane: Lane) -> Pose {
 fn plan_all(
   edit squads: [Squad],
   circuits: [Circuit],
+  cuts: [List<Bool>],
   arena: Arena,
   ground: Ground,
   flocks: Flocks,
@@ -304,21 +315,29 @@ fn plan_all(
   proved require ground.arena == arena, are_wired(squads, circuits)
   proved require every squad in squads { squad.is_well_placed(arena) }
   claim every index, squad in squads {
-    is_plan_of(squad, (old squads)[index], index, arena, flocks)
+    is_plan_of(squad, (old squads)[index], index, cuts, arena, flocks)
   }
 
   squads.parallel_each(
-    (index, edit squad) => plan_one(edit squad, index, circuits, arena, ground, flocks)
+    (index, edit squad) => plan_one(edit squad, index, circuits, cuts, arena, ground, flocks)
   )
 }
 
 // Whether a squad has been told what the flocks saw, and has planned its steps.
-spec fn is_plan_of(squad: Squad, before: Squad, index: Int, arena: Arena, flocks: Flocks) -> Bool {
+spec fn is_plan_of(
+  squad: Squad,
+  before: Squad,
+  index: Int,
+  cuts: [List<Bool>],
+  arena: Arena,
+  flocks: Flocks,
+) -> Bool {
   squad.is_well_placed(arena)
     and squad.is_well_aimed(arena)
     and squad.has_planned(arena)
     and squad.has_aged_from(before)
     and squad.has_felt(before)
+    and cuts.get(squad.wiring) == squad.brains.is_cut
     and squad.x == before.x
     and squad.y == before.y
     and squad.charge == before.charge
@@ -331,6 +350,7 @@ inline fn plan_one(
   edit squad: Squad,
   index: Size,
   circuits: [Circuit],
+  cuts: [List<Bool>],
   arena: Arena,
   ground: Ground,
   flocks: Flocks,
@@ -338,11 +358,11 @@ inline fn plan_one(
   proved require ground.arena == arena,
     circuits.get(squad.wiring) == squad.brains.circuit,
     squad.is_well_placed(arena)
-  claim is_plan_of(squad, old squad, index, arena, flocks)
+  claim is_plan_of(squad, old squad, index, cuts, arena, flocks)
 
   for lane in 0..squad.size { squad.see(lane, flocks.sight_of(index * lanes + lane)) }
 
-  squad.plan(circuits[squad.wiring], arena, ground)
+  squad.plan(circuits[squad.wiring], cuts[squad.wiring], arena, ground)
 }
 
 inline fn move_all(edit squads: [Squad], arena: ProofOnly<Arena>) {

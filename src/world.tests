@@ -1,6 +1,7 @@
 import random
 import ./arena { Square }
 import ./battery { Charge, full_charge }
+import ./changes { Part }
 import ./flock { lifetime }
 import ./geometry { cell_size, degree, square_center, step_along, turned }
 import ./helpers { any_experiment, any_setup, arena_of }
@@ -148,7 +149,7 @@ fn first_pushes(setup: Setup, ticks: Int) -> List<Int> {
 }
 
 test "a lamp is dark from the tick after it's put out, at any point in a flock's life" {
-  (lit, part) = (each(0..=lifetime), changes.Part.lamp(square_center(4, 0)))
+  (lit, part) = (each(0..=lifetime), Part.lamp(square_center(4, 0)))
   setup = Setup {
     arena: arena_of(["....*"]),
     wirings: [Wiring { name: "watcher", links: [link(:left_eye, :lamp, 1)] }],
@@ -160,6 +161,27 @@ test "a lamp is dark from the tick after it's put out, at any point in a flock's
   }
 
   expect first_pushes(setup, lit + 3) == List.filled(lit, 323) + [0, 0, 323]
+}
+
+test "tortoises whose links are all cut don't move, turn or light up" (size: u8, after: u8) {
+  var setup = any_setup(2 + size % 20, 6)
+  for wiring, each in setup.wirings {
+    for link in each.links {
+      setup.changes.push_unique(Change {
+        after: after % 20,
+        part: links_like(wiring, link),
+        is_on: false,
+      })
+    }
+  }
+
+  var world = World(setup)
+  for _ in 0..after % 20 { world.tick() }
+  poses = world.tortoises().map(each => (each.at, each.heading, 0))
+  for _ in 0..lifetime {
+    world.tick()
+    expect world.tortoises().map(each => (each.at, each.heading, Int(each.action.lamp))) == poses
+  }
 }
 
 // The 16 make one flock, which has 576 pillars around it. That's more slabs than a scene tries, but
