@@ -1,7 +1,8 @@
-// Reads the file that describes a run: a map, wirings and tortoises.
+// Reads the file that describes a run: a map, wirings, tortoises and changes.
 import ./arena { Arena, Square }
 import ./geometry { max_side }
 import ./listing { Crowd, Listing, Placement }
+import ./timetable
 import ./wiring { Wiring }
 import ./wiring_text
 import ./words { Mistake, Words }
@@ -61,12 +62,16 @@ fn Draft.read_line(edit self, edit words: Words) {
     count = words.next<Size>("a number of tortoises", word => Size.of(try word.to_int()))
     @listing.crowds.push(Crowd { line: words.line, count, wiring: words.name() })
     @section = :outside
+  } else if words.second() != "->" and words.accept("after") {
+    // With the arrow, it's a link from a nerve that's called `after`.
+    @listing.requests.push(timetable.read_request(edit words))
+    @section = :outside
   } else {
     match @section {
       :map => @read_row(edit words)
       :wiring => wiring_text.read_line(edit words, edit @listing.wirings[@listing.wirings.size - 1])
       :outside =>
-        fail words.mistake("expected a line that starts with map, wiring, tortoise or crowd")
+        fail words.mistake("expected a line that starts with map, wiring, tortoise, crowd or after")
     }
   }
 }

@@ -91,12 +91,17 @@ test "a file's parts give the same setup in any order" (seed: u32) {
     "tortoise x b at 3 0 facing 10",
     "tortoise y a at 1 0 battery 5",
     "tortoise z a at 7 1",
+    "after 3 lamp off 0 0",
+    "after 3 lamp on 4 1",
+    "after 9 lamp on 0 0",
+    "after 3 cut b left_eye -> left_motor",
+    "after 4 join b left_eye -> left_motor",
   ]
 
   listed = parse(parts.join("\n"), seed)
   var rng = random.new(seed)
   rng.shuffle(edit parts)
-  expect listed.starts.size == 9
+  expect listed.starts.size == 9 and listed.changes.size == 5
   expect parse(parts.join("\n"), seed) == listed
 }
 

@@ -9,8 +9,17 @@ pub type Part = lamp(Point) | links(wiring: Size, from: Source, to: Target)
 
 pub fn links_like(wiring: Size, link: Link) -> Part { :links(wiring, link.from, link.to) }
 
-// It happens between tick `after` and the next.
-pub data Change { after: Int, part: Part, is_on: Bool }
+// It happens between tick `after` and the next. `name` is the part in a pupil's words, such as
+// "12 7" or "moth left_eye -> right_motor".
+pub data Change { after: Int, part: Part, is_on: Bool, name: Text }
+
+// No verb begins another, so sorting by the verb and then the name sorts by the whole text.
+pub fn Change.verb(self) -> Str {
+  match @part {
+    :lamp(_) => if @is_on { "lamp on" } else { "lamp off" }
+    :links(_, _, _) => if @is_on { "join" } else { "cut" }
+  }
+}
 
 pub spec fn are_in_time_order(changes: [Change]) -> Bool {
   every later in 0..changes.size, earlier in 0..later {

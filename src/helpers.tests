@@ -111,7 +111,7 @@ pub fn any_experiment(width: Int, height: Int, ticks: Int) -> Setup {
     for part, edit is_on in parts {
       if Sim.below(3) != 0 { continue }
       is_on = not is_on
-      setup.changes.push(Change { after, part, is_on })
+      setup.changes.push(Change { after, part, is_on, name: "{part}" })
     }
   }
 

@@ -6,6 +6,7 @@ import ./battery { full_charge }
 import ./crowd
 import ./geometry { degree, max_side, square_center }
 import ./shell
+import ./timetable { Request }
 import ./tortoise { Start, are_spread_out }
 import ./wiring { Wiring }
 import ./words { Mistake }
@@ -33,6 +34,7 @@ pub data Listing {
   wirings: List<Wiring> = [],
   placements: List<Placement> = [],
   crowds: List<Crowd> = [],
+  requests: List<Request> = [],
 }
 
 // The wirings and tortoises come out sorted by name, so even the reports don't depend on the order
@@ -46,8 +48,9 @@ pub fn Listing.setup(self, arena: Arena, seed: Int) -> Setup {
   placed = place(@placements, arena, wirings)
   sizes = crowd_sizes(@crowds, wirings, crowd.free_squares(arena, placed).size)
   starts = line_up(placed, sizes, arena, wirings, seed)
-  proof spread_out_is_sound(Setup { arena, wirings, starts })
-  Setup { arena, wirings, starts }
+  changes = timetable.arrange(@requests, arena, wirings)
+  proof spread_out_is_sound(Setup { arena, wirings, starts, changes })
+  Setup { arena, wirings, starts, changes }
 }
 
 // Listing the wirings, tortoises and crowds in another order gives just the same setup.
@@ -81,7 +84,7 @@ fn by_name(wirings: [Wiring]) -> List<Wiring> {
   wirings.sorted_by(each => each.name[..])
 }
 
-fn find_wiring(wirings: [Wiring], name: Str, line: Int) -> Size {
+pub fn find_wiring(wirings: [Wiring], name: Str, line: Int) -> Size {
   claim if succeeds { result == wiring_called(wirings, name) }
 
   wirings.find_where(each => each.name == name)

@@ -39,12 +39,12 @@ fn read_link(edit words: Words, wiring: Wiring) -> Link {
   Link { from, to, weight, delay, memory }
 }
 
-fn source_named(wiring: Wiring, name: Str) -> Source? {
+pub fn source_named(wiring: Wiring, name: Str) -> Source? {
   if Sensor.from_name(name) is some(sensor) { return :sensor(sensor) }
   :nerve(try wiring.nerves.find_where(nerve => nerve == name))
 }
 
-fn target_named(wiring: Wiring, name: Str) -> Target? {
+pub fn target_named(wiring: Wiring, name: Str) -> Target? {
   if Output.from_name(name) is some(output) { return :output(output) }
   :nerve(try wiring.nerves.find_where(nerve => nerve == name))
 }

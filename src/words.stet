@@ -20,6 +20,8 @@ fn Words.expected(self, wanted: Str) -> Mistake {
   @mistake("expected {wanted}, but found '{word}'")
 }
 
+pub fn Words.second(self) -> Str? { @words.get(1) }
+
 // Passes over the next word if it's this one.
 pub fn Words.accept(edit self, word: Str) -> Bool {
   is_next = @words.get(@at) == word

@@ -155,8 +155,8 @@ test "a lamp is dark from the tick after it's put out, at any point in a flock's
     wirings: [Wiring { name: "watcher", links: [link(:left_eye, :lamp, 1)] }],
     starts: [start(0, 90)],
     changes: [
-      Change { after: lit, part, is_on: false },
-      Change { after: lit + 2, part, is_on: true },
+      Change { after: lit, part, is_on: false, name: "4 0" },
+      Change { after: lit + 2, part, is_on: true, name: "4 0" },
     ],
   }
 
@@ -171,6 +171,7 @@ test "tortoises whose links are all cut don't move, turn or light up" (size: u8,
         after: after % 20,
         part: links_like(wiring, link),
         is_on: false,
+        name: "",
       })
     }
   }
