@@ -21,6 +21,17 @@ pub fn Change.verb(self) -> Str {
   }
 }
 
+// Returns its line in a report.
+pub fn Change.report(self) -> Text { "  after tick {@after}: {@verb()} {@name}\n" }
+
+// Whether it concerns the tortoises of a wiring.
+pub fn Change.concerns(self, wiring: Size) -> Bool {
+  match @part {
+    :lamp(_) => true
+    :links(own, _, _) => own == wiring
+  }
+}
+
 pub spec fn are_in_time_order(changes: [Change]) -> Bool {
   every later in 0..changes.size, earlier in 0..later {
     changes[earlier].after <= changes[later].after

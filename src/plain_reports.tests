@@ -123,7 +123,7 @@ data Turn {
   pushes: List<Int>,
 }
 
-data Thread { id: Size, text: Text = "", turn: Turn? = none }
+data Thread { id: Size, text: Text = "", turn: Turn? = none, has_turned: Bool = false }
 
 pub type PlainStory { threads: List<Thread> }
 
@@ -135,6 +135,12 @@ pub fn PlainStory.new(followed: [Size]) -> PlainStory {
 pub fn PlainStory.observe(edit self, world: World) {
   for edit thread in @threads {
     each = world.tortoise(thread.id)
+    for change in world.changes.filter(change => change.after + 1 == world.ticks) {
+      if change.part is :links(wiring, _, _) and wiring != each.wiring { continue }
+      thread.end_turn(world.wirings[each.wiring])
+      thread.text.add("  after tick {change.after}: {change.verb()} {change.name}\n")
+    }
+
     thread.observe(each, world.wirings[each.wiring], world.ticks)
   }
 }
@@ -162,6 +168,7 @@ fn Thread.end_turn(edit self, wiring: Wiring) {
   turn = @turn.take() else return
   if turn.angle < smallest_told { return }
 
+  @has_turned = true
   degrees = (turn.angle + degree / 2) / degree
   @text.add("  ticks {turn.first_tick} to {turn.last_tick}: {turn.side.name} {degrees} degrees\n")
 
@@ -181,13 +188,11 @@ pub fn PlainStory.finish(edit self, world: World) -> Text {
     each = world.tortoise(thread.id)
     thread.end_turn(world.wirings[each.wiring])
     text.add("What turned {each.name}:\n")
-    text.add(
-      if thread.text.is_empty() {
-        "  It made no turn of {smallest_told / degree} degrees or more.\n"
-      } else {
-        thread.text
-      }
-    )
+    text.add(thread.text)
+    if not thread.has_turned {
+      text.add("  It made no turn of {smallest_told / degree} degrees or more.\n")
+    }
+
     text.add("\n")
   }
 

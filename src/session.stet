@@ -9,6 +9,9 @@ pub data Session { world: World, last_tick: Int, summary: Summary, story: Story,
 pub fn Session.is_over(self) -> Bool { @world.ticks >= @last_tick }
 
 pub fn Session.advance(edit self) {
+  due = @world.due_changes()
+  if not due.is_empty() { @story.interrupt(@world, due) }
+
   @world.tick()
   @summary.observe(@world)
   @story.observe(@world)

@@ -1,7 +1,7 @@
-// Tells each followed tortoise's turns in words.
+// Tells each followed tortoise's turns in words, and the changes that came between them.
+import ./changes { Change, made_within }
 import ./geometry { degree }
 import ./page { Page, Phrase, number_size }
-import ./rows { all_lanes }
 import ./seating { lane_of, squad_of }
 import ./steering { Steering }
 import ./turns { Reader, Turn, Turns, smallest_told }
@@ -35,11 +35,22 @@ pub fn Story.observe(edit self, world: World) {
   })
 }
 
+// Call this before a tick that begins with some changes.
+pub fn Story.interrupt(edit self, world: World, due: [Change]) {
+  steerings = @steerings[..]
+  @turns.parallel_each((index, edit slot) => {
+    wiring = world.squads[index].wiring
+    if edit slot is some(turns) and due.any(change => change.concerns(wiring)) {
+      turns.interrupt(steerings[wiring], world.ticks)
+    }
+  })
+}
+
 // Call this once, after the last tick.
 pub fn Story.finish(edit self, world: World) {
   for index, edit slot in @turns {
     steering = @steerings[world.squads[index].wiring]
-    if edit slot is some(turns) { turns.end(all_lanes, steering, world.ticks) }
+    if edit slot is some(turns) { turns.interrupt(steering, world.ticks) }
   }
 }
 
@@ -51,6 +62,8 @@ pub fn Story.tell<E>(self, world: World, add: fn([u8]) fails E) {
     @steerings.size,
     index => links_in_words(world.wirings[index], @steerings[index]),
   )
+  notices = made_within(world.changes, world.ticks)
+    .map(change => Notice { change, line: Phrase(change.report()) })
   var pages = List.filled(batch_size, Page())
   for ids in @followed.chunks(batch_size) {
     pages[..ids.size].parallel_each((index, edit page) => {
@@ -60,6 +73,7 @@ pub fn Story.tell<E>(self, world: World, add: fn([u8]) fails E) {
         world.names[id],
         turns.reader(lane_of(seat)),
         links[world.wiring_of(id)],
+        Notices { untold: notices, wiring: world.wiring_of(id) },
         replace(edit page, Page()),
       )
     })
@@ -83,13 +97,37 @@ const shares: List<Phrase> = List.filled_by(101, percent => {
 // This is room for a line, apart from any names and links in it.
 const line_size = 64 + 3 * number_size
 
+data Notice { change: Change, line: Phrase }
+
+// The changes that a story has yet to reach. It only tells those that concern its wiring.
+data Notices { untold: [Notice], wiring: Size }
+
+inline fn Notices.add_before(edit self, tick: Int, edit page: Page) {
+  while @untold.first() is some(notice) and notice.change.after < tick {
+    if notice.change.concerns(@wiring) {
+      page.make_room(notice.line.size)
+      page.add_phrase(notice.line)
+    }
+
+    @untold = @untold[1..]
+  }
+}
+
 // Returns the page with just one tortoise's story on it.
-simd fn told(name: Str, take log: Reader, links: [Phrase], take page: Page) -> Page {
+simd fn told(
+  name: Str,
+  take log: Reader,
+  links: [Phrase],
+  take notices: Notices,
+  take page: Page,
+) -> Page {
   page.clear()
   page.make_room(name.size + 2 * line_size)
   page.add("What turned {name}:\n")
-  start = page.size
+  var has_turned = false
   while log.next_turn() is some(turn) {
+    has_turned = true
+    notices.add_before(turn.first_tick, edit page)
     add_heading(edit page, turn)
     while log.next_item() is some(percent) {
       page.make_room(line_size)
@@ -105,8 +143,9 @@ simd fn told(name: Str, take log: Reader, links: [Phrase], take page: Page) -> P
     }
   }
 
+  notices.add_before(Int.max_value(), edit page)
   page.make_room(line_size)
-  if page.size == start {
+  if not has_turned {
     page.add("  It made no turn of {smallest_told / degree} degrees or more.\n")
   }
 

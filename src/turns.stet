@@ -2,7 +2,7 @@
 // by the same sensor or nerve.
 import leb128
 import ./geometry { degree }
-import ./rows { Lane, Mask, each_lane, has_lane, lanes, lanes_where }
+import ./rows { Lane, Mask, all_lanes, each_lane, has_lane, lanes, lanes_where }
 import ./squad { Squad }
 import ./steering { Cause, Sign, Steering }
 import ./tortoise { turn_of }
@@ -27,6 +27,12 @@ pub fn Turns.new(steering: Steering) -> Turns {
 }
 
 pub fn Turns.follow(edit self, lane: Lane) { @followed |= u16(1) << lane }
+
+// Ends the turns that are under way, so that the next tick begins new ones.
+pub fn Turns.interrupt(edit self, steering: Steering, last_tick: Int) {
+  @end(all_lanes, steering, last_tick)
+  (@side, @angle) = ([0; lanes], [0; lanes])
+}
 
 // Call this after each tick.
 pub simd fn Turns.observe(edit self, squad: Squad, steering: Steering, tick: Int) {
@@ -81,7 +87,7 @@ inline fn leaders(squad: Squad, steering: Steering, side: [Sign; lanes]) -> [Int
 }
 
 // Logs the turns in some lanes, if they're large enough to tell. Between turns, the angle is 0.
-pub inline fn Turns.end(edit self, ending: Mask, steering: Steering, last_tick: Int) {
+inline fn Turns.end(edit self, ending: Mask, steering: Steering, last_tick: Int) {
   each_lane(ending & @followed & lanes_where(k => @angle[k] >= smallest_told), lane => {
     @log(lane, steering, last_tick)
   })

@@ -248,7 +248,9 @@ pub simd fn World.tick(edit self) {
   }
 }
 
-// Makes those that come between the latest tick and the next.
+// Returns the changes that the next tick will begin with.
+pub fn World.due_changes(self) -> [Change] { due_after(@changes, @ticks) }
+
 fn World.make_changes(edit self) {
   due = due_after(@changes, @ticks)
   if due.any(change => change.part is :lamp(_)) {
