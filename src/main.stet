@@ -5,6 +5,7 @@ import system
 import ./arena_file
 import ./picture { Picture }
 import ./session { Session }
+import ./stages { Stages }
 import ./story { Story }
 import ./summary { Summary }
 import ./trace_file { Tracer }
@@ -20,6 +21,7 @@ data Options {
   picture: cli.File?,   // draw the tracks in this PNG file
   trace: cli.File?,     // write every tick's signals to this CSV file
   explain: Bool,        // say which links drove each turn
+  stages: Bool,         // give the averages between one change and the next
   follow: List<Text>,   // report on this tortoise, rather than all of them
 }
 
@@ -77,9 +79,11 @@ fn run(options: Options) {
   refuse_overwriting(options)
   world = World(arena_file.parse(io.read_text(options.arena.path()), options.seed))
   followed = followed_ids(world, options.follow)
+  summary = Summary(world)
   var session = Session {
     last_tick: options.ticks,
-    summary: Summary(world),
+    stages: if options.stages { Stages(summary, world) } else { none },
+    summary,
     story: Story(world, if options.explain { followed } else { [] }),
     picture: options.picture.map(_ => Picture(world, followed, options.ticks)),
     world,
@@ -100,9 +104,11 @@ fn run(options: Options) {
   }
 
   session.story.finish(session.world)
+  session.end_stage()
   io.with_stdout(add => {
     session.story.tell(session.world, add)
     add(session.summary.text(session.world, followed))
+    if session.stages is some(stages) { add(stages.text) }
   })
 }
 

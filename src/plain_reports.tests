@@ -1,10 +1,11 @@
 // Slow and plain versions of the reports, which the tests compare with the real ones.
 import ./battery
 import ./geometry { cell_size, degree }
+import ./model
 import ./tortoise { Tortoise }
 import ./wiring { Link, Source, Wiring }
 import ./wiring_text { link_text }
-import ./world { World }
+import ./world { Setup, World }
 
 pub table Side | sign: Int {
   left         | -1
@@ -197,4 +198,54 @@ pub fn PlainStory.finish(edit self, world: World) -> Text {
   }
 
   text
+}
+
+// Takes the tortoises after each tick of a run, and returns its stages with single spaces.
+pub fn plain_stages(setup: Setup, history: [List<Tortoise>]) -> Text {
+  var text = "", first = 1
+  for last in 1..=history.size {
+    if last < history.size and not setup.changes.any(change => change.after == last) { continue }
+    text.add("\nTicks {first} to {last}:\n")
+    for change in setup.changes.filter(change => change.after == first - 1) {
+      text.add("after tick {change.after}: {change.verb()} {change.name}\n")
+    }
+
+    text.add("wiring still going squares bumps ticks charging battery\n")
+    for wiring in 0..setup.wirings.size {
+      text.add(stage_row(setup, history[..last], first, wiring))
+    }
+
+    first = last + 1
+  }
+
+  text
+}
+
+// The stage runs from tick `first` to the end of the history.
+fn stage_row(setup: Setup, history: [List<Tortoise>], first: Int, wiring: Int) -> Text {
+  ended = history[history.size - 1].filter(each => each.wiring == wiring)
+  if ended.is_empty() { return "" }
+
+  var distance = 0, bumps = 0, charging = 0
+  for index in first - 1..history.size {
+    for id, each in history[index] {
+      if each.wiring != wiring { continue }
+      if not each.bumpers.any_pressed() {
+        was_at = if index == 0 { setup.starts[id].at } else { history[index - 1][id].at }
+        if each.at != was_at {
+          distance += ((Int(each.action.left) + each.action.right) / 2).abs()
+        }
+      } else if index == 0 or not history[index - 1][id].bumpers.any_pressed() {
+        bumps += 1
+      }
+
+      charging += Int(model.charger_under(setup.arena, each.at) is not none)
+    }
+  }
+
+  count = ended.size
+  (going, charge) = (ended.count(each => each.charge > 0), ended.sum(each => Int(each.charge)))
+  averages =
+    [2 * distance / cell_size, 2 * bumps, 2 * charging].map(halves => "{(halves / count + 1) / 2}")
+  "{setup.wirings[wiring].name} {going} of {count} {averages.join(" ")} {charge.ceil_div(1000 * count)}%\n"
 }

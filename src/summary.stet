@@ -37,42 +37,76 @@ pub simd fn Summary.observe(edit self, world: World) {
   }
 }
 
+const headings: List<Text> = ["squares", "bumps", "ticks charging", "battery"]
+
 // Returns a table of the followed tortoises, and one of each wiring's averages.
 pub fn Summary.text(self, world: World, followed: [Size]) -> Text {
-  headings: List<Text> = ["squares", "bumps", "ticks charging", "battery"]
   var tortoises: List<List<Text>> = [["tortoise", "wiring"] + headings]
   for id in followed {
-    wiring = world.wirings[world.wiring_of(id)]
-    tortoises.push([world.names[id], wiring.name] + @averages(world, [world.seats[id]]))
-  }
-
-  var wirings: List<List<Text>> = [["wiring", "still going"] + headings]
-  var seats_by_wiring = List.filled(world.wirings.size, List<Seat>())
-  for id, seat in world.seats { seats_by_wiring[world.wiring_of(id)].push(seat) }
-  for index, seats in seats_by_wiring {
-    if seats.is_empty() { continue }
-    going = seats.count(seat => charge_of(world, seat) > 0)
-    wirings.push([world.wirings[index].name, "{going} of {seats.size}"] + @averages(world, seats))
+    var totals = Totals {}
+    totals.add(self, world, world.seats[id])
+    tortoises.push([world.names[id], world.wirings[world.wiring_of(id)].name] + totals.averages())
   }
 
   "After {world.ticks.with_noun("tick", "ticks")}:\n{table_text(tortoises)}"
-    + "\nOn average:\n{table_text(wirings)}"
+    + "\nOn average:\n{wirings_table(world, @by_wiring(world))}"
 }
 
-fn charge_of(world: World, seat: Seat) -> Int { world.squads[squad_of(seat)].charge[lane_of(seat)] }
+// A wiring that has no tortoises is left out.
+pub fn wirings_table(world: World, by_wiring: [Totals]) -> Text {
+  var rows: List<List<Text>> = [["wiring", "still going"] + headings]
+  for index, totals in by_wiring {
+    if totals.count == 0 { continue }
+    rows.push([world.wirings[index].name, "{totals.going} of {totals.count}"] + totals.averages())
+  }
 
-fn Summary.averages(self, world: World, seats: [Seat]) -> List<Text> {
-  distance = seats.sum(seat => @tallies[squad_of(seat)].distance[lane_of(seat)])
-  bumps = seats.sum(seat => @tallies[squad_of(seat)].bumps[lane_of(seat)])
-  charging_ticks = seats.sum(seat => @tallies[squad_of(seat)].charging_ticks[lane_of(seat)])
-  charge = seats.sum(seat => charge_of(world, seat))
+  table_text(rows)
+}
 
+// What some tortoises have done between them, and the state that it left them in.
+pub type Totals {
+  count: Int = 0,
+  going: Int = 0,
+  charge: Int = 0,
+  distance: Int = 0,
+  bumps: Int = 0,
+  charging_ticks: Int = 0,
+}
+
+pub fn Summary.by_wiring(self, world: World) -> List<Totals> {
+  var totals = List.filled(world.wirings.size, Totals {})
+  for id, seat in world.seats { totals[world.wiring_of(id)].add(self, world, seat) }
+  totals
+}
+
+fn Totals.add(edit self, summary: Summary, world: World, seat: Seat) {
+  (tally, lane) = (summary.tallies[squad_of(seat)], lane_of(seat))
+  charge = world.squads[squad_of(seat)].charge[lane]
+  @count += 1
+  @going += Int(charge > 0)
+  @charge += charge
+  @distance += tally.distance[lane]
+  @bumps += tally.bumps[lane]
+  @charging_ticks += tally.charging_ticks[lane]
+}
+
+// Leaves out what they'd done earlier. Their state is still the latest.
+pub fn Totals.since(self, earlier: Totals) -> Totals {
+  Totals {
+    ..self,
+    distance: @distance - earlier.distance,
+    bumps: @bumps - earlier.bumps,
+    charging_ticks: @charging_ticks - earlier.charging_ticks,
+  }
+}
+
+fn Totals.averages(self) -> List<Text> {
   // The battery is rounded up, so that 0% means flat.
-  percent = (100 * charge).ceil_div(battery.full_charge * seats.size)
+  percent = (100 * @charge).ceil_div(battery.full_charge * @count)
   [
-    "{nearest(distance, cell_size * seats.size)}",
-    "{nearest(bumps, seats.size)}",
-    "{nearest(charging_ticks, seats.size)}",
+    "{nearest(@distance, cell_size * @count)}",
+    "{nearest(@bumps, @count)}",
+    "{nearest(@charging_ticks, @count)}",
     "{percent}%",
   ]
 }
