@@ -62,7 +62,7 @@ None.
 - A picture colors up to 8 followed tortoises one by one, and more by their wirings. Its key draws a
   letter outside A to Z as a question mark.
 - In a picture, a lamp of the map's that's put out after tick 0 is a ring too. A cross has its
-  tortoise's color, and is hidden by a tortoise that ends on top of it.
+  tortoise's color, and is drawn over any tortoise that ends there.
 - The picture and the trace may replace older files, but never the arena file or each other. If two
   new names turn out to be one file, the run is refused after the trace is written.
 - A trace that fails, or is stopped by Ctrl-C, leaves the older file as it was. The trace can go to a

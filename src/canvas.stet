@@ -66,6 +66,55 @@ pub fn paint_disc(
   }
 }
 
+// `radius` is to the middle of the ring's line.
+pub fn Canvas.ring(
+  edit self,
+  x: F64,
+  y: F64,
+  radius: F64,
+  line_width: F64,
+  color: Color,
+  opacity: F64,
+) {
+  @stroke(x, y, radius, line_width, color, opacity, (across, down) => {
+    ((across * across + down * down).sqrt() - radius).abs()
+  })
+}
+
+// Paints an X, whose tips are `reach` from its middle both across and down.
+pub fn Canvas.cross(edit self, x: F64, y: F64, reach: F64, line_width: F64, color: Color) {
+  @stroke(x, y, reach, line_width, color, 1.0, (across, down) => {
+    along = ((across.abs() + down.abs()) / 2.0).clamp(0.0, reach)
+    ((across.abs() - along).powi(2) + (down.abs() - along).powi(2)).sqrt()
+  })
+}
+
+// Paints a line with a soft edge, which stays within `reach` of a place either way. `distance`
+// takes the way from that place to a pixel, and says how far the pixel is from the line.
+fn Canvas.stroke(
+  edit self,
+  x: F64,
+  y: F64,
+  reach: F64,
+  line_width: F64,
+  color: Color,
+  opacity: F64,
+  distance: fn(F64, F64) -> F64,
+) {
+  edge = (line_width + 1.0) / 2.0
+  left = (x - reach - edge).to_int_clamped(0, @width)
+  right = (x + reach + edge + 1.0).to_int_clamped(0, @width)
+  top = (y - reach - edge).to_int_clamped(0, @height)
+  bottom = (y + reach + edge + 1.0).to_int_clamped(0, @height)
+  for row in top..bottom {
+    for column in left..right {
+      cover = (edge - distance(F64(column) + 0.5 - x, F64(row) + 0.5 - y)).clamp(0.0, 1.0)
+      index = row * @width + column
+      set_color(edit @pixels, index, mix(color_of(@pixels, index), color, cover * opacity))
+    }
+  }
+}
+
 fn Canvas.block(edit self, left: Int, top: Int, side: Int, color: Color) {
   for row in max(top, 0)..min(top + side, @height) {
     for column in max(left, 0)..min(left + side, @width) {

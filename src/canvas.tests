@@ -18,6 +18,19 @@ test "a disc has a soft edge, and is cut off at the canvas's" {
   expect canvas.art() == ["##+.", "##+.", "++.."]
 }
 
+test "a ring is hollow" {
+  var canvas = Canvas(6, 5, black)
+  canvas.ring(2.5, 2.5, 2.0, 1.0, white, 1.0)
+  expect canvas.art() == ["++#++.", "++.++.", "#...#.", "++.++.", "++#++."]
+}
+
+test "a cross is an X, and is cut off at the canvas's edge" {
+  var canvas = Canvas(6, 4, black)
+  canvas.cross(2.5, 2.5, 2.0, 1.0, white)
+  canvas.cross(-50.0, 50.0, 2.0, 1.0, white)
+  expect canvas.art() == ["#+.+#.", "+#+#+.", ".+#+..", "+#+#+."]
+}
+
 test "a label is drawn in capitals" {
   var canvas = Canvas(22, 4, black)
   canvas.label(0, 0, each("tv", "TV"), white)

@@ -29,9 +29,9 @@ pub fn fixed_lights(arena: Arena, kind: Square, glow: Glow) -> Nearby {
   lights_at(arena, arena.centers_of(kind), glow)
 }
 
-// Returns the fixed lamps that are lit once some changes have been made, in order. This doesn't
-// look at the map's squares, so it's as quick on a large map as on a small one.
-pub fn switched_lamps(arena: Arena, lamps: Nearby, changes: [Change]) -> Nearby {
+// Returns where fixed lamps are lit once some changes have been made to these. It doesn't look at
+// the map, so it's as quick on a large one as on a small one.
+pub fn lit_after(lamps: Nearby, changes: [Change]) -> List<Point> {
   var switched = Map<Point, Bool>()
   for change in changes {
     if change.part is :lamp(at) { switched[at] = change.is_on }
@@ -43,10 +43,10 @@ pub fn switched_lamps(arena: Arena, lamps: Nearby, changes: [Change]) -> Nearby 
     if is_on { lit.push(at) }
   }
 
-  lights_at(arena, lit, :lamp)
+  lit
 }
 
-fn lights_at(arena: Arena, centers: [Point], glow: Glow) -> Nearby {
+pub fn lights_at(arena: Arena, centers: [Point], glow: Glow) -> Nearby {
   var lights = Nearby(arena, glow.reach / 2, centers.size)
   lights.refill(List.filled_by(centers.size, id => Spot { at: centers[id], id, lamp: full_level }))
   lights

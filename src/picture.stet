@@ -4,8 +4,10 @@ import math { tau }
 import ./arena { Arena }
 import ./brush { Brush }
 import ./canvas { Canvas, letter_width }
+import ./changes { Change, made_within }
 import ./floor { Floor, night }
 import ./geometry { Point, cell_size, step_along }
+import ./light
 import ./png { Color }
 import ./shell
 import ./tortoise { Tortoise }
@@ -23,8 +25,18 @@ const key_line = 24
 // Up to this many followed tortoises have a color each. More are colored by their wirings.
 const max_named = 8
 
-// There's a color for each tortoise.
-pub type Picture { canvas: Canvas, scale: Int, tracks: Tracks, colors: List<Color> }
+pub type Picture {
+  canvas: Canvas,
+  scale: Int,
+  tracks: Tracks,
+  colors: List<Color>,     // There's one for each tortoise.
+  named: List<Size>,       // These are the ids of those that are colored one by one.
+  lit_lamps: List<Point>,  // This and the next are as in the last tick.
+  dead_lamps: List<Point>,
+  crosses: List<Cross> = [],
+}
+
+data Cross { at: Point, color: Color }
 
 pub fn Picture.new(world: World, followed: [Size], ticks: Int) -> Picture {
   arena = world.scenery.arena
@@ -45,22 +57,37 @@ pub fn Picture.new(world: World, followed: [Size], ticks: Int) -> Picture {
   brush = Brush { radius, opacity: (1.2 / coverage).clamp(0.04, 0.7) }
   canvas = Canvas(width, arena.height * scale + key_height, night)
   tracks = Tracks(world, followed, hues, scale, brush, canvas)
-  var picture = Picture { canvas, scale, tracks, colors }
+  named = if followed.size <= max_named { followed } else { followed[..0] }
+  (lit_lamps, dead_lamps) = lamps_in_tick(world, ticks)
+  lamps = light.lights_at(arena, lit_lamps, :lamp)
+  var picture = Picture { canvas, scale, tracks, colors, named, lit_lamps, dead_lamps }
 
-  Floor { scenery: world.scenery, lamps: world.lamps, scale }.paint(edit picture.canvas)
+  Floor { scenery: world.scenery, lamps, scale }.paint(edit picture.canvas)
   picture.paint_fittings(arena, 1.0)
   for index, (left, top) in places {
     picture.canvas.label(left, arena.height * scale + top, key[index], hue(index, key.size))
   }
 
-  if followed.size <= max_named {
-    for index, id in followed {
-      (x, y) = picture.pixel_at(world.at(id))
-      picture.canvas.disc(x, y, 4.0, hues[index])
-    }
+  for index, id in named {
+    (x, y) = picture.pixel_at(world.at(id))
+    picture.canvas.disc(x, y, 4.0, hues[index])
   }
 
   picture
+}
+
+// Takes a new world. Returns the lamps that will be lit in a tick, and those that will have gone
+// out. The lit ones are in reading order, so that they round just as they would if the map had
+// them.
+fn lamps_in_tick(world: World, tick: Int) -> (List<Point>, List<Point>) {
+  made = made_within(world.changes, tick)
+  var dead = Set<Point>()
+  for change in made {
+    :lamp(at) = change.part else continue
+    if change.is_on { _ = dead.swap_remove(at) } else { dead.add(at) }
+  }
+
+  (light.lit_after(world.lamps, made).sorted_by(at => (at.y, at.x)), dead.keys())
 }
 
 fn label_of(world: World, id: Size, followed: Size) -> Text {
@@ -102,9 +129,26 @@ fn Picture.paint_fittings(edit self, arena: Arena, opacity: F64) {
     @canvas.disc(x, y, @pixels_in(cell_size / 2), charger, 0.6 * opacity)
   }
 
-  for center in arena.centers_of(:lamp) {
+  radius = @pixels_in(cell_size / 4)
+  for center in @lit_lamps {
     (x, y) = @pixel_at(center)
-    @canvas.disc(x, y, @pixels_in(cell_size / 4), bulb, opacity)
+    @canvas.disc(x, y, radius, bulb, opacity)
+  }
+
+  // A ring that was any smaller would have no hole.
+  ring_radius = max(0.85 * radius, 2.0)
+  for center in @dead_lamps {
+    (x, y) = @pixel_at(center)
+    @canvas.ring(x, y, ring_radius, max(0.3 * radius, 1.0), bulb, opacity)
+  }
+}
+
+// Call this before a tick that begins with some changes.
+pub fn Picture.mark(edit self, world: World, due: [Change]) {
+  for id in @named {
+    if due.any(change => change.concerns(world.wiring_of(id))) {
+      @crosses.push(Cross { at: world.at(id), color: @colors[id] })
+    }
   }
 }
 
@@ -116,8 +160,19 @@ pub fn Picture.finish(edit self, world: World) -> List<u8> {
   @tracks.finish(edit @canvas)
   @paint_fittings(world.scenery.arena, 0.7)
   for id in 0..@colors.size { @paint_tortoise(world.tortoise(id), @colors[id]) }
+  @paint_crosses()
 
   png.encode(@canvas.width, @canvas.height, @canvas.pixels.take())
+}
+
+// A cross has a dark edge, so that it shows on its own tortoise and track.
+fn Picture.paint_crosses(edit self) {
+  reach = max(@pixels_in(cell_size / 8), 3.0)
+  for cross in @crosses {
+    (x, y) = @pixel_at(cross.at)
+    @canvas.cross(x, y, reach, 4.0, night)
+    @canvas.cross(x, y, reach, 2.0, cross.color)
+  }
 }
 
 // A flat tortoise is hollow, and a lit lamp is a dot on its back.

@@ -24,6 +24,7 @@ pub fn Session.advance(edit self) {
   due = @world.due_changes()
   if not due.is_empty() {
     @story.interrupt(@world, due)
+    if edit @picture is some(picture) { picture.mark(@world, due) }
     @end_stage()
   }
 

@@ -254,7 +254,7 @@ pub fn World.due_changes(self) -> [Change] { due_after(@changes, @ticks) }
 fn World.make_changes(edit self) {
   due = due_after(@changes, @ticks)
   if due.any(change => change.part is :lamp(_)) {
-    @lamps = light.switched_lamps(@scenery.arena, @lamps, due)
+    @lamps = light.lights_at(@scenery.arena, light.lit_after(@lamps, due), :lamp)
     @flocks.disband()
   }
 

@@ -38,9 +38,13 @@ def read_png(path):
     return rows[1:]
 
 
-open("arena", "w").write(ARENA)
-subprocess.run([os.environ["PROGRAM"], "arena", "-n", "50", "-p", "out.png"], check=True)
-rows = read_png("out.png")
+def draw(arena, *options):
+    open("arena", "w").write(arena)
+    subprocess.check_output([os.environ["PROGRAM"], "arena", "-n", "50", "-p", "out.png", *options])
+    return read_png("out.png")
+
+
+rows = draw(ARENA)
 
 
 def color(column, row):
@@ -53,3 +57,36 @@ assert color(2.5, 0.5) == (92, 98, 116), "the wall is drawn"
 assert color(1.5, 1.5)[0] > 60, "the floor by the lamp is lit"
 assert {color(3 + x / 10, 0.5) for x in range(50)} == {night}, "the floor behind the wall is dark"
 assert all(color(3.5 + x / 10, 1.5)[2] > 100 for x in range(35)), "the track is unbroken"
+
+
+def differing_squares(first, second):
+    return {
+        (at // 3 // SCALE, y // SCALE)
+        for y, (a, b) in enumerate(zip(first, second))
+        for at in range(len(a))
+        if a[at] != b[at]
+    }
+
+
+# Ann is blind and takes 1,000 of a square's 8,192 in each tick, so she's at 5.45 after tick 16.
+assert draw(ARENA + "after 50 lamp off 0 0") == rows, "a change after the last tick isn't drawn"
+redrawn = draw(ARENA.replace("*.#.....", "..#...*."))
+rows = draw(ARENA + "after 16 lamp off 0 0\nafter 16 lamp on 6 0")
+assert differing_squares(rows, redrawn) == {(0, 0), (5, 1)}, "it's lit as in the last tick"
+assert color(0.5, 0.5) == night and color(0.71, 0.5) == (255, 244, 200), "a dead lamp is a ring"
+for across, down in [(-0.095, -0.095), (0.095, -0.095), (-0.095, 0.095), (0.095, 0.095)]:
+    assert color(5.453 + across, 1.5 + down) == color(7.5, 1.5), "a cross has her color"
+
+plain = draw(ARENA)
+relit = draw(ARENA + "after 0 lamp off 0 0\nafter 16 lamp on 0 0")
+assert differing_squares(relit, plain) == {(3, 1), (5, 1)}, "a lamp that's lit again has no ring"
+brief = draw(ARENA + "after 0 lamp on 6 0\nafter 16 lamp off 6 0")
+assert differing_squares(brief, plain) == {(3, 1), (5, 1), (6, 0)}, "a brief lamp leaves a ring"
+
+# Bob and the crowd never move, and the cut changes nothing that they do.
+IDLE = ARENA + "wiring idle\ncharging -> lamp 1\ntortoise bob idle at 1 1\n"
+CUT = "after 16 cut idle charging -> lamp"
+assert differing_squares(draw(IDLE + CUT), draw(IDLE)) == {(1, 1)}, "a cut only marks its wiring"
+assert draw(IDLE + CUT, "-f", "ann") == draw(IDLE, "-f", "ann"), "a bystander has no cross"
+CROWD = IDLE + "crowd 7 idle\n"
+assert draw(CROWD + CUT) == draw(CROWD), "nine tortoises have no crosses"
