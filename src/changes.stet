@@ -44,8 +44,21 @@ pub spec fn are_on_map(changes: [Change], arena: Arena) -> Bool {
   }
 }
 
-// Returns those that happen between a tick and the next.
+// Whether a part is as one of these changes left it, or else as it was if none of them names it.
+pub spec fn obeys(changes: [Change], part: Part, was_on: Bool, is_on: Bool) -> Bool {
+  (any change in changes { change.part == part and change.is_on == is_on })
+    or (is_on == was_on and every change in changes { change.part != part })
+}
+
+// Whether these are just the changes that happen between a tick and the next.
+pub spec fn are_due(due: [Change], changes: [Change], tick: Int) -> Bool {
+  (every change in due { change.after == tick and changes.has(change) })
+    and every change in changes { change.after != tick or due.has(change) }
+}
+
 pub fn due_after(changes: [Change], tick: Int) -> [Change] {
+  claim if are_in_time_order(changes) { are_due(result, changes, tick) }
+
   start = changes.partition_point(change => change.after < tick)
   changes[start..changes.partition_point(change => change.after <= tick)]
 }

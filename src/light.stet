@@ -1,6 +1,6 @@
 // How much light reaches a tortoise's eyes.
 import ./arena { Arena, Square }
-import ./changes { Change, are_on_map }
+import ./changes { Change, obeys }
 import ./geometry { Heading, Offset, Point, cell_size, degree, direction, turned, unit_length }
 import ./nearby { Nearby, Spot }
 import ./rays { Viewers, is_in_reach }
@@ -32,14 +32,35 @@ pub fn fixed_lights(arena: Arena, kind: Square, glow: Glow) -> Nearby {
 // Returns where fixed lamps are lit once some changes have been made to these. It doesn't look at
 // the map, so it's as quick on a large one as on a small one.
 pub fn lit_after(lamps: Nearby, changes: [Change]) -> List<Point> {
+  claim every at: Point {
+    obeys(changes, :lamp(at), lamps.has_spot_at(at), result.has(at))
+  }
+
   var switched = Map<Point, Bool>()
-  for change in changes {
+  for done, change in changes {
+    invariant every at, is_on in switched {
+      any each in changes[..done] { each.part == :lamp(at) and each.is_on == is_on }
+    }
+
+    invariant every each in changes[..done] {
+      if each.part is :lamp(at) { switched.has(at) }
+    }
+
     if change.part is :lamp(at) { switched[at] = change.is_on }
   }
 
   var lit = lamps.spots.map(spot => spot.at)
   lit.retain(at => not switched.has(at))
+  spec kept = lit
+  prove every at: Point {
+    kept.has(at) == (lamps.has_spot_at(at) and not switched.has(at))
+  }
+
   for at, is_on in switched {
+    invariant every each: Point {
+      lit.has(each) == (kept.has(each) or (switched.get(each) == true and not _rest.has(each)))
+    }
+
     if is_on { lit.push(at) }
   }
 
@@ -47,6 +68,9 @@ pub fn lit_after(lamps: Nearby, changes: [Change]) -> List<Point> {
 }
 
 pub fn lights_at(arena: Arena, centers: [Point], glow: Glow) -> Nearby {
+  proved require every at in centers { arena.has_point(at) }
+  claim every at: Point { result.has_spot_at(at) == centers.has(at) }
+
   var lights = Nearby(arena, glow.reach / 2, centers.size)
   lights.refill(List.filled_by(centers.size, id => Spot { at: centers[id], id, lamp: full_level }))
   lights

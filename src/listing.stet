@@ -3,10 +3,11 @@ part proofs/listing
 
 import ./arena { Arena }
 import ./battery { full_charge }
+import ./changes { are_in_time_order, are_on_map }
 import ./crowd
 import ./geometry { degree, max_side, square_center }
 import ./shell
-import ./timetable { Request }
+import ./timetable { Request, are_arranged }
 import ./tortoise { Start, are_spread_out }
 import ./wiring { Wiring }
 import ./words { Mistake }
@@ -53,7 +54,7 @@ pub fn Listing.setup(self, arena: Arena, seed: Int) -> Setup {
   Setup { arena, wirings, starts, changes }
 }
 
-// Listing the wirings, tortoises and crowds in another order gives just the same setup.
+// Listing the wirings, tortoises, crowds and changes in another order gives just the same setup.
 pub proof fn order_changes_nothing(a: Listing, b: Listing, arena: Arena, seed: Int) {
   require a.wirings.all_distinct(each => each.name), b.wirings.all_distinct(each => each.name)
   require is_permutation(a.wirings, b.wirings)
@@ -64,6 +65,10 @@ pub proof fn order_changes_nothing(a: Listing, b: Listing, arena: Arena, seed: I
   require is_permutation(
     a.crowds.map(each => each.unnumbered()),
     b.crowds.map(each => each.unnumbered()),
+  )
+  require is_permutation(
+    a.requests.map(each => each.unnumbered()),
+    b.requests.map(each => each.unnumbered()),
   )
   claim if a.setup(arena, seed) returns first and b.setup(arena, seed) returns second {
     first == second

@@ -1,8 +1,10 @@
 // Reads an arena file's `after` lines, checks them and puts them in order.
+part proofs/timetable
+
 import ./arena { Arena }
-import ./changes { Change, Part, links_like }
+import ./changes { Change, Part, are_in_time_order, are_on_map, links_like }
 import ./geometry { max_side, square_center }
-import ./listing { Position, find_wiring }
+import ./listing { Position, find_wiring, wiring_called }
 import ./wiring { Wiring }
 import ./wiring_text { source_named, target_named }
 import ./words { Mistake, Words }
@@ -35,8 +37,15 @@ fn read_switch(edit words: Words, wanted: Str, on: Str, off: Str) -> Bool {
 
 // Returns the changes in order of time, and then of their text.
 pub fn arrange(requests: [Request], arena: Arena, wirings: [Wiring]) -> List<Change> {
+  claim if succeeds { are_in_time_order(result) and are_on_map(result, arena) }
+  claim if succeeds { are_arranged(result, requests, wirings) }
+
   var changes = List<Change>(), lines = Map<(Int, Text), Int>()
-  for request in requests {
+  for done, request in requests {
+    invariant changes == changes_of(requests[..done], wirings) and are_on_map(changes, arena)
+    invariant changes.all_distinct(each => (each.after, each.name))
+    invariant every each in changes { lines.has((each.after, each.name)) }
+
     change = request.change(arena, wirings)
     if lines.get((change.after, change.name)) is some(other) {
       message = "line {other} already changes {described(change)} after tick {change.after}"
@@ -47,7 +56,9 @@ pub fn arrange(requests: [Request], arena: Arena, wirings: [Wiring]) -> List<Cha
     changes.push(change)
   }
 
+  spec listed = changes
   changes.sort_by(change => (change.after, change.verb(), change.name[..]))
+  proof permutation_distinct(changes, listed, each => (each.after, each.name))
   if first_idle(changes, arena) is some(idle) {
     line = lines.get((idle.after, idle.name)) else panic("each change has a line")
     fail Mistake { line, message: "{described(idle)} {state_of(idle)} after tick {idle.after}" }
@@ -57,13 +68,23 @@ pub fn arrange(requests: [Request], arena: Arena, wirings: [Wiring]) -> List<Cha
 }
 
 fn Request.change(self, arena: Arena, wirings: [Wiring]) -> Change {
-  (part, name) = match @subject {
-    :square(column, row) => (lamp_at(arena, column, row, @line), "{column} {row}")
-    :ends(wiring, from, to) =>
-      (links_between(wirings, wiring, from, to, @line), "{wiring} {from} -> {to}")
+  claim if succeeds {
+    result == change_of(self, wirings) and are_on_map([result], arena)
   }
 
-  Change { after: @after, part, is_on: @is_on, name }
+  part = match @subject {
+    :square(column, row) => lamp_at(arena, column, row, @line)
+    :ends(wiring, from, to) => links_between(wirings, wiring, from, to, @line)
+  }
+
+  Change { after: @after, part, is_on: @is_on, name: name_of(@subject) }
+}
+
+fn name_of(subject: Subject) -> Text {
+  match subject {
+    :square(column, row) => "{column} {row}"
+    :ends(wiring, from, to) => "{wiring} {from} -> {to}"
+  }
 }
 
 fn lamp_at(arena: Arena, column: Position, row: Position, line: Int) -> Part {

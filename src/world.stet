@@ -3,7 +3,7 @@
 import ./arena { Arena }
 import ./battery { Charge, full_charge }
 import ./brain { Circuit, is_push_of }
-import ./changes { Change, are_in_time_order, are_on_map, due_after, links_like }
+import ./changes { Change, are_due, are_in_time_order, are_on_map, due_after, links_like, obeys }
 import ./collisions { Pair, are_apart, step_at, steps_of, stop_collisions }
 import ./flock { Scenery }
 import ./flocks { Flocks, Member, Pose }
@@ -17,7 +17,7 @@ import ./shell { covers_charger, is_clear_of_walls, overlap }
 import ./squad { Squad }
 import ./steps { Step }
 import ./tortoise { Start, Tortoise, is_one_step }
-import ./wiring { Sensor, Wiring }
+import ./wiring { Link, Sensor, Wiring }
 
 pub data Setup {
   arena: Arena,
@@ -63,15 +63,20 @@ pub type World {
   claim are_seated(@squads, @seats)
   claim @ground.arena == @scenery.arena and @flocks.index.arena == @scenery.arena
   claim are_in_time_order(@changes) and are_on_map(@changes, @scenery.arena)
+  claim every spot in @lamps.spots { @scenery.arena.has_point(spot.at) }
   claim @flocks.age == 0 or @flocks.lamps == @lamps
-  claim @circuits.size == @wirings.size and @cuts.size == @wirings.size
-  claim every index, is_cut in @cuts { is_cut.size == @wirings[index].links.size }
+  claim @circuits.size == @wirings.size and fits(@cuts, @wirings)
   claim every index, circuit in @circuits { circuit.links == @wirings[index].links }
   claim are_wired(@squads, @circuits)
   claim @flocks.members.size == @seats.size
   claim every id, seat in @seats { @flocks.members[id].id == seat }
   claim @flocks.age == 0
     or every seat in @seats { is_one_step(@flocks.at(seat), step_at(@squads, seat).from) }
+
+spec fn fits(cuts: [List<Bool>], wirings: [Wiring]) -> Bool {
+  cuts.size == wirings.size
+    and every index, wiring in wirings { cuts[index].size == wiring.links.size }
+}
 
 spec fn are_seated(squads: [Squad], seats: [Seat]) -> Bool {
   every seat in seats {
@@ -86,6 +91,9 @@ spec fn are_wired(squads: [Squad], circuits: [Circuit]) -> Bool {
 pub fn World.new(setup: Setup) -> World {
   proved require setup.is_sound()
   claim result.scenery.arena == setup.arena and result.wirings == setup.wirings
+  claim result.changes == setup.changes and result.ticks == 0
+  claim every spot in result.lamps.spots { setup.arena.is_center_of(:lamp, spot.at) }
+  claim every links in result.cuts { not links.has(true) }
   claim result.seats.size == setup.starts.size
   claim every id, start in setup.starts {
     result.at(id) == start.at and result.wiring_of(id) == start.wiring
@@ -165,6 +173,35 @@ spec fn World.has_light_at(self, lamps: Nearby, at: Point) -> Bool {
   }
 }
 
+// Whether each lamp and link is as some changes left it, or else as it was before them.
+spec fn World.has_obeyed(self, due: [Change], before: World) -> Bool {
+  (every at: Point {
+    obeys(due, :lamp(at), before.lamps.has_spot_at(at), @lamps.has_spot_at(at))
+  }) and are_switched(@cuts, before.cuts, @wirings, due)
+}
+
+spec fn are_switched(
+  cuts: [List<Bool>],
+  before: [List<Bool>],
+  wirings: [Wiring],
+  due: [Change],
+) -> Bool {
+  every wiring, each in wirings {
+    every index, link in each.links {
+      obeys(
+        due,
+        links_like(Size(wiring), link),
+        not is_cut(before, wiring, index),
+        not is_cut(cuts, wiring, index),
+      )
+    }
+  }
+}
+
+spec fn is_cut(cuts: [List<Bool>], wiring: Int, link: Int) -> Bool {
+  cuts.get(wiring) is some(of_wiring) and of_wiring.get(link) == true
+}
+
 // The steps that were tried in the tick that led here.
 spec fn World.steps_from(self, before: World) -> [Step] {
   @seats.map(seat => Step {
@@ -175,6 +212,11 @@ spec fn World.steps_from(self, before: World) -> [Step] {
 
 pub simd fn World.tick(edit self) {
   claim @seats == old @seats and @scenery.arena == old @scenery.arena
+
+  // A change is made just before the tick after its own, so it never reaches back. Nothing else
+  // switches a lamp or a link.
+  claim @ticks == old @ticks + 1 and @changes == old @changes and @wirings == old @wirings
+  claim @has_obeyed((old self).due_changes(), old self)
 
   // No tortoise ever overlaps a wall or another tortoise.
   claim every id in 0..@seats.size { is_clear_of_walls(@scenery.arena, @at(id)) }
@@ -215,7 +257,12 @@ pub simd fn World.tick(edit self) {
   claim every at, squad in @squads { squad.has_aged_from((old @squads)[at]) }
   claim every squad in @squads {
     every index, link in @wirings[squad.wiring].links {
-      is_push_of(link, @cuts[squad.wiring][index], squad.brains.past, squad.brains.pushes[index])
+      is_push_of(
+        link,
+        is_cut(@cuts, squad.wiring, index),
+        squad.brains.past,
+        squad.brains.pushes[index],
+      )
     }
   }
 
@@ -249,20 +296,45 @@ pub simd fn World.tick(edit self) {
 }
 
 // Returns the changes that the next tick will begin with.
-pub fn World.due_changes(self) -> [Change] { due_after(@changes, @ticks) }
+pub fn World.due_changes(self) -> [Change] {
+  claim are_due(result, @changes, @ticks)
+
+  due_after(@changes, @ticks)
+}
 
 fn World.make_changes(edit self) {
+  claim @has_obeyed((old self).due_changes(), old self)
+
   due = due_after(@changes, @ticks)
   if due.any(change => change.part is :lamp(_)) {
     @lamps = light.lights_at(@scenery.arena, light.lit_after(@lamps, due), :lamp)
     @flocks.disband()
   }
 
-  for change in due {
+  switch_links(edit @cuts, @wirings, due)
+}
+
+fn switch_links(edit cuts: [List<Bool>], wirings: [Wiring], due: [Change]) {
+  proved require fits(cuts, wirings)
+  claim fits(cuts, wirings) and are_switched(cuts, old cuts, wirings, due)
+
+  for done, change in due {
+    invariant fits(cuts, wirings) and are_switched(cuts, old cuts, wirings, due[..done])
+
     :links(wiring, _, _) = change.part else continue
-    for index, link in @wirings[wiring].links {
-      if links_like(wiring, link) == change.part { @cuts[wiring][index] = not change.is_on }
-    }
+    switch_in(edit cuts[wiring], wiring, wirings[wiring].links, change)
+  }
+}
+
+fn switch_in(edit cut: [Bool], wiring: Size, links: [Link], change: Change) {
+  proved require cut.size == links.size
+  claim every index, link in links {
+    cut[index]
+      == if links_like(wiring, link) == change.part { not change.is_on } else { (old cut)[index] }
+  }
+
+  for index, link in links {
+    if links_like(wiring, link) == change.part { cut[index] = not change.is_on }
   }
 }
 

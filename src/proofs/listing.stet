@@ -1,7 +1,7 @@
 // Why a setup doesn't depend on the order of a listing.
 part of listing
 
-fn wiring_called(wirings: [Wiring], name: Str) -> Size {
+pub fn wiring_called(wirings: [Wiring], name: Str) -> Size {
   claim never panics
   claim terminates
 
@@ -37,6 +37,7 @@ spec fn are_sizes_of(sizes: [Size], crowds: [Crowd], wirings: [Wiring]) -> Bool 
 spec fn is_made_from(setup: Setup, listing: Listing, seed: Int) -> Bool {
   is_permutation(setup.wirings, listing.wirings)
     and (every i in 1..setup.wirings.size { setup.wirings[i - 1].name < setup.wirings[i].name })
+    and are_arranged(setup.changes, listing.requests, setup.wirings)
     and any placed: List<Start>, sizes: List<Size> {
       is_made_with(setup, listing, seed, placed, sizes)
     }
@@ -76,9 +77,14 @@ proof fn setups_agree(a: Listing, b: Listing, first: Setup, second: Setup, seed:
     a.crowds.map(each => each.unnumbered()),
     b.crowds.map(each => each.unnumbered()),
   )
+  require is_permutation(
+    a.requests.map(each => each.unnumbered()),
+    b.requests.map(each => each.unnumbered()),
+  )
   claim first == second
 
   permutation_sorted(first.wirings, second.wirings, (x, y) => x.name < y.name)
+  timetable.arrangements_agree(a.requests, b.requests, first.changes, second.changes, first.wirings)
   prove every placed: List<Start>, sizes: List<Size>, other_placed: List<Start>, other_sizes: List<Size> {
     if is_made_with(first, a, seed, placed, sizes)
         and is_made_with(second, b, seed, other_placed, other_sizes) {
@@ -131,6 +137,7 @@ proof fn numbers_are_ignored(crowds: [Crowd], wirings: [Wiring], wiring: Int) {
 
 proof fn spread_out_is_sound(setup: Setup) {
   require are_spread_out(setup.starts, setup.arena)
+  require are_in_time_order(setup.changes), are_on_map(setup.changes, setup.arena)
   claim setup.is_sound()
 
   Setup { arena, starts, .. } = setup
