@@ -318,9 +318,7 @@ fn switch_links(edit cuts: [List<Bool>], wirings: [Wiring], due: [Change]) {
   proved require fits(cuts, wirings)
   claim fits(cuts, wirings) and are_switched(cuts, old cuts, wirings, due)
 
-  for done, change in due {
-    invariant fits(cuts, wirings) and are_switched(cuts, old cuts, wirings, due[..done])
-
+  for change in due {
     :links(wiring, _, _) = change.part else continue
     switch_in(edit cuts[wiring], wiring, wirings[wiring].links, change)
   }
