@@ -19,6 +19,9 @@ like this:
        12%  always -> left_motor 0.5
        <1%  right_eye -> left_motor 0.8 delay 8 memory 4
 
+**The shares ignore a motor's limit.** A link that pushes a motor which is already flat out can get
+most of the blame for a turn, though it changed nothing. To find out whether a link matters, cut it.
+
 The exit code is 1 for a mistake in the arena file, 2 for a wrong option, and 3 if a file can't be
 read or written.
 
@@ -75,6 +78,58 @@ The trace has a row for each tortoise after each tick. `turn` is in degrees cloc
 lists the links that drove it, strongest source first, and `pushes` has what every link gave. In a
 picture, a flat tortoise is hollow, and a lit lamp is a dot on its back.
 
+## An experiment
+
+Lines that start with `after` change things during a run. They go wherever a `tortoise` line may, in
+any order. In arenas/experiment.txt, a tortoise is drawn to a lamp. Does it want the lamp, or only
+the place? And does it need both eyes?
+
+```text
+after 150 lamp off 10 2
+after 150 lamp on 9 8
+after 400 cut gazer left_eye -> left_motor
+after 450 join gazer left_eye -> left_motor
+```
+
+    tmp/tortoises arenas/experiment.txt --ticks 600 --explain --stages --picture tmp/experiment.png
+
+The explanation has the changes among the turns. The tortoise swings toward the new lamp, veers off
+when one eye is cut, and turns back once it's joined:
+
+    ticks 1 to 68: left 14 degrees
+      100%  left_eye -> left_motor -0.7
+    after tick 150: lamp off 10 2
+    after tick 150: lamp on 9 8
+    ticks 151 to 231: right 85 degrees
+      100%  right_eye -> right_motor -0.7
+    after tick 400: cut gazer left_eye -> left_motor
+    ticks 401 to 419: right 34 degrees
+      100%  right_eye -> right_motor -0.7
+    after tick 450: join gazer left_eye -> left_motor
+    ticks 451 to 489: left 110 degrees
+      100%  left_eye -> left_motor -0.7
+
+`--stages` divides the run at every change, and gives the averages for each stage alone. A bump
+belongs to the stage where it began, and "still going" and the battery are as at the stage's end.
+
+    Ticks 401 to 450:
+      after tick 400: cut gazer left_eye -> left_motor
+    wiring  still going  squares  bumps  ticks charging  battery
+    gazer   1 of 1             2      1               0      97%
+
+The picture lights the floor as in the last tick, and a lamp that has gone out is a hollow ring. If
+up to 8 tortoises are followed, a cross marks where each stood at each change that concerns it.
+
+- `after N` happens between ticks N and N+1, for everyone at once. N may be 0. If the run has no tick
+  N+1, the change doesn't happen and isn't reported.
+- `lamp on COLUMN ROW` lights a lamp over any `.` or `*` square, and `lamp off` puts one out. That
+  concerns every tortoise.
+- `cut WIRING SOURCE -> TARGET` cuts every link between those two, in each tortoise of that wiring.
+  They give 0 at once, whatever their delay and memory. After `join`, they at once pass on what their
+  source said, even during the cut.
+- However short the run, it's a mistake to change a lamp or link that can't be there, to make a change
+  that would do nothing, or to change one thing twice after the same tick.
+
 ## Speed
 
 arenas/class.txt is a whole class's run, with 800 tortoises. `slow/time.py tmp/tortoises` times 4,000
@@ -86,6 +141,8 @@ ticks of it. On four cores with AVX-512:
 | `--picture` | 0.35 s | 8 MB |
 | `--explain` | 0.3 s | 8 MB |
 | `--trace`, which waits on the disk for its 1.4 GB | 0.75 s | 8 MB |
+
+Moving a lamp every ten ticks adds under a tenth to those times.
 
 The work is done 16 tortoises at a time. Those of one wiring think and step as a *squad*
 (src/squad.stet), and those that are near each other look around as a *flock* (src/flock.stet). A
@@ -102,14 +159,18 @@ finishes. Most are claims on `World.tick` in src/world.stet. Nothing is proved a
   onward. So a charging place feeds one at a time.
 - **A battery gains charge only on a charging place,** and there it always does unless it's full. How
   much it gains or spends is only tested.
-- **Light never passes through a wall.** An eye tells its links 0 unless, before anyone moved, a light
-  was in reach and the straight line to it touched no wall, even at a corner. That covers lamps,
-  hutches and other tortoises, and the rounding of a flock's floats. Where some lights can be seen,
-  one that's behind a wall adds nothing to the flock's estimate or to the plain eye's sum. The proof
-  stops there: that a light in view is seen at all, and how brightly, is only tested.
+- **A change is made on time, and never early.** A lamp or a link is switched just before tick N+1 if
+  a change `after N` names it, and otherwise stays as it was. Finding the lamp or link that a line
+  names, and refusing mistakes, is only tested. So is that a later change leaves no other mark.
+- **Light never passes through a wall, and a lamp that's out gives none.** An eye tells its links 0
+  unless, before anyone moved, a lit light was in reach and the straight line to it touched no wall,
+  even at a corner. That covers lamps, hutches and other tortoises, and the rounding of a flock's
+  floats. Where some lights can be seen, one that's behind a wall adds nothing to the flock's estimate
+  or to the plain eye's sum. The proof stops there: that a light in view is seen at all, and how
+  brightly, is only tested. So is that a lamp that's out adds nothing to those that are lit.
 - **The bumpers, the battery and the charging place are felt as they were before anyone moved.**
 - **The order of the tortoises changes nothing.** If two files are accepted and have the same map,
-  wirings, tortoises and crowds in any order, each seed gives them just the same world to run
+  wirings, tortoises, crowds and changes in any order, each seed gives them just the same world to run
   (`order_changes_nothing` in src/listing.stet). Reading the lines into those lists is only tested.
 - **Nobody is favored when steps clash.** A step is taken exactly when it ends clear of the walls, of
   where the others stood and of the other steps that pass those two tests. That rule (src/steps.stet)
@@ -117,8 +178,8 @@ finishes. Most are claims on `World.tick` in src/world.stet. Nothing is proved a
 - **A tortoise never feels a bump at the end that it's driving away from.** Which of the two front
   bumpers is pressed is only tested.
 - **A link's push is its weight times the average of what its source said,** for its delay and memory,
-  rounded toward 0. Each tick adds one level for each source, and a sensor's is what that sensor read.
-  Adding the pushes up into a nerve's level or a motor's speed is only tested.
+  rounded toward 0. **A cut link's is 0.** Each tick adds one level for each source, and a sensor's is
+  what that sensor read. Adding the pushes up into a nerve's level or a motor's speed is only tested.
 
 The claims take the map from `Arena.square`, as the code does, so reading a map is only tested.
 
@@ -126,18 +187,21 @@ The claims take the map from `Arena.square`, as the code does, so reading a map 
 
 - Whole runs agree with a slow, plain model, which tries every wall and every pair. They're compared
   in each tick on places, headings, charge, motors, lamps, bumpers, pushes and every sensor's reading.
+  That includes runs with changes, for which the model redraws the map and the wirings in each tick.
+- A change never reaches back: a run that stops at tick N gives the same bytes in every output without
+  the changes from `after N` on. Tortoises whose links are all cut stay still.
 - A flock's eyes read just what the plain eye does, and the bounds on its estimate hold. That includes
   mazes, and more pillars than it will try. A run is the same at the far end of the longest map.
 - The tortoises' names, and the order of a wiring's links, don't change a run. Generated worlds are
   run in shuffled order, and 600 tortoises give the same bytes in every output when their lines are
   shuffled.
 - Every turn has a cause, and each link that's named for it steers that way.
-- The trace, the explanation, the floor with its shadows, the tracks and the PNG packer each agree with
-  a plain version that's kept in the tests. test/class.py checks the class's outputs against those
-  from an untuned build of the same rules.
+- The trace, the explanation, the stages, the floor with its shadows, the tracks and the PNG packer
+  each agree with a plain version that's kept in the tests. test/class.py checks the class's outputs
+  against those from an untuned build of the same rules.
 - Every wall that stops a step forward is felt on its own side.
 - Neither output replaces the other or the arena file, and a trace that's cut short leaves nothing.
-- Reading arena files, and writing the summary.
+- Reading arena files, writing the summary, and a picture's lamps, rings and crosses.
 
 ## What's checked as it runs
 

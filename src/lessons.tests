@@ -5,6 +5,7 @@ import ./world { World }
 
 const moths: [u8] = embed "../arenas/moths.txt"
 const hutch: [u8] = embed "../arenas/hutch.txt"
+const experiment: [u8] = embed "../arenas/experiment.txt"
 
 fn world_of(file: [u8]) -> World { World(arena_file.parse(file.utf8_lossy(), 1)) }
 
@@ -27,4 +28,14 @@ test "hungry tortoises go home, and outlive their first batteries" {
   var world = world_of(hutch)
   for _ in 0..10_000 { world.tick() }
   expect world.tortoises().all(each => each.charge > 0)
+}
+
+test "a gazer follows a lamp that's moved, and drives on without one eye's brake" {
+  var world = world_of(experiment)
+  for _ in 0..400 { world.tick() }
+  expect world.at(0).is_within(3 * cell_size, square_center(9, 8))
+
+  gazing_at = world.at(0)
+  for _ in 0..50 { world.tick() }
+  expect not world.at(0).is_within(cell_size, gazing_at)
 }
