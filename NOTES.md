@@ -57,8 +57,8 @@ None.
 - In an explanation, a turn lasts while the tortoise swings the same way with the same source in the
   lead. Turns of under 5 degrees are left out, though the trace has them. Of two sources that push
   equally, the lead goes to the one with the earliest link that pushed.
-- A source's links are netted off before it's blamed for a turn, and shares are worked out before a
-  motor's limit is applied. A turn is traced to the links into the motors, and no further back.
+- A source's links are netted off before it's blamed for a turn. A turn is traced to the links into
+  the motors, and no further back.
 - A picture colors up to 8 followed tortoises one by one, and more by their wirings. Its key draws a
   letter outside A to Z as a question mark.
 - In a picture, a lamp of the map's that's put out after tick 0 is a ring too. A cross has its
