@@ -1,7 +1,10 @@
 # Notes
 
 ## Open questions
-None.
+- What should a put do if another tortoise is in the way? The ticket doesn't say, and making it would
+  break rule 4. It can't be refused "however short the run", since only the run shows who's there.
+  For now the tortoise stays just as it was, the run goes on, and the pupil is told. Waiting for the
+  square, or using the nearest free one, would make a trial that the pupil didn't ask for.
 
 ## Rules that must always hold
 1. Every tortoise senses the same instant before any of them moves, so the order in which they're
@@ -15,7 +18,10 @@ None.
 7. A change never reaches back. Through tick N, a run is exactly as if every change from `after N` on
    were missing.
 8. A lamp that's out gives no light, and a cut link moves nothing.
-9. A file without changes gives the same bytes as it did before there were any, as quickly.
+9. A file that doesn't use a kind of change gives the same bytes as it did before there was that
+   kind, as quickly.
+10. Being carried is never taken for a tortoise's own doing. It adds no squares, no bump and no turn
+    to any report.
 
 ## Other rules
 - A tortoise is a disc three quarters of a square across. At full power it goes about an eighth of a
@@ -51,6 +57,9 @@ None.
 - A change's tick has to fit in 64 bits, as `--ticks` does. Its numbers are reported plainly, so `007`
   is 7.
 - Two changes to one thing after the same tick are refused before any change that would do nothing.
+- A put that's blocked by another tortoise still ends a turn, begins a stage and leaves a cross. It
+  doesn't change the heading or break the track.
+- A tortoise that's stopped in the ticks just before and just after a put has made one bump, not two.
 - A cut only stops what a link gives from then on. What it gave a nerve before is still passed on.
 - Changes after tick 0 begin the first stage, so no stage is empty. A stage of one tick is headed as
   in `Ticks 5 to 5:`, and `--follow` doesn't limit the stages.
