@@ -4,6 +4,7 @@ import math { pi }
 import ./arena { Arena, Square }
 import ./brain { Action }
 import ./geometry { Point }
+import ./puts { Put }
 import ./shell { Bumpers }
 import ./tortoise { Start, Tortoise }
 import ./wiring { Source, Target, Wiring }
@@ -190,6 +191,13 @@ pub fn as_in_tick(setup: Setup, number: Int) -> Setup {
   }
 
   Setup { arena: Arena(width, height, squares), wirings, starts: setup.starts }
+}
+
+// Gives up each put that would land on a tortoise that isn't lifted, until none would.
+pub fn possible_puts(puts: [Put], places: [Point]) -> List<Put> {
+  standing = List.filled_by(places.size, id => id).filter(id => puts.all(put => put.id != id))
+  clear = puts.filter(put => standing.all(id => not overlap(put.at, places[id])))
+  if clear.size == puts.size { clear } else { possible_puts(clear, places) }
 }
 
 // The first tick is number 1.
