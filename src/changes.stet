@@ -1,6 +1,7 @@
 // What a pupil changes during a run, and when.
 import ./arena { Arena }
 import ./geometry { Point }
+import ./puts { Put }
 import ./wiring { Link, Source, Target }
 
 // Something that can be switched on and off. A lamp is given by the center of its square. Links are
@@ -9,15 +10,18 @@ pub type Part = lamp(Point) | links(wiring: Size, from: Source, to: Target)
 
 pub fn links_like(wiring: Size, link: Link) -> Part { :links(wiring, link.from, link.to) }
 
-// It happens between tick `after` and the next. `name` is the part in a pupil's words, such as
-// "12 7" or "moth left_eye -> right_motor".
-pub data Change { after: Int, part: Part, is_on: Bool, name: Text }
+pub type Act = switch(part: Part, is_on: Bool) | put(Put)
+
+// It happens between tick `after` and the next. `name` is what it changes in a pupil's words, such
+// as "12 7", "moth left_eye -> right_motor" or "elmer".
+pub data Change { after: Int, act: Act, name: Text }
 
 // No verb begins another, so sorting by the verb and then the name sorts by the whole text.
 pub fn Change.verb(self) -> Str {
-  match @part {
-    :lamp(_) => if @is_on { "lamp on" } else { "lamp off" }
-    :links(_, _, _) => if @is_on { "join" } else { "cut" }
+  match @act {
+    :switch(:lamp(_), is_on) => if is_on { "lamp on" } else { "lamp off" }
+    :switch(:links(_, _, _), is_on) => if is_on { "join" } else { "cut" }
+    :put(_) => "put"
   }
 }
 
@@ -26,10 +30,15 @@ pub fn Change.report(self) -> Text { "  after tick {@after}: {@verb()} {@name}\n
 
 // Whether it concerns the tortoises of a wiring.
 pub fn Change.concerns(self, wiring: Size) -> Bool {
-  match @part {
-    :lamp(_) => true
-    :links(own, _, _) => own == wiring
+  match @act {
+    :switch(:lamp(_), _) => true
+    :switch(:links(own, _, _), _) => own == wiring
+    :put(_) => false
   }
+}
+
+pub fn puts_among(changes: [Change]) -> List<Put> {
+  changes.filter_map(change => if change.act is :put(put) { put } else { none })
 }
 
 pub spec fn are_in_time_order(changes: [Change]) -> Bool {
@@ -40,14 +49,14 @@ pub spec fn are_in_time_order(changes: [Change]) -> Bool {
 
 pub spec fn are_on_map(changes: [Change], arena: Arena) -> Bool {
   every change in changes {
-    if change.part is :lamp(at) { arena.has_point(at) }
+    if change.act is :switch(:lamp(at), _) { arena.has_point(at) }
   }
 }
 
 // Whether a part is as one of these changes left it, or else as it was if none of them names it.
 pub spec fn obeys(changes: [Change], part: Part, was_on: Bool, is_on: Bool) -> Bool {
-  (any change in changes { change.part == part and change.is_on == is_on })
-    or (is_on == was_on and every change in changes { change.part != part })
+  (any change in changes { change.act == :switch(part, is_on) })
+    or (is_on == was_on and every change in changes { change.act != :switch(part, not is_on) })
 }
 
 // Whether these are just the changes that happen between a tick and the next.

@@ -2,7 +2,8 @@
 import sim
 import ./arena { Arena, Square }
 import ./changes { Change, Part }
-import ./geometry { Point, cell_size, full_circle }
+import ./geometry { Heading, Point, cell_size, degree, full_circle }
+import ./puts { Put }
 import ./tortoise { Start }
 import ./wiring { Link, Output, Sensor, Source, Target, Weight, Wiring }
 import ./world { Setup }
@@ -111,9 +112,28 @@ pub fn any_experiment(width: Int, height: Int, ticks: Int) -> Setup {
     for part, edit is_on in parts {
       if Sim.below(3) != 0 { continue }
       is_on = not is_on
-      setup.changes.push(Change { after, part, is_on, name: "{part}" })
+      setup.changes.push(Change { after, act: :switch(part, is_on), name: "{part}" })
     }
   }
 
+  setup
+}
+
+// Adds puts in the first `ticks` ticks. Some carry one tortoise and some nearly all, and many are
+// blocked.
+pub fn with_puts(take setup: Setup, ticks: Int) -> Setup {
+  for after in 0..ticks {
+    if Sim.below(4) != 0 { continue }
+    var free = [Square.floor, :hutch, :lamp].flat_map(kind => setup.arena.centers_of(kind))
+    odds = sim.one_of([1, 3, 10])
+    for id, start in setup.starts {
+      if Sim.below(odds) != 0 { continue }
+      at = free.swap_remove(Sim.below(free.size))
+      heading: Heading? = if Sim.below(2) == 0 { Sim.below(360) * degree } else { none }
+      setup.changes.push(Change { after, act: :put(Put { id, at, heading }), name: start.name })
+    }
+  }
+
+  setup.changes.sort_by(change => change.after)
   setup
 }

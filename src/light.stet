@@ -39,14 +39,14 @@ pub fn lit_after(lamps: Nearby, changes: [Change]) -> List<Point> {
   var switched = Map<Point, Bool>()
   for done, change in changes {
     invariant every at, is_on in switched {
-      any each in changes[..done] { each.part == :lamp(at) and each.is_on == is_on }
+      any each in changes[..done] { each.act == :switch(:lamp(at), is_on) }
     }
 
     invariant every each in changes[..done] {
-      if each.part is :lamp(at) { switched.has(at) }
+      if each.act is :switch(:lamp(at), _) { switched.has(at) }
     }
 
-    if change.part is :lamp(at) { switched[at] = change.is_on }
+    if change.act is :switch(:lamp(at), is_on) { switched[at] = is_on }
   }
 
   var lit = lamps.spots.map(spot => spot.at)

@@ -46,7 +46,8 @@ pub data Robot {
   right: Int = 0,
   lamp: Int = 0,
   pushes: List<Int> = [],
-  contacts: List<(Int, Int)> = [],    // The way to each thing that stopped its latest step.
+  contacts: List<(Int, Int)> = [],  // The way to each thing that stopped its latest step.
+  felt: Bumpers = Bumpers {},
   past: List<Map<Source, Int>> = [],  // Every signal in every tick, newest first.
   inputs: Map<Target, Int> = Map(),
 }
@@ -64,7 +65,7 @@ pub fn Robot.tortoise(self) -> Tortoise {
     heading: @heading,
     charge: i32(@charge),
     action: Action { left: i32(@left), right: i32(@right), lamp: i32(@lamp) },
-    bumpers: @bumpers(),
+    bumpers: @felt,
     pushes: @pushes,
   }
 }
@@ -141,9 +142,9 @@ fn senses(arena: Arena, me: Robot, others: [Robot]) -> Map<Source, Int> {
   levels[:sensor(:right_eye)] = eye(arena, me.at, me.heading + 450, lamps)
   levels[:sensor(:left_hutch_eye)] = eye(arena, me.at, me.heading - 450, hutches)
   levels[:sensor(:right_hutch_eye)] = eye(arena, me.at, me.heading + 450, hutches)
-  levels[:sensor(:left_bumper)] = 1000 * Int(me.bumpers().left)
-  levels[:sensor(:right_bumper)] = 1000 * Int(me.bumpers().right)
-  levels[:sensor(:rear_bumper)] = 1000 * Int(me.bumpers().rear)
+  levels[:sensor(:left_bumper)] = 1000 * Int(me.felt.left)
+  levels[:sensor(:right_bumper)] = 1000 * Int(me.felt.right)
+  levels[:sensor(:rear_bumper)] = 1000 * Int(me.felt.rear)
   levels[:sensor(:battery)] = me.charge / 100
   levels[:sensor(:charging)] = 1000 * Int(charger_under(arena, me.at) is not none)
   levels[:sensor(:always)] = 1000
@@ -178,14 +179,15 @@ pub fn as_in_tick(setup: Setup, number: Int) -> Setup {
   var squares = List.filled_by(width * height, at => setup.arena.square(at % width, at / width))
   var wirings = copy setup.wirings
   for change in setup.changes.filter(each => each.after + 1 <= number) {
-    match change.part {
+    :switch(part, is_on) = change.act else continue
+    match part {
       :lamp(at) => {
-        kind: Square = if change.is_on { :lamp } else { :floor }
+        kind: Square = if is_on { :lamp } else { :floor }
         squares[at.y / square * width + at.x / square] = kind
       }
       :links(wiring, from, to) => for index, link in setup.wirings[wiring].links {
         if link.from != from or link.to != to { continue }
-        wirings[wiring].links[index].weight = if change.is_on { link.weight } else { 0 }
+        wirings[wiring].links[index].weight = if is_on { link.weight } else { 0 }
       }
     }
   }
@@ -200,8 +202,24 @@ pub fn possible_puts(puts: [Put], places: [Point]) -> List<Put> {
   if clear.size == puts.size { clear } else { possible_puts(clear, places) }
 }
 
+// Takes where the tortoises stand after a tick, and returns the puts that are then made.
+pub fn puts_after(setup: Setup, number: Int, places: [Point]) -> List<Put> {
+  var puts = List<Put>()
+  for change in setup.changes {
+    if change.after == number and change.act is :put(put) { puts.push(put) }
+  }
+
+  possible_puts(puts, places)
+}
+
 // The first tick is number 1.
-pub fn tick(setup: Setup, number: Int, before: [Robot]) -> List<Robot> {
+pub fn tick(setup: Setup, number: Int, robots: [Robot]) -> List<Robot> {
+  var before = copy robots
+  for put in puts_after(setup, number - 1, robots.map(each => each.at)) {
+    before[put.id].at = put.at
+    if put.heading is some(heading) { before[put.id].heading = heading }
+  }
+
   Setup { arena, wirings, .. } = as_in_tick(setup, number)
   var after = copy before, goals = Map<Int, Point>()
   for id, edit me in after {
@@ -235,6 +253,7 @@ pub fn tick(setup: Setup, number: Int, before: [Robot]) -> List<Robot> {
   }
 
   for edit me in after {
+    me.felt = me.bumpers()
     if charger_under(arena, me.at) is not none { me.charge += 500 }
     me.charge = max(0, min(me.charge, 100_000))
   }

@@ -83,8 +83,8 @@ fn lamps_in_tick(world: World, tick: Int) -> (List<Point>, List<Point>) {
   made = made_within(world.changes, tick)
   var dead = Set<Point>()
   for change in made {
-    :lamp(at) = change.part else continue
-    if change.is_on { _ = dead.swap_remove(at) } else { dead.add(at) }
+    :switch(:lamp(at), is_on) = change.act else continue
+    if is_on { _ = dead.swap_remove(at) } else { dead.add(at) }
   }
 
   (light.lit_after(world.lamps, made).sorted_by(at => (at.y, at.x)), dead.keys())

@@ -137,7 +137,7 @@ pub fn PlainStory.observe(edit self, world: World) {
   for edit thread in @threads {
     each = world.tortoise(thread.id)
     for change in world.changes.filter(change => change.after + 1 == world.ticks) {
-      if change.part is :links(wiring, _, _) and wiring != each.wiring { continue }
+      if change.act is :switch(:links(wiring, _, _), _) and wiring != each.wiring { continue }
       thread.end_turn(world.wirings[each.wiring])
       thread.text.add("  after tick {change.after}: {change.verb()} {change.name}\n")
     }

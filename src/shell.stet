@@ -64,7 +64,7 @@ fn gap_to_square(from: Int, square: Int) -> Int {
 
 // A charging place is a contact in the middle of a hutch square, and a shell has to cover it. Two
 // shells can't cover one point, so there's no need to choose which tortoise gets the charge.
-// This is the plain way, which the tests compare `Ground.footing` with.
+// This is the plain way, and `Ground.footing` is the quick one.
 pub fn is_on_charger(arena: Arena, at: Point) -> Bool {
   claim result == covers_charger(arena, at)
 

@@ -7,6 +7,7 @@ import ./battery { Charges, full_charge }
 import ./brain { Action, Actions, Brains, Circuit, Speed, signal_index }
 import ./geometry { Coordinates, Headings, Offset, Point, direction, full_circle, unit_length }
 import ./ground { Ground }
+import ./puts { Put }
 import ./ring { Levels, full_level }
 import ./rows { Lane, LaneCount, Lanes, Mask, has_lane, lanes, lanes_where }
 import ./shell { Bumpers, covers_charger, is_clear_of_walls }
@@ -140,6 +141,14 @@ pub fn Squad.tortoise(self, lane: Lane, name: Str) -> Tortoise {
     },
     pushes: @brains.pushes.map(row => Int(row[lane])),
   }
+}
+
+// Carries a tortoise to another place. All but its footing comes with it.
+pub fn Squad.put_down(edit self, lane: Lane, put: Put, arena: Arena) {
+  (@x[lane], @y[lane]) = (i32(put.at.x), i32(put.at.y))
+  if put.heading is some(heading) { @heading[lane] = i32(heading) }
+  is_on_charger = shell.is_on_charger(arena, put.at)
+  @on_charger = lanes_where(k => if k == lane { is_on_charger } else { has_lane(@on_charger, k) })
 }
 
 pub inline fn Squad.see(edit self, lane: Lane, sight: Sight) {

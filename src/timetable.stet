@@ -77,7 +77,7 @@ fn Request.change(self, arena: Arena, wirings: [Wiring]) -> Change {
     :ends(wiring, from, to) => links_between(wirings, wiring, from, to, @line)
   }
 
-  Change { after: @after, part, is_on: @is_on, name: name_of(@subject) }
+  Change { after: @after, act: :switch(part, @is_on), name: name_of(@subject) }
 }
 
 fn name_of(subject: Subject) -> Text {
@@ -109,9 +109,10 @@ fn links_between(wirings: [Wiring], name: Str, from: Str, to: Str, line: Int) ->
 fn first_idle(changes: [Change], arena: Arena) -> Change? {
   var switched = Map<Part, Bool>()
   for change in changes {
-    edit is_on = switched.get_or_insert(change.part, starts_on(change.part, arena))
-    if is_on == change.is_on { return change }
-    is_on = change.is_on
+    :switch(part, is_on) = change.act else continue
+    edit was_on = switched.get_or_insert(part, starts_on(part, arena))
+    if was_on == is_on { return change }
+    was_on = is_on
   }
 
   none
@@ -125,15 +126,17 @@ fn starts_on(part: Part, arena: Arena) -> Bool {
 }
 
 fn described(change: Change) -> Text {
-  match change.part {
-    :lamp(_) => "the lamp at {change.name}"
-    :links(_, _, _) => "the link {change.name}"
+  match change.act {
+    :switch(:lamp(_), _) => "the lamp at {change.name}"
+    :switch(:links(_, _, _), _) => "the link {change.name}"
+    :put(_) => "the place of {change.name}"
   }
 }
 
 fn state_of(idle: Change) -> Str {
-  match idle.part {
-    :lamp(_) => if idle.is_on { "is already lit" } else { "isn't lit" }
-    :links(_, _, _) => if idle.is_on { "isn't cut" } else { "is already cut" }
+  match idle.act {
+    :switch(:lamp(_), is_on) => if is_on { "is already lit" } else { "isn't lit" }
+    :switch(:links(_, _, _), is_on) => if is_on { "isn't cut" } else { "is already cut" }
+    :put(_) => panic("a put is never idle")
   }
 }

@@ -43,8 +43,8 @@ test "changes are sorted by their ticks, and then as text" {
     "10 lamp on 2 0",
   ]
 
-  expect changes[1].part == :links(0, :sensor(:left_eye), :nerve(0))
-  expect changes[4].part == :lamp(square_center(10, 0))
+  expect changes[1].act == :switch(:links(0, :sensor(:left_eye), :nerve(0)), false)
+  expect changes[4].act == :switch(:lamp(square_center(10, 0)), true)
 }
 
 test "a change ends a map or a wiring, but a nerve may be called 'after'" {

@@ -3,7 +3,9 @@
 import ./arena { Arena }
 import ./battery { Charge, full_charge }
 import ./brain { Circuit, is_push_of }
-import ./changes { Change, are_due, are_in_time_order, are_on_map, due_after, links_like, obeys }
+import ./changes {
+  Change, Part, are_due, are_in_time_order, are_on_map, due_after, links_like, obeys, puts_among,
+}
 import ./collisions { Pair, are_apart, step_at, steps_of, stop_collisions }
 import ./flock { Scenery }
 import ./flocks { Flocks, Member, Pose }
@@ -11,6 +13,7 @@ import ./geometry { Point }
 import ./ground { Ground }
 import ./light { is_lamplit, is_lit, shines_on }
 import ./nearby { Nearby }
+import ./puts { Put, unblocked }
 import ./rows { Lane, lanes }
 import ./seating { Seat, Seating, lane_of, squad_of }
 import ./shell { covers_charger, is_clear_of_walls, overlap }
@@ -41,8 +44,9 @@ pub type World {
   pub readonly ticks: Size = 0,
   pub readonly wirings: List<Wiring>,
   pub readonly scenery: Scenery,
-  pub readonly changes: List<Change>,  // This has them all, whether or not they've been made.
-  pub readonly lamps: Nearby,          // These fixed lamps were lit in the latest tick.
+  pub readonly changes: List<Change>,    // This has them all, whether or not they've been made.
+  pub readonly lamps: Nearby,            // These fixed lamps were lit in the latest tick.
+  pub readonly carried: List<Put> = [],  // These puts were made just before the latest tick.
   pub readonly names: List<Text>,
   pub readonly seats: List<Seat>,
   pub readonly squads: List<Squad>,
@@ -266,7 +270,8 @@ pub simd fn World.tick(edit self) {
     }
   }
 
-  @make_changes()
+  @make_switches()
+  @make_puts()
   edit squads = @squads[..]
   spec arena = @scenery.arena
   spec before = squads
@@ -302,11 +307,11 @@ pub fn World.due_changes(self) -> [Change] {
   due_after(@changes, @ticks)
 }
 
-fn World.make_changes(edit self) {
+fn World.make_switches(edit self) {
   claim @has_obeyed((old self).due_changes(), old self)
 
   due = due_after(@changes, @ticks)
-  if due.any(change => change.part is :lamp(_)) {
+  if due.any(change => change.act is :switch(:lamp(_), _)) {
     @lamps = light.lights_at(@scenery.arena, light.lit_after(@lamps, due), :lamp)
     @flocks.disband()
   }
@@ -314,25 +319,38 @@ fn World.make_changes(edit self) {
   switch_links(edit @cuts, @wirings, due)
 }
 
+fn World.make_puts(edit self) {
+  @carried.clear()
+  asked = puts_among(@due_changes())
+  if asked.is_empty() { return }
+
+  @carried = unblocked(asked, List.filled_by(@seats.size, id => @at(id)))
+  @flocks.disband()
+  for put in @carried {
+    seat = @seats[put.id]
+    @squads[squad_of(seat)].put_down(lane_of(seat), put, @scenery.arena)
+  }
+}
+
 fn switch_links(edit cuts: [List<Bool>], wirings: [Wiring], due: [Change]) {
   proved require fits(cuts, wirings)
   claim fits(cuts, wirings) and are_switched(cuts, old cuts, wirings, due)
 
   for change in due {
-    :links(wiring, _, _) = change.part else continue
-    switch_in(edit cuts[wiring], wiring, wirings[wiring].links, change)
+    if change.act is :switch(part, is_on) and part is :links(wiring, _, _) {
+      switch_in(edit cuts[wiring], wiring, wirings[wiring].links, part, is_on)
+    }
   }
 }
 
-fn switch_in(edit cut: [Bool], wiring: Size, links: [Link], change: Change) {
+fn switch_in(edit cut: [Bool], wiring: Size, links: [Link], part: Part, is_on: Bool) {
   proved require cut.size == links.size
   claim every index, link in links {
-    cut[index]
-      == if links_like(wiring, link) == change.part { not change.is_on } else { (old cut)[index] }
+    cut[index] == if links_like(wiring, link) == part { not is_on } else { (old cut)[index] }
   }
 
   for index, link in links {
-    if links_like(wiring, link) == change.part { cut[index] = not change.is_on }
+    if links_like(wiring, link) == part { cut[index] = not is_on }
   }
 }
 

@@ -1,10 +1,9 @@
 import random
 import ./arena { Square }
 import ./battery { Charge, full_charge }
-import ./changes { Part }
 import ./flock { lifetime }
 import ./geometry { cell_size, degree, square_center, step_along, turned }
-import ./helpers { any_experiment, any_setup, arena_of }
+import ./helpers { any_experiment, any_setup, arena_of, with_puts }
 import ./model
 import ./shell { Bumpers }
 import ./tortoise { speed_of }
@@ -26,6 +25,14 @@ fn start(column: Int, bearing: Int, wiring: Size = 0, charge: Charge = full_char
     at: square_center(column, 0),
     heading: bearing * degree,
     charge,
+  }
+}
+
+fn put_after(tick: Int, id: Size, column: Int) -> Change {
+  Change {
+    after: tick,
+    act: :put(Put { id, at: square_center(column, 0), heading: none }),
+    name: "",
   }
 }
 
@@ -126,8 +133,51 @@ test "so does a run with changes" (width: u8, height: u8) {
   expect_agreement(with_probes(any_experiment(1 + width % 12, 1 + height % 6, 24)), 24)
 }
 
+test "so does a run with puts" (width: u8, height: u8) {
+  set_time_limit(120s)
+  expect_agreement(with_probes(with_puts(any_setup(1 + width % 12, 1 + height % 6), 24)), 24)
+}
+
+test "so do puts that go from one flock and squad to another" (is_wide: Bool) {
+  set_time_limit(120s)
+  expect_agreement(with_puts(if is_wide { any_setup(50, 3) } else { any_setup(12, 12) }, 12), 12)
+}
+
+test "putting a tortoise where it stands changes nothing, even while it feels a bump" {
+  late = driver(1).links.map(each => Link { ..each, delay: 3 })
+  setup = Setup {
+    arena: arena_of(["..."]),
+    wirings: [Wiring { name: "late", links: late + [link(:left_bumper, :lamp, 1)] }, driver(1)],
+    starts: [start(0, 90), start(1, 270, wiring: 1)],
+  }
+
+  var plain = World(setup), lifted = World(Setup { ..setup, changes: [put_after(4, 0, 0)] })
+  for tick in 1..10 {
+    plain.tick()
+    lifted.tick()
+    expect lifted.tortoises() == plain.tortoises()
+    if tick == 5 {
+      expect lifted.carried.size == 1 and lifted.tortoise(0).action.lamp > 0
+    }
+  }
+}
+
+test "a tortoise charges from the tick after it's put on a charging place until it's taken off" {
+  var world = World(Setup {
+    arena: arena_of(["..H"]),
+    wirings: [Wiring { name: "sitter", links: [link(:charging, :lamp, 0.1)] }],
+    starts: [start(0, 0, charge: 0)],
+    changes: [put_after(1, 0, 2), put_after(3, 0, 1)],
+  })
+
+  for expected in [(0, 0), (100, 496), (100, 992), (0, 988)] {
+    world.tick()
+    expect (world.tortoise(0).pushes[0], Int(world.charge(0))) == expected
+  }
+}
+
 test "a change never reaches back" (size: u8, ticks: u8) {
-  (setup, last_tick) = (any_experiment(2 + size % 12, 6, 40), ticks % 40)
+  (setup, last_tick) = (with_puts(any_experiment(2 + size % 12, 6, 40), 40), ticks % 40)
   earlier = setup.changes.filter(change => change.after < last_tick)
   var with_later = World(setup), without = World(Setup { ..setup, changes: earlier })
   for _ in 0..last_tick {
@@ -155,8 +205,8 @@ test "a lamp is dark from the tick after it's put out, at any point in a flock's
     wirings: [Wiring { name: "watcher", links: [link(:left_eye, :lamp, 1)] }],
     starts: [start(0, 90)],
     changes: [
-      Change { after: lit, part, is_on: false, name: "4 0" },
-      Change { after: lit + 2, part, is_on: true, name: "4 0" },
+      Change { after: lit, act: :switch(part, false), name: "4 0" },
+      Change { after: lit + 2, act: :switch(part, true), name: "4 0" },
     ],
   }
 
@@ -169,8 +219,7 @@ test "tortoises whose links are all cut don't move, turn or light up" (size: u8,
     for link in each.links {
       setup.changes.push_unique(Change {
         after: after % 20,
-        part: links_like(wiring, link),
-        is_on: false,
+        act: :switch(links_like(wiring, link), false),
         name: "",
       })
     }
@@ -258,7 +307,7 @@ test "the order of the tortoises and of their links changes nothing" (size: u8, 
 }
 
 test "nobody overlaps, shares a charging place or gains charge away from one" (size: u8) {
-  setup = any_setup(2 + size % 7, 6)
+  setup = with_puts(any_setup(2 + size % 7, 6), each(0, 60))
   var world = World(setup)
   for _ in 0..60 {
     charges = world.tortoises().map(each => each.charge)

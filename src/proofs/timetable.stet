@@ -25,7 +25,7 @@ fn part_of(subject: Subject, wirings: [Wiring]) -> Part {
 
 spec fn change_of(request: Request, wirings: [Wiring]) -> Change {
   Request { after, subject, is_on, .. } = request
-  Change { after, part: part_of(subject, wirings), is_on, name: name_of(subject) }
+  Change { after, act: :switch(part_of(subject, wirings), is_on), name: name_of(subject) }
 }
 
 spec fn changes_of(requests: [Request], wirings: [Wiring]) -> [Change] {
