@@ -2,7 +2,7 @@
 import ./arena { Arena, Square }
 import ./geometry { max_side }
 import ./listing { Crowd, Listing, Placement }
-import ./timetable
+import ./timetable { read_facing, read_square }
 import ./wiring { Wiring }
 import ./wiring_text
 import ./words { Mistake, Words }
@@ -103,9 +103,8 @@ fn read_placement(edit words: Words) -> Placement {
   name = words.name()
   wiring = words.name()
   words.demand("at")
-  column = words.number("a column", 0, max_side - 1)
-  row = words.number("a row", 0, max_side - 1)
-  bearing = if words.accept("facing") { words.number("a bearing", 0, 359) } else { 0 }
+  (column, row) = read_square(edit words)
+  bearing = read_facing(edit words) else 0
   battery = if words.accept("battery") { words.number("a percentage", 0, 100) } else { 100 }
   Placement { line: words.line, name, wiring, column, row, bearing, battery }
 }

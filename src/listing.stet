@@ -49,7 +49,7 @@ pub fn Listing.setup(self, arena: Arena, seed: Int) -> Setup {
   placed = place(@placements, arena, wirings)
   sizes = crowd_sizes(@crowds, wirings, crowd.free_squares(arena, placed).size)
   starts = line_up(placed, sizes, arena, wirings, seed)
-  changes = timetable.arrange(@requests, arena, wirings)
+  changes = timetable.arrange(@requests, arena, wirings, starts)
   proof spread_out_is_sound(Setup { arena, wirings, starts, changes })
   Setup { arena, wirings, starts, changes }
 }

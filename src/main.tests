@@ -504,3 +504,46 @@ test "no stage is empty, and a change that concerns nobody still begins one" wit
     "  after tick 1: cut unused always -> lamp",
   ]
 }
+
+const runner = """
+  wiring runner
+    always -> left_motor 1
+    always -> right_motor 1
+  """
+
+test "a mistake in a put is refused, however short the run" with scenarios {
+  arena = "map\n.....\n{runner}\ntortoise elmer runner at 0 0\n"
+  (changes, message) = each(
+    ("after 900 put elsie at 3 0", "line 7: there's no tortoise called 'elsie'"),
+    (
+      "after 9 put elmer at 3 0\nafter 9 put elmer at 1 0 facing 90",
+      "line 8: line 7 already changes the place of elmer after tick 9",
+    ),
+  )
+
+  expect run_on(arena + changes, "--ticks {each(0, 5)}") == refusal(1, message)
+}
+
+test "a crowd's member can be put on a charging place" with scenarios {
+  arena = """
+    map
+      ......H
+    wiring sitter
+      always -> lamp 0.5
+    crowd 1 sitter
+    after 10 put sitter-1 at 6 0
+    """
+
+  expected = """
+    After 210 ticks:
+    tortoise  wiring  squares  bumps  ticks charging  battery
+    sitter-1  sitter        0      0             200     100%
+
+    On average:
+    wiring  still going  squares  bumps  ticks charging  battery
+    sitter  1 of 1             0      0             200     100%
+
+    """
+
+  expect run_on(arena, "--ticks 210") == CommandResult { stdout: expected }
+}

@@ -2,51 +2,84 @@
 part proofs/timetable
 
 import ./arena { Arena }
-import ./changes { Change, Part, are_in_time_order, are_on_map, links_like }
-import ./geometry { max_side, square_center }
-import ./listing { Position, find_wiring, wiring_called }
+import ./changes { Act, Change, Part, are_in_time_order, are_on_map, links_like }
+import ./geometry { Heading, Point, degree, max_side, square_center }
+import ./listing { Bearing, Position, find_wiring, wiring_called }
+import ./puts { Put }
+import ./tortoise { Start }
 import ./wiring { Wiring }
 import ./wiring_text { source_named, target_named }
 import ./words { Mistake, Words }
 
-// An `after` line. It may name a wiring or a square that comes later in the file.
-pub data Request { line: Int, after: Int, subject: Subject, is_on: Bool }
-pub type Subject = square(Position, Position) | ends(wiring: Text, from: Text, to: Text)
+// An `after` line. It may name a wiring, a tortoise or a square that comes later in the file.
+pub data Request { line: Int, after: Int, wish: Wish }
+
+pub type Wish =
+  | lamp(Position, Position, is_on: Bool)
+  | links(wiring: Text, from: Text, to: Text, is_on: Bool)
+  | put(name: Text, Position, Position, facing: Bearing?)
 
 // after TICK lamp on|off COLUMN ROW
 // after TICK cut|join WIRING SOURCE -> TARGET
+// after TICK put NAME at COLUMN ROW [facing DEGREES]
 pub fn read_request(edit words: Words) -> Request {
   after = words.number("a tick", 0, Int.max_value())
+  Request { line: words.line, after, wish: read_wish(edit words) }
+}
+
+fn read_wish(edit words: Words) -> Wish {
   if words.accept("lamp") {
     is_on = read_switch(edit words, "'on' or 'off'", on: "on", off: "off")
-    column = words.number("a column", 0, max_side - 1)
-    row = words.number("a row", 0, max_side - 1)
-    return Request { line: words.line, after, subject: :square(column, row), is_on }
+    (column, row) = read_square(edit words)
+    return :lamp(column, row, is_on)
   }
 
-  is_on = read_switch(edit words, "'lamp', 'cut' or 'join'", on: "join", off: "cut")
+  if words.accept("put") {
+    // A crowd's member has a dash in its name, which `words.name` would refuse.
+    name = words.next<Text>("a tortoise's name", word => word)
+    words.demand("at")
+    (column, row) = read_square(edit words)
+    return :put(name, column, row, read_facing(edit words))
+  }
+
+  is_on = read_switch(edit words, "'lamp', 'cut', 'join' or 'put'", on: "join", off: "cut")
   wiring = words.name()
   from = words.name()
   words.demand("->")
-  Request { line: words.line, after, subject: :ends(wiring, from, words.name()), is_on }
+  :links(wiring, from, words.name(), is_on)
+}
+
+pub fn read_square(edit words: Words) -> (Position, Position) {
+  column = words.number("a column", 0, max_side - 1)
+  (column, words.number("a row", 0, max_side - 1))
+}
+
+pub fn read_facing(edit words: Words) -> Bearing? {
+  if words.accept("facing") { words.number("a bearing", 0, 359) } else { none }
 }
 
 fn read_switch(edit words: Words, wanted: Str, on: Str, off: Str) -> Bool {
   words.next<Bool>(wanted, word => if word == on or word == off { word == on } else { none })
 }
 
-// Returns the changes in order of time, and then of their text.
-pub fn arrange(requests: [Request], arena: Arena, wirings: [Wiring]) -> List<Change> {
+// Returns the changes in order of time, and then of their text. The starts are in order of name.
+pub fn arrange(
+  requests: [Request],
+  arena: Arena,
+  wirings: [Wiring],
+  starts: [Start],
+) -> List<Change> {
   claim if succeeds { are_in_time_order(result) and are_on_map(result, arena) }
-  claim if succeeds { are_arranged(result, requests, wirings) }
+  claim if succeeds { are_arranged(result, requests, wirings, starts) }
 
   var changes = List<Change>(), lines = Map<(Int, Text), Int>()
   for done, request in requests {
-    invariant changes == changes_of(requests[..done], wirings) and are_on_map(changes, arena)
+    invariant changes == changes_of(requests[..done], wirings, starts)
+      and are_on_map(changes, arena)
     invariant changes.all_distinct(each => (each.after, each.name))
     invariant every each in changes { lines.has((each.after, each.name)) }
 
-    change = request.change(arena, wirings)
+    change = request.change(arena, wirings, starts)
     if lines.get((change.after, change.name)) is some(other) {
       message = "line {other} already changes {described(change)} after tick {change.after}"
       fail Mistake { line: request.line, message }
@@ -56,6 +89,7 @@ pub fn arrange(requests: [Request], arena: Arena, wirings: [Wiring]) -> List<Cha
     changes.push(change)
   }
 
+  refuse_shared_squares(changes, requests)
   spec listed = changes
   changes.sort_by(change => (change.after, change.verb(), change.name[..]))
   proof permutation_distinct(changes, listed, each => (each.after, each.name))
@@ -67,23 +101,76 @@ pub fn arrange(requests: [Request], arena: Arena, wirings: [Wiring]) -> List<Cha
   changes
 }
 
-fn Request.change(self, arena: Arena, wirings: [Wiring]) -> Change {
+fn Request.change(self, arena: Arena, wirings: [Wiring], starts: [Start]) -> Change {
   claim if succeeds {
-    result == change_of(self, wirings) and are_on_map([result], arena)
+    result == change_of(self, wirings, starts) and are_on_map([result], arena)
   }
 
-  part = match @subject {
-    :square(column, row) => lamp_at(arena, column, row, @line)
-    :ends(wiring, from, to) => links_between(wirings, wiring, from, to, @line)
+  act: Act = match @wish {
+    :lamp(column, row, is_on) => :switch(lamp_at(arena, column, row, @line), is_on)
+    :links(wiring, from, to, is_on) =>
+      :switch(links_between(wirings, wiring, from, to, @line), is_on)
+    :put(name, column, row, facing) => :put(Put {
+      id: find_tortoise(starts, name, @line),
+      at: landing_at(arena, column, row, name, @line),
+      heading: heading_of(facing),
+    })
   }
 
-  Change { after: @after, act: :switch(part, @is_on), name: name_of(@subject) }
+  Change { after: @after, act, name: name_of(@wish) }
 }
 
-fn name_of(subject: Subject) -> Text {
-  match subject {
-    :square(column, row) => "{column} {row}"
-    :ends(wiring, from, to) => "{wiring} {from} -> {to}"
+fn name_of(wish: Wish) -> Text {
+  match wish {
+    :lamp(column, row, _) => "{column} {row}"
+    :links(wiring, from, to, _) => "{wiring} {from} -> {to}"
+    :put(name, _, _, _) => name
+  }
+}
+
+fn heading_of(facing: Bearing?) -> Heading? {
+  if facing is some(bearing) { bearing * degree } else { none }
+}
+
+fn find_tortoise(starts: [Start], name: Str, line: Int) -> Size {
+  id = tortoise_called(starts, name)
+  if id == starts.size or starts[id].name != name {
+    fail Mistake { line, message: "there's no tortoise called '{name}'" }
+  }
+
+  id
+}
+
+// If there's none, this is where it would go.
+fn tortoise_called(starts: [Start], name: Str) -> Size {
+  starts.partition_point(start => start.name < name)
+}
+
+fn landing_at(arena: Arena, column: Position, row: Position, name: Str, line: Int) -> Point {
+  if not arena.has_square(column, row) {
+    fail Mistake { line, message: "{name} would be off the map" }
+  }
+
+  if arena.is_wall(column, row) {
+    fail Mistake { line, message: "{name} would be inside a wall" }
+  }
+
+  square_center(column, row)
+}
+
+// Two tortoises can't both be put on one square, wherever the run has taken them.
+fn refuse_shared_squares(changes: [Change], requests: [Request]) {
+  var lines = Map<(Int, Point), Int>()
+  for index, change in changes {
+    :put(put) = change.act else continue
+    line = requests[index].line
+    if lines.get((change.after, put.at)) is some(other) {
+      square = "{put.at.column()} {put.at.row()}"
+      message = "line {other} already puts a tortoise at {square} after tick {change.after}"
+      fail Mistake { line, message }
+    }
+
+    lines[(change.after, put.at)] = line
   }
 }
 

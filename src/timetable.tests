@@ -58,7 +58,8 @@ test "a change ends a map or a wiring, but a nerve may be called 'after'" {
 test "a change that's worded wrongly" {
   expect complaint(["after {each("-1", "1.5", "soon")} lamp on 0 0"])
     .starts_with("9: expected a tick from 0 to ")
-  expect complaint(["after 1"]) == "9: expected 'lamp', 'cut' or 'join' at the end of the line"
+  expect complaint(["after 1"])
+    == "9: expected 'lamp', 'cut', 'join' or 'put' at the end of the line"
   expect complaint(["after 1 lamp out 1 0"]) == "9: expected 'on' or 'off', but found 'out'"
   expect complaint(["after 1 cut moth left_eye shy"]) == "9: expected '->', but found 'shy'"
   expect complaint(["after 1 cut moth left_eye -> shy 1"])
@@ -105,4 +106,51 @@ test "a lamp's changes are accepted just when they take turns, in any order" (se
   rng.shuffle(edit lines)
   take_turns = ons == List.filled_by(ons.size, at => at % 2 == column)
   expect (complaint(lines) == "none") == take_turns
+}
+
+test "a put may name any tortoise, even above its line, and is sorted with the other changes" {
+  lines = [
+    "after 5 put moth-07 at 01 0 facing 090",
+    "after 5 put ann2 at 0 1 facing 0",
+    "after 5 put ann at 11 1",
+    "after 5 lamp off 1 0",
+    "after 4 put ann at 0 1",
+    "crowd 10 moth",
+    "tortoise ann2 moth at 2 0",
+  ]
+
+  expect arena_file.parse(room + lines.join("\n"), 1).changes.map(each => each.act) == [
+    :put(Put { id: 0, at: square_center(0, 1), heading: none }),
+    :switch(:lamp(square_center(1, 0)), false),
+    :put(Put { id: 0, at: square_center(11, 1), heading: none }),
+    :put(Put { id: 1, at: square_center(0, 1), heading: 0 }),
+    :put(Put { id: 8, at: square_center(1, 0), heading: 900 }),
+  ]
+}
+
+test "a put that's worded wrongly" {
+  expect complaint(["after 1 put"]) == "9: expected a tortoise's name at the end of the line"
+  expect complaint(["after 1 put ann 2 0"]) == "9: expected 'at', but found '2'"
+  expect complaint(["after 1 put ann at 2 -1"])
+    == "9: expected a row from 0 to 99999, but found '-1'"
+  expect complaint(["after 1 put ann at 2 0 facing 360"])
+    == "9: expected a bearing from 0 to 359, but found '360'"
+  expect complaint(["after 1 put ann at 2 0 battery 5"])
+    == "9: expected the end of the line, but found 'battery'"
+}
+
+test "a put of nobody, or to a square where nobody can stand" {
+  name = each("al", "anne", "moth", "moth-7", "moth-11", "zed")
+  expect complaint(["after 9000 put {name} at 2 0", "crowd 10 moth"])
+    == "9: there's no tortoise called '{name}'"
+  expect complaint(["after 1 put ann at {each("12 0", "0 2")}"]) == "9: ann would be off the map"
+  expect complaint(["after 1 put ann at 3 0"]) == "9: ann would be inside a wall"
+}
+
+test "of two puts of one tortoise or to one square after the same tick, the later line is named" {
+  expect complaint(["after 2 put ann at 4 0", "after 02 put ann at {each("2 0", "4 0")}"])
+    == "10: line 9 already changes the place of ann after tick 2"
+  expect complaint(["after 2 put moth-1 at 4 0", "after 2 put ann at 4 0", "crowd 1 moth"])
+    == "10: line 9 already puts a tortoise at 4 0 after tick 2"
+  expect complaint(["after 2 put ann at 0 0", "after 3 put ann at 0 0"]) == "none"
 }

@@ -37,7 +37,7 @@ spec fn are_sizes_of(sizes: [Size], crowds: [Crowd], wirings: [Wiring]) -> Bool 
 spec fn is_made_from(setup: Setup, listing: Listing, seed: Int) -> Bool {
   is_permutation(setup.wirings, listing.wirings)
     and (every i in 1..setup.wirings.size { setup.wirings[i - 1].name < setup.wirings[i].name })
-    and are_arranged(setup.changes, listing.requests, setup.wirings)
+    and are_arranged(setup.changes, listing.requests, setup.wirings, setup.starts)
     and any placed: List<Start>, sizes: List<Size> {
       is_made_with(setup, listing, seed, placed, sizes)
     }
@@ -84,7 +84,6 @@ proof fn setups_agree(a: Listing, b: Listing, first: Setup, second: Setup, seed:
   claim first == second
 
   permutation_sorted(first.wirings, second.wirings, (x, y) => x.name < y.name)
-  timetable.arrangements_agree(a.requests, b.requests, first.changes, second.changes, first.wirings)
   prove every placed: List<Start>, sizes: List<Size>, other_placed: List<Start>, other_sizes: List<Size> {
     if is_made_with(first, a, seed, placed, sizes)
         and is_made_with(second, b, seed, other_placed, other_sizes) {
@@ -94,6 +93,10 @@ proof fn setups_agree(a: Listing, b: Listing, first: Setup, second: Setup, seed:
     placings_agree(a.placements, b.placements, placed, other_placed, first.wirings)
     sizes_agree(a.crowds, b.crowds, sizes, other_sizes, first.wirings)
   }
+
+  timetable.arrangements_agree(
+    a.requests, b.requests, first.changes, second.changes, first.wirings, first.starts,
+  )
 }
 
 proof fn placings_agree(

@@ -4,32 +4,37 @@ part of timetable
 pub spec fn Request.unnumbered(self) -> Request { Request { ..self, line: 0 } }
 
 // This is only right for a request that's accepted.
-fn part_of(subject: Subject, wirings: [Wiring]) -> Part {
+fn act_of(wish: Wish, wirings: [Wiring], starts: [Start]) -> Act {
   claim never panics
   claim terminates
 
-  match subject {
-    :square(column, row) => :lamp(square_center(column, row))
-    :ends(name, from, to) => {
+  match wish {
+    :lamp(column, row, is_on) => :switch(:lamp(square_center(column, row)), is_on)
+    :links(name, from, to, is_on) => {
       index = wiring_called(wirings, name)
       if wirings.get(index) is some(wiring)
           and source_named(wiring, from) is some(source)
           and target_named(wiring, to) is some(target) {
-        :links(index, source, target)
+        :switch(:links(index, source, target), is_on)
       } else {
-        :lamp(square_center(0, 0))
+        :switch(:lamp(square_center(0, 0)), is_on)
       }
     }
+    :put(name, column, row, facing) => :put(Put {
+      id: tortoise_called(starts, name),
+      at: square_center(column, row),
+      heading: heading_of(facing),
+    })
   }
 }
 
-spec fn change_of(request: Request, wirings: [Wiring]) -> Change {
-  Request { after, subject, is_on, .. } = request
-  Change { after, act: :switch(part_of(subject, wirings), is_on), name: name_of(subject) }
+spec fn change_of(request: Request, wirings: [Wiring], starts: [Start]) -> Change {
+  Request { after, wish, .. } = request
+  Change { after, act: act_of(wish, wirings, starts), name: name_of(wish) }
 }
 
-spec fn changes_of(requests: [Request], wirings: [Wiring]) -> [Change] {
-  requests.map(each => change_of(each, wirings))
+spec fn changes_of(requests: [Request], wirings: [Wiring], starts: [Start]) -> [Change] {
+  requests.map(each => change_of(each, wirings, starts))
 }
 
 spec fn comes_before(a: Change, b: Change) -> Bool {
@@ -37,8 +42,13 @@ spec fn comes_before(a: Change, b: Change) -> Bool {
 }
 
 // Whether these are the requests' changes, in an order that has no ties.
-pub spec fn are_arranged(changes: [Change], requests: [Request], wirings: [Wiring]) -> Bool {
-  is_permutation(changes, changes_of(requests, wirings))
+pub spec fn are_arranged(
+  changes: [Change],
+  requests: [Request],
+  wirings: [Wiring],
+  starts: [Start],
+) -> Bool {
+  is_permutation(changes, changes_of(requests, wirings, starts))
     and every i in 1..changes.size { comes_before(changes[i - 1], changes[i]) }
 }
 
@@ -48,13 +58,14 @@ pub proof fn arrangements_agree(
   first: [Change],
   second: [Change],
   wirings: [Wiring],
+  starts: [Start],
 ) {
-  require are_arranged(first, a, wirings), are_arranged(second, b, wirings)
+  require are_arranged(first, a, wirings, starts), are_arranged(second, b, wirings, starts)
   require is_permutation(a.map(each => each.unnumbered()), b.map(each => each.unnumbered()))
   claim first == second
 
   (plain_a, plain_b) = (a.map(each => each.unnumbered()), b.map(each => each.unnumbered()))
-  prove changes_of(plain_a, wirings) == changes_of(a, wirings)
-    and changes_of(plain_b, wirings) == changes_of(b, wirings)
+  prove changes_of(plain_a, wirings, starts) == changes_of(a, wirings, starts)
+    and changes_of(plain_b, wirings, starts) == changes_of(b, wirings, starts)
   permutation_sorted(first, second, (x, y) => comes_before(x, y))
 }
