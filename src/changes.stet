@@ -1,6 +1,6 @@
 // What a pupil changes during a run, and when.
 import ./arena { Arena }
-import ./geometry { Point }
+import ./geometry { Point, degree }
 import ./puts { Put }
 import ./wiring { Link, Source, Target }
 
@@ -16,7 +16,8 @@ pub type Act = switch(part: Part, is_on: Bool) | put(Put)
 // as "12 7", "moth left_eye -> right_motor" or "elmer".
 pub data Change { after: Int, act: Act, name: Text }
 
-// No verb begins another, so sorting by the verb and then the name sorts by the whole text.
+// No verb begins another, and a space comes before all that a name can hold. So sorting by the verb
+// and then the name sorts by the whole text.
 pub fn Change.verb(self) -> Str {
   match @act {
     :switch(:lamp(_), is_on) => if is_on { "lamp on" } else { "lamp off" }
@@ -25,11 +26,22 @@ pub fn Change.verb(self) -> Str {
   }
 }
 
-// Returns its line in a report.
-pub fn Change.report(self) -> Text { "  after tick {@after}: {@verb()} {@name}\n" }
+pub fn Change.text(self) -> Text {
+  var text = "after tick {@after}: {@verb()} {@name}"
+  if @act is :put(put) {
+    text.add(" at {put.at.column()} {put.at.row()}")
+    if put.heading is some(heading) { text.add(" facing {heading / degree}") }
+  }
 
-// Whether it concerns the tortoises of a wiring.
-pub fn Change.concerns(self, wiring: Size) -> Bool {
+  text
+}
+
+// Whether it concerns the tortoise that has this id and wiring.
+pub fn Change.concerns(self, id: Size, wiring: Size) -> Bool {
+  if @act is :put(put) { put.id == id } else { @concerns_all_of(wiring) }
+}
+
+pub fn Change.concerns_all_of(self, wiring: Size) -> Bool {
   match @act {
     :switch(:lamp(_), _) => true
     :switch(:links(own, _, _), _) => own == wiring

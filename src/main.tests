@@ -547,3 +547,211 @@ test "a crowd's member can be put on a charging place" with scenarios {
 
   expect run_on(arena, "--ticks 210") == CommandResult { stdout: expected }
 }
+
+test "being carried adds no squares, and begins a stage" with scenarios {
+  arena = """
+    map
+      ..........
+      ..........
+      ..........
+    wiring runner
+      always -> left_motor 1
+      always -> right_motor 1
+    tortoise elmer runner at 0 0 facing 90
+    after 50 put elmer at 0 2
+    after 100 put elmer at 9 1
+    """
+
+  expected = """
+    What turned elmer:
+      after tick 50: put elmer at 0 2
+      It made no turn of 5 degrees or more.
+
+    After 100 ticks:
+    tortoise  wiring  squares  bumps  ticks charging  battery
+    elmer     runner       12      0               0      98%
+
+    On average:
+    wiring  still going  squares  bumps  ticks charging  battery
+    runner  1 of 1            12      0               0      98%
+
+    Ticks 1 to 50:
+    wiring  still going  squares  bumps  ticks charging  battery
+    runner  1 of 1             6      0               0      99%
+
+    Ticks 51 to 100:
+      after tick 50: put elmer at 0 2
+    wiring  still going  squares  bumps  ticks charging  battery
+    runner  1 of 1             6      0               0      98%
+
+    """
+
+  expect run_on(arena, "--ticks 100 --explain --stages") == CommandResult { stdout: expected }
+}
+
+test "a trial can be repeated from the same spot" with scenarios {
+  arena = """
+    map
+      .......*..
+      ..........
+      ..........
+      ..........
+      ..........
+      ..........
+      ..........
+    wiring gazer
+      always -> left_motor 0.4
+      always -> right_motor 0.4
+      left_eye -> left_motor -0.7
+      right_eye -> right_motor -0.7
+    tortoise fond gazer at 1 5 facing 90
+    after 100 put fond at 1 5 facing 90
+    """
+
+  expected = """
+    What turned fond:
+      ticks 1 to 89: left 44 degrees
+        100%  left_eye -> left_motor -0.7
+      after tick 100: put fond at 1 5 facing 90
+      ticks 101 to 189: left 44 degrees
+        100%  left_eye -> left_motor -0.7
+
+    After 200 ticks:
+    tortoise  wiring  squares  bumps  ticks charging  battery
+    fond      gazer         6      0               0      99%
+
+    On average:
+    wiring  still going  squares  bumps  ticks charging  battery
+    gazer   1 of 1             6      0               0      99%
+
+    Ticks 1 to 100:
+    wiring  still going  squares  bumps  ticks charging  battery
+    gazer   1 of 1             3      0               0     100%
+
+    Ticks 101 to 200:
+      after tick 100: put fond at 1 5 facing 90
+    wiring  still going  squares  bumps  ticks charging  battery
+    gazer   1 of 1             3      0               0      99%
+
+    """
+
+  expect run_on(arena, "--ticks 200 --explain --stages") == CommandResult { stdout: expected }
+}
+
+test "a put ends just its own tortoise's turn, and facing another way isn't one" with scenarios {
+  arena = """
+    after 10   put  bea at 4 0   facing 180
+    map
+      .....
+    wiring spinner
+      always -> left_motor 0.1
+      always -> right_motor -0.1
+    tortoise al spinner at 0 0
+    tortoise bea spinner at 2 0
+    """
+
+  expected = """
+    What turned al:
+      ticks 1 to 30: right 60 degrees
+        100%  always -> left_motor 0.1 and always -> right_motor -0.1
+
+    What turned bea:
+      ticks 1 to 10: right 20 degrees
+        100%  always -> left_motor 0.1 and always -> right_motor -0.1
+      after tick 10: put bea at 4 0 facing 180
+      ticks 11 to 30: right 40 degrees
+        100%  always -> left_motor 0.1 and always -> right_motor -0.1
+
+    After 30 ticks:
+    tortoise  wiring   squares  bumps  ticks charging  battery
+    al        spinner        0      0               0     100%
+    bea       spinner        0      0               0     100%
+
+    On average:
+    wiring   still going  squares  bumps  ticks charging  battery
+    spinner  2 of 2             0      0               0     100%
+
+    """
+
+  expect run_on(arena, "--ticks 30 --explain") == CommandResult { stdout: expected }
+}
+
+test "a tortoise's lamp shines from where it's put" with scenarios {
+  arena = """
+    map
+      ...#...
+      ...#...
+      ...#...
+    wiring torch
+      always -> lamp 1
+    wiring watcher
+      right_eye -> left_motor 1
+      right_eye -> right_motor -1
+    tortoise glow torch at 5 1
+    tortoise wes watcher at 0 1 facing 0
+    after 5 put glow at 2 1
+    after 5 lamp on 6 0
+    after 12 put glow at 5 1
+    """
+
+  expected = """
+    What turned glow:
+      after tick 5: lamp on 6 0
+      after tick 5: put glow at 2 1
+      after tick 12: put glow at 5 1
+      It made no turn of 5 degrees or more.
+
+    What turned wes:
+      after tick 5: lamp on 6 0
+      ticks 6 to 12: right 20 degrees
+        100%  right_eye -> left_motor 1 and right_eye -> right_motor -1
+
+    After 20 ticks:
+    tortoise  wiring   squares  bumps  ticks charging  battery
+    glow      torch          0      0               0     100%
+    wes       watcher        0      0               0     100%
+
+    On average:
+    wiring   still going  squares  bumps  ticks charging  battery
+    torch    1 of 1             0      0               0     100%
+    watcher  1 of 1             0      0               0     100%
+
+    """
+
+  expect run_on(arena, "--ticks 20 --explain") == CommandResult { stdout: expected }
+}
+
+test "a flat tortoise can be put down, and its links' memories come with it" with scenarios {
+  arena = """
+    map
+      ........
+      H.......
+    wiring late
+      always -> left_motor 1 delay 15
+      always -> right_motor 1 delay 15
+    tortoise flo late at 3 0 battery 0
+    after 20 put flo at 0 1 facing 90
+    """
+
+  expected = """
+    After 40 ticks:
+    tortoise  wiring  squares  bumps  ticks charging  battery
+    flo       late          2      0               4       2%
+
+    On average:
+    wiring  still going  squares  bumps  ticks charging  battery
+    late    1 of 1             2      0               4       2%
+
+    Ticks 1 to 20:
+    wiring  still going  squares  bumps  ticks charging  battery
+    late    0 of 1             0      0               0       0%
+
+    Ticks 21 to 40:
+      after tick 20: put flo at 0 1 facing 90
+    wiring  still going  squares  bumps  ticks charging  battery
+    late    1 of 1             2      0               4       2%
+
+    """
+
+  expect run_on(arena, "--ticks 40 --stages") == CommandResult { stdout: expected }
+}

@@ -146,7 +146,7 @@ fn Picture.paint_fittings(edit self, arena: Arena, opacity: F64) {
 // Call this before a tick that begins with some changes.
 pub fn Picture.mark(edit self, world: World, due: [Change]) {
   for id in @named {
-    if due.any(change => change.concerns(world.wiring_of(id))) {
+    if due.any(change => change.concerns(id, world.wiring_of(id))) {
       @crosses.push(Cross { at: world.at(id), color: @colors[id] })
     }
   }

@@ -1,6 +1,6 @@
 // Slow and plain versions of the reports, which the tests compare with the real ones.
 import ./battery
-import ./geometry { cell_size, degree }
+import ./geometry { Point, cell_size, degree }
 import ./model
 import ./tortoise { Tortoise }
 import ./wiring { Link, Source, Wiring }
@@ -138,8 +138,9 @@ pub fn PlainStory.observe(edit self, world: World) {
     each = world.tortoise(thread.id)
     for change in world.changes.filter(change => change.after + 1 == world.ticks) {
       if change.act is :switch(:links(wiring, _, _), _) and wiring != each.wiring { continue }
+      if change.act is :put(_) and change.name != each.name { continue }
       thread.end_turn(world.wirings[each.wiring])
-      thread.text.add("  after tick {change.after}: {change.verb()} {change.name}\n")
+      thread.text.add("  {change.text()}\n")
     }
 
     thread.observe(each, world.wirings[each.wiring], world.ticks)
@@ -207,7 +208,7 @@ pub fn plain_stages(setup: Setup, history: [List<Tortoise>]) -> Text {
     if last < history.size and not setup.changes.any(change => change.after == last) { continue }
     text.add("\nTicks {first} to {last}:\n")
     for change in setup.changes.filter(change => change.after == first - 1) {
-      text.add("after tick {change.after}: {change.verb()} {change.name}\n")
+      text.add("{change.text()}\n")
     }
 
     text.add("wiring still going squares bumps ticks charging battery\n")
@@ -221,6 +222,14 @@ pub fn plain_stages(setup: Setup, history: [List<Tortoise>]) -> Text {
   text
 }
 
+fn places_after(setup: Setup, history: [List<Tortoise>], tick: Int) -> List<Point> {
+  if tick == 0 {
+    setup.starts.map(start => start.at)
+  } else {
+    history[tick - 1].map(each => each.at)
+  }
+}
+
 // The stage runs from tick `first` to the end of the history.
 fn stage_row(setup: Setup, history: [List<Tortoise>], first: Int, wiring: Int) -> Text {
   ended = history[history.size - 1].filter(each => each.wiring == wiring)
@@ -228,11 +237,12 @@ fn stage_row(setup: Setup, history: [List<Tortoise>], first: Int, wiring: Int) -
 
   var distance = 0, bumps = 0, charging = 0
   for index in first - 1..history.size {
+    var was_at = places_after(setup, history, index)
+    for put in model.puts_after(setup, index, was_at) { was_at[put.id] = put.at }
     for id, each in history[index] {
       if each.wiring != wiring { continue }
       if not each.bumpers.any_pressed() {
-        was_at = if index == 0 { setup.starts[id].at } else { history[index - 1][id].at }
-        if each.at != was_at {
+        if each.at != was_at[id] {
           distance += ((Int(each.action.left) + each.action.right) / 2).abs()
         }
       } else if index == 0 or not history[index - 1][id].bumpers.any_pressed() {

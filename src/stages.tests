@@ -1,11 +1,11 @@
-import ./helpers { any_experiment }
+import ./helpers { any_experiment, with_puts }
 import ./plain_reports { plain_stages }
 import ./session { Session }
 import ./story { Story }
 import ./tortoise { Tortoise }
 
-test "the stages are those that are counted the plain way" (size: u8, ticks: u8) {
-  setup = any_experiment(2 + size % 16, 6, 60)
+test "the stages are those that are counted the plain way" (size: u8, ticks: u8, putting: u8) {
+  setup = with_puts(any_experiment(2 + size % 16, 6, 60), putting % 60)
   world = World(setup)
   summary = Summary(world)
   var session = Session {

@@ -1,7 +1,8 @@
 // Tells each followed tortoise's turns in words, and the changes that came between them.
-import ./changes { Change, made_within }
+import ./changes { Change, made_within, puts_among }
 import ./geometry { degree }
 import ./page { Page, Phrase, number_size }
+import ./rows { all_lanes }
 import ./seating { lane_of, squad_of }
 import ./steering { Steering }
 import ./turns { Reader, Turn, Turns, smallest_told }
@@ -40,17 +41,24 @@ pub fn Story.interrupt(edit self, world: World, due: [Change]) {
   steerings = @steerings[..]
   @turns.parallel_each((index, edit slot) => {
     wiring = world.squads[index].wiring
-    if edit slot is some(turns) and due.any(change => change.concerns(wiring)) {
-      turns.interrupt(steerings[wiring], world.ticks)
+    if edit slot is some(turns) and due.any(change => change.concerns_all_of(wiring)) {
+      turns.interrupt(all_lanes, steerings[wiring], world.ticks)
     }
   })
+
+  for put in puts_among(due) {
+    seat = world.seats[put.id]
+    if edit @turns.get(squad_of(seat)) is some(some(turns)) {
+      turns.interrupt(u16(1) << lane_of(seat), steerings[world.wiring_of(put.id)], world.ticks)
+    }
+  }
 }
 
 // Call this once, after the last tick.
 pub fn Story.finish(edit self, world: World) {
   for index, edit slot in @turns {
     steering = @steerings[world.squads[index].wiring]
-    if edit slot is some(turns) { turns.interrupt(steering, world.ticks) }
+    if edit slot is some(turns) { turns.interrupt(all_lanes, steering, world.ticks) }
   }
 }
 
@@ -63,7 +71,7 @@ pub fn Story.tell<E>(self, world: World, add: fn([u8]) fails E) {
     index => links_in_words(world.wirings[index], @steerings[index]),
   )
   notices = made_within(world.changes, world.ticks)
-    .map(change => Notice { change, line: Phrase(change.report()) })
+    .map(change => Notice { change, line: Phrase("  {change.text()}\n") })
   var pages = List.filled(batch_size, Page())
   for ids in @followed.chunks(batch_size) {
     pages[..ids.size].parallel_each((index, edit page) => {
@@ -73,7 +81,7 @@ pub fn Story.tell<E>(self, world: World, add: fn([u8]) fails E) {
         world.names[id],
         turns.reader(lane_of(seat)),
         links[world.wiring_of(id)],
-        Notices { untold: notices, wiring: world.wiring_of(id) },
+        Notices { untold: notices, id, wiring: world.wiring_of(id) },
         replace(edit page, Page()),
       )
     })
@@ -99,12 +107,12 @@ const line_size = 64 + 3 * number_size
 
 data Notice { change: Change, line: Phrase }
 
-// The changes that a story has yet to reach. It only tells those that concern its wiring.
-data Notices { untold: [Notice], wiring: Size }
+// The changes that a story has yet to reach. It only tells those that concern its tortoise.
+data Notices { untold: [Notice], id: Size, wiring: Size }
 
 inline fn Notices.add_before(edit self, tick: Int, edit page: Page) {
   while @untold.first() is some(notice) and notice.change.after < tick {
-    if notice.change.concerns(@wiring) {
+    if notice.change.concerns(@id, @wiring) {
       page.make_room(notice.line.size)
       page.add_phrase(notice.line)
     }

@@ -2,7 +2,7 @@
 // by the same sensor or nerve.
 import leb128
 import ./geometry { degree }
-import ./rows { Lane, Mask, all_lanes, each_lane, has_lane, lanes, lanes_where }
+import ./rows { Lane, Mask, each_lane, has_lane, lanes, lanes_where }
 import ./squad { Squad }
 import ./steering { Cause, Sign, Steering }
 import ./tortoise { turn_of }
@@ -28,10 +28,13 @@ pub fn Turns.new(steering: Steering) -> Turns {
 
 pub fn Turns.follow(edit self, lane: Lane) { @followed |= u16(1) << lane }
 
-// Ends the turns that are under way, so that the next tick begins new ones.
-pub fn Turns.interrupt(edit self, steering: Steering, last_tick: Int) {
-  @end(all_lanes, steering, last_tick)
-  (@side, @angle) = ([0; lanes], [0; lanes])
+// Ends the turns that are under way in some lanes, so that the next tick begins new ones.
+pub fn Turns.interrupt(edit self, ending: Mask, steering: Steering, last_tick: Int) {
+  @end(ending, steering, last_tick)
+  for k in 0..lanes {
+    @side[k] = if has_lane(ending, k) { 0 } else { @side[k] }
+    @angle[k] = if has_lane(ending, k) { 0 } else { @angle[k] }
+  }
 }
 
 // Call this after each tick.
