@@ -110,6 +110,15 @@ fn run(options: Options) {
     add(session.summary.text(session.world, followed))
     if session.stages is some(stages) { add(stages.text) }
   })
+
+  warn_of_blocked_puts(session.world)
+}
+
+// The summary lists no changes, so without this a pupil could take a put for done.
+fn warn_of_blocked_puts(world: World) {
+  for change in world.changes {
+    if world.has_blocked(change) { io.print_error("tortoises: {world.report(change)}") }
+  }
 }
 
 fn report_error(exit_code: u8, message: Str) -> u8 {

@@ -755,3 +755,40 @@ test "a flat tortoise can be put down, and its links' memories come with it" wit
 
   expect run_on(arena, "--ticks 40 --stages") == CommandResult { stdout: expected }
 }
+
+// Returns a run's trace.
+fn traced(arena: Str, ticks: Int) -> Text {
+  var trace = ""
+  with_tool(() => {
+    write_file("a.txt", arena)
+    expect run_command("a.txt -n {ticks} -t out.csv").exit_code == 0
+    trace = read_file("out.csv") else panic("it was saved")
+  })
+
+  trace
+}
+
+// Ann drives along the top row. She's across the line between two squares after tick 12.
+test "a put that would land on another tortoise isn't made, and the pupil is told" with scenarios {
+  put = "put cat at {each(1, 2)} 0 facing 90"
+  (arena, notice) = (
+    "{corridor}\nafter 12 {put}",
+    "after tick 12: {put} (not done: another tortoise was in the way)\n",
+  )
+
+  expect traced(arena, 20) == traced(corridor, 20)
+  expect run_on(arena, "-n 12") == run_on(corridor, "-n 12")
+  expect run_on(arena, "-n 20 -f bob")
+    == CommandResult { ..run_on(corridor, "-n 20 -f bob"), stderr: "tortoises: {notice}" }
+
+  printed = run_on(arena, "-n 20 --explain --stages").stdout
+  expect printed.contains("What turned cat:\n  {notice}")
+  expect printed.contains("Ticks 13 to 20:\n  {notice}")
+}
+
+test "two tortoises can swap places" with scenarios {
+  puts = "after 0 put bob at 3 2\nafter 0 put cat at 0 2"
+  swapped = corridor.replace("bob car at 0", "bob car at 3").replace("cat car at 3", "cat car at 0")
+  expect traced("{corridor}\n{puts}", 20) == traced(swapped, 20)
+  expect run_on("{corridor}\n{puts}", "-n 20") == run_on(swapped, "-n 20")
+}

@@ -140,7 +140,7 @@ pub fn PlainStory.observe(edit self, world: World) {
       if change.act is :switch(:links(wiring, _, _), _) and wiring != each.wiring { continue }
       if change.act is :put(_) and change.name != each.name { continue }
       thread.end_turn(world.wirings[each.wiring])
-      thread.text.add("  {change.text()}\n")
+      thread.text.add("  {world.report(change)}\n")
     }
 
     thread.observe(each, world.wirings[each.wiring], world.ticks)
@@ -207,8 +207,14 @@ pub fn plain_stages(setup: Setup, history: [List<Tortoise>]) -> Text {
   for last in 1..=history.size {
     if last < history.size and not setup.changes.any(change => change.after == last) { continue }
     text.add("\nTicks {first} to {last}:\n")
+    made = model.puts_after(setup, first - 1, places_after(setup, history, first - 1))
     for change in setup.changes.filter(change => change.after == first - 1) {
-      text.add("{change.text()}\n")
+      text.add(change.text())
+      if change.act is :put(put) and not made.has(put) {
+        text.add(" (not done: another tortoise was in the way)")
+      }
+
+      text.add("\n")
     }
 
     text.add("wiring still going squares bumps ticks charging battery\n")

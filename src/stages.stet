@@ -16,7 +16,7 @@ pub fn Stages.end_stage(edit self, summary: Summary, world: World) {
   if world.ticks == @start { return }
 
   @text.add("\nTicks {@start + 1} to {world.ticks}:\n")
-  for change in due_after(world.changes, @start) { @text.add("  {change.text()}\n") }
+  for change in due_after(world.changes, @start) { @text.add("  {world.report(change)}\n") }
 
   now = summary.by_wiring(world)
   in_stage = List.filled_by(now.size, wiring => now[wiring].since(@before[wiring]))

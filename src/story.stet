@@ -71,7 +71,7 @@ pub fn Story.tell<E>(self, world: World, add: fn([u8]) fails E) {
     index => links_in_words(world.wirings[index], @steerings[index]),
   )
   notices = made_within(world.changes, world.ticks)
-    .map(change => Notice { change, line: Phrase("  {change.text()}\n") })
+    .map(change => Notice { change, line: Phrase("  {world.report(change)}\n") })
   var pages = List.filled(batch_size, Page())
   for ids in @followed.chunks(batch_size) {
     pages[..ids.size].parallel_each((index, edit page) => {

@@ -50,6 +50,7 @@ pub type World {
   pub readonly names: List<Text>,
   pub readonly seats: List<Seat>,
   pub readonly squads: List<Squad>,
+  blocked: Set<(Int, Size)> = Set(),  // This has the tick and the id of each put that wasn't made.
   circuits: List<Circuit>,
   cuts: List<List<Bool>>,  // For each wiring, this says which links were cut in the latest tick.
   ground: Ground,
@@ -307,6 +308,17 @@ pub fn World.due_changes(self) -> [Change] {
   due_after(@changes, @ticks)
 }
 
+pub fn World.has_blocked(self, change: Change) -> Bool {
+  change.act is :put(put) and @blocked.has((change.after, put.id))
+}
+
+// Words a change whose time has passed.
+pub fn World.report(self, change: Change) -> Text {
+  var text = change.text()
+  if @has_blocked(change) { text.add(" (not done: another tortoise was in the way)") }
+  text
+}
+
 fn World.make_switches(edit self) {
   claim @has_obeyed((old self).due_changes(), old self)
 
@@ -325,10 +337,18 @@ fn World.make_puts(edit self) {
   if asked.is_empty() { return }
 
   @carried = unblocked(asked, List.filled_by(@seats.size, id => @at(id)))
+  note_blocked(edit @blocked, @ticks, asked, @carried)
   @flocks.disband()
   for put in @carried {
     seat = @seats[put.id]
     @squads[squad_of(seat)].put_down(lane_of(seat), put, @scenery.arena)
+  }
+}
+
+fn note_blocked(edit blocked: Set<(Int, Size)>, tick: Int, asked: [Put], carried: [Put]) {
+  ids = Set.of(carried.map(put => put.id))
+  for put in asked {
+    if not ids.has(put.id) { blocked.add((tick, put.id)) }
   }
 }
 
