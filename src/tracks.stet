@@ -4,7 +4,7 @@
 import parallel
 import ./brush { Brush }
 import ./canvas { Band, Canvas }
-import ./geometry { Coordinates, cell_size }
+import ./geometry { Coordinates, Point, cell_size }
 import ./png { Color, pixel_bytes }
 import ./rows { Mask, each_lane, first_lanes, lanes, lanes_where }
 import ./seating { Seat, lane_of, squad_of }
@@ -34,6 +34,7 @@ pub type Tracks {
   scale: Int,
   brush: Brush,
   pens: List<Pens>,
+  pen_of: Map<Size, Size>,    // For each followed id, its pen's row times `lanes`, plus its lane.
   squads: List<Size>,         // These are the positions of the followed ones in the world's list.
   places: List<Places> = [],  // This has each of those squads, for each tick of the batch.
   found: Dots,
@@ -53,7 +54,7 @@ pub fn Tracks.new(
   brush: Brush,
   canvas: Canvas,
 ) -> Tracks {
-  var pens = List<Pens>(), squads = Map<Size, Size>()
+  var pens = List<Pens>(), pen_of = Map<Size, Size>(), squads = Map<Size, Size>()
   for first in 0..followed.size by lanes {
     count = min(followed.size - first, lanes)
     var row = Pens {
@@ -69,22 +70,34 @@ pub fn Tracks.new(
       (row.x[k], row.y[k]) = (pixels_in(at.x, scale), pixels_in(at.y, scale))
       row.seats[k] = squads.get_or_insert(squad_of(seat), squads.size) * lanes + lane_of(seat)
       row.colors[k] = colors[first + k]
+      pen_of[followed[first + k]] = first + k
     }
 
     pens.push(row)
   }
 
   no_dots: Dots = List.filled(canvas.height.ceil_div(1 << band_shift), [])
-  Tracks { scale, brush, pens, squads: squads.keys(), found: no_dots, painted: no_dots }
+  Tracks { scale, brush, pens, pen_of, squads: squads.keys(), found: no_dots, painted: no_dots }
 }
 
 // Call this after each tick.
 pub fn Tracks.observe(edit self, world: World, edit canvas: Canvas) {
+  for put in world.carried {
+    if @pen_of.get(put.id) is some(pen) { @carry_pen(pen, put.at, edit canvas) }
+  }
+
   for index in @squads {
     @places.push(Places { x: world.squads[index].x, y: world.squads[index].y })
   }
 
   if @places.size >= places_per_batch { @end_batch(edit canvas) }
+}
+
+// Draws a pen's track up to where its tortoise was lifted, and starts it again somewhere else.
+fn Tracks.carry_pen(edit self, pen: Size, to: Point, edit canvas: Canvas) {
+  if not @places.is_empty() { @end_batch(edit canvas) }
+  edit row = @pens[pen / lanes]
+  (row.x[pen % lanes], row.y[pen % lanes]) = (pixels_in(to.x, @scale), pixels_in(to.y, @scale))
 }
 
 // Brings the canvas up to date.

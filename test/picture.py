@@ -90,3 +90,18 @@ assert differing_squares(draw(IDLE + CUT), draw(IDLE)) == {(1, 1)}, "a cut only 
 assert draw(IDLE + CUT, "-f", "ann") == draw(IDLE, "-f", "ann"), "a bystander has no cross"
 CROWD = IDLE + "crowd 7 idle\n"
 assert draw(CROWD + CUT) == draw(CROWD), "nine tortoises have no crosses"
+
+# Ann is lifted at 5.45, and drives from 3.5 to the far wall along the top row.
+PUT = "after 16 put ann at 3 0"
+rows = draw(ARENA + PUT)
+assert all(color(3.5 + x / 10, 1.5)[2] > 100 for x in range(18)), "her track runs up to the cross"
+assert color(5.453 + 0.095, 1.5 - 0.095) == color(7.5, 0.5), "the cross is where she was lifted"
+assert {color(5.7 + x / 10, 1.5) for x in range(22)} == {night}, "her track stops there"
+assert all(color(3.52 + x / 10, 0.5)[2] > 100 for x in range(35)), "it starts where she's put down"
+between = [(3 + x / SCALE, 0.6 + y / SCALE) for x in range(3 * SCALE) for y in range(30)]
+assert {color(*at) for at in between} == {night}, "no line joins the two"
+
+moved, placed = draw(IDLE + "after 16 put bob at 0 1"), draw(IDLE.replace("idle at 1", "idle at 0"))
+assert differing_squares(moved, placed) == {(1, 1)}, "a put only marks its own tortoise"
+BLOCKED = IDLE + "after 16 put ann at 1 1"
+assert differing_squares(draw(BLOCKED), draw(IDLE)) == {(5, 1)}, "a blocked put only leaves a cross"
