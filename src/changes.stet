@@ -50,6 +50,8 @@ pub fn Change.concerns_all_of(self, wiring: Size) -> Bool {
 }
 
 pub fn puts_among(changes: [Change]) -> List<Put> {
+  claim are_puts_of(result, changes)
+
   changes.filter_map(change => if change.act is :put(put) { put } else { none })
 }
 
@@ -63,6 +65,28 @@ pub spec fn are_on_map(changes: [Change], arena: Arena) -> Bool {
   every change in changes {
     if change.act is :switch(:lamp(at), _) { arena.has_point(at) }
   }
+}
+
+// Whether each put is of one of `count` tortoises, to an open square, and shares neither with
+// another after the same tick.
+pub spec fn have_sound_puts(changes: [Change], arena: Arena, count: Int) -> Bool {
+  (every change in changes {
+    if change.act is :put(put) { put.id < count and arena.is_open_center(put.at) }
+  })
+    and every a in changes, b in changes {
+      if a.after == b.after and a.act is :put(first) and b.act is :put(second) {
+        first.agrees_with(second)
+      }
+    }
+}
+
+pub spec fn are_puts_of(puts: [Put], changes: [Change]) -> Bool {
+  (every put in puts {
+    any change in changes { change.act == :put(put) }
+  })
+    and every change in changes {
+      if change.act is :put(put) { puts.has(put) }
+    }
 }
 
 // Whether a part is as one of these changes left it, or else as it was if none of them names it.

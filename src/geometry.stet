@@ -24,6 +24,10 @@ pub fn square_center(column: Int, row: Int) -> Point {
   Point { x: column * cell_size + cell_size / 2, y: row * cell_size + cell_size / 2 }
 }
 
+pub spec fn Point.is_center(self) -> Bool {
+  @x % cell_size == cell_size / 2 and @y % cell_size == cell_size / 2
+}
+
 pub fn Point.column(self) -> Int { @x / cell_size }
 pub fn Point.row(self) -> Int { @y / cell_size }
 pub fn Point.offset_to(self, other: Point) -> Offset { Offset { x: other.x - @x, y: other.y - @y } }

@@ -3,7 +3,7 @@ part proofs/listing
 
 import ./arena { Arena }
 import ./battery { full_charge }
-import ./changes { are_in_time_order, are_on_map }
+import ./changes { are_in_time_order, are_on_map, have_sound_puts }
 import ./crowd
 import ./geometry { degree, max_side, square_center }
 import ./shell

@@ -143,8 +143,20 @@ pub fn Squad.tortoise(self, lane: Lane, name: Str) -> Tortoise {
   }
 }
 
+// Whether this is what `before` became by having some tortoises carried, or none.
+pub spec fn Squad.is_only_carried(self, before: Squad) -> Bool {
+  identical(self, Squad { ..before, x: @x, y: @y, heading: @heading, on_charger: @on_charger })
+}
+
 // Carries a tortoise to another place. All but its footing comes with it.
 pub fn Squad.put_down(edit self, lane: Lane, put: Put, arena: Arena) {
+  proved require @is_well_placed(arena), arena.is_open_center(put.at)
+  claim @is_well_placed(arena) and @is_only_carried(old self)
+  claim @at(lane) == put.at and @heading[lane] == (put.heading else (old @heading)[lane])
+  claim every k in 0..lanes {
+    k == lane or (@at(k) == (old self).at(k) and @heading[k] == (old @heading)[k])
+  }
+
   (@x[lane], @y[lane]) = (i32(put.at.x), i32(put.at.y))
   if put.heading is some(heading) { @heading[lane] = i32(heading) }
   is_on_charger = shell.is_on_charger(arena, put.at)

@@ -2,7 +2,7 @@
 part proofs/timetable
 
 import ./arena { Arena }
-import ./changes { Act, Change, Part, are_in_time_order, are_on_map, links_like }
+import ./changes { Act, Change, Part, are_in_time_order, are_on_map, have_sound_puts, links_like }
 import ./geometry { Heading, Point, degree, max_side, square_center }
 import ./listing { Bearing, Position, find_wiring, wiring_called }
 import ./puts { Put }
@@ -70,12 +70,14 @@ pub fn arrange(
   starts: [Start],
 ) -> List<Change> {
   claim if succeeds { are_in_time_order(result) and are_on_map(result, arena) }
+  claim if succeeds { have_sound_puts(result, arena, starts.size) }
   claim if succeeds { are_arranged(result, requests, wirings, starts) }
 
   var changes = List<Change>(), lines = Map<(Int, Text), Int>()
   for done, request in requests {
     invariant changes == changes_of(requests[..done], wirings, starts)
       and are_on_map(changes, arena)
+    invariant every each in changes { is_well_named(each, arena, starts) }
     invariant changes.all_distinct(each => (each.after, each.name))
     invariant every each in changes { lines.has((each.after, each.name)) }
 
@@ -103,7 +105,9 @@ pub fn arrange(
 
 fn Request.change(self, arena: Arena, wirings: [Wiring], starts: [Start]) -> Change {
   claim if succeeds {
-    result == change_of(self, wirings, starts) and are_on_map([result], arena)
+    result == change_of(self, wirings, starts)
+      and are_on_map([result], arena)
+      and is_well_named(result, arena, starts)
   }
 
   act: Act = match @wish {
@@ -160,8 +164,15 @@ fn landing_at(arena: Arena, column: Position, row: Position, name: Str, line: In
 
 // Two tortoises can't both be put on one square, wherever the run has taken them.
 fn refuse_shared_squares(changes: [Change], requests: [Request]) {
+  claim if succeeds { have_own_squares(changes) }
+
   var lines = Map<(Int, Point), Int>()
   for index, change in changes {
+    invariant have_own_squares(changes[..index])
+    invariant every each in changes[..index] {
+      if each.act is :put(put) { lines.has((each.after, put.at)) }
+    }
+
     :put(put) = change.act else continue
     line = requests[index].line
     if lines.get((change.after, put.at)) is some(other) {

@@ -4,7 +4,8 @@ import ./arena { Arena }
 import ./battery { Charge, full_charge }
 import ./brain { Circuit, is_push_of }
 import ./changes {
-  Change, Part, are_due, are_in_time_order, are_on_map, due_after, links_like, obeys, puts_among,
+  Change, Part, are_due, are_in_time_order, are_on_map, due_after, have_sound_puts, links_like,
+  obeys, puts_among,
 }
 import ./collisions { Pair, are_apart, step_at, steps_of, stop_collisions }
 import ./flock { Scenery }
@@ -13,7 +14,7 @@ import ./geometry { Point }
 import ./ground { Ground }
 import ./light { is_lamplit, is_lit, shines_on }
 import ./nearby { Nearby }
-import ./puts { Put, unblocked }
+import ./puts { Put, are_askable, are_most_with_room, have_room, lifts, unblocked }
 import ./rows { Lane, lanes }
 import ./seating { Seat, Seating, lane_of, squad_of }
 import ./shell { covers_charger, is_clear_of_walls, overlap }
@@ -33,6 +34,7 @@ pub data Setup {
 pub spec fn Setup.is_sound(self) -> Bool {
   are_in_time_order(@changes)
     and are_on_map(@changes, @arena)
+    and have_sound_puts(@changes, @arena, @starts.size)
     and (every start in @starts { is_clear_of_walls(@arena, start.at) })
     and every a in 0..@starts.size, b in 0..@starts.size {
       a == b or not overlap(@starts[a].at, @starts[b].at)
@@ -56,6 +58,9 @@ pub type World {
   ground: Ground,
   flocks: Flocks,
 
+  // These are the squads when the latest tick began, once its puts were made.
+  ready: ProofOnly<List<Squad>> = proof_only([]),
+
   // These are scratch space, so that a tick needn't allocate.
   pairs: List<Pair> = [],
   meetings: List<Pair> = [],
@@ -68,6 +73,7 @@ pub type World {
   claim are_seated(@squads, @seats)
   claim @ground.arena == @scenery.arena and @flocks.index.arena == @scenery.arena
   claim are_in_time_order(@changes) and are_on_map(@changes, @scenery.arena)
+  claim have_sound_puts(@changes, @scenery.arena, @seats.size)
   claim every spot in @lamps.spots { @scenery.arena.has_point(spot.at) }
   claim @flocks.age == 0 or @flocks.lamps == @lamps
   claim @circuits.size == @wirings.size and fits(@cuts, @wirings)
@@ -164,6 +170,13 @@ spec fn World.lamp(self, id: Int) -> Int {
   @squad(id).actions.lamp[@seats[id] % lanes]
 }
 
+// Where a tortoise stood when the latest tick began, once its puts were made.
+spec fn World.began_at(self, id: Int) -> Point {
+  require 0 <= id < @seats.size
+
+  step_at(@ready, @seats[id]).from
+}
+
 // What a sensor told a tortoise's links in the latest tick.
 spec fn World.said(self, id: Int, sensor: Sensor) -> Int {
   require 0 <= id < @seats.size
@@ -171,11 +184,45 @@ spec fn World.said(self, id: Int, sensor: Sensor) -> Int {
   @squad(id).said(sensor, @seats[id] % lanes)
 }
 
-// Whether a lamp that's in reach, of these or on a tortoise, has no wall between it and a place.
-spec fn World.has_light_at(self, lamps: Nearby, at: Point) -> Bool {
-  is_lamplit(@scenery.arena, lamps, at) or any id in 0..@seats.size {
-    @lamp(id) > 0 and shines_on(@scenery.arena, @at(id), :tortoise, at)
+// Whether, as the latest tick began, a lit lamp was in reach of a place with no wall between them.
+spec fn World.had_light_at(self, before: World, at: Point) -> Bool {
+  require @seats == before.seats
+
+  is_lamplit(@scenery.arena, @lamps, at) or any id in 0..@seats.size {
+    before.lamp(id) > 0 and shines_on(@scenery.arena, @began_at(id), :tortoise, at)
   }
+}
+
+// Whether the puts that were made are the most of those that were due that had room, and left
+// the squads as in `ready`.
+spec fn World.has_made_puts(self, before: World, ready: [Squad]) -> Bool {
+  are_most_with_room(@carried, puts_among(before.due_changes()), places_of(before.squads, @seats))
+    and are_carried(ready, before.squads, @seats, @carried)
+    and every squad in ready { squad.is_well_placed(@scenery.arena) }
+}
+
+spec fn places_of(squads: [Squad], seats: [Seat]) -> [Point] {
+  seats.map(seat => step_at(squads, seat).from)
+}
+
+spec fn heading_at(squads: [Squad], seat: Seat) -> Int {
+  if squads.get(seat / lanes) is some(squad) { squad.heading[seat % lanes] } else { 0 }
+}
+
+// Whether just these tortoises stand and face as their puts say, and nothing else has changed.
+spec fn are_carried(squads: [Squad], before: [Squad], seats: [Seat], puts: [Put]) -> Bool {
+  squads.size == before.size
+    and (every index, squad in squads { squad.is_only_carried(before[index]) })
+    and (every put in puts {
+      seats.get(put.id) is some(seat)
+        and step_at(squads, seat).from == put.at
+        and heading_at(squads, seat) == (put.heading else heading_at(before, seat))
+    })
+    and every id, seat in seats {
+      lifts(puts, id)
+        or (step_at(squads, seat).from == step_at(before, seat).from
+          and heading_at(squads, seat) == heading_at(before, seat))
+    }
 }
 
 // Whether each lamp and link is as some changes left it, or else as it was before them.
@@ -208,11 +255,8 @@ spec fn is_cut(cuts: [List<Bool>], wiring: Int, link: Int) -> Bool {
 }
 
 // The steps that were tried in the tick that led here.
-spec fn World.steps_from(self, before: World) -> [Step] {
-  @seats.map(seat => Step {
-    from: step_at(before.squads, seat).from,
-    to: step_at(@squads, seat).to,
-  })
+spec fn World.steps_tried(self) -> [Step] {
+  @seats.map(seat => Step { from: step_at(@ready, seat).from, to: step_at(@squads, seat).to })
 }
 
 pub simd fn World.tick(edit self) {
@@ -223,14 +267,16 @@ pub simd fn World.tick(edit self) {
   claim @ticks == old @ticks + 1 and @changes == old @changes and @wirings == old @wirings
   claim @has_obeyed((old self).due_changes(), old self)
 
+  // So is a put, unless there's no room for it. It changes nothing but where its own tortoise
+  // stands and faces.
+  claim @has_made_puts(old self, @ready)
+
   // No tortoise ever overlaps a wall or another tortoise.
   claim every id in 0..@seats.size { is_clear_of_walls(@scenery.arena, @at(id)) }
   claim every a in 0..@seats.size, b in 0..a { not overlap(@at(a), @at(b)) }
 
   // Just those steps are taken that the rule allows, and it doesn't depend on their order.
-  claim every id, step in @steps_from(old self) {
-    @at(id) == step.end(@scenery.arena, @steps_from(old self))
-  }
+  claim every id, step in @steps_tried() { @at(id) == step.end(@scenery.arena, @steps_tried()) }
 
   // A battery gains charge only while its tortoise is on a charging place, where it always does
   // unless it's full.
@@ -246,16 +292,16 @@ pub simd fn World.tick(edit self) {
   // before anyone moved, there was a lit light with no wall in the way.
   claim every id in 0..@seats.size {
     (@said(id, :left_eye) == 0 and @said(id, :right_eye) == 0)
-      or (old self).has_light_at(@lamps, (old self).at(id))
+      or @had_light_at(old self, @began_at(id))
   }
 
   claim every id in 0..@seats.size {
     (@said(id, :left_hutch_eye) == 0 and @said(id, :right_hutch_eye) == 0)
-      or is_lit(@scenery.arena, :hutch, :hutch, (old self).at(id))
+      or is_lit(@scenery.arena, :hutch, :hutch, @began_at(id))
   }
 
   // The bumpers, the battery and the charging place are felt as they were before anyone moved.
-  claim every at, squad in @squads { squad.has_felt((old @squads)[at]) }
+  claim every at, squad in @squads { squad.has_felt(@ready[at]) }
 
   // Each link's push is its weight times the average of what its source said, in the past that
   // this tick has just added to. A cut link's is 0.
@@ -273,10 +319,24 @@ pub simd fn World.tick(edit self) {
 
   @make_switches()
   @make_puts()
+  @ready = proof_only(@squads)
   edit squads = @squads[..]
   spec arena = @scenery.arena
   spec before = squads
   sense(edit @flocks, @scenery, @lamps, squads, proof_only(@seats))
+  prove every id in 0..@seats.size { @flocks.at(@seats[id]) == @began_at(id) }
+  prove every id, seat in @seats {
+    before[seat / lanes].actions.lamp[seat % lanes] == (old self).lamp(id)
+  }
+
+  prove every id, seat in @seats {
+    @flocks.sight(seat).eyes == 0 or @had_light_at(old self, @began_at(id))
+  }
+
+  prove every id, seat in @seats {
+    @flocks.sight(seat).hutch_eyes == 0 or is_lit(arena, :hutch, :hutch, @began_at(id))
+  }
+
   @flocks.list_encounters(edit @pairs)
   plan_all(edit squads, @circuits, @cuts, @scenery.arena, @ground, @flocks)
   spec planned = squads
@@ -285,6 +345,10 @@ pub simd fn World.tick(edit self) {
   spec bumped = squads
   move_all(edit squads, proof_only(arena))
   @ticks += 1
+
+  prove every seat in @seats {
+    squads[seat / lanes].has_passed_on(seat % lanes, @flocks.sight(seat))
+  }
 
   spec tried = steps_of(planned, @seats)
   prove every seat in @seats {
@@ -332,16 +396,37 @@ fn World.make_switches(edit self) {
 }
 
 fn World.make_puts(edit self) {
-  @carried.clear()
-  asked = puts_among(@due_changes())
-  if asked.is_empty() { return }
+  claim @has_made_puts(old self, @squads)
 
-  @carried = unblocked(asked, List.filled_by(@seats.size, id => @at(id)))
-  note_blocked(edit @blocked, @ticks, asked, @carried)
-  @flocks.disband()
-  for put in @carried {
-    seat = @seats[put.id]
-    @squads[squad_of(seat)].put_down(lane_of(seat), put, @scenery.arena)
+  asked = puts_among(@due_changes())
+  if asked.is_empty() {
+    @carried.clear()
+  } else {
+    @carried = unblocked(asked, List.filled_by(@seats.size, id => @at(id)))
+    note_blocked(edit @blocked, @ticks, asked, @carried)
+    carry(edit @squads, @seats, @carried, @scenery.arena)
+    @flocks.disband()
+  }
+}
+
+fn carry(edit squads: [Squad], seats: [Seat], puts: [Put], arena: Arena) {
+  proved require are_seated(squads, seats), seats.all_distinct(seat => seat)
+  proved require are_apart(squads, seats), every squad in squads { squad.is_well_placed(arena) }
+  proved require are_askable(puts, arena, seats.size), have_room(puts, places_of(squads, seats))
+  claim are_carried(squads, old squads, seats, puts)
+  claim are_apart(squads, seats) and every squad in squads { squad.is_well_placed(arena) }
+
+  for done, put in puts {
+    invariant are_carried(squads, old squads, seats, puts[..done])
+    invariant every squad in squads { squad.is_well_placed(arena) }
+
+    seat = seats[put.id]
+    squads[squad_of(seat)].put_down(lane_of(seat), put, arena)
+  }
+
+  proof shell.overlap_is_mutual()
+  prove every a in puts, b in puts { a.id == b.id or not overlap(a.at, b.at) } by {
+    if a.id != b.id { shell.centers_are_apart(arena, a.at, b.at) }
   }
 }
 

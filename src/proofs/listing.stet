@@ -141,6 +141,7 @@ proof fn numbers_are_ignored(crowds: [Crowd], wirings: [Wiring], wiring: Int) {
 proof fn spread_out_is_sound(setup: Setup) {
   require are_spread_out(setup.starts, setup.arena)
   require are_in_time_order(setup.changes), are_on_map(setup.changes, setup.arena)
+  require have_sound_puts(setup.changes, setup.arena, setup.starts.size)
   claim setup.is_sound()
 
   Setup { arena, starts, .. } = setup

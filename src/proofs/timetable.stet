@@ -69,3 +69,18 @@ pub proof fn arrangements_agree(
     and changes_of(plain_b, wirings, starts) == changes_of(b, wirings, starts)
   permutation_sorted(first, second, (x, y) => comes_before(x, y))
 }
+
+// Whether a put is of the tortoise that it names, to an open square.
+spec fn is_well_named(change: Change, arena: Arena, starts: [Start]) -> Bool {
+  if change.act is :put(put) {
+    put.id < starts.size and starts[put.id].name == change.name and arena.is_open_center(put.at)
+  }
+}
+
+spec fn have_own_squares(changes: [Change]) -> Bool {
+  every a in changes, b in changes {
+    if a.after == b.after and a.act is :put(first) and b.act is :put(second) {
+      first == second or first.at != second.at
+    }
+  }
+}
