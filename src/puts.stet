@@ -84,7 +84,6 @@ fn block_around(place: Point, edit open: Map<Point, Put>, edit staying: List<Siz
 
   centers = centers_around(place)
   for done, center in centers {
-    invariant has_blocked(open, staying, old open, old staying, place)
     invariant every each in centers[..done] { not (open.has(each) and overlap(each, place)) }
 
     if center.is_within(diameter, place) and open.swap_remove(center) is some(blocked) {

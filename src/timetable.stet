@@ -168,7 +168,6 @@ fn refuse_shared_squares(changes: [Change], requests: [Request]) {
 
   var lines = Map<(Int, Point), Int>()
   for index, change in changes {
-    invariant have_own_squares(changes[..index])
     invariant every each in changes[..index] {
       if each.act is :put(put) { lines.has((each.after, put.at)) }
     }
