@@ -317,8 +317,7 @@ pub simd fn World.tick(edit self) {
     }
   }
 
-  @make_switches()
-  @make_puts()
+  @make_changes()
   @ready = proof_only(@squads)
   edit squads = @squads[..]
   spec arena = @scenery.arena
@@ -383,8 +382,8 @@ pub fn World.report(self, change: Change) -> Text {
   text
 }
 
-fn World.make_switches(edit self) {
-  claim @has_obeyed((old self).due_changes(), old self)
+fn World.make_changes(edit self) {
+  claim @has_obeyed((old self).due_changes(), old self) and @has_made_puts(old self, @squads)
 
   due = due_after(@changes, @ticks)
   if due.any(change => change.act is :switch(:lamp(_), _)) {
@@ -393,20 +392,17 @@ fn World.make_switches(edit self) {
   }
 
   switch_links(edit @cuts, @wirings, due)
+  if due.any(change => change.act is :put(_)) { @make_puts() } else { @carried.clear() }
 }
 
 fn World.make_puts(edit self) {
   claim @has_made_puts(old self, @squads)
 
   asked = puts_among(@due_changes())
-  if asked.is_empty() {
-    @carried.clear()
-  } else {
-    @carried = unblocked(asked, List.filled_by(@seats.size, id => @at(id)))
-    note_blocked(edit @blocked, @ticks, asked, @carried)
-    carry(edit @squads, @seats, @carried, @scenery.arena)
-    @flocks.disband()
-  }
+  @carried = unblocked(asked, List.filled_by(@seats.size, id => @at(id)))
+  note_blocked(edit @blocked, @ticks, asked, @carried)
+  carry(edit @squads, @seats, @carried, @scenery.arena)
+  @flocks.disband()
 }
 
 fn carry(edit squads: [Squad], seats: [Seat], puts: [Put], arena: Arena) {
