@@ -127,8 +127,34 @@ up to 8 tortoises are followed, a cross marks where each stood at each change th
 - `cut WIRING SOURCE -> TARGET` cuts every link between those two, in each tortoise of that wiring.
   They give 0 at once, whatever their delay and memory. After `join`, they at once pass on what their
   source said, even during the cut.
-- However short the run, it's a mistake to change a lamp or link that can't be there, to make a change
-  that would do nothing, or to change one thing twice after the same tick.
+- `put NAME at COLUMN ROW` lifts a tortoise and puts it down in the middle of that square. It may go
+  on with `facing` and a bearing. That concerns just that tortoise.
+- However short the run, it's a mistake to change a lamp or link that can't be there, to switch one
+  to how it already is, or to change one thing twice after the same tick. So it is to put an unknown
+  tortoise, to put one off the map or in a wall, or to put two on one square after the same tick.
+
+### Picking a tortoise up
+
+Would it find the lamp from over there? Does it do the same again from the same spot?
+
+```text
+after 300 put elmer at 3 2
+after 600 put moth-07 at 10 4 facing 90
+```
+
+Any tortoise can be put, even a flat one or a crowd's member, and even where it already stands.
+Without `facing`, it keeps its heading. In the next tick it senses from its new place, and its lamp
+shines from there. Its battery, its lamp, what its bumpers last felt, its nerves and its links'
+memories all come with it. Being carried adds no squares, no bump and no turn to any report. In the
+picture, the cross is where it was lifted, and its track starts afresh where it's put down.
+
+**A tortoise is never put down on another.** If one is in the way, even from the next square, the
+tortoise stays just as it was and the run goes on. A warning on standard error says so, as do the
+explanation and the stages:
+
+    after tick 300: put elmer at 3 2 (not done: another tortoise was in the way)
+
+Those that are put after the same tick are all lifted first, so two can swap places.
 
 ## Speed
 
@@ -142,7 +168,8 @@ ticks of it. On four cores with AVX-512:
 | `--explain` | 0.3 s | 8 MB |
 | `--trace`, which waits on the disk for its 1.4 GB | 0.75 s | 8 MB |
 
-Moving a lamp every ten ticks adds under a tenth to those times.
+Moving a lamp every ten ticks adds under a tenth to those times, and a put every ten ticks adds under
+a fifth.
 
 The work is done 16 tortoises at a time. Those of one wiring think and step as a *squad*
 (src/squad.stet), and those that are near each other look around as a *flock* (src/flock.stet). A
@@ -156,19 +183,26 @@ These are about the code that a run uses, for every file that's accepted and eve
 finishes. Most are claims on `World.tick` in src/world.stet. Nothing is proved about panics or speed.
 
 - **No tortoise ever overlaps a wall or another tortoise,** from where the file or its crowd puts it
-  onward. So a charging place feeds one at a time.
+  onward, however it's carried. So a charging place feeds one at a time.
 - **A battery gains charge only on a charging place,** and there it always does unless it's full. How
   much it gains or spends is only tested.
 - **A change is made on time, and never early.** A lamp or a link is switched just before tick N+1 if
   a change `after N` names it, and otherwise stays as it was. Finding the lamp or link that a line
   names, and refusing mistakes, is only tested. So is that a later change leaves no other mark.
+- **A put is made on time, unless there's no room for it.** Of the puts `after N`, as many are made
+  just before tick N+1 as can be without landing on a tortoise that stays. Each changes where its own
+  tortoise stands, and its heading if it gives one. It leaves the other tortoises alone, and every
+  battery, lamp, bumper, nerve and memory. Turning a line into a put, and saying that one wasn't done,
+  is only tested.
 - **Light never passes through a wall, and a lamp that's out gives none.** An eye tells its links 0
-  unless, before anyone moved, a lit light was in reach and the straight line to it touched no wall,
-  even at a corner. That covers lamps, hutches and other tortoises, and the rounding of a flock's
-  floats. Where some lights can be seen, one that's behind a wall adds nothing to the flock's estimate
-  or to the plain eye's sum. The proof stops there: that a light in view is seen at all, and how
-  brightly, is only tested. So is that a lamp that's out adds nothing to those that are lit.
-- **The bumpers, the battery and the charging place are felt as they were before anyone moved.**
+  unless, after any puts and before anyone stepped, a lit light was in reach and the straight line to
+  it touched no wall, even at a corner. That covers lamps, hutches and other tortoises, and the
+  rounding of a flock's floats. Where some lights can be seen, one that's behind a wall adds nothing
+  to the flock's estimate or to the plain eye's sum. The proof stops there: that a light in view is
+  seen at all, and how brightly, is only tested. So is that a lamp that's out adds nothing to those
+  that are lit.
+- **The bumpers, the battery and the charging place are felt as they were before anyone stepped,**
+  and after any puts.
 - **The order of the tortoises changes nothing.** If two files are accepted and have the same map,
   wirings, tortoises, crowds and changes in any order, each seed gives them just the same world to run
   (`order_changes_nothing` in src/listing.stet). Reading the lines into those lists is only tested.
@@ -187,7 +221,9 @@ The claims take the map from `Arena.square`, as the code does, so reading a map 
 
 - Whole runs agree with a slow, plain model, which tries every wall and every pair. They're compared
   in each tick on places, headings, charge, motors, lamps, bumpers, pushes and every sensor's reading.
-  That includes runs with changes, for which the model redraws the map and the wirings in each tick.
+  That includes runs with changes, for which the model redraws the map and the wirings in each tick,
+  and runs with puts.
+- Being carried adds no squares, no bump and no turn to a report, and no line to a picture.
 - A change never reaches back: a run that stops at tick N gives the same bytes in every output without
   the changes from `after N` on. Tortoises whose links are all cut stay still.
 - A flock's eyes read just what the plain eye does, and the bounds on its estimate hold. That includes

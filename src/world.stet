@@ -289,7 +289,7 @@ pub simd fn World.tick(edit self) {
   }
 
   // Light never passes through a wall, and a lamp that's out gives none. An eye reads 0 unless,
-  // before anyone moved, there was a lit light with no wall in the way.
+  // before anyone stepped, there was a lit light with no wall in the way.
   claim every id in 0..@seats.size {
     (@said(id, :left_eye) == 0 and @said(id, :right_eye) == 0)
       or @had_light_at(old self, @began_at(id))
@@ -300,7 +300,7 @@ pub simd fn World.tick(edit self) {
       or is_lit(@scenery.arena, :hutch, :hutch, @began_at(id))
   }
 
-  // The bumpers, the battery and the charging place are felt as they were before anyone moved.
+  // The bumpers, the battery and the charging place are felt as they were before anyone stepped.
   claim every at, squad in @squads { squad.has_felt(@ready[at]) }
 
   // Each link's push is its weight times the average of what its source said, in the past that
