@@ -179,43 +179,35 @@ machine and any number of cores.
 
 ## What's proved
 
-These are about the code that a run uses, for every file that's accepted and every tick that
-finishes. Most are claims on `World.tick` in src/world.stet. Nothing is proved about panics or speed.
+These rules hold in every tick that finishes, for every file that's accepted. Most are claims on
+`World.tick` in src/world.stet. They're about the run itself. Reading the file, refusing its mistakes
+and writing the reports and the picture are only tested, and nothing is proved about panics or speed.
 
-- **No tortoise ever overlaps a wall or another tortoise,** from where the file or its crowd puts it
-  onward, however it's carried. So a charging place feeds one at a time.
+- **No tortoise ever overlaps a wall or another tortoise,** even when it's put down. So a charging
+  place feeds one at a time.
 - **A battery gains charge only on a charging place,** and there it always does unless it's full. How
   much it gains or spends is only tested.
-- **A change is made on time, and never early.** A lamp or a link is switched just before tick N+1 if
-  a change `after N` names it, and otherwise stays as it was. Finding the lamp or link that a line
-  names, and refusing mistakes, is only tested. So is that a later change leaves no other mark.
-- **A put is made on time, unless there's no room for it.** Of the puts `after N`, as many are made
-  just before tick N+1 as can be without landing on a tortoise that stays. Each changes where its own
-  tortoise stands, and its heading if it gives one. It leaves the other tortoises alone, and every
-  battery, lamp, bumper, nerve and memory. Turning a line into a put, and saying that one wasn't done,
-  is only tested.
-- **Light never passes through a wall, and a lamp that's out gives none.** An eye tells its links 0
-  unless, after any puts and before anyone stepped, a lit light was in reach and the straight line to
-  it touched no wall, even at a corner. That covers lamps, hutches and other tortoises, and the
-  rounding of a flock's floats. Where some lights can be seen, one that's behind a wall adds nothing
-  to the flock's estimate or to the plain eye's sum. The proof stops there: that a light in view is
-  seen at all, and how brightly, is only tested. So is that a lamp that's out adds nothing to those
-  that are lit.
-- **The bumpers, the battery and the charging place are felt as they were before anyone stepped,**
-  and after any puts.
-- **The order of the tortoises changes nothing.** If two files are accepted and have the same map,
-  wirings, tortoises, crowds and changes in any order, each seed gives them just the same world to run
-  (`order_changes_nothing` in src/listing.stet). Reading the lines into those lists is only tested.
-- **Nobody is favored when steps clash.** A step is taken exactly when it ends clear of the walls, of
-  where the others stood and of the other steps that pass those two tests. That rule (src/steps.stet)
-  gives the same answers in any order. Where a tortoise aims is only tested.
-- **A tortoise never feels a bump at the end that it's driving away from.** Which of the two front
-  bumpers is pressed is only tested.
+- **A lamp or a link is switched on time.** That's just before tick N+1 if a change `after N` names it,
+  and never otherwise. That a change has no effect at all on earlier ticks is only tested.
+- **A put is made on time, unless it would land on a tortoise that stays where it is.** It changes only
+  where its own tortoise stands, and its heading if the line has `facing`.
+- **Light never passes through a wall, and a lamp that's out gives none.** What's proved is that an eye
+  reads 0 unless a light that's on is in reach, with no wall in the way, even at a corner. That goes
+  for lamps, hutches and other tortoises' lamps. What an eye reads once a light is in view is only
+  tested: that it sees the light at all, how brightly, and that hidden or dead lamps add nothing to it.
+- **The bumpers, the battery and the charging place are felt at one instant,** after any puts and
+  before anyone steps. The rule on light goes by that instant too.
+- **The order in which tortoises are listed changes nothing.** Nor does the order of whole wirings,
+  crowds or changes (`order_changes_nothing` in src/listing.stet). Renaming tortoises, or reordering
+  the links within a wiring, is only tested.
+- **Nobody is favored when steps clash.** A step is stopped if it would end in a wall, or where another
+  tortoise stood. If two of the remaining steps would meet, both are stopped. All others are taken
+  (src/steps.stet). How the motors turn a tortoise and aim its step is only tested.
+- **A step forward never presses the rear bumper, and a step in reverse never presses a front one.**
+  That a bump is felt just when a step is stopped, and on which side, is only tested.
 - **A link's push is its weight times the average of what its source said,** for its delay and memory,
-  rounded toward 0. **A cut link's is 0.** Each tick adds one level for each source, and a sensor's is
-  what that sensor read. Adding the pushes up into a nerve's level or a motor's speed is only tested.
-
-The claims take the map from `Arena.square`, as the code does, so reading a map is only tested.
+  rounded toward 0. **A cut link's is 0.** Adding the pushes up into a nerve's level, a motor's speed
+  or a lamp's brightness is only tested.
 
 ## What's only tested
 
