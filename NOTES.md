@@ -1,10 +1,7 @@
 # Notes
 
 ## Open questions
-- What should a put do if another tortoise is in the way? The ticket doesn't say, and making it would
-  break rule 4. It can't be refused "however short the run", since only the run shows who's there.
-  For now the tortoise stays just as it was, the run goes on, and the pupil is told. Waiting for the
-  square, or using the nearest free one, would make a trial that the pupil didn't ask for.
+None.
 
 ## Rules that must always hold
 1. Every tortoise senses the same instant before any of them moves, so the order in which they're
