@@ -16,9 +16,11 @@ None.
    were missing.
 8. A lamp that's out gives no light, and a cut link moves nothing.
 9. A file that doesn't use a kind of change gives the same bytes as it did before there was that
-   kind, as quickly.
+   kind, as quickly. The totals of smaller turns in an explanation are the one exception.
 10. Being carried is never taken for a tortoise's own doing. It adds no squares, no bump and no turn
     to any report.
+11. An explanation leaves less than 5 degrees of a tortoise's turning to each side untold, apart
+    from rounding.
 
 ## Other rules
 - A tortoise is a disc three quarters of a square across. At full power it goes about an eighth of a
@@ -61,8 +63,9 @@ None.
 - Changes after tick 0 begin the first stage, so no stage is empty. A stage of one tick is headed as
   in `Ticks 5 to 5:`, and `--follow` doesn't limit the stages.
 - In an explanation, a turn lasts while the tortoise swings the same way with the same source in the
-  lead. Turns of under 5 degrees are left out, though the trace has them. Of two sources that push
-  equally, the lead goes to the one with the earliest link that pushed.
+  lead. Of two sources that push equally, the lead goes to the one with the earliest link that pushed.
+- A turn, or a side's total of smaller ones, is told if it's 5 degrees or more before rounding. "It
+  made no turn of 5 degrees or more" is said only if there's neither.
 - A source's links are netted off before it's blamed for a turn. A turn is traced to the links into
   the motors, and no further back.
 - A picture colors up to 8 followed tortoises one by one, and more by their wirings. Its key draws a

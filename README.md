@@ -19,6 +19,12 @@ like this:
        12%  always -> left_motor 0.5
        <1%  right_eye -> left_motor 0.8 delay 8 memory 4
 
+Turns of under 5 degrees are added up, left and right apart. If a side comes to 5 degrees or more,
+it's told after that tortoise's turns and changes, left before right, as if it were one turn:
+
+    smaller turns in all: left 42 degrees
+      100%  left_eye -> left_motor -0.7
+
 **The shares ignore a motor's limit.** A link that pushes a motor which is already flat out can get
 most of the blame for a turn, though it changed nothing. To find out whether a link matters, cut it.
 
@@ -224,6 +230,8 @@ and writing the reports and the picture are only tested, and nothing is proved a
   run in shuffled order, and 600 tortoises give the same bytes in every output when their lines are
   shuffled.
 - Every turn has a cause, and each link that's named for it steers that way.
+- An explanation leaves less than 5 degrees of a tortoise's turning to each side untold, apart from
+  rounding.
 - The trace, the explanation, the stages, the floor with its shadows, the tracks and the PNG packer
   each agree with a plain version that's kept in the tests. test/class.py checks the class's outputs
   against those from an untuned build of the same rules.

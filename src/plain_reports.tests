@@ -124,7 +124,13 @@ data Turn {
   pushes: List<Int>,
 }
 
-data Thread { id: Size, text: Text = "", turn: Turn? = none, has_turned: Bool = false }
+data Thread {
+  id: Size,
+  text: Text = "",
+  turn: Turn? = none,
+  smaller: List<Turn> = [],
+  has_turned: Bool = false,
+}
 
 pub type PlainStory { threads: List<Thread> }
 
@@ -168,13 +174,25 @@ fn Thread.observe(edit self, tortoise: Tortoise, wiring: Wiring, tick: Int) {
 
 fn Thread.end_turn(edit self, wiring: Wiring) {
   turn = @turn.take() else return
-  if turn.angle < smallest_told { return }
+  if turn.angle < smallest_told {
+    @smaller.push(turn)
+  } else {
+    @tell("ticks {turn.first_tick} to {turn.last_tick}", turn.side, turn.angle, turn.pushes, wiring)
+  }
+}
 
+fn Thread.tell_smaller(edit self, side: Side, wiring: Wiring) {
+  turns = @smaller.filter(turn => turn.side == side)
+  angle = turns.sum(turn => turn.angle)
+  pushes = List.filled_by(wiring.links.size, index => turns.sum(turn => turn.pushes[index]))
+  if angle >= smallest_told { @tell("smaller turns in all", side, angle, pushes, wiring) }
+}
+
+fn Thread.tell(edit self, heading: Str, side: Side, angle: Int, pushes: [Int], wiring: Wiring) {
   @has_turned = true
-  degrees = (turn.angle + degree / 2) / degree
-  @text.add("  ticks {turn.first_tick} to {turn.last_tick}: {turn.side.name} {degrees} degrees\n")
+  @text.add("  {heading}: {side.name} {(angle + degree / 2) / degree} degrees\n")
 
-  found = causes(wiring, turn.pushes)
+  found = causes(wiring, pushes)
   total = found.sum(cause => cause.push)
   for cause in found {
     percent = cause.push.mul_div(100, total, :half_up) else panic("a share is at most the whole")
@@ -189,6 +207,7 @@ pub fn PlainStory.finish(edit self, world: World) -> Text {
   for edit thread in @threads {
     each = world.tortoise(thread.id)
     thread.end_turn(world.wirings[each.wiring])
+    for side in [Side.left, :right] { thread.tell_smaller(side, world.wirings[each.wiring]) }
     text.add("What turned {each.name}:\n")
     text.add(thread.text)
     if not thread.has_turned {

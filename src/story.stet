@@ -58,7 +58,7 @@ pub fn Story.interrupt(edit self, world: World, due: [Change]) {
 pub fn Story.finish(edit self, world: World) {
   for index, edit slot in @turns {
     steering = @steerings[world.squads[index].wiring]
-    if edit slot is some(turns) { turns.interrupt(all_lanes, steering, world.ticks) }
+    if edit slot is some(turns) { turns.finish(steering, world.ticks) }
   }
 }
 
@@ -135,7 +135,7 @@ simd fn told(
   var has_turned = false
   while log.next_turn() is some(turn) {
     has_turned = true
-    notices.add_before(turn.first_tick, edit page)
+    notices.add_before(if turn.is_total() { Int.max_value() } else { turn.first_tick }, edit page)
     add_heading(edit page, turn)
     while log.next_item() is some(percent) {
       page.make_room(line_size)
@@ -163,10 +163,15 @@ simd fn told(
 
 inline fn add_heading(edit page: Page, turn: Turn) {
   page.make_room(line_size)
-  page.add("  ticks ")
-  page.add_number(turn.first_tick)
-  page.add(" to ")
-  page.add_number(turn.last_tick)
+  if turn.is_total() {
+    page.add("  smaller turns in all")
+  } else {
+    page.add("  ticks ")
+    page.add_number(turn.first_tick)
+    page.add(" to ")
+    page.add_number(turn.last_tick)
+  }
+
   if turn.degrees_clockwise < 0 { page.add(": left ") } else { page.add(": right ") }
   page.add_number(turn.degrees_clockwise.abs())
   page.add(" degrees\n")

@@ -2,12 +2,15 @@
 // by the same sensor or nerve.
 import leb128
 import ./geometry { degree }
-import ./rows { Lane, Mask, each_lane, has_lane, lanes, lanes_where }
+import ./rows { Lane, Mask, all_lanes, each_lane, has_lane, lanes, lanes_where }
 import ./squad { Squad }
 import ./steering { Cause, Sign, Steering }
 import ./tortoise { turn_of }
 
 pub const smallest_told = 5 * degree
+
+// Each tortoise's turns to one side that were too small to tell, added up.
+data Total { side: Sign, angle: [Int; lanes] = [0; lanes], pushes: List<[Int; lanes]> }
 
 // The turn that each tortoise is in, and a log of those that have ended.
 pub type Turns {
@@ -17,13 +20,19 @@ pub type Turns {
   first_tick: [Int; lanes] = [0; lanes],
   angle: [Int; lanes] = [0; lanes],
   pushes: List<[Int; lanes]>,  // Each rein's total toward the side.
+  smaller: List<Total>,        // The left comes first.
   // A log is in blocks of whole turns, so that it needn't move to grow.
   logs: List<List<List<u8>>>,
   causes: List<Cause> = [],  // This is scratch space.
 }
 
 pub fn Turns.new(steering: Steering) -> Turns {
-  Turns { pushes: List.filled(steering.reins.size, [0; lanes]), logs: List.filled(lanes, []) }
+  pushes = List.filled(steering.reins.size, [0; lanes])
+  Turns {
+    pushes,
+    smaller: [Total { side: -1, pushes }, Total { side: 1, pushes }],
+    logs: List.filled(lanes, []),
+  }
 }
 
 pub fn Turns.follow(edit self, lane: Lane) { @followed |= u16(1) << lane }
@@ -34,6 +43,16 @@ pub fn Turns.interrupt(edit self, ending: Mask, steering: Steering, last_tick: I
   for k in 0..lanes {
     @side[k] = if has_lane(ending, k) { 0 } else { @side[k] }
     @angle[k] = if has_lane(ending, k) { 0 } else { @angle[k] }
+  }
+}
+
+// Call this once, after the last tick. It logs each side's total as if that were one more turn.
+pub fn Turns.finish(edit self, steering: Steering, last_tick: Int) {
+  @end(all_lanes, steering, last_tick)
+  for total in replace(edit @smaller, []) {
+    (@side, @angle, @pushes) = ([total.side; lanes], total.angle, total.pushes)
+    @first_tick = [no_tick; lanes]
+    @end(all_lanes, steering, no_tick)
   }
 }
 
@@ -89,11 +108,23 @@ inline fn leaders(squad: Squad, steering: Steering, side: [Sign; lanes]) -> [Int
   leader
 }
 
-// Logs the turns in some lanes, if they're large enough to tell. Between turns, the angle is 0.
+// Logs the turns in some lanes if they're large enough to tell, and otherwise adds them to their
+// side's total. Between turns, the side and the angle are 0.
 inline fn Turns.end(edit self, ending: Mask, steering: Steering, last_tick: Int) {
-  each_lane(ending & @followed & lanes_where(k => @angle[k] >= smallest_told), lane => {
-    @log(lane, steering, last_tick)
-  })
+  (ended, large) = (ending & @followed, lanes_where(k => @angle[k] >= smallest_told))
+  each_lane(ended & large, lane => @log(lane, steering, last_tick))
+  for edit total in @smaller {
+    adding = ended & ~large & lanes_where(k => @side[k] == total.side)
+    if adding == 0 { continue }
+    add_lanes(edit total.angle, @angle, adding)
+    for rein, pushes in @pushes { add_lanes(edit total.pushes[rein], pushes, adding) }
+  }
+}
+
+inline fn add_lanes(edit sums: [Int; lanes], row: [Int; lanes], adding: Mask) {
+  for k in 0..lanes {
+    sums[k] += if has_lane(adding, k) { row[k] } else { 0 }
+  }
 }
 
 const block_size = 256
@@ -133,6 +164,11 @@ fn Turns.log(edit self, lane: Lane, steering: Steering, last_tick: Int) {
 inline fn put(edit log: List<u8>, number: Int) { leb128.put(edit log, u64(number)) }
 
 pub data Turn { first_tick: Size, last_tick: Size, degrees_clockwise: Int }
+
+// Ticks count from 1, so this can stand for those of a total.
+const no_tick = 0
+
+pub fn Turn.is_total(self) -> Bool { @first_tick == no_tick }
 
 // Reads a log back. After each turn come its causes, and after each of those its reins.
 pub type Reader { log: [u8] = [], at: Int = 0, later_blocks: [List<u8>] }

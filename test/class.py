@@ -1,5 +1,8 @@
 #!/usr/bin/env python3
-"""Checks that a whole class's run writes, byte for byte, what an untuned build of its rules did."""
+"""Checks that a whole class's run writes, byte for byte, what an untuned build of its rules did.
+
+The totals of smaller turns were worked out separately, from that build's trace.
+"""
 import hashlib
 import os
 import subprocess
@@ -15,10 +18,10 @@ def digests(options):
 
 
 for options, expected in [
-    ("-n 250", "9d95d46fbe5f4db4 b773a64f91b8e116 c76ade7cf33cc2c9"),
+    ("-n 250", "efd093e4c4cf0990 b773a64f91b8e116 c76ade7cf33cc2c9"),
     (
         "-n 4000 --seed 2 -f dancer-007 -f moth-200 -f speculatrix-031",
-        "93542dd592e6e901 c36cf4ee24c19178 6120120f34c8ba21",
+        "5143bee09d8003c5 c36cf4ee24c19178 6120120f34c8ba21",
     ),
 ]:
     found = digests(options)
