@@ -947,3 +947,21 @@ test "smaller turns come after the turns and changes, left before right" with sc
 
   expect run_on(arena, "--ticks 28 --explain") == CommandResult { stdout: expected }
 }
+
+test "a mistyped picture folder doesn't cost the older trace" with scenarios {
+  with_tool(() => {
+    write_file("out.csv", "old")
+    expect run_command("waltz -n 5 --trace out.csv --picture nowhere/out.png")
+      == refusal(3, "\"nowhere/out.png\": no such file or folder")
+    expect read_file("out.csv") == "old"
+  })
+}
+
+test "an arena's mistakes and wrong options are reported before the picture's folder"
+    with scenarios {
+  with_tool(() => {
+    expect run_command("wrong --picture nowhere/out.png") == run_command("wrong")
+    expect run_command("waltz -f dan --picture nowhere/out.png") == run_command("waltz -f dan")
+    expect run_command("waltz -t waltz --picture nowhere/out.png") == run_command("waltz -t waltz")
+  })
+}
