@@ -965,3 +965,36 @@ test "an arena's mistakes and wrong options are reported before the picture's fo
     expect run_command("waltz -t waltz --picture nowhere/out.png") == run_command("waltz -t waltz")
   })
 }
+
+fn files_on_disk() -> Map<Text, List<u8>> { main_host().edit_disk(disk => disk.files) }
+
+// Returns why a file can't be saved, if it can't.
+fn try_saving(path: Path) -> io.Error? {
+  main_host().run_function(() => {
+    io.save(path, "") catch e { return e }
+    none
+  })
+}
+
+test "a picture that can't be saved costs no file, however it's named" with scenarios {
+  folder = each("", "nowhere/", "folder/", "folder/nowhere/", "to_folder/", "waltz/", "locked/")
+  name = each("new.png", "folder", "folder/", "to_folder", "to_nowhere", "old.png")
+  with_tool(() => {
+    for path in ["out.csv", "old.png", "folder/note", "locked/old.png"] { write_file(path, "old") }
+    make_link("folder", "to_folder")
+    make_link("nowhere/new.png", "to_nowhere")
+    main_host().edit_disk((edit disk) => {
+      with Fs, Disk, FileInfo, FileControl = edit disk { file_details.chmod("locked", 0o555) }
+    })
+
+    before = files_on_disk()
+    result = run_command("waltz -n 5 --trace out.csv --picture {folder}{name}")
+    after = files_on_disk()
+    if try_saving(system.any_path("{folder}{name}")) is some(failure) {
+      expect result == refusal(3, "{failure}")
+      expect after == before
+    } else {
+      expect result == run_command("waltz -n 5")
+    }
+  })
+}
