@@ -74,5 +74,9 @@ None.
   tortoise's color, and is drawn over any tortoise that ends there.
 - The picture and the trace may replace older files, but never the arena file or each other. If two
   new names turn out to be one file, the run is refused after the trace is written.
+- A picture that can't be saved under its name, as when its folder is missing or read-only or the name
+  is a folder's, is refused before the first tick, and nothing is created or replaced. That comes
+  after arena mistakes and wrong options, and before the trace is tried. A full disk or a named
+  pipe is only found after the run.
 - A trace that fails, or is stopped by Ctrl-C, leaves the older file as it was. The trace can go to a
   named pipe, but the picture can't.

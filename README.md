@@ -29,7 +29,7 @@ it's told after that tortoise's turns and changes, left before right, as if it w
 most of the blame for a turn, though it changed nothing. To find out whether a link matters, cut it.
 
 The exit code is 1 for a mistake in the arena file, 2 for a wrong option, and 3 if a file can't be
-read or written.
+read or written. A mistyped folder for the picture or the trace is refused before the run.
 
 ## An arena file
 

@@ -4,6 +4,7 @@ import io
 import system
 import ./arena_file
 import ./picture { Picture }
+import ./saving
 import ./session { Session }
 import ./stages { Stages }
 import ./story { Story }
@@ -79,6 +80,8 @@ fn run(options: Options) {
   refuse_overwriting(options)
   world = World(arena_file.parse(io.read_text(options.arena.path()), options.seed))
   followed = followed_ids(world, options.follow)
+  if options.picture is some(file) { saving.rehearse(file.path()) }
+
   summary = Summary(world)
   var session = Session {
     last_tick: options.ticks,

@@ -957,6 +957,14 @@ test "a mistyped picture folder doesn't cost the older trace" with scenarios {
   })
 }
 
+test "a picture that's named after a folder is refused before the first tick" with scenarios {
+  with_tool(() => {
+    write_file("pictures/note.txt", "x")
+    expect run_command("waltz --ticks 1000000000000 --picture pictures")
+      == refusal(3, "\"pictures\": it's a folder")
+  })
+}
+
 test "an arena's mistakes and wrong options are reported before the picture's folder"
     with scenarios {
   with_tool(() => {

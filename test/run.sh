@@ -25,6 +25,11 @@ done
 # A shell passes a pipe such as >(gzip) by its descriptor.
 "$PROGRAM" arena --ticks 500 --trace /dev/fd/3 --picture out.png 3>&1 > out | cmp - file.csv
 
+# Checking that a picture can be saved doesn't refuse a descriptor or a device, or write to one.
+"$PROGRAM" arena --ticks 500 --picture /dev/fd/3 3> fd.png > out
+cmp fd.png out.png
+"$PROGRAM" arena --ticks 500 --picture /dev/null | cmp - out
+
 # A long trace is saved in stretches, and loses no row between them.
 "$PROGRAM" arena --ticks 200000 --trace long.csv > out
 "$PROGRAM" arena --ticks 200000 --trace /dev/fd/3 3>&1 > out | cmp - long.csv
