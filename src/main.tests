@@ -1,8 +1,10 @@
 // These tests run the real main on a simulated machine.
 import file_details
 import server/scenarios {
-  CommandResult, main_host, read_file, read_file_bytes, run_command, write_file,
+  CommandResult, becomes_true, main_host, read_file, read_file_bytes, run_command, set_disk_fault,
+  start_command, write_file, HostProcess,
 }
+import unix
 
 const corridor = """
   map
@@ -1004,5 +1006,21 @@ test "a picture that can't be saved costs no file, however it's named" with scen
     } else {
       expect result == run_command("waltz -n 5")
     }
+  })
+}
+
+fn stop_with(signal: unix.SignalKind, running: HostProcess) -> CommandResult {
+  running.signal(signal)
+  exit_code = running.wait_for_exit(2s) else panic("it stops within 2 seconds")
+  CommandResult { exit_code, stdout: running.stdout(), stderr: running.stderr() }
+}
+
+test "once the new trace is in place, Ctrl-C just ends the program" with scenarios {
+  with_tool(() => {
+    write_file("out.csv", "old")
+    set_disk_fault(:slow(1s))
+    running = start_command("waltz -n 5 --trace out.csv")
+    expect becomes_true(5s, () => read_file("out.csv") != "old")
+    expect stop_with(:int, running) == CommandResult { exit_code: 130 }
   })
 }
