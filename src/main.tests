@@ -1024,3 +1024,25 @@ test "once the new trace is in place, Ctrl-C just ends the program" with scenari
     expect stop_with(:int, running) == CommandResult { exit_code: 130 }
   })
 }
+
+// A save syncs its new file, puts that in place, and then syncs the folder.
+test "a trace is said to be stopped just if every file is as it was" with scenarios {
+  (signal, exit_code) = each((unix.SignalKind.hup, 129), (:int, 130), (:term, 143))
+  (delay, has_older) = (500ms * each(0..4) + 250ms, each(false, true))
+  with_tool(() => {
+    expect run_command("waltz -n 5 --trace whole.csv").exit_code == 0
+    if has_older { write_file("out.csv", "old") }
+    var expected = files_on_disk()
+
+    set_disk_fault(:slow(1s))
+    running = start_command("waltz -n 5 --trace out.csv")
+    scenarios.wait(delay)
+    result = stop_with(signal, running)
+    if result != refusal(exit_code, "\"out.csv\": it was stopped") {
+      expect result == CommandResult { exit_code }
+      expected["out.csv"] = read_file_bytes("whole.csv") else panic("it was saved")
+    }
+
+    expect files_on_disk() == expected
+  })
+}
