@@ -21,6 +21,7 @@ None.
     to any report.
 11. An explanation leaves less than 5 degrees of a tortoise's turning to each side untold, apart
     from rounding.
+12. A trace that's stopped leaves the older file as it was, and nothing else behind.
 
 ## Other rules
 - A tortoise is a disc three quarters of a square across. At full power it goes about an eighth of a
@@ -78,5 +79,7 @@ None.
   is a folder's, is refused before the first tick, and nothing is created or replaced. That comes
   after arena mistakes and wrong options, and before the trace is tried. A full disk or a named
   pipe is only found after the run.
-- A trace that fails, or is stopped by Ctrl-C, leaves the older file as it was. The trace can go to a
-  named pipe, but the picture can't.
+- A trace that fails leaves the older file as it was. The trace can go to a named pipe, but the
+  picture can't.
+- Ctrl-C, SIGTERM or SIGHUP stops a trace with `"out.csv": it was stopped`, which is said only if the
+  older file is as it was. Once the new trace is in place, a signal just ends the program.

@@ -4,7 +4,7 @@ import io
 import system
 import ./arena_file
 import ./picture { Picture }
-import ./saving
+import ./saving { Stopped }
 import ./session { Session }
 import ./stages { Stages }
 import ./story { Story }
@@ -135,6 +135,7 @@ fn main() -> u8 {
       Mistake(mistake) => report_error(1, "line {mistake.line}: {mistake.message}")
       BadOption(bad) => report_error(2, bad.message)
       io.Error(reason) => report_error(3, "{reason}")
+      Stopped(stopped) => stopped.exit_code
     }
   }
 

@@ -1,5 +1,21 @@
 // Keeps a save that can't be finished from costing anything else.
 import io
+import sockets
+
+// A signal came during a save. It ends the program as soon as main returns.
+pub data Stopped { exit_code: u8 }
+
+// Runs a save so that a signal cancels it, which removes its unfinished file. If the signal comes
+// late, the new file is in place, and this still fails with `Stopped`.
+pub fn stoppable(save: fn() fails io.Error) {
+  (_, received) = sockets.until_signal([:int, :term, :hup], 5s, () => {
+    save() catch io.Error { reason: :canceled, .. } {}
+  })
+
+  signal = received else return
+  Signals.exit_with_signal(signal)
+  fail Stopped { exit_code: signal.exit_code() }
+}
 
 type Rehearsed {}
 

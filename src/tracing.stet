@@ -3,9 +3,9 @@
 import file_changes
 import io
 import parallel
-import sockets
 import tasks
 import ./page { Page }
+import ./saving { Stopped }
 import ./session { Session }
 import ./tape { Tape }
 import ./trace_file { Tracer }
@@ -66,12 +66,11 @@ pub fn run(edit session: Session, take tracer: Tracer, path: Path) {
   tapes = List.filled(typists, Tape())
   var desk = Desk { tracer, taping: tapes, taped: tapes }
   if is_plain_file(path) {
-    // A signal cancels the save, which removes its unfinished file, and then ends the program.
-    (_, received) =
-      sockets.until_signal([:int, :term, :hup], 5s, () => desk.save(path, edit session))
-    if received is some(signal) {
-      Signals.exit_with_signal(signal)
-      fail io.error(path, :canceled)
+    older = io.stat(path)
+    saving.stoppable(() => desk.save(path, edit session)) catch Stopped(stopped) {
+      // A pupil takes this message to mean that the older trace is still there.
+      if io.stat(path) == older { fail io.error(path, :canceled) }
+      fail stopped
     }
   } else {
     // A pipe, a device or a link to one can't be written while the world runs.
