@@ -6,22 +6,39 @@ import signal
 import subprocess
 import time
 
-open("arena", "w").write("map\n.\nwiring idle\ntortoise ann idle at 0 0")
+CLASS = open(os.path.join(os.path.dirname(os.path.abspath(__file__)), "../arenas/class.txt")).read()
+ALONE = "map\n.\nwiring idle\ntortoise ann idle at 0 0"
+COMMAND = [os.environ["PROGRAM"], "arena", "-n", "20000000"]
+
+open("arena", "w").write(ALONE)
 open("out.csv", "w").write("old")
-COMMAND = [os.environ["PROGRAM"], "arena", "-n", "20000000", "-t", "out.csv"]
-
-
-def stop_with(number):
-    run = subprocess.Popen(COMMAND, preexec_fn=lambda: signal.signal(number, signal.SIG_DFL))
-    while len(os.listdir()) == 2 and run.poll() is None:
-        time.sleep(0.001)
-    run.send_signal(number)
-    return run.wait()
+NAMES = sorted(os.listdir())
 
 
 def expect_nothing_changed():
-    assert sorted(os.listdir()) == ["arena", "out.csv"], os.listdir()
+    assert sorted(os.listdir()) == NAMES, os.listdir()
     assert open("out.csv").read() == "old"
+
+
+def expect_clean_stop(arena, number=signal.SIGINT, follow=[], after=0.0):
+    open("arena", "w").write(arena)
+    run = subprocess.Popen(
+        [*COMMAND, "-t", "out.csv", *(f"--follow={name}" for name in follow)],
+        preexec_fn=lambda: signal.signal(number, signal.SIG_DFL),
+        stdout=subprocess.PIPE,
+        stderr=subprocess.STDOUT,
+    )
+    while sorted(os.listdir()) == NAMES and run.poll() is None:
+        time.sleep(0.001)
+    time.sleep(after)
+
+    sent = time.monotonic()
+    run.send_signal(number)
+    said = run.communicate()[0].decode()
+    seconds = time.monotonic() - sent
+    assert seconds < 2, f"following {follow}, it took {seconds:.1f} s to stop, and said {said!r}"
+    assert (run.returncode, said) == (-number, 'tortoises: "out.csv": it was stopped\n'), said
+    expect_nothing_changed()
 
 
 def limit_files():
@@ -29,9 +46,10 @@ def limit_files():
     resource.setrlimit(resource.RLIMIT_FSIZE, (100_000, 100_000))
 
 
-assert subprocess.run(COMMAND, preexec_fn=limit_files, capture_output=True).returncode == 3
+failed = subprocess.run([*COMMAND, "-t", "out.csv"], preexec_fn=limit_files, capture_output=True)
+assert failed.returncode == 3
 expect_nothing_changed()
 
 for number in [signal.SIGHUP, signal.SIGINT, signal.SIGTERM]:
-    assert stop_with(number) == -number
-    expect_nothing_changed()
+    expect_clean_stop(ALONE, number)
+    expect_clean_stop(CLASS, number, follow=["moth-001"], after=0.5)
