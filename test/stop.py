@@ -1,6 +1,7 @@
 #!/usr/bin/env python3
 """Stops the built program while it writes a trace, and looks at what it leaves behind."""
 import os
+import random
 import resource
 import signal
 import subprocess
@@ -53,3 +54,17 @@ expect_nothing_changed()
 for number in [signal.SIGHUP, signal.SIGINT, signal.SIGTERM]:
     expect_clean_stop(ALONE, number)
     expect_clean_stop(CLASS, number, follow=["moth-001"], after=0.5)
+
+# How long a tick takes, and how much it writes, have nothing to do with each other.
+rng = random.Random(1)
+MOTH = "wiring moth\nalways -> lamp 1\nalways -> left_motor 0.5\nleft_eye -> right_motor 0.5\n"
+for side, mix, count in [
+    (100, [30, 1, 30, 30], 16),  # There are lamps everywhere.
+    (100, [30, 3, 30, 30], 800),
+    (1000, [300, 20, 1, 1], 100_000),
+]:
+    rows = ["".join(rng.choices(".#*H", mix, k=side)) for _ in range(side)]
+    arena = "\n".join(["map", *rows, MOTH, f"crowd {count} moth"])
+    names = [f"moth-{number:0{len(str(count))}}" for number in range(1, count + 1)]
+    for follow in [names[:1], rng.sample(names, 12), []]:
+        expect_clean_stop(arena, follow=follow, after=0.2)
