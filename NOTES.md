@@ -81,5 +81,6 @@ None.
   pipe is only found after the run.
 - A trace that fails leaves the older file as it was. The trace can go to a named pipe, but the
   picture can't.
-- Ctrl-C, SIGTERM or SIGHUP stops a trace with `"out.csv": it was stopped`, which is said only if the
-  older file is as it was. Once the new trace is in place, a signal just ends the program.
+- Ctrl-C, SIGTERM or SIGHUP stops a trace within a second or two, however few are followed. It says
+  `"out.csv": it was stopped` only if the older file is as it was. Once the new trace is in place, a
+  signal just ends the program.

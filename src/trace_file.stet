@@ -64,11 +64,6 @@ pub fn Tracer.new(world: World, followed: [Size]) -> Tracer {
   }
 }
 
-// A tape with this many stills is enough work to be worth handing to another core.
-const stills_per_tape = 48
-
-pub fn Tracer.ticks_per_tape(self) -> Int { stills_per_tape.ceil_div(max(@squads.size, 1)) }
-
 // Returns the page with just a tape's rows on it. It's moved here from its list, where its size
 // would share a cache line with another core's.
 pub simd fn Tracer.typed(self, tape: Tape, take page: Page) -> Page {

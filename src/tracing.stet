@@ -34,30 +34,32 @@ fn Desk.fill(edit self, edit pages: [Page], edit session: Session) -> Bool {
   true
 }
 
+// Running this many squads for a tick is enough work to be worth handing to another core. They
+// count whether or not they're followed, since a signal is only noticed between fills.
+const squad_ticks_per_tape = 48
+
 fn record(edit tape: Tape, tracer: Tracer, edit session: Session) {
   tape.clear()
-  while tape.ticks.size < tracer.ticks_per_tape() and not session.is_over() {
+  length = squad_ticks_per_tape.ceil_div(max(session.world.squads.size, 1))
+  while tape.ticks.size < length and not session.is_over() {
     session.advance()
     tape.record(session.world, tracer.squads)
   }
 }
 
-// A pipeline can't be canceled, so it's started afresh after this many fills.
-const fills_per_pipeline = 1024
-
 fn Desk.save(edit self, path: Path, edit session: Session) {
   file_changes.save_by_writer(path, (edit out) => {
     out.add(trace_file.header)
-    var sheaves = List.filled(2, List.filled(typists, Page()))
+    var typed = List.filled(typists, Page()), typing = copy typed
     loop {
-      fills = sheaves.pipeline(
-        fills_per_pipeline,
-        (_, edit pages) => @fill(edit pages, edit session),
-        (_, edit pages) => for page in pages { out.add(page.text()) },
+      (_, has_more) = parallel.both_complete(
+        () => for page in typed { out.add(page.text()) },
+        () => @fill(edit typing, edit session),
       )
 
-      if fills < fills_per_pipeline { break }
+      if not has_more { break }
       if not tasks.yield_now() { fail io.error(path, :canceled) }
+      swap(edit typed, edit typing)
     }
   })
 }

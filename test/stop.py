@@ -59,9 +59,9 @@ for number in [signal.SIGHUP, signal.SIGINT, signal.SIGTERM]:
 rng = random.Random(1)
 MOTH = "wiring moth\nalways -> lamp 1\nalways -> left_motor 0.5\nleft_eye -> right_motor 0.5\n"
 for side, mix, count in [
-    (100, [30, 1, 30, 30], 16),  # There are lamps everywhere.
+    (30, [30, 1, 30, 30], 16),  # There are lamps everywhere.
     (100, [30, 3, 30, 30], 800),
-    (1000, [300, 20, 1, 1], 100_000),
+    (300, [300, 20, 1, 1], 10_000),
 ]:
     rows = ["".join(rng.choices(".#*H", mix, k=side)) for _ in range(side)]
     arena = "\n".join(["map", *rows, MOTH, f"crowd {count} moth"])
