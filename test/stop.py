@@ -13,18 +13,19 @@ COMMAND = [os.environ["PROGRAM"], "arena", "-n", "20000000"]
 
 open("arena", "w").write(ALONE)
 open("out.csv", "w").write("old")
+os.symlink("out.csv", "link.csv")
 NAMES = sorted(os.listdir())
 
 
 def expect_nothing_changed():
     assert sorted(os.listdir()) == NAMES, os.listdir()
-    assert open("out.csv").read() == "old"
+    assert open("out.csv").read() == "old" and os.readlink("link.csv") == "out.csv"
 
 
-def expect_clean_stop(arena, number=signal.SIGINT, follow=[], after=0.0):
+def expect_clean_stop(arena, number=signal.SIGINT, follow=[], after=0.0, trace="out.csv"):
     open("arena", "w").write(arena)
     run = subprocess.Popen(
-        [*COMMAND, "-t", "out.csv", *(f"--follow={name}" for name in follow)],
+        [*COMMAND, "-t", trace, *(f"--follow={name}" for name in follow)],
         preexec_fn=lambda: signal.signal(number, signal.SIG_DFL),
         stdout=subprocess.PIPE,
         stderr=subprocess.STDOUT,
@@ -38,7 +39,7 @@ def expect_clean_stop(arena, number=signal.SIGINT, follow=[], after=0.0):
     said = run.communicate()[0].decode()
     seconds = time.monotonic() - sent
     assert seconds < 2, f"following {follow}, it took {seconds:.1f} s to stop, and said {said!r}"
-    assert (run.returncode, said) == (-number, 'tortoises: "out.csv": it was stopped\n'), said
+    assert (run.returncode, said) == (-number, f'tortoises: "{trace}": it was stopped\n'), said
     expect_nothing_changed()
 
 
@@ -54,6 +55,7 @@ expect_nothing_changed()
 for number in [signal.SIGHUP, signal.SIGINT, signal.SIGTERM]:
     expect_clean_stop(ALONE, number)
     expect_clean_stop(CLASS, number, follow=["moth-001"], after=0.5)
+    expect_clean_stop(CLASS, number, after=0.3, trace="link.csv")
 
 # How long a tick takes, and how much it writes, have nothing to do with each other.
 rng = random.Random(1)
