@@ -83,4 +83,10 @@ None.
   picture can't.
 - Ctrl-C, SIGTERM or SIGHUP stops a trace within a second or two, however few are followed. It says
   `"out.csv": it was stopped` only if the older file is as it was. Once the new trace is in place, a
-  signal just ends the program.
+  signal just ends the program, as it does if the trace goes to a pipe, a device or a standard stream.
+- If a stop takes over a fifth of a second, as with a million tortoises, a second Ctrl-C kills the
+  program and may leave a hidden file. The next save under that name removes it.
+- An output that's named by a symbolic link replaces the file that the link leads to, and the link
+  stays. "It was stopped" names the link.
+- A signal while the picture is saved ends the program in silence. It leaves the older picture or the
+  new one, and nothing else.

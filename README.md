@@ -236,7 +236,10 @@ and writing the reports and the picture are only tested, and nothing is proved a
   each agree with a plain version that's kept in the tests. test/class.py checks the class's outputs
   against those from an untuned build of the same rules.
 - Every wall that stops a step forward is felt on its own side.
-- Neither output replaces the other or the arena file, and a trace that's cut short leaves nothing.
+- Neither output replaces the other or the arena file, and a picture that's refused before the run
+  costs no file.
+- A trace that's cut short leaves the older file and nothing else, even if it's named by a link. A
+  signal stops it within two seconds, and it's said to be stopped only if the older file is as it was.
 - Reading arena files, writing the summary, and a picture's lamps, rings and crosses.
 
 ## What's checked as it runs

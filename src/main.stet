@@ -103,7 +103,7 @@ fn run(options: Options) {
   while not session.is_over() { session.advance() }
 
   if options.picture is some(file) and edit session.picture is some(picture) {
-    io.save(file.path(), picture.finish(session.world))
+    saving.save(file.path(), picture.finish(session.world))
   }
 
   session.story.finish(session.world)

@@ -64,25 +64,28 @@ fn Desk.save(edit self, path: Path, edit session: Session) {
   })
 }
 
+// A pipe or a device can't be written while the world runs, and any link may lead to one.
+fn Desk.save_in_turns(edit self, path: Path, edit session: Session) {
+  io.save_or_print(path, add => {
+    add(trace_file.header)
+    var pages = List.filled(typists, Page())
+    while @fill(edit pages, edit session) {
+      for page in pages { add(page.text()) }
+      if not tasks.yield_now() { fail io.error(path, :canceled) }
+    }
+  })
+}
+
 pub fn run(edit session: Session, take tracer: Tracer, path: Path) {
   tapes = List.filled(typists, Tape())
   var desk = Desk { tracer, taping: tapes, taped: tapes }
-  if is_plain_file(path) {
-    older = io.stat(path)
-    saving.stoppable(() => desk.save(path, edit session)) catch Stopped(stopped) {
-      // A pupil takes this message to mean that the older trace is still there.
-      if io.stat(path) == older { fail io.error(path, :canceled) }
-      fail stopped
-    }
+  saving.stoppable(path, () => if is_plain_file(path) {
+    desk.save(path, edit session)
   } else {
-    // A pipe, a device or a link to one can't be written while the world runs.
-    io.save_or_print(path, add => {
-      add(trace_file.header)
-      var pages = List.filled(typists, Page())
-      while desk.fill(edit pages, edit session) {
-        for page in pages { add(page.text()) }
-      }
-    })
+    desk.save_in_turns(path, edit session)
+  }) catch Stopped { is_file_unchanged: true, .. } {
+    // A pupil takes this message to mean that the older trace is still there.
+    fail io.error(path, :canceled)
   }
 }
 

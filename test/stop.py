@@ -70,3 +70,17 @@ for side, mix, count in [
     names = [f"moth-{number:0{len(str(count))}}" for number in range(1, count + 1)]
     for follow in [names[:1], rng.sample(names, 12), []]:
         expect_clean_stop(arena, follow=follow, after=0.2)
+
+# A signal ends a trace to a pipe at once and in silence, even if nobody is reading. So it does one
+# to standard output, even if that's a file.
+open("arena", "w").write(CLASS)
+os.mkfifo("pipe")
+os.symlink("pipe", "to_pipe")
+for trace, written in [("pipe", "pipe"), ("to_pipe", "pipe"), ("/dev/stdout", "printed")]:
+    with open("printed", "w") as printed:
+        run = subprocess.Popen([*COMMAND, "-t", trace], stdout=printed, stderr=subprocess.PIPE)
+    with open(written) as rows:
+        while not rows.read(1):
+            assert run.poll() is None, run.stderr.read()
+        run.terminate()
+        assert run.communicate(timeout=2) == (None, b"") and run.returncode == -signal.SIGTERM
