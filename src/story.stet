@@ -5,7 +5,8 @@ import ./page { Page, Phrase, number_size }
 import ./rows { all_lanes }
 import ./seating { lane_of, squad_of }
 import ./steering { Steering }
-import ./turns { Reader, Turn, Turns, smallest_told }
+import ./turn_log { Entry, Reader }
+import ./turns { Turns, smallest_told }
 import ./wiring { Wiring }
 import ./wiring_text { link_text }
 import ./world { World }
@@ -111,14 +112,21 @@ data Notice { change: Change, line: Phrase }
 data Notices { untold: [Notice], id: Size, wiring: Size }
 
 inline fn Notices.add_before(edit self, tick: Int, edit page: Page) {
-  while @untold.first() is some(notice) and notice.change.after < tick {
-    if notice.change.concerns(@id, @wiring) {
-      page.make_room(notice.line.size)
-      page.add_phrase(notice.line)
-    }
+  while @untold.first() is some(notice) and notice.change.after < tick { @add_next(edit page) }
+}
 
-    @untold = @untold[1..]
+inline fn Notices.add_rest(edit self, edit page: Page) {
+  while not @untold.is_empty() { @add_next(edit page) }
+}
+
+inline fn Notices.add_next(edit self, edit page: Page) {
+  notice = @untold[0]
+  if notice.change.concerns(@id, @wiring) {
+    page.make_room(notice.line.size)
+    page.add_phrase(notice.line)
   }
+
+  @untold = @untold[1..]
 }
 
 // Returns the page with just one tortoise's story on it.
@@ -133,15 +141,19 @@ simd fn told(
   page.make_room(name.size + 2 * line_size)
   page.add("What turned {name}:\n")
   var has_turned = false
-  while log.next_turn() is some(turn) {
+  while log.next_entry() is some(entry) {
     has_turned = true
-    notices.add_before(if turn.is_total() { Int.max_value() } else { turn.first_tick }, edit page)
-    add_heading(edit page, turn)
-    while log.next_item() is some(percent) {
+    match entry.kind {
+      :turn(first_tick, _) => notices.add_before(first_tick, edit page)
+      :total => notices.add_rest(edit page)
+    }
+
+    add_heading(edit page, entry)
+    while log.next_percent() is some(percent) {
       page.make_room(line_size)
       page.add_phrase(shares[percent])
       first_link = page.size
-      while log.next_item() is some(rein) {
+      while log.next_rein() is some(rein) {
         page.make_room(links[rein].size)
         page.add_phrase(links[rein])
       }
@@ -151,7 +163,7 @@ simd fn told(
     }
   }
 
-  notices.add_before(Int.max_value(), edit page)
+  notices.add_rest(edit page)
   page.make_room(line_size)
   if not has_turned {
     page.add("  It made no turn of {smallest_told / degree} degrees or more.\n")
@@ -161,18 +173,19 @@ simd fn told(
   page
 }
 
-inline fn add_heading(edit page: Page, turn: Turn) {
+inline fn add_heading(edit page: Page, entry: Entry) {
   page.make_room(line_size)
-  if turn.is_total() {
-    page.add("  smaller turns in all")
-  } else {
-    page.add("  ticks ")
-    page.add_number(turn.first_tick)
-    page.add(" to ")
-    page.add_number(turn.last_tick)
+  match entry.kind {
+    :turn(first_tick, last_tick) => {
+      page.add("  ticks ")
+      page.add_number(first_tick)
+      page.add(" to ")
+      page.add_number(last_tick)
+    }
+    :total => page.add("  smaller turns in all")
   }
 
-  if turn.degrees_clockwise < 0 { page.add(": left ") } else { page.add(": right ") }
-  page.add_number(turn.degrees_clockwise.abs())
+  if entry.degrees_clockwise < 0 { page.add(": left ") } else { page.add(": right ") }
+  page.add_number(entry.degrees_clockwise.abs())
   page.add(" degrees\n")
 }
