@@ -3,12 +3,8 @@ import cli
 import io
 import system
 import ./arena_file
-import ./picture { Picture }
 import ./saving { Stopped }
-import ./session { Session }
-import ./stages { Stages }
-import ./story { Story }
-import ./summary { Summary }
+import ./session { Plan, Session }
 import ./trace_file { Tracer }
 import ./tracing
 import ./words { Mistake }
@@ -76,42 +72,44 @@ fn refuse_overwriting(options: Options) {
   }
 }
 
+fn plan_for(world: World, options: Options) -> Plan {
+  Plan {
+    ticks: options.ticks,
+    followed: followed_ids(world, options.follow),
+    has_story: options.explain,
+    has_stages: options.stages,
+    has_picture: options.picture is not none,
+  }
+}
+
 fn run(options: Options) {
   refuse_overwriting(options)
   world = World(arena_file.parse(io.read_text(options.arena.path()), options.seed))
-  followed = followed_ids(world, options.follow)
+  plan = plan_for(world, options)
   if options.picture is some(file) { saving.rehearse(file.path()) }
 
-  summary = Summary(world)
-  var session = Session {
-    last_tick: options.ticks,
-    stages: if options.stages { Stages(summary, world) } else { none },
-    summary,
-    story: Story(world, if options.explain { followed } else { [] }),
-    picture: options.picture.map(_ => Picture(world, followed, options.ticks)),
-    world,
-  }
-
+  var session = Session(world, plan)
   if options.trace is some(file) {
-    tracer = Tracer(session.world, followed)
+    tracer = Tracer(session.world, session.plan.followed)
     tracing.run(edit session, tracer, file.path())
 
     // Only now that the trace exists can the disk say whether the picture's name leads to it.
     refuse_overwriting(options)
   }
 
-  while not session.is_over() { session.advance() }
-
-  if options.picture is some(file) and edit session.picture is some(picture) {
-    saving.save(file.path(), picture.finish(session.world))
+  session.finish()
+  if options.picture is some(file) and session.take_picture() is some(png) {
+    saving.save(file.path(), png)
   }
 
-  session.story.finish(session.world)
-  session.end_stage()
+  print_reports(session)
+}
+
+fn print_reports(session: Session) {
   io.with_stdout(add => {
-    session.story.tell(session.world, add)
-    add(session.summary.text(session.world, followed))
-    if session.stages is some(stages) { add(stages.text) }
+    session.tell_story(add)
+    add(session.summary_text())
+    add(session.stages_text())
   })
 
   warn_of_blocked_puts(session.world)
