@@ -3,10 +3,8 @@ import cli
 import io
 import system
 import ./arena_file
-import ./saving { Stopped }
+import ./saving { Clash, Files, Stopped }
 import ./session { Plan, Session }
-import ./trace_file { Tracer }
-import ./tracing
 import ./words { Mistake }
 import ./world { World }
 
@@ -52,26 +50,6 @@ fn followed_ids(world: World, names: [Text]) -> List<Size> {
   ids
 }
 
-// A file that doesn't exist yet can only be known by how its name is spelled.
-fn leads_to(path: Path, file: Path) -> Bool {
-  if io.exists(file) { io.is_same_file(path, file) } else { io.is_within(path, file) }
-}
-
-fn refuse_overwriting(options: Options) {
-  if options.picture is some(picture) and io.is_same_file(picture.path(), options.arena.path()) {
-    fail BadOption { message: "the picture would overwrite the arena file" }
-  }
-
-  trace = options.trace else return
-  if io.is_same_file(trace.path(), options.arena.path()) {
-    fail BadOption { message: "the trace would overwrite the arena file" }
-  }
-
-  if options.picture is some(picture) and leads_to(picture.path(), trace.path()) {
-    fail BadOption { message: "the picture would overwrite the trace" }
-  }
-}
-
 fn plan_for(world: World, options: Options) -> Plan {
   Plan {
     ticks: options.ticks,
@@ -82,27 +60,45 @@ fn plan_for(world: World, options: Options) -> Plan {
   }
 }
 
-fn run(options: Options) {
-  refuse_overwriting(options)
-  world = World(arena_file.parse(io.read_text(options.arena.path()), options.seed))
-  plan = plan_for(world, options)
-  if options.picture is some(file) { saving.rehearse(file.path()) }
+fn files_in(options: Options) -> Files {
+  Files {
+    arena: options.arena.path(),
+    picture: options.picture?.path(),
+    trace: options.trace?.path(),
+  }
+}
 
-  var session = Session(world, plan)
-  if options.trace is some(file) {
-    tracer = Tracer(session.world, session.plan.followed)
-    tracing.run(edit session, tracer, file.path())
+fn run(options: Options) {
+  files = files_in(options)
+  var session = prepare(options, files)
+  run_and_save(edit session, files)
+  print_reports(session)
+}
+
+// Refuses all that can be refused before the first tick, without changing any file.
+fn prepare(options: Options, files: Files) -> Session {
+  files.refuse_clashes()
+  world = World(arena_file.parse(io.read_text(files.arena), options.seed))
+  plan = plan_for(world, options)
+  if files.picture is some(path) { saving.rehearse_picture(path) }
+  Session(world, plan)
+}
+
+fn run_and_save(edit session: Session, files: Files) {
+  if files.trace is some(path) {
+    saving.save_trace(path, edit session) catch Stopped(stop) {
+      report_stopped_trace(path, stop)
+      fail stop
+    }
 
     // Only now that the trace exists can the disk say whether the picture's name leads to it.
-    refuse_overwriting(options)
+    files.refuse_clashes()
   }
 
   session.finish()
-  if options.picture is some(file) and session.take_picture() is some(png) {
-    saving.save(file.path(), png)
+  if files.picture is some(path) and session.take_picture() is some(png) {
+    saving.save_picture(path, png)
   }
-
-  print_reports(session)
 }
 
 fn print_reports(session: Session) {
@@ -122,6 +118,14 @@ fn warn_of_blocked_puts(world: World) {
   }
 }
 
+// A pupil takes "it was stopped" to mean that the older trace is still there. Wording it as an
+// `io.Error` quotes the name as the other messages about files do.
+fn report_stopped_trace(path: Path, stop: Stopped) {
+  if stop.is_file_unchanged {
+    _ = report_error(stop.exit_code, "{io.error(path, :canceled)}")
+  }
+}
+
 fn report_error(exit_code: u8, message: Str) -> u8 {
   io.report(exit_code, "tortoises: {system.unquoted_line(message)}")
 }
@@ -132,6 +136,7 @@ fn main() -> u8 {
     return match failure {
       Mistake(mistake) => report_error(1, "line {mistake.line}: {mistake.message}")
       BadOption(bad) => report_error(2, bad.message)
+      Clash(clash) => report_error(2, clash.message)
       io.Error(reason) => report_error(3, "{reason}")
       Stopped(stopped) => stopped.exit_code
     }

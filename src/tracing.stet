@@ -1,24 +1,33 @@
-// Runs the world while its trace is written. One core runs the world and tapes it, others turn the
-// tapes before those into text, and one more writes the text before that.
-import file_changes
-import io
+// Turns a run into the pages of its trace. One core runs the world and tapes it, while others turn
+// the tapes before those into text.
 import parallel
-import tasks
 import ./page { Page }
-import ./saving { Stopped }
 import ./session { Session }
 import ./tape { Tape }
 import ./trace_file { Tracer }
 
-// This many cores are enough to keep up with the one that writes.
+// This many cores are enough to keep up with the one that saves the pages.
 const typists = 2
 
 // `taping` and `taped` have a tape for each typist.
-type Desk { tracer: Tracer, taping: List<Tape>, taped: List<Tape> }
+pub type Desk { tracer: Tracer, taping: List<Tape>, taped: List<Tape> }
+
+pub fn Desk.new(session: Session) -> Desk {
+  tapes = List.filled(typists, Tape())
+  Desk { tracer: Tracer(session.world, session.plan.followed), taping: tapes, taped: tapes }
+}
+
+// Returns a page for each typist, with just the header on them.
+pub fn header_pages() -> List<Page> {
+  var pages = List.filled(typists, Page())
+  pages[0].make_room(trace_file.header.size)
+  pages[0].add(trace_file.header)
+  pages
+}
 
 // Runs some more ticks, and fills the pages with the rows of those before. Returns false once there
 // are neither.
-fn Desk.fill(edit self, edit pages: [Page], edit session: Session) -> Bool {
+pub fn Desk.fill(edit self, edit pages: [Page], edit session: Session) -> Bool {
   swap(edit @taping, edit @taped)
   if session.is_over() and @taped[0].ticks.is_empty() { return false }
 
@@ -45,52 +54,4 @@ fn record(edit tape: Tape, tracer: Tracer, edit session: Session) {
     session.advance()
     tape.record(session.world, tracer.squads)
   }
-}
-
-fn Desk.save(edit self, path: Path, edit session: Session) {
-  file_changes.save_by_writer(path, (edit out) => {
-    out.add(trace_file.header)
-    var typed = List.filled(typists, Page()), typing = copy typed
-    loop {
-      (_, has_more) = parallel.both_complete(
-        () => for page in typed { out.add(page.text()) },
-        () => @fill(edit typing, edit session),
-      )
-
-      if not has_more { break }
-      if not tasks.yield_now() { fail io.error(path, :canceled) }
-      swap(edit typed, edit typing)
-    }
-  })
-}
-
-// A pipe or a device can't be written while the world runs, and any link may lead to one.
-fn Desk.save_in_turns(edit self, path: Path, edit session: Session) {
-  io.save_or_print(path, add => {
-    add(trace_file.header)
-    var pages = List.filled(typists, Page())
-    while @fill(edit pages, edit session) {
-      for page in pages { add(page.text()) }
-      if not tasks.yield_now() { fail io.error(path, :canceled) }
-    }
-  })
-}
-
-pub fn run(edit session: Session, take tracer: Tracer, path: Path) {
-  tapes = List.filled(typists, Tape())
-  var desk = Desk { tracer, taping: tapes, taped: tapes }
-  saving.stoppable(path, () => if is_plain_file(path) {
-    desk.save(path, edit session)
-  } else {
-    desk.save_in_turns(path, edit session)
-  }) catch Stopped { is_file_unchanged: true, .. } {
-    // A pupil takes this message to mean that the older trace is still there.
-    fail io.error(path, :canceled)
-  }
-}
-
-// A free name counts as one. If the path can't be looked at, saving to it will say why.
-fn is_plain_file(path: Path) -> Bool {
-  found = io.stat_no_follow(path) catch _ { return false }
-  if found is some(stat) { stat.kind is :file } else { true }
 }

@@ -30,7 +30,7 @@ done
 cmp fd.png out.png
 "$PROGRAM" arena --ticks 500 --picture /dev/null | cmp - out
 
-# A long trace is saved in stretches, and loses no row between them.
+# A long trace is the same whether its batches are written while the world runs or between ticks.
 "$PROGRAM" arena --ticks 200000 --trace long.csv > out
 "$PROGRAM" arena --ticks 200000 --trace /dev/fd/3 3>&1 > out | cmp - long.csv
 
