@@ -5,46 +5,8 @@ import server/scenarios {
   start_command, write_file, HostProcess,
 }
 import unix
-
-const corridor = """
-  map
-    ......
-    ######
-    H.....
-  wiring car
-    always -> left_motor 1
-    always -> right_motor 1
-  tortoise ann car at 0 0 facing 90
-  tortoise bob car at 0 2 facing 270 battery 50
-  tortoise cat car at 3 2 battery 0
-  """
-
-// It turns 4 degrees right in ticks 1 to 5, and then the delayed links make that about 10 degrees
-// left.
-const waltz = """
-  map
-    ...
-    ...
-    ...
-  wiring dancer
-    always -> left_motor 0.4
-    battery -> right_motor 0.75 delay 5
-    always -> left_motor -0.65 delay 5
-    always -> lamp 1
-  tortoise dot dancer at 1 1
-  """
-
-fn with_tool(scene: fn()) {
-  scenarios.run(
-    main,
-    autostart: false,
-    files: [("corridor", corridor), ("waltz", waltz), ("wrong", "map\n.\n?")],
-    scene,
-  )
-}
-
-fn refusal(exit_code: Int, message: Str) -> CommandResult {
-  CommandResult { exit_code, stderr: "tortoises: {message}\n" }
+import ./command/tool {
+  corridor, files_on_disk, make_link, refusal, run_on, traced, waltz, with_tool,
 }
 
 // Ann takes 41 steps to the far wall. Each tick costs 24 of 100,000, and the hutch gives 500.
@@ -102,37 +64,29 @@ test "each turn is explained by its links" with scenarios {
     After 8 ticks:
     """
 
-  with_tool(() => {
-    expect run_command("waltz -n 8 --explain").stdout.starts_with(expected)
-    expect run_command("waltz -n 1 --explain").stdout.contains("no turn of 5 degrees or more")
-  })
+  expect run_on(waltz, "-n 8 --explain").stdout.starts_with(expected)
+  expect run_on(waltz, "-n 1 --explain").stdout.contains("no turn of 5 degrees or more")
 }
 
 test "the trace has a row for each tick" with scenarios {
-  with_tool(() => {
-    expect run_command("waltz -n 6 --trace out.csv").exit_code == 0
-    rows = (read_file("out.csv") else panic("it was saved")).lines().map(row => copy row)
-    expect rows.size == 7 and rows.all(row => row.count(",") == 12)
-    expect rows[1]
-      == "1,dot,1.501,1.475,4.0,99.9,40.0,0.0,100.0,0,4.0,always -> left_motor 0.4,"
-        + "always -> left_motor 0.4 gave 40.0; always -> lamp 1 gave 100.0"
-    expect rows[6].ends_with(
-      ",-25.0,75.0,100.0,0,-10.0,"
-        + "battery -> right_motor 0.75 delay 5; always -> left_motor -0.65 delay 5,"
-        + "always -> left_motor 0.4 gave 40.0; battery -> right_motor 0.75 delay 5 gave 75.0; "
-        + "always -> left_motor -0.65 delay 5 gave -65.0; always -> lamp 1 gave 100.0"
-    )
-  })
+  trace = traced(waltz, 6)
+  rows = trace.lines()
+  expect rows.size == 7 and rows.all(row => row.count(",") == 12)
+  expect rows[1]
+    == "1,dot,1.501,1.475,4.0,99.9,40.0,0.0,100.0,0,4.0,always -> left_motor 0.4,"
+      + "always -> left_motor 0.4 gave 40.0; always -> lamp 1 gave 100.0"
+  expect rows[6].ends_with(
+    ",-25.0,75.0,100.0,0,-10.0,"
+      + "battery -> right_motor 0.75 delay 5; always -> left_motor -0.65 delay 5,"
+      + "always -> left_motor 0.4 gave 40.0; battery -> right_motor 0.75 delay 5 gave 75.0; "
+      + "always -> left_motor -0.65 delay 5 gave -65.0; always -> lamp 1 gave 100.0"
+  )
 }
 
 test "a trace that takes many tapes has each tick once, in order" with scenarios {
   ticks = each(0, 48, 97, 300)
-  with_tool(() => {
-    expect run_command("waltz -n {ticks} --trace out.csv").exit_code == 0
-    trace = read_file("out.csv") else panic("it was saved")
-    expect trace.lines()[1..].map(row => row.cut(',').0.to_int() else 0)
-      == List.filled_by(ticks, tick => tick + 1)
-  })
+  expect traced(waltz, ticks).lines()[1..].map(row => row.cut(',').0.to_int() else 0)
+    == List.filled_by(ticks, tick => tick + 1)
 }
 
 test "the trace overwrites neither the arena file nor the picture" with scenarios {
@@ -141,12 +95,6 @@ test "the trace overwrites neither the arena file nor the picture" with scenario
     expect run_command("waltz -t out -p ./out")
       == refusal(2, "the picture would overwrite the trace")
     expect read_file("waltz") == waltz
-  })
-}
-
-fn make_link(target: Path, at: Path) {
-  main_host().edit_disk((edit disk) => {
-    with Fs, Disk, FileInfo, FileControl = edit disk { file_details.make_symlink(target, at) }
   })
 }
 
@@ -180,22 +128,9 @@ test "a run keeps all three of its files or is refused, however they're named" w
 }
 
 test "a turn ends when another source takes the lead" with scenarios {
-  with_tool(() => {
-    write_file("swerve", waltz.replace("right_motor 0.75", "right_motor -0.75"))
-    story = run_command("swerve -n 8 --explain").stdout
-    expect story.contains("ticks 1 to 5: right 20 degrees\n")
-    expect story.contains("ticks 6 to 8: right 15 degrees\n    100%  battery -> right_motor")
-  })
-}
-
-fn run_on(arena: Str, options: Str) -> CommandResult {
-  var result = CommandResult {}
-  with_tool(() => {
-    write_file("a.txt", arena)
-    result = run_command("a.txt {options}")
-  })
-
-  result
+  story = run_on(waltz.replace("right_motor 0.75", "right_motor -0.75"), "-n 8 --explain").stdout
+  expect story.contains("ticks 1 to 5: right 20 degrees\n")
+  expect story.contains("ticks 6 to 8: right 15 degrees\n    100%  battery -> right_motor")
 }
 
 test "a cut and a join each end a turn, in just the tortoises of their wiring" with scenarios {
@@ -354,13 +289,9 @@ test "a mistake in a change is refused, however short the run" with scenarios {
 
 test "the trace doesn't name a link while it's cut, whatever its delay" with scenarios {
   link = "dancer battery -> right_motor"
-  with_tool(() => {
-    write_file("cut", "{waltz}\nafter 7 cut {link}\nafter 9 join {link}")
-    expect run_command("cut -n 11 --trace out.csv").exit_code == 0
-    rows = (read_file("out.csv") else panic("it was saved")).lines().map(row => copy row)
-    expect rows.filter(row => row.contains("battery ->")).map(row => copy row.cut(',').0)
-      == ["6", "7", "10", "11"]
-  })
+  trace = traced("{waltz}\nafter 7 cut {link}\nafter 9 join {link}", 11)
+  expect trace.lines().filter(row => row.contains("battery ->")).map(row => copy row.cut(',').0)
+    == ["6", "7", "10", "11"]
 }
 
 test "a tortoise follows a lamp that's moved, and that begins a stage" with scenarios {
@@ -758,18 +689,6 @@ test "a flat tortoise can be put down, and its links' memories come with it" wit
   expect run_on(arena, "--ticks 40 --stages") == CommandResult { stdout: expected }
 }
 
-// Returns a run's trace.
-fn traced(arena: Str, ticks: Int) -> Text {
-  var trace = ""
-  with_tool(() => {
-    write_file("a.txt", arena)
-    expect run_command("a.txt -n {ticks} -t out.csv").exit_code == 0
-    trace = read_file("out.csv") else panic("it was saved")
-  })
-
-  trace
-}
-
 // Ann drives along the top row. She's across the line between two squares after tick 12.
 test "a put that would land on another tortoise isn't made, and the pupil is told" with scenarios {
   put = "put cat at {each(1, 2)} 0 facing 90"
@@ -975,8 +894,6 @@ test "an arena's mistakes and wrong options are reported before the picture's fo
     expect run_command("waltz -t waltz --picture nowhere/out.png") == run_command("waltz -t waltz")
   })
 }
-
-fn files_on_disk() -> Map<Text, List<u8>> { main_host().edit_disk(disk => disk.files) }
 
 // Returns why a file can't be saved, if it can't.
 fn try_saving(path: Path) -> io.Error? {
