@@ -1,10 +1,12 @@
-// These tests run the real main on a simulated machine.
+// The summary and the exit codes. The other tests of the whole command are in command/, by subject.
 import file_details
-import server/scenarios {
-  CommandResult, becomes_true, main_host, read_file, read_file_bytes, run_command, set_disk_fault,
-  start_command, write_file, HostProcess,
-}
+import io
+import system
 import unix
+import server/scenarios {
+  CommandResult, HostProcess, becomes_true, main_host, read_file, read_file_bytes, run_command,
+  set_disk_fault, start_command, write_file,
+}
 import ./command/tool {
   corridor, files_on_disk, make_link, refusal, run_on, traced, waltz, with_tool,
 }
@@ -52,43 +54,6 @@ test "a picture is saved, but never over the arena file" with scenarios {
   })
 }
 
-test "each turn is explained by its links" with scenarios {
-  expected = """
-    What turned dot:
-      ticks 1 to 5: right 20 degrees
-        100%  always -> left_motor 0.4
-      ticks 6 to 8: left 30 degrees
-         75%  battery -> right_motor 0.75 delay 5
-         25%  always -> left_motor -0.65 delay 5
-
-    After 8 ticks:
-    """
-
-  expect run_on(waltz, "-n 8 --explain").stdout.starts_with(expected)
-  expect run_on(waltz, "-n 1 --explain").stdout.contains("no turn of 5 degrees or more")
-}
-
-test "the trace has a row for each tick" with scenarios {
-  trace = traced(waltz, 6)
-  rows = trace.lines()
-  expect rows.size == 7 and rows.all(row => row.count(",") == 12)
-  expect rows[1]
-    == "1,dot,1.501,1.475,4.0,99.9,40.0,0.0,100.0,0,4.0,always -> left_motor 0.4,"
-      + "always -> left_motor 0.4 gave 40.0; always -> lamp 1 gave 100.0"
-  expect rows[6].ends_with(
-    ",-25.0,75.0,100.0,0,-10.0,"
-      + "battery -> right_motor 0.75 delay 5; always -> left_motor -0.65 delay 5,"
-      + "always -> left_motor 0.4 gave 40.0; battery -> right_motor 0.75 delay 5 gave 75.0; "
-      + "always -> left_motor -0.65 delay 5 gave -65.0; always -> lamp 1 gave 100.0"
-  )
-}
-
-test "a trace that takes many tapes has each tick once, in order" with scenarios {
-  ticks = each(0, 48, 97, 300)
-  expect traced(waltz, ticks).lines()[1..].map(row => row.cut(',').0.to_int() else 0)
-    == List.filled_by(ticks, tick => tick + 1)
-}
-
 test "the trace overwrites neither the arena file nor the picture" with scenarios {
   with_tool(() => {
     expect run_command("waltz -t waltz") == refusal(2, "the trace would overwrite the arena file")
@@ -125,12 +90,6 @@ test "a run keeps all three of its files or is refused, however they're named" w
       expect read_file_bytes(picture) is some(file) and file[1..4] == "PNG".bytes
     }
   })
-}
-
-test "a turn ends when another source takes the lead" with scenarios {
-  story = run_on(waltz.replace("right_motor 0.75", "right_motor -0.75"), "-n 8 --explain").stdout
-  expect story.contains("ticks 1 to 5: right 20 degrees\n")
-  expect story.contains("ticks 6 to 8: right 15 degrees\n    100%  battery -> right_motor")
 }
 
 test "a cut and a join each end a turn, in just the tortoises of their wiring" with scenarios {
@@ -285,13 +244,6 @@ test "a mistake in a change is refused, however short the run" with scenarios {
   )
 
   expect run_on(arena + changes, "--ticks {each(0, 5)}") == refusal(1, message)
-}
-
-test "the trace doesn't name a link while it's cut, whatever its delay" with scenarios {
-  link = "dancer battery -> right_motor"
-  trace = traced("{waltz}\nafter 7 cut {link}\nafter 9 join {link}", 11)
-  expect trace.lines().filter(row => row.contains("battery ->")).map(row => copy row.cut(',').0)
-    == ["6", "7", "10", "11"]
 }
 
 test "a tortoise follows a lamp that's moved, and that begins a stage" with scenarios {
@@ -712,161 +664,6 @@ test "two tortoises can swap places" with scenarios {
   swapped = corridor.replace("bob car at 0", "bob car at 3").replace("cat car at 3", "cat car at 0")
   expect traced("{corridor}\n{puts}", 20) == traced(swapped, 20)
   expect run_on("{corridor}\n{puts}", "-n 20") == run_on(swapped, "-n 20")
-}
-
-const moths: [u8] = embed "../arenas/moths.txt"
-
-test "a flashing lamp doesn't hide a tortoise's turn toward it" with scenarios {
-  var arena = moths.utf8_lossy(), story = "What turned fond:\n"
-  for tick in 5..400 by 5 {
-    change = "lamp {if tick % 10 == 0 { "on" } else { "off" }} 12 7"
-    arena.add("after {tick} {change}\n")
-    story.add("  after tick {tick}: {change}\n")
-  }
-
-  ending = """
-      smaller turns in all: left 42 degrees
-        100%  left_eye -> left_motor -0.7
-
-    After 400 ticks:
-    tortoise  wiring  squares  bumps  ticks charging  battery
-    fond      braked       15      0               0      96%
-
-    On average:
-    wiring    still going  squares  bumps  ticks charging  battery
-    braked    1 of 1            15      0               0      96%
-    crossed   1 of 1            20      3               0      96%
-    straight  1 of 1            19      2               0      96%
-
-    """
-
-  expect run_on(arena, "--ticks 400 --follow fond --explain")
-    == CommandResult { stdout: story + ending }
-}
-
-test "two nerves that take turns to lead share the blame for a spin" with scenarios {
-  arena = """
-    map
-      ...
-      ...
-      ...
-    wiring w
-      nerve tick
-      nerve tock
-      always -> tick 1
-      tick -> tick -1
-      tick -> tock 1
-      tick -> left_motor 0.2
-      tick -> right_motor -0.2
-      tock -> left_motor 0.2
-      tock -> right_motor -0.2
-    tortoise a w at 1 1
-    """
-
-  expected = """
-    What turned a:
-      smaller turns in all: right 7996 degrees
-         50%  tick -> left_motor 0.2 and tick -> right_motor -0.2
-         50%  tock -> left_motor 0.2 and tock -> right_motor -0.2
-
-    After 2,000 ticks:
-    tortoise  wiring  squares  bumps  ticks charging  battery
-    a         w             0      0               0      85%
-
-    On average:
-    wiring  still going  squares  bumps  ticks charging  battery
-    w       1 of 1             0      0               0      85%
-
-    """
-
-  expect run_on(arena, "--ticks 2000 --explain") == CommandResult { stdout: expected }
-}
-
-test "smaller turns are told once they come to 5 degrees before rounding" with scenarios {
-  arena = """
-    map
-      .....
-      .....
-    wiring whole
-      always -> left_motor 0.01
-    wiring short
-      always -> left_motor 0.01
-    tortoise ann whole at 0 1
-    tortoise bob short at 4 1
-    after 25 lamp on 2 0
-    after 49 cut short always -> left_motor
-    """
-
-  expected = """
-    What turned ann:
-      after tick 25: lamp on 2 0
-      smaller turns in all: right 5 degrees
-        100%  always -> left_motor 0.01
-
-    What turned bob:
-      after tick 25: lamp on 2 0
-      after tick 49: cut short always -> left_motor
-      It made no turn of 5 degrees or more.
-
-    After 50 ticks:
-    tortoise  wiring  squares  bumps  ticks charging  battery
-    ann       whole         0      0               0     100%
-    bob       short         0      0               0     100%
-
-    On average:
-    wiring  still going  squares  bumps  ticks charging  battery
-    short   1 of 1             0      0               0     100%
-    whole   1 of 1             0      0               0     100%
-
-    """
-
-  expect run_on(arena, "--ticks 50 --explain") == CommandResult { stdout: expected }
-}
-
-test "smaller turns come after the turns and changes, left before right" with scenarios {
-  arena = """
-    map
-      .....
-      .....
-      .....
-    wiring w
-      always -> left_motor 0.1
-      battery -> right_motor 0.2
-    tortoise ann w at 2 1
-    after 0 cut w battery -> right_motor
-    after 3 lamp on 0 0
-    after 6 lamp off 0 0
-    after 16 join w battery -> right_motor
-    after 20 lamp on 0 0
-    after 24 lamp off 0 0
-    """
-
-  expected = """
-    What turned ann:
-      after tick 0: cut w battery -> right_motor
-      after tick 3: lamp on 0 0
-      after tick 6: lamp off 0 0
-      ticks 7 to 16: right 10 degrees
-        100%  always -> left_motor 0.1
-      after tick 16: join w battery -> right_motor
-      after tick 20: lamp on 0 0
-      after tick 24: lamp off 0 0
-      smaller turns in all: left 11 degrees
-        100%  battery -> right_motor 0.2
-      smaller turns in all: right 6 degrees
-        100%  always -> left_motor 0.1
-
-    After 28 ticks:
-    tortoise  wiring  squares  bumps  ticks charging  battery
-    ann       w             0      0               0     100%
-
-    On average:
-    wiring  still going  squares  bumps  ticks charging  battery
-    w       1 of 1             0      0               0     100%
-
-    """
-
-  expect run_on(arena, "--ticks 28 --explain") == CommandResult { stdout: expected }
 }
 
 test "a mistyped picture folder doesn't cost the older trace" with scenarios {
