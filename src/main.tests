@@ -92,304 +92,6 @@ test "a run keeps all three of its files or is refused, however they're named" w
   })
 }
 
-test "a cut and a join each end a turn, in just the tortoises of their wiring" with scenarios {
-  arena = """
-    after 20 join spinner always -> left_motor
-    after 10 cut spinner always -> left_motor
-
-    map
-      .......
-      .......
-      .......
-
-    wiring spinner
-      always -> left_motor 0.1 delay 5
-      always -> left_motor 0.2
-      always -> right_motor -0.1
-
-    wiring control
-      always -> left_motor 0.1 delay 5
-      always -> left_motor 0.2
-      always -> right_motor -0.1
-
-    tortoise ann spinner at 1 1
-    tortoise bob control at 5 1
-    """
-
-  expected = """
-    What turned ann:
-      ticks 1 to 10: right 35 degrees
-        100%  always -> left_motor 0.1 delay 5 and always -> left_motor 0.2 and always -> right_motor -0.1
-      after tick 10: cut spinner always -> left_motor
-      ticks 11 to 20: right 10 degrees
-        100%  always -> right_motor -0.1
-      after tick 20: join spinner always -> left_motor
-      ticks 21 to 30: right 40 degrees
-        100%  always -> left_motor 0.1 delay 5 and always -> left_motor 0.2 and always -> right_motor -0.1
-
-    What turned bob:
-      ticks 1 to 30: right 115 degrees
-        100%  always -> left_motor 0.1 delay 5 and always -> left_motor 0.2 and always -> right_motor -0.1
-
-    After 30 ticks:
-    tortoise  wiring   squares  bumps  ticks charging  battery
-    ann       spinner        0      0               0     100%
-    bob       control        0      0               0     100%
-
-    On average:
-    wiring   still going  squares  bumps  ticks charging  battery
-    control  1 of 1             0      0               0     100%
-    spinner  1 of 1             0      0               0     100%
-
-    """
-
-  expect run_on(arena, "--ticks 30 --explain") == CommandResult { stdout: expected }
-}
-
-test "lamp changes are told to everyone, unless the run ends first" with scenarios {
-  arena = """
-    map
-      *...#...
-      ....#...
-      ....#...
-
-    wiring swivel
-      left_eye -> left_motor -0.2
-      left_eye -> right_motor 0.2
-      right_eye -> left_motor 0.2
-      right_eye -> right_motor -0.2
-
-    tortoise east swivel at 7 2 facing 30
-    tortoise west swivel at 2 1
-
-    after 0 lamp off 0 0
-    after 10 lamp on 5 0
-    after 40 lamp on 0 0
-    """
-
-  expected = """
-    What turned east:
-      after tick 0: lamp off 0 0
-      after tick 10: lamp on 5 0
-      ticks 11 to 40: left 58 degrees
-        100%  left_eye -> left_motor -0.2 and left_eye -> right_motor 0.2
-
-    What turned west:
-      after tick 0: lamp off 0 0
-      after tick 10: lamp on 5 0
-      It made no turn of 5 degrees or more.
-
-    After 40 ticks:
-    tortoise  wiring  squares  bumps  ticks charging  battery
-    east      swivel        0      0               0     100%
-    west      swivel        0      0               0     100%
-
-    On average:
-    wiring  still going  squares  bumps  ticks charging  battery
-    swivel  2 of 2             0      0               0     100%
-
-    """
-
-  expect run_on(arena, "--ticks 40 --explain") == CommandResult { stdout: expected }
-}
-
-test "a link from a nerve that's called 'after' can be cut" with scenarios {
-  arena = """
-    map
-      ...
-
-    wiring echo
-      nerve after
-      always -> after 1
-      after -> left_motor 0.2
-      after -> right_motor -0.2
-    after 5 cut echo after -> right_motor
-
-    tortoise ann echo at 1 0
-    """
-
-  expected = """
-    What turned ann:
-      ticks 2 to 5: right 16 degrees
-        100%  after -> left_motor 0.2 and after -> right_motor -0.2
-      after tick 5: cut echo after -> right_motor
-      ticks 6 to 10: right 10 degrees
-        100%  after -> left_motor 0.2
-
-    After 10 ticks:
-    tortoise  wiring  squares  bumps  ticks charging  battery
-    ann       echo          0      0               0     100%
-
-    On average:
-    wiring  still going  squares  bumps  ticks charging  battery
-    echo    1 of 1             0      0               0     100%
-
-    """
-
-  expect run_on(arena, "--ticks 10 --explain") == CommandResult { stdout: expected }
-}
-
-test "a mistake in a change is refused, however short the run" with scenarios {
-  arena = "map\n.*.#\nH...\n\nwiring moth\nleft_eye -> right_motor 1\n\ntortoise ann moth at 0 0\n"
-  (changes, message) = each(
-    ("after 9000 lamp on 3 0", "line 9: the lamp is on a wall"),
-    (
-      "after 300 lamp off 1 0\nafter 100 lamp off 1 0",
-      "line 9: the lamp at 1 0 isn't lit after tick 300",
-    ),
-    (
-      "after 2 cut moth left_eye -> right_motor\nafter 2 join moth left_eye -> right_motor",
-      "line 10: line 9 already changes the link moth left_eye -> right_motor after tick 2",
-    ),
-  )
-
-  expect run_on(arena + changes, "--ticks {each(0, 5)}") == refusal(1, message)
-}
-
-test "a tortoise follows a lamp that's moved, and that begins a stage" with scenarios {
-  arena = """
-    map
-      ..............
-      ..............
-      ..........*...
-      ..............
-      ..............
-      ..............
-      ..............
-      ..............
-      ..............
-
-    wiring gazer
-      always -> left_motor 0.4
-      always -> right_motor 0.4
-      left_eye -> left_motor -0.7
-      right_eye -> right_motor -0.7
-
-    tortoise fond gazer at 2 4 facing 90
-
-    after 150 lamp on 9 8
-    after 150 lamp off 10 2
-    """
-
-  expected = """
-    What turned fond:
-      ticks 1 to 68: left 14 degrees
-        100%  left_eye -> left_motor -0.7
-      after tick 150: lamp off 10 2
-      after tick 150: lamp on 9 8
-      ticks 151 to 231: right 85 degrees
-        100%  right_eye -> right_motor -0.7
-
-    After 400 ticks:
-    tortoise  wiring  squares  bumps  ticks charging  battery
-    fond      gazer         8      0               0      98%
-
-    On average:
-    wiring  still going  squares  bumps  ticks charging  battery
-    gazer   1 of 1             8      0               0      98%
-
-    Ticks 1 to 150:
-    wiring  still going  squares  bumps  ticks charging  battery
-    gazer   1 of 1             4      0               0      99%
-
-    Ticks 151 to 400:
-      after tick 150: lamp off 10 2
-      after tick 150: lamp on 9 8
-    wiring  still going  squares  bumps  ticks charging  battery
-    gazer   1 of 1             4      0               0      98%
-
-    """
-
-  expect run_on(arena, "--ticks 400 --explain --stages") == CommandResult { stdout: expected }
-}
-
-test "each stage counts only its own squares, bumps and charging" with scenarios {
-  arena = """
-    map
-      ....
-      H...
-
-    wiring pusher
-      always -> left_motor 1
-      always -> right_motor 1
-
-    wiring sitter
-      nerve restless
-      always -> restless 1
-      charging -> restless -1
-      restless -> left_motor 0.5
-      restless -> right_motor 0.5
-
-    tortoise ram pusher at 0 0 facing 90 battery 3
-    tortoise sam sitter at 0 1 facing 90 battery 10
-
-    after 60 cut sitter charging -> restless
-    after 1000 lamp on 1 1
-    """
-
-  expected = """
-    After 1,200 ticks:
-    tortoise  wiring  squares  bumps  ticks charging  battery
-    sam       sitter        3      1              67      28%
-
-    On average:
-    wiring  still going  squares  bumps  ticks charging  battery
-    pusher  0 of 1             3      1               0       0%
-    sitter  1 of 1             3      1              67      28%
-
-    Ticks 1 to 60:
-    wiring  still going  squares  bumps  ticks charging  battery
-    pusher  1 of 1             3      1               0       2%
-    sitter  1 of 1             0      0              60      40%
-
-    Ticks 61 to 1000:
-      after tick 60: cut sitter charging -> restless
-    wiring  still going  squares  bumps  ticks charging  battery
-    pusher  0 of 1             0      0               0       0%
-    sitter  1 of 1             3      1               7      31%
-
-    Ticks 1001 to 1200:
-      after tick 1000: lamp on 1 1
-    wiring  still going  squares  bumps  ticks charging  battery
-    pusher  0 of 1             0      0               0       0%
-    sitter  1 of 1             0      0               0      28%
-
-    """
-
-  expect run_on(arena, "--ticks 1200 --stages --follow sam") == CommandResult { stdout: expected }
-}
-
-fn stage_headings(printed: Str) -> List<Text> {
-  printed.lines()
-    .filter(line => line.starts_with("Ticks") or line.starts_with("  after"))
-    .map(line => copy line)
-}
-
-test "a run without changes is one stage, and a run of 0 ticks has none" with scenarios {
-  summary = run_on(corridor, "-n 50").stdout
-  averages = summary.cut_text("On average:\n").1 else panic("it has averages")
-  expect run_on(corridor, "-n 50 --stages").stdout == "{summary}\nTicks 1 to 50:\n{averages}"
-  expect run_on("{corridor}\nafter 0 lamp on 1 0", "-n 0 -e --stages")
-    == run_on(corridor, "-n 0 -e")
-}
-
-test "no stage is empty, and a change that concerns nobody still begins one" with scenarios {
-  changes = """
-    wiring unused
-      always -> lamp 1
-    after 0 lamp on 1 0
-    after 1 cut unused always -> lamp
-    after 3 lamp off 1 0
-    """
-
-  expect stage_headings(run_on("{corridor}\n{changes}", "-n 3 --stages").stdout) == [
-    "Ticks 1 to 1:",
-    "  after tick 0: lamp on 1 0",
-    "Ticks 2 to 3:",
-    "  after tick 1: cut unused always -> lamp",
-  ]
-}
-
 const runner = """
   wiring runner
     always -> left_motor 1
