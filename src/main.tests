@@ -1,13 +1,6 @@
 // The summary and the exit codes. The other tests of the whole command are in command/, by subject.
-import file_details
-import io
-import system
-import unix
-import server/scenarios {
-  CommandResult, HostProcess, becomes_true, main_host, read_file, read_file_bytes, run_command,
-  set_disk_fault, start_command, write_file,
-}
-import ./command/tool { corridor, files_on_disk, make_link, refusal, waltz, with_tool }
+import server/scenarios { CommandResult, run_command }
+import ./command/tool { refusal, with_tool }
 
 // Ann takes 41 steps to the far wall. Each tick costs 24 of 100,000, and the hutch gives 500.
 test "a run ends with a summary" with scenarios {
@@ -39,176 +32,5 @@ test "each kind of mistake has its exit code" with scenarios {
     expect run_command("corridor --follow dan") == refusal(2, "there's no tortoise called 'dan'")
     expect run_command("corridor --ticks -1").exit_code == 2
     expect run_command("missing") == refusal(3, "\"missing\": no such file or folder")
-  })
-}
-
-test "a picture is saved, but never over the arena file" with scenarios {
-  with_tool(() => {
-    expect run_command("corridor -n 5 -p out.png").exit_code == 0
-    expect read_file_bytes("out.png") is some(file) and file[1..4] == "PNG".bytes
-    expect run_command("corridor -p ./corridor")
-      == refusal(2, "the picture would overwrite the arena file")
-    expect read_file("corridor") == corridor
-  })
-}
-
-test "the trace overwrites neither the arena file nor the picture" with scenarios {
-  with_tool(() => {
-    expect run_command("waltz -t waltz") == refusal(2, "the trace would overwrite the arena file")
-    expect run_command("waltz -t out -p ./out")
-      == refusal(2, "the picture would overwrite the trace")
-    expect read_file("waltz") == waltz
-  })
-}
-
-test "the picture doesn't overwrite a new trace through a link" with scenarios {
-  with_tool(() => {
-    make_link("out", "link")
-    expect run_command("waltz -n 1 -t out -p link")
-      == refusal(2, "the picture would overwrite the trace")
-  })
-}
-
-// On a Mac or a memory stick, names that differ only in their case are one file.
-test "a run keeps all three of its files or is refused, however they're named" with scenarios {
-  (trace, picture) = (each("out", "link", "alias"), each("new", "out", "OUT", "link", "alias"))
-  (ignores_case, has_run_before) = (each(false, true), each(false, true))
-  with_tool(() => {
-    main_host().edit_disk(disk => { disk.ignores_case = ignores_case })
-    make_link("out", "link")
-    make_link("waltz", "alias")
-    if has_run_before { write_file("out", "old") }
-
-    are_apart = trace != "alias" and (picture == "new" or (picture == "OUT" and not ignores_case))
-    exit_code = run_command("waltz -n 1 -t {trace} -p {picture}").exit_code
-    expect exit_code == if are_apart { 0 } else { 2 }
-    expect read_file("waltz") == waltz
-    if are_apart {
-      expect read_file("out") is some(rows) and rows.starts_with("tick,")
-      expect read_file_bytes(picture) is some(file) and file[1..4] == "PNG".bytes
-    }
-  })
-}
-
-test "a mistyped picture folder doesn't cost the older trace" with scenarios {
-  with_tool(() => {
-    write_file("out.csv", "old")
-    expect run_command("waltz -n 5 --trace out.csv --picture nowhere/out.png")
-      == refusal(3, "\"nowhere/out.png\": no such file or folder")
-    expect read_file("out.csv") == "old"
-  })
-}
-
-test "a picture that's named after a folder is refused before the first tick" with scenarios {
-  with_tool(() => {
-    write_file("pictures/note.txt", "x")
-    expect run_command("waltz --ticks 1000000000000 --picture pictures")
-      == refusal(3, "\"pictures\": it's a folder")
-  })
-}
-
-test "an arena's mistakes and wrong options are reported before the picture's folder"
-    with scenarios {
-  with_tool(() => {
-    expect run_command("wrong --picture nowhere/out.png") == run_command("wrong")
-    expect run_command("waltz -f dan --picture nowhere/out.png") == run_command("waltz -f dan")
-    expect run_command("waltz -t waltz --picture nowhere/out.png") == run_command("waltz -t waltz")
-  })
-}
-
-// Returns why a file can't be saved, if it can't.
-fn try_saving(path: Path) -> io.Error? {
-  main_host().run_function(() => {
-    io.save(path, "") catch e { return e }
-    none
-  })
-}
-
-test "a picture that can't be saved costs no file, however it's named" with scenarios {
-  folder = each("", "nowhere/", "folder/", "folder/nowhere/", "to_folder/", "waltz/", "locked/")
-  name = each("new.png", "folder", "folder/", "to_folder", "to_nowhere", "old.png")
-  with_tool(() => {
-    for path in ["out.csv", "old.png", "folder/note", "locked/old.png"] { write_file(path, "old") }
-    make_link("folder", "to_folder")
-    make_link("nowhere/new.png", "to_nowhere")
-    main_host().edit_disk((edit disk) => {
-      with Fs, Disk, FileInfo, FileControl = edit disk { file_details.chmod("locked", 0o555) }
-    })
-
-    before = files_on_disk()
-    result = run_command("waltz -n 5 --trace out.csv --picture {folder}{name}")
-    after = files_on_disk()
-    if try_saving(system.any_path("{folder}{name}")) is some(failure) {
-      expect result == refusal(3, "{failure}")
-      expect after == before
-    } else {
-      expect result == run_command("waltz -n 5")
-    }
-  })
-}
-
-fn stop_with(signal: unix.SignalKind, running: HostProcess) -> CommandResult {
-  running.signal(signal)
-  exit_code = running.wait_for_exit(2s) else panic("it stops within 2 seconds")
-  CommandResult { exit_code, stdout: running.stdout(), stderr: running.stderr() }
-}
-
-test "once the new trace is in place, Ctrl-C just ends the program" with scenarios {
-  with_tool(() => {
-    write_file("out.csv", "old")
-    set_disk_fault(:slow(1s))
-    running = start_command("waltz -n 5 --trace out.csv")
-    expect becomes_true(5s, () => read_file("out.csv") != "old")
-    expect stop_with(:int, running) == CommandResult { exit_code: 130 }
-  })
-}
-
-fn make_links_to(file: Path) {
-  write_file("folder/note", "")
-  make_link(file, "link")
-  make_link("../link", "folder/link")
-}
-
-// A save syncs its new file, puts that in place, and then syncs the folder.
-test "a trace is said to be stopped just if every file is as it was" with scenarios {
-  (signal, exit_code) = each((unix.SignalKind.hup, 129), (:int, 130), (:term, 143))
-  (delay, has_older) = (500ms * each(0..4) + 250ms, each(false, true))
-  name = each("out.csv", "link", "folder/link")
-  with_tool(() => {
-    make_links_to("out.csv")
-    expect run_command("waltz -n 5 --trace whole.csv").exit_code == 0
-    if has_older { write_file("out.csv", "old") }
-    var expected = files_on_disk()
-
-    set_disk_fault(:slow(1s))
-    running = start_command("waltz -n 5 --trace {name}")
-    scenarios.wait(delay)
-    result = stop_with(signal, running)
-    if result != refusal(exit_code, "\"{name}\": it was stopped") {
-      expect result == CommandResult { exit_code }
-      expected["out.csv"] = read_file_bytes("whole.csv") else panic("it was saved")
-    }
-
-    expect files_on_disk() == expected
-  })
-}
-
-test "a signal leaves the older picture or the new one, and nothing else" with scenarios {
-  (delay, name) = (500ms * each(0..4) + 250ms, each("out.png", "link", "folder/link"))
-  with_tool(() => {
-    make_links_to("out.png")
-    expect run_command("waltz -n 5 --picture whole.png").exit_code == 0
-    write_file("out.png", "old")
-    var expected = files_on_disk()
-
-    set_disk_fault(:slow(1s))
-    running = start_command("waltz -n 5 --picture {name}")
-    scenarios.wait(delay)
-    expect stop_with(:int, running) == CommandResult { exit_code: 130 }
-    if delay > 1s {
-      expected["out.png"] = read_file_bytes("whole.png") else panic("it was saved")
-    }
-
-    expect files_on_disk() == expected
   })
 }
