@@ -178,3 +178,71 @@ test "smaller turns come after the turns and changes, left before right" with sc
 
   expect run_on(arena, "--ticks 28 --explain") == CommandResult { stdout: expected }
 }
+
+test "motors that differ by less than 1 give no turn" with scenarios {
+  arena = """
+    map
+      .....
+    wiring enough
+      always -> left_motor 0.01
+    wiring slight
+      battery -> left_motor 0.01
+    tortoise ann enough at 1 0
+    tortoise bob slight at 3 0 battery 90
+    """
+
+  expected = """
+    What turned ann:
+      ticks 1 to 100: right 10 degrees
+        100%  always -> left_motor 0.01
+
+    What turned bob:
+      It made no turn of 5 degrees or more.
+
+    After 100 ticks:
+    tortoise  wiring  squares  bumps  ticks charging  battery
+    ann       enough        0      0               0     100%
+    bob       slight        0      0               0      90%
+
+    On average:
+    wiring  still going  squares  bumps  ticks charging  battery
+    enough  1 of 1             0      0               0     100%
+    slight  1 of 1             0      0               0      90%
+
+    """
+
+  expect run_on(arena, "--ticks 100 --explain") == CommandResult { stdout: expected }
+}
+
+test "a tortoise that wavers both ways has a total for each side" with scenarios {
+  arena = """
+    map
+      ...
+      ...
+    wiring waver
+      always -> left_motor 0.1
+      always -> right_motor 0.2 delay 4
+      battery -> left_motor 0.2 delay 8
+      always -> right_motor 0.2 delay 12
+    tortoise wes waver at 1 0
+    """
+
+  expected = """
+    What turned wes:
+      smaller turns in all: left 7 degrees
+        100%  always -> right_motor 0.2 delay 4 and always -> right_motor 0.2 delay 12
+      smaller turns in all: right 8 degrees
+        100%  battery -> left_motor 0.2 delay 8
+
+    After 15 ticks:
+    tortoise  wiring  squares  bumps  ticks charging  battery
+    wes       waver         0      1               0     100%
+
+    On average:
+    wiring  still going  squares  bumps  ticks charging  battery
+    waver   1 of 1             0      1               0     100%
+
+    """
+
+  expect run_on(arena, "--ticks 15 --explain") == CommandResult { stdout: expected }
+}

@@ -277,3 +277,67 @@ test "two tortoises can swap places" with scenarios {
   expect traced("{corridor}\n{puts}", 20) == traced(swapped, 20)
   expect run_on("{corridor}\n{puts}", "-n 20") == run_on(swapped, "-n 20")
 }
+
+// Cat blocks Bob, who then blocks Ann. Later, Ann and Cat swap.
+test "a put that's blocked can block another, and each is told" with scenarios {
+  arena = """
+    map
+      ..H
+    wiring sitter
+      always -> left_motor 0.1
+      always -> right_motor -0.1
+    tortoise ann sitter at 0 0 battery 10
+    tortoise bob sitter at 1 0 battery 10
+    tortoise cat sitter at 2 0 battery 10
+    after 10 put ann at 1 0 facing 180
+    after 10 put bob at 2 0
+    after 20 put ann at 2 0
+    after 20 put cat at 0 0
+    """
+
+  expected = """
+    What turned ann:
+      ticks 1 to 10: right 20 degrees
+        100%  always -> left_motor 0.1 and always -> right_motor -0.1
+      after tick 10: put ann at 1 0 facing 180 (not done: another tortoise was in the way)
+      ticks 11 to 20: right 20 degrees
+        100%  always -> left_motor 0.1 and always -> right_motor -0.1
+      after tick 20: put ann at 2 0
+      ticks 21 to 30: right 20 degrees
+        100%  always -> left_motor 0.1 and always -> right_motor -0.1
+
+    After 30 ticks:
+    tortoise  wiring  squares  bumps  ticks charging  battery
+    ann       sitter        0      0              10      15%
+
+    On average:
+    wiring  still going  squares  bumps  ticks charging  battery
+    sitter  3 of 3             0      0              10      15%
+
+    Ticks 1 to 10:
+    wiring  still going  squares  bumps  ticks charging  battery
+    sitter  3 of 3             0      0               3      12%
+
+    Ticks 11 to 20:
+      after tick 10: put ann at 1 0 facing 180 (not done: another tortoise was in the way)
+      after tick 10: put bob at 2 0 (not done: another tortoise was in the way)
+    wiring  still going  squares  bumps  ticks charging  battery
+    sitter  3 of 3             0      0               3      14%
+
+    Ticks 21 to 30:
+      after tick 20: put ann at 2 0
+      after tick 20: put cat at 0 0
+    wiring  still going  squares  bumps  ticks charging  battery
+    sitter  3 of 3             0      0               3      15%
+
+    """
+
+  warnings = """
+    tortoises: after tick 10: put ann at 1 0 facing 180 (not done: another tortoise was in the way)
+    tortoises: after tick 10: put bob at 2 0 (not done: another tortoise was in the way)
+
+    """
+
+  expect run_on(arena, "--ticks 30 --explain --stages --follow ann")
+    == CommandResult { stdout: expected, stderr: warnings }
+}

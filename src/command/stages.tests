@@ -145,3 +145,30 @@ test "no stage is empty, and a change that concerns nobody still begins one" wit
     "  after tick 1: cut unused always -> lamp",
   ]
 }
+
+test "a run of 0 ticks reports no change, even one after tick 0" with scenarios {
+  arena = """
+    map
+      ..*
+    wiring moth
+      left_eye -> right_motor 1
+    tortoise ann moth at 0 0 battery 40
+    after 0 lamp off 2 0
+    """
+
+  expected = """
+    What turned ann:
+      It made no turn of 5 degrees or more.
+
+    After 0 ticks:
+    tortoise  wiring  squares  bumps  ticks charging  battery
+    ann       moth          0      0               0      40%
+
+    On average:
+    wiring  still going  squares  bumps  ticks charging  battery
+    moth    1 of 1             0      0               0      40%
+
+    """
+
+  expect run_on(arena, "--ticks 0 --explain --stages") == CommandResult { stdout: expected }
+}
