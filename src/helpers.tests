@@ -91,10 +91,19 @@ pub fn any_setup(width: Int, height: Int) -> Setup {
   Setup { arena, wirings: [any_wiring("first"), any_wiring("second")], starts }
 }
 
-// The same, with changes in its first `ticks` ticks. They keep to a few parts, so that those are
-// switched back and forth.
-pub fn any_experiment(width: Int, height: Int, ticks: Int) -> Setup {
-  var setup = any_setup(width, height), parts = Map<Part, Bool>()
+// The same, with changes. Lamps and links are switched in the first `switching` ticks, and
+// tortoises are put in the first `putting`.
+pub fn any_experiment(width: Int, height: Int, switching: Int, putting: Int) -> Setup {
+  var setup = any_setup(width, height)
+  add_switches(edit setup, switching)
+  add_puts(edit setup, putting)
+  setup.changes.sort_by(change => change.after)
+  setup
+}
+
+// They keep to a few parts, so that those are switched back and forth.
+fn add_switches(edit setup: Setup, ticks: Int) {
+  var parts = Map<Part, Bool>()
   for kind in [Square.lamp, :floor] {
     centers = setup.arena.centers_of(kind)
     for _ in 0..min(centers.size, 3) { parts[:lamp(sim.one_of(centers))] = kind == :lamp }
@@ -115,13 +124,10 @@ pub fn any_experiment(width: Int, height: Int, ticks: Int) -> Setup {
       setup.changes.push(Change { after, act: :switch(part, is_on), name: "{part}" })
     }
   }
-
-  setup
 }
 
-// Adds puts in the first `ticks` ticks. Some carry one tortoise and some nearly all, and many are
-// blocked.
-pub fn with_puts(take setup: Setup, ticks: Int) -> Setup {
+// Some carry one tortoise and some nearly all, and many are blocked.
+fn add_puts(edit setup: Setup, ticks: Int) {
   for after in 0..ticks {
     if Sim.below(4) != 0 { continue }
     var free = [Square.floor, :hutch, :lamp].flat_map(kind => setup.arena.centers_of(kind))
@@ -133,7 +139,4 @@ pub fn with_puts(take setup: Setup, ticks: Int) -> Setup {
       setup.changes.push(Change { after, act: :put(Put { id, at, heading }), name: start.name })
     }
   }
-
-  setup.changes.sort_by(change => change.after)
-  setup
 }

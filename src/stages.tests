@@ -1,10 +1,10 @@
-import ./helpers { any_experiment, with_puts }
+import ./helpers { any_experiment }
 import ./plain_reports { plain_stages }
 import ./session { Plan, Session }
 import ./tortoise { Tortoise }
 
 test "the stages are those that are counted the plain way" (size: u8, ticks: u8, putting: u8) {
-  setup = with_puts(any_experiment(2 + size % 16, 6, 60), putting % 60)
+  setup = any_experiment(2 + size % 16, 6, switching: 60, putting: putting % 60)
   var session = Session(World(setup), Plan { ticks: ticks % 60, has_stages: true })
   var history = List<List<Tortoise>>()
   while not session.is_over() {

@@ -1,5 +1,5 @@
 import sim
-import ./helpers { any_experiment, with_puts }
+import ./helpers { any_experiment }
 import ./plain_reports { PlainStory, Side, side_of }
 import ./session { Plan, Session }
 
@@ -19,10 +19,10 @@ fn story_of(take world: World, ticks: Int, followed: [Size], watch: fn(World)) -
 test "the story is the one that the plain teller gives" (
   size: u8,
   ticks: u8,
-  changing: u8,
+  switching: u8,
   putting: u8,
 ) {
-  world = World(with_puts(any_experiment(2 + size % 16, 6, changing % 100), putting % 100))
+  world = World(any_experiment(2 + size % 16, 6, switching % 100, putting % 100))
   followed = List.filled_by(world.names.size, id => Size(id)).filter(_ => Sim.below(4) > 0)
   var plain = PlainStory(followed)
   expect story_of(world, ticks % 100, followed, now => plain.observe(now)) == plain.finish(world)
@@ -37,7 +37,7 @@ fn degrees_told(story: Str, side: Side) -> List<Int> {
 }
 
 test "a story leaves under 5 degrees untold to each side, and makes none up" (size: u8, ticks: u8) {
-  world = World(with_puts(any_experiment(2 + size % 8, 4, ticks), ticks))
+  world = World(any_experiment(2 + size % 8, 4, switching: ticks, putting: ticks))
   ids = List.filled_by(world.names.size, id => Size(id))
   var turned = Map<(Size, Side), Int>()
   story = story_of(

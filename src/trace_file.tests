@@ -1,9 +1,9 @@
 import sim
-import ./helpers { any_experiment, with_puts }
+import ./helpers { any_experiment }
 import ./plain_reports { PlainTracer }
 
 test "the rows are the ones that the plain tracer writes" (size: u8) {
-  var world = World(with_puts(any_experiment(2 + size % 16, 6, 20), 20))
+  var world = World(any_experiment(2 + size % 16, 6, switching: 20, putting: 20))
   followed = List.filled_by(world.names.size, id => Size(id)).filter(_ => Sim.below(4) > 0)
   (tracer, plain) = (Tracer(world, followed), PlainTracer(world, followed))
   var tape = Tape(), expected = ""

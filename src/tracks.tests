@@ -1,5 +1,5 @@
 import sim
-import ./helpers { any_setup, with_puts }
+import ./helpers { any_experiment }
 
 // Paints one tick's part of a track, the plain way.
 fn plain_follow(
@@ -24,7 +24,8 @@ fn pixel_of(world: World, id: Size, scale: Int) -> (F64, F64) {
 test "the tracks are those of pens that paint each dot at once" (size: u8, has_puts: Bool) {
   scale = sim.one_of([1, 12, 20, max_scale])
   (width, height) = (2 + size % (1 + 120 / scale) % 12, min(8, 144 / scale))
-  var world = World(with_puts(any_setup(width, height), if has_puts { 20 } else { 0 }))
+  putting = if has_puts { 20 } else { 0 }
+  var world = World(any_experiment(width, height, switching: 0, putting: putting))
   followed = List.filled_by(world.names.size, id => Size(id)).filter(_ => Sim.below(4) > 0)
   colors = followed.map(id => Color { red: u8.wrap(id * 90), green: 255, blue: u8.wrap(id * 50) })
   brush = Brush { radius: sim.one_of([0.6, 1.0]), opacity: sim.one_of([0.04, 0.7]) }

@@ -3,7 +3,7 @@ import ./arena { Square }
 import ./battery { Charge, full_charge }
 import ./flock { lifetime }
 import ./geometry { cell_size, degree, square_center, step_along, turned }
-import ./helpers { any_experiment, any_setup, arena_of, with_puts }
+import ./helpers { any_experiment, any_setup, arena_of }
 import ./model
 import ./shell { Bumpers }
 import ./tortoise { speed_of }
@@ -130,17 +130,20 @@ test "so does a world with several flocks and squads, past the flocks' lifetime"
 
 test "so does a run with changes" (width: u8, height: u8) {
   set_time_limit(120s)
-  expect_agreement(with_probes(any_experiment(1 + width % 12, 1 + height % 6, 24)), 24)
+  setup = any_experiment(1 + width % 12, 1 + height % 6, switching: 24, putting: 0)
+  expect_agreement(with_probes(setup), 24)
 }
 
 test "so does a run with puts" (width: u8, height: u8) {
   set_time_limit(120s)
-  expect_agreement(with_probes(with_puts(any_setup(1 + width % 12, 1 + height % 6), 24)), 24)
+  setup = any_experiment(1 + width % 12, 1 + height % 6, switching: 0, putting: 24)
+  expect_agreement(with_probes(setup), 24)
 }
 
 test "so do puts that go from one flock and squad to another" (is_wide: Bool) {
   set_time_limit(120s)
-  expect_agreement(with_puts(if is_wide { any_setup(50, 3) } else { any_setup(12, 12) }, 12), 12)
+  (width, height) = if is_wide { (50, 3) } else { (12, 12) }
+  expect_agreement(any_experiment(width, height, switching: 0, putting: 12), 12)
 }
 
 test "putting a tortoise where it stands changes nothing, even while it feels a bump" {
@@ -177,7 +180,7 @@ test "a tortoise charges from the tick after it's put on a charging place until 
 }
 
 test "a change never reaches back" (size: u8, ticks: u8) {
-  (setup, last_tick) = (with_puts(any_experiment(2 + size % 12, 6, 40), 40), ticks % 40)
+  (setup, last_tick) = (any_experiment(2 + size % 12, 6, switching: 40, putting: 40), ticks % 40)
   earlier = setup.changes.filter(change => change.after < last_tick)
   var with_later = World(setup), without = World(Setup { ..setup, changes: earlier })
   for _ in 0..last_tick {
@@ -307,7 +310,7 @@ test "the order of the tortoises and of their links changes nothing" (size: u8, 
 }
 
 test "nobody overlaps, shares a charging place or gains charge away from one" (size: u8) {
-  setup = with_puts(any_setup(2 + size % 7, 6), each(0, 60))
+  setup = any_experiment(2 + size % 7, 6, switching: 0, putting: each(0, 60))
   var world = World(setup)
   for _ in 0..60 {
     charges = world.tortoises().map(each => each.charge)
