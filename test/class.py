@@ -4,16 +4,13 @@
 The totals of smaller turns were worked out separately, from that build's trace.
 """
 import hashlib
-import os
-import subprocess
 
-ARENA = os.path.join(os.path.dirname(os.path.abspath(__file__)), "../arenas/class.txt")
+from program import CLASS, run
 
 
 def digests(options):
-    command = [os.environ["PROGRAM"], ARENA, "-p", "out.png", "-t", "out.csv", "-e"]
-    printed = subprocess.check_output(command + options.split())
-    outputs = [printed, open("out.png", "rb").read(), open("out.csv", "rb").read()]
+    found = run(CLASS, f"-e {options}")
+    outputs = [found.printed.encode(), found.picture, found.trace.encode()]
     return " ".join(hashlib.sha256(output).hexdigest()[:16] for output in outputs)
 
 

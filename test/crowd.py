@@ -1,15 +1,14 @@
 #!/usr/bin/env python3
 """Runs 600 tortoises through the built program, listed in two orders, and compares all it writes."""
-import os
 import random
-import subprocess
+
+from program import run, squares
 
 rng = random.Random(1)
 rows = ["".join(rng.choices(".#*H", [300, 20, 1, 1], k=90)) for _ in range(60)]
-floor = [(x, y) for y, row in enumerate(rows) for x, square in enumerate(row) if square == "."]
 lines = ["crowd 200 moth"] + [
     f"tortoise t{number} moth at {x} {y} facing {rng.randrange(360)}"
-    for number, (x, y) in enumerate(rng.sample(floor, 400))
+    for number, (x, y) in enumerate(rng.sample(squares(rows, "."), 400))
 ]
 
 WIRING = """
@@ -25,16 +24,14 @@ wiring moth
 """
 
 
-def run():
-    open("arena", "w").write("map\n" + "\n".join(rows) + WIRING + "\n".join(lines))
-    options = ["-n", "2000", "-p", "out.png", "-t", "out.csv", "-e", "-f", "t7", "-f", "moth-200"]
-    printed = subprocess.check_output([os.environ["PROGRAM"], "arena", *options])
-    return printed, open("out.png", "rb").read(), open("out.csv").read()
+def run_lines():
+    arena = "map\n" + "\n".join(rows) + WIRING + "\n".join(lines)
+    return run(arena, "-n 2000 -e -f t7 -f moth-200")
 
 
-first = run()
-assert b"600 of 600" in first[0]
-assert first[2].count("\n") == 1 + 2 * 2000
+first = run_lines()
+assert "600 of 600" in first.printed
+assert first.trace.count("\n") == 1 + 2 * 2000
 
 rng.shuffle(lines)
-assert run() == first, "the order of the lines changed the run"
+assert run_lines() == first, "the order of the lines changed the run"

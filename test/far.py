@@ -1,8 +1,8 @@
 #!/usr/bin/env python3
 """Runs one room at both ends of the longest and the tallest maps, and compares the traces."""
 import csv
-import os
-import subprocess
+
+from program import run
 
 MAX_SIDE = 100_000
 ROOM = [
@@ -32,9 +32,8 @@ def trace(left, top):
     """Returns the trace's rows, with places in thousandths of a square from the room's corner."""
     rows = ["#" * (left + len(ROOM[0]))] * top + ["#" * left + row for row in ROOM]
     lines = [f"tortoise t{x} moth at {left + x} {top + y} facing {50 * x}" for x, y in PLACES]
-    open("arena", "w").write("map\n" + "\n".join(rows) + WIRING + "\n".join(lines))
-    subprocess.check_output([os.environ["PROGRAM"], "arena", "-n", "1000", "-t", "out.csv"])
-    found = list(csv.DictReader(open("out.csv")))
+    arena = "map\n" + "\n".join(rows) + WIRING + "\n".join(lines)
+    found = list(csv.DictReader(run(arena, "-n 1000", picture=False).trace.splitlines()))
     for row in found:
         row["x"] = round((float(row["x"]) - left) * 1000)
         row["y"] = round((float(row["y"]) - top) * 1000)

@@ -1,9 +1,9 @@
 #!/usr/bin/env python3
 """Decodes the built program's picture with Python's zlib, and looks at what it shows."""
-import os
 import struct
-import subprocess
 import zlib
+
+from program import run
 
 SCALE = 48
 ARENA = """
@@ -17,8 +17,7 @@ tortoise ann car at 3 1 facing 90
 """
 
 
-def read_png(path):
-    data = open(path, "rb").read()
+def read_png(data):
     assert data[:8] == b"\x89PNG\r\n\x1a\n"
     chunks, at = {}, 8
     while at < len(data):
@@ -38,10 +37,8 @@ def read_png(path):
     return rows[1:]
 
 
-def draw(arena, *options):
-    open("arena", "w").write(arena)
-    subprocess.check_output([os.environ["PROGRAM"], "arena", "-n", "50", "-p", "out.png", *options])
-    return read_png("out.png")
+def draw(arena, options=""):
+    return read_png(run(arena, f"-n 50 {options}", trace=False).picture)
 
 
 rows = draw(ARENA)
@@ -87,7 +84,7 @@ assert differing_squares(brief, plain) == {(3, 1), (5, 1), (6, 0)}, "a brief lam
 IDLE = ARENA + "wiring idle\ncharging -> lamp 1\ntortoise bob idle at 1 1\n"
 CUT = "after 16 cut idle charging -> lamp"
 assert differing_squares(draw(IDLE + CUT), draw(IDLE)) == {(1, 1)}, "a cut only marks its wiring"
-assert draw(IDLE + CUT, "-f", "ann") == draw(IDLE, "-f", "ann"), "a bystander has no cross"
+assert draw(IDLE + CUT, "-f ann") == draw(IDLE, "-f ann"), "a bystander has no cross"
 CROWD = IDLE + "crowd 7 idle\n"
 assert draw(CROWD + CUT) == draw(CROWD), "nine tortoises have no crosses"
 

@@ -2,34 +2,29 @@
 """Carries a whole class's tortoises about, through the built program, and checks the trace."""
 import csv
 import math
-import os
 import random
-import subprocess
 
-CLASS = open(os.path.join(os.path.dirname(os.path.abspath(__file__)), "../arenas/class.txt")).read()
+from program import CLASS, CLASS_ROWS, run, squares
+
 TICKS = 60
 NOT_DONE = " (not done: another tortoise was in the way)"
 
 
-def run(puts, ticks):
+def run_with(puts, ticks):
     lines = [f"after {after} put {name} at {x} {y}\n" for after, name, (x, y) in puts]
-    open("arena", "w").write(CLASS + "".join(lines))
-    options = ["-n", str(ticks), "-p", "out.png", "-t", "out.csv", "-e", "--stages"]
-    done = subprocess.run([os.environ["PROGRAM"], "arena", *options], capture_output=True, check=True)
-    return done.stdout, done.stderr.decode(), open("out.png", "rb").read(), open("out.csv").read()
+    return run(CLASS + "".join(lines), f"-n {ticks} -e --stages")
 
 
 rng = random.Random(1)
-rows = CLASS.split("map\n")[1].split("\n\n")[0].split()
-floor = [(x, y) for y, row in enumerate(rows) for x, square in enumerate(row) if square != "#"]
-names = [row["tortoise"] for row in csv.DictReader(run([], 1)[3].splitlines())]
+floor = squares(CLASS_ROWS, ".*H")
+names = [row["tortoise"] for row in csv.DictReader(run_with([], 1).trace.splitlines())]
 puts = []
 for after, count in [(1, 1), (10, 400), (11, 400), (20, len(names)), (30, 700), (45, 30)]:
     puts += zip([after] * count, rng.sample(names, count), rng.sample(floor, count))
 
-whole = run(puts, TICKS)
+whole = run_with(puts, TICKS)
 places = [{} for _ in range(TICKS + 1)]
-for row in csv.DictReader(whole[3].splitlines()):
+for row in csv.DictReader(whole.trace.splitlines()):
     places[int(row["tick"])][row["tortoise"]] = (float(row["x"]), float(row["y"]))
 
 # The trace rounds down to a thousandth of a square.
@@ -41,7 +36,7 @@ for tick, of_tick in enumerate(places):
                 break
             assert math.dist(a, b) > 0.748, f"two shells overlap after tick {tick}"
 
-warnings = whole[1].splitlines()
+warnings = whole.warnings.splitlines()
 for after, name, (x, y) in puts:
     warning = f"tortoises: after tick {after}: put {name} at {x} {y}{NOT_DONE}"
     began_at = (x + 0.5, y + 0.5)
@@ -53,9 +48,9 @@ for after, name, (x, y) in puts:
 assert 0 < len(warnings) < len(puts) / 2, "most puts are made, and some are blocked"
 
 rng.shuffle(puts)
-assert run(puts, TICKS) == whole, "the order of the lines changed the run"
+assert run_with(puts, TICKS) == whole, "the order of the lines changed the run"
 
 for ticks in [1, 11, 30]:
-    without = run([put for put in puts if put[0] < ticks], ticks)
-    assert run(puts, ticks) == without, f"a put reached back to tick {ticks}"
-    assert whole[3].startswith(without[3]), f"a longer run began differently by tick {ticks}"
+    without = run_with([put for put in puts if put[0] < ticks], ticks)
+    assert run_with(puts, ticks) == without, f"a put reached back to tick {ticks}"
+    assert whole.trace.startswith(without.trace), f"a longer run began differently by tick {ticks}"

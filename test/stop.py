@@ -7,9 +7,10 @@ import signal
 import subprocess
 import time
 
-CLASS = open(os.path.join(os.path.dirname(os.path.abspath(__file__)), "../arenas/class.txt")).read()
+from program import CLASS, PROGRAM
+
 ALONE = "map\n.\nwiring idle\ntortoise ann idle at 0 0"
-COMMAND = [os.environ["PROGRAM"], "arena", "-n", "20000000"]
+COMMAND = [PROGRAM, "arena", "-n", "20000000"]
 
 open("arena", "w").write(ALONE)
 open("out.csv", "w").write("old")
