@@ -108,14 +108,7 @@ fn print_reports(session: Session) {
     add(session.stages_text())
   })
 
-  warn_of_blocked_puts(session.world)
-}
-
-// The summary lists no changes, so without this a pupil could take a put for done.
-fn warn_of_blocked_puts(world: World) {
-  for change in world.changes {
-    if world.has_blocked(change) { io.print_error("tortoises: {world.report(change)}") }
-  }
+  for warning in session.warnings() { io.print_error("tortoises: {warning}") }
 }
 
 // A pupil takes "it was stopped" to mean that the older trace is still there. Wording it as an

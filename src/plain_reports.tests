@@ -1,7 +1,9 @@
 // Slow and plain versions of the reports, which the tests compare with the real ones.
 import ./battery
+import ./changes { Change }
 import ./geometry { Point, cell_size, degree }
 import ./model
+import ./puts { Put }
 import ./tortoise { Tortoise }
 import ./wiring { Link, Source, Wiring }
 import ./wiring_text { link_text }
@@ -112,6 +114,12 @@ fn add_pushes(edit out: Text, tortoise: Tortoise, link_texts: [Text]) {
   }
 }
 
+// Takes the puts that were made at the change's time.
+fn change_text(change: Change, made: [Put]) -> Text {
+  is_blocked = change.act is :put(put) and not made.has(put)
+  change.text() + if is_blocked { " (not done: another tortoise was in the way)" } else { "" }
+}
+
 const smallest_told = 5 * degree
 
 // `pushes` has each link's total toward the side.
@@ -146,7 +154,7 @@ pub fn PlainStory.observe(edit self, world: World) {
       if change.act is :switch(:links(wiring, _, _), _) and wiring != each.wiring { continue }
       if change.act is :put(_) and change.name != each.name { continue }
       thread.end_turn(world.wirings[each.wiring])
-      thread.text.add("  {world.report(change)}\n")
+      thread.text.add("  {change_text(change, world.carried)}\n")
     }
 
     thread.observe(each, world.wirings[each.wiring], world.ticks)
@@ -228,12 +236,7 @@ pub fn plain_stages(setup: Setup, history: [List<Tortoise>]) -> Text {
     text.add("\nTicks {first} to {last}:\n")
     made = model.puts_after(setup, first - 1, places_after(setup, history, first - 1))
     for change in setup.changes.filter(change => change.after == first - 1) {
-      text.add(change.text())
-      if change.act is :put(put) and not made.has(put) {
-        text.add(" (not done: another tortoise was in the way)")
-      }
-
-      text.add("\n")
+      text.add("{change_text(change, made)}\n")
     }
 
     text.add("wiring still going squares bumps ticks charging battery\n")

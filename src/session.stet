@@ -1,4 +1,5 @@
 // A world that's being run, and the reports that grow as it does.
+import ./blocked_puts { BlockedPuts }
 import ./picture { Picture }
 import ./stages { Stages }
 import ./story { Story }
@@ -17,6 +18,7 @@ pub data Plan {
 pub type Session {
   pub readonly plan: Plan,
   pub readonly world: World,
+  blocked: BlockedPuts = BlockedPuts(),
   summary: Summary,
   stages: Stages?,
   story: Story,
@@ -39,20 +41,22 @@ pub fn Session.is_over(self) -> Bool { @world.ticks >= @plan.ticks }
 
 pub fn Session.advance(edit self) {
   due = @world.due_changes()
-  if not due.is_empty() {
+  has_changes = not due.is_empty()
+  if has_changes {
     @story.interrupt(@world, due)
     if edit @picture is some(picture) { picture.mark(@world, due) }
     @end_stage()
   }
 
   @world.tick()
+  if has_changes { @blocked.observe(@world) }
   @summary.observe(@world)
   @story.observe(@world)
   if edit @picture is some(picture) { picture.observe(@world) }
 }
 
 fn Session.end_stage(edit self) {
-  if edit @stages is some(stages) { stages.end_stage(@summary, @world) }
+  if edit @stages is some(stages) { stages.end_stage(@summary, @world, @blocked) }
 }
 
 // Runs any ticks that are left, and ends the reports. Call this once, before reading those.
@@ -68,9 +72,14 @@ pub fn Session.take_picture(edit self) -> List<u8>? {
   picture.finish(@world)
 }
 
-pub fn Session.tell_story<E>(self, add: fn([u8]) fails E) { @story.tell(@world, add) }
+pub fn Session.tell_story<E>(self, add: fn([u8]) fails E) { @story.tell(@world, @blocked, add) }
 pub fn Session.summary_text(self) -> Text { @summary.text(@world, @plan.followed) }
 
 pub fn Session.stages_text(self) -> Str {
   if @stages is some(stages) { stages.text } else { "" }
+}
+
+// The summary lists no changes, so without these a pupil could take a put for done.
+pub fn Session.warnings(self) -> List<Text> {
+  @world.changes.filter(change => @blocked.has(change)).map(change => @blocked.report(change))
 }

@@ -1,4 +1,5 @@
 // Tells each followed tortoise's turns in words, and the changes that came between them.
+import ./blocked_puts { BlockedPuts }
 import ./changes { Change, made_within, puts_among }
 import ./geometry { degree }
 import ./page { Page, Phrase, number_size }
@@ -66,13 +67,13 @@ pub fn Story.finish(edit self, world: World) {
 // This many tortoises' stories are put into words at once, on all the cores.
 const batch_size = 8
 
-pub fn Story.tell<E>(self, world: World, add: fn([u8]) fails E) {
+pub fn Story.tell<E>(self, world: World, blocked: BlockedPuts, add: fn([u8]) fails E) {
   links = List.filled_by(
     @steerings.size,
     index => links_in_words(world.wirings[index], @steerings[index]),
   )
   notices = made_within(world.changes, world.ticks)
-    .map(change => Notice { change, line: Phrase("  {world.report(change)}\n") })
+    .map(change => Notice { change, line: Phrase("  {blocked.report(change)}\n") })
   var pages = List.filled(batch_size, Page())
   for ids in @followed.chunks(batch_size) {
     pages[..ids.size].parallel_each((index, edit page) => {

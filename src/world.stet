@@ -52,7 +52,6 @@ pub type World {
   pub readonly names: List<Text>,
   pub readonly seats: List<Seat>,
   pub readonly squads: List<Squad>,
-  blocked: Set<(Int, Size)> = Set(),  // This has the tick and the id of each put that wasn't made.
   circuits: List<Circuit>,
   cuts: List<List<Bool>>,  // For each wiring, this says which links were cut in the latest tick.
   ground: Ground,
@@ -371,17 +370,6 @@ pub fn World.due_changes(self) -> [Change] {
   due_after(@changes, @ticks)
 }
 
-pub fn World.has_blocked(self, change: Change) -> Bool {
-  change.act is :put(put) and @blocked.has((change.after, put.id))
-}
-
-// Words a change whose time has passed.
-pub fn World.report(self, change: Change) -> Text {
-  var text = change.text()
-  if @has_blocked(change) { text.add(" (not done: another tortoise was in the way)") }
-  text
-}
-
 fn World.make_changes(edit self) {
   claim @has_obeyed((old self).due_changes(), old self) and @has_made_puts(old self, @squads)
 
@@ -400,7 +388,6 @@ fn World.make_puts(edit self) {
 
   asked = puts_among(@due_changes())
   @carried = unblocked(asked, List.filled_by(@seats.size, id => @at(id)))
-  note_blocked(edit @blocked, @ticks, asked, @carried)
   carry(edit @squads, @seats, @carried, @scenery.arena)
   @flocks.disband()
 }
@@ -423,13 +410,6 @@ fn carry(edit squads: [Squad], seats: [Seat], puts: [Put], arena: Arena) {
   proof shell.overlap_is_mutual()
   prove every a in puts, b in puts { a.id == b.id or not overlap(a.at, b.at) } by {
     if a.id != b.id { shell.centers_are_apart(arena, a.at, b.at) }
-  }
-}
-
-fn note_blocked(edit blocked: Set<(Int, Size)>, tick: Int, asked: [Put], carried: [Put]) {
-  ids = Set.of(carried.map(put => put.id))
-  for put in asked {
-    if not ids.has(put.id) { blocked.add((tick, put.id)) }
   }
 }
 
