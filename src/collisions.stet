@@ -27,6 +27,13 @@ pub spec fn steps_of(squads: [Squad], seats: [Seat]) -> [Step] {
   seats.map(seat => step_at(squads, seat))
 }
 
+// Each seat is a lane that has a tortoise.
+pub spec fn are_seated(squads: [Squad], seats: [Seat]) -> Bool {
+  every seat in seats {
+    squads.get(seat / lanes) is some(squad) and seat % lanes < squad.size
+  }
+}
+
 // No two of these tortoises overlap.
 pub spec fn are_apart(squads: [Squad], seats: [Seat]) -> Bool {
   every a in seats, b in seats {

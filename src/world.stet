@@ -1,27 +1,30 @@
 // All the tortoises, moving together. They're held in squads by their wirings, and sense in flocks
 // by where they are.
+part proofs/world
+
 import ./arena { Arena }
 import ./battery { Charge, full_charge }
 import ./brain { Circuit, is_push_of }
+import ./carrying { are_carried, carry, places_of }
 import ./changes {
-  Change, Part, are_due, are_in_time_order, are_on_map, due_after, have_sound_puts, links_like,
-  obeys, puts_among,
+  Change, are_due, are_in_time_order, are_on_map, due_after, have_sound_puts, obeys, puts_among,
 }
-import ./collisions { Pair, are_apart, step_at, steps_of, stop_collisions }
+import ./collisions { Pair, are_apart, are_seated, step_at, steps_of, stop_collisions }
+import ./cuts { are_switched, fits, is_cut, switch_links }
 import ./flock { Scenery }
 import ./flocks { Flocks, Member, Pose }
 import ./geometry { Point }
 import ./ground { Ground }
 import ./light { is_lamplit, is_lit, shines_on }
 import ./nearby { Nearby }
-import ./puts { Put, are_askable, are_most_with_room, have_room, lifts, unblocked }
+import ./puts { Put, are_most_with_room, unblocked }
 import ./rows { Lane, lanes }
 import ./seating { Seat, Seating, lane_of, squad_of }
 import ./shell { covers_charger, is_clear_of_walls, overlap }
 import ./squad { Squad }
 import ./steps { Step }
 import ./tortoise { Start, Tortoise, is_one_step }
-import ./wiring { Link, Sensor, Wiring }
+import ./wiring { Sensor, Wiring }
 
 pub data Setup {
   arena: Arena,
@@ -83,21 +86,6 @@ pub type World {
   claim @flocks.age == 0
     or every seat in @seats { is_one_step(@flocks.at(seat), step_at(@squads, seat).from) }
 
-spec fn fits(cuts: [List<Bool>], wirings: [Wiring]) -> Bool {
-  cuts.size == wirings.size
-    and every index, wiring in wirings { cuts[index].size == wiring.links.size }
-}
-
-spec fn are_seated(squads: [Squad], seats: [Seat]) -> Bool {
-  every seat in seats {
-    squads.get(seat / lanes) is some(squad) and seat % lanes < squad.size
-  }
-}
-
-spec fn are_wired(squads: [Squad], circuits: [Circuit]) -> Bool {
-  every squad in squads { circuits.get(squad.wiring) == squad.brains.circuit }
-}
-
 pub fn World.new(setup: Setup) -> World {
   proved require setup.is_sound()
   claim result.scenery.arena == setup.arena and result.wirings == setup.wirings
@@ -157,107 +145,7 @@ pub fn World.charge(self, id: Size) -> Charge {
 
 pub fn World.wiring_of(self, id: Size) -> Size { @squads[squad_of(@seats[id])].wiring }
 
-spec fn World.squad(self, id: Int) -> Squad {
-  require 0 <= id < @seats.size
-
-  @squads[@seats[id] / lanes]
-}
-
-spec fn World.lamp(self, id: Int) -> Int {
-  require 0 <= id < @seats.size
-
-  @squad(id).actions.lamp[@seats[id] % lanes]
-}
-
-// Where a tortoise stood when the latest tick began, once its puts were made.
-spec fn World.began_at(self, id: Int) -> Point {
-  require 0 <= id < @seats.size
-
-  step_at(@ready, @seats[id]).from
-}
-
-// What a sensor told a tortoise's links in the latest tick.
-spec fn World.said(self, id: Int, sensor: Sensor) -> Int {
-  require 0 <= id < @seats.size
-
-  @squad(id).said(sensor, @seats[id] % lanes)
-}
-
-// Whether, as the latest tick began, a lit lamp was in reach of a place with no wall between them.
-spec fn World.had_light_at(self, before: World, at: Point) -> Bool {
-  require @seats == before.seats
-
-  is_lamplit(@scenery.arena, @lamps, at) or any id in 0..@seats.size {
-    before.lamp(id) > 0 and shines_on(@scenery.arena, @began_at(id), :tortoise, at)
-  }
-}
-
-// Whether the puts that were made are the most of those that were due that had room, and left
-// the squads as in `ready`.
-spec fn World.has_made_puts(self, before: World, ready: [Squad]) -> Bool {
-  are_most_with_room(@carried, puts_among(before.due_changes()), places_of(before.squads, @seats))
-    and are_carried(ready, before.squads, @seats, @carried)
-    and every squad in ready { squad.is_well_placed(@scenery.arena) }
-}
-
-spec fn places_of(squads: [Squad], seats: [Seat]) -> [Point] {
-  seats.map(seat => step_at(squads, seat).from)
-}
-
-spec fn heading_at(squads: [Squad], seat: Seat) -> Int {
-  if squads.get(seat / lanes) is some(squad) { squad.heading[seat % lanes] } else { 0 }
-}
-
-// Whether just these tortoises stand and face as their puts say, and nothing else has changed.
-spec fn are_carried(squads: [Squad], before: [Squad], seats: [Seat], puts: [Put]) -> Bool {
-  squads.size == before.size
-    and (every index, squad in squads { squad.is_only_carried(before[index]) })
-    and (every put in puts {
-      seats.get(put.id) is some(seat)
-        and step_at(squads, seat).from == put.at
-        and heading_at(squads, seat) == (put.heading else heading_at(before, seat))
-    })
-    and every id, seat in seats {
-      lifts(puts, id)
-        or (step_at(squads, seat).from == step_at(before, seat).from
-          and heading_at(squads, seat) == heading_at(before, seat))
-    }
-}
-
-// Whether each lamp and link is as some changes left it, or else as it was before them.
-spec fn World.has_obeyed(self, due: [Change], before: World) -> Bool {
-  (every at: Point {
-    obeys(due, :lamp(at), before.lamps.has_spot_at(at), @lamps.has_spot_at(at))
-  }) and are_switched(@cuts, before.cuts, @wirings, due)
-}
-
-spec fn are_switched(
-  cuts: [List<Bool>],
-  before: [List<Bool>],
-  wirings: [Wiring],
-  due: [Change],
-) -> Bool {
-  every wiring, each in wirings {
-    every index, link in each.links {
-      obeys(
-        due,
-        links_like(Size(wiring), link),
-        not is_cut(before, wiring, index),
-        not is_cut(cuts, wiring, index),
-      )
-    }
-  }
-}
-
-spec fn is_cut(cuts: [List<Bool>], wiring: Int, link: Int) -> Bool {
-  cuts.get(wiring) is some(of_wiring) and of_wiring.get(link) == true
-}
-
-// The steps that were tried in the tick that led here.
-spec fn World.steps_tried(self) -> [Step] {
-  @seats.map(seat => Step { from: step_at(@ready, seat).from, to: step_at(@squads, seat).to })
-}
-
+// The claims are the rules of a run. Most of their terms are defined in proofs/world.stet.
 pub simd fn World.tick(edit self) {
   claim @seats == old @seats and @scenery.arena == old @scenery.arena
 
@@ -392,49 +280,6 @@ fn World.make_puts(edit self) {
   @flocks.disband()
 }
 
-fn carry(edit squads: [Squad], seats: [Seat], puts: [Put], arena: Arena) {
-  proved require are_seated(squads, seats), seats.all_distinct(seat => seat)
-  proved require are_apart(squads, seats), every squad in squads { squad.is_well_placed(arena) }
-  proved require are_askable(puts, arena, seats.size), have_room(puts, places_of(squads, seats))
-  claim are_carried(squads, old squads, seats, puts)
-  claim are_apart(squads, seats) and every squad in squads { squad.is_well_placed(arena) }
-
-  for done, put in puts {
-    invariant are_carried(squads, old squads, seats, puts[..done])
-    invariant every squad in squads { squad.is_well_placed(arena) }
-
-    seat = seats[put.id]
-    squads[squad_of(seat)].put_down(lane_of(seat), put, arena)
-  }
-
-  proof shell.overlap_is_mutual()
-  prove every a in puts, b in puts { a.id == b.id or not overlap(a.at, b.at) } by {
-    if a.id != b.id { shell.centers_are_apart(arena, a.at, b.at) }
-  }
-}
-
-fn switch_links(edit cuts: [List<Bool>], wirings: [Wiring], due: [Change]) {
-  proved require fits(cuts, wirings)
-  claim fits(cuts, wirings) and are_switched(cuts, old cuts, wirings, due)
-
-  for change in due {
-    if change.act is :switch(part, is_on) and part is :links(wiring, _, _) {
-      switch_in(edit cuts[wiring], wiring, wirings[wiring].links, part, is_on)
-    }
-  }
-}
-
-fn switch_in(edit cut: [Bool], wiring: Size, links: [Link], part: Part, is_on: Bool) {
-  proved require cut.size == links.size
-  claim every index, link in links {
-    cut[index] == if links_like(wiring, link) == part { not is_on } else { (old cut)[index] }
-  }
-
-  for index, link in links {
-    if links_like(wiring, link) == part { cut[index] = not is_on }
-  }
-}
-
 inline fn sense(
   edit flocks: Flocks,
   scenery: Scenery,
@@ -492,29 +337,6 @@ fn plan_all(
   squads.parallel_each(
     (index, edit squad) => plan_one(edit squad, index, circuits, cuts, arena, ground, flocks)
   )
-}
-
-// Whether a squad has been told what the flocks saw, and has planned its steps.
-spec fn is_plan_of(
-  squad: Squad,
-  before: Squad,
-  index: Int,
-  cuts: [List<Bool>],
-  arena: Arena,
-  flocks: Flocks,
-) -> Bool {
-  squad.is_well_placed(arena)
-    and squad.is_well_aimed(arena)
-    and squad.has_planned(arena)
-    and squad.has_aged_from(before)
-    and squad.has_felt(before)
-    and cuts.get(squad.wiring) == squad.brains.is_cut
-    and squad.x == before.x
-    and squad.y == before.y
-    and squad.charge == before.charge
-    and every lane in 0..squad.size {
-      squad.has_passed_on(lane, flocks.sight(index * lanes + lane))
-    }
 }
 
 inline fn plan_one(

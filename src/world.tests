@@ -1,6 +1,7 @@
 import random
 import ./arena { Square }
 import ./battery { Charge, full_charge }
+import ./changes { Part, links_like }
 import ./flock { lifetime }
 import ./geometry { cell_size, degree, square_center, step_along, turned }
 import ./helpers { any_experiment, any_setup, arena_of }
