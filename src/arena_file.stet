@@ -1,8 +1,8 @@
 // Reads the file that describes a run: a map, wirings, tortoises and changes.
 import ./arena { Arena, Square }
 import ./geometry { max_side }
-import ./listing { Crowd, Listing, Placement }
-import ./timetable { read_facing, read_square }
+import ./lines { Bearing, Crowd, Placement, Position, Request, Wish }
+import ./listing { Listing }
 import ./wiring { Wiring }
 import ./wiring_text
 import ./words { Mistake, Words }
@@ -64,7 +64,7 @@ fn Draft.read_line(edit self, edit words: Words) {
     @section = :outside
   } else if words.second() != "->" and words.accept("after") {
     // With the arrow, it's a link from a nerve that's called `after`.
-    @listing.requests.push(timetable.read_request(edit words))
+    @listing.requests.push(read_request(edit words))
     @section = :outside
   } else {
     match @section {
@@ -107,4 +107,47 @@ fn read_placement(edit words: Words) -> Placement {
   bearing = read_facing(edit words) else 0
   battery = if words.accept("battery") { words.number("a percentage", 0, 100) } else { 100 }
   Placement { line: words.line, name, wiring, column, row, bearing, battery }
+}
+
+// after TICK lamp on|off COLUMN ROW
+// after TICK cut|join WIRING SOURCE -> TARGET
+// after TICK put NAME at COLUMN ROW [facing DEGREES]
+fn read_request(edit words: Words) -> Request {
+  after = words.number("a tick", 0, Int.max_value())
+  Request { line: words.line, after, wish: read_wish(edit words) }
+}
+
+fn read_wish(edit words: Words) -> Wish {
+  if words.accept("lamp") {
+    is_on = read_switch(edit words, "'on' or 'off'", on: "on", off: "off")
+    (column, row) = read_square(edit words)
+    return :lamp(column, row, is_on)
+  }
+
+  if words.accept("put") {
+    // A crowd's member has a dash in its name, which `words.name` would refuse.
+    name = words.next<Text>("a tortoise's name", word => word)
+    words.demand("at")
+    (column, row) = read_square(edit words)
+    return :put(name, column, row, read_facing(edit words))
+  }
+
+  is_on = read_switch(edit words, "'lamp', 'cut', 'join' or 'put'", on: "join", off: "cut")
+  wiring = words.name()
+  from = words.name()
+  words.demand("->")
+  :links(wiring, from, words.name(), is_on)
+}
+
+fn read_square(edit words: Words) -> (Position, Position) {
+  column = words.number("a column", 0, max_side - 1)
+  (column, words.number("a row", 0, max_side - 1))
+}
+
+fn read_facing(edit words: Words) -> Bearing? {
+  if words.accept("facing") { words.number("a bearing", 0, 359) } else { none }
+}
+
+fn read_switch(edit words: Words, wanted: Str, on: Str, off: Str) -> Bool {
+  words.next<Bool>(wanted, word => if word == on or word == off { word == on } else { none })
 }

@@ -5,31 +5,14 @@ import ./arena { Arena }
 import ./battery { full_charge }
 import ./changes { are_in_time_order, are_on_map, have_sound_puts }
 import ./crowd
-import ./geometry { degree, max_side, square_center }
+import ./geometry { degree, square_center }
+import ./lines { Crowd, Placement, Request, find_wiring, wiring_called }
 import ./shell
-import ./timetable { Request, are_arranged }
+import ./timetable { are_arranged }
 import ./tortoise { Start, are_spread_out }
 import ./wiring { Wiring }
 import ./words { Mistake }
 import ./world { Setup }
-
-// A `tortoise` line. It may name a wiring and a square that come later in the file.
-pub data Placement {
-  line: Int,
-  name: Text,
-  wiring: Text,
-  column: Position,
-  row: Position,
-  bearing: Bearing,
-  battery: Percent,
-}
-
-pub type Position = Int where 0 <= it < max_side
-pub type Bearing = Int where 0 <= it < 360
-pub type Percent = Int where 0 <= it <= 100
-
-// A `crowd` line.
-pub data Crowd { line: Int, count: Size, wiring: Text }
 
 pub data Listing {
   wirings: List<Wiring> = [],
@@ -79,21 +62,11 @@ pub proof fn order_changes_nothing(a: Listing, b: Listing, arena: Arena, seed: I
   }
 }
 
-pub spec fn Placement.unnumbered(self) -> Placement { Placement { ..self, line: 0 } }
-pub spec fn Crowd.unnumbered(self) -> Crowd { Crowd { ..self, line: 0 } }
-
 fn by_name(wirings: [Wiring]) -> List<Wiring> {
   claim is_permutation(result, wirings)
   claim every i in 1..result.size { result[i - 1].name <= result[i].name }
 
   wirings.sorted_by(each => each.name[..])
-}
-
-pub fn find_wiring(wirings: [Wiring], name: Str, line: Int) -> Size {
-  claim if succeeds { result == wiring_called(wirings, name) }
-
-  wirings.find_where(each => each.name == name)
-    else fail Mistake { line, message: "there's no wiring called '{name}'" }
 }
 
 // Each tortoise starts in the middle of an open square of its own, so it overlaps nothing.
@@ -123,20 +96,20 @@ fn place(placements: [Placement], arena: Arena, wirings: [Wiring]) -> List<Start
 
     names.add(name)
     occupants[(column, row)] = name
-    starts.push(each.start(find_wiring(wirings, each.wiring, line)))
+    starts.push(start_for(each, find_wiring(wirings, each.wiring, line)))
   }
 
   sort_by_name(edit starts, proof_only(arena))
   starts
 }
 
-fn Placement.start(self, wiring: Size) -> Start {
+fn start_for(placement: Placement, wiring: Size) -> Start {
   Start {
-    name: @name,
+    name: placement.name,
     wiring,
-    at: square_center(@column, @row),
-    heading: @bearing * degree,
-    charge: i32(@battery * full_charge / 100),
+    at: square_center(placement.column, placement.row),
+    heading: placement.bearing * degree,
+    charge: i32(placement.battery * full_charge / 100),
   }
 }
 

@@ -1,66 +1,15 @@
-// Reads an arena file's `after` lines, checks them and puts them in order.
+// Checks what an arena file's `after` lines ask for, and puts the changes in order.
 part proofs/timetable
 
 import ./arena { Arena }
 import ./changes { Act, Change, Part, are_in_time_order, are_on_map, have_sound_puts, links_like }
-import ./geometry { Heading, Point, degree, max_side, square_center }
-import ./listing { Bearing, Position, find_wiring, wiring_called }
+import ./geometry { Heading, Point, degree, square_center }
+import ./lines { Bearing, Position, Request, Wish, find_wiring, wiring_called }
 import ./puts { Put }
 import ./tortoise { Start }
 import ./wiring { Wiring }
 import ./wiring_text { source_named, target_named }
-import ./words { Mistake, Words }
-
-// An `after` line. It may name a wiring, a tortoise or a square that comes later in the file.
-pub data Request { line: Int, after: Int, wish: Wish }
-
-pub type Wish =
-  | lamp(Position, Position, is_on: Bool)
-  | links(wiring: Text, from: Text, to: Text, is_on: Bool)
-  | put(name: Text, Position, Position, facing: Bearing?)
-
-// after TICK lamp on|off COLUMN ROW
-// after TICK cut|join WIRING SOURCE -> TARGET
-// after TICK put NAME at COLUMN ROW [facing DEGREES]
-pub fn read_request(edit words: Words) -> Request {
-  after = words.number("a tick", 0, Int.max_value())
-  Request { line: words.line, after, wish: read_wish(edit words) }
-}
-
-fn read_wish(edit words: Words) -> Wish {
-  if words.accept("lamp") {
-    is_on = read_switch(edit words, "'on' or 'off'", on: "on", off: "off")
-    (column, row) = read_square(edit words)
-    return :lamp(column, row, is_on)
-  }
-
-  if words.accept("put") {
-    // A crowd's member has a dash in its name, which `words.name` would refuse.
-    name = words.next<Text>("a tortoise's name", word => word)
-    words.demand("at")
-    (column, row) = read_square(edit words)
-    return :put(name, column, row, read_facing(edit words))
-  }
-
-  is_on = read_switch(edit words, "'lamp', 'cut', 'join' or 'put'", on: "join", off: "cut")
-  wiring = words.name()
-  from = words.name()
-  words.demand("->")
-  :links(wiring, from, words.name(), is_on)
-}
-
-pub fn read_square(edit words: Words) -> (Position, Position) {
-  column = words.number("a column", 0, max_side - 1)
-  (column, words.number("a row", 0, max_side - 1))
-}
-
-pub fn read_facing(edit words: Words) -> Bearing? {
-  if words.accept("facing") { words.number("a bearing", 0, 359) } else { none }
-}
-
-fn read_switch(edit words: Words, wanted: Str, on: Str, off: Str) -> Bool {
-  words.next<Bool>(wanted, word => if word == on or word == off { word == on } else { none })
-}
+import ./words { Mistake }
 
 // Returns the changes in order of time, and then of their text. The starts are in order of name.
 pub fn arrange(
@@ -81,7 +30,7 @@ pub fn arrange(
     invariant changes.all_distinct(each => (each.after, each.name))
     invariant every each in changes { lines.has((each.after, each.name)) }
 
-    change = request.change(arena, wirings, starts)
+    change = checked_change(request, arena, wirings, starts)
     if lines.get((change.after, change.name)) is some(other) {
       message = "line {other} already changes {described(change)} after tick {change.after}"
       fail Mistake { line: request.line, message }
@@ -103,25 +52,26 @@ pub fn arrange(
   changes
 }
 
-fn Request.change(self, arena: Arena, wirings: [Wiring], starts: [Start]) -> Change {
+fn checked_change(request: Request, arena: Arena, wirings: [Wiring], starts: [Start]) -> Change {
   claim if succeeds {
-    result == change_of(self, wirings, starts)
+    result == change_of(request, wirings, starts)
       and are_on_map([result], arena)
       and is_well_named(result, arena, starts)
   }
 
-  act: Act = match @wish {
-    :lamp(column, row, is_on) => :switch(lamp_at(arena, column, row, @line), is_on)
+  Request { line, after, wish } = request
+  act: Act = match wish {
+    :lamp(column, row, is_on) => :switch(lamp_at(arena, column, row, line), is_on)
     :links(wiring, from, to, is_on) =>
-      :switch(links_between(wirings, wiring, from, to, @line), is_on)
+      :switch(links_between(wirings, wiring, from, to, line), is_on)
     :put(name, column, row, facing) => :put(Put {
-      id: find_tortoise(starts, name, @line),
-      at: landing_at(arena, column, row, name, @line),
+      id: find_tortoise(starts, name, line),
+      at: landing_at(arena, column, row, name, line),
       heading: heading_of(facing),
     })
   }
 
-  Change { after: @after, act, name: name_of(@wish) }
+  Change { after, act, name: name_of(wish) }
 }
 
 fn name_of(wish: Wish) -> Text {

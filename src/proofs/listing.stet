@@ -1,18 +1,11 @@
 // Why a setup doesn't depend on the order of a listing.
 part of listing
 
-pub fn wiring_called(wirings: [Wiring], name: Str) -> Size {
-  claim never panics
-  claim terminates
-
-  wirings.find_where(each => each.name == name) else 0
-}
-
 fn start_of(placement: Placement, wirings: [Wiring]) -> Start {
   claim never panics
   claim terminates
 
-  placement.start(wiring_called(wirings, placement.wiring))
+  start_for(placement, wiring_called(wirings, placement.wiring))
 }
 
 spec fn starts_of(placements: [Placement], wirings: [Wiring]) -> [Start] {

@@ -1,8 +1,6 @@
 // Why the changes don't depend on the order of their lines.
 part of timetable
 
-pub spec fn Request.unnumbered(self) -> Request { Request { ..self, line: 0 } }
-
 // This is only right for a request that's accepted.
 fn act_of(wish: Wish, wirings: [Wiring], starts: [Start]) -> Act {
   claim never panics
