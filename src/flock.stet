@@ -2,6 +2,7 @@
 // some ticks, and notes at the start all that could matter to it before then.
 import ./arena { Arena }
 import ./encounters { Encounter, are_encounters, could_meet, find_encounters, safe_distance }
+import ./eye_pair { EyePairs, unlit }
 import ./geometry { Area, Box }
 import ./glance { Axes }
 import ./light { Glow, is_lamplit, is_lit }
@@ -38,9 +39,9 @@ pub type Flock {
   pub readonly slots: Run = Run { start: 0, end: 0 },
   pub readonly range: ProofOnly<Area> = proof_only(Area { left: 0, top: 0, right: 0, bottom: 0 }),
 
-  // What each member's eyes read, as the left level plus 2^16 times the right.
-  pub readonly eyes: [i32; lanes] = [0; lanes],
-  pub readonly hutch_eyes: [i32; lanes] = [0; lanes],
+  // What each member's eyes read.
+  pub readonly eyes: EyePairs = [unlit; lanes],
+  pub readonly hutch_eyes: EyePairs = [unlit; lanes],
 
   pub readonly encounters: List<Encounter> = [],
 
@@ -191,8 +192,8 @@ pub spec fn Flock.has_seen_fairly(
   every lane in 0..lanes {
     if lane < @size() {
       at = poses.at(@slots.start + lane)
-      (@eyes[lane] == 0 or is_lamplit(arena, lamps, at) or poses.shine_on(count, arena, at))
-        and (@hutch_eyes[lane] == 0 or is_lit(arena, :hutch, :hutch, at))
+      (@eyes[lane] == unlit or is_lamplit(arena, lamps, at) or poses.shine_on(count, arena, at))
+        and (@hutch_eyes[lane] == unlit or is_lit(arena, :hutch, :hutch, at))
     }
   }
 }
@@ -216,7 +217,7 @@ simd fn Flock.look(
   find_encounters(edit @encounters, @slots, @in_touch, poses, viewers, proof_only(count))
 
   axes = Axes.of(@row_of(poses.heading))
-  (@eyes, @hutch_eyes) = ([0; lanes], [0; lanes])
+  (@eyes, @hutch_eyes) = ([unlit; lanes], [unlit; lanes])
   headings = poses.heading[@slots.start..@slots.end]
   if @uses_eyes != 0 {
     find_lit_tortoises(edit @lit_tortoises, @in_sight, poses, viewers.frame, proof_only(count))

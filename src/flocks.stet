@@ -3,6 +3,7 @@ part proofs/flocks
 
 import ./arena { Arena }
 import ./encounters { Encounter, are_encounters, could_meet }
+import ./eye_pair { unlit }
 import ./flock { Flock, Scenery, drift, lifetime }
 import ./geometry { Heading, Point, cell_size }
 import ./light { is_lamplit, is_lit, shines_on }
@@ -76,14 +77,14 @@ pub spec fn Flocks.lamp(self, id: Int) -> Int {
 
 pub spec fn Flocks.sight(self, id: Int) -> Sight {
   place = @places.get(id) else 0
-  flock = @flocks.get(place / lanes) else return Sight { eyes: 0, hutch_eyes: 0 }
+  flock = @flocks.get(place / lanes) else return Sight { eyes: unlit, hutch_eyes: unlit }
   Sight { eyes: flock.eyes[place % lanes], hutch_eyes: flock.hutch_eyes[place % lanes] }
 }
 
 // Whether a member's eyes read 0, unless something shines on it.
 pub spec fn Flocks.has_seen_fairly(self, arena: Arena, lamps: Nearby, id: Int) -> Bool {
-  (@sight(id).eyes == 0 or is_lamplit(arena, lamps, @at(id)) or @shine_on(arena, @at(id)))
-    and (@sight(id).hutch_eyes == 0 or is_lit(arena, :hutch, :hutch, @at(id)))
+  (@sight(id).eyes == unlit or is_lamplit(arena, lamps, @at(id)) or @shine_on(arena, @at(id)))
+    and (@sight(id).hutch_eyes == unlit or is_lit(arena, :hutch, :hutch, @at(id)))
 }
 
 pub spec fn Flocks.shine_on(self, arena: Arena, at: Point) -> Bool {

@@ -1,5 +1,6 @@
 import sim
 import ./encounters { safe_distance }
+import ./eye_pair { EyePair, pair_of }
 import ./geometry { full_circle, step_along }
 import ./helpers { any_arena, any_point }
 import ./light { Eyes, Glow }
@@ -14,14 +15,14 @@ fn any_pose(arena: Arena) -> Pose {
   }
 }
 
-fn packed(eyes: Eyes) -> i32 { i32(eyes.levels().0 | (eyes.levels().1 << 16)) }
+fn levels_of(eyes: Eyes) -> EyePair { pair_of(eyes.levels().0, eyes.levels().1) }
 
 fn plain_sight(scenery: Scenery, lamps: Nearby, lit: Nearby, pose: Pose) -> Sight {
   var eyes = Eyes(pose.at, pose.heading), hutch_eyes = Eyes(pose.at, pose.heading)
   eyes.gather(scenery.arena, lamps, :lamp)
   eyes.gather(scenery.arena, lit, :tortoise)
   hutch_eyes.gather(scenery.arena, scenery.hutches, :hutch)
-  Sight { eyes: packed(eyes), hutch_eyes: packed(hutch_eyes) }
+  Sight { eyes: levels_of(eyes), hutch_eyes: levels_of(hutch_eyes) }
 }
 
 // Everyone keeps to one heading at top speed, which strains what a flock noted at its start.

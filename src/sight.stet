@@ -1,5 +1,6 @@
 // What a flock's eyes read. A glance settles nearly every reading, and the plain eye does the rest.
 import ./arena { Arena }
+import ./eye_pair { EyePair, EyePairs, pair_of, unlit }
 import ./geometry { NarrowHeading }
 import ./glance { Axes, Glance }
 import ./light { Eyes, Glow, is_dark }
@@ -7,6 +8,9 @@ import ./rays { Viewers }
 import ./ring { Levels }
 import ./rows { Lane, Lanes, Mask, lanes }
 import ./scene { Scene }
+
+// What a tortoise's eyes read. A pair that has no links is unlit.
+pub data Sight { eyes: EyePair, hutch_eyes: EyePair }
 
 pub inline fn read_eyes(
   arena: Arena,
@@ -16,13 +20,13 @@ pub inline fn read_eyes(
   axes: Axes,
   headings: [NarrowHeading],
   wanted: Mask,
-) -> [i32; lanes] {
+) -> EyePairs {
   proved require lamps.suits(arena, viewers, Glow.lamp.reach)
   proved require tortoises.suits(arena, viewers, Glow.tortoise.reach)
   claim every k in 0..lanes {
     if is_dark(arena, lamps, :lamp, viewers.at(k))
         and is_dark(arena, tortoises, :tortoise, viewers.at(k)) {
-      result[k] == 0
+      result[k] == unlit
     }
   }
 
@@ -44,10 +48,10 @@ pub inline fn read_hutch_eyes(
   axes: Axes,
   headings: [NarrowHeading],
   wanted: Mask,
-) -> [i32; lanes] {
+) -> EyePairs {
   proved require hutches.suits(arena, viewers, Glow.hutch.reach)
   claim every k in 0..lanes {
-    if is_dark(arena, hutches, :hutch, viewers.at(k)) { result[k] == 0 }
+    if is_dark(arena, hutches, :hutch, viewers.at(k)) { result[k] == unlit }
   }
 
   var glance = Glance()
@@ -60,28 +64,25 @@ pub inline fn read_hutch_eyes(
 }
 
 // Takes the levels from a glance, and has `look` work out exactly those that it left open.
-inline fn settle(glance: Glance, wanted: Mask, look: fn(Lane) -> Eyes) -> [i32; lanes] {
+inline fn settle(glance: Glance, wanted: Mask, look: fn(Lane) -> Eyes) -> EyePairs {
   (lefts, rights, unsure) = glance.levels()
-  var levels = [i32(0); lanes]
-  for k in 0..lanes { levels[k] = lefts[k] | (rights[k] << 16) }
+  var pairs = [unlit; lanes]
+  for k in 0..lanes { pairs[k] = pair_of(lefts[k], rights[k]) }
   for lane in Lanes(unsure & wanted) {
     invariant every k in 0..lanes {
-      if glance.is_unlit(k) { levels[k] == 0 and not _rest.has(k) }
+      if glance.is_unlit(k) { pairs[k] == unlit and not _rest.has(k) }
     }
 
     (left, right) = look(lane).levels()
-    levels[lane] = i32(left | (right << 16))
+    pairs[lane] = pair_of(left, right)
   }
 
-  levels
+  pairs
 }
 
-// What a tortoise's eyes read. A pair that has no links reads 0.
-pub data Sight { eyes: i32, hutch_eyes: i32 }
-
 // Returns the left and the right levels of a row of pairs of eyes.
-pub inline fn levels_in(pairs: [i32; lanes]) -> (Levels, Levels) {
+pub inline fn levels_in(pairs: EyePairs) -> (Levels, Levels) {
   var left: Levels = [0; lanes], right: Levels = [0; lanes]
-  for k in 0..lanes { (left[k], right[k]) = (pairs[k] & 0xffff, pairs[k] >> 16) }
+  for k in 0..lanes { (left[k], right[k]) = (pairs[k].left(), pairs[k].right()) }
   (left, right)
 }

@@ -5,6 +5,7 @@ part proofs/squad
 import ./arena { Arena }
 import ./battery { Charges, full_charge }
 import ./brain { Action, Actions, Brains, Circuit, Speed, signal_index }
+import ./eye_pair { EyePairs, unlit }
 import ./geometry { Coordinates, Headings, Offset, Point, direction, full_circle, unit_length }
 import ./ground { Ground }
 import ./puts { Put }
@@ -38,8 +39,8 @@ pub type Squad {
   has_goal: Mask = 0,
 
   // What the eyes see, between `see` and `plan`.
-  pub readonly eyes: [i32; lanes] = [0; lanes],
-  pub readonly hutch_eyes: [i32; lanes] = [0; lanes],
+  pub readonly eyes: EyePairs = [unlit; lanes],
+  pub readonly hutch_eyes: EyePairs = [unlit; lanes],
 }
   claim @brains.signals.get(Int(Sensor.always)) is some(levels)
     and levels.all(level => level == full_level)
@@ -170,10 +171,10 @@ pub inline fn Squad.see(edit self, lane: Lane, sight: Sight) {
 // What a sensor would tell its links now.
 pub spec fn Squad.reading(self, sensor: Sensor, lane: Lane) -> Int {
   match sensor {
-    :left_eye => @eyes[lane] & 0xffff
-    :right_eye => @eyes[lane] >> 16
-    :left_hutch_eye => @hutch_eyes[lane] & 0xffff
-    :right_hutch_eye => @hutch_eyes[lane] >> 16
+    :left_eye => @eyes[lane].left()
+    :right_eye => @eyes[lane].right()
+    :left_hutch_eye => @hutch_eyes[lane].left()
+    :right_hutch_eye => @hutch_eyes[lane].right()
     :left_bumper => full_level * Int(has_lane(@left_bumped, lane))
     :right_bumper => full_level * Int(has_lane(@right_bumped, lane))
     :rear_bumper => full_level * Int(has_lane(@rear_bumped, lane))
@@ -190,10 +191,10 @@ pub spec fn Squad.said(self, sensor: Sensor, lane: Lane) -> Int {
 
 // Whether that's what a pair of eyes saw.
 pub spec fn Squad.has_passed_on(self, lane: Lane, sight: Sight) -> Bool {
-  @said(:left_eye, lane) == (sight.eyes & 0xffff)
-    and @said(:right_eye, lane) == (sight.eyes >> 16)
-    and @said(:left_hutch_eye, lane) == (sight.hutch_eyes & 0xffff)
-    and @said(:right_hutch_eye, lane) == (sight.hutch_eyes >> 16)
+  @said(:left_eye, lane) == sight.eyes.left()
+    and @said(:right_eye, lane) == sight.eyes.right()
+    and @said(:left_hutch_eye, lane) == sight.hutch_eyes.left()
+    and @said(:right_hutch_eye, lane) == sight.hutch_eyes.right()
 }
 
 // Whether each sensor but the eyes told them what it would have read in `before`.

@@ -11,6 +11,7 @@ import ./changes {
 }
 import ./collisions { Pair, are_apart, are_seated, step_at, steps_of, stop_collisions }
 import ./cuts { are_switched, fits, is_cut, switch_links }
+import ./eye_pair { unlit }
 import ./flock { Scenery }
 import ./flocks { Flocks, Member, Pose }
 import ./geometry { Point }
@@ -216,11 +217,11 @@ pub simd fn World.tick(edit self) {
   }
 
   prove every id, seat in @seats {
-    @flocks.sight(seat).eyes == 0 or @had_light_at(old self, @began_at(id))
+    @flocks.sight(seat).eyes == unlit or @had_light_at(old self, @began_at(id))
   }
 
   prove every id, seat in @seats {
-    @flocks.sight(seat).hutch_eyes == 0 or is_lit(arena, :hutch, :hutch, @began_at(id))
+    @flocks.sight(seat).hutch_eyes == unlit or is_lit(arena, :hutch, :hutch, @began_at(id))
   }
 
   @flocks.list_encounters(edit @pairs)
@@ -297,7 +298,7 @@ inline fn sense(
   claim flocks.index.arena == scenery.arena and flocks.lamps == lamps and flocks.has_sensed()
   claim every seat in seats { flocks.at(seat) == step_at(squads, seat).from }
   claim every seat in seats {
-    flocks.sight(seat).eyes == 0
+    flocks.sight(seat).eyes == unlit
       or is_lamplit(scenery.arena, lamps, flocks.at(seat))
       or any other in seats {
         squads[other / lanes].actions.lamp[other % lanes] > 0
@@ -306,7 +307,7 @@ inline fn sense(
   }
 
   claim every seat in seats {
-    flocks.sight(seat).hutch_eyes == 0 or is_lit(scenery.arena, :hutch, :hutch, flocks.at(seat))
+    flocks.sight(seat).hutch_eyes == unlit or is_lit(scenery.arena, :hutch, :hutch, flocks.at(seat))
   }
 
   prove every seat in seats { scenery.arena.has_point(step_at(squads, seat).from) } by {
