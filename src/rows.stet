@@ -39,7 +39,7 @@ pub inline fn take_bit(edit bits: u64) -> Int {
   bit
 }
 
-// The lanes of a mask that a loop has yet to visit.
+// To visit a mask's lanes, write `for lane in Lanes(mask)`. This holds those that are yet to come.
 pub type Lanes { bits: u64 } where bits <= all_lanes
 
 pub inline fn Lanes.new(mask: Mask) -> Lanes {
@@ -64,11 +64,4 @@ pub Lanes is Iterator {
     @bits = bits
     lane
   }
-}
-
-pub inline fn each_lane(mask: Mask, visit: fn(Lane)) { each_bit(mask, bit => visit(bit)) }
-
-pub inline fn each_bit(bits: u64, visit: fn(Int)) {
-  var rest = bits
-  while rest != 0 { visit(take_bit(edit rest)) }
 }

@@ -6,7 +6,7 @@ import ./brush { Brush }
 import ./canvas { Band, Canvas }
 import ./geometry { Coordinates, Point, cell_size }
 import ./png { Color, pixel_bytes }
-import ./rows { Mask, each_lane, first_lanes, lanes, lanes_where }
+import ./rows { Lanes, Mask, first_lanes, lanes, lanes_where }
 import ./seating { Seat, lane_of, squad_of }
 import ./world { World }
 
@@ -150,7 +150,7 @@ simd fn follow(
       dots[k] = i32(distance.to_int_clamped(0, max_scale))
     }
 
-    each_lane(pens.in_use & lanes_where(k => dots[k] > 0), k => {
+    for k in Lanes(pens.in_use & lanes_where(k => dots[k] > 0)) {
       for _ in 0..dots[k] {
         pens.x[k] += across[k]
         pens.y[k] += down[k]
@@ -160,7 +160,7 @@ simd fn follow(
         bands[top].push(dot)
         if bottom != top { bands[bottom].push(dot) }
       }
-    })
+    }
   }
 }
 

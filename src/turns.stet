@@ -1,7 +1,7 @@
 // Follows the turns of one squad's tortoises. A turn is a run of ticks that swing the same way, led
 // by the same sensor or nerve.
 import ./geometry { degree }
-import ./rows { Lane, Mask, all_lanes, each_lane, has_lane, lanes, lanes_where }
+import ./rows { Lane, Lanes, Mask, all_lanes, has_lane, lanes, lanes_where }
 import ./squad { Squad }
 import ./steering { Cause, Sign, Steering }
 import ./tortoise { turn_of }
@@ -79,7 +79,7 @@ pub fn Turns.interrupt(edit self, ending: Mask, steering: Steering, last_tick: I
 pub fn Turns.finish(edit self, steering: Steering, last_tick: Int) {
   @end(all_lanes, steering, last_tick)
   for total in @totals {
-    each_lane(total.large_enough(), lane => @logs.add(lane, :total, total, steering))
+    for lane in Lanes(total.large_enough()) { @logs.add(lane, :total, total, steering) }
   }
 }
 
@@ -142,9 +142,9 @@ inline fn leaders(squad: Squad, steering: Steering, side: [Sign; lanes]) -> [Int
 // side's total.
 inline fn Turns.end(edit self, ending: Mask, steering: Steering, last_tick: Int) {
   (ended, large) = (ending & @followed, @current.large_enough())
-  each_lane(ended & large, lane => {
+  for lane in Lanes(ended & large) {
     @logs.add(lane, :turn(@first_tick[lane], last_tick), @current, steering)
-  })
+  }
 
   for edit total in @totals { total.add(@current, ended & ~large) }
 }
