@@ -141,11 +141,7 @@ pub inline fn Flocks.sense(edit self, scenery: Scenery, lamps: Nearby, pose_of: 
 
   is_new = @age == 0
   if is_new {
-    @regroup(List.filled_by(@members.size, id => Spot {
-      at: pose_of(@members[id].id).at,
-      id,
-      lamp: 0,
-    }))
+    @regroup(List.filled_by(@members.size, id => Spot { at: pose_of(@members[id].id).at, id }))
   }
 
   prove every slot, id in @ids {

@@ -4,6 +4,7 @@ import ./eye_pair { EyePair, pair_of }
 import ./geometry { full_circle, step_along }
 import ./helpers { any_arena, any_point }
 import ./light { Eyes, Glow }
+import ./nearby { spots_at }
 import ./sight { Sight }
 
 fn any_pose(arena: Arena) -> Pose {
@@ -17,11 +18,18 @@ fn any_pose(arena: Arena) -> Pose {
 
 fn levels_of(eyes: Eyes) -> EyePair { pair_of(eyes.levels().0, eyes.levels().1) }
 
-fn plain_sight(scenery: Scenery, lamps: Nearby, lit: Nearby, pose: Pose) -> Sight {
+// `lit` has a spot for each of `everyone`.
+fn plain_sight(
+  scenery: Scenery,
+  lamps: Nearby,
+  lit: Nearby,
+  everyone: [Pose],
+  pose: Pose,
+) -> Sight {
   var eyes = Eyes(pose.at, pose.heading), hutch_eyes = Eyes(pose.at, pose.heading)
-  eyes.gather(scenery.arena, lamps, :lamp)
-  eyes.gather(scenery.arena, lit, :tortoise)
-  hutch_eyes.gather(scenery.arena, scenery.hutches, :hutch)
+  eyes.gather(scenery.arena, lamps, :lamp, _ => full_level)
+  eyes.gather(scenery.arena, lit, :tortoise, id => everyone[id].lamp)
+  hutch_eyes.gather(scenery.arena, scenery.hutches, :hutch, _ => full_level)
   Sight { eyes: levels_of(eyes), hutch_eyes: levels_of(hutch_eyes) }
 }
 
@@ -49,9 +57,9 @@ test "each eye reads just what the plain one does" (width: u8, height: u8, count
   for tick in 0..=lifetime {
     flocks.sense(scenery, lamps, id => poses[id])
     if tick is 0 | 1 or tick >= lifetime - 1 {
-      lit.refill(poses.map(pose => Spot { at: pose.at, id: 0, lamp: pose.lamp }))
+      lit.refill(spots_at(poses.map(pose => pose.at)))
       for id, pose in poses {
-        (sight, expected) = (flocks.sight_of(id), plain_sight(scenery, lamps, lit, pose))
+        (sight, expected) = (flocks.sight_of(id), plain_sight(scenery, lamps, lit, poses, pose))
         expect sight.eyes == expected.eyes or not members[id].uses_eyes
         expect sight.hutch_eyes == expected.hutch_eyes or not members[id].uses_hutch_eyes
       }

@@ -37,7 +37,7 @@ fn brightness(arena: Arena, lights: Nearby, glow: Glow, at: Point) -> F64 {
     if shadow.is_clear(arena, at, spot.at) {
       distance_squared = at.offset_to(spot.at).length_squared()
       slant = F64(distance_squared + cell_size * cell_size).sqrt()
-      total += F64(light.gain_at(distance_squared, spot.lamp, glow)) * slant
+      total += F64(light.gain_at(distance_squared, full_level, glow)) * slant
     }
   })
 

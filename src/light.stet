@@ -2,7 +2,7 @@
 import ./arena { Arena, Square }
 import ./changes { Change, obeys }
 import ./geometry { Heading, Offset, Point, cell_size, degree, direction, turned, unit_length }
-import ./nearby { Nearby, Spot }
+import ./nearby { Nearby, spots_at }
 import ./rays { Viewers, is_in_reach }
 import ./ring { Level, full_level }
 import ./rows { Mask, has_lane, lanes }
@@ -22,7 +22,7 @@ const eye_angle = 45 * degree
 // This keeps enough digits in a gain, and leaves room to multiply it by a distance.
 pub const gain_scale = 1 << 20
 
-// Returns the lights that stand on one kind of square.
+// Returns the lights that stand on one kind of square. A fixed light is always at its full level.
 pub fn fixed_lights(arena: Arena, kind: Square, glow: Glow) -> Nearby {
   claim every spot in result.spots { arena.is_center_of(kind, spot.at) }
 
@@ -72,7 +72,7 @@ pub fn lights_at(arena: Arena, centers: [Point], glow: Glow) -> Nearby {
   claim every at: Point { result.has_spot_at(at) == centers.has(at) }
 
   var lights = Nearby(arena, glow.reach / 2, centers.size)
-  lights.refill(List.filled_by(centers.size, id => Spot { at: centers[id], id, lamp: full_level }))
+  lights.refill(spots_at(centers))
   lights
 }
 
@@ -120,10 +120,16 @@ pub fn Eyes.levels(self) -> (Level, Level) {
   (Level(min(@left / full_level, full_level)), Level(min(@right / full_level, full_level)))
 }
 
-// This is the plain way, which the tests compare a flock with.
-pub inline fn Eyes.gather(edit self, arena: Arena, lights: Nearby, glow: Glow) {
+// This is the plain way, which the tests compare a flock with. `level_of` takes a spot's id.
+pub inline fn Eyes.gather(
+  edit self,
+  arena: Arena,
+  lights: Nearby,
+  glow: Glow,
+  level_of: fn(Size) -> Level,
+) {
   at = @at
-  lights.each_within(glow.reach, at, light => @look_at(arena, light, glow))
+  lights.each_within(glow.reach, at, spot => @look_at(arena, spot.at, level_of(spot.id), glow))
 }
 
 // The same, with a scene's lamps.
@@ -131,26 +137,26 @@ pub inline fn Eyes.gather_from(edit self, arena: Arena, scene: Scene, glow: Glow
   claim if is_dark(arena, scene, glow, old @at) { self == old self }
 
   at = @at
-  scene.each_lamp_within(glow.reach, at, light => {
+  scene.each_lamp_within(glow.reach, at, (lamp, level) => {
     invariant @at == at and (self == old self or not is_dark(arena, scene, glow, at))
 
-    prove is_in_reach(glow.reach, light.at, at)
-    @look_at(arena, light, glow)
+    prove is_in_reach(glow.reach, lamp, at)
+    @look_at(arena, lamp, level, glow)
   })
 }
 
 // A lamp that's straight overhead, as the tortoise's own is, lights neither eye.
-inline fn Eyes.look_at(edit self, arena: Arena, light: Spot, glow: Glow) {
-  claim if shadow.is_clear(arena, old @at, light.at) returns false { self == old self }
-  claim if light.at == old @at or is_hidden(arena, old @at, light.at) { self == old self }
+inline fn Eyes.look_at(edit self, arena: Arena, lamp: Point, level: Level, glow: Glow) {
+  claim if shadow.is_clear(arena, old @at, lamp) returns false { self == old self }
+  claim if lamp == old @at or is_hidden(arena, old @at, lamp) { self == old self }
 
-  offset = @at.offset_to(light.at)
+  offset = @at.offset_to(lamp)
   to_left = max(@left_axis.dot(offset), 0)
   to_right = max(@right_axis.dot(offset), 0)
   if to_left + to_right == 0 { return }
-  if not shadow.is_clear(arena, @at, light.at) { return }
+  if not shadow.is_clear(arena, @at, lamp) { return }
 
-  gain = gain_at(offset.length_squared(), light.lamp, glow)
+  gain = gain_at(offset.length_squared(), level, glow)
   @left += to_left * gain / (unit_length * gain_scale)
   @right += to_right * gain / (unit_length * gain_scale)
 }

@@ -4,7 +4,7 @@ import ./helpers { any_point, arena_of }
 
 fn lamp_levels(arena: Arena, at: Point, heading: Heading) -> (Level, Level) {
   var eyes = Eyes(at, heading)
-  eyes.gather(arena, fixed_lights(arena, :lamp, :lamp), :lamp)
+  eyes.gather(arena, fixed_lights(arena, :lamp, :lamp), :lamp, _ => full_level)
   eyes.levels()
 }
 

@@ -3,10 +3,16 @@ part proofs/nearby
 
 import ./arena { Arena }
 import ./geometry { Area, Point, cell_size }
-import ./ring { Level }
 
-// Something that may be bumped into or seen. `id` tells it from the others.
-pub data Spot { at: Point, id: Size, lamp: Level }
+// Something that may be bumped into or seen. `id` is its position in the list that it came from.
+pub data Spot { at: Point, id: Size }
+
+pub fn spots_at(places: [Point]) -> List<Spot> {
+  claim result.size == places.size
+  claim every id, at in places { result[id] == Spot { at, id } }
+
+  List.filled_by(places.size, id => Spot { at: places[id], id })
+}
 
 // The positions `start..end` in a list.
 pub data Run { start: Size, end: Size }

@@ -5,8 +5,7 @@ test "it finds just the spots that a search of them all does" (width: u8, height
   arena = any_arena(1 + width % 30, 1 + height % 30)
   var nearby = Nearby(arena, 1 + Sim.below(4 * cell_size), Sim.below(100), Sim.below(4))
   for _ in 0..3 {
-    spots =
-      List.filled_by(Sim.below(Int(count) + 1), id => Spot { at: any_point(arena), id, lamp: 0 })
+    spots = spots_at(List.filled_by(Sim.below(Int(count) + 1), _ => any_point(arena)))
     nearby.refill(spots)
 
     at = any_point(arena)

@@ -3,11 +3,12 @@
 // every answer is the walk's.
 import ./arena { Arena }
 import ./geometry { Area, Box, Point }
-import ./nearby { Nearby, Spot }
+import ./nearby { Nearby }
 import ./rays {
   Lamp, LampRow, Rays, Reach, Viewers, is_in_reach, lanes_within, max_reach, may_shade, shades,
   stops, suspects_among,
 }
+import ./ring { Level, full_level }
 import ./rows {
   Lane, LaneCount, Lanes, Mask, all_lanes, first_lanes, has_lane, lanes, lanes_where, take_bit,
 }
@@ -107,8 +108,8 @@ pub fn Scene.find_walls(edit self, area: Area, walls: Walls, viewer_count: Int) 
   }
 }
 
-// Fills the scene with the lights that reach an area, in the order that `lights` has them, and with
-// the slabs that could shade it from them.
+// Fills the scene with the fixed lights that reach an area, in the order that `lights` has them,
+// and with the slabs that could shade it from them.
 pub simd fn Scene.survey(
   edit self,
   area: Area,
@@ -129,7 +130,7 @@ pub simd fn Scene.survey(
     }
 
     if area.is_within(reach, light.at) {
-      @add_lamp(Lamp { x: i32(light.at.x), y: i32(light.at.y), level: F32(light.lamp) })
+      @add_lamp(Lamp { x: i32(light.at.x), y: i32(light.at.y), level: F32(full_level) })
       crossed = crossed.joined(light.at.area())
     }
   })
@@ -179,8 +180,8 @@ inline fn may_shade_any(slab: Box, lamps: Lamps, frame: Box, reach: Reach) -> Bo
   false
 }
 
-// Visits each lamp that's less than `distance` from a viewer.
-pub inline fn Scene.each_lamp_within(self, distance: Reach, at: Point, visit: fn(Spot)) {
+// Visits the place and level of each lamp that's less than `distance` from a viewer.
+pub inline fn Scene.each_lamp_within(self, distance: Reach, at: Point, visit: fn(Point, Level)) {
   place = at.area().box()
   for index in 0..@lamps.row_count() {
     row = @lamps.rows[index]
@@ -193,9 +194,7 @@ pub inline fn Scene.each_lamp_within(self, distance: Reach, at: Point, visit: fn
 
       // The callers' proofs need to know that this is one of the scene's lamps.
       prove lamp.at() == @lamps.places[index * lanes + lane]
-      if at.is_within(distance, lamp.at()) {
-        visit(Spot { at: lamp.at(), id: 0, lamp: i32(whole(lamp.level)) })
-      }
+      if at.is_within(distance, lamp.at()) { visit(lamp.at(), i32(whole(lamp.level))) }
     }
   }
 }

@@ -1,12 +1,13 @@
 import sim
 import ./geometry { Coordinates, cell_size, square_center }
 import ./helpers { any_arena, any_point, arena_of }
+import ./nearby { spots_at }
 import ./rows { has_lane }
 
 // Returns the viewers that see each lamp.
 fn look(arena: Arena, lamps: [Point], points: [Point]) -> Map<Point, Mask> {
   var lights = Nearby(arena, cell_size, lamps.size), area = points[0].area()
-  lights.refill(lamps.map(at => Spot { at, id: 0, lamp: 1 }))
+  lights.refill(spots_at(lamps))
   for at in points { area = area.joined(at.area()) }
 
   var x: Coordinates = [0; lanes], y: Coordinates = [0; lanes]
