@@ -1,13 +1,13 @@
 // A picture of a run: the lit floor, the tortoises' tracks and where they ended. Tracks are painted
 // as they're made, so a long run needs no more memory than a short one.
-import math { tau }
 import ./arena { Arena }
 import ./brush { Brush }
-import ./canvas { Canvas, letter_width }
+import ./canvas { Canvas }
 import ./changes { Change, made_within }
 import ./floor { Floor, night }
 import ./geometry { Point, cell_size, step_along }
 import ./light
+import ./picture_key { PictureKey }
 import ./png { Color }
 import ./shell
 import ./tortoise { Tortoise }
@@ -18,9 +18,8 @@ const bulb = Color { red: 255, green: 244, blue: 200 }
 const charger = Color { red: 90, green: 235, blue: 160 }
 const bystander = Color { red: 130, green: 134, blue: 146 }
 
-const preferred_side = 1200  // This and the next two are in pixels.
+const preferred_side = 1200  // This and the next are in pixels.
 const min_width = 320
-const key_line = 24
 
 // Up to this many followed tortoises have a color each. More are colored by their wirings.
 const max_named = 8
@@ -41,39 +40,39 @@ data Cross { at: Point, color: Color }
 pub fn Picture.new(world: World, followed: [Size], ticks: Int) -> Picture {
   arena = world.scenery.arena
   scale = (preferred_side / max(arena.width, arena.height)).clamp(1, max_scale)
-  labels = followed.map(id => label_of(world, id, followed.size))
-  key = Set.of(labels).keys().sorted()
   width = max(arena.width * scale, min_width)
-  places = key_places(key, width)
-  key_height = if places.last() is some((_, top)) { top + key_line } else { 0 }
+  labels = followed.map(id => label_of(world, id, followed.size))
+  key = PictureKey(labels, width)
+  hues = labels.map(label => key.color_of(label))
+  canvas = Canvas(width, arena.height * scale + key.height(), night)
+  brush = brush_for(followed.size, ticks, arena, scale)
+  (lit_lamps, dead_lamps) = lamps_in_tick(world, ticks)
+  var picture = Picture {
+    tracks: Tracks(world, followed, hues, scale, brush, canvas),
+    canvas,
+    scale,
+    colors: colors_by_id(world, followed, hues),
+    named: if followed.size <= max_named { followed } else { followed[..0] },
+    lit_lamps,
+    dead_lamps,
+  }
 
-  hues = labels.map(label => hue(key.find(label) else panic("the key has every label"), key.size))
+  picture.paint_background(world, key)
+  picture
+}
+
+// Takes the color of each followed tortoise, and returns everyone's.
+fn colors_by_id(world: World, followed: [Size], hues: [Color]) -> List<Color> {
   var colors = List.filled(world.names.size, bystander)
   for index, id in followed { colors[id] = hues[index] }
+  colors
+}
 
-  // The more of the floor that the tracks could cover, the fainter each one is.
-  coverage = F64(followed.size) * F64(ticks) / F64(arena.width * arena.height * scale)
-  radius = if followed.size <= max_named { 1.0 } else { 0.6 }
-  brush = Brush { radius, opacity: (1.2 / coverage).clamp(0.04, 0.7) }
-  canvas = Canvas(width, arena.height * scale + key_height, night)
-  tracks = Tracks(world, followed, hues, scale, brush, canvas)
-  named = if followed.size <= max_named { followed } else { followed[..0] }
-  (lit_lamps, dead_lamps) = lamps_in_tick(world, ticks)
-  lamps = light.lights_at(arena, lit_lamps, :lamp)
-  var picture = Picture { canvas, scale, tracks, colors, named, lit_lamps, dead_lamps }
-
-  Floor { scenery: world.scenery, lamps, scale }.paint(edit picture.canvas)
-  picture.paint_fittings(arena, 1.0)
-  for index, (left, top) in places {
-    picture.canvas.label(left, arena.height * scale + top, key[index], hue(index, key.size))
-  }
-
-  for index, id in named {
-    (x, y) = picture.pixel_at(world.at(id))
-    picture.canvas.disc(x, y, 4.0, hues[index])
-  }
-
-  picture
+// The more of the floor that the tracks could cover, the fainter each one is.
+fn brush_for(followed: Size, ticks: Int, arena: Arena, scale: Int) -> Brush {
+  coverage = F64(followed) * F64(ticks) / F64(arena.width * arena.height * scale)
+  radius = if followed <= max_named { 1.0 } else { 0.6 }
+  Brush { radius, opacity: (1.2 / coverage).clamp(0.04, 0.7) }
 }
 
 // Takes a new world. Returns the lamps that will be lit in a tick, and those that will have gone
@@ -94,34 +93,20 @@ fn label_of(world: World, id: Size, followed: Size) -> Text {
   if followed <= max_named { world.names[id] } else { world.wirings[world.wiring_of(id)].name }
 }
 
-// Lays the key's labels out in lines, and returns the top left corner of each.
-fn key_places(key: [Text], width: Int) -> List<(Int, Int)> {
-  var places = List<(Int, Int)>(), left = letter_width, top = key_line / 2
-  for label in key {
-    needed = (label.char_count() + 2) * letter_width
-    if left > letter_width and left + needed > width {
-      (left, top) = (letter_width, top + key_line)
-    }
-
-    places.push((left, top))
-    left += needed
-  }
-
-  places
-}
-
-// Returns one of `count` bright colors that are evenly spaced around the color wheel.
-fn hue(index: Int, count: Int) -> Color {
-  angle = 0.55 + F64(index) / F64(count)
-  Color { red: channel(angle), green: channel(angle - 1.0 / 3.0), blue: channel(angle - 2.0 / 3.0) }
-}
-
-fn channel(turns: F64) -> u8 {
-  u8((185.0 + 110.0 * (tau * turns).cos()).to_int_clamped(0, 255))
-}
-
 fn Picture.pixels_in(self, length: Int) -> F64 { pixels_in(length, @scale) }
 fn Picture.pixel_at(self, at: Point) -> (F64, F64) { (@pixels_in(at.x), @pixels_in(at.y)) }
+
+// Takes a new world, and paints all that lies under the tracks.
+fn Picture.paint_background(edit self, world: World, key: PictureKey) {
+  lamps = light.lights_at(world.scenery.arena, @lit_lamps, :lamp)
+  Floor { scenery: world.scenery, lamps, scale: @scale }.paint(edit @canvas)
+  @paint_fittings(world.scenery.arena, 1.0)
+  key.paint(edit @canvas)
+  for id in @named {
+    (x, y) = @pixel_at(world.at(id))
+    @canvas.disc(x, y, 4.0, @colors[id])
+  }
+}
 
 fn Picture.paint_fittings(edit self, arena: Arena, opacity: F64) {
   for center in arena.centers_of(:hutch) {
