@@ -7,6 +7,7 @@ import ./changes { Change, made_within }
 import ./floor { Floor, night }
 import ./geometry { Point, cell_size, step_along }
 import ./light
+import ./nearby { Nearby }
 import ./picture_key { PictureKey }
 import ./png { Color }
 import ./shell
@@ -47,6 +48,7 @@ pub fn Picture.new(world: World, followed: [Size], ticks: Int) -> Picture {
   canvas = Canvas(width, arena.height * scale + key.height(), night)
   brush = brush_for(followed.size, ticks, arena, scale)
   (lit_lamps, dead_lamps) = lamps_in_tick(world, ticks)
+  lamps = light.lights_at(arena, lit_lamps, :lamp)
   var picture = Picture {
     tracks: Tracks(world, followed, hues, scale, brush, canvas),
     canvas,
@@ -57,7 +59,7 @@ pub fn Picture.new(world: World, followed: [Size], ticks: Int) -> Picture {
     dead_lamps,
   }
 
-  picture.paint_background(world, key)
+  picture.paint_background(world, lamps, key)
   picture
 }
 
@@ -97,8 +99,7 @@ fn Picture.pixels_in(self, length: Int) -> F64 { pixels_in(length, @scale) }
 fn Picture.pixel_at(self, at: Point) -> (F64, F64) { (@pixels_in(at.x), @pixels_in(at.y)) }
 
 // Takes a new world, and paints all that lies under the tracks.
-fn Picture.paint_background(edit self, world: World, key: PictureKey) {
-  lamps = light.lights_at(world.scenery.arena, @lit_lamps, :lamp)
+fn Picture.paint_background(edit self, world: World, lamps: Nearby, key: PictureKey) {
   Floor { scenery: world.scenery, lamps, scale: @scale }.paint(edit @canvas)
   @paint_fittings(world.scenery.arena, 1.0)
   key.paint(edit @canvas)
