@@ -57,8 +57,7 @@ None.
 
 ### Reports
 - Reports list tortoises by name, and give a change's numbers plainly, so `007` is 7.
-- In the summary, pushing at something for many ticks in a row is one bump, even if the tortoise is
-  put somewhere else between two of them. A battery is rounded up.
+- A tortoise that's stopped in the ticks just before and just after a put has made one bump, not two.
 - The trace rounds a battery down, and measures x and y in squares from the map's top left corner.
 - Changes after tick 0 begin the first stage, so no stage is empty. A stage of one tick is headed as
   in `Ticks 5 to 5:`, and `--follow` doesn't limit the stages.

@@ -1,6 +1,7 @@
-// The summary and the exit codes. The other tests of the whole command are in command/, by subject.
+// The summary, the exit codes and the README's example. The other tests of the whole command are in
+// command/, by subject.
 import server/scenarios { CommandResult, run_command }
-import ./command/tool { refusal, with_tool }
+import ./command/tool { refusal, run_on, with_tool }
 
 // Ann takes 41 steps to the far wall. Each tick costs 24 of 100,000, and the hutch gives 500.
 test "a run ends with a summary" with scenarios {
@@ -33,4 +34,15 @@ test "each kind of mistake has its exit code" with scenarios {
     expect run_command("corridor --ticks -1").exit_code == 2
     expect run_command("missing") == refusal(3, "\"missing\": no such file or folder")
   })
+}
+
+const readme: [u8] = embed "../README.md"
+const moths: [u8] = embed "../arenas/moths.txt"
+
+test "the README's first run prints just what it shows" with scenarios {
+  options = "--ticks 150 --explain --picture"
+  printed = run_on(moths.utf8_lossy(), "{options} moths.png").stdout
+  shown = printed.lines().map(line => if line.is_empty() { "" } else { "    {line}" }).join("\n")
+  expect readme.contains("arenas/moths.txt {options} tmp/moths.png\n")
+  expect readme.contains("prints this:\n\n{shown}\n\nA *tick*")
 }
